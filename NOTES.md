@@ -1,0 +1,34 @@
+# Notes
+
+## Open questions
+- **May a member withdraw a complaint, or lose it by not answering?** The brief says that it closes
+  *exactly* when every point is accepted or finally decided, so today the answer to both is no.
+- **Private from whom?** Working notes are hidden from other handlers too, and not just from the
+  member, so that whoever hears an appeal comes to it fresh.
+- **What if nobody is left to hear an appeal?** It waits until an admin appoints another handler.
+  No rule is ever bent to move it on.
+- **Who watches the admins?** An admin can't open a complaint that names them. But they appoint the
+  handlers, so could appoint a friend or a second account of their own, and can disable anyone.
+- **Who counts as a member?** Anyone who confirms an email address, so that nobody has to ask the
+  committee for leave to complain about it. They can then search the other members' names.
+
+## Rules that must always hold
+Who may see and do what:
+- A **member** makes complaints, opens their own, and accepts or appeals the findings on them.
+- A **handler** is a member who can also open other people's complaints, and rule on them.
+- An **admin** is a handler who also invites people, gives out roles and disables accounts.
+
+Whatever their role:
+1. Nobody rules on a point twice.
+2. Nobody can open or change a complaint that names them, or tell that it exists.
+3. Nobody rules on their own complaint.
+4. Only the handler who has a complaint rules on it, on every point in dispute, with a reason for each.
+5. Only the member who complained accepts or appeals a finding.
+6. A point moves up a stage only when it's appealed, and the third stage is final.
+7. A point that's accepted or finally decided never changes.
+8. A complaint is closed exactly when every point is accepted or finally decided.
+9. Nothing on the record is reworded or removed: no complaint, point, name, finding or appeal.
+10. The outcome letter gives the latest finding on every point.
+11. A working note is seen only by the handler who wrote it.
+
+## Other rules
