@@ -1,0 +1,100 @@
+// The form on which a member writes a complaint, one point at a time.
+import drafts
+import editing { Draft }
+import icons { Icon }
+import router
+import ../../share/procedure { max_points }
+import ../../src/filing { NewComplaint, NewPoint }
+import ./layout { Field, Layout }
+
+view FilingScreen() at "/new" in Layout {
+  var draft = Draft<NewComplaint>.blank().preset((edit new) => new.points.add().row.set(0))
+
+  <title>"Make a complaint"</title>
+  <hgroup>
+    <h1>"Make a complaint"</h1>
+    <p>
+      "Make each thing that went wrong a point of its own. You'll get a finding on each, and can accept some and appeal others."
+    </p>
+  </hgroup>
+  <form
+    class="filing"
+    edits={edit @draft}
+    key={1}
+    on.submit={
+      _ = await Server.filing.file(form)
+      form.reset()
+      router.push("/")
+    }
+  >
+    <Field
+      label="Title"
+      value={edit @draft.title}
+      required
+      placeholder="In a few words, what is this about?"
+    />
+    for i, _point in @draft.points {
+      <PointFields
+        number={i + 1}
+        point={edit @draft.points[i]}
+        is_removable={@draft.points.size > 1}
+        on.remove={_ = @draft.points.remove(i)}
+      />
+    }
+    if @draft.points.size < max_points {
+      <button
+        type="button"
+        class="add-point"
+        on.click={@draft.points.add().row.set(Random.below(1 << 50))}
+      >
+        <Icon name={icons.plus}/>
+        "Add another point"
+      </button>
+    }
+    <drafts.Autosave name="complaint"/>
+    <footer>
+      <button class="primary">"Send complaint"</button>
+      <small class="muted">"Once it's sent, it can't be reworded or withdrawn."</small>
+    </footer>
+  </form>
+}
+
+view PointFields(number: Int, edit point: Draft<NewPoint>, is_removable: Bool, on.remove) {
+  <div class="card stack">
+    <div class="row">
+      <h2>"Point {number}"</h2>
+      if is_removable {
+        <button
+          type="button"
+          class="ghost small end"
+          aria-label="Remove point {number}"
+          on.click={on.remove()}
+        >
+          "Remove"
+        </button>
+      }
+    </div>
+    <div>
+      <label>
+        "What went wrong?"
+        <textarea
+          aria-label="What went wrong? Point {number}"
+          rows="3"
+          value={edit @point.grievance}
+          required
+        ></textarea>
+      </label>
+    </div>
+    <div>
+      <label>
+        "What would put it right?"
+        <textarea
+          aria-label="What would put it right? Point {number}"
+          rows="2"
+          value={edit @point.remedy}
+          required
+        ></textarea>
+      </label>
+    </div>
+  </div>
+}

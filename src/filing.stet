@@ -1,0 +1,54 @@
+// Making a complaint.
+import calls
+import server/backend { After, Tx, User }
+import ../share/procedure { max_points }
+import ../share/wording { Grievance, Remedy, Title }
+import ./complaint { Complaint }
+import ./point { Point }
+import ./state { State }
+
+// `row` only tells the form's rows apart. Points are numbered by their order.
+pub data NewPoint { key row: Int = 0, grievance: Grievance, remedy: Remedy }
+
+pub data NewComplaint { title: Title, points: List<NewPoint> }
+
+data Filing { id: Text, written: NewComplaint }
+
+// Returns the complaint's id, which is also the reference that people quote.
+export mutation file(_user: User, written: NewComplaint) -> After<Filing, Text> {
+  After(Filing { id: new_reference(), written })
+}
+
+Filing is backend.Change {
+  fn save(self, _user: User, edit db: State, edit tx: Tx) -> Text {
+    points = @written.points.map(it => Point { grievance: it.grievance, remedy: it.remedy })
+    if not (1 <= points.size <= max_points) {
+      fail calls.invalid("A complaint needs from 1 to {max_points} points.")
+    }
+
+    db.add_complaint(@id, Complaint {
+      member_id: tx.user_id,
+      title: @written.title,
+      filed_at: tx.now,
+      subject_ids: [],
+      points,
+    })
+
+    @id
+  }
+}
+
+// These spell no words, and are hard to mistake for each other.
+const reference_characters = "23456789BCDFGHJKMNPQRTVWXZ"
+
+// A reference is random, as in "K7QM-2X9D". If they were counted, a gap would tell a handler that
+// there's a complaint about them.
+fn new_reference() -> Text {
+  var reference = ""
+  for position in 0..8 {
+    if position == 4 { reference.add("-") }
+    reference.push_char(Char(reference_characters[Random.below(reference_characters.size)]))
+  }
+
+  reference
+}

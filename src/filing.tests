@@ -1,0 +1,85 @@
+import test_tabs { BrowserTab, css }
+import server/scenarios { TestClient, anonymous, kill, start, wait }
+import ./account { joined }
+import ./lists
+import ./main { play }
+
+// A complaint with three points.
+pub fn about_the_shed() -> NewComplaint {
+  NewComplaint {
+    title: "The shed",
+    points: [
+      NewPoint { grievance: "It was pulled down.", remedy: "Rebuild it." },
+      NewPoint { grievance: "My tools were lost.", remedy: "Replace them." },
+      NewPoint { grievance: "Nobody told me.", remedy: "Apologize." },
+    ],
+  }
+}
+
+fn write_point(tab: BrowserTab, number: Int, grievance: Str) {
+  tab.type("What went wrong? Point {number}", grievance)
+  tab.type("What would put it right? Point {number}", "Mend it.")
+}
+
+fn begin_complaint(member: TestClient) -> BrowserTab {
+  tab = member.open_tab("/new")
+  tab.type("Title", "The gate")
+  write_point(tab, 1, "It sticks.")
+  tab
+}
+
+test "a member's complaints are listed newest first, and only for them" with scenarios, test_tabs {
+  play(() => {
+    ann = joined("ann")
+    _ = ann.send(Server.filing.file(about_the_shed()))
+    wait(1m)
+    tab = begin_complaint(ann)
+    tab.click("Send complaint")
+    tab.visit("/")
+    expect tab.texts(css("li h3")) == ["The gate", "The shed"]
+    expect joined("bo").send(Server.lists.mine()).is_empty()
+  })
+}
+
+test "a blank point is explained, and an unsent complaint survives a reload"
+    with scenarios, test_tabs {
+  play(() => {
+    tab = begin_complaint(joined("ann"))
+    tab.click("Add another point")
+    write_point(tab, 2, "It squeaks.")
+    wait(5s)
+    tab.reload()
+    expect tab.value("What went wrong? Point 2") == "It squeaks."
+    write_point(tab, 1, " ")
+    tab.click("Send complaint")
+    expect tab.is_visible("Say what went wrong, in up to 4,000 characters.")
+  })
+}
+
+test "a complaint needs an account, and from 1 to 20 points" with scenarios {
+  play(() => {
+    expect anonymous().send(Server.filing.file(about_the_shed())) fails e and e.kind is :signed_out
+    (ann, count) = (joined("ann"), each(0, 1, 20, 21))
+    points = List.filled(count, NewPoint { grievance: "It leaks.", remedy: "Mend it." })
+    call = Server.filing.file(NewComplaint { ..about_the_shed(), points })
+    if count is 1 | 20 {
+      _ = ann.send(call)
+    } else {
+      expect ann.send(call) fails e and e.message == "A complaint needs from 1 to 20 points."
+    }
+  })
+}
+
+test "a complaint is made once whatever the network does, and outlasts a crash"
+    with scenarios, test_tabs {
+  play(() => {
+    ann = joined("ann")
+    tab = begin_complaint(ann)
+    tab.set_network(each(:lost_request(1), :lost_reply(1), :repeat(5s)))
+    tab.click("Send complaint")
+    wait(45s)
+    kill()
+    start([])
+    expect ann.send(Server.lists.mine()).map(it => it.title) == ["The gate"]
+  })
+}
