@@ -32,3 +32,4 @@ Whatever their role:
 11. A working note is seen only by the handler who wrote it.
 
 ## Other rules
+- An account can be disabled but never deleted, so that its address stays tied to any complaint that names it.

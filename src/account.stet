@@ -7,10 +7,11 @@ import ./account_mail
 import ./roles { Role }
 import ./state { State, database }
 
-export query my_name(user: User, db: State) -> Text { db.name_of(user.id) }
+pub data Me { name: Text, role: Role }
 
-export query is_staff(user: User) -> Bool { user.role >= Role.staff.rank() }
-export query is_admin(user: User) -> Bool { user.role >= Role.admin.rank() }
+export query me(user: User, db: State) -> Me {
+  Me { name: db.name_of(user.id), role: roles.with_rank(user.role) }
+}
 
 // The page calls this twice: the first call mails a code, and the second brings it. Without that, a
 // stranger could take someone's address, and be given their records by staff who go by it. The

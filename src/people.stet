@@ -1,31 +1,35 @@
-// What staff and admins do to other people's accounts. Each can change those of a lower rank, and
-// admins can also demote or disable each other. Nobody can change their own, so an admin is always
-// left.
+// What admins do to other people's accounts. Handlers can do none of it, since one could then shut
+// out a member who has complained about them.
 //
-// Nothing here sets a password or an address, since whoever can do that can sign in as anyone, and
-// read what's private to them. People choose their own passwords, by a link that's mailed to them.
+// No account is ever deleted. Its owner could join again under a new id, which no complaint names.
+// Nor does anything here set a password or an address, which would let an admin sign in as anyone.
+import fields
+import settings
 import server/backend { After, Staff, Tx }
+import server/config
 import server/members
 import server/password_reset
 import ../share/wording { UserName }
 import ./account_mail
-import ./roles
 import ./roles { Role }
-import ./state { database, State }
+import ./state { State, database }
 
 // If the role went to whoever joined first, a stranger could take over a new server. If no admin
 // can sign in, a new ADMIN_EMAIL adds another, who can then disable the old ones.
 pub fn add_first_admin() {
+  name = UserName.of("{settings.text("ADMIN_NAME") else "Admin"}")
+    else fail config.invalid("ADMIN_NAME", "set it to a name of up to 100 characters")
+
   members.add_admin_from_env_with(
     "ADMIN_EMAIL",
     "ADMIN_PASSWORD",
     database,
     Role.admin.rank(),
-    (draft, admin) => { draft.state.names.insert(admin.id, "Admin") },
+    (draft, admin) => { draft.state.names.insert(admin.id, name) },
   )
 }
 
-pub data Person {
+pub data Account {
   key id: Text,
   name: Text,
   email: Text,
@@ -35,16 +39,17 @@ pub data Person {
   may_change: Bool,
 }
 
-export query list(staff: Staff) -> List<Person> {
-  database.members().list().items.map(member => Person {
+pub Account is fields.Fields
+
+export query list(admin: Staff) -> List<Account> {
+  database.members().list().items.map(member => Account {
     id: member.id,
     name: database.state().name_of(member.id),
     email: member.name,
     role: roles.with_rank(member.role),
     is_invited: member.invited,
     is_disabled: member.disabled,
-    may_change: member.role < staff.role
-      or (member.role == staff.role and staff.role >= Role.admin.rank() and member.id != staff.id),
+    may_change: member.id != admin.id,  // So there's always an admin left.
   })
 }
 
@@ -59,36 +64,28 @@ export mutation invite(_: Staff, name: UserName, email: Text, role: Role) -> Aft
 data Invitation { name: UserName, email: Text, role: Role }
 
 Invitation is backend.Change {
-  fn save(self, staff: Staff, edit db: State, edit tx: Tx) {
-    if @role is not :member { roles.check_at_least(staff.role, :admin) }
-    member = password_reset.invite(edit tx, @email, members.as_staff(staff), database)
-    members.set_role(edit tx, member.id, @role.rank(), members.as_staff(staff), database)
+  fn save(self, admin: Staff, edit db: State, edit tx: Tx) {
+    member = password_reset.invite(edit tx, @email, members.as_staff(admin), database)
+    members.set_role(edit tx, member.id, @role.rank(), members.as_staff(admin), database)
     db.names.put(member.id, @name)
   }
 }
 
-// Removes someone who hasn't accepted, which ends their link and frees their address.
-export mutation withdraw(staff: Staff, edit db: State, edit tx: Tx, id: Text) {
-  members.withdraw_invitation(edit tx, id, members.as_staff(staff), database)
-  db.names.remove(id)
-}
-
-export mutation set_role(staff: Staff, edit _db: State, edit tx: Tx, id: Text, role: Role) {
-  roles.check_at_least(staff.role, :admin)
-  members.set_role(edit tx, id, role.rank(), members.as_staff(staff), database)
+export mutation set_role(admin: Staff, edit _db: State, edit tx: Tx, id: Text, role: Role) {
+  members.set_role(edit tx, id, role.rank(), members.as_staff(admin), database)
 }
 
 // For someone who has left. They're signed out and can't sign in, and their rows stay.
 export mutation set_disabled(
-  staff: Staff,
+  admin: Staff,
   edit _db: State,
   edit tx: Tx,
   id: Text,
   is_disabled: Bool,
 ) {
   if is_disabled {
-    members.disable(edit tx, id, members.as_staff(staff), database)
+    members.disable(edit tx, id, members.as_staff(admin), database)
   } else {
-    members.enable(edit tx, id, members.as_staff(staff), database)
+    members.enable(edit tx, id, members.as_staff(admin), database)
   }
 }

@@ -5,20 +5,25 @@ import icons { Icon }
 import router
 import ../../share/procedure { max_points }
 import ../../src/filing { NewComplaint, NewPoint }
-import ./layout { Field, Layout }
+import ./layout { Field, LongField, Shell }
+import ./welcome { HowItWorks }
 
-view FilingScreen() at "/new" in Layout {
-  var draft = Draft<NewComplaint>.blank().preset((edit new) => new.points.add().row.set(0))
-
+view FilingScreen() at "/new" in Shell {
   <title>"Make a complaint"</title>
   <hgroup>
     <h1>"Make a complaint"</h1>
-    <p>
-      "Make each thing that went wrong a point of its own. You'll get a finding on each, and can accept some and appeal others."
-    </p>
+    <p>"Make each thing that went wrong a point of its own, so that each gets its own answer."</p>
   </hgroup>
+  <div class="with-aside">
+    <FilingForm/>
+    <aside class="stack"><h2>"How it works"</h2><HowItWorks/></aside>
+  </div>
+}
+
+view FilingForm() {
+  var draft = Draft<NewComplaint>.blank().preset((edit new) => new.points.add().row.set(0))
+
   <form
-    class="filing"
     edits={edit @draft}
     key={1}
     on.submit={
@@ -53,8 +58,8 @@ view FilingScreen() at "/new" in Layout {
     }
     <drafts.Autosave name="complaint"/>
     <footer>
-      <button class="primary">"Send complaint"</button>
       <small class="muted">"Once it's sent, it can't be reworded or withdrawn."</small>
+      <button class="primary">"Send complaint"</button>
     </footer>
   </form>
 }
@@ -74,27 +79,17 @@ view PointFields(number: Int, edit point: Draft<NewPoint>, is_removable: Bool, o
         </button>
       }
     </div>
-    <div>
-      <label>
-        "What went wrong?"
-        <textarea
-          aria-label="What went wrong? Point {number}"
-          rows="3"
-          value={edit @point.grievance}
-          required
-        ></textarea>
-      </label>
-    </div>
-    <div>
-      <label>
-        "What would put it right?"
-        <textarea
-          aria-label="What would put it right? Point {number}"
-          rows="2"
-          value={edit @point.remedy}
-          required
-        ></textarea>
-      </label>
-    </div>
+    <LongField
+      label="What went wrong?"
+      aria-label="What went wrong? Point {number}"
+      value={edit @point.grievance}
+      required
+    />
+    <LongField
+      label="What would put it right?"
+      aria-label="What would put it right? Point {number}"
+      value={edit @point.remedy}
+      required
+    />
   </div>
 }
