@@ -1,4 +1,14 @@
-// The limits of the complaints procedure, which the server enforces and the page explains.
+// The terms of the complaints procedure, which the server enforces and the page explains.
+import ./wording { Reason, Remedy }
 
 pub const final_stage = 3
 pub const max_points = 20
+
+// A handler who upholds a point says what will be done, which may be less than was asked for.
+pub type Verdict = upheld(remedy: Remedy) | rejected
+
+// What a member makes of a finding.
+pub type Choice = accept | appeal(grounds: Reason)
+
+// Where one point stands. The last two are settled.
+pub type Standing = awaiting_finding | awaiting_answer | accepted | final

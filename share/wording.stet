@@ -13,3 +13,6 @@ pub type Grievance = Text
 pub type Remedy = Text
   where not it.is_blank() and it.char_count() <= 1_000,
     "Say what should be done, in up to 1,000 characters."
+
+pub type Reason = Text
+  where not it.is_blank() and it.char_count() <= 4_000, "Give a reason, in up to 4,000 characters."
