@@ -12,3 +12,10 @@ pub type Choice = accept | appeal(grounds: Reason)
 
 // Where one point stands. The last two are settled.
 pub type Standing = awaiting_finding | awaiting_answer | accepted | final
+
+// Where a whole complaint stands.
+pub type Phase = awaiting_findings | awaiting_answers | closed
+
+// What a handler and a member each send about one point, which they name by its number.
+pub data Ruling { key number: Int, verdict: Verdict, reason: Reason }
+pub data Answer { key number: Int, choice: Choice }

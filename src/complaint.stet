@@ -1,12 +1,105 @@
-// A complaint, as it's saved.
-import ../share/procedure { max_points }
+// A complaint, and the two steps that move it on: a handler's findings and the member's answers.
+// Who may take a step is decided in access.stet.
+import calls
+import ../share/procedure { Answer, Phase, Ruling, Standing, max_points }
 import ../share/wording { Title }
-import ./point { Point }
+import ./point { Finding, Point }
 
+// Whether it's closed isn't saved, but follows from its points, so the two can't disagree.
 pub data Complaint {
   member_id: Text,
   title: Title,
   filed_at: Moment,
   subject_ids: List<Text>,  // the people whom it's about
   points: List<Point>,
+  handler_id: Text? = none,  // whoever is to make the next findings
 } where 1 <= points.size <= max_points
+
+pub fn Complaint.phase(self) -> Phase {
+  // A complaint is closed exactly when every point is accepted or finally decided.
+  claim (result == :closed)
+    == every point in @points { point.accepted_at is not none or point.findings.size == 3 }
+
+  if @has_point(:awaiting_finding) { return :awaiting_findings }
+  if @has_point(:awaiting_answer) { :awaiting_answers } else { :closed }
+}
+
+fn Complaint.has_point(self, standing: Standing) -> Bool {
+  @points.any(it => it.standing() == standing)
+}
+
+// The points in dispute move up together, so this is the stage that they're all at.
+pub fn Complaint.stage(self) -> Int { @points.map(it => it.stage()).max() else 1 }
+
+// When it entered its present phase.
+pub fn Complaint.last_moved_at(self) -> Moment {
+  var latest = @filed_at
+  for point in @points {
+    for step in [point.findings.last()?.at, point.appeals.last()?.at, point.accepted_at] {
+      if step is some(at) and at > latest { latest = at }
+    }
+  }
+
+  latest
+}
+
+// ## Who can hear it
+
+pub type Conflict = is_named | complained | has_ruled
+
+// Returns why this person can't hear the points that are still in dispute, or none if they can.
+pub fn Complaint.conflict_of(self, person_id: Str) -> Conflict? {
+  claim (result is none)
+    == (not @subject_ids.has(person_id) and person_id != @member_id and every point in @points {
+      point.is_settled() or every finding in point.findings { finding.handler_id != person_id }
+    })
+
+  if @subject_ids.has(person_id) { return :is_named }
+  if person_id == @member_id { return :complained }
+  if @points.any(it => not it.is_settled() and it.was_heard_by(person_id)) { return :has_ruled }
+  none
+}
+
+// ## Moving it on
+
+// Takes one ruling for each point that awaits a finding, and none for any other.
+pub fn Complaint.with_findings(self, handler_id: Str, rulings: [Ruling], at: Moment) -> Complaint {
+  claim if succeeds { result.phase() != :awaiting_findings }
+
+  if rulings.size != @points.count(it => it.standing() == :awaiting_finding) { refuse_rulings() }
+  points = List.filled_by(@points.size, i => ruled(@points[i], i + 1, handler_id, rulings, at))
+  Complaint { ..self, points, handler_id: none }
+}
+
+fn ruled(point: Point, number: Int, handler_id: Str, rulings: [Ruling], at: Moment) -> Point {
+  if point.standing() != :awaiting_finding { return point }
+  if point.was_heard_by(handler_id) {
+    fail calls.forbidden("You've already ruled on point {number}.")
+  }
+
+  ruling = rulings.first_where(it => it.number == number) else refuse_rulings()
+  point.with_finding(Finding { handler_id, verdict: ruling.verdict, reason: ruling.reason, at })
+}
+
+fn refuse_rulings() -> never {
+  fail calls.invalid("Give one finding on each point that's in dispute, and on no other.")
+}
+
+// Takes one answer for each point that awaits one, and none for any other.
+pub fn Complaint.with_answers(self, answers: [Answer], at: Moment) -> Complaint {
+  claim if succeeds { not result.has_point(:awaiting_answer) }
+
+  if answers.size != @points.count(it => it.standing() == :awaiting_answer) { refuse_answers() }
+  points = List.filled_by(@points.size, i => answered(@points[i], i + 1, answers, at))
+  Complaint { ..self, points }
+}
+
+fn answered(point: Point, number: Int, answers: [Answer], at: Moment) -> Point {
+  if point.standing() != :awaiting_answer { return point }
+  answer = answers.first_where(it => it.number == number) else refuse_answers()
+  point.with_choice(answer.choice, at)
+}
+
+fn refuse_answers() -> never {
+  fail calls.invalid("Accept or appeal each finding that awaits your answer, and no other.")
+}
