@@ -8,6 +8,7 @@ import server/members
 import server/saved_state
 import server/store
 import ../share/wording { UserName }
+import ./changes
 import ./complaint { Complaint }
 import ./roles { Role }
 
@@ -52,11 +53,55 @@ pub State is saved_state.Stored {
       only_own_name or tx.role >= Role.admin.rank(),
     )
 
-    in_own_name =
-      complaints.all_new_values(before.complaints, it => it.member_id, id => id == tx.user_id)
-    kept_own_name = tx.keeps_rule("nobody complains in someone else's name", in_own_name)
-    proved require kept_own_name
+    starts_fresh = complaints.all_changes(before.complaints, (_, was, now) => {
+      (none, some(filed)) = (was, now) else return true
+      filed.member_id == tx.user_id and filed.points.all(it => it.findings.is_empty())
+    })
+
+    kept_start =
+      tx.keeps_rule("a complaint starts in its member's name, with no findings", starts_fresh)
+    proved require kept_start
+
+    record_stands = after.all_edits(before, changes.keeps_the_record)
+    kept_record = tx.keeps_rule("nothing on the record is reworded or removed", record_stands)
+    proved require kept_record
+
+    settled_stands = after.all_edits(before, changes.keeps_settled_points)
+    kept_settled = tx.keeps_rule("a settled point never changes", settled_stands)
+    proved require kept_settled
+
+    not_by_subject =
+      complaints.all_old_rows(before.complaints, it => not it.subject_ids.has(tx.user_id))
+    kept_subjects_out = tx.keeps_rule("nobody changes a complaint that names them", not_by_subject)
+    proved require kept_subjects_out
+
+    member_answers = after.all_edits(before, (was, now) => {
+      tx.user_id == was.member_id or changes.adds_no_answer(was, now)
+    })
+
+    kept_answers = tx.keeps_rule("only its member accepts or appeals", member_answers)
+    proved require kept_answers
+
+    handler_rules = after.all_edits(before, (was, now) => {
+      may_rule = was.handler_id == tx.user_id
+        and tx.user_id != was.member_id
+        and tx.role >= Role.handler.rank()
+      changes.adds_no_finding(was, now)
+        or (may_rule and changes.is_full_hearing(was, now, tx.user_id))
+    })
+
+    kept_findings =
+      tx.keeps_rule("only its handler rules, on every point in dispute", handler_rules)
+    proved require kept_findings
   }
+}
+
+// Tests each complaint that has been edited since `before`. It's false if one has been removed.
+fn State.all_edits(self, before: State, is_allowed: fn(Complaint, Complaint) -> Bool) -> Bool {
+  @complaints.all_changes(before.complaints, (_, old_row, new_row) => {
+    was = old_row else return true
+    new_row is some(now) and is_allowed(was, now)
+  })
 }
 
 pub fn State.name_of(self, user_id: Str) -> Text { @names.get(user_id) else "" }

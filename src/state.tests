@@ -1,32 +1,94 @@
-// These tests break each rule in `State.rules` on purpose. The mutations never do, so nothing else
-// would notice if a rule were weakened or removed. The same works for a rule that you add.
+// These tests break each rule on purpose. The mutations never do, so nothing else would notice if
+// one were weakened.
+import ./complaint { anns_complaint }
+import ./point { Point, accepted, appealed, heard_by }
 
-import ./point { Point }
+// Returns the name of the rule that a user would break by this change to a complaint, or else "".
+fn broken_by(user_id: Str, was: Complaint?, now: Complaint?, role: Role = :admin) -> Text {
+  var before = State {}
+  if was is some(filed) { before.complaints.put("1", filed) }
+  var after = copy before
+  if now is some(filed) { after.complaints.put("1", filed) } else { after.complaints.remove("1") }
+  broken_rule(user_id, role, before, after)
+}
 
-fn is_allowed(user_id: Str, role: Int = 0, make_edit: fn(edit State)) -> Bool {
-  before = State {}
-  var after = copy before, tx = saved_state.fake_tx(user_id, Moment.epoch(), role)
-  make_edit(edit after)
+fn broken_rule(user_id: Str, role: Role, before: State, after: State) -> Text {
+  var tx = saved_state.fake_tx(user_id, Moment.epoch(), role.rank())
   saved_state.run_rules(before, after, edit tx)
-  tx.broken_rule is none  // It's an Error, whose text() is the rule's message, or else its name.
+  if tx.broken_rule is some(rule) { "{rule.text()}" } else { "" }
 }
 
 test "only an admin can set someone else's name" {
-  expect is_allowed("ann", current => current.names.put("ann", "Ann"))
-  expect not is_allowed("bo", current => current.names.put("ann", "Ann"))
-  expect is_allowed("bo", Role.admin.rank(), current => current.names.put("ann", "Ann"))
+  before = State {}
+  var after = copy before
+  after.names.put("ann", "Ann")
+  expect broken_rule("ann", :member, before, after) == ""
+  expect broken_rule("bo", :admin, before, after) == ""
+  expect broken_rule("bo", :handler, before, after) == "only an admin can set someone else's name"
 }
 
-test "nobody complains in someone else's name" {
-  points: List<Point> = [Point { grievance: "It leaks.", remedy: "Mend it." }]
-  anns = Complaint {
-    member_id: "ann",
-    title: "The tap",
-    filed_at: Moment.epoch(),
-    subject_ids: [],
-    points,
-  }
+test "a complaint starts in its member's name, with no findings" {
+  (fresh, rule) = (anns_complaint([heard_by([])]), "a complaint starts")
+  expect broken_by("ann", none, fresh) == ""
+  expect broken_by("bo", none, fresh).starts_with(rule)
+  expect broken_by("ann", none, anns_complaint([heard_by(["hal"])])).starts_with(rule)
+}
 
-  expect is_allowed("ann", current => current.complaints.put("1", anns))
-  expect not is_allowed("bo", current => current.complaints.put("1", anns))
+test "nothing on the record is reworded or removed" {
+  point = appealed(heard_by(["hal"]))
+  was = anns_complaint([point])
+  edits: List<Complaint?> = [
+    none,
+    Complaint { ..was, title: "Another" },
+    Complaint { ..was, member_id: "bo" },
+    Complaint { ..was, subject_ids: [] },
+    anns_complaint([point, point]),
+    anns_complaint([Point { ..point, grievance: "It drips." }]),
+    anns_complaint([Point { ..point, remedy: "Pay me." }]),
+    anns_complaint([heard_by(["hal"])]),
+    anns_complaint([appealed(heard_by(["ida"]))]),
+  ]
+
+  for now in edits {
+    expect broken_by("ann", was, now).starts_with("nothing on the record")
+  }
+}
+
+test "an accepted point can't be reopened, even by its member" {
+  was = anns_complaint([accepted(heard_by(["hal"]))])
+  now = anns_complaint([
+    each(heard_by(["hal"]), appealed(heard_by(["hal"])), heard_by(["hal", "ida"])),
+  ])
+  expect broken_by(each("ann", "ida"), was, now) == "a settled point never changes"
+}
+
+test "nobody changes a complaint that names them" {
+  was = anns_complaint([heard_by([])])
+  now = Complaint { ..was, handler_id: "hal" }
+  expect broken_by("hal", was, now) == ""
+  expect broken_by("sam", was, now) == "nobody changes a complaint that names them"
+}
+
+test "only its member accepts or appeals" {
+  point = heard_by(["hal"])
+  (was, now) = (anns_complaint([point]), anns_complaint([each(accepted(point), appealed(point))]))
+  expect broken_by("ann", was, now) == ""
+  expect broken_by("hal", was, now) == "only its member accepts or appeals"
+}
+
+test "only its handler rules, in their own name, on every point in dispute" {
+  unassigned = anns_complaint([heard_by([]), heard_by([])])
+  (hals, anns) =
+    (Complaint { ..unassigned, handler_id: "hal" }, Complaint { ..unassigned, handler_id: "ann" })
+  rule = "only its handler rules, on every point in dispute"
+  expect broken_by("hal", hals, both_heard_by("hal"), :handler) == ""
+  expect broken_by("hal", hals, both_heard_by("hal"), :member) == rule
+  expect broken_by("hal", unassigned, both_heard_by("hal")) == rule
+  expect broken_by(each("hal", "ida"), hals, both_heard_by("ida")) == rule
+  expect broken_by("ann", anns, both_heard_by("ann")) == rule
+  expect broken_by("hal", hals, anns_complaint([heard_by(["hal"]), heard_by([])])) == rule
+}
+
+fn both_heard_by(handler_id: Str) -> Complaint {
+  anns_complaint(List.filled(2, heard_by([handler_id])))
 }

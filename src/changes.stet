@@ -1,0 +1,50 @@
+// How a saved complaint may change, for `State.rules`. Each function compares it as it `was` with
+// how it is `now`. They read its fields and call none of the code that they judge, so that one slip
+// can't change both.
+import ./complaint { Complaint }
+import ./point { Point }
+
+// Words, findings, appeals and names are only ever added.
+pub fn keeps_the_record(was: Complaint, now: Complaint) -> Bool {
+  now.member_id == was.member_id
+    and now.title == was.title
+    and now.filed_at == was.filed_at
+    and was.subject_ids.all(id => now.subject_ids.has(id))
+    and all_points(was, now, (earlier, later) => {
+      later.grievance == earlier.grievance
+        and later.remedy == earlier.remedy
+        and later.findings.starts_with(earlier.findings)
+        and later.appeals.starts_with(earlier.appeals)
+    })
+}
+
+pub fn keeps_settled_points(was: Complaint, now: Complaint) -> Bool {
+  all_points(was, now, (earlier, later) => {
+    is_settled = earlier.accepted_at is not none or earlier.findings.size == 3
+    not is_settled or later == earlier
+  })
+}
+
+pub fn adds_no_answer(was: Complaint, now: Complaint) -> Bool {
+  all_points(was, now, (earlier, later) => {
+    later.appeals.size == earlier.appeals.size and later.accepted_at == earlier.accepted_at
+  })
+}
+
+pub fn adds_no_finding(was: Complaint, now: Complaint) -> Bool {
+  all_points(was, now, (earlier, later) => later.findings.size == earlier.findings.size)
+}
+
+// Every point that awaited a finding has one more, in this handler's name, and no other point has.
+pub fn is_full_hearing(was: Complaint, now: Complaint, handler_id: Str) -> Bool {
+  all_points(was, now, (earlier, later) => {
+    count = earlier.findings.size
+    if count > earlier.appeals.size { return later.findings.size == count }
+    later.findings.size == count + 1 and later.findings[count].handler_id == handler_id
+  })
+}
+
+fn all_points(was: Complaint, now: Complaint, holds: fn(Point, Point) -> Bool) -> Bool {
+  was.points.size == now.points.size
+    and List.filled_by(was.points.size, i => holds(was.points[i], now.points[i])).all(it => it)
+}
