@@ -33,3 +33,4 @@ Whatever their role:
 
 ## Other rules
 - An account can be disabled but never deleted, so that its address stays tied to any complaint that names it.
+- A complaint has from 1 to 20 points. It may name anyone else who has an account, or nobody. Only those picked under "Who is it about?" are shut out, and not those whom its words mention.

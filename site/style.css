@@ -44,6 +44,14 @@ form > footer { align-items: center }
   .with-aside { grid-template-columns: minmax(0, 1fr) 20rem }
 }
 
+.panels { display: grid; grid-template-columns: minmax(0, 1fr); gap: 1.25rem }
+.panel { display: grid; grid-template-columns: minmax(0, 1fr); gap: 0.625rem }
+.panel + .panel { padding-top: 1.25rem; border-top: 1px solid var(--border) }
+.panel > button { justify-self: start }
+
+/* Text that someone typed keeps its line breaks. */
+.written { white-space: pre-wrap; overflow-wrap: anywhere }
+
 .sign-in { width: 100%; max-width: 24rem; margin-inline: auto }
 .signed-out { visibility: hidden }
 .sign-in-again { width: 26rem; border: 0; background: none; box-shadow: none }

@@ -4,13 +4,14 @@ import server/backend { After, Tx, User }
 import ../share/procedure { max_points }
 import ../share/wording { Grievance, Remedy, Title }
 import ./complaint { Complaint }
+import ./directory { Person }
 import ./point { Point }
 import ./state { State }
 
 // `row` only tells the form's rows apart. Points are numbered by their order.
 pub data NewPoint { key row: Int = 0, grievance: Grievance, remedy: Remedy }
 
-pub data NewComplaint { title: Title, points: List<NewPoint> }
+pub data NewComplaint { title: Title, subjects: List<Person> = [], points: List<NewPoint> }
 
 data Filing { id: Text, written: NewComplaint }
 
@@ -30,12 +31,25 @@ Filing is backend.Change {
       member_id: tx.user_id,
       title: @written.title,
       filed_at: tx.now,
-      subject_ids: [],
+      subject_ids: with_subjects(db, tx.user_id, [], @written.subjects.map(it => it.id)),
       points,
     })
 
     @id
   }
+}
+
+// Returns those who are `named` already, and then those who are `added`, each once.
+fn with_subjects(db: State, member_id: Str, named: [Text], added: [Text]) -> List<Text> {
+  if added.has(member_id) {
+    fail calls.invalid("Your complaint can't be about yourself.")
+  }
+
+  if not added.all(id => db.names.has(id)) {
+    fail calls.invalid("You can only name people who have an account here.")
+  }
+
+  named + Set.of(added).into_list().filter(id => not named.has(id))
 }
 
 // These spell no words, and are hard to mistake for each other.

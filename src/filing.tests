@@ -1,6 +1,7 @@
 import test_tabs { BrowserTab, css }
 import server/scenarios { TestClient, anonymous, kill, start, wait }
 import ./account { joined }
+import ./cast { Actor, naming }
 import ./lists
 import ./main { play }
 
@@ -81,5 +82,31 @@ test "a complaint is made once whatever the network does, and outlasts a crash"
     kill()
     start([])
     expect ann.send(Server.lists.mine()).map(it => it.title) == ["The gate"]
+  })
+}
+
+test "whoever is picked is named, even after a reload, and a removed point isn't sent"
+    with scenarios, test_tabs {
+  play(() => {
+    _ = Actor("sam", :handler)
+    tab = begin_complaint(joined("ann"))
+    tab.type("Who is it about?", "sa")
+    tab.click(css("[role=option]"))
+    tab.click("Add another point")
+    write_point(tab, 2, "It squeaks.")
+    tab.click("Remove point 1")
+    wait(5s)
+    tab.reload()
+    tab.click("Send complaint")
+    expect tab.is_visible("sam, who can't open it.")
+    expect tab.texts(css(".grievance")) == ["It squeaks."]
+  })
+}
+
+test "a complaint can't name its own member, or someone who doesn't exist" with scenarios {
+  play(() => {
+    ann = Actor("ann", :member)
+    expect ann.client.send(Server.filing.file(naming([each(ann.id, "nobody")]))) fails e
+      and e.kind is :invalid
   })
 }

@@ -25,7 +25,10 @@ pub fn add_first_admin() {
     "ADMIN_PASSWORD",
     database,
     Role.admin.rank(),
-    (draft, admin) => { draft.state.names.insert(admin.id, name) },
+    (draft, admin) => {
+      draft.state.names.insert(admin.id, name)
+      draft.state.update_handlers(draft.tx, admin.id)
+    },
   )
 }
 
@@ -71,14 +74,15 @@ Invitation is backend.Change {
   }
 }
 
-export mutation set_role(admin: Staff, edit _db: State, edit tx: Tx, id: Text, role: Role) {
+export mutation set_role(admin: Staff, edit db: State, edit tx: Tx, id: Text, role: Role) {
   members.set_role(edit tx, id, role.rank(), members.as_staff(admin), database)
+  db.update_handlers(tx, id)
 }
 
 // For someone who has left. They're signed out and can't sign in, and their rows stay.
 export mutation set_disabled(
   admin: Staff,
-  edit _db: State,
+  edit db: State,
   edit tx: Tx,
   id: Text,
   is_disabled: Bool,
@@ -88,4 +92,6 @@ export mutation set_disabled(
   } else {
     members.enable(edit tx, id, members.as_staff(admin), database)
   }
+
+  db.update_handlers(tx, id)
 }

@@ -3,6 +3,8 @@ import server/backend
 import server/http
 import ./account
 import ./account_mail
+import ./case_file
+import ./directory
 import ./filing
 import ./lists
 import ./people
@@ -19,6 +21,8 @@ pub fn config() -> http.Config {
 // A file's add_routes serves its queries and mutations.
 pub fn add(edit router: backend.Router) {
   account.add_routes(edit router)
+  case_file.add_routes(edit router)
+  directory.add_routes(edit router)
   filing.add_routes(edit router)
   lists.add_routes(edit router)
   people.add_routes(edit router)

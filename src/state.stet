@@ -21,6 +21,7 @@ pub ComplaintIndexes is store.Indexes<Text, Complaint> {
 // A table that isn't `pub` can only be reached through access.stet.
 pub type State {
   pub names: store.Table<Text, UserName> = store.Table(),  // by user id
+  pub handlers: store.Table<Text, ()> = store.Table(),     // those who can take a complaint today
   complaints: store.Table<Text, Complaint, store.InMemory, ComplaintIndexes> = store.Table(),
 }
 
@@ -45,13 +46,19 @@ pub State is saved_state.Stored {
   // This runs after every change, whichever mutation, job or sign-up made it, and nothing is saved
   // if a rule is broken. Each `proved require` also shows that no mutation can break that rule.
   fn rules(before: State, after: State, edit tx: saved_state.Tx) {
-    State { names, complaints } = after
+    State { names, handlers, complaints } = after
 
     only_own_name = names.all_changes(before.names, (member_id, _, _) => member_id == tx.user_id)
     tx.guard_rule(
       "only an admin can set someone else's name",
       only_own_name or tx.role >= Role.admin.rank(),
     )
+
+    roster_agrees = handlers.all_changes(
+      before.handlers,
+      (id, _, _) => handlers.has(id) == is_serving(tx, id),
+    ) and tx.members.new_roles().all(it => handlers.has(it.id) == is_serving(tx, it.id))
+    tx.guard_rule("the list of handlers follows the accounts", roster_agrees)
 
     starts_fresh = complaints.all_changes(before.complaints, (_, was, now) => {
       (none, some(filed)) = (was, now) else return true
@@ -105,3 +112,21 @@ fn State.all_edits(self, before: State, is_allowed: fn(Complaint, Complaint) -> 
 }
 
 pub fn State.name_of(self, user_id: Str) -> Text { @names.get(user_id) else "" }
+
+pub fn State.add_complaint(edit self, id: Str, take filed: Complaint) {
+  if @complaints.has(id) {
+    fail calls.invalid("That didn't go through. Please send it again.")
+  }
+
+  @complaints.insert(id, filed)
+}
+
+// A query can't read the accounts, so call this after each change to one.
+pub fn State.update_handlers(edit self, tx: saved_state.Tx, id: Str) {
+  if is_serving(tx, id) { @handlers.put(id, ()) } else { @handlers.remove(id) }
+}
+
+fn is_serving(tx: saved_state.Tx, id: Str) -> Bool {
+  account = tx.members.get(id) else return false
+  account.role >= Role.handler.rank() and not account.disabled and not account.invited
+}

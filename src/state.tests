@@ -92,3 +92,10 @@ test "only its handler rules, in their own name, on every point in dispute" {
 fn both_heard_by(handler_id: Str) -> Complaint {
   anns_complaint(List.filled(2, heard_by([handler_id])))
 }
+
+test "nobody is listed as a handler unless their account says so" {
+  before = State {}
+  var after = copy before
+  after.handlers.put("ann", ())
+  expect broken_rule("bo", :admin, before, after) == "the list of handlers follows the accounts"
+}

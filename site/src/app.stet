@@ -1,10 +1,11 @@
 // The page. Each screen is a view with an address, in one of the files that's imported here.
 import calls { CallError }
 import site
-import ./layout { Layout }
 import ./account_screen
+import ./complaint_screen
 import ./filing_screen
 import ./home_screen
+import ./layout { Layout }
 import ./people_screen
 import ./reset_screens
 import ./welcome { Welcome }

@@ -6,6 +6,7 @@ import router
 import ../../share/procedure { max_points }
 import ../../src/filing { NewComplaint, NewPoint }
 import ./layout { Field, LongField, Shell }
+import ./subject_picker { SubjectPicker }
 import ./welcome { HowItWorks }
 
 view FilingScreen() at "/new" in Shell {
@@ -27,9 +28,9 @@ view FilingForm() {
     edits={edit @draft}
     key={1}
     on.submit={
-      _ = await Server.filing.file(form)
+      id = await Server.filing.file(form)
       form.reset()
-      router.push("/")
+      router.push("/complaints/{id}")
     }
   >
     <Field
@@ -38,6 +39,7 @@ view FilingForm() {
       required
       placeholder="In a few words, what is this about?"
     />
+    <SubjectPicker chosen={@draft.subjects.value() else []} on.change={@draft.subjects.set(value)}/>
     for i, _point in @draft.points {
       <PointFields
         number={i + 1}

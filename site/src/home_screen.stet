@@ -13,7 +13,7 @@ view HomeScreen() at "/" in Shell {
   <ul class="list">
     for summary in @mine {
       <li>
-        <h3>{summary.title}</h3>
+        <h3><a href="/complaints/{summary.id}">{summary.title}</a></h3>
         <small>
           "{summary.point_count.with_noun("point", "points")} · {locale.moment_date(summary.filed_at)}"
         </small>

@@ -70,3 +70,8 @@ pub view Field(label: Str, ...input) {<div><label>{label} <input .../></label></
 pub view LongField(label: Str, ...textarea) {
   <div><label>{label} <textarea ...></textarea></label></div>
 }
+
+// One part of the column beside a complaint.
+pub view Panel(title: Str, children: view(), ...div) {
+  <div class="panel" ...><h2 class="eyebrow">{title}</h2>children()</div>
+}

@@ -1,0 +1,36 @@
+// One complaint, with all that has been decided and whatever the user can do next.
+import locale
+import ../../src/case_file { CaseFile }
+import ./layout { Panel, Shell }
+import ./point_card { PointCard }
+
+view ComplaintScreen(id: Text) at "/complaints/{id}" in Shell {
+  live file = await Server.case_file.open(id)
+
+  // A browser's history keeps the title, so that has only the reference.
+  <title>"Complaint {id}"</title>
+  <header>
+    <hgroup>
+      <h1>{@file.title}</h1>
+      <p>"{id} · Made by {@file.member} on {locale.moment_date(@file.filed_at, :long)}"</p>
+    </hgroup>
+  </header>
+  <div class="with-aside">
+    <div class="stack">
+      for point in @file.points { <PointCard point={point}/> }
+    </div>
+    <aside class="panels">
+      <SubjectsPanel file={@file}/>
+    </aside>
+  </div>
+}
+
+view SubjectsPanel(file: CaseFile) {
+  <Panel title="Who it's about" id="about">
+    if file.subjects.is_empty() {
+      <p class="muted">"Nobody is named."</p>
+    } else {
+      <p><strong>{locale.list(file.subjects)}</strong>", who can't open it."</p>
+    }
+  </Panel>
+}

@@ -1,0 +1,37 @@
+// The people and the complaint that most scenes begin with.
+import test_tabs { BrowserTab }
+import server/scenarios { TestClient }
+import ./directory { Person }
+import ./filing { NewComplaint, about_the_shed }
+import ./people { invited }
+import ./roles { Role }
+
+pub data Actor { client: TestClient, id: Text }
+
+pub fn Actor.new(name: Str, role: Role) -> Actor {
+  (client, id) = invited(name, role)
+  Actor { client, id }
+}
+
+// Ann has made a complaint of three points about Sam, who is an admin. Hal, Ida and Joe are
+// handlers, and so is the server's first admin.
+pub data Cast { id: Text, ann: Actor, sam: Actor, hal: Actor, ida: Actor, joe: Actor }
+
+pub fn Cast.new() -> Cast {
+  (ann, sam) = (Actor("ann", :member), Actor("sam", :admin))
+  id = ann.client.send(Server.filing.file(naming([sam.id])))
+  Cast {
+    id,
+    ann,
+    sam,
+    hal: Actor("hal", :handler),
+    ida: Actor("ida", :handler),
+    joe: Actor("joe", :handler),
+  }
+}
+
+pub fn naming(ids: [Text]) -> NewComplaint {
+  NewComplaint { ..about_the_shed(), subjects: ids.map(id => Person { id, name: "" }) }
+}
+
+pub fn Cast.open_as(self, actor: Actor) -> BrowserTab { actor.client.open_tab("/complaints/{@id}") }
