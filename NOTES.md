@@ -34,3 +34,6 @@ Whatever their role:
 ## Other rules
 - An account can be disabled but never deleted, so that its address stays tied to any complaint that names it.
 - A complaint has from 1 to 20 points. It may name anyone else who has an account, or nobody. Only those picked under "Who is it about?" are shut out, and not those whom its words mention.
+- Only a handler who is eligible for a stage can take it or assign it, so nobody picks who hears the appeal against their own finding.
+- Findings are due 14 days after a complaint or an appeal. Until then, only its handler or an eligible admin can reassign it. After that, any eligible handler can. Being late decides nothing.
+- A complaint whose handler is demoted or disabled is free for another to take.

@@ -3,6 +3,7 @@ import ./wording { Reason, Remedy }
 
 pub const final_stage = 3
 pub const max_points = 20
+pub const days_for_findings = 14
 
 // A handler who upholds a point says what will be done, which may be less than was asked for.
 pub type Verdict = upheld(remedy: Remedy) | rejected

@@ -35,3 +35,36 @@ pub fn State.own_complaints(self, user: User) -> List<ComplaintRow> {
     .map(row => ComplaintRow { id: row.key(), complaint: row.value() })
     .filter(row => may_open(row.complaint, user.id, user.role))
 }
+
+// ## Choosing a handler
+
+// A handler who has been demoted or disabled no longer has the complaint.
+pub fn State.handler_of(self, filed: Complaint) -> Text? {
+  if filed.handler_id is some(id) and @handlers.has(id) { id } else { none }
+}
+
+// Returns why someone who can open a complaint may not choose its handler, or none if they may.
+fn State.assigning_refusal(self, filed: Complaint, user_id: Str, rank: Int, now: Moment) -> Text? {
+  if filed.phase() != :awaiting_findings { return "This complaint isn't waiting for findings." }
+  if filed.conflict_of(user_id) is not none {
+    return "Only a handler who is eligible for this stage can choose who hears it."
+  }
+
+  is_anothers = @handler_of(filed) is some(id) and id != user_id
+  may_take_over = rank >= Role.admin.rank() or filed.is_overdue(now)
+  if is_anothers and not may_take_over { return "Another handler has this complaint now." }
+  none
+}
+
+pub fn State.may_assign(self, user: User, filed: Complaint, now: Moment) -> Bool {
+  @assigning_refusal(filed, user.id, user.role, now) is none
+}
+
+pub fn State.complaint_to_assign(self, tx: saved_state.Tx, id: Str) -> Complaint {
+  filed = @complaint_for(tx.user_id, tx.role, id)
+  if @assigning_refusal(filed, tx.user_id, tx.role, tx.now) is some(why) {
+    fail calls.forbidden(why)
+  }
+
+  filed
+}

@@ -38,8 +38,12 @@ test "only an admin can tell what a member's email address is" with scenarios {
 fn set_up_users(name: Str) -> Customer {
   (user, signed_out, admin) = (joined(name), joined("old-{name}"), signed_in("admin"))
   expect signed_out.post("/_calls/sign_out", "").status() == 204
-  ((handler, _), (leaver, leaver_id)) =
-    (invited("handler-{name}", :handler), invited("left-{name}", :handler))
+
+  // Handlers are known to every member, so their names mustn't count as this one's data.
+  ((handler, _), (leaver, leaver_id)) = (
+    invited("handler-{name.first_bytes(1)}", :handler),
+    invited("leaver-{name.first_bytes(1)}", :handler),
+  )
   Customer {
     people: [user],
     staff: [copy admin, copy handler],  // They may see every user's data.

@@ -1,6 +1,7 @@
 // One complaint, as it's shown to someone who may open it.
-import server/backend { User }
+import server/backend { Now, User }
 import ../share/procedure { Phase, Standing }
+import ./complaint { Complaint }
 import ./point { Point }
 import ./state { State }
 
@@ -11,14 +12,22 @@ pub data CaseFile {
   is_mine: Bool,
   subjects: List<Text>,
   filed_at: Moment,
+  progress: Progress,
+  points: List<ShownPoint>,
+}
+
+pub data Progress {
   phase: Phase,
   stage: Int,
-  points: List<ShownPoint>,
+  handler: Text?,
+  moved_at: Moment,
+  due_at: Moment?,
+  is_overdue: Bool,
 }
 
 pub data ShownPoint { key number: Int, grievance: Text, remedy: Text, standing: Standing }
 
-export query open(user: User, db: State, id: Text) -> CaseFile {
+export query open(user: User, db: State, now: Now, id: Text) -> CaseFile {
   filed = db.open_complaint(user, id)
   CaseFile {
     id,
@@ -27,9 +36,19 @@ export query open(user: User, db: State, id: Text) -> CaseFile {
     is_mine: filed.member_id == user.id,
     subjects: filed.subject_ids.map(it => db.name_of(it)),
     filed_at: filed.filed_at,
+    progress: progress_of(db, filed, now),
+    points: List.filled_by(filed.points.size, i => show_point(i + 1, filed.points[i])),
+  }
+}
+
+pub fn progress_of(db: State, filed: Complaint, now: Moment) -> Progress {
+  Progress {
     phase: filed.phase(),
     stage: filed.stage(),
-    points: List.filled_by(filed.points.size, i => show_point(i + 1, filed.points[i])),
+    handler: db.handler_of(filed).map(id => db.name_of(id)),
+    moved_at: filed.last_moved_at(),
+    due_at: filed.due_at(),
+    is_overdue: filed.is_overdue(now),
   }
 }
 

@@ -1,6 +1,9 @@
 // The people and the complaint that most scenes begin with.
+import calls { ExportCall, Seen }
 import test_tabs { BrowserTab }
 import server/scenarios { TestClient }
+import ./account { signed_in }
+import ./assigning
 import ./directory { Person }
 import ./filing { NewComplaint, about_the_shed }
 import ./people { invited }
@@ -35,3 +38,9 @@ pub fn naming(ids: [Text]) -> NewComplaint {
 }
 
 pub fn Cast.open_as(self, actor: Actor) -> BrowserTab { actor.client.open_tab("/complaints/{@id}") }
+
+// The call that gives the complaint, as it stands now, to `handler`.
+pub fn Cast.assigning(self, handler: Actor) -> ExportCall<()> {
+  bench = signed_in("admin").send(Server.assigning.bench(@id))
+  Server.assigning.assign(Seen.of(bench.assignment), handler.id)
+}

@@ -1,7 +1,7 @@
 // A complaint, and the two steps that move it on: a handler's findings and the member's answers.
 // Who may take a step is decided in access.stet.
 import calls
-import ../share/procedure { Answer, Phase, Ruling, Standing, max_points }
+import ../share/procedure { Answer, Phase, Ruling, Standing, days_for_findings, max_points }
 import ../share/wording { Title }
 import ./point { Finding, Point }
 
@@ -41,6 +41,15 @@ pub fn Complaint.last_moved_at(self) -> Moment {
   }
 
   latest
+}
+
+// This is a target, and missing it decides nothing. A change of handler doesn't put it back.
+pub fn Complaint.due_at(self) -> Moment? {
+  if @phase() == :awaiting_findings { @last_moved_at() + 24h * days_for_findings } else { none }
+}
+
+pub fn Complaint.is_overdue(self, now: Moment) -> Bool {
+  @due_at() is some(due_at) and now > due_at
 }
 
 // ## Who can hear it

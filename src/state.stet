@@ -82,6 +82,14 @@ pub State is saved_state.Stored {
     kept_subjects_out = tx.keeps_rule("nobody changes a complaint that names them", not_by_subject)
     proved require kept_subjects_out
 
+    is_impartial = after.all_edits(before, (was, now) => {
+      chosen = now.handler_id else return true
+      was.handler_id == chosen or now.conflict_of(chosen) is none
+    })
+
+    kept_impartial = tx.keeps_rule("a complaint only goes to someone eligible", is_impartial)
+    proved require kept_impartial
+
     member_answers = after.all_edits(before, (was, now) => {
       tx.user_id == was.member_id or changes.adds_no_answer(was, now)
     })
@@ -120,6 +128,8 @@ pub fn State.add_complaint(edit self, id: Str, take filed: Complaint) {
 
   @complaints.insert(id, filed)
 }
+
+pub fn State.put_complaint(edit self, id: Str, take filed: Complaint) { @complaints.put(id, filed) }
 
 // A query can't read the accounts, so call this after each change to one.
 pub fn State.update_handlers(edit self, tx: saved_state.Tx, id: Str) {

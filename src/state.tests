@@ -69,6 +69,13 @@ test "nobody changes a complaint that names them" {
   expect broken_by("sam", was, now) == "nobody changes a complaint that names them"
 }
 
+test "a complaint doesn't go to its member, its subject or an earlier handler" {
+  was = anns_complaint([appealed(heard_by(["hal"]))])
+  expect broken_by("ida", was, Complaint { ..was, handler_id: "joe" }) == ""
+  now = Complaint { ..was, handler_id: each("ann", "sam", "hal") }
+  expect broken_by("ida", was, now) == "a complaint only goes to someone eligible"
+}
+
 test "only its member accepts or appeals" {
   point = heard_by(["hal"])
   (was, now) = (anns_complaint([point]), anns_complaint([each(accepted(point), appealed(point))]))

@@ -1,11 +1,15 @@
 // One complaint, with all that has been decided and whatever the user can do next.
 import locale
+import ../../src/assigning
 import ../../src/case_file { CaseFile }
+import ./handlers_panel { HandlersPanel }
 import ./layout { Panel, Shell }
 import ./point_card { PointCard }
+import ./progress { NextStep, StatusBadge }
 
 view ComplaintScreen(id: Text) at "/complaints/{id}" in Shell {
   live file = await Server.case_file.open(id)
+  live bench = await Server.assigning.bench(id)
 
   // A browser's history keeps the title, so that has only the reference.
   <title>"Complaint {id}"</title>
@@ -14,12 +18,15 @@ view ComplaintScreen(id: Text) at "/complaints/{id}" in Shell {
       <h1>{@file.title}</h1>
       <p>"{id} · Made by {@file.member} on {locale.moment_date(@file.filed_at, :long)}"</p>
     </hgroup>
+    <StatusBadge progress={@file.progress}/>
   </header>
   <div class="with-aside">
     <div class="stack">
+      <NextStep progress={@file.progress}/>
       for point in @file.points { <PointCard point={point}/> }
     </div>
     <aside class="panels">
+      if @file.progress.phase is :awaiting_findings { <HandlersPanel bench={@bench}/> }
       <SubjectsPanel file={@file}/>
     </aside>
   </div>

@@ -1,0 +1,55 @@
+// Who is eligible to hear a complaint at its present stage, and giving it to one of them.
+import calls { Seen }
+import server/backend { Now, Tx, User }
+import ./complaint { Complaint, Conflict }
+import ./state { State }
+
+// What a choice of handler rests on. If it changes before the choice arrives, that's refused.
+pub data Assignment { id: Text, stage: Int, handler_id: Text? }
+
+// A handler is eligible if they have no conflict.
+pub data Candidate { key id: Text, name: Text, is_me: Bool, conflict: Conflict? }
+
+pub data Bench { assignment: Assignment, candidates: List<Candidate>, may_assign: Bool }
+
+export query bench(user: User, db: State, now: Now, id: Text) -> Bench {
+  filed = db.open_complaint(user, id)
+  candidates = db.handlers.all().keys().map(it => Candidate {
+    id: it,
+    name: db.name_of(it),
+    is_me: it == user.id,
+    conflict: filed.conflict_of(it),
+  })
+
+  Bench {
+    assignment: assignment_of(db, id, filed),
+    candidates: candidates.sorted_by(it => (not it.is_me, it.name.lower_ascii())),
+    may_assign: db.may_assign(user, filed, now),
+  }
+}
+
+// With no `handler_id`, this hands the complaint back for someone else to take.
+export mutation assign(edit db: State, edit tx: Tx, seen: Seen<Assignment>, handler_id: Text?) {
+  id = seen.value.id
+  filed = db.complaint_to_assign(tx, id)
+  seen.check_unchanged(assignment_of(db, id, filed))
+  if handler_id is some(chosen) { check_eligible(db, filed, chosen) }
+  db.put_complaint(id, Complaint { ..filed, handler_id })
+}
+
+fn assignment_of(db: State, id: Str, filed: Complaint) -> Assignment {
+  Assignment { id, stage: filed.stage(), handler_id: db.handler_of(filed) }
+}
+
+fn check_eligible(db: State, filed: Complaint, handler_id: Str) {
+  claim succeeds == (db.handlers.has(handler_id) and filed.conflict_of(handler_id) is none)
+
+  if not db.handlers.has(handler_id) { fail calls.invalid("That person isn't a handler.") }
+  if filed.conflict_of(handler_id) is some(conflict) { fail calls.invalid(explain(conflict)) }
+}
+
+table explain(conflict: Conflict) -> Str {
+  :is_named   => "Nobody can hear a complaint that names them."
+  :complained => "Nobody can hear their own complaint."
+  :has_ruled  => "Nobody can rule on a point twice."
+}
