@@ -49,6 +49,19 @@ form > footer { align-items: center }
 .panel + .panel { padding-top: 1.25rem; border-top: 1px solid var(--border) }
 .panel > button { justify-self: start }
 
+.upheld { --ink: light-dark(#1b6b45, #6fd3a0); --wash: light-dark(#e1f2e8, #173526) }
+.rejected { --ink: light-dark(#9a3f1e, #f2a283); --wash: light-dark(#fbe9e0, #3d2218) }
+
+/* The fields that someone fills in under a point. */
+.your-turn { display: grid; max-width: none; gap: 0.75rem; padding: 1rem; border: 0; border-radius: var(--radius); background: color-mix(in oklab, var(--primary) 7%, var(--card)) }
+.your-turn > legend { float: left; margin: 0; font-weight: 600 }
+.your-turn > *, .your-turn label { max-width: none }
+.your-turn > .link { justify-self: start }
+.radio-cards { display: grid; grid-template-columns: repeat(auto-fit, minmax(13rem, 1fr)); gap: 0.5rem }
+.radio-card { display: flex; gap: 0.625rem; padding: 0.625rem 0.75rem; border: 1px solid var(--border); border-radius: var(--radius); background: var(--card); cursor: pointer }
+.radio-card:has(:checked) { border-color: var(--primary); box-shadow: 0 0 0 1px var(--primary) }
+.radio-card small { display: block; color: var(--muted-foreground) }
+
 /* Text that someone typed keeps its line breaks. */
 .written { white-space: pre-wrap; overflow-wrap: anywhere }
 

@@ -68,3 +68,20 @@ pub fn State.complaint_to_assign(self, tx: saved_state.Tx, id: Str) -> Complaint
 
   filed
 }
+
+// ## Ruling and answering
+
+fn is_its_handler(filed: Complaint, user_id: Str) -> Bool {
+  filed.handler_id == user_id and filed.conflict_of(user_id) is none
+}
+
+pub fn may_hear(user: User, filed: Complaint) -> Bool { is_its_handler(filed, user.id) }
+
+pub fn State.complaint_to_hear(self, tx: saved_state.Tx, id: Str) -> Complaint {
+  filed = @complaint_for(tx.user_id, tx.role, id)
+  if not is_its_handler(filed, tx.user_id) {
+    fail calls.forbidden("This complaint isn't with you, so you can't rule on it.")
+  }
+
+  filed
+}

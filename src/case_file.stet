@@ -1,6 +1,7 @@
 // One complaint, as it's shown to someone who may open it.
 import server/backend { Now, User }
-import ../share/procedure { Phase, Standing }
+import ../share/procedure { Phase, Standing, Verdict }
+import ../share/wording { Remedy }
 import ./complaint { Complaint }
 import ./point { Point }
 import ./state { State }
@@ -10,6 +11,7 @@ pub data CaseFile {
   title: Text,
   member: Text,
   is_mine: Bool,
+  may_hear: Bool,
   subjects: List<Text>,
   filed_at: Moment,
   progress: Progress,
@@ -25,7 +27,15 @@ pub data Progress {
   is_overdue: Bool,
 }
 
-pub data ShownPoint { key number: Int, grievance: Text, remedy: Text, standing: Standing }
+pub data ShownPoint {
+  key number: Int,
+  grievance: Text,
+  remedy: Remedy,
+  standing: Standing,
+  findings: List<ShownFinding>,
+}
+
+pub data ShownFinding { key stage: Int, handler: Text, verdict: Verdict, reason: Text, at: Moment }
 
 export query open(user: User, db: State, now: Now, id: Text) -> CaseFile {
   filed = db.open_complaint(user, id)
@@ -34,10 +44,11 @@ export query open(user: User, db: State, now: Now, id: Text) -> CaseFile {
     title: filed.title,
     member: db.name_of(filed.member_id),
     is_mine: filed.member_id == user.id,
+    may_hear: state.may_hear(user, filed),
     subjects: filed.subject_ids.map(it => db.name_of(it)),
     filed_at: filed.filed_at,
     progress: progress_of(db, filed, now),
-    points: List.filled_by(filed.points.size, i => show_point(i + 1, filed.points[i])),
+    points: List.filled_by(filed.points.size, i => show_point(db, i + 1, filed.points[i])),
   }
 }
 
@@ -52,11 +63,23 @@ pub fn progress_of(db: State, filed: Complaint, now: Moment) -> Progress {
   }
 }
 
-fn show_point(number: Int, point: Point) -> ShownPoint {
+fn show_point(db: State, number: Int, point: Point) -> ShownPoint {
   ShownPoint {
     number,
     grievance: point.grievance,
     remedy: point.remedy,
     standing: point.standing(),
+    findings: List.filled_by(point.findings.size, i => show_finding(db, point, i)),
+  }
+}
+
+fn show_finding(db: State, point: Point, index: Int) -> ShownFinding {
+  finding = point.findings[index]
+  ShownFinding {
+    stage: index + 1,
+    handler: db.name_of(finding.handler_id),
+    verdict: finding.verdict,
+    reason: finding.reason,
+    at: finding.at,
   }
 }

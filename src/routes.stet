@@ -5,6 +5,7 @@ import ./account
 import ./account_mail
 import ./assigning
 import ./case_file
+import ./deciding
 import ./directory
 import ./filing
 import ./lists
@@ -24,6 +25,7 @@ pub fn add(edit router: backend.Router) {
   account.add_routes(edit router)
   assigning.add_routes(edit router)
   case_file.add_routes(edit router)
+  deciding.add_routes(edit router)
   directory.add_routes(edit router)
   filing.add_routes(edit router)
   lists.add_routes(edit router)

@@ -2,6 +2,7 @@
 import locale
 import ../../src/assigning
 import ../../src/case_file { CaseFile }
+import ./findings_form { FindingsForm }
 import ./handlers_panel { HandlersPanel }
 import ./layout { Panel, Shell }
 import ./point_card { PointCard }
@@ -23,7 +24,11 @@ view ComplaintScreen(id: Text) at "/complaints/{id}" in Shell {
   <div class="with-aside">
     <div class="stack">
       <NextStep progress={@file.progress}/>
-      for point in @file.points { <PointCard point={point}/> }
+      if @file.may_hear {
+        <FindingsForm file={@file}/>
+      } else {
+        for point in @file.points { <PointCard point={point}/> }
+      }
     </div>
     <aside class="panels">
       if @file.progress.phase is :awaiting_findings { <HandlersPanel bench={@bench}/> }

@@ -71,6 +71,13 @@ pub view LongField(label: Str, ...textarea) {
   <div><label>{label} <textarea ...></textarea></label></div>
 }
 
+pub view RadioCard(title: Str, hint: Str, ...input) {
+  <label class="radio-card">
+    <input type="radio" required .../>
+    <span><strong>{title}</strong><small>{hint}</small></span>
+  </label>
+}
+
 // One part of the column beside a complaint.
 pub view Panel(title: Str, children: view(), ...div) {
   <div class="panel" ...><h2 class="eyebrow">{title}</h2>children()</div>

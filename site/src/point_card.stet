@@ -1,13 +1,49 @@
-// One point of a complaint. Its children are the fields for whatever the user can add to it.
-import ../../src/case_file { ShownPoint }
+// One point of a complaint, and all that has been said about it.
+import locale
+import ../../share/procedure { Standing, Verdict }
+import ../../src/case_file { ShownFinding, ShownPoint }
 
+// Its children are the fields for whatever the user can add.
 pub view PointCard(point: ShownPoint, children: view()) {
   <article class="card point" id="point-{point.number}">
     <div class="row">
       <h2>"Point {point.number}"</h2>
+      <span class="badge end standing">{standing_text(point.standing)}</span>
     </div>
     <p class="written grievance">{point.grievance}</p>
     <p class="written"><strong>"Remedy sought: "</strong>{point.remedy}</p>
+    <ol class="thread">
+      for finding in point.findings { <FindingEntry finding={finding}/> }
+    </ol>
     children()
   </article>
+}
+
+view FindingEntry(finding: ShownFinding) {
+  <li
+    class="finding"
+    class.upheld={finding.verdict is :upheld(_)}
+    class.rejected={finding.verdict is :rejected}
+  >
+    <p>
+      <strong class="verdict">"{verdict_text(finding.verdict)} at stage {finding.stage}"</strong>
+      <small class="muted">" by {finding.handler}, {locale.moment_date(finding.at)}"</small>
+    </p>
+    <p class="written">{finding.reason}</p>
+    if finding.verdict is :upheld(remedy) {
+      <p class="written"><strong>"What will be done: "</strong>{remedy}</p>
+    }
+  </li>
+}
+
+pub table verdict_text(verdict: Verdict) -> Str {
+  :upheld(_) => "Upheld"
+  :rejected  => "Rejected"
+}
+
+pub table standing_text(standing: Standing) -> Str {
+  :awaiting_finding => "Awaiting a finding"
+  :awaiting_answer  => "Open to appeal"
+  :accepted         => "Accepted"
+  :final            => "Finally decided"
 }

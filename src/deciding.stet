@@ -1,0 +1,20 @@
+// Deciding a complaint's points. Each mutation takes the `stage` that its form was written for, so
+// that a form which was left open can't be taken for a later stage's.
+import calls { Seen }
+import server/backend { Tx }
+import ../share/procedure { Ruling }
+import ./state { State }
+
+const moved_on = "This complaint has moved to another stage. Read it again before you go on."
+
+export mutation issue_findings(
+  edit db: State,
+  edit tx: Tx,
+  id: Text,
+  stage: Seen<Int>,
+  rulings: List<Ruling>,
+) {
+  filed = db.complaint_to_hear(tx, id)
+  stage.check_unchanged(filed.stage(), message: moved_on)
+  db.put_complaint(id, filed.with_findings(tx.user_id, rulings, tx.now))
+}
