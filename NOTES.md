@@ -38,3 +38,4 @@ Whatever their role:
 - Findings are due 14 days after a complaint or an appeal. Until then, only its handler or an eligible admin can reassign it. After that, any eligible handler can. Being late decides nothing.
 - A complaint whose handler is demoted or disabled is free for another to take.
 - A handler issues all of a stage's findings together. One that upholds a point also says what will be done, which may be less than was sought.
+- The member answers all of a stage's findings together, with no deadline. They can appeal a point that was upheld, and the next finding replaces it even if it gives them less.

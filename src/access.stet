@@ -85,3 +85,12 @@ pub fn State.complaint_to_hear(self, tx: saved_state.Tx, id: Str) -> Complaint {
 
   filed
 }
+
+pub fn State.complaint_to_answer(self, tx: saved_state.Tx, id: Str) -> Complaint {
+  filed = @complaint_for(tx.user_id, tx.role, id)
+  if filed.member_id != tx.user_id {
+    fail calls.forbidden("Only the member who made this complaint can do that.")
+  }
+
+  filed
+}

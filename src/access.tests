@@ -1,7 +1,13 @@
+import calls { Seen }
 import server/access_test { Customer }
-import server/scenarios { anonymous }
+import server/scenarios { TestClient, anonymous }
 import server/two_worlds
 import ./account { joined, signed_in }
+import ./assigning { Assignment }
+import ./cast { naming }
+import ./complaint { accept, appeal, reject, uphold }
+import ./deciding
+import ./filing { NewComplaint }
 import ./main { play }
 import ./people { invited }
 
@@ -40,10 +46,21 @@ fn set_up_users(name: Str) -> Customer {
   expect signed_out.post("/_calls/sign_out", "").status() == 204
 
   // Handlers are known to every member, so their names mustn't count as this one's data.
-  ((handler, _), (leaver, leaver_id)) = (
+  ((handler, handler_id), (leaver, leaver_id)) = (
     invited("handler-{name.first_bytes(1)}", :handler),
     invited("leaver-{name.first_bytes(1)}", :handler),
   )
+
+  id = user.send(Server.filing.file(NewComplaint {
+    ..naming([handler_id]),
+    title: "{name}'s shed",
+  }))
+
+  leaver.send(
+    Server.assigning.assign(Seen.of(Assignment { id, stage: 1, handler_id: none }), leaver_id)
+  )
+  leaver.send(Server.deciding.issue_findings(id, Seen.of(1), [uphold(1), reject(2), reject(3)]))
+  user.send(Server.deciding.answer_findings(id, Seen.of(1), [accept(1), appeal(2), appeal(3)]))
   Customer {
     people: [user],
     staff: [copy admin, copy handler],  // They may see every user's data.

@@ -3,7 +3,7 @@ import server/backend { Now, User }
 import ../share/procedure { Phase, Standing, Verdict }
 import ../share/wording { Remedy }
 import ./complaint { Complaint }
-import ./point { Point }
+import ./point { Appeal, Point }
 import ./state { State }
 
 pub data CaseFile {
@@ -33,9 +33,17 @@ pub data ShownPoint {
   remedy: Remedy,
   standing: Standing,
   findings: List<ShownFinding>,
+  accepted_at: Moment?,
 }
 
-pub data ShownFinding { key stage: Int, handler: Text, verdict: Verdict, reason: Text, at: Moment }
+pub data ShownFinding {
+  key stage: Int,
+  handler: Text,
+  verdict: Verdict,
+  reason: Text,
+  at: Moment,
+  appeal: Appeal?,
+}
 
 export query open(user: User, db: State, now: Now, id: Text) -> CaseFile {
   filed = db.open_complaint(user, id)
@@ -70,6 +78,7 @@ fn show_point(db: State, number: Int, point: Point) -> ShownPoint {
     remedy: point.remedy,
     standing: point.standing(),
     findings: List.filled_by(point.findings.size, i => show_finding(db, point, i)),
+    accepted_at: point.accepted_at,
   }
 }
 
@@ -81,5 +90,6 @@ fn show_finding(db: State, point: Point, index: Int) -> ShownFinding {
     verdict: finding.verdict,
     reason: finding.reason,
     at: finding.at,
+    appeal: point.appeals.get(index),
   }
 }

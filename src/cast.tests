@@ -2,8 +2,12 @@
 import calls { ExportCall, Seen }
 import test_tabs { BrowserTab }
 import server/scenarios { TestClient }
+import ../share/procedure { Answer, Ruling }
 import ./account { signed_in }
 import ./assigning
+import ./case_file
+import ./complaint { accept, appeal, reject, uphold }
+import ./deciding
 import ./directory { Person }
 import ./filing { NewComplaint, about_the_shed }
 import ./people { invited }
@@ -43,4 +47,26 @@ pub fn Cast.open_as(self, actor: Actor) -> BrowserTab { actor.client.open_tab("/
 pub fn Cast.assigning(self, handler: Actor) -> ExportCall<()> {
   bench = signed_in("admin").send(Server.assigning.bench(@id))
   Server.assigning.assign(Seen.of(bench.assignment), handler.id)
+}
+
+// Has a handler take the complaint and issue their findings.
+pub fn Cast.hear(self, handler: Actor, rulings: List<Ruling>) {
+  handler.client.send(@assigning(handler))
+  handler.client.send(Server.deciding.issue_findings(@id, @stage(), rulings))
+}
+
+pub fn Cast.answer(self, answers: List<Answer>) {
+  @ann.client.send(Server.deciding.answer_findings(@id, @stage(), answers))
+}
+
+fn Cast.stage(self) -> Seen<Int> {
+  Seen.of(@ann.client.send(Server.case_file.open(@id)).progress.stage)
+}
+
+// Hal upholds point 1, and Ida rejects point 2 again. Only point 3 goes on to the final stage.
+pub fn Cast.reach_final_stage(self) {
+  @hear(@hal, [uphold(1), reject(2), reject(3)])
+  @answer([accept(1), appeal(2), appeal(3)])
+  @hear(@ida, [reject(2), reject(3)])
+  @answer([accept(2), appeal(3)])
 }

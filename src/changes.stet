@@ -45,6 +45,10 @@ pub fn is_full_hearing(was: Complaint, now: Complaint, handler_id: Str) -> Bool 
 }
 
 fn all_points(was: Complaint, now: Complaint, holds: fn(Point, Point) -> Bool) -> Bool {
-  was.points.size == now.points.size
-    and List.filled_by(was.points.size, i => holds(was.points[i], now.points[i])).all(it => it)
+  if was.points.size != now.points.size { return false }
+  for i, earlier in was.points {
+    if not holds(earlier, now.points[i]) { return false }
+  }
+
+  true
 }

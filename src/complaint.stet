@@ -3,6 +3,7 @@
 import calls
 import ../share/procedure { Answer, Phase, Ruling, Standing, days_for_findings, max_points }
 import ../share/wording { Title }
+import ./changes
 import ./point { Finding, Point }
 
 // Whether it's closed isn't saved, but follows from its points, so the two can't disagree.
@@ -74,6 +75,10 @@ pub fn Complaint.conflict_of(self, person_id: Str) -> Conflict? {
 // Takes one ruling for each point that awaits a finding, and none for any other.
 pub fn Complaint.with_findings(self, handler_id: Str, rulings: [Ruling], at: Moment) -> Complaint {
   claim if succeeds { result.phase() != :awaiting_findings }
+  claim if succeeds { changes.keeps_the_record(self, result) }
+  claim if succeeds { changes.keeps_settled_points(self, result) }
+  claim if succeeds { changes.adds_no_answer(self, result) }
+  claim if succeeds { changes.is_full_hearing(self, result, handler_id) }
 
   if rulings.size != @points.count(it => it.standing() == :awaiting_finding) { refuse_rulings() }
   points = List.filled_by(@points.size, i => ruled(@points[i], i + 1, handler_id, rulings, at))
@@ -97,6 +102,9 @@ fn refuse_rulings() -> never {
 // Takes one answer for each point that awaits one, and none for any other.
 pub fn Complaint.with_answers(self, answers: [Answer], at: Moment) -> Complaint {
   claim if succeeds { not result.has_point(:awaiting_answer) }
+  claim if succeeds { changes.keeps_the_record(self, result) }
+  claim if succeeds { changes.keeps_settled_points(self, result) }
+  claim if succeeds { changes.adds_no_finding(self, result) }
 
   if answers.size != @points.count(it => it.standing() == :awaiting_answer) { refuse_answers() }
   points = List.filled_by(@points.size, i => answered(@points[i], i + 1, answers, at))

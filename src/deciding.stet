@@ -2,7 +2,7 @@
 // that a form which was left open can't be taken for a later stage's.
 import calls { Seen }
 import server/backend { Tx }
-import ../share/procedure { Ruling }
+import ../share/procedure { Answer, Ruling }
 import ./state { State }
 
 const moved_on = "This complaint has moved to another stage. Read it again before you go on."
@@ -17,4 +17,20 @@ export mutation issue_findings(
   filed = db.complaint_to_hear(tx, id)
   stage.check_unchanged(filed.stage(), message: moved_on)
   db.put_complaint(id, filed.with_findings(tx.user_id, rulings, tx.now))
+}
+
+export mutation answer_findings(
+  edit db: State,
+  edit tx: Tx,
+  id: Text,
+  stage: Seen<Int>,
+  answers: List<Answer>,
+) {
+  filed = db.complaint_to_answer(tx, id)
+  stage.check_unchanged(filed.stage(), message: moved_on)
+  if filed.phase() != :awaiting_answers {
+    fail calls.invalid("There are no findings waiting for your answer.")
+  }
+
+  db.put_complaint(id, filed.with_answers(answers, tx.now))
 }

@@ -1,9 +1,12 @@
+import tasks
 import test_tabs { BrowserTab, css }
 import server/scenarios { becomes_true, wait }
-import ./cast { Cast }
-import ./complaint { reject, uphold }
+import ./account { signed_in }
+import ./case_file
+import ./cast { Actor, Cast }
+import ./complaint { accept, appeal, reject, uphold }
 import ./main { play }
-import ./people
+import ./people { id_of }
 
 fn reject_by_form(tab: BrowserTab, number: Int) {
   tab.click("Reject point {number}")
@@ -72,5 +75,137 @@ test "a handler who is demoted can't finish their findings" with scenarios {
     cast.sam.client.send(Server.people.set_role(cast.hal.id, :member))
     ruling = Server.deciding.issue_findings(cast.id, Seen.of(1), [1, 2, 3].map(reject))
     expect cast.hal.client.send(ruling) fails e and e.kind is :not_found
+  })
+}
+
+// ## The member's answers
+
+test "only the point that's appealed moves up, to someone new" with scenarios, test_tabs {
+  play(() => {
+    cast = Cast()
+    cast.hear(cast.hal, [uphold(1), reject(2), reject(3)])
+    wait(48h)
+    ann = cast.open_as(cast.ann)
+    for choice in ["Accept point 1", "Appeal point 2", "Accept point 3"] { ann.click(choice) }
+    ann.type("Why is the finding wrong? Point 2", "I have receipts.")
+    expect ann.is_visible("This settles points 1 and 3 for good. Stage 2 will hear point 2.")
+    ann.click("Send answers")
+    expect ann.texts(css(".standing")) == ["Accepted", "Awaiting a finding", "Accepted"]
+    expect ann.is_visible("The stage 2 findings are due by March 17, 2027.")
+
+    ida = cast.open_as(cast.ida)
+    expect ida.texts(css("#point-2 .answer p")) == ["Appealed on Mar 3, 2027", "I have receipts."]
+    expect ida.texts(css(".eligible .name")) == ["ida", "Admin", "joe"]
+    expect ida.texts(css(".barred li")) == ["hal has already ruled.", "sam is named in it."]
+    ida.click("Take it")
+    expect ida.count(css("fieldset")) == 1
+    reject_by_form(ida, 2)
+    ida.click("Issue findings")
+
+    expect becomes_true(15s, () => ann.is_visible("Accept point 2"))
+    expect not ann.is_checked("Appeal point 2")
+    ann.click("Accept point 2")
+    ann.click("Send answers")
+    expect ann.has_text(css(".next-step"), "This closed on March 3, 2027")
+  })
+}
+
+test "an earlier handler can't hear an appeal, or choose who does" with scenarios {
+  play(() => {
+    cast = Cast()
+    cast.reach_final_stage()
+    for earlier in [cast.hal, cast.ida] {
+      expect cast.joe.client.send(cast.assigning(earlier)) fails e
+        and e.message == "Nobody can rule on a point twice."
+      expect earlier.client.send(cast.assigning(cast.joe)) fails e and e.kind is :forbidden
+      expect earlier.client.send(Server.deciding.issue_findings(cast.id, Seen.of(3), [
+        reject(3),
+      ])) fails e and e.kind is :forbidden
+    }
+  })
+}
+
+test "the third stage can't touch an accepted point, and can't be appealed"
+    with scenarios, test_tabs {
+  play(() => {
+    cast = Cast()
+    cast.reach_final_stage()
+    expect cast.hear(cast.joe, [reject(1), reject(3)]) fails e and e.kind is :invalid
+    cast.hear(cast.joe, [reject(3)])
+    expect cast.answer([appeal(3)]) fails e and e.message.contains("no findings waiting")
+    ann = cast.open_as(cast.ann)
+    expect ann.texts(css(".standing")) == ["Accepted", "Accepted", "Finally decided"]
+    expect ann.is_visible("Closed") and not ann.is_visible("Send answers")
+  })
+}
+
+test "an appeal that nobody can hear waits until there's a new handler" with scenarios, test_tabs {
+  play(() => {
+    cast = Cast()
+    cast.reach_final_stage()
+    kim = Actor("kim", :member)
+    for id in [cast.joe.id, id_of(cast.sam.client, "admin")] {
+      cast.sam.client.send(Server.people.set_role(id, :member))
+    }
+
+    expect cast.open_as(cast.ann).has_text(css("aside"), "No handler is eligible.")
+    cast.sam.client.send(Server.people.set_role(kim.id, :handler))
+    expect cast.open_as(kim).texts(css(".eligible .name")) == ["kim"]
+  })
+}
+
+test "only the member answers, and not with a form from an earlier stage" with scenarios {
+  play(() => {
+    cast = Cast()
+    cast.hear(cast.hal, [1, 2, 3].map(uphold))
+    accepting = Server.deciding.answer_findings(cast.id, Seen.of(1), [1, 2, 3].map(accept))
+    for other in [cast.hal.client, signed_in("admin")] {
+      expect other.send(accepting) fails e and e.kind is :forbidden
+    }
+
+    cast.answer([1, 2, 3].map(appeal))
+    cast.hear(cast.ida, [1, 2, 3].map(reject))
+    expect cast.ann.client.send(accepting) fails e and e.message == moved_on
+  })
+}
+
+test "findings that were written for stage 1 can't be issued on the appeal" with scenarios {
+  play(() => {
+    cast = Cast()
+    cast.hear(cast.hal, [1, 2, 3].map(reject))
+    cast.answer([1, 2, 3].map(appeal))
+    cast.ida.client.send(cast.assigning(cast.ida))
+    stale = Server.deciding.issue_findings(cast.id, Seen.of(1), [1, 2, 3].map(reject))
+    expect cast.ida.client.send(stale) fails e and e.message == moved_on
+  })
+}
+
+test "if the member answers on two devices at once, one set of answers counts" with scenarios {
+  play(() => {
+    cast = Cast()
+    cast.hear(cast.hal, [1, 2, 3].map(reject))
+    both = [[1, 2, 3].map(accept), [1, 2, 3].map(appeal)]
+    replies = simulate(only: [], () => tasks.map_index(2, i => {
+      cast.ann.client.post_call(Server.deciding.answer_findings(cast.id, Seen.of(1), both[i]))
+    }))
+
+    expect replies.count(it => it.status() == 200) == 1
+    is_closed = cast.ann.client.send(Server.case_file.open(cast.id)).progress.phase is :closed
+    expect is_closed == (replies[0].status() == 200)
+  })
+}
+
+test "findings are saved whole and once, even if the server crashes or its disk fails"
+    with scenarios {
+  set_time_limit(5m)
+  play(() => {
+    cast = Cast()
+    cast.hal.client.send(cast.assigning(cast.hal))
+    same_call = cast.hal.client.with_header("idempotency-key", "findings")
+    ruling = Server.deciding.issue_findings(cast.id, Seen.of(1), [1, 2, 3].map(reject))
+    _ = simulate(() => same_call.post_call(ruling))
+    same_call.send(ruling)
+    expect cast.ann.client.send(Server.case_file.open(cast.id)).points.map(it => it.findings.size)
+      == [1, 1, 1]
   })
 }

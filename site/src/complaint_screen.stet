@@ -2,6 +2,7 @@
 import locale
 import ../../src/assigning
 import ../../src/case_file { CaseFile }
+import ./answers_form { AnswersForm }
 import ./findings_form { FindingsForm }
 import ./handlers_panel { HandlersPanel }
 import ./layout { Panel, Shell }
@@ -23,9 +24,11 @@ view ComplaintScreen(id: Text) at "/complaints/{id}" in Shell {
   </header>
   <div class="with-aside">
     <div class="stack">
-      <NextStep progress={@file.progress}/>
+      <NextStep file={@file}/>
       if @file.may_hear {
         <FindingsForm file={@file}/>
+      } else if @file.is_mine and @file.progress.phase is :awaiting_answers {
+        <AnswersForm file={@file}/>
       } else {
         for point in @file.points { <PointCard point={point}/> }
       }

@@ -13,7 +13,25 @@ pub view PointCard(point: ShownPoint, children: view()) {
     <p class="written grievance">{point.grievance}</p>
     <p class="written"><strong>"Remedy sought: "</strong>{point.remedy}</p>
     <ol class="thread">
-      for finding in point.findings { <FindingEntry finding={finding}/> }
+      for finding in point.findings {
+        <FindingEntry finding={finding}/>
+        if finding.appeal is some(appeal) {
+          <li class="answer">
+            <p>
+              <strong>"Appealed"</strong>
+              <small class="muted">" on {locale.moment_date(appeal.at)}"</small>
+            </p>
+            <p class="written">{appeal.grounds}</p>
+          </li>
+        }
+      }
+      if point.accepted_at is some(at) {
+        <li class="answer">
+          <p>
+            <strong>"Accepted"</strong><small class="muted">" on {locale.moment_date(at)}"</small>
+          </p>
+        </li>
+      }
     </ol>
     children()
   </article>

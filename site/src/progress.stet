@@ -1,6 +1,6 @@
 // How far a complaint has come, and whom it's waiting for.
 import locale
-import ../../src/case_file { Progress }
+import ../../src/case_file { CaseFile, Progress }
 
 pub fn status_text(progress: Progress) -> Text {
   match progress.phase {
@@ -21,11 +21,23 @@ pub view StatusBadge(progress: Progress) {
   </span>
 }
 
-pub view NextStep(progress: Progress) {
-  <p class="next-step">
-    if progress.due_at is some(due_at) {
-      verb = if progress.is_overdue { "were" } else { "are" }
-      "The stage {progress.stage} findings {verb} due by {locale.moment_date(due_at, :long)}."
+pub view NextStep(file: CaseFile) {
+  live progress = file.progress
+
+  <p
+    class="alert next-step"
+    class.warning={@progress.is_overdue}
+    class.success={@progress.phase is :closed}
+  >
+    if @progress.due_at is some(due_at) {
+      verb = if @progress.is_overdue { "were" } else { "are" }
+      "The stage {@progress.stage} findings {verb} due by {locale.moment_date(due_at, :long)}."
+    } else if @progress.phase is :closed {
+      "This closed on {locale.moment_date(@progress.moved_at, :long)}, with every point accepted or finally decided."
+    } else if file.is_mine {
+      "The stage {@progress.stage} findings are in. Accept or appeal each one below."
+    } else {
+      "{file.member} has yet to answer the stage {@progress.stage} findings."
     }
   </p>
 }
