@@ -39,3 +39,4 @@ Whatever their role:
 - A complaint whose handler is demoted or disabled is free for another to take.
 - A handler issues all of a stage's findings together. One that upholds a point also says what will be done, which may be less than was sought.
 - The member answers all of a stage's findings together, with no deadline. They can appeal a point that was upheld, and the next finding replaces it even if it gives them less.
+- There's an outcome letter from the first findings on. It's headed "Outcome so far" until the complaint closes.

@@ -8,6 +8,7 @@ import ./case_file
 import ./deciding
 import ./directory
 import ./filing
+import ./letter
 import ./lists
 import ./people
 import ./reset
@@ -28,6 +29,7 @@ pub fn add(edit router: backend.Router) {
   deciding.add_routes(edit router)
   directory.add_routes(edit router)
   filing.add_routes(edit router)
+  letter.add_routes(edit router)
   lists.add_routes(edit router)
   people.add_routes(edit router)
   reset.add_routes(edit router)

@@ -121,6 +121,9 @@ fn State.all_edits(self, before: State, is_allowed: fn(Complaint, Complaint) -> 
 
 pub fn State.name_of(self, user_id: Str) -> Text { @names.get(user_id) else "" }
 
+// This is for other modules' claims. Code can't call it.
+pub spec fn State.saved_complaint(self, id: Text) -> Complaint? { @complaints.row(id) }
+
 pub fn State.add_complaint(edit self, id: Str, take filed: Complaint) {
   if @complaints.has(id) {
     fail calls.invalid("That didn't go through. Please send it again.")

@@ -6,6 +6,7 @@ import ./complaint_screen
 import ./filing_screen
 import ./home_screen
 import ./layout { Layout }
+import ./letter_screen
 import ./people_screen
 import ./reset_screens
 import ./welcome { Welcome }

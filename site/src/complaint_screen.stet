@@ -1,4 +1,5 @@
 // One complaint, with all that has been decided and whatever the user can do next.
+import icons { Icon }
 import locale
 import ../../src/assigning
 import ../../src/case_file { CaseFile }
@@ -21,6 +22,15 @@ view ComplaintScreen(id: Text) at "/complaints/{id}" in Shell {
       <p>"{id} · Made by {@file.member} on {locale.moment_date(@file.filed_at, :long)}"</p>
     </hgroup>
     <StatusBadge progress={@file.progress}/>
+    if @file.points.all(it => not it.findings.is_empty()) {
+      <a
+        class="button"
+        class.primary={@file.progress.phase is :closed}
+        href="/complaints/{id}/letter"
+      >
+        <Icon name={icons.mail_open}/>"Outcome letter"
+      </a>
+    }
   </header>
   <div class="with-aside">
     <div class="stack">

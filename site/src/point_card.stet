@@ -38,11 +38,7 @@ pub view PointCard(point: ShownPoint, children: view()) {
 }
 
 view FindingEntry(finding: ShownFinding) {
-  <li
-    class="finding"
-    class.upheld={finding.verdict is :upheld(_)}
-    class.rejected={finding.verdict is :rejected}
-  >
+  <li class="finding {verdict_class(finding.verdict)}">
     <p>
       <strong class="verdict">"{verdict_text(finding.verdict)} at stage {finding.stage}"</strong>
       <small class="muted">" by {finding.handler}, {locale.moment_date(finding.at)}"</small>
@@ -57,6 +53,11 @@ view FindingEntry(finding: ShownFinding) {
 pub table verdict_text(verdict: Verdict) -> Str {
   :upheld(_) => "Upheld"
   :rejected  => "Rejected"
+}
+
+pub table verdict_class(verdict: Verdict) -> Literal {
+  :upheld(_) => "upheld"
+  :rejected  => "rejected"
 }
 
 pub table standing_text(standing: Standing) -> Str {

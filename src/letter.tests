@@ -1,0 +1,59 @@
+import test_tabs { css }
+import server/scenarios { kill, start, wait }
+import ./cast { Actor, Cast }
+import ./complaint { reject, uphold }
+import ./main { play }
+
+test "the letter takes each point from the last stage that heard it" with scenarios, test_tabs {
+  play(() => {
+    cast = Cast()
+    cast.reach_final_stage()
+    wait(72h)
+    cast.hear(cast.joe, [uphold(3)])
+    kill()
+    start([])
+
+    tab = cast.open_as(cast.ann)
+    tab.click("Outcome letter")
+    expect tab.is_visible("Final outcome: The shed") and tab.is_visible("{cast.id} · March 4, 2027")
+    expect tab.is_visible("On March 1, 2027 you raised 3 points. We have upheld 2 and rejected 1.")
+    expect tab.texts(css(".outcome h2"))
+      == ["Point 1: Upheld", "Point 2: Rejected", "Point 3: Upheld"]
+    expect tab.texts(css(".reason"))
+      == ["We found: It's admitted.", "We found: Not shown.", "We found: It's admitted."]
+    expect tab.count(css(".granted", text: "What will be done: We'll put it right.")) == 2
+    expect tab.texts(css(".source")) == [
+      "Decided by hal at stage 1. You accepted this finding.",
+      "Decided by ida at stage 2. You accepted this finding.",
+      "Decided by joe at stage 3. This finding is final.",
+    ]
+  })
+}
+
+test "the letter isn't final while a point is in dispute" with scenarios, test_tabs {
+  play(() => {
+    cast = Cast()
+    cast.reach_final_stage()
+    tab = cast.open_as(cast.ann)
+    tab.click("Outcome letter")
+    expect tab.is_visible("Outcome so far: The shed")
+      and tab.has_text(css(".closing"), "still open")
+    expect tab.is_visible("Decided by ida at stage 2. You have appealed this finding.")
+  })
+}
+
+test "there's no letter before the first findings, and never one for an outsider"
+    with scenarios, test_tabs {
+  play(() => {
+    cast = Cast()
+    reading = Server.letter.assemble(cast.id)
+    expect not cast.open_as(cast.ann).is_visible("Outcome letter")
+    expect cast.ann.client.send(reading) fails e and e.message.contains("once the first findings")
+    cast.hear(cast.hal, [1, 2, 3].map(reject))
+    expect cast.ann.client.open_tab("/complaints/{cast.id}/letter")
+      .has_text(css(".opening"), "We have rejected each of them.")
+    for outsider in [cast.sam, Actor("bo", :member)] {
+      expect outsider.client.send(reading) fails e and e.kind is :not_found
+    }
+  })
+}
