@@ -26,3 +26,16 @@ test "its subject, another member and a visitor can't" with scenarios, test_tabs
     expect anonymous().send(Server.case_file.open(cast.id)) fails e and e.kind is :signed_out
   })
 }
+
+test "the map shows how far each point went, and locks the settled ones" with scenarios, test_tabs {
+  play(() => {
+    cast = Cast()
+    cast.reach_final_stage()
+    tab = cast.open_as(cast.ann)
+    expect tab.texts(css("#track-1 .pill")) == ["Upheld"]
+    expect tab.texts(css("#track-2 .pill")) == ["Rejected", "Rejected"]
+    expect tab.texts(css("#track-3 .pill")) == ["Rejected", "Rejected", "Waiting"]
+    expect tab.count(css("#track-2 .lock")) == 1 and tab.count(css("#track-3 .lock")) == 0
+    expect tab.count(css(".appealed")) == 3
+  })
+}

@@ -9,6 +9,7 @@ import ./handlers_panel { HandlersPanel }
 import ./layout { Panel, Shell }
 import ./point_card { PointCard }
 import ./progress { NextStep, StatusBadge }
+import ./stage_map { StageMap }
 
 view ComplaintScreen(id: Text) at "/complaints/{id}" in Shell {
   live file = await Server.case_file.open(id)
@@ -35,6 +36,7 @@ view ComplaintScreen(id: Text) at "/complaints/{id}" in Shell {
   <div class="with-aside">
     <div class="stack">
       <NextStep file={@file}/>
+      <StageMap points={@file.points}/>
       if @file.may_hear {
         <FindingsForm file={@file}/>
       } else if @file.is_mine and @file.progress.phase is :awaiting_answers {
