@@ -36,6 +36,19 @@ pub fn State.own_complaints(self, user: User) -> List<ComplaintRow> {
     .filter(row => may_open(row.complaint, user.id, user.role))
 }
 
+pub fn State.others_complaints(self, user: User) -> List<ComplaintRow> {
+  claim every row in result {
+    user.role >= 1 and not row.complaint.subject_ids.has(user.id)
+  }
+
+  if user.role < Role.handler.rank() { return [] }
+  @complaints.all()
+    .map(row => ComplaintRow { id: row.key(), complaint: row.value() })
+    .filter(
+      row => row.complaint.member_id != user.id and may_open(row.complaint, user.id, user.role)
+    )
+}
+
 // ## Choosing a handler
 
 // A handler who has been demoted or disabled no longer has the complaint.

@@ -37,7 +37,7 @@ test "a member's complaints are listed newest first, and only for them" with sce
     tab = begin_complaint(ann)
     tab.click("Send complaint")
     tab.visit("/")
-    expect tab.texts(css("li h3")) == ["The gate", "The shed"]
+    expect tab.texts(css("#mine h3")) == ["The gate", "The shed"]
     expect joined("bo").send(Server.lists.mine()).is_empty()
   })
 }

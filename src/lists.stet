@@ -1,20 +1,53 @@
-// The lists of complaints.
-import server/backend { User }
+// The lists of complaints: a member's own, and the handlers' desk.
+import server/backend { Now, User }
+import ./case_file { Progress, progress_of }
+import ./point { Point }
 import ./state { ComplaintRow, State }
 
-pub data Summary { key id: Text, title: Text, filed_at: Moment, point_count: Int }
-
-// The complaints that the user has made, newest first.
-export query mine(user: User, db: State) -> List<Summary> {
-  db.own_complaints(user).map(summarize).sorted_by(it => it.filed_at).reversed()
+pub data Summary {
+  key id: Text,
+  title: Text,
+  member: Text,
+  filed_at: Moment,
+  progress: Progress,
+  marks: List<Mark>,
+  is_with_me: Bool,
+  is_free_to_take: Bool,
 }
 
-fn summarize(row: ComplaintRow) -> Summary {
-  ComplaintRow { id, complaint } = row
+// How one point was settled, if it has been.
+pub type Mark = open | upheld | rejected
+
+// The complaints that the user has made, newest first.
+export query mine(user: User, db: State, now: Now) -> List<Summary> {
+  db.own_complaints(user)
+    .map(row => summarize(db, user, row, now))
+    .sorted_by(it => it.filed_at)
+    .reversed()
+}
+
+// Other people's complaints, starting with the one that has waited longest. A member gets none.
+export query desk(user: User, db: State, now: Now) -> List<Summary> {
+  db.others_complaints(user)
+    .map(row => summarize(db, user, row, now))
+    .sorted_by(it => it.progress.moved_at)
+}
+
+fn summarize(db: State, user: User, row: ComplaintRow, now: Moment) -> Summary {
+  filed = row.complaint
   Summary {
-    id,
-    title: complaint.title,
-    filed_at: complaint.filed_at,
-    point_count: complaint.points.size,
+    id: row.id,
+    title: filed.title,
+    member: db.name_of(filed.member_id),
+    filed_at: filed.filed_at,
+    progress: progress_of(db, filed, now),
+    marks: filed.points.map(mark_of),
+    is_with_me: state.may_hear(user, filed),
+    is_free_to_take: db.handler_of(filed) is none and db.may_assign(user, filed, now),
   }
+}
+
+fn mark_of(point: Point) -> Mark {
+  if not point.is_settled() { return :open }
+  if point.findings.last()?.verdict == :rejected { :rejected } else { :upheld }
 }

@@ -1,23 +1,74 @@
-// The first screen, which has the user's own complaints.
+// The first screen, which has any work that's waiting for a handler, and the user's own complaints.
+import icons { Icon }
 import locale
-import ../../src/lists
+import ../../src/account
+import ../../src/lists { Summary }
 import ./layout { Shell }
+import ./progress { PointMarks, StatusBadge }
+import ./welcome { HowItWorks }
 
 view HomeScreen() at "/" in Shell {
+  live me = await Server.account.me()
   live mine = await Server.lists.mine()
+  live desk = await Server.lists.desk()
 
   <header>
-    <h1>"Your complaints"</h1>
-    <a class="button primary" href="/new">"Make a complaint"</a>
+    <h1>"Hello, {@me.name}"</h1>
+    <a class="button" class.primary={@me.role is :member} href="/new">
+      <Icon name={icons.pen_line}/>"Make a complaint"
+    </a>
   </header>
-  <ul class="list">
-    for summary in @mine {
-      <li>
-        <h3><a href="/complaints/{summary.id}">{summary.title}</a></h3>
-        <small>
-          "{summary.point_count.with_noun("point", "points")} · {locale.moment_date(summary.filed_at)}"
-        </small>
-      </li>
+  <div class="with-aside">
+    <div class="groups">
+      if @me.role != :member {
+        <Group
+          id="with-me"
+          title="Waiting for your findings"
+          empty="You have no findings to write."
+          summaries={@desk.filter(it => it.is_with_me)}
+        />
+        <Group
+          id="free"
+          title="You could take"
+          empty="Nothing that you're eligible for needs a handler."
+          summaries={@desk.filter(it => it.is_free_to_take)}
+        />
+      }
+      <Group
+        id="mine"
+        title="Your complaints"
+        empty="You haven't made a complaint. If something has gone wrong, we'd like to hear it."
+        summaries={@mine}
+        are_mine={true}
+      />
+    </div>
+    <aside class="stack"><h2>"How it works"</h2><HowItWorks/></aside>
+  </div>
+}
+
+view Group(title: Str, empty: Str, summaries: List<Summary>, are_mine: Bool = false, ...div) {
+  <div class="stack" ...>
+    <h2>{title}</h2>
+    if summaries.is_empty() { <p class="nothing muted">{empty}</p> }
+    for summary in summaries { <SummaryCard summary={summary} is_mine={are_mine}/> }
+  </div>
+}
+
+view SummaryCard(summary: Summary, is_mine: Bool) {
+  live progress = summary.progress
+
+  <a class="card summary" href="/complaints/{summary.id}">
+    <h3>{summary.title}</h3>
+    if is_mine and @progress.phase is :awaiting_answers {
+      <span class="badge warning">"Your answer is needed"</span>
+    } else {
+      <StatusBadge progress={@progress}/>
     }
-  </ul>
+    <small class="muted">
+      if not is_mine { "{summary.member} · " }
+      "{locale.moment_date(summary.filed_at)} · Stage {@progress.stage}"
+      if @progress.due_at is some(due_at) { ", due {locale.moment_date(due_at, :month_and_day)}" }
+    </small>
+    <PointMarks marks={summary.marks}/>
+  </a>
 }

@@ -1,6 +1,8 @@
 // How far a complaint has come, and whom it's waiting for.
+import icons { Icon }
 import locale
 import ../../src/case_file { CaseFile, Progress }
+import ../../src/lists { Mark }
 
 pub fn status_text(progress: Progress) -> Text {
   match progress.phase {
@@ -40,4 +42,19 @@ pub view NextStep(file: CaseFile) {
       "{file.member} has yet to answer the stage {@progress.stage} findings."
     }
   </p>
+}
+
+// A small circle for each point.
+pub view PointMarks(marks: List<Mark>) {
+  <span class="marks">
+    for i, mark in marks key i {
+      <span class="mark {mark.name}" role="img" aria-label="Point {i + 1} is {mark.name}">
+        match mark {
+          :open => "{i + 1}"
+          :upheld => <Icon name={icons.check}/>
+          :rejected => <Icon name={icons.x}/>
+        }
+      </span>
+    }
+  </span>
 }
