@@ -1,7 +1,8 @@
 import test_tabs { css }
-import server/scenarios
-import ./cast { Actor, Cast }
-import ./complaint { reject }
+import server/scenarios { wait }
+import ./cast { Actor, Cast, naming }
+import ./complaint { accept, reject }
+import ./filing { NewComplaint }
 import ./main { play }
 
 test "an appeal is offered only to eligible handlers, and then listed for the one who takes it"
@@ -40,5 +41,36 @@ test "each point is marked by how it was settled" with scenarios, test_tabs {
     expect ann.attribute(css(".mark.upheld"), "aria-label") == "Point 1 is upheld"
     expect ann.attribute(css(".mark.rejected"), "aria-label") == "Point 2 is rejected"
     expect ann.attribute(css(".mark.open"), "aria-label") == "Point 3 is open"
+  })
+}
+
+fn another(cast: Cast, title: Str) -> Cast {
+  wait(1h)
+  Cast {
+    ..cast,
+    id: cast.ann.client.send(Server.filing.file(NewComplaint { ..naming([]), title })),
+  }
+}
+
+test "the desk's rows and figures leave out a complaint that names the handler"
+    with scenarios, test_tabs {
+  play(() => {
+    cast = Cast()
+    cast.reach_final_stage()
+    wait(360h)
+    gate = another(cast, "The gate")
+    gate.hear(cast.hal, [1, 2, 3].map(reject))
+    gate.answer([1, 2, 3].map(accept))
+    cast.ida.client.send(another(cast, "The tap").assigning(cast.ida))
+    _ = another(cast, "The path")
+
+    (hal, sam) = (cast.hal.client.open_tab("/desk"), cast.sam.client.open_tab("/desk"))
+    expect hal.texts(css(".row-link")) == ["The path", "The tap", "The gate", "The shed"]
+    expect hal.texts(css("td .badge"))
+      == ["Needs a handler", "With ida", "Closed", "Needs a handler, overdue"]
+    expect hal.texts(css(".stats dd")) == ["3", "2", "1", "1 of 5"]
+    expect sam.texts(css(".row-link")) == ["The path", "The tap", "The gate"]
+    expect sam.texts(css(".stats dd")) == ["2", "1", "0", "0 of 3"]
+    expect cast.ann.client.open_tab("/desk").is_visible("There are no complaints here for you.")
   })
 }

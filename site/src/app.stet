@@ -3,6 +3,7 @@ import calls { CallError }
 import site
 import ./account_screen
 import ./complaint_screen
+import ./desk_screen
 import ./filing_screen
 import ./home_screen
 import ./layout { Layout }

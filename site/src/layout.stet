@@ -38,6 +38,9 @@ pub view Shell(children: view()) in Layout {
       <a class="brand" href="/"><Icon name={icons.scale}/>"Point by Point"</a>
       <nav>
         <a href="/" aria-current={current_if("")}><Icon name={icons.house}/>"Home"</a>
+        if @me.role != :member {
+          <a href="/desk" aria-current={current_if("desk")}><Icon name={icons.inbox}/>"Desk"</a>
+        }
         if @me.role is :admin {
           <a href="/people" aria-current={current_if("people")}>
             <Icon name={icons.users}/>"People"
