@@ -40,3 +40,4 @@ Whatever their role:
 - A handler issues all of a stage's findings together. One that upholds a point also says what will be done, which may be less than was sought.
 - The member answers all of a stage's findings together, with no deadline. They can appeal a point that was upheld, and the next finding replaces it even if it gives them less.
 - There's an outcome letter from the first findings on. It's headed "Outcome so far" until the complaint closes.
+- A handler can keep up to 200 working notes on any complaint that they can open, apart from their own. Notes can be added but not edited.

@@ -16,3 +16,6 @@ pub type Remedy = Text
 
 pub type Reason = Text
   where not it.is_blank() and it.char_count() <= 4_000, "Give a reason, in up to 4,000 characters."
+
+pub type NoteText = Text
+  where not it.is_blank() and it.char_count() <= 4_000, "Write a note of up to 4,000 characters."

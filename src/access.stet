@@ -1,5 +1,5 @@
-// Who may see and do what. The complaints are private to this module, so every query and mutation
-// gets them from these functions, and doesn't test the caller itself.
+// Who may see and do what. Complaints and notes are private to this module, so every query and
+// mutation gets them from these functions, and doesn't test the caller itself.
 part of state
 
 // ## Opening a complaint
@@ -106,4 +106,22 @@ pub fn State.complaint_to_answer(self, tx: saved_state.Tx, id: Str) -> Complaint
   }
 
   filed
+}
+
+// ## Working notes
+
+pub fn State.own_notes(self, user: User, id: Str) -> List<Note> {
+  if @open_complaint(user, id).member_id == user.id {
+    fail calls.forbidden("Working notes are for a complaint's handlers.")
+  }
+
+  stored = @notes.get((id, user.id)) else return []
+  read_notes(user, stored) else panic("notes are kept under their author's id")
+}
+
+// main.stet claims that nothing else can look inside saved notes.
+pub fn read_notes(user: User, stored: Private<List<Note>>) -> List<Note>? {
+  claim if result is not none { stored.owner == user.id }
+
+  stored.read(private_rows.read_as(user.id))
 }

@@ -9,6 +9,7 @@ import ./complaint { accept, appeal, reject, uphold }
 import ./deciding
 import ./filing { NewComplaint }
 import ./main { play }
+import ./notes
 import ./people { invited }
 
 // This fails if a user can see or change what's another's, or use what's only for staff. It finds
@@ -59,12 +60,16 @@ fn set_up_users(name: Str) -> Customer {
   leaver.send(
     Server.assigning.assign(Seen.of(Assignment { id, stage: 1, handler_id: none }), leaver_id)
   )
+  leaver.send(Server.notes.add(id, "I doubt what {name} says."))
   leaver.send(Server.deciding.issue_findings(id, Seen.of(1), [uphold(1), reject(2), reject(3)]))
   user.send(Server.deciding.answer_findings(id, Seen.of(1), [accept(1), appeal(2), appeal(3)]))
   Customer {
     people: [user],
     staff: [copy admin, copy handler],  // They may see every user's data.
-    staff_only: ["/_calls/people/*", "/_calls/assigning/assign", "/_calls/deciding/issue_findings"],
+    staff_only: [
+      "/_calls/people/*", "/_calls/notes/*", "/_calls/assigning/assign",
+      "/_calls/deciding/issue_findings",
+    ],
     refused: [(signed_out, "/_calls/account/me"), (handler, "/_calls/people/*")],
     leavers: [(leaver, admin.new_call(Server.people.set_disabled(leaver_id, true)))],
   }

@@ -10,6 +10,7 @@ import ./directory
 import ./filing
 import ./letter
 import ./lists
+import ./notes
 import ./people
 import ./reset
 import ./state { database }
@@ -31,6 +32,7 @@ pub fn add(edit router: backend.Router) {
   filing.add_routes(edit router)
   letter.add_routes(edit router)
   lists.add_routes(edit router)
+  notes.add_routes(edit router)
   people.add_routes(edit router)
   reset.add_routes(edit router)
   backend.add_sign_out(edit router, database)

@@ -5,12 +5,15 @@ part access
 import calls
 import server/backend { User }
 import server/members
+import server/private_rows { Private }
 import server/saved_state
 import server/store
-import ../share/wording { UserName }
+import ../share/wording { NoteText, UserName }
 import ./changes
 import ./complaint { Complaint }
 import ./roles { Role }
+
+pub data Note { text: NoteText, at: Moment }
 
 pub data ComplaintIndexes { member: store.Index<Text> }
 
@@ -23,6 +26,7 @@ pub type State {
   pub names: store.Table<Text, UserName> = store.Table(),  // by user id
   pub handlers: store.Table<Text, ()> = store.Table(),     // those who can take a complaint today
   complaints: store.Table<Text, Complaint, store.InMemory, ComplaintIndexes> = store.Table(),
+  notes: store.Table<(Text, Text), Private<List<Note>>> = store.Table(),  // by complaint and author
 }
 
 pub State is store.Tables
@@ -46,7 +50,7 @@ pub State is saved_state.Stored {
   // This runs after every change, whichever mutation, job or sign-up made it, and nothing is saved
   // if a rule is broken. Each `proved require` also shows that no mutation can break that rule.
   fn rules(before: State, after: State, edit tx: saved_state.Tx) {
-    State { names, handlers, complaints } = after
+    State { names, handlers, complaints, notes } = after
 
     only_own_name = names.all_changes(before.names, (member_id, _, _) => member_id == tx.user_id)
     tx.guard_rule(
@@ -108,6 +112,11 @@ pub State is saved_state.Stored {
     kept_findings =
       tx.keeps_rule("only its handler rules, on every point in dispute", handler_rules)
     proved require kept_findings
+
+    only_own_notes =
+      notes.all_changes(before.notes, ((_, author_id), _, _) => author_id == tx.user_id)
+    kept_notes = tx.keeps_rule("only its author changes a note", only_own_notes)
+    proved require kept_notes
   }
 }
 
@@ -133,6 +142,10 @@ pub fn State.add_complaint(edit self, id: Str, take filed: Complaint) {
 }
 
 pub fn State.put_complaint(edit self, id: Str, take filed: Complaint) { @complaints.put(id, filed) }
+
+pub fn State.put_notes(edit self, id: Str, take written: Private<List<Note>>) {
+  @notes.put((id, written.owner), written)
+}
 
 // A query can't read the accounts, so call this after each change to one.
 pub fn State.update_handlers(edit self, tx: saved_state.Tx, id: Str) {

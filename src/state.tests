@@ -106,3 +106,11 @@ test "nobody is listed as a handler unless their account says so" {
   after.handlers.put("ann", ())
   expect broken_rule("bo", :admin, before, after) == "the list of handlers follows the accounts"
 }
+
+test "only its author changes a note" {
+  before = State {}
+  var after = copy before
+  after.put_notes("1", Private("hal", List<Note>()))
+  expect broken_rule("hal", :handler, before, after) == ""
+  expect broken_rule("ida", :admin, before, after) == "only its author changes a note"
+}

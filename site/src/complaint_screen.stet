@@ -7,6 +7,7 @@ import ./answers_form { AnswersForm }
 import ./findings_form { FindingsForm }
 import ./handlers_panel { HandlersPanel }
 import ./layout { Panel, Shell }
+import ./notes_panel { NotesPanel }
 import ./point_card { PointCard }
 import ./progress { NextStep, StatusBadge }
 import ./stage_map { StageMap }
@@ -48,6 +49,7 @@ view ComplaintScreen(id: Text) at "/complaints/{id}" in Shell {
     <aside class="panels">
       if @file.progress.phase is :awaiting_findings { <HandlersPanel bench={@bench}/> }
       <SubjectsPanel file={@file}/>
+      if not @file.is_mine { <NotesPanel id={id}/> }
     </aside>
   </div>
 }

@@ -1,0 +1,33 @@
+import test_tabs { css }
+import server/scenarios
+import ./account { signed_in }
+import ./cast { Cast }
+import ./main { play }
+
+test "each handler sees only their own notes, newest first" with scenarios, test_tabs {
+  play(() => {
+    cast = Cast()
+    cast.ida.client.send(Server.notes.add(cast.id, "Ida's hunch"))
+    hal = cast.open_as(cast.hal)
+    for text in ["Ring the warden", "He admits it"] {
+      hal.type("Working note", text)
+      hal.click("Add note")
+    }
+
+    expect hal.texts(css(".note p")) == ["He admits it", "Ring the warden"]
+    expect cast.open_as(cast.ida).texts(css(".note p")) == ["Ida's hunch"]
+    expect signed_in("admin").send(Server.notes.mine(cast.id)).is_empty()
+  })
+}
+
+test "its member and its subject can't read or keep notes on a complaint"
+    with scenarios, test_tabs {
+  play(() => {
+    cast = Cast()
+    expect not cast.open_as(cast.ann).is_visible("Add note")
+    expect cast.ann.client.send(Server.notes.mine(cast.id)) fails e and e.kind is :forbidden
+    expect cast.ann.client.send(Server.notes.add(cast.id, "Hm")) fails e and e.kind is :forbidden
+    expect cast.sam.client.send(Server.notes.mine(cast.id)) fails e and e.kind is :not_found
+    expect cast.sam.client.send(Server.notes.add(cast.id, "Hm")) fails e and e.kind is :not_found
+  })
+}
