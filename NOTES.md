@@ -41,3 +41,4 @@ Whatever their role:
 - The member answers all of a stage's findings together, with no deadline. They can appeal a point that was upheld, and the next finding replaces it even if it gives them less.
 - There's an outcome letter from the first findings on. It's headed "Outcome so far" until the complaint closes.
 - A handler can keep up to 200 working notes on any complaint that they can open, apart from their own. Notes can be added but not edited.
+- The member can name more people at any time, and a handler can name themselves. Whoever is named loses the complaint at once, but findings that they've already made stand.

@@ -82,7 +82,7 @@ pub fn State.complaint_to_assign(self, tx: saved_state.Tx, id: Str) -> Complaint
   filed
 }
 
-// ## Ruling and answering
+// ## Ruling, answering and stepping aside
 
 fn is_its_handler(filed: Complaint, user_id: Str) -> Bool {
   filed.handler_id == user_id and filed.conflict_of(user_id) is none
@@ -99,10 +99,19 @@ pub fn State.complaint_to_hear(self, tx: saved_state.Tx, id: Str) -> Complaint {
   filed
 }
 
-pub fn State.complaint_to_answer(self, tx: saved_state.Tx, id: Str) -> Complaint {
+pub fn State.complaint_as_member(self, tx: saved_state.Tx, id: Str) -> Complaint {
   filed = @complaint_for(tx.user_id, tx.role, id)
   if filed.member_id != tx.user_id {
     fail calls.forbidden("Only the member who made this complaint can do that.")
+  }
+
+  filed
+}
+
+pub fn State.complaint_to_leave(self, tx: saved_state.Tx, id: Str) -> Complaint {
+  filed = @complaint_for(tx.user_id, tx.role, id)
+  if filed.member_id == tx.user_id {
+    fail calls.forbidden("You can't step aside from your own complaint.")
   }
 
   filed

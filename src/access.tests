@@ -20,7 +20,10 @@ test "each route keeps users apart" with scenarios {
   access_test.run(play, set_up_users, [
     :shared("/_calls/account/join"),
     :shared("/_calls/reset/*"),
+
+    // A complaint can be about anyone.
     :shared("/_calls/directory/search"),
+    :shared_input("POST /_calls/subjects/add", "person_ids"),
   ])
 }
 
@@ -67,8 +70,8 @@ fn set_up_users(name: Str) -> Customer {
     people: [user],
     staff: [copy admin, copy handler],  // They may see every user's data.
     staff_only: [
-      "/_calls/people/*", "/_calls/notes/*", "/_calls/assigning/assign",
-      "/_calls/deciding/issue_findings",
+      "/_calls/people/*", "/_calls/notes/*", "/_calls/subjects/add_myself",
+      "/_calls/assigning/assign", "/_calls/deciding/issue_findings",
     ],
     refused: [(signed_out, "/_calls/account/me"), (handler, "/_calls/people/*")],
     leavers: [(leaver, admin.new_call(Server.people.set_disabled(leaver_id, true)))],

@@ -26,7 +26,7 @@ export mutation answer_findings(
   stage: Seen<Int>,
   answers: List<Answer>,
 ) {
-  filed = db.complaint_to_answer(tx, id)
+  filed = db.complaint_as_member(tx, id)
   stage.check_unchanged(filed.stage(), message: moved_on)
   if filed.phase() != :awaiting_answers {
     fail calls.invalid("There are no findings waiting for your answer.")

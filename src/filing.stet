@@ -7,6 +7,7 @@ import ./complaint { Complaint }
 import ./directory { Person }
 import ./point { Point }
 import ./state { State }
+import ./subjects { with_subjects }
 
 // `row` only tells the form's rows apart. Points are numbered by their order.
 pub data NewPoint { key row: Int = 0, grievance: Grievance, remedy: Remedy }
@@ -37,19 +38,6 @@ Filing is backend.Change {
 
     @id
   }
-}
-
-// Returns those who are `named` already, and then those who are `added`, each once.
-fn with_subjects(db: State, member_id: Str, named: [Text], added: [Text]) -> List<Text> {
-  if added.has(member_id) {
-    fail calls.invalid("Your complaint can't be about yourself.")
-  }
-
-  if not added.all(id => db.names.has(id)) {
-    fail calls.invalid("You can only name people who have an account here.")
-  }
-
-  named + Set.of(added).into_list().filter(id => not named.has(id))
 }
 
 // These spell no words, and are hard to mistake for each other.

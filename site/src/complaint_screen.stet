@@ -6,11 +6,12 @@ import ../../src/case_file { CaseFile }
 import ./answers_form { AnswersForm }
 import ./findings_form { FindingsForm }
 import ./handlers_panel { HandlersPanel }
-import ./layout { Panel, Shell }
+import ./layout { Shell }
 import ./notes_panel { NotesPanel }
 import ./point_card { PointCard }
 import ./progress { NextStep, StatusBadge }
 import ./stage_map { StageMap }
+import ./subjects_panel { SubjectsPanel }
 
 view ComplaintScreen(id: Text) at "/complaints/{id}" in Shell {
   live file = await Server.case_file.open(id)
@@ -52,14 +53,4 @@ view ComplaintScreen(id: Text) at "/complaints/{id}" in Shell {
       if not @file.is_mine { <NotesPanel id={id}/> }
     </aside>
   </div>
-}
-
-view SubjectsPanel(file: CaseFile) {
-  <Panel title="Who it's about" id="about">
-    if file.subjects.is_empty() {
-      <p class="muted">"Nobody is named."</p>
-    } else {
-      <p><strong>{locale.list(file.subjects)}</strong>", who can't open it."</p>
-    }
-  </Panel>
 }

@@ -1,0 +1,45 @@
+// Naming the people whom a complaint is about. A name can be added later, but never taken off.
+import calls
+import server/backend { Tx }
+import ./complaint { Complaint }
+import ./state { State }
+
+export mutation add(edit db: State, edit tx: Tx, id: Text, person_ids: List<Text>) {
+  filed = db.complaint_as_member(tx, id)
+  if person_ids.is_empty() { fail calls.invalid("Choose someone to name.") }
+  shut_out(edit db, id, filed, person_ids)
+}
+
+// For a handler who finds that a complaint is about them, though its member didn't name them.
+export mutation add_myself(edit db: State, edit tx: Tx, id: Text) {
+  filed = db.complaint_to_leave(tx, id)
+  shut_out(edit db, id, filed, [tx.user_id])
+}
+
+fn shut_out(edit db: State, id: Str, filed: Complaint, person_ids: [Text]) {
+  subject_ids = with_subjects(db, filed.member_id, filed.subject_ids, person_ids)
+  loses_handler = filed.handler_id is some(its_handler) and subject_ids.has(its_handler)
+  handler_id = if loses_handler { none } else { filed.handler_id }
+  db.put_complaint(id, Complaint { ..filed, subject_ids, handler_id })
+}
+
+// Returns those who are `named` already, and then those who are `added`, each once.
+pub fn with_subjects(db: State, member_id: Str, named: [Text], added: [Text]) -> List<Text> {
+  claim if succeeds {
+    every id in named { result.has(id) }
+  }
+
+  claim if succeeds {
+    every id in added { result.has(id) }
+  }
+
+  if added.has(member_id) {
+    fail calls.invalid("Your complaint can't be about yourself.")
+  }
+
+  if not added.all(id => db.names.has(id)) {
+    fail calls.invalid("You can only name people who have an account here.")
+  }
+
+  Set.of(named + added).into_list()
+}
