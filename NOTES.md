@@ -42,3 +42,4 @@ Whatever their role:
 - There's an outcome letter from the first findings on. It's headed "Outcome so far" until the complaint closes.
 - A handler can keep up to 200 working notes on any complaint that they can open, apart from their own. Notes can be added but not edited.
 - The member can name more people at any time, and a handler can name themselves. Whoever is named loses the complaint at once, but findings that they've already made stand.
+- Whoever is next to act gets an email, with only the reference and a link. A member can make 10 complaints in any 24 hours.

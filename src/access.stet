@@ -25,6 +25,16 @@ pub fn State.open_complaint(self, user: User, id: Str) -> Complaint {
   @complaint_for(user.id, user.role, id)
 }
 
+pub fn State.may_be_told(self, account: members.Member, id: Str) -> Bool {
+  claim if result {
+    @complaints.row(id) is some(filed) and not filed.subject_ids.has(account.id)
+  }
+
+  not account.disabled
+    and @complaints.get(id) is some(filed)
+    and may_open(filed, account.id, account.role)
+}
+
 pub data ComplaintRow { id: Text, complaint: Complaint }
 
 pub fn State.own_complaints(self, user: User) -> List<ComplaintRow> {

@@ -2,6 +2,7 @@
 import calls { Seen }
 import server/backend { Now, Tx, User }
 import ./complaint { Complaint, Conflict }
+import ./notices
 import ./state { State }
 
 // What a choice of handler rests on. If it changes before the choice arrives, that's refused.
@@ -34,7 +35,9 @@ export mutation assign(edit db: State, edit tx: Tx, seen: Seen<Assignment>, hand
   filed = db.complaint_to_assign(tx, id)
   seen.check_unchanged(assignment_of(db, id, filed))
   if handler_id is some(chosen) { check_eligible(db, filed, chosen) }
-  db.put_complaint(id, Complaint { ..filed, handler_id })
+  assigned = Complaint { ..filed, handler_id }
+  db.put_complaint(id, assigned)
+  notices.announce(db, edit tx, id, assigned)
 }
 
 fn assignment_of(db: State, id: Str, filed: Complaint) -> Assignment {

@@ -3,6 +3,7 @@
 import calls { Seen }
 import server/backend { Tx }
 import ../share/procedure { Answer, Ruling }
+import ./notices
 import ./state { State }
 
 const moved_on = "This complaint has moved to another stage. Read it again before you go on."
@@ -16,7 +17,9 @@ export mutation issue_findings(
 ) {
   filed = db.complaint_to_hear(tx, id)
   stage.check_unchanged(filed.stage(), message: moved_on)
-  db.put_complaint(id, filed.with_findings(tx.user_id, rulings, tx.now))
+  heard = filed.with_findings(tx.user_id, rulings, tx.now)
+  db.put_complaint(id, heard)
+  notices.announce(db, edit tx, id, heard)
 }
 
 export mutation answer_findings(
@@ -32,5 +35,7 @@ export mutation answer_findings(
     fail calls.invalid("There are no findings waiting for your answer.")
   }
 
-  db.put_complaint(id, filed.with_answers(answers, tx.now))
+  answered = filed.with_answers(answers, tx.now)
+  db.put_complaint(id, answered)
+  notices.announce(db, edit tx, id, answered)
 }

@@ -5,6 +5,7 @@ import ../share/procedure { max_points }
 import ../share/wording { Grievance, Remedy, Title }
 import ./complaint { Complaint }
 import ./directory { Person }
+import ./notices
 import ./point { Point }
 import ./state { State }
 import ./subjects { with_subjects }
@@ -22,21 +23,36 @@ export mutation file(_user: User, written: NewComplaint) -> After<Filing, Text> 
 }
 
 Filing is backend.Change {
-  fn save(self, _user: User, edit db: State, edit tx: Tx) -> Text {
+  fn save(self, user: User, edit db: State, edit tx: Tx) -> Text {
+    check_pace(db, user, tx.now)
     points = @written.points.map(it => Point { grievance: it.grievance, remedy: it.remedy })
     if not (1 <= points.size <= max_points) {
       fail calls.invalid("A complaint needs from 1 to {max_points} points.")
     }
 
-    db.add_complaint(@id, Complaint {
+    subject_ids = with_subjects(db, tx.user_id, [], @written.subjects.map(it => it.id))
+    filed = Complaint {
       member_id: tx.user_id,
       title: @written.title,
       filed_at: tx.now,
-      subject_ids: with_subjects(db, tx.user_id, [], @written.subjects.map(it => it.id)),
+      subject_ids,
       points,
-    })
+    }
 
+    db.add_complaint(@id, filed)
+    notices.announce(db, edit tx, @id, filed)
     @id
+  }
+}
+
+// Each complaint is mailed to the handlers, so one account mustn't be able to flood them.
+const max_per_day = 10
+
+fn check_pace(db: State, user: User, now: Moment) {
+  if db.own_complaints(user).count(it => it.complaint.filed_at > now - 24h) >= max_per_day {
+    fail calls.invalid(
+      "You've made {max_per_day} complaints in a day. Please send this one tomorrow."
+    )
   }
 }
 

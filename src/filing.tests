@@ -110,3 +110,13 @@ test "a complaint can't name its own member, or someone who doesn't exist" with 
       and e.kind is :invalid
   })
 }
+
+test "an eleventh complaint in a day has to wait" with scenarios {
+  play(() => {
+    (ann, call) = (joined("ann"), Server.filing.file(about_the_shed()))
+    for _ in 0..10 { _ = ann.send(call) }
+    expect ann.send(call) fails e and e.message.contains("tomorrow")
+    wait(24h)
+    _ = ann.send(call)
+  })
+}

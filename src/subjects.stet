@@ -2,25 +2,28 @@
 import calls
 import server/backend { Tx }
 import ./complaint { Complaint }
+import ./notices
 import ./state { State }
 
 export mutation add(edit db: State, edit tx: Tx, id: Text, person_ids: List<Text>) {
   filed = db.complaint_as_member(tx, id)
   if person_ids.is_empty() { fail calls.invalid("Choose someone to name.") }
-  shut_out(edit db, id, filed, person_ids)
+  shut_out(edit db, edit tx, id, filed, person_ids)
 }
 
 // For a handler who finds that a complaint is about them, though its member didn't name them.
 export mutation add_myself(edit db: State, edit tx: Tx, id: Text) {
   filed = db.complaint_to_leave(tx, id)
-  shut_out(edit db, id, filed, [tx.user_id])
+  shut_out(edit db, edit tx, id, filed, [tx.user_id])
 }
 
-fn shut_out(edit db: State, id: Str, filed: Complaint, person_ids: [Text]) {
+fn shut_out(edit db: State, edit tx: Tx, id: Str, filed: Complaint, person_ids: [Text]) {
   subject_ids = with_subjects(db, filed.member_id, filed.subject_ids, person_ids)
   loses_handler = filed.handler_id is some(its_handler) and subject_ids.has(its_handler)
   handler_id = if loses_handler { none } else { filed.handler_id }
-  db.put_complaint(id, Complaint { ..filed, subject_ids, handler_id })
+  amended = Complaint { ..filed, subject_ids, handler_id }
+  db.put_complaint(id, amended)
+  if loses_handler { notices.announce(db, edit tx, id, amended) }
 }
 
 // Returns those who are `named` already, and then those who are `added`, each once.

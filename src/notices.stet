@@ -1,0 +1,76 @@
+// Mail that tells people when it's their turn. A mailbox may be shared, so a notice has only the
+// complaint's reference and a link, and nothing that anyone wrote.
+import error
+import json { Json }
+import smtp
+import server/backend { Tx }
+import server/jobs
+import server/mail
+import ./complaint { Complaint }
+import ./mail_settings { Mailer }
+import ./state { database, State }
+
+table News      | subject: Str {
+  needs_handler | "A complaint needs a handler"
+  assigned      | "A complaint has been assigned to you"
+  findings      | "There are findings on your complaint"
+  closed        | "Your complaint has its final outcome"
+}
+
+data Notice { news: News, complaint_id: Text, person_id: Text }
+
+Notice is Json { is_saved = true }
+
+data Notices {}
+
+Notices is jobs.Queue {
+  name = "notices"
+  Value = Notice
+}
+
+// Call this in the change that moves a complaint on. Nobody is told of what they did themselves.
+pub fn announce(db: State, edit tx: Tx, id: Str, filed: Complaint) {
+  (news, person_ids) = who_is_next(db, filed)
+  for person_id in person_ids {
+    if person_id != tx.user_id {
+      Notices {}.add(edit tx, person_id, Notice { news, complaint_id: id, person_id })
+    }
+  }
+}
+
+fn who_is_next(db: State, filed: Complaint) -> (News, List<Text>) {
+  match filed.phase() {
+    :awaiting_findings => match db.handler_of(filed) {
+      some(handler_id) => (:assigned, [handler_id])
+      none => (:needs_handler, db.handlers.all().keys().filter(it => filed.conflict_of(it) is none))
+    }
+    :awaiting_answers => (:findings, [filed.member_id])
+    :closed => (:closed, [filed.member_id])
+  }
+}
+
+// Sends the notices until the server stops. account_mail.stet logs what's wrong with the settings.
+pub fn send_all() {
+  (mailer, site_url) = (mail_settings.mailer(), mail_settings.site_url()) catch _ { return }
+  Notices {}.run_calls(database, :one_peer, job => send(mailer, site_url, job))
+}
+
+fn send(mailer: Mailer, site_url: Href, job: jobs.Job<Notice>) {
+  Notice { news, complaint_id, person_id } = job.value
+  account = database.members().get(person_id) else return
+
+  // They may have been named or removed while this was waiting to be sent.
+  if not database.state().may_be_told(account, complaint_id) { return }
+
+  address = smtp.Address.parse_international(account.name)
+    else fail jobs.give_up(error.other("bad address"))
+  link: Href = "{site_url}/complaints/{complaint_id}"
+  message = smtp.Mail {
+    sender: smtp.Mailbox { name: "The complaints desk", address: mailer.sender },
+    to: [smtp.Mailbox { name: "", address }],
+    subject: "{news.subject} ({complaint_id})",
+    text: "{news.subject}. To read it, sign in:\n\n{link}\n",
+  }
+
+  jobs.require_sent(mail.try_send_smtp(mailer.relay, job.idempotency_key, message))
+}
