@@ -43,3 +43,4 @@ Whatever their role:
 - A handler can keep up to 200 working notes on any complaint that they can open, apart from their own. Notes can be added but not edited.
 - The member can name more people at any time, and a handler can name themselves. Whoever is named loses the complaint at once, but findings that they've already made stand.
 - Whoever is next to act gets an email, with only the reference and a link. A member can make 10 complaints in any 24 hours.
+- Until a complaint closes, its member can add up to 20 pictures or PDFs of 10 MB each, and 500 MB across all their complaints. None can be removed.

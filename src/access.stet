@@ -25,6 +25,15 @@ pub fn State.open_complaint(self, user: User, id: Str) -> Complaint {
   @complaint_for(user.id, user.role, id)
 }
 
+pub fn State.exhibits_of(self, user: User, id: Str) -> List<Exhibit> {
+  claim if succeeds {
+    @complaints.row(id) is some(filed) and not filed.subject_ids.has(user.id)
+  }
+
+  _ = @open_complaint(user, id)
+  @exhibits.all().under(id).values()
+}
+
 pub fn State.may_be_told(self, account: members.Member, id: Str) -> Bool {
   claim if result {
     @complaints.row(id) is some(filed) and not filed.subject_ids.has(account.id)

@@ -7,6 +7,7 @@ import ./assigning { Assignment }
 import ./cast { naming }
 import ./complaint { accept, appeal, reject, uphold }
 import ./deciding
+import ./evidence { attaching }
 import ./filing { NewComplaint }
 import ./main { play }
 import ./notes
@@ -63,6 +64,7 @@ fn set_up_users(name: Str) -> Customer {
   leaver.send(
     Server.assigning.assign(Seen.of(Assignment { id, stage: 1, handler_id: none }), leaver_id)
   )
+  user.send(attaching(id, "%PDF-1.4 {name}'s receipt"))
   leaver.send(Server.notes.add(id, "I doubt what {name} says."))
   leaver.send(Server.deciding.issue_findings(id, Seen.of(1), [uphold(1), reject(2), reject(3)]))
   user.send(Server.deciding.answer_findings(id, Seen.of(1), [accept(1), appeal(2), appeal(3)]))

@@ -1,12 +1,14 @@
 // The server's routes.
 import server/backend
 import server/http
+import server/verbs { Verbs }
 import ./account
 import ./account_mail
 import ./assigning
 import ./case_file
 import ./deciding
 import ./directory
+import ./evidence
 import ./filing
 import ./letter
 import ./lists
@@ -31,6 +33,7 @@ pub fn add(edit router: backend.Router) {
   case_file.add_routes(edit router)
   deciding.add_routes(edit router)
   directory.add_routes(edit router)
+  evidence.add_routes(edit router)
   filing.add_routes(edit router)
   letter.add_routes(edit router)
   lists.add_routes(edit router)
@@ -38,6 +41,7 @@ pub fn add(edit router: backend.Router) {
   people.add_routes(edit router)
   reset.add_routes(edit router)
   subjects.add_routes(edit router)
+  router.stream("GET /evidence/:id/:number", evidence.send)
   backend.add_sign_out(edit router, database)
   router.background(() => account_mail.send_codes(database))
   router.background(() => account_mail.send_links(database))

@@ -3,7 +3,9 @@
 part access
 
 import calls
+import server/attachments
 import server/backend { User }
+import server/backend_uploads { SavedFile }
 import server/members
 import server/private_rows { Private }
 import server/saved_state
@@ -14,6 +16,7 @@ import ./complaint { Complaint }
 import ./roles { Role }
 
 pub data Note { text: NoteText, at: Moment }
+pub data Exhibit { file: SavedFile, at: Moment }
 
 pub data ComplaintIndexes { member: store.Index<Text> }
 
@@ -26,6 +29,7 @@ pub type State {
   pub names: store.Table<Text, UserName> = store.Table(),  // by user id
   pub handlers: store.Table<Text, ()> = store.Table(),     // those who can take a complaint today
   complaints: store.Table<Text, Complaint, store.InMemory, ComplaintIndexes> = store.Table(),
+  exhibits: store.Table<(Text, Int), Exhibit> = store.Table(),            // by complaint and number
   notes: store.Table<(Text, Text), Private<List<Note>>> = store.Table(),  // by complaint and author
 }
 
@@ -40,17 +44,19 @@ pub const store_options: saved_state.Options = saved_state.Options {
     names: :confirmed_emails,
     top_role: Role.admin.rank(),  // This lets one admin remove another who has left.
   },
+  files: attachments.Options { max_bytes_per_owner: 500_000_000, max_files_per_owner: 1_000 },
 }
 
 pub State is saved_state.Stored {
   keeps_members = true
   keeps_jobs = true
+  keeps_files = true
   staff_role = Role.admin.rank()  // So an export that takes `Staff` is only for admins.
 
   // This runs after every change, whichever mutation, job or sign-up made it, and nothing is saved
   // if a rule is broken. Each `proved require` also shows that no mutation can break that rule.
   fn rules(before: State, after: State, edit tx: saved_state.Tx) {
-    State { names, handlers, complaints, notes } = after
+    State { names, handlers, complaints, exhibits, notes } = after
 
     only_own_name = names.all_changes(before.names, (member_id, _, _) => member_id == tx.user_id)
     tx.guard_rule(
@@ -113,6 +119,13 @@ pub State is saved_state.Stored {
       tx.keeps_rule("only its handler rules, on every point in dispute", handler_rules)
     proved require kept_findings
 
+    evidence_stands = exhibits.all_changes(before.exhibits, ((id, _), was, _) => {
+      was is none and complaints.get(id)?.member_id == tx.user_id
+    })
+
+    kept_evidence = tx.keeps_rule("evidence is only added, and only by the member", evidence_stands)
+    proved require kept_evidence
+
     only_own_notes =
       notes.all_changes(before.notes, ((_, author_id), _, _) => author_id == tx.user_id)
     kept_notes = tx.keeps_rule("only its author changes a note", only_own_notes)
@@ -142,6 +155,10 @@ pub fn State.add_complaint(edit self, id: Str, take filed: Complaint) {
 }
 
 pub fn State.put_complaint(edit self, id: Str, take filed: Complaint) { @complaints.put(id, filed) }
+
+pub fn State.add_exhibit(edit self, id: Str, number: Int, take exhibit: Exhibit) {
+  @exhibits.insert((id, number), exhibit)
+}
 
 pub fn State.put_notes(edit self, id: Str, take written: Private<List<Note>>) {
   @notes.put((id, written.owner), written)

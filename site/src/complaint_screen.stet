@@ -4,6 +4,7 @@ import locale
 import ../../src/assigning
 import ../../src/case_file { CaseFile }
 import ./answers_form { AnswersForm }
+import ./evidence_panel { EvidencePanel }
 import ./findings_form { FindingsForm }
 import ./handlers_panel { HandlersPanel }
 import ./layout { Shell }
@@ -50,6 +51,7 @@ view ComplaintScreen(id: Text) at "/complaints/{id}" in Shell {
     <aside class="panels">
       if @file.progress.phase is :awaiting_findings { <HandlersPanel bench={@bench}/> }
       <SubjectsPanel file={@file}/>
+      <EvidencePanel id={id} may_add={@file.is_mine and @file.progress.phase != :closed}/>
       if not @file.is_mine { <NotesPanel id={id}/> }
     </aside>
   </div>

@@ -60,7 +60,9 @@ view FilingForm() {
     }
     <drafts.Autosave name="complaint"/>
     <footer>
-      <small class="muted">"Once it's sent, it can't be reworded or withdrawn."</small>
+      <small class="muted">
+        "Once it's sent you can add evidence, but can't reword or withdraw it."
+      </small>
       <button class="primary">"Send complaint"</button>
     </footer>
   </form>

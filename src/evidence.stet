@@ -1,0 +1,65 @@
+// The pictures and PDFs with which a member backs up their complaint.
+import calls
+import server/backend { After, Request, Tx, User }
+import server/backend_uploads { SavedFile }
+import server/http
+import ./state { database, Exhibit, State }
+
+pub data ShownExhibit { key number: Int, name: Text, at: Moment }
+
+const max_exhibits = 20
+
+export query list(user: User, db: State, id: Text) -> List<ShownExhibit> {
+  exhibits = db.exhibits_of(user, id)
+  List.filled_by(exhibits.size, i => ShownExhibit {
+    number: i + 1,
+    name: exhibits[i].file.name,
+    at: exhibits[i].at,
+  })
+}
+
+data NewExhibit { id: Text, file: calls.Upload<10_000_000> }
+
+export mutation add(
+  _user: User,
+  id: Text,
+  file: calls.Upload<10_000_000>,
+) -> After<NewExhibit, ()> {
+  run in background
+
+  After(NewExhibit { id, file })
+}
+
+NewExhibit is backend_uploads.Change {
+  fn save(self, user: User, edit db: State, edit tx: Tx, file: SavedFile) {
+    if db.complaint_as_member(tx, @id).phase() == :closed {
+      fail calls.invalid("This complaint is closed, so it can't take more evidence.")
+    }
+
+    if not file.is_picture() and file.media_type != "application/pdf" {
+      fail calls.invalid("Choose a picture or a PDF.")
+    }
+
+    number = db.exhibits_of(user, @id).size + 1
+    if number > max_exhibits {
+      fail calls.invalid("A complaint can have up to {max_exhibits} files.")
+    }
+
+    db.add_exhibit(@id, number, Exhibit { file, at: tx.now })
+  }
+}
+
+pub fn send(
+  caller: http.SignedIn<Text>,
+  edit out: http.Stream,
+  request: Request,
+  id: Str,
+  number: Int,
+) {
+  folder = database.upload_folder()
+  backend_uploads.send(request, caller, database.state(), folder, edit out, (db, user) => {
+    exhibits = db.exhibits_of(user, id)
+    if not (1 <= number <= exhibits.size) { fail calls.not_found() }
+    exhibits[number - 1].file
+  })
+}
