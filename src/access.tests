@@ -4,18 +4,21 @@ import server/scenarios { TestClient, anonymous }
 import server/two_worlds
 import ./account { joined, signed_in }
 import ./assigning { Assignment }
-import ./cast { naming }
+import ./case_file
+import ./cast { Actor, Cast, naming }
 import ./complaint { accept, appeal, reject, uphold }
 import ./deciding
 import ./evidence { attaching }
 import ./filing { NewComplaint }
+import ./letter
+import ./lists
 import ./main { play }
 import ./notes
 import ./people { invited }
+import ./subjects
 
-// This fails if a user can see or change what's another's, or use what's only for staff. It finds
-// each export by itself, so keep it when you replace the example. If the app is meant to share
-// something, list that here.
+// This finds each export by itself, and fails if one lets a member see or change what's another's,
+// or use what's only for handlers or admins.
 test "each route keeps users apart" with scenarios {
   set_time_limit(5m)
   access_test.run(play, set_up_users, [
@@ -28,9 +31,41 @@ test "each route keeps users apart" with scenarios {
   ])
 }
 
-// The test above lets a `:shared` route send anything. This one plays a scene twice, changing only
-// a secret, and fails if any route then sends an outsider something different. Copy it for each
-// thing that your app hides, such as a private title or a bid.
+// ## Secrets
+// Each of these plays a scene twice, changing only a secret, and fails if any route then sends an
+// outsider something different.
+
+test "not even an admin can tell that there's a complaint about them" with scenarios {
+  set_time_limit(5m)
+  two_worlds.run(play, worlds => {
+    (ann, hal, sam) = (Actor("ann", :member), Actor("hal", :handler), Actor("sam", :admin))
+
+    // A server's first upload takes a few milliseconds longer, so both worlds get that over with.
+    reach_first_appeal(ann.client, sam, ann.client.send(Server.filing.file(naming([]))), "ann")
+    _ = worlds.secretly(owner: ann.client, outsiders: [sam.client, anonymous()], () => {
+      reply = ann.client.post_call(Server.filing.file(naming([sam.id])))
+      reach_first_appeal(ann.client, hal, ann.client.send(Server.lists.mine())[0].id, "ann")
+      reply
+    })
+
+    // Sam then handles a later complaint, whose reference mustn't show that one came before it.
+    reach_first_appeal(ann.client, sam, ann.client.send(Server.filing.file(naming([]))), "ann")
+  })
+}
+
+test "nobody else can tell that a handler has written a note" with scenarios {
+  set_time_limit(5m)
+  two_worlds.run(play, worlds => {
+    cast = Cast()
+    _ = worlds.secretly(
+      owner: cast.hal.client,
+      outsiders: [cast.ann.client, cast.ida.client, signed_in("admin")],
+      () => cast.hal.client.post_call(Server.notes.add(cast.id, "I doubt it.")),
+    )
+    cast.hear(cast.hal, [1, 2, 3].map(reject))
+  })
+}
+
 test "only an admin can tell what a member's email address is" with scenarios {
   set_time_limit(5m)
   two_worlds.run(play, worlds => {
@@ -44,8 +79,9 @@ test "only an admin can tell what a member's email address is" with scenarios {
   })
 }
 
-// This is called for each of two users, on one server. If the test can't make an export work, it
-// prints a line to add here, and a release waits for that.
+// ## Set-up
+
+// This is called for each of two members, on one server.
 fn set_up_users(name: Str) -> Customer {
   (user, signed_out, admin) = (joined(name), joined("old-{name}"), signed_in("admin"))
   expect signed_out.post("/_calls/sign_out", "").status() == 204
@@ -61,13 +97,7 @@ fn set_up_users(name: Str) -> Customer {
     title: "{name}'s shed",
   }))
 
-  leaver.send(
-    Server.assigning.assign(Seen.of(Assignment { id, stage: 1, handler_id: none }), leaver_id)
-  )
-  user.send(attaching(id, "%PDF-1.4 {name}'s receipt"))
-  leaver.send(Server.notes.add(id, "I doubt what {name} says."))
-  leaver.send(Server.deciding.issue_findings(id, Seen.of(1), [uphold(1), reject(2), reject(3)]))
-  user.send(Server.deciding.answer_findings(id, Seen.of(1), [accept(1), appeal(2), appeal(3)]))
+  reach_first_appeal(user, Actor { client: leaver, id: leaver_id }, id, name)
   Customer {
     people: [user],
     staff: [copy admin, copy handler],  // They may see every user's data.
@@ -78,4 +108,16 @@ fn set_up_users(name: Str) -> Customer {
     refused: [(signed_out, "/_calls/account/me"), (handler, "/_calls/people/*")],
     leavers: [(leaver, admin.new_call(Server.people.set_disabled(leaver_id, true)))],
   }
+}
+
+// The access test knows whose a text is by the `name` in it.
+fn reach_first_appeal(member: TestClient, handler: Actor, id: Text, name: Str) {
+  member.send(attaching(id, "%PDF-1.4 {name}'s receipt"))
+  unassigned = Seen.of(Assignment { id, stage: 1, handler_id: none })
+  handler.client.send(Server.assigning.assign(unassigned, handler.id))
+  handler.client.send(Server.notes.add(id, "I doubt what {name} says."))
+  handler.client.send(Server.deciding.issue_findings(id, Seen.of(1), [
+    uphold(1), reject(2), reject(3),
+  ]))
+  member.send(Server.deciding.answer_findings(id, Seen.of(1), [accept(1), appeal(2), appeal(3)]))
 }
