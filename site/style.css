@@ -10,7 +10,8 @@
 
 h1 { font-size: 2rem; overflow-wrap: anywhere }
 h2 { font-family: var(--font-heading); font-size: 1.35rem }
-form > footer { align-items: center }
+form > footer { align-items: center; column-gap: 1rem }
+form > footer p, .panel p { margin: 0 }
 .alert { max-width: none }
 .brand { font-family: var(--font-heading); font-size: 1.2rem }
 
@@ -64,6 +65,10 @@ form > footer { align-items: center }
 
 /* Text that someone typed keeps its line breaks. */
 .written { white-space: pre-wrap; overflow-wrap: anywhere }
+
+@media print {
+  .shell > header { display: none }
+}
 
 .sign-in { width: 100%; max-width: 24rem; margin-inline: auto }
 .signed-out { visibility: hidden }

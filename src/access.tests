@@ -4,18 +4,15 @@ import server/scenarios { TestClient, anonymous }
 import server/two_worlds
 import ./account { joined, signed_in }
 import ./assigning { Assignment }
-import ./case_file
 import ./cast { Actor, Cast, naming }
 import ./complaint { accept, appeal, reject, uphold }
 import ./deciding
 import ./evidence { attaching }
 import ./filing { NewComplaint }
-import ./letter
 import ./lists
 import ./main { play }
 import ./notes
 import ./people { invited }
-import ./subjects
 
 // This finds each export by itself, and fails if one lets a member see or change what's another's,
 // or use what's only for handlers or admins.

@@ -25,7 +25,7 @@ view ComplaintScreen(id: Text) at "/complaints/{id}" in Shell {
       <h1>{@file.title}</h1>
       <p>"{id} · Made by {@file.member} on {locale.moment_date(@file.filed_at, :long)}"</p>
     </hgroup>
-    <StatusBadge progress={@file.progress}/>
+    <StatusBadge progress={@file.progress} is_mine={@file.is_mine}/>
     if @file.points.all(it => not it.findings.is_empty()) {
       <a
         class="button"

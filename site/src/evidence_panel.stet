@@ -40,7 +40,7 @@ pub view EvidencePanel(id: Text, may_add: Bool) {
         >
           "Add evidence"
         </uploads.FileButton>
-        <small>"Pictures or PDFs of up to 10 MB. They can't be removed."</small>
+        <small>"Pictures or PDFs of up to 10 MB." <br/> "They can't be removed."</small>
       </uploads.DropZone>
     }
     <uploads.UploadList group={id}/>

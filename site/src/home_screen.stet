@@ -59,11 +59,7 @@ view SummaryCard(summary: Summary, is_mine: Bool) {
 
   <a class="card summary" href="/complaints/{summary.id}">
     <h3>{summary.title}</h3>
-    if is_mine and @progress.phase is :awaiting_answers {
-      <span class="badge warning">"Your answer is needed"</span>
-    } else {
-      <StatusBadge progress={@progress}/>
-    }
+    <StatusBadge progress={@progress} is_mine={is_mine}/>
     <small class="muted">
       if not is_mine { "{summary.member} · " }
       "{locale.moment_date(summary.filed_at)} · Stage {@progress.stage}"

@@ -6,7 +6,7 @@
 h1 { font-size: 1.6rem }
 
 .outcome { padding-left: 1.125rem; border-left: 3px solid var(--ink); break-inside: avoid }
-.outcome > * + * { margin-top: 0.375rem }
+.outcome p { margin-block: 0.375rem 0 }
 .outcome h2 { color: var(--ink); font-size: 1.2rem }
 .source { color: var(--muted-foreground); font-style: italic }
 

@@ -1,5 +1,6 @@
 .point { display: grid; gap: 0.75rem; scroll-margin-top: 4.5rem }
 .point > * { margin-block: 0 }
+.point > :global(.your-turn) { margin-top: 0.5rem }
 .grievance { font-size: 1.05rem }
 
 /* The findings and appeals hang from one line, in order. */
@@ -10,9 +11,10 @@
   display: grid;
   gap: 0.25rem;
   margin: 0 0 0 0.375rem;
-  padding: 0 0 1rem 1.25rem;
+  padding: 0 0 1.375rem 1.25rem;
   border-left: 2px solid var(--border);
 }
+.thread p { margin: 0 }
 .thread li:last-child { padding-bottom: 0; border-color: transparent }
 .thread li > :first-child { margin-top: -0.3rem }
 .thread li::before {

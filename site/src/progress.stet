@@ -16,11 +16,14 @@ pub fn status_text(progress: Progress) -> Text {
   }
 }
 
-pub view StatusBadge(progress: Progress) {
-  <span class="badge" class.danger={progress.is_overdue}>
-    {status_text(progress)}
-    if progress.is_overdue { ", overdue" }
-  </span>
+pub view StatusBadge(progress: Progress, is_mine: Bool = false) {
+  if is_mine and progress.phase is :awaiting_answers {
+    <span class="badge warning">"Your answer is needed"</span>
+  } else if progress.is_overdue {
+    <span class="badge danger">"{status_text(progress)}, overdue"</span>
+  } else {
+    <span class="badge" class.primary={progress.phase != :closed}>{status_text(progress)}</span>
+  }
 }
 
 pub view NextStep(file: CaseFile) {
