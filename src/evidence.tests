@@ -24,7 +24,7 @@ test "a member adds evidence, which only those who can open the complaint can fe
     )
     ann = cast.open_as(cast.ann)
     ann.add_file("tools.pdf", "application/pdf", "%PDF-1.4 a spade")
-    ann.drop_files("Add evidence", ["tools.pdf"])
+    ann.type(css("input[type=file]"), "tools.pdf")
     hal = cast.open_as(cast.hal)
     expect hal.texts(css(".exhibit a")) == ["tools.pdf"]
     address: Text = "/evidence/{cast.id}/1"

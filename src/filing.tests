@@ -36,6 +36,7 @@ test "a member's complaints are listed newest first, and only for them" with sce
     wait(1m)
     tab = begin_complaint(ann)
     tab.click("Send complaint")
+    tab.click("Send it")
     tab.visit("/")
     expect tab.texts(css("#mine h3")) == ["The gate", "The shed"]
     expect joined("bo").send(Server.lists.mine()).is_empty()
@@ -78,6 +79,7 @@ test "a complaint is made once whatever the network does, and outlasts a crash"
     tab = begin_complaint(ann)
     tab.set_network(each(:lost_request(1), :lost_reply(1), :repeat(5s)))
     tab.click("Send complaint")
+    tab.click("Send it")
     wait(45s)
     kill()
     start([])
@@ -98,6 +100,8 @@ test "whoever is picked is named, even after a reload, and a removed point isn't
     wait(5s)
     tab.reload()
     tab.click("Send complaint")
+    expect tab.has_text(css("dialog"), "It will be kept from sam.")
+    tab.click("Send it")
     expect tab.is_visible("sam, who can't open it.")
     expect tab.texts(css(".grievance")) == ["It squeaks."]
   })
@@ -118,5 +122,19 @@ test "an eleventh complaint in a day has to wait" with scenarios {
     expect ann.send(call) fails e and e.message.contains("tomorrow")
     wait(24h)
     _ = ann.send(call)
+  })
+}
+
+test "a member who types a name without picking it is warned that nobody is named"
+    with scenarios, test_tabs {
+  play(() => {
+    (ann, _) = (joined("ann"), Actor("sam", :handler))
+    tab = begin_complaint(ann)
+    tab.type("Who is it about?", "sa")
+    tab.type("Title", "The gate")
+    tab.click("Send complaint")
+    expect tab.has_text(css("dialog"), "Nobody is named")
+    tab.click("Go back")
+    expect tab.value("Title") == "The gate" and ann.send(Server.lists.mine()).is_empty()
   })
 }

@@ -2,7 +2,9 @@
 import drafts
 import editing { Draft }
 import icons { Icon }
+import locale
 import router
+import widgets/dialog
 import ../../share/procedure { max_points }
 import ../../src/filing { NewComplaint, NewPoint }
 import ./layout { Field, LongField, Shell }
@@ -28,9 +30,11 @@ view FilingForm() {
     edits={edit @draft}
     key={1}
     on.submit={
-      id = await Server.filing.file(form)
-      form.reset()
-      router.push("/complaints/{id}")
+      if await confirm_readers(form) {
+        id = await Server.filing.file(form)
+        form.reset()
+        router.push("/complaints/{id}")
+      }
     }
   >
     <Field
@@ -66,6 +70,19 @@ view FilingForm() {
       <button class="primary">"Send complaint"</button>
     </footer>
   </form>
+}
+
+// A name that was typed but not picked shuts nobody out, and that can't be put right once its owner
+// has read the complaint. So the member is told who is named before it goes.
+fn confirm_readers(written: NewComplaint) -> Bool {
+  names = written.subjects.map(it => it.name)
+  detail: Text = if names.is_empty() {
+    "Nobody is named, so every handler will be able to open it. If it's about one of them, go back and pick their name."
+  } else {
+    "It will be kept from {locale.list(names)}. Every other handler will be able to open it."
+  }
+
+  await dialog.confirm("Send this complaint?", detail, accept: "Send it", decline: "Go back")
 }
 
 view PointFields(number: Int, edit point: Draft<NewPoint>, is_removable: Bool, on.remove) {
