@@ -72,11 +72,13 @@ pub State is saved_state.Stored {
 
     starts_fresh = complaints.all_changes(before.complaints, (_, was, now) => {
       (none, some(filed)) = (was, now) else return true
-      filed.member_id == tx.user_id and filed.points.all(it => it.findings.is_empty())
+      filed.member_id == tx.user_id
+        and filed.handler_id is none
+        and filed.points.all(it => it.findings.is_empty())
     })
 
     kept_start =
-      tx.keeps_rule("a complaint starts in its member's name, with no findings", starts_fresh)
+      tx.keeps_rule("a complaint starts in its member's name, unheard and unassigned", starts_fresh)
     proved require kept_start
 
     record_stands = after.all_edits(before, changes.keeps_the_record)

@@ -27,10 +27,11 @@ test "only an admin can set someone else's name" {
   expect broken_rule("bo", :handler, before, after) == "only an admin can set someone else's name"
 }
 
-test "a complaint starts in its member's name, with no findings" {
+test "a complaint starts in its member's name, unheard and unassigned" {
   (fresh, rule) = (anns_complaint([heard_by([])]), "a complaint starts")
   expect broken_by("ann", none, fresh) == ""
   expect broken_by("bo", none, fresh).starts_with(rule)
+  expect broken_by("ann", none, Complaint { ..fresh, handler_id: "sam" }).starts_with(rule)
   expect broken_by("ann", none, anns_complaint([heard_by(["hal"])])).starts_with(rule)
 }
 
