@@ -53,12 +53,16 @@ test "not even an admin can tell that there's a complaint about them" with scena
 test "nobody else can tell that a handler has written a note" with scenarios {
   set_time_limit(5m)
   two_worlds.run(play, worlds => {
-    cast = Cast()
+    (cast, admin) = (Cast(), signed_in("admin"))
     _ = worlds.secretly(
       owner: cast.hal.client,
-      outsiders: [cast.ann.client, cast.ida.client, signed_in("admin")],
+      outsiders: [cast.ann.client, cast.ida.client, admin],
       () => cast.hal.client.post_call(Server.notes.add(cast.id, "I doubt it.")),
     )
+    for outsider in [cast.ann.client, cast.ida.client, admin] {
+      _ = outsider.post_call(attaching(cast.id, "%PDF-1.4"))
+    }
+
     cast.hear(cast.hal, [1, 2, 3].map(reject))
   })
 }

@@ -103,7 +103,10 @@ test "only the point that's appealed moves up, to someone new" with scenarios, t
     ida.click("Issue findings")
 
     expect becomes_true(15s, () => ann.is_visible("Accept point 2"))
-    expect not ann.is_checked("Appeal point 2")
+    expect not ann.is_checked("Appeal point 2") and ann.is_visible("Someone new has the last word.")
+    expect ann.texts(css("#point-2 .verdict")) == ["Rejected at stage 1", "Rejected at stage 2"]
+    expect ann.texts(css("summary"))
+      == ["Upheld at stage 1, and settled", "Rejected at stage 1, and settled"]
     ann.click("Accept point 2")
     ann.click("Send answers")
     expect ann.has_text(css(".next-step"), "This closed on March 3, 2027")

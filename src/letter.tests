@@ -21,6 +21,8 @@ test "the letter takes each point from the last stage that heard it" with scenar
       == ["Point 1: Upheld", "Point 2: Rejected", "Point 3: Upheld"]
     expect tab.texts(css(".reason"))
       == ["We found: It's admitted.", "We found: Not shown.", "We found: It's admitted."]
+    expect tab.is_visible("You said: My tools were lost.")
+      and tab.is_visible("You asked: Replace them.")
     expect tab.count(css(".granted", text: "What will be done: We'll put it right.")) == 2
     expect tab.texts(css(".source")) == [
       "Decided by hal at stage 1. You accepted this finding.",

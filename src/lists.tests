@@ -74,3 +74,17 @@ test "the desk's rows and figures leave out a complaint that names the handler"
     expect cast.ann.client.open_tab("/desk").is_visible("There are no complaints here for you.")
   })
 }
+
+test "a handler is offered the longest wait first, and their own complaint isn't on their desk"
+    with scenarios, test_tabs {
+  play(() => {
+    cast = Cast()
+    _ = another(cast, "The gate")
+    _ = another(Cast { ..cast, ann: cast.hal }, "Hal's own")
+    hal = cast.hal.client.open_tab("/")
+    expect hal.texts(css("#free h3")) == ["The shed", "The gate"]
+    expect hal.texts(css("#mine h3")) == ["Hal's own"]
+    hal.click("Desk")
+    expect hal.texts(css(".row-link")) == ["The gate", "The shed"]
+  })
+}

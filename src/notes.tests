@@ -31,3 +31,13 @@ test "its member and its subject can't read or keep notes on a complaint"
     expect cast.sam.client.send(Server.notes.add(cast.id, "Hm")) fails e and e.kind is :not_found
   })
 }
+
+test "a handler can keep 200 notes on a complaint, and no more" with scenarios {
+  play(() => {
+    cast = Cast()
+    adding = Server.notes.add(cast.id, "Hm")
+    for _ in 0..200 { cast.hal.client.send(adding) }
+    expect cast.hal.client.send(adding) fails e and e.message.contains("up to 200 notes")
+    cast.ida.client.send(adding)
+  })
+}

@@ -58,6 +58,9 @@ fn tally(upheld: Int, rejected: Int) -> Text {
   }
 }
 
+expect tally(1, 0) == "upheld it" and tally(0, 1) == "rejected it"
+expect tally(2, 0) == "upheld each of them" and tally(1, 2) == "upheld 1 and rejected 2"
+
 view OutcomePassage(outcome: Outcome) {
   <div class="outcome {verdict_class(outcome.verdict)}">
     <h2>"Point {outcome.number}: {verdict_text(outcome.verdict)}"</h2>
