@@ -20,7 +20,7 @@ Who may see and do what:
 
 Whatever their role:
 1. Nobody rules on a point twice.
-2. Nobody can open or change a complaint that names them, or tell that it exists.
+2. Nobody can open or change a complaint that names them, or find it in any list or count.
 3. Nobody rules on their own complaint.
 4. Only the handler who has a complaint rules on it, on every point in dispute, with a reason for each.
 5. Only the member who complained accepts or appeals a finding.
@@ -36,7 +36,7 @@ Whatever their role:
 - A complaint has from 1 to 20 points. It may name anyone else who has an account, or nobody. Only those picked under "Who is it about?" are shut out, and not those whom its words mention.
 - Only a handler who is eligible for a stage can take it or assign it, so nobody picks who hears the appeal against their own finding.
 - Findings are due 14 days after a complaint or an appeal. Until then, only its handler or an eligible admin can reassign it. After that, any eligible handler can. Being late decides nothing.
-- A complaint whose handler is demoted or disabled is free for another to take.
+- A complaint whose handler is demoted or disabled is free for another to take. No email says so.
 - A handler issues all of a stage's findings together. One that upholds a point also says what will be done, which may be less than was sought.
 - The member answers all of a stage's findings together, with no deadline. They can appeal a point that was upheld, and the next finding replaces it even if it gives them less.
 - There's an outcome letter from the first findings on. It's headed "Outcome so far" until the complaint closes.
@@ -44,3 +44,4 @@ Whatever their role:
 - The member can name more people at any time, and a handler can name themselves. Whoever is named loses the complaint at once, but findings that they've already made stand.
 - Whoever is next to act gets an email, with only the reference and a link. A member can make 10 complaints in any 24 hours.
 - Until a complaint closes, its member can add up to 20 pictures or PDFs of 10 MB each, and 500 MB across all their complaints. None can be removed.
+- Unsent complaints, findings and answers are kept on the device, and erased at sign-out.
