@@ -4,6 +4,18 @@ part of state
 
 // ## Opening a complaint
 
+// A complaint is open to its member and to handlers, unless it names them, and to nobody else.
+// Claims judge `may_open` by this, so the two mustn't share any code.
+pub spec fn State.is_open_to(self, user_id: Str, rank: Int, id: Text) -> Bool {
+  @complaints.row(id) is some(filed)
+    and not filed.subject_ids.has(user_id)
+    and (filed.member_id == user_id or rank >= 1)
+}
+
+pub spec fn State.is_made_by(self, user_id: Str, id: Text) -> Bool {
+  @complaints.row(id) is some(filed) and filed.member_id == user_id
+}
+
 fn may_open(filed: Complaint, user_id: Str, rank: Int) -> Bool {
   not filed.subject_ids.has(user_id) and (user_id == filed.member_id or rank >= Role.handler.rank())
 }
@@ -15,29 +27,38 @@ fn State.complaint_for(self, user_id: Str, rank: Int, id: Str) -> Complaint {
 }
 
 pub fn State.open_complaint(self, user: User, id: Str) -> Complaint {
-  // It opens for its member and for handlers, unless it names them, and for nobody else.
-  claim succeeds
-    == (@complaints.row(id) is some(filed)
-      and not filed.subject_ids.has(user.id)
-      and (filed.member_id == user.id or user.role >= 1))
+  claim succeeds == @is_open_to(user.id, user.role, id)
+  claim if succeeds { @complaints.row(id) == result }
   claim if succeeds { not result.subject_ids.has(user.id) }
 
   @complaint_for(user.id, user.role, id)
 }
 
 pub fn State.exhibits_of(self, user: User, id: Str) -> List<Exhibit> {
+  claim succeeds == @is_open_to(user.id, user.role, id)
+
+  // It has all of this complaint's files, and none of another's.
   claim if succeeds {
-    @complaints.row(id) is some(filed) and not filed.subject_ids.has(user.id)
+    every number: Int {
+      if @exhibits.row((id, number)) is some(saved) { result.has(saved) }
+    }
+  }
+
+  claim if succeeds {
+    every exhibit in result {
+      any number: Int { @exhibits.row((id, number)) == exhibit }
+    }
   }
 
   _ = @open_complaint(user, id)
-  @exhibits.all().under(id).values()
+  rows = @exhibits.all().under(id).to_list()
+  prove every row in rows { @exhibits.row(row.0) == row.1 }
+  prove every row in rows { row.0.0 == id }
+  rows.map(row => row.1)
 }
 
 pub fn State.may_be_told(self, account: members.Member, id: Str) -> Bool {
-  claim if result {
-    @complaints.row(id) is some(filed) and not filed.subject_ids.has(account.id)
-  }
+  claim result == (not account.disabled and @is_open_to(account.id, account.role, id))
 
   not account.disabled
     and @complaints.get(id) is some(filed)
@@ -48,10 +69,21 @@ pub data ComplaintRow { id: Text, complaint: Complaint }
 
 pub fn State.own_complaints(self, user: User) -> List<ComplaintRow> {
   claim every row in result { not row.complaint.subject_ids.has(user.id) }
+  claim every row in result { @complaints.row(row.id) == row.complaint }
+  claim every id: Text {
+    result.any(row => row.id == id)
+      == (@is_open_to(user.id, user.role, id) and @is_made_by(user.id, id))
+  }
 
-  @complaints
-    .all_with_key(it => it.member, user.id)
-    .map(row => ComplaintRow { id: row.key(), complaint: row.value() })
+  made = @complaints.all_with_key(it => it.member, user.id).to_list()
+  prove every id: Text {
+    @complaints.rows_with(it => it.member, user.id).has(id) == @is_made_by(user.id, id)
+  }
+
+  prove every id: Text { made.map(row => row.0).has(id) == @is_made_by(user.id, id) }
+  prove every id: Text { made.any(row => row.0 == id) == @is_made_by(user.id, id) }
+  made
+    .map(((id, complaint)) => ComplaintRow { id, complaint })
     .filter(row => may_open(row.complaint, user.id, user.role))
 }
 
@@ -60,9 +92,16 @@ pub fn State.others_complaints(self, user: User) -> List<ComplaintRow> {
     user.role >= 1 and not row.complaint.subject_ids.has(user.id)
   }
 
+  claim every row in result { @complaints.row(row.id) == row.complaint }
+  claim every id: Text {
+    result.any(row => row.id == id)
+      == (@is_open_to(user.id, user.role, id) and not @is_made_by(user.id, id))
+  }
+
   if user.role < Role.handler.rank() { return [] }
   @complaints.all()
-    .map(row => ComplaintRow { id: row.key(), complaint: row.value() })
+    .to_list()
+    .map(((id, complaint)) => ComplaintRow { id, complaint })
     .filter(
       row => row.complaint.member_id != user.id and may_open(row.complaint, user.id, user.role)
     )
