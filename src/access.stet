@@ -28,7 +28,7 @@ fn State.complaint_for(self, user_id: Str, rank: Int, id: Str) -> Complaint {
 
 pub fn State.open_complaint(self, user: User, id: Str) -> Complaint {
   claim succeeds == @is_open_to(user.id, user.role, id)
-  claim if succeeds { @complaints.row(id) == result }
+  claim if succeeds { identical(@complaints.row(id), some(result)) }
   claim if succeeds { not result.subject_ids.has(user.id) }
 
   @complaint_for(user.id, user.role, id)

@@ -14,6 +14,8 @@ pub data Candidate { key id: Text, name: Text, is_me: Bool, conflict: Conflict? 
 pub data Bench { assignment: Assignment, candidates: List<Candidate>, may_assign: Bool }
 
 export query bench(user: User, db: State, now: Now, id: Text) -> Bench {
+  claim succeeds == db.is_open_to(user.id, user.role, id)
+
   filed = db.open_complaint(user, id)
   candidates = db.handlers.all().keys().map(it => Candidate {
     id: it,

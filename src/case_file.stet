@@ -46,6 +46,8 @@ pub data ShownFinding {
 }
 
 export query open(user: User, db: State, now: Now, id: Text) -> CaseFile {
+  claim succeeds == db.is_open_to(user.id, user.role, id)
+
   filed = db.open_complaint(user, id)
   CaseFile {
     id,

@@ -10,6 +10,8 @@ pub data ShownExhibit { key number: Int, name: Text, at: Moment }
 const max_exhibits = 20
 
 export query list(user: User, db: State, id: Text) -> List<ShownExhibit> {
+  claim succeeds == db.is_open_to(user.id, user.role, id)
+
   exhibits = db.exhibits_of(user, id)
   List.filled_by(exhibits.size, i => ShownExhibit {
     number: i + 1,
@@ -58,8 +60,14 @@ pub fn send(
 ) {
   folder = database.upload_folder()
   backend_uploads.send(request, caller, database.state(), folder, edit out, (db, user) => {
-    exhibits = db.exhibits_of(user, id)
-    if not (1 <= number <= exhibits.size) { fail calls.not_found() }
-    exhibits[number - 1].file
+    claim if succeeds { db.is_open_to(user.id, user.role, id) }
+
+    file_to_send(user, db, id, number)
   })
+}
+
+pub fn file_to_send(user: User, db: State, id: Str, number: Int) -> SavedFile {
+  exhibits = db.exhibits_of(user, id)
+  if not (1 <= number <= exhibits.size) { fail calls.not_found() }
+  exhibits[number - 1].file
 }

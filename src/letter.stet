@@ -26,6 +26,8 @@ pub data Outcome {
 }
 
 export query assemble(user: User, db: State, id: Text) -> Letter {
+  claim if succeeds { db.is_open_to(user.id, user.role, id) }
+
   // The letter has every saved point, in order, each with its last finding.
   claim if succeeds {
     db.saved_complaint(id) is some(saved)

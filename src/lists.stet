@@ -20,6 +20,11 @@ pub type Mark = open | upheld | rejected
 
 // The complaints that the user has made, newest first.
 export query mine(user: User, db: State, now: Now) -> List<Summary> {
+  claim succeeds and every id: Text {
+    result.any(it => it.id == id)
+      == (db.is_open_to(user.id, user.role, id) and db.is_made_by(user.id, id))
+  }
+
   db.own_complaints(user)
     .map(row => summarize(db, user, row, now))
     .sorted_by(it => it.filed_at)
@@ -28,6 +33,11 @@ export query mine(user: User, db: State, now: Now) -> List<Summary> {
 
 // Other people's complaints, starting with the one that has waited longest. A member gets none.
 export query desk(user: User, db: State, now: Now) -> List<Summary> {
+  claim succeeds and every id: Text {
+    result.any(it => it.id == id)
+      == (db.is_open_to(user.id, user.role, id) and not db.is_made_by(user.id, id))
+  }
+
   db.others_complaints(user)
     .map(row => summarize(db, user, row, now))
     .sorted_by(it => it.progress.moved_at)

@@ -12,6 +12,8 @@ const max_notes = 200
 
 // Newest first.
 export query mine(user: User, db: State, id: Text) -> List<ShownNote> {
+  claim succeeds == (db.is_open_to(user.id, user.role, id) and not db.is_made_by(user.id, id))
+
   notes = db.own_notes(user, id)
   List
     .filled_by(notes.size, i => ShownNote { number: i + 1, text: notes[i].text, at: notes[i].at })

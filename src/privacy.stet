@@ -1,0 +1,149 @@
+// Proves that no call gives a secret away, even by how it refuses. Each proof asks, changes the
+// secret and asks again. Nothing calls this code.
+import calls { Seen }
+import server/backend { Now, Tx, User }
+import server/backend_uploads { SavedFile }
+import server/private_rows { Private }
+import ../share/procedure { Answer, Ruling }
+import ../share/wording { NoteText }
+import ./assigning { Assignment, Bench }
+import ./case_file { CaseFile }
+import ./complaint { Complaint }
+import ./deciding
+import ./evidence { ShownExhibit }
+import ./letter { Letter }
+import ./lists { Summary }
+import ./notes { ShownNote }
+import ./state { Note, State }
+import ./subjects
+
+// Every way to read one complaint. Add a case for each new one.
+pub type Query = case_file | bench | letter | evidence | file(number: Int) | notes
+
+type Reply =
+  | case_file(CaseFile)
+  | bench(Bench)
+  | letter(Letter)
+  | evidence(List<ShownExhibit>)
+  | file(SavedFile)
+  | notes(List<ShownNote>)
+
+fn reply_to(query: Query, user: User, db: State, now: Now, id: Text) -> Reply {
+  match query {
+    :case_file => :case_file(case_file.open(user, db, now, id))
+    :bench => :bench(assigning.bench(user, db, now, id))
+    :letter => :letter(letter.assemble(user, db, id))
+    :evidence => :evidence(evidence.list(user, db, id))
+    :file(number) => :file(evidence.file_to_send(user, db, id, number))
+    :notes => :notes(notes.mine(user, db, id))
+  }
+}
+
+// Every mutation that takes a complaint's id. Add a case for each new one.
+pub type Mutation =
+  | assign(stage: Int, seen_handler_id: Text?, handler_id: Text?)
+  | rule(stage: Seen<Int>, rulings: List<Ruling>)
+  | answer(stage: Seen<Int>, answers: List<Answer>)
+  | name(person_ids: List<Text>)
+  | step_aside
+  | note(text: NoteText)
+
+fn send(mutation: Mutation, user: User, edit db: State, edit tx: Tx, id: Text) {
+  match mutation {
+    :assign(stage, seen_handler_id, handler_id) => {
+      seen = Seen.of(Assignment { id, stage, handler_id: seen_handler_id })
+      assigning.assign(edit db, edit tx, seen, handler_id)
+    }
+    :rule(stage, rulings) => deciding.issue_findings(edit db, edit tx, id, stage, rulings)
+    :answer(stage, answers) => deciding.answer_findings(edit db, edit tx, id, stage, answers)
+    :name(person_ids) => subjects.add(edit db, edit tx, id, person_ids)
+    :step_aside => subjects.add_myself(edit db, edit tx, id)
+    :note(text) => notes.add(user, edit db, edit tx, id, text)
+  }
+}
+
+type Outcome<T, E> = replied(T) | refused(E)
+
+fn outcome<T, E>(ask: fn() -> T fails E) -> Outcome<T, E> {
+  :replied(ask() catch refusal { return :refused(refusal) })
+}
+
+// ## A complaint
+// An outsider who tries its id gets just the refusal that they got before it existed.
+
+spec fn is_outsider(user: User, filed: Complaint) -> Bool {
+  filed.subject_ids.has(user.id) or (user.role < 1 and filed.member_id != user.id)
+}
+
+pub fn outsider_learns_nothing_by_reading(
+  query: Query,
+  user: User,
+  edit db: State,
+  now: Now,
+  id: Text,
+  filed: Complaint,
+) -> ProofOnly<Bool> fails nothing {
+  proved require db.saved_complaint(id) is none and is_outsider(user, filed)
+  claim result
+
+  before = outcome(() => reply_to(query, user, db, now, id))
+  db.put_complaint(id, filed)
+  after = outcome(() => reply_to(query, user, db, now, id))
+  proof_only(after is :refused(_) and identical(before, after))
+}
+
+pub fn outsider_learns_nothing_by_writing(
+  mutation: Mutation,
+  user: User,
+  edit db: State,
+  edit tx: Tx,
+  id: Text,
+  filed: Complaint,
+) -> ProofOnly<Bool> fails nothing {
+  proved require db.saved_complaint(id) is none and is_outsider(user, filed)
+  proved require tx.user_id == user.id and tx.role == user.role
+  claim result
+
+  before = outcome(() => send(mutation, user, edit db, edit tx, id))
+  db.put_complaint(id, filed)
+  after = outcome(() => send(mutation, user, edit db, edit tx, id))
+  proof_only(after is :refused(_) and identical(before, after))
+}
+
+// ## Working notes
+
+// Someone else's notes make no difference to any reply about any complaint.
+pub fn notes_change_no_reply(
+  query: Query,
+  user: User,
+  edit db: State,
+  now: Now,
+  asked_id: Text,
+  id: Text,
+  written: Private<List<Note>>,
+) -> ProofOnly<Bool> fails nothing {
+  proved require written.owner != user.id
+  claim result
+
+  before = outcome(() => reply_to(query, user, db, now, asked_id))
+  db.put_notes(id, written)
+  after = outcome(() => reply_to(query, user, db, now, asked_id))
+  prove identical(before, after) by { cases query }
+  proof_only(identical(before, after))
+}
+
+pub fn notes_change_no_list(
+  user: User,
+  edit db: State,
+  now: Now,
+  id: Text,
+  written: Private<List<Note>>,
+) -> ProofOnly<Bool> fails nothing {
+  proved require written.owner != user.id
+  claim result
+
+  before = outcome(() => (lists.mine(user, db, now), lists.desk(user, db, now)))
+  db.put_notes(id, written)
+  after = outcome(() => (lists.mine(user, db, now), lists.desk(user, db, now)))
+  proof_only(identical(before, after))
+}
