@@ -4,7 +4,7 @@ import server/scenarios { TestClient, anonymous }
 import server/two_worlds
 import ./account { joined, signed_in }
 import ./assigning { Assignment }
-import ./cast { Actor, Cast, naming }
+import ./cast { Actor, Cast, Naming, naming }
 import ./complaint { accept, appeal, reject, uphold }
 import ./deciding
 import ./evidence { attaching }
@@ -50,6 +50,29 @@ test "not even an admin can tell that there's a complaint about them" with scena
   })
 }
 
+test "someone who is named later, or steps aside, can't tell what becomes of the complaint"
+    with scenarios {
+  set_time_limit(5m)
+  how = each(Naming.by_member, Naming.by_themselves)
+  two_worlds.run(play, worlds => {
+    (cast, kim) = (Cast(), Actor("kim", :admin))
+    kim.client.send(Server.notes.add(cast.id, "This may be about me."))
+    cast.hear(kim, [1, 2, 3].map(reject))
+    cast.name_later(kim, how)
+    cast.ann.client.send(attaching(cast.id, "%PDF-1.4 the first upload is slower"))
+    _ = worlds.secretly(owner: cast.ann.client, outsiders: [kim.client], () => {
+      reply = cast.ann.client.post_call(attaching(cast.id, "%PDF-1.4 what Kim did"))
+      cast.answer([accept(1), appeal(2), appeal(3)])
+      cast.hear(cast.ida, [2, 3].map(uphold))
+      cast.answer([2, 3].map(accept))
+      reply
+    })
+
+    _ = kim.client.post_call(attaching(cast.id, "%PDF-1.4"))
+    _ = kim.client.get("/evidence/{cast.id}/2")
+  })
+}
+
 test "nobody else can tell that a handler has written a note" with scenarios {
   set_time_limit(5m)
   two_worlds.run(play, worlds => {
@@ -77,6 +100,8 @@ test "only an admin can tell what a member's email address is" with scenarios {
       () => admin.post_call(Server.people.invite("Ann", "ann@example.com", :member)),
       () => admin.post_call(Server.people.invite("Ann", "amy@example.com", :member)),
     )
+    adding = attaching(bo.send(Server.filing.file(naming([]))), "%PDF-1.4")
+    for outsider in [bo, anonymous()] { _ = outsider.post_call(adding) }
   })
 }
 

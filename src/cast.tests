@@ -12,6 +12,7 @@ import ./directory { Person }
 import ./filing { NewComplaint, about_the_shed }
 import ./people { invited }
 import ./roles { Role }
+import ./subjects
 
 pub data Actor { client: TestClient, id: Text }
 
@@ -57,6 +58,16 @@ pub fn Cast.hear(self, handler: Actor, rulings: List<Ruling>) {
 
 pub fn Cast.answer(self, answers: List<Answer>) {
   @ann.client.send(Server.deciding.answer_findings(@id, @stage(), answers))
+}
+
+// The two ways in which a complaint comes to name someone who could open it until then.
+pub type Naming = by_member | by_themselves
+
+pub fn Cast.name_later(self, actor: Actor, how: Naming) {
+  match how {
+    :by_member => @ann.client.send(Server.subjects.add(@id, [actor.id]))
+    :by_themselves => actor.client.send(Server.subjects.add_myself(@id))
+  }
 }
 
 fn Cast.stage(self) -> Seen<Int> {

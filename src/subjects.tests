@@ -1,11 +1,16 @@
 import calls { Seen }
 import test_tabs { css }
 import server/scenarios { becomes_true }
+import ./assigning
 import ./case_file
-import ./cast { Actor, Cast }
+import ./cast { Actor, Cast, Naming }
 import ./complaint { reject }
 import ./deciding
+import ./evidence { attaching }
+import ./letter
+import ./lists
 import ./main { play }
+import ./notes
 
 test "a handler who is named later loses the complaint, even with it open"
     with scenarios, test_tabs {
@@ -35,6 +40,34 @@ test "a handler steps aside from a complaint that's about them" with scenarios, 
     expect cast.hal.client.send(Server.case_file.open(cast.id)) fails e and e.kind is :not_found
     expect cast.open_as(cast.ann).is_visible("With ida")
   })
+}
+
+test "whoever is named later loses all of the complaint, even their own notes on it"
+    with scenarios {
+  play(() => {
+    cast = Cast()
+    cast.ann.client.send(attaching(cast.id, "%PDF-1.4"))
+    cast.hal.client.send(Server.notes.add(cast.id, "Hm"))
+    cast.hear(cast.hal, [1, 2, 3].map(reject))
+    expect statuses_of_reads(cast.hal, cast.id) == List.filled(6, 200)
+    expect cast.hal.client.send(Server.lists.desk()).size == 1
+
+    cast.name_later(cast.hal, each(Naming.by_member, Naming.by_themselves))
+    expect statuses_of_reads(cast.hal, cast.id) == List.filled(6, 404)
+    expect cast.hal.client.send(Server.lists.desk()).is_empty()
+    expect cast.ann.client.send(Server.letter.assemble(cast.id)).outcomes[0].handler == "hal"
+  })
+}
+
+fn statuses_of_reads(reader: Actor, id: Text) -> List<Int> {
+  [
+    reader.client.post_call(Server.case_file.open(id)),
+    reader.client.post_call(Server.assigning.bench(id)),
+    reader.client.post_call(Server.letter.assemble(id)),
+    reader.client.post_call(Server.notes.mine(id)),
+    reader.client.post_call(Server.evidence.list(id)),
+    reader.client.get("/evidence/{id}/1"),
+  ].map(reply => reply.status())
 }
 
 test "only its member names other people, and nobody is named twice" with scenarios {
