@@ -56,6 +56,14 @@ pub fn send_all() {
 }
 
 fn send(mailer: Mailer, site_url: Href, job: jobs.Job<Notice>) {
+  claim before mail.try_send_smtp(_, _, sent) {
+    last State.may_be_told(_, told, id) returned true
+      and id == job.value.complaint_id
+      and every mailbox in sent.to {
+        smtp.Address.parse_international(told.name) == mailbox.address
+      }
+  }
+
   Notice { news, complaint_id, person_id } = job.value
   account = database.members().get(person_id) else return
 

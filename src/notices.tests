@@ -1,8 +1,9 @@
-import server/scenarios { checkpoint, last_as_reply, wait }
-import ./cast { Cast, naming }
+import server/scenarios { checkpoint, last_as_reply, set_peer, wait }
+import ./cast { Cast, Naming, naming }
 import ./complaint { accept, appeal, reject }
 import ./filing
 import ./main { play }
+import ./people
 import ./subjects
 
 // Returns the names of those who are mailed because of `step`.
@@ -25,6 +26,25 @@ test "each step is mailed to those whose turn it is, and never to the subject" w
     expect told_of(() => cast.ida.client.send(cast.assigning(cast.joe))) == ["joe"]
     naming_joe = Server.subjects.add(cast.id, [cast.joe.id])
     expect told_of(() => cast.ann.client.send(naming_joe)) == ["admin", "ida"]
+  })
+}
+
+test "a notice that was held up isn't sent to someone who has since lost the complaint"
+    with scenarios {
+  play(() => {
+    cast = Cast()
+    wait(1m)
+    set_peer("smtp", :down)
+    second = Cast { ..cast, id: cast.ann.client.send(Server.filing.file(naming([]))) }
+    second.name_later(cast.hal, each(Naming.by_member, Naming.by_themselves))
+    cast.sam.client.send(Server.people.set_role(cast.ida.id, :member))
+    cast.sam.client.send(Server.people.set_disabled(cast.joe.id, true))
+    told = told_of(() => {
+      set_peer("smtp", :ok)
+      wait(30m)
+    })
+
+    expect told == ["admin", "sam"]
   })
 }
 
