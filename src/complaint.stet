@@ -5,6 +5,7 @@ import ../share/procedure { Answer, Phase, Ruling, Standing, days_for_findings, 
 import ../share/wording { Title }
 import ./changes
 import ./point { Finding, Point }
+import ./steps
 
 // Whether it's closed isn't saved, but follows from its points, so the two can't disagree.
 pub data Complaint {
@@ -79,7 +80,12 @@ pub fn Complaint.with_findings(self, handler_id: Str, rulings: [Ruling], at: Mom
   claim if succeeds { changes.keeps_settled_points(self, result) }
   claim if succeeds { changes.adds_no_answer(self, result) }
   claim if succeeds { changes.is_full_hearing(self, result, handler_id) }
+  claim succeeds == steps.are_fair_rulings(self, handler_id, rulings)
+  claim if succeeds {
+    every ruling in rulings { steps.saves_ruling(self, result, ruling, handler_id, at) }
+  }
 
+  proof steps.counting_is_enough(rulings.map(it => it.number), @points, :awaiting_finding)
   if rulings.size != @points.count(it => it.standing() == :awaiting_finding) { refuse_rulings() }
   points = List.filled_by(@points.size, i => ruled(@points[i], i + 1, handler_id, rulings, at))
   Complaint { ..self, points, handler_id: none }
@@ -105,13 +111,43 @@ pub fn Complaint.with_answers(self, answers: [Answer], at: Moment) -> Complaint 
   claim if succeeds { changes.keeps_the_record(self, result) }
   claim if succeeds { changes.keeps_settled_points(self, result) }
   claim if succeeds { changes.adds_no_finding(self, result) }
+  claim succeeds == steps.are_fair_answers(self, answers)
+  claim if succeeds {
+    every answer in answers { steps.saves_answer(self, result, answer, at) }
+  }
 
+  proof steps.counting_is_enough(answers.map(it => it.number), @points, :awaiting_answer)
   if answers.size != @points.count(it => it.standing() == :awaiting_answer) { refuse_answers() }
   points = List.filled_by(@points.size, i => answered(@points[i], i + 1, answers, at))
+  prove every i, point in @points {
+    if point.standing() == :awaiting_answer {
+      any answer in answers {
+        answer.number == i + 1 and steps.is_answered(point, points[i], answer.choice, at)
+      }
+    }
+  }
+
+  prove answers.all_distinct(it => it.number)
+  prove every answer in answers {
+    @points.get(answer.number - 1)?.standing() == :awaiting_answer
+  }
+
   Complaint { ..self, points }
 }
 
 fn answered(point: Point, number: Int, answers: [Answer], at: Moment) -> Point {
+  claim succeeds
+    == (point.standing() != :awaiting_answer or answers.map(it => it.number).has(number))
+  claim if succeeds {
+    if point.standing() == :awaiting_answer {
+      any answer in answers {
+        answer.number == number and steps.is_answered(point, result, answer.choice, at)
+      }
+    } else {
+      identical(result, point)
+    }
+  }
+
   if point.standing() != :awaiting_answer { return point }
   answer = answers.first_where(it => it.number == number) else refuse_answers()
   point.with_choice(answer.choice, at)

@@ -55,6 +55,14 @@ test "answers have to cover the new findings exactly" {
   expect filed.with_answers([appeal(2)], hour_one).stage() == 3
 }
 
+test "answers go by their numbers, and a point can't be both accepted and appealed" {
+  filed = anns_complaint(List.filled(2, heard_by(["hal"])))
+  expect filed.with_answers([appeal(2), accept(1)], hour_one).points.map(it => it.standing())
+    == [Standing.accepted, :awaiting_finding]
+  expect filed.with_answers([accept(1), appeal(1)], hour_one) fails _
+  expect filed.with_answers([accept(1), accept(2), appeal(1)], hour_one) fails _
+}
+
 test "each point goes as far as the member takes it, and the last to settle closes the complaint" {
   last_stages = [each(1..=3), each(1..=3), each(1..=3)]
   var filed = anns_complaint(List.filled(3, heard_by([]))), now = Moment.epoch()

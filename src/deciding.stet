@@ -5,6 +5,7 @@ import server/backend { Tx }
 import ../share/procedure { Answer, Ruling }
 import ./notices
 import ./state { State }
+import ./steps
 
 const moved_on = "This complaint has moved to another stage. Read it again before you go on."
 
@@ -15,6 +16,20 @@ export mutation issue_findings(
   stage: Seen<Int>,
   rulings: List<Ruling>,
 ) {
+  spec saved = old db.saved_complaint(id)
+  claim succeeds
+    == (saved is some(was)
+      and old db.is_open_to(tx.user_id, tx.role, id)
+      and was.handler_id == tx.user_id
+      and was.conflict_of(tx.user_id) is none
+      and stage.value == was.stage()
+      and steps.are_fair_rulings(was, tx.user_id, rulings))
+  claim if succeeds {
+    saved is some(was)
+      and db.saved_complaint(id) is some(now)
+      and every ruling in rulings { steps.saves_ruling(was, now, ruling, tx.user_id, tx.now) }
+  }
+
   filed = db.complaint_to_hear(tx, id)
   stage.check_unchanged(filed.stage(), message: moved_on)
   heard = filed.with_findings(tx.user_id, rulings, tx.now)
@@ -29,6 +44,20 @@ export mutation answer_findings(
   stage: Seen<Int>,
   answers: List<Answer>,
 ) {
+  spec saved = old db.saved_complaint(id)
+  claim succeeds
+    == (saved is some(was)
+      and old db.is_open_to(tx.user_id, tx.role, id)
+      and was.member_id == tx.user_id
+      and was.phase() == :awaiting_answers
+      and stage.value == was.stage()
+      and steps.are_fair_answers(was, answers))
+  claim if succeeds {
+    saved is some(was)
+      and db.saved_complaint(id) is some(now)
+      and every answer in answers { steps.saves_answer(was, now, answer, tx.now) }
+  }
+
   filed = db.complaint_as_member(tx, id)
   stage.check_unchanged(filed.stage(), message: moved_on)
   if filed.phase() != :awaiting_answers {

@@ -40,6 +40,13 @@ pub proof fn nobody_rules_twice(point: Point) {
 pub fn Point.stage(self) -> Int { @appeals.size + 1 }
 
 pub fn Point.standing(self) -> Standing {
+  claim match result {
+    :awaiting_finding => @findings.size == @appeals.size
+    :awaiting_answer => @appeals.size < @findings.size < 3 and @accepted_at is none
+    :accepted => @accepted_at is not none
+    :final => @findings.size == 3 and @accepted_at is none
+  }
+
   if @accepted_at is not none { return :accepted }
   if @findings.size == final_stage { return :final }
   if @findings.size == @appeals.size { :awaiting_finding } else { :awaiting_answer }
