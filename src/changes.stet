@@ -1,6 +1,6 @@
-// How a saved complaint may change, for `State.rules`. Each function compares it as it `was` with
-// how it is `now`. They read its fields and call none of the code that they judge, so that one slip
-// can't change both.
+// How a saved complaint may change, for `State.rules` and `State.invariants`. Most of these compare
+// it as it `was` with how it is `now`. They read its fields and call none of the code that they
+// judge, so that one slip can't change both.
 import ./complaint { Complaint }
 import ./point { Point }
 
@@ -19,10 +19,7 @@ pub fn keeps_the_record(was: Complaint, now: Complaint) -> Bool {
 }
 
 pub fn keeps_settled_points(was: Complaint, now: Complaint) -> Bool {
-  all_points(was, now, (earlier, later) => {
-    is_settled = earlier.accepted_at is not none or earlier.findings.size == 3
-    not is_settled or later == earlier
-  })
+  all_points(was, now, (earlier, later) => not is_settled(earlier) or later == earlier)
 }
 
 pub fn adds_no_answer(was: Complaint, now: Complaint) -> Bool {
@@ -43,6 +40,21 @@ pub fn is_full_hearing(was: Complaint, now: Complaint, handler_id: Str) -> Bool 
     later.findings.size == count + 1 and later.findings[count].handler_id == handler_id
   })
 }
+
+// The points in dispute have all had as many findings and appeals as each other. Any that are
+// settled were left behind at an earlier stage.
+pub fn is_in_step(filed: Complaint) -> Bool {
+  filed.points.all(
+    point => is_settled(point) or filed.points.all(other => keeps_pace(point, other))
+  )
+}
+
+fn keeps_pace(disputed: Point, other: Point) -> Bool {
+  if is_settled(other) { return other.appeals.size < disputed.appeals.size }
+  other.appeals.size == disputed.appeals.size and other.findings.size == disputed.findings.size
+}
+
+fn is_settled(point: Point) -> Bool { point.accepted_at is not none or point.findings.size == 3 }
 
 fn all_points(was: Complaint, now: Complaint, holds: fn(Point, Point) -> Bool) -> Bool {
   if was.points.size != now.points.size { return false }

@@ -22,6 +22,17 @@ pub fn Complaint.phase(self) -> Phase {
   claim (result == :closed)
     == every point in @points { point.accepted_at is not none or point.findings.size == 3 }
 
+  // Otherwise, it's waiting for what each of its points in dispute is.
+  claim if changes.is_in_step(self) {
+    every point in @points {
+      match point.standing() {
+        :awaiting_finding => result == :awaiting_findings
+        :awaiting_answer => result == :awaiting_answers
+        :accepted | :final => true
+      }
+    }
+  }
+
   if @has_point(:awaiting_finding) { return :awaiting_findings }
   if @has_point(:awaiting_answer) { :awaiting_answers } else { :closed }
 }
@@ -30,8 +41,16 @@ fn Complaint.has_point(self, standing: Standing) -> Bool {
   @points.any(it => it.standing() == standing)
 }
 
-// The points in dispute move up together, so this is the stage that they're all at.
-pub fn Complaint.stage(self) -> Int { @points.map(it => it.stage()).max() else 1 }
+// The stage that its points in dispute are all at, or else the one at which it closed.
+pub fn Complaint.stage(self) -> Int {
+  claim if changes.is_in_step(self) {
+    every point in @points { point.is_settled() or result == point.appeals.size + 1 }
+  }
+
+  claim 1 <= result <= 3
+
+  @points.map(it => it.stage()).max() else 1
+}
 
 // When it entered its present phase.
 pub fn Complaint.last_moved_at(self) -> Moment {
@@ -80,6 +99,8 @@ pub fn Complaint.with_findings(self, handler_id: Str, rulings: [Ruling], at: Mom
   claim if succeeds { changes.keeps_settled_points(self, result) }
   claim if succeeds { changes.adds_no_answer(self, result) }
   claim if succeeds { changes.is_full_hearing(self, result, handler_id) }
+  claim if succeeds and changes.is_in_step(self) { changes.is_in_step(result) }
+  claim never panics
   claim succeeds == steps.are_fair_rulings(self, handler_id, rulings)
   claim if succeeds {
     every ruling in rulings { steps.saves_ruling(self, result, ruling, handler_id, at) }
@@ -111,6 +132,8 @@ pub fn Complaint.with_answers(self, answers: [Answer], at: Moment) -> Complaint 
   claim if succeeds { changes.keeps_the_record(self, result) }
   claim if succeeds { changes.keeps_settled_points(self, result) }
   claim if succeeds { changes.adds_no_finding(self, result) }
+  claim if succeeds and changes.is_in_step(self) { changes.is_in_step(result) }
+  claim never panics
   claim succeeds == steps.are_fair_answers(self, answers)
   claim if succeeds {
     every answer in answers { steps.saves_answer(self, result, answer, at) }

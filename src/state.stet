@@ -133,6 +133,32 @@ pub State is saved_state.Stored {
     kept_notes = tx.keeps_rule("only its author changes a note", only_own_notes)
     proved require kept_notes
   }
+
+  // These are true of every saved row. They're tested after each change, and also on the rows that
+  // an earlier release saved, before this one starts.
+  fn invariants(before: State, after: State, edit checks: saved_state.Checks) {
+    in_step = after.all_saved(before, changes.is_in_step)
+    checks.guard_rule("the points in dispute move up together", in_step)
+
+    proved require if before.is_valid() and checks.have_passed() { after.is_valid() }
+  }
+}
+
+// What the invariants come to. It's proved that every change keeps this true.
+spec fn State.is_valid(self) -> Bool {
+  every id: Text {
+    if @complaints.row(id) is some(filed) { changes.is_in_step(filed) }
+  }
+}
+
+pub proof fn new_state_is_valid() { claim State {}.is_valid() }
+
+// Tests each complaint that has been made or edited since `before`, as it is now.
+fn State.all_saved(self, before: State, holds: fn(Complaint) -> Bool) -> Bool {
+  @complaints.all_changes(before.complaints, (_, _, new_row) => {
+    filed = new_row else return true
+    holds(filed)
+  })
 }
 
 // Tests each complaint that has been edited since `before`. It's false if one has been removed.

@@ -101,6 +101,15 @@ fn both_heard_by(handler_id: Str) -> Complaint {
   anns_complaint(List.filled(2, heard_by([handler_id])))
 }
 
+test "the points in dispute move up together" {
+  (heard, rule) = (heard_by(["hal"]), "the points in dispute move up together")
+  was = anns_complaint([heard, heard])
+  expect broken_by("ann", was, anns_complaint([accepted(heard), appealed(heard)])) == ""
+  answered = each(accepted(heard), appealed(heard))
+  expect broken_by("ann", was, anns_complaint([answered, heard])) == rule
+  expect broken_by("ann", was, anns_complaint([heard, answered])) == rule
+}
+
 test "nobody is listed as a handler unless their account says so" {
   before = State {}
   var after = copy before
