@@ -41,6 +41,25 @@ pub fn is_full_hearing(was: Complaint, now: Complaint, handler_id: Str) -> Bool 
   })
 }
 
+// It isn't a choice when a handler lets go of a complaint, or loses it by being named.
+pub fn chooses_handler(was: Complaint, now: Complaint, user_id: Str) -> Bool {
+  match (was.handler_id, now.handler_id) {
+    (some(leaver_id), none) => leaver_id != user_id and not now.subject_ids.has(leaver_id)
+    else => now.handler_id != was.handler_id
+  }
+}
+
+// If it has a handler, there's something for them to rule on, and nothing that bars them.
+pub fn has_fit_handler(filed: Complaint) -> Bool {
+  id = filed.handler_id else return true
+  id != filed.member_id
+    and not filed.subject_ids.has(id)
+    and filed.points.any(point => point.findings.size == point.appeals.size)
+    and filed.points.all(
+      point => is_settled(point) or point.findings.all(it => it.handler_id != id)
+    )
+}
+
 // The points in dispute have all had as many findings and appeals as each other. Any that are
 // settled were left behind at an earlier stage.
 pub fn is_in_step(filed: Complaint) -> Bool {

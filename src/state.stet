@@ -96,7 +96,7 @@ pub State is saved_state.Stored {
 
     is_impartial = after.all_edits(before, (was, now) => {
       chosen = now.handler_id else return true
-      was.handler_id == chosen or now.conflict_of(chosen) is none
+      was.handler_id == chosen or (handlers.has(chosen) and now.conflict_of(chosen) is none)
     })
 
     kept_impartial = tx.keeps_rule("a complaint only goes to someone eligible", is_impartial)
@@ -121,6 +121,29 @@ pub State is saved_state.Stored {
       tx.keeps_rule("only its handler rules, on every point in dispute", handler_rules)
     proved require kept_findings
 
+    // Whoever chooses has to be eligible after the change too, or they could rule and pick who
+    // hears the appeal in one go.
+    chooser_is_eligible = after.all_edits(before, (was, now) => {
+      not changes.chooses_handler(was, now, tx.user_id)
+        or (tx.role >= Role.handler.rank()
+          and was.conflict_of(tx.user_id) is none
+          and now.conflict_of(tx.user_id) is none)
+    })
+
+    kept_choice =
+      tx.keeps_rule("only an eligible handler chooses who hears it", chooser_is_eligible)
+    proved require kept_choice
+
+    stays_with_handler = after.all_edits(before, (was, now) => {
+      is_anothers = was.handler_id is some(id) and id != tx.user_id and before.handlers.has(id)
+      is_taken = is_anothers and changes.chooses_handler(was, now, tx.user_id)
+      not is_taken or tx.role >= Role.admin.rank() or was.is_overdue(tx.now)
+    })
+
+    kept_handler =
+      tx.keeps_rule("only an admin takes it over, until it's overdue", stays_with_handler)
+    proved require kept_handler
+
     evidence_stands = exhibits.all_changes(before.exhibits, ((id, _), was, _) => {
       was is none and complaints.get(id)?.member_id == tx.user_id
     })
@@ -132,6 +155,11 @@ pub State is saved_state.Stored {
       notes.all_changes(before.notes, ((_, author_id), _, _) => author_id == tx.user_id)
     kept_notes = tx.keeps_rule("only its author changes a note", only_own_notes)
     proved require kept_notes
+
+    // No mutation can break the invariants either. Only the tests of these rules skip the proof.
+    if not tx.skips_proof {
+      proved require if before.is_valid() { after.is_valid() }
+    }
   }
 
   // These are true of every saved row. They're tested after each change, and also on the rows that
@@ -140,14 +168,17 @@ pub State is saved_state.Stored {
     in_step = after.all_saved(before, changes.is_in_step)
     checks.guard_rule("the points in dispute move up together", in_step)
 
-    proved require if before.is_valid() and checks.have_passed() { after.is_valid() }
+    is_hearable = after.all_saved(before, changes.has_fit_handler)
+    checks.guard_rule("a handler only has a complaint while they can hear it", is_hearable)
   }
 }
 
-// What the invariants come to. It's proved that every change keeps this true.
+// What the invariants test, for proofs.
 spec fn State.is_valid(self) -> Bool {
   every id: Text {
-    if @complaints.row(id) is some(filed) { changes.is_in_step(filed) }
+    if @complaints.row(id) is some(filed) {
+      changes.is_in_step(filed) and changes.has_fit_handler(filed)
+    }
   }
 }
 

@@ -4,16 +4,30 @@ import ./complaint { anns_complaint }
 import ./point { Point, accepted, appealed, heard_by }
 
 // Returns the name of the rule that a user would break by this change to a complaint, or else "".
-fn broken_by(user_id: Str, was: Complaint?, now: Complaint?, role: Role = :admin) -> Text {
+// Everyone but Bo is on the list of handlers.
+fn broken_by(
+  user_id: Str,
+  was: Complaint?,
+  now: Complaint?,
+  role: Role = :admin,
+  at: Moment = Moment.epoch(),
+) -> Text {
   var before = State {}
+  for id in ["ann", "sam", "hal", "ida", "joe"] { before.handlers.put(id, ()) }
   if was is some(filed) { before.complaints.put("1", filed) }
   var after = copy before
   if now is some(filed) { after.complaints.put("1", filed) } else { after.complaints.remove("1") }
-  broken_rule(user_id, role, before, after)
+  broken_rule(user_id, role, before, after, at)
 }
 
-fn broken_rule(user_id: Str, role: Role, before: State, after: State) -> Text {
-  var tx = saved_state.fake_tx(user_id, Moment.epoch(), role.rank())
+fn broken_rule(
+  user_id: Str,
+  role: Role,
+  before: State,
+  after: State,
+  at: Moment = Moment.epoch(),
+) -> Text {
+  var tx = saved_state.fake_tx(user_id, at, role.rank())
   saved_state.run_rules(before, after, edit tx)
   if tx.broken_rule is some(rule) { "{rule.text()}" } else { "" }
 }
@@ -75,6 +89,47 @@ test "a complaint doesn't go to its member, its subject or an earlier handler" {
   expect broken_by("ida", was, Complaint { ..was, handler_id: "joe" }) == ""
   now = Complaint { ..was, handler_id: each("ann", "sam", "hal") }
   expect broken_by("ida", was, now) == "a complaint only goes to someone eligible"
+}
+
+test "a complaint doesn't go to someone who isn't a handler" {
+  was = anns_complaint([heard_by([])])
+  expect broken_by("ida", was, given_to("bo", was)) == "a complaint only goes to someone eligible"
+}
+
+fn given_to(handler_id: Text?, filed: Complaint) -> Complaint { Complaint { ..filed, handler_id } }
+
+test "neither side of an appeal chooses who hears it" {
+  (heard, rule) = (heard_by(["hal"]), "only an eligible handler chooses who hears it")
+  on_appeal = anns_complaint([appealed(heard)])
+  idas = given_to("ida", on_appeal)
+  expect broken_by("joe", on_appeal, idas, :handler) == ""
+  expect broken_by("bo", on_appeal, idas, :member) == rule
+  for side in ["hal", "ann"] {
+    expect broken_by(side, on_appeal, idas) == rule
+    expect broken_by(side, idas, on_appeal) == rule
+  }
+
+  hals = given_to("hal", anns_complaint([heard_by([])]))
+  expect broken_by("hal", hals, given_to("ida", anns_complaint([heard]))) == rule
+}
+
+test "only an admin takes a complaint from its handler, until it's overdue" {
+  hals = given_to("hal", anns_complaint([heard_by([])]))
+  (now, due_at) = (given_to(each(some("ida"), none), hals), Moment.epoch() + 336h)
+  expect broken_by("hal", hals, now, :handler) == ""
+  expect broken_by("ida", hals, now, :admin) == ""
+  expect broken_by("ida", hals, now, :handler, at: due_at).starts_with("only an admin takes it")
+  expect broken_by("ida", hals, now, :handler, at: due_at + 1ms) == ""
+}
+
+test "a handler doesn't keep a complaint once they've ruled or been named" {
+  (unheard, heard) = (anns_complaint([heard_by([])]), anns_complaint([heard_by(["hal"])]))
+  (hals, rule) = (given_to("hal", unheard), "a handler only has a complaint while they can hear it")
+  about_hal = Complaint { ..unheard, subject_ids: ["sam", "hal"] }
+  expect broken_by("ann", hals, about_hal, :member) == ""
+  expect broken_by("ann", hals, given_to("hal", about_hal), :member) == rule
+  expect broken_by("hal", hals, given_to("hal", heard)) == rule
+  expect broken_by("ida", heard, given_to("ida", heard)) == rule
 }
 
 test "only its member accepts or appeals" {
