@@ -17,8 +17,9 @@ import ./privacy
 import ./routes
 import ./state { database }
 
-// Only this function can look inside saved working notes, and it does so only for their author.
-claim never uses private_rows.read_as except [state.read_notes]
+// Only `read_notes` can give out saved working notes, and it does so only to their author. The
+// rules look inside too, to see that none has been rewritten, but they return nothing.
+claim never uses private_rows.read_as except [state.read_notes, state.State.rules]
 
 fn main() {
   system.private_file_modes()  // so that this machine's other users can't read what it saves

@@ -151,10 +151,41 @@ pub State is saved_state.Stored {
     kept_evidence = tx.keeps_rule("evidence is only added, and only by the member", evidence_stands)
     proved require kept_evidence
 
-    only_own_notes =
-      notes.all_changes(before.notes, ((_, author_id), _, _) => author_id == tx.user_id)
+    evidence_in_time = exhibits.all_changes(before.exhibits, ((id, _), _, _) => {
+      complaints.get(id) is some(filed) and filed.phase() != :closed
+    })
+
+    kept_closed = tx.keeps_rule("a closed complaint takes no more evidence", evidence_in_time)
+    proved require kept_closed
+
+    only_own_notes = notes.all_changes(before.notes, ((_, author_id), _, now) => {
+      author_id == tx.user_id and (now is none or now?.owner == author_id)
+    })
+
     kept_notes = tx.keeps_rule("only its author changes a note", only_own_notes)
     proved require kept_notes
+
+    author = private_rows.read_as(tx.user_id)
+    notes_stand = notes.all_changes(before.notes, (_, old_row, new_row) => {
+      was = old_row else return true
+      now = new_row else return false
+      (was.read(author), now.read(author)) is (some(earlier), some(later))
+        and later.starts_with(earlier)
+    })
+
+    kept_wording = tx.keeps_rule("a note is never rewritten or removed", notes_stand)
+    proved require kept_wording
+
+    by_its_handlers = notes.all_changes(before.notes, ((id, _), _, _) => {
+      complaints.get(id) is some(filed)
+        and tx.role >= Role.handler.rank()
+        and filed.member_id != tx.user_id
+        and not filed.subject_ids.has(tx.user_id)
+    })
+
+    kept_authors =
+      tx.keeps_rule("only a handler who isn't a party keeps notes on it", by_its_handlers)
+    proved require kept_authors
 
     // No mutation can break the invariants either. Only the tests of these rules skip the proof.
     if not tx.skips_proof {

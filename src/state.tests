@@ -172,10 +172,77 @@ test "nobody is listed as a handler unless their account says so" {
   expect broken_rule("bo", :admin, before, after) == "the list of handlers follows the accounts"
 }
 
+// ## Evidence and working notes
+
+// Ann's complaint about Sam has this one point, and the id "1".
+fn with_complaint(point: Point) -> State {
+  var db = State {}
+  db.complaints.put("1", anns_complaint([point]))
+  db
+}
+
+fn with_exhibit(db: State, name: Text) -> State {
+  var after = copy db
+  file = SavedFile { file: attachments.fake_file(name), name, media_type: "application/pdf" }
+  after.exhibits.put(("1", 1), Exhibit { file, at: Moment.epoch() })
+  after
+}
+
+fn with_notes(db: State, author_id: Str, texts: [NoteText]) -> State {
+  var after = copy db
+  after.put_notes("1", Private(author_id, texts.map(text => Note { text, at: Moment.epoch() })))
+  after
+}
+
+test "evidence is only added, and only by the member" {
+  rule = "evidence is only added, and only by the member"
+  bare = with_complaint(heard_by([]))
+  backed = with_exhibit(bare, "receipt.pdf")
+  expect broken_rule("ann", :member, bare, backed) == ""
+  expect broken_rule(each("hal", "sam"), :admin, bare, backed) == rule
+  expect broken_rule("ann", :member, backed, with_exhibit(backed, "forged.pdf")) == rule
+  var removed = copy backed
+  removed.exhibits.remove(("1", 1))
+  expect broken_rule("ann", :member, backed, removed) == rule
+  empty = State {}
+  expect broken_rule("ann", :member, empty, with_exhibit(empty, "stray.pdf")) == rule
+}
+
+test "a closed complaint takes no more evidence" {
+  open = with_complaint(each(heard_by(["hal"]), appealed(heard_by(["hal", "ida"]))))
+  expect broken_rule("ann", :member, open, with_exhibit(open, "late.pdf")) == ""
+  closed = with_complaint(each(accepted(heard_by(["hal"])), heard_by(["hal", "ida", "joe"])))
+  expect broken_rule("ann", :member, closed, with_exhibit(closed, "late.pdf"))
+    == "a closed complaint takes no more evidence"
+}
+
 test "only its author changes a note" {
-  before = State {}
-  var after = copy before
-  after.put_notes("1", Private("hal", List<Note>()))
+  before = with_complaint(heard_by([]))
+  var after = with_notes(before, "hal", [])
   expect broken_rule("hal", :handler, before, after) == ""
   expect broken_rule("ida", :admin, before, after) == "only its author changes a note"
+  after.notes.put(("1", "hal"), Private("ida", List<Note>()))
+  expect broken_rule("hal", :handler, before, after) == "only its author changes a note"
+}
+
+test "a note is never rewritten or removed, even by its author" {
+  rule = "a note is never rewritten or removed"
+  before = with_notes(with_complaint(heard_by([])), "hal", ["One", "Two"])
+  expect broken_rule("hal", :handler, before, with_notes(before, "hal", ["One", "Two", "More"]))
+    == ""
+  edits: List<List<NoteText>> = [[], ["One"], ["Two"], ["Two", "One"], ["One", "Too", "More"]]
+  for texts in edits {
+    expect broken_rule("hal", :handler, before, with_notes(before, "hal", texts)) == rule
+  }
+
+  var removed = copy before
+  removed.notes.remove(("1", "hal"))
+  expect broken_rule("hal", :handler, before, removed) == rule
+}
+
+test "its member, its subject and other members keep no notes on a complaint" {
+  before = with_complaint(heard_by([]))
+  (author_id, role) = each(("ann", Role.admin), ("sam", Role.admin), ("bo", Role.member))
+  expect broken_rule(author_id, role, before, with_notes(before, author_id, ["Hm"]))
+    == "only a handler who isn't a party keeps notes on it"
 }
