@@ -24,6 +24,17 @@ export mutation file(_user: User, written: NewComplaint) -> After<Filing, Text> 
 
 Filing is backend.Change {
   fn save(self, user: User, edit db: State, edit tx: Tx) -> Text {
+    // It's saved as it was written, and names everyone who was picked.
+    claim if succeeds {
+      db.saved_complaint(result) is some(saved)
+        and saved.title == @written.title
+        and saved.points.size == @written.points.size
+        and every i, point in @written.points {
+          saved.points[i].grievance == point.grievance and saved.points[i].remedy == point.remedy
+        }
+        and every person in @written.subjects { saved.subject_ids.has(person.id) }
+    }
+
     check_pace(db, user, tx.now)
     points = @written.points.map(it => Point { grievance: it.grievance, remedy: it.remedy })
     if not (1 <= points.size <= max_points) {

@@ -94,6 +94,15 @@ pub State is saved_state.Stored {
     kept_subjects_out = tx.keeps_rule("nobody changes a complaint that names them", not_by_subject)
     proved require kept_subjects_out
 
+    named_fairly = after.all_edits(before, (was, now) => {
+      tx.user_id == was.member_id or now.subject_ids.all(id => {
+        was.subject_ids.has(id) or (id == tx.user_id and tx.role >= Role.handler.rank())
+      })
+    })
+
+    kept_naming = tx.keeps_rule("only its member names someone else", named_fairly)
+    proved require kept_naming
+
     is_impartial = after.all_edits(before, (was, now) => {
       chosen = now.handler_id else return true
       was.handler_id == chosen or (handlers.has(chosen) and now.conflict_of(chosen) is none)
@@ -199,6 +208,9 @@ pub State is saved_state.Stored {
     in_step = after.all_saved(before, changes.is_in_step)
     checks.guard_rule("the points in dispute move up together", in_step)
 
+    spares_member = after.all_saved(before, it => not it.subject_ids.has(it.member_id))
+    checks.guard_rule("a complaint never names its own member", spares_member)
+
     is_hearable = after.all_saved(before, changes.has_fit_handler)
     checks.guard_rule("a handler only has a complaint while they can hear it", is_hearable)
   }
@@ -208,7 +220,9 @@ pub State is saved_state.Stored {
 spec fn State.is_valid(self) -> Bool {
   every id: Text {
     if @complaints.row(id) is some(filed) {
-      changes.is_in_step(filed) and changes.has_fit_handler(filed)
+      changes.is_in_step(filed)
+        and not filed.subject_ids.has(filed.member_id)
+        and changes.has_fit_handler(filed)
     }
   }
 }

@@ -84,6 +84,20 @@ test "nobody changes a complaint that names them" {
   expect broken_by("sam", was, now) == "nobody changes a complaint that names them"
 }
 
+test "a handler can name themselves, but can't shut a colleague out" {
+  was = anns_complaint([heard_by([])])
+  now = Complaint { ..was, subject_ids: ["sam", "ida"] }
+  expect broken_by("ann", was, now, :member) == "" and broken_by("ida", was, now, :handler) == ""
+  expect broken_by("hal", was, now) == "only its member names someone else"
+  expect broken_by("ida", was, now, :member) == "only its member names someone else"
+}
+
+test "a member can't be shut out of their own complaint" {
+  was = anns_complaint([heard_by([])])
+  now = Complaint { ..was, subject_ids: ["sam", "ann"] }
+  expect broken_by("ann", each(none, some(was)), now) == "a complaint never names its own member"
+}
+
 test "a complaint doesn't go to its member, its subject or an earlier handler" {
   was = anns_complaint([appealed(heard_by(["hal"]))])
   expect broken_by("ida", was, Complaint { ..was, handler_id: "joe" }) == ""

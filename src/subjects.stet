@@ -6,6 +6,11 @@ import ./notices
 import ./state { State }
 
 export mutation add(edit db: State, edit tx: Tx, id: Text, person_ids: List<Text>) {
+  claim if succeeds {
+    db.saved_complaint(id) is some(saved)
+      and every person_id in person_ids { saved.subject_ids.has(person_id) }
+  }
+
   filed = db.complaint_as_member(tx, id)
   if person_ids.is_empty() { fail calls.invalid("Choose someone to name.") }
   shut_out(edit db, edit tx, id, filed, person_ids)
@@ -13,6 +18,10 @@ export mutation add(edit db: State, edit tx: Tx, id: Text, person_ids: List<Text
 
 // For a handler who finds that a complaint is about them, though its member didn't name them.
 export mutation add_myself(edit db: State, edit tx: Tx, id: Text) {
+  claim if succeeds {
+    db.saved_complaint(id) is some(saved) and saved.subject_ids.has(tx.user_id)
+  }
+
   filed = db.complaint_to_leave(tx, id)
   shut_out(edit db, edit tx, id, filed, [tx.user_id])
 }
@@ -34,6 +43,10 @@ pub fn with_subjects(db: State, member_id: Str, named: [Text], added: [Text]) ->
 
   claim if succeeds {
     every id in added { result.has(id) }
+  }
+
+  claim if succeeds {
+    every id in result { named.has(id) or added.has(id) }
   }
 
   if added.has(member_id) {
