@@ -26,18 +26,27 @@ pub data Outcome {
 }
 
 export query assemble(user: User, db: State, id: Text) -> Letter {
-  claim if succeeds { db.is_open_to(user.id, user.role, id) }
+  // Whoever can open the complaint gets a letter, once every point has a finding.
+  claim succeeds
+    == (db.is_open_to(user.id, user.role, id)
+      and db.saved_complaint(id) is some(saved)
+      and every point in saved.points { point.findings.size > 0 })
 
-  // The letter has every saved point, in order, each with its last finding.
+  // It has every saved point, in order, each with its last finding.
   claim if succeeds {
     db.saved_complaint(id) is some(saved)
+      and result.title == saved.title
+      and result.member == db.name_of(saved.member_id)
+      and result.filed_at == saved.filed_at
       and result.outcomes.size == saved.points.size
-      and every i in 0..saved.points.size {
-        saved.points[i].findings.last() is some(latest)
-          and result.outcomes[i].number == i + 1
-          and result.outcomes[i].verdict == latest.verdict
-          and result.outcomes[i].reason == latest.reason
+      and every i, outcome in result.outcomes {
+        outcome.number == i + 1 and reports(db, outcome, saved.points[i])
       }
+  }
+
+  // It calls itself final exactly when nothing in it can change.
+  claim if succeeds {
+    result.is_final == every outcome in result.outcomes { outcome.standing is :accepted | :final }
   }
 
   filed = db.open_complaint(user, id)
@@ -53,6 +62,17 @@ export query assemble(user: User, db: State, id: Text) -> Letter {
     is_final: filed.phase() == :closed,
     outcomes: List.filled_by(filed.points.size, i => outcome_of(db, i + 1, filed.points[i])),
   }
+}
+
+spec fn reports(db: State, outcome: Outcome, saved: Point) -> Bool {
+  saved.findings.last() is some(latest)
+    and outcome.grievance == saved.grievance
+    and outcome.remedy_sought == saved.remedy
+    and outcome.stage == saved.findings.size
+    and outcome.handler == db.name_of(latest.handler_id)
+    and outcome.verdict == latest.verdict
+    and outcome.reason == latest.reason
+    and outcome.standing == saved.standing()
 }
 
 fn outcome_of(db: State, number: Int, point: Point) -> Outcome {

@@ -245,7 +245,11 @@ fn State.all_edits(self, before: State, is_allowed: fn(Complaint, Complaint) -> 
   })
 }
 
-pub fn State.name_of(self, user_id: Str) -> Text { @names.get(user_id) else "" }
+pub fn State.name_of(self, user_id: Str) -> Text {
+  claim if @names.row(user_id) is some(name) { result == name }
+
+  @names.get(user_id) else ""
+}
 
 // This is for other modules' claims. Code can't call it.
 pub spec fn State.saved_complaint(self, id: Text) -> Complaint? { @complaints.row(id) }
