@@ -16,6 +16,19 @@ pub data Bench { assignment: Assignment, candidates: List<Candidate>, may_assign
 export query bench(user: User, db: State, now: Now, id: Text) -> Bench {
   claim succeeds == db.is_open_to(user.id, user.role, id)
 
+  // It lists just the handlers, each with whatever bars them from this complaint.
+  claim if succeeds {
+    every handler_id: Text {
+      result.candidates.any(it => it.id == handler_id) == db.handlers.has(handler_id)
+    }
+  }
+
+  claim if succeeds {
+    db.saved_complaint(id) is some(saved) and every candidate in result.candidates {
+      candidate.conflict == saved.conflict_of(candidate.id)
+    }
+  }
+
   filed = db.open_complaint(user, id)
   candidates = db.handlers.all().keys().map(it => Candidate {
     id: it,
@@ -33,6 +46,24 @@ export query bench(user: User, db: State, now: Now, id: Text) -> Bench {
 
 // With no `handler_id`, this hands the complaint back for someone else to take.
 export mutation assign(edit db: State, edit tx: Tx, seen: Seen<Assignment>, handler_id: Text?) {
+  // An eligible handler can always give an unassigned complaint to any eligible handler.
+  claim if old db.saved_complaint(seen.value.id) is some(was)
+      and handler_id is some(chosen)
+      and was.phase() == :awaiting_findings
+      and was.handler_id is none
+      and seen.value.handler_id is none
+      and seen.value.stage == was.stage()
+      and tx.role >= 1
+      and was.conflict_of(tx.user_id) is none
+      and old db.handlers.has(chosen)
+      and was.conflict_of(chosen) is none {
+    succeeds
+  }
+
+  claim if succeeds {
+    db.saved_complaint(seen.value.id) is some(now) and now.handler_id == handler_id
+  }
+
   id = seen.value.id
   filed = db.complaint_to_assign(tx, id)
   seen.check_unchanged(assignment_of(db, id, filed))

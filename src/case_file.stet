@@ -48,6 +48,18 @@ pub data ShownFinding {
 export query open(user: User, db: State, now: Now, id: Text) -> CaseFile {
   claim succeeds == db.is_open_to(user.id, user.role, id)
 
+  // People rule on a point and answer it by the number that they're shown here.
+  claim if succeeds {
+    db.saved_complaint(id) is some(saved)
+      and result.id == id
+      and result.progress.phase == saved.phase()
+      and result.progress.stage == saved.stage()
+      and result.points.size == saved.points.size
+      and every i, shown in result.points {
+        shown.number == i + 1 and shows(shown, saved.points[i])
+      }
+  }
+
   filed = db.open_complaint(user, id)
   CaseFile {
     id,
@@ -71,6 +83,20 @@ pub fn progress_of(db: State, filed: Complaint, now: Moment) -> Progress {
     due_at: filed.due_at(),
     is_overdue: filed.is_overdue(now),
   }
+}
+
+spec fn shows(shown: ShownPoint, saved: Point) -> Bool {
+  opaque  // This keeps the proofs in privacy.stet quick.
+
+  shown.grievance == saved.grievance
+    and shown.remedy == saved.remedy
+    and shown.standing == saved.standing()
+    and shown.findings.size == saved.findings.size
+    and every i, finding in shown.findings {
+      finding.stage == i + 1
+        and finding.verdict == saved.findings[i].verdict
+        and finding.reason == saved.findings[i].reason
+    }
 }
 
 fn show_point(db: State, number: Int, point: Point) -> ShownPoint {

@@ -65,6 +65,8 @@ export query assemble(user: User, db: State, id: Text) -> Letter {
 }
 
 spec fn reports(db: State, outcome: Outcome, saved: Point) -> Bool {
+  opaque  // This keeps the proofs in privacy.stet quick.
+
   saved.findings.last() is some(latest)
     and outcome.grievance == saved.grievance
     and outcome.remedy_sought == saved.remedy
