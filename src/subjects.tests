@@ -1,4 +1,5 @@
 import calls { Seen }
+import tasks
 import test_tabs { css }
 import server/scenarios { becomes_true }
 import ./assigning
@@ -68,6 +69,29 @@ fn statuses_of_reads(reader: Actor, id: Text) -> List<Int> {
     reader.client.post_call(Server.evidence.list(id)),
     reader.client.get("/evidence/{id}/1"),
   ].map(reply => reply.status())
+}
+
+test "if a handler rules just as they're named, neither change undoes the other" with scenarios {
+  play(() => {
+    cast = Cast()
+    cast.hal.client.send(cast.assigning(cast.hal))
+    ruling = Server.deciding.issue_findings(cast.id, Seen.of(1), [1, 2, 3].map(reject))
+    senders = [cast.hal, cast.ann, cast.ida]
+    sent = [
+      ruling,
+      Server.subjects.add(cast.id, [cast.hal.id]),
+      Server.subjects.add_myself(cast.id),
+    ]
+    statuses = simulate(
+      only: [],
+      () => tasks.map_index(3, i => senders[i].client.post_call(sent[i]).status()),
+    )
+
+    file = cast.ann.client.send(Server.case_file.open(cast.id))
+    was_in_time = file.progress.phase == :awaiting_answers
+    expect statuses == [if was_in_time { 200 } else { 404 }, 200, 200]
+    expect file.subjects.sorted() == ["hal", "ida", "sam"] and file.progress.handler is none
+  })
 }
 
 test "only its member names other people, and nobody is named twice" with scenarios {
