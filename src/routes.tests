@@ -1,0 +1,163 @@
+// Takes generated steps on the real server and on a plain model of NOTES.md, and compares them
+// after each one. This covers what joins the proved parts: who is signed in, their role as it
+// changes, the list of handlers, and a restart.
+import calls { Seen }
+import server/scenarios { kill, start }
+import ../share/procedure { Phase }
+import ./account { signed_in }
+import ./cast { Actor, Cast }
+import ./complaint { accept, appeal, reject }
+import ./main { play }
+
+type Person = hal | ida | joe | sam
+
+type Step =
+  | hear(Person)
+  | answer(first_appealed: PointNumber)
+  | assign(by: Person, to: Person)
+  | rule(Person)
+  | name(Person)
+  | step_aside(Person)
+  | set_role(Person, is_handler: Bool)
+  | restart
+
+type PointNumber = Int where 1 <= it <= 4  // There's no point 4, so that accepts them all.
+type Steps = List<Step> where it.size <= 12
+
+data Model {
+  handlers: List<Person> = [:hal, :ida, :joe, :sam],
+  named: List<Person> = [:sam],
+  ruled: List<Person> = [],
+  holder: Person? = none,
+  disputed: List<Int> = [1, 2, 3],
+  stage: Int = 1,
+}
+
+test "the server agrees with a plain model of the procedure" (steps: Steps) with scenarios {
+  set_time_limit(5m)
+  compare(steps)
+}
+
+test "the server agrees with the model as people come and go over all three stages" with scenarios {
+  compare([
+    :assign(by: :ida, to: :hal), :set_role(:hal, is_handler: false), :rule(:hal),
+    :set_role(:hal, is_handler: true), :rule(:hal), :answer(first_appealed: 2), :hear(:hal),
+    :hear(:ida), :step_aside(:ida), :restart, :answer(first_appealed: 3), :hear(:sam), :hear(:joe),
+    :answer(first_appealed: 3), :name(:joe),
+  ])
+}
+
+fn compare(steps: [Step]) {
+  play(() => {
+    cast = Cast()
+    var model = Model {}
+    for step in steps {
+      if step is :hear(person) { take_step(cast, edit model, :assign(by: person, to: person)) }
+      take_step(cast, edit model, step)
+    }
+  })
+}
+
+fn take_step(cast: Cast, edit model: Model, step: Step) {
+  is_allowed = model.allows(step)
+  status = send(cast, model, step)
+  expect if is_allowed { status == 200 } else { status is 400 | 403 | 404 }
+  if is_allowed { model.apply(step) }
+
+  file = cast.ann.client.send(Server.case_file.open(cast.id))
+  expect (file.progress.phase, file.progress.stage) == (model.phase(), model.stage)
+  expect (file.progress.handler else "") == (model.serving_holder()?.name else "")
+  expect file.points.filter(it => it.standing is not :accepted | :final).map(it => it.number)
+    == model.disputed
+  bench = cast.ann.client.send(Server.assigning.bench(cast.id))
+  for person in Person.all {
+    is_offered = bench.candidates.any(it => it.name == person.name and it.conflict is none)
+    expect is_offered == model.is_eligible(person)
+    expect actor(cast, person).client.send(Server.lists.desk()).size == Int(model.can_open(person))
+  }
+}
+
+// ## The model
+
+fn Model.phase(self) -> Phase {
+  if @disputed.is_empty() { return :closed }
+  if @ruled.size < @stage { :awaiting_findings } else { :awaiting_answers }
+}
+
+fn Model.can_open(self, person: Person) -> Bool { @handlers.has(person) and not @named.has(person) }
+
+// Having ruled only bars someone from the points that are still in dispute.
+fn Model.is_eligible(self, person: Person) -> Bool {
+  @can_open(person) and (@disputed.is_empty() or not @ruled.has(person))
+}
+
+fn Model.serving_holder(self) -> Person? {
+  if @holder is some(person) and @can_open(person) { person } else { none }
+}
+
+fn Model.allows(self, step: Step) -> Bool {
+  match step {
+    :assign(by, to) => @phase() == :awaiting_findings
+      and @is_eligible(by)
+      and @is_eligible(to)
+      and (@serving_holder() else by) == by
+    :hear(person) | :rule(person) => @serving_holder() == person
+    :answer(_) => @phase() == :awaiting_answers
+    :step_aside(person) => @can_open(person)
+    :name(_) | :set_role(_, _) | :restart => true
+  }
+}
+
+fn Model.apply(edit self, step: Step) {
+  match step {
+    :assign(_, to) => @holder = to
+    :hear(person) | :rule(person) => {
+      @ruled.push(person)
+      @holder = none
+      if @stage == 3 { @disputed.clear() }
+    }
+    :answer(first_appealed) => {
+      @disputed.retain(it => it >= first_appealed)
+      if not @disputed.is_empty() { @stage += 1 }
+    }
+    :name(person) | :step_aside(person) => @named.push(person)
+    :set_role(person, true) => @handlers.push(person)
+    :set_role(person, false) => @handlers.retain(it => it != person)
+    :restart => {}
+  }
+}
+
+// ## The server
+
+fn actor(cast: Cast, person: Person) -> Actor {
+  [cast.hal, cast.ida, cast.joe, cast.sam][Int(person)]
+}
+
+// Returns the reply's status.
+fn send(cast: Cast, model: Model, step: Step) -> Int {
+  (id, stage) = (cast.id, Seen.of(model.stage))
+  (sender, call) = match step {
+    :assign(by, to) => (actor(cast, by).client, cast.assigning(actor(cast, to)))
+    :hear(person) | :rule(person) => (
+      actor(cast, person).client,
+      Server.deciding.issue_findings(id, stage, model.disputed.map(reject)),
+    )
+    :answer(first_appealed) => {
+      answers = model.disputed.map(it => if it < first_appealed { accept(it) } else { appeal(it) })
+      (cast.ann.client, Server.deciding.answer_findings(id, stage, answers))
+    }
+    :name(person) => (cast.ann.client, Server.subjects.add(id, [actor(cast, person).id]))
+    :step_aside(person) => (actor(cast, person).client, Server.subjects.add_myself(id))
+    :set_role(person, is_handler) => (
+      signed_in("admin"),
+      Server.people.set_role(actor(cast, person).id, if is_handler { :handler } else { :member }),
+    )
+    :restart => {
+      kill()
+      start([])
+      return 200
+    }
+  }
+
+  sender.post_call(call).status()
+}
