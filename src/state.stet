@@ -56,7 +56,7 @@ pub State is saved_state.Stored {
   // This runs after every change, whichever mutation, job or sign-up made it, and nothing is saved
   // if a rule is broken. Each `proved require` also shows that no mutation can break that rule.
   fn rules(before: State, after: State, edit tx: saved_state.Tx) {
-    State { names, handlers, complaints, exhibits, notes } = after
+    State { names, handlers, complaints: _, exhibits: _, notes: _ } = after
 
     only_own_name = names.all_changes(before.names, (member_id, _, _) => member_id == tx.user_id)
     tx.guard_rule(
@@ -70,131 +70,10 @@ pub State is saved_state.Stored {
     ) and tx.members.new_roles().all(it => handlers.has(it.id) == is_serving(tx, it.id))
     tx.guard_rule("the list of handlers follows the accounts", roster_agrees)
 
-    starts_fresh = complaints.all_changes(before.complaints, (_, was, now) => {
-      (none, some(filed)) = (was, now) else return true
-      filed.member_id == tx.user_id
-        and filed.handler_id is none
-        and filed.points.all(it => it.findings.is_empty())
-    })
-
-    kept_start =
-      tx.keeps_rule("a complaint starts in its member's name, unheard and unassigned", starts_fresh)
-    proved require kept_start
-
-    record_stands = after.all_edits(before, changes.keeps_the_record)
-    kept_record = tx.keeps_rule("nothing on the record is reworded or removed", record_stands)
-    proved require kept_record
-
-    settled_stands = after.all_edits(before, changes.keeps_settled_points)
-    kept_settled = tx.keeps_rule("a settled point never changes", settled_stands)
-    proved require kept_settled
-
-    not_by_subject =
-      complaints.all_old_rows(before.complaints, it => not it.subject_ids.has(tx.user_id))
-    kept_subjects_out = tx.keeps_rule("nobody changes a complaint that names them", not_by_subject)
-    proved require kept_subjects_out
-
-    named_fairly = after.all_edits(before, (was, now) => {
-      tx.user_id == was.member_id or now.subject_ids.all(id => {
-        was.subject_ids.has(id) or (id == tx.user_id and tx.role >= Role.handler.rank())
-      })
-    })
-
-    kept_naming = tx.keeps_rule("only its member names someone else", named_fairly)
-    proved require kept_naming
-
-    is_impartial = after.all_edits(before, (was, now) => {
-      chosen = now.handler_id else return true
-      was.handler_id == chosen or (handlers.has(chosen) and now.conflict_of(chosen) is none)
-    })
-
-    kept_impartial = tx.keeps_rule("a complaint only goes to someone eligible", is_impartial)
-    proved require kept_impartial
-
-    member_answers = after.all_edits(before, (was, now) => {
-      tx.user_id == was.member_id or changes.adds_no_answer(was, now)
-    })
-
-    kept_answers = tx.keeps_rule("only its member accepts or appeals", member_answers)
-    proved require kept_answers
-
-    handler_rules = after.all_edits(before, (was, now) => {
-      may_rule = was.handler_id == tx.user_id
-        and tx.user_id != was.member_id
-        and tx.role >= Role.handler.rank()
-      changes.adds_no_finding(was, now)
-        or (may_rule and changes.is_full_hearing(was, now, tx.user_id))
-    })
-
-    kept_findings =
-      tx.keeps_rule("only its handler rules, on every point in dispute", handler_rules)
-    proved require kept_findings
-
-    // Whoever chooses has to be eligible after the change too, or they could rule and pick who
-    // hears the appeal in one go.
-    chooser_is_eligible = after.all_edits(before, (was, now) => {
-      not changes.chooses_handler(was, now, tx.user_id)
-        or (tx.role >= Role.handler.rank()
-          and was.conflict_of(tx.user_id) is none
-          and now.conflict_of(tx.user_id) is none)
-    })
-
-    kept_choice =
-      tx.keeps_rule("only an eligible handler chooses who hears it", chooser_is_eligible)
-    proved require kept_choice
-
-    stays_with_handler = after.all_edits(before, (was, now) => {
-      is_anothers = was.handler_id is some(id) and id != tx.user_id and before.handlers.has(id)
-      is_taken = is_anothers and changes.chooses_handler(was, now, tx.user_id)
-      not is_taken or tx.role >= Role.admin.rank() or was.is_overdue(tx.now)
-    })
-
-    kept_handler =
-      tx.keeps_rule("only an admin takes it over, until it's overdue", stays_with_handler)
-    proved require kept_handler
-
-    evidence_stands = exhibits.all_changes(before.exhibits, ((id, _), was, _) => {
-      was is none and complaints.get(id)?.member_id == tx.user_id
-    })
-
-    kept_evidence = tx.keeps_rule("evidence is only added, and only by the member", evidence_stands)
-    proved require kept_evidence
-
-    evidence_in_time = exhibits.all_changes(before.exhibits, ((id, _), _, _) => {
-      complaints.get(id) is some(filed) and filed.phase() != :closed
-    })
-
-    kept_closed = tx.keeps_rule("a closed complaint takes no more evidence", evidence_in_time)
-    proved require kept_closed
-
-    only_own_notes = notes.all_changes(before.notes, ((_, author_id), _, now) => {
-      author_id == tx.user_id and (now is none or now?.owner == author_id)
-    })
-
-    kept_notes = tx.keeps_rule("only its author changes a note", only_own_notes)
-    proved require kept_notes
-
-    author = private_rows.read_as(tx.user_id)
-    notes_stand = notes.all_changes(before.notes, (_, old_row, new_row) => {
-      was = old_row else return true
-      now = new_row else return false
-      (was.read(author), now.read(author)) is (some(earlier), some(later))
-        and later.starts_with(earlier)
-    })
-
-    kept_wording = tx.keeps_rule("a note is never rewritten or removed", notes_stand)
-    proved require kept_wording
-
-    by_its_handlers = notes.all_changes(before.notes, ((id, _), _, _) => {
-      complaints.get(id) is some(filed)
-        and tx.role >= Role.handler.rank()
-        and filed.member_id != tx.user_id
-        and not filed.subject_ids.has(tx.user_id)
-    })
-
-    kept_authors =
-      tx.keeps_rule("only a handler who isn't a party keeps notes on it", by_its_handlers)
-    proved require kept_authors
+    complaint_rules(before, after, edit tx)
+    assigning_rules(before, after, edit tx)
+    evidence_rules(before, after, edit tx)
+    note_rules(before, after, edit tx)
 
     // No mutation can break the invariants either. Only the tests of these rules skip the proof.
     if not tx.skips_proof {
@@ -228,6 +107,138 @@ spec fn State.is_valid(self) -> Bool {
 }
 
 pub proof fn new_state_is_valid() { claim State {}.is_valid() }
+
+fn complaint_rules(before: State, after: State, edit tx: saved_state.Tx) {
+  starts_fresh = after.complaints.all_changes(before.complaints, (_, was, now) => {
+    (none, some(filed)) = (was, now) else return true
+    filed.member_id == tx.user_id
+      and filed.handler_id is none
+      and filed.points.all(it => it.findings.is_empty())
+  })
+
+  kept_start =
+    tx.keeps_rule("a complaint starts in its member's name, unheard and unassigned", starts_fresh)
+  proved require kept_start
+
+  record_stands = after.all_edits(before, changes.keeps_the_record)
+  kept_record = tx.keeps_rule("nothing on the record is reworded or removed", record_stands)
+  proved require kept_record
+
+  settled_stands = after.all_edits(before, changes.keeps_settled_points)
+  kept_settled = tx.keeps_rule("a settled point never changes", settled_stands)
+  proved require kept_settled
+
+  not_by_subject =
+    after.complaints.all_old_rows(before.complaints, it => not it.subject_ids.has(tx.user_id))
+  kept_subjects_out = tx.keeps_rule("nobody changes a complaint that names them", not_by_subject)
+  proved require kept_subjects_out
+
+  named_fairly = after.all_edits(before, (was, now) => {
+    tx.user_id == was.member_id or now.subject_ids.all(id => {
+      was.subject_ids.has(id) or (id == tx.user_id and tx.role >= Role.handler.rank())
+    })
+  })
+
+  kept_naming = tx.keeps_rule("only its member names someone else", named_fairly)
+  proved require kept_naming
+
+  member_answers = after.all_edits(before, (was, now) => {
+    tx.user_id == was.member_id or changes.adds_no_answer(was, now)
+  })
+
+  kept_answers = tx.keeps_rule("only its member accepts or appeals", member_answers)
+  proved require kept_answers
+
+  handler_rules = after.all_edits(before, (was, now) => {
+    may_rule = was.handler_id == tx.user_id
+      and tx.user_id != was.member_id
+      and tx.role >= Role.handler.rank()
+    changes.adds_no_finding(was, now)
+      or (may_rule and changes.is_full_hearing(was, now, tx.user_id))
+  })
+
+  kept_findings = tx.keeps_rule("only its handler rules, on every point in dispute", handler_rules)
+  proved require kept_findings
+}
+
+fn assigning_rules(before: State, after: State, edit tx: saved_state.Tx) {
+  is_impartial = after.all_edits(before, (was, now) => {
+    chosen = now.handler_id else return true
+    was.handler_id == chosen or (after.handlers.has(chosen) and now.conflict_of(chosen) is none)
+  })
+
+  kept_impartial = tx.keeps_rule("a complaint only goes to someone eligible", is_impartial)
+  proved require kept_impartial
+
+  // Whoever chooses has to be eligible after the change too, or they could rule and pick who
+  // hears the appeal in one go.
+  chooser_is_eligible = after.all_edits(before, (was, now) => {
+    not changes.chooses_handler(was, now, tx.user_id)
+      or (tx.role >= Role.handler.rank()
+        and was.conflict_of(tx.user_id) is none
+        and now.conflict_of(tx.user_id) is none)
+  })
+
+  kept_choice = tx.keeps_rule("only an eligible handler chooses who hears it", chooser_is_eligible)
+  proved require kept_choice
+
+  stays_with_handler = after.all_edits(before, (was, now) => {
+    is_anothers = was.handler_id is some(id) and id != tx.user_id and before.handlers.has(id)
+    is_taken = is_anothers and changes.chooses_handler(was, now, tx.user_id)
+    not is_taken or tx.role >= Role.admin.rank() or was.is_overdue(tx.now)
+  })
+
+  kept_handler =
+    tx.keeps_rule("only an admin takes it over, until it's overdue", stays_with_handler)
+  proved require kept_handler
+}
+
+fn evidence_rules(before: State, after: State, edit tx: saved_state.Tx) {
+  evidence_stands = after.exhibits.all_changes(before.exhibits, ((id, _), was, _) => {
+    was is none and after.complaints.get(id)?.member_id == tx.user_id
+  })
+
+  kept_evidence = tx.keeps_rule("evidence is only added, and only by the member", evidence_stands)
+  proved require kept_evidence
+
+  evidence_in_time = after.exhibits.all_changes(before.exhibits, ((id, _), _, _) => {
+    after.complaints.get(id) is some(filed) and filed.phase() != :closed
+  })
+
+  kept_closed = tx.keeps_rule("a closed complaint takes no more evidence", evidence_in_time)
+  proved require kept_closed
+}
+
+fn note_rules(before: State, after: State, edit tx: saved_state.Tx) {
+  only_own_notes = after.notes.all_changes(before.notes, ((_, author_id), _, now) => {
+    author_id == tx.user_id and (now is none or now?.owner == author_id)
+  })
+
+  kept_notes = tx.keeps_rule("only its author changes a note", only_own_notes)
+  proved require kept_notes
+
+  author = private_rows.read_as(tx.user_id)
+  notes_stand = after.notes.all_changes(before.notes, (_, old_row, new_row) => {
+    was = old_row else return true
+    now = new_row else return false
+    (was.read(author), now.read(author)) is (some(earlier), some(later))
+      and later.starts_with(earlier)
+  })
+
+  kept_wording = tx.keeps_rule("a note is never rewritten or removed", notes_stand)
+  proved require kept_wording
+
+  by_its_handlers = after.notes.all_changes(before.notes, ((id, _), _, _) => {
+    after.complaints.get(id) is some(filed)
+      and tx.role >= Role.handler.rank()
+      and filed.member_id != tx.user_id
+      and not filed.subject_ids.has(tx.user_id)
+  })
+
+  kept_authors =
+    tx.keeps_rule("only a handler who isn't a party keeps notes on it", by_its_handlers)
+  proved require kept_authors
+}
 
 // Tests each complaint that has been made or edited since `before`, as it is now.
 fn State.all_saved(self, before: State, holds: fn(Complaint) -> Bool) -> Bool {
