@@ -76,11 +76,6 @@ pub fn State.own_complaints(self, user: User) -> List<ComplaintRow> {
   }
 
   made = @complaints.all_with_key(it => it.member, user.id).to_list()
-  prove every id: Text {
-    @complaints.rows_with(it => it.member, user.id).has(id) == @is_made_by(user.id, id)
-  }
-
-  prove every id: Text { made.map(row => row.0).has(id) == @is_made_by(user.id, id) }
   prove every id: Text { made.any(row => row.0 == id) == @is_made_by(user.id, id) }
   made
     .map(((id, complaint)) => ComplaintRow { id, complaint })

@@ -109,6 +109,11 @@ pub fn Complaint.with_findings(self, handler_id: Str, rulings: [Ruling], at: Mom
   proof steps.counting_is_enough(rulings.map(it => it.number), @points, :awaiting_finding)
   if rulings.size != @points.count(it => it.standing() == :awaiting_finding) { refuse_rulings() }
   points = List.filled_by(@points.size, i => ruled(@points[i], i + 1, handler_id, rulings, at))
+  prove rulings.all_distinct(it => it.number)
+  prove every ruling in rulings {
+    @points.get(ruling.number - 1)?.standing() == :awaiting_finding
+  }
+
   Complaint { ..self, points, handler_id: none }
 }
 

@@ -88,7 +88,9 @@ pub fn outsider_learns_nothing_by_reading(
 
   before = outcome(() => reply_to(query, user, db, now, id))
   db.put_complaint(id, filed)
+  prove not db.is_open_to(user.id, user.role, id)
   after = outcome(() => reply_to(query, user, db, now, id))
+  prove after is :refused(_) and identical(before, after) by { cases query }
   proof_only(after is :refused(_) and identical(before, after))
 }
 
