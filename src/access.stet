@@ -77,9 +77,13 @@ pub fn State.own_complaints(self, user: User) -> List<ComplaintRow> {
 
   made = @complaints.all_with_key(it => it.member, user.id).to_list()
   prove every id: Text { made.any(row => row.0 == id) == @is_made_by(user.id, id) }
-  made
-    .map(((id, complaint)) => ComplaintRow { id, complaint })
-    .filter(row => may_open(row.complaint, user.id, user.role))
+  made.filter_map(((id, complaint)) => {
+    if may_open(complaint, user.id, user.role) {
+      some(ComplaintRow { id, complaint })
+    } else {
+      none
+    }
+  })
 }
 
 pub fn State.others_complaints(self, user: User) -> List<ComplaintRow> {
@@ -94,12 +98,10 @@ pub fn State.others_complaints(self, user: User) -> List<ComplaintRow> {
   }
 
   if user.role < Role.handler.rank() { return [] }
-  @complaints.all()
-    .to_list()
-    .map(((id, complaint)) => ComplaintRow { id, complaint })
-    .filter(
-      row => row.complaint.member_id != user.id and may_open(row.complaint, user.id, user.role)
-    )
+  @complaints.all().to_list().filter_map(((id, complaint)) => {
+    is_listed = complaint.member_id != user.id and may_open(complaint, user.id, user.role)
+    if is_listed { some(ComplaintRow { id, complaint }) } else { none }
+  })
 }
 
 // ## Choosing a handler
