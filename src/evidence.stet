@@ -67,6 +67,10 @@ pub fn send(
 }
 
 pub fn file_to_send(user: User, db: State, id: Str, number: Int) -> SavedFile {
+  claim if succeeds {
+    db.exhibits_of(user, id) returns listed and listed.get(number - 1)?.file == result
+  }
+
   exhibits = db.exhibits_of(user, id)
   if not (1 <= number <= exhibits.size) { fail calls.not_found() }
   exhibits[number - 1].file
