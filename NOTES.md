@@ -24,7 +24,7 @@ Whatever their role:
 3. Nobody rules on their own complaint.
 4. Only the handler who has a complaint rules on it, on every point in dispute, with a reason for each.
 5. Only the member who complained accepts or appeals a finding.
-6. A point moves up a stage only when it's appealed, and the third stage is final.
+6. A point moves up a stage only when it's appealed, and the third stage is final. The points in dispute move up together.
 7. A point that's accepted or finally decided never changes.
 8. A complaint is closed exactly when every point is accepted or finally decided.
 9. Nothing on the record is reworded or removed: no complaint, point, name, finding or appeal.

@@ -10,30 +10,50 @@ Open http://127.0.0.1:8080, sign in, and appoint at least three handlers under P
 To check it, run `stet prove --thorough` and `stet test --thorough --scripts`, which needs Node 22.15 or later.
 
 ## What's proved
-For every mutation, including any that's added later:
-- No saved point has two findings by one account. That's part of a point's type, so it's also checked whenever one is made or loaded.
-- A point that's accepted or finally decided never changes, and no complaint, point, subject, finding, appeal or file is reworded or removed.
-- Only the handler who has a complaint rules on it, in their own name, on every point that awaits a finding. They're never its member.
-- A complaint is never given to its member, to someone it names, or to someone who has ruled on a point that's still in dispute.
-- Only its member accepts or appeals, and nobody changes a complaint that names them.
+The proofs are about the server. They take Stet's word for how rows are stored and for who is signed in. Most say nothing of a call that panics, which saves nothing and gets an error.
 
-For the functions that decide what's shown:
-- A complaint opens for its member and for handlers, unless it names them, and for nobody else. The lists leave out those that name the reader. That each query asks these functions for the right person is only tested.
+**What can be saved,** by any mutation, including one that's added later:
+- No point has two findings by one account. That's part of a point's type, so it's also checked whenever one is made or loaded.
+- A point that's accepted or finally decided never changes, and no complaint, point, subject, finding, appeal, file or working note is reworded or removed.
+- The points in dispute move up together, so they're all at the stage that's shown, and waiting for the same thing.
+- Only the handler who has a complaint rules on it, in their own name, on every point that awaits a finding. They lose it when they rule or are named.
+- A complaint is only given to someone on the list of handlers, and never to its member, to someone it names, or to someone who has ruled on a point that's still in dispute. None of those three can choose who gets it, and nor can an ordinary member.
+- Until it's overdue, only its handler or an admin can reassign it, unless that handler is no longer on the list. Working out the due date is only tested.
+- Only its member accepts, appeals, names someone else or adds evidence, and a closed complaint takes no evidence. It never names its own member.
+- Nobody changes a complaint that names them. A working note is only added by its author, who is a handler, and neither the complaint's member nor named in it.
+
+**Who can see what,** for each query that there is today:
+- A complaint's case file, letter, evidence and list of handlers go only to its member and to handlers, and never to someone it names. A download is one of that complaint's own files.
+- Anyone else who tries its id, to read it or to change it, gets the same refusal as if it didn't exist. For adding evidence, that's only tested.
+- A member's list has exactly the complaints that they made, and a handler's desk exactly the others that don't name them. The order, that none comes twice, and what each row says beyond its reference are only tested.
+- No query about a complaint, and neither list, depends on anyone else's working notes. No code can give out a saved note except to its author.
+- A notice is mailed only to the address of an account that isn't disabled, and that could open the complaint when it was checked, just before sending.
+
+**What a request does:**
+- A new complaint is saved with its title and points as they were written. Everyone who is picked as a subject, then or later, or who steps aside, is saved as named.
+- An eligible handler can always give a complaint that awaits findings and has no handler to any eligible handler.
+- Findings and answers are accepted exactly when the right person sends, for the present stage, one for each point that awaits one. Each verdict, remedy, reason, acceptance and appeal is saved as it was sent, on the point that it was sent for.
 - A complaint counts as closed exactly when every point is accepted or has its third finding.
-- The letter that the server sends has every point in order, with its latest verdict, granted remedy and reason.
-- Saved working notes can only be looked into for their author.
+- Whoever may open a complaint gets its case file, with each point's number, words, standing, verdicts and reasons. They get every handler too, marked eligible exactly when nothing bars them.
+- They get the letter once every point has a finding. It has every point in order, with its words and standing, and its latest finding's stage, handler, verdict, remedy and reason. It's final exactly when every point is settled. Its date is only tested.
+
+## What's checked at run time
+Every rule about what can be saved is also checked at each change. Before a new release starts on older data, it checks that each complaint's points are in step, that its handler can hear it, and that it doesn't name its member.
+
+Two rules are checked at each change, and aren't proved: that the list of handlers follows the accounts, and that only an admin sets someone else's name.
 
 ## What's only tested
-- That no reply, count or reference tells a subject that a complaint exists, or tells anyone that a note does. How long replies take, and when a screen refreshes, aren't compared.
-- That a fair request is accepted, and that each verdict and answer is saved on the point that it was sent for.
-- Who may assign a complaint, the list of eligible handlers, due dates, mail and the limits on files.
-- Stale screens, people acting at once, lost replies and crashes.
-- All of the page, including the letter's wording.
+- That no other reply, count or reference tells a subject that a complaint exists, tells someone who was named later what became of it, or tells anyone that a note exists. How long replies take, and when a screen refreshes, aren't compared.
+- That a fair complaint, name, note or file is accepted, and that a complaint can be released or taken over.
+- Whole complaints, against a plain model, while people are named, demoted and restored.
+- Dates, who is due a notice, the case file's names and grounds of appeal, accounts, and the limits on complaints, notes and files.
+- People acting at once, lost replies and crashes.
+- All of the page, including the letter's wording, and that a form sends what was chosen.
 
 Nothing is hidden from whoever can read the server's disk.
 
 ## Reading the code
-Start with src/point.stet and src/complaint.stet, which are the procedure. src/state.stet and src/changes.stet have the rules for saved data, and src/access.stet says who may see and do what. The other files in src/ export what the screens in site/src/ call, and share/ has the types that both sides use.
+Start with src/point.stet and src/complaint.stet, which are the procedure. src/state.stet and src/changes.stet have the rules for saved data, and src/access.stet says who may see and do what. src/steps.stet and src/privacy.stet are only for proofs. The other files in src/ export what the screens in site/src/ call, and share/ has the types that both sides use.
 
 The page uses Stet's look, data_table, uploads, combobox, dialog, menus, toasts and icons. The map of stages isn't a data_table, since it's a drawing with arrows between its stops, and has nothing to sort or filter. A complaint isn't split into tabs, since a handler needs the points, the evidence and their notes in view together.
 
