@@ -1,6 +1,6 @@
 #!/usr/bin/env node
 // Takes the largest complaint that's allowed through all three stages on the built server, kills
-// that, and reads the letter back after a restart.
+// that, and reads the letter back after a restart. Then it fills the desk with 400 more.
 import assert from "node:assert/strict";
 import { call, invited, signIn, start, stop } from "./support/server.mjs";
 
@@ -21,7 +21,8 @@ async function upholdAll(handler, id, stage) {
 await start();
 const ann = await signIn("ann@example.com");
 const points = numbers.map((row) => ({ row, grievance: passage, remedy }));
-const { result: id } = await call(ann, "filing/file", { written: { title: "Everything", subjects: [], points } });
+const written = { title: "Everything", subjects: [], points };
+const { result: id } = await call(ann, "filing/file", { written });
 
 const answers = numbers.map((number) => ({ number, choice: { appeal: passage } }));
 for (const stage of [1, 2, 3]) {
@@ -32,10 +33,18 @@ for (const stage of [1, 2, 3]) {
 await stop();
 await start();
 const { result: letter } = await call(ann, "letter/assemble", { id });
-await stop();
 
 assert.equal(letter.is_final, true);
 assert.deepEqual(
   letter.outcomes.map((outcome) => [outcome.number, outcome.handler, outcome.reason === passage]),
   numbers.map((number) => [number, "handler3", true]),
 );
+
+for (let i = 0; i < 40; i++) {
+  const member = await invited(ann, `member${i}`, "member");
+  for (let made = 0; made < 10; made++) await call(member, "filing/file", { written });
+}
+
+const { result: desk } = await call(ann, "lists/desk", {});
+assert.equal(desk.length, 400);
+await stop();
