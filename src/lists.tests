@@ -1,7 +1,8 @@
+import tasks
 import test_tabs { css }
 import server/scenarios { wait }
 import ./cast { Actor, Cast, naming }
-import ./complaint { accept, reject }
+import ./complaint { accept, anns_complaint, reject }
 import ./filing { NewComplaint }
 import ./main { play }
 
@@ -87,4 +88,18 @@ test "a handler is offered the longest wait first, and their own complaint isn't
     hal.click("Desk")
     expect hal.texts(css(".row-link")) == ["The gate", "The shed"]
   })
+}
+
+// Complaints are never removed, so whatever goes through them all has to take one at a time.
+test "the memory that a list takes doesn't grow with what its complaints say" {
+  point = Point { grievance: "x".repeat(each(1, 4_000)), remedy: "Mend it." }
+  var db = state.empty_state()
+  db.names.put("ann", "Ann")
+  for number in 0..200 {
+    db.put_complaint("{number}", anns_complaint(List.filled(20, point)))
+  }
+
+  (ann, now) = (backend.fake_user("ann"), Moment.epoch())
+  expect tasks.isolated(limits: tasks.Limits { memory: 4 << 20 }, () => mine(ann, db, now).size)
+    == 200
 }

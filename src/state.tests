@@ -3,6 +3,8 @@
 import ./complaint { anns_complaint }
 import ./point { Point, accepted, appealed, heard_by }
 
+pub fn empty_state() -> State { State {} }
+
 // Returns the name of the rule that a user would break by this change to a complaint, or else "".
 // Everyone but Bo is on the list of handlers.
 fn broken_by(
