@@ -65,42 +65,27 @@ pub fn State.may_be_told(self, account: members.Member, id: Str) -> Bool {
     and may_open(filed, account.id, account.role)
 }
 
-pub data ComplaintRow { id: Text, complaint: Complaint }
-
-pub fn State.own_complaints(self, user: User) -> List<ComplaintRow> {
-  claim every row in result { not row.complaint.subject_ids.has(user.id) }
-  claim every row in result { @complaints.row(row.id) == row.complaint }
+// The lists get ids, and open one at a time, since together they can outgrow a request's memory.
+pub fn State.own_complaint_ids(self, user: User) -> List<Text> {
   claim every id: Text {
-    result.any(row => row.id == id)
-      == (@is_open_to(user.id, user.role, id) and @is_made_by(user.id, id))
+    result.has(id) == (@is_open_to(user.id, user.role, id) and @is_made_by(user.id, id))
   }
 
-  made = @complaints.all_with_key(it => it.member, user.id).to_list()
-  prove every id: Text { made.any(row => row.0 == id) == @is_made_by(user.id, id) }
-  made.filter_map(((id, complaint)) => {
-    if may_open(complaint, user.id, user.role) {
-      some(ComplaintRow { id, complaint })
-    } else {
-      none
-    }
+  @complaints.all_with_key(it => it.member, user.id).keys().filter(id => {
+    @complaints.get(id) is some(filed) and may_open(filed, user.id, user.role)
   })
 }
 
-pub fn State.others_complaints(self, user: User) -> List<ComplaintRow> {
-  claim every row in result {
-    user.role >= 1 and not row.complaint.subject_ids.has(user.id)
-  }
-
-  claim every row in result { @complaints.row(row.id) == row.complaint }
+pub fn State.others_complaint_ids(self, user: User) -> List<Text> {
   claim every id: Text {
-    result.any(row => row.id == id)
-      == (@is_open_to(user.id, user.role, id) and not @is_made_by(user.id, id))
+    result.has(id) == (@is_open_to(user.id, user.role, id) and not @is_made_by(user.id, id))
   }
 
   if user.role < Role.handler.rank() { return [] }
-  @complaints.all().to_list().filter_map(((id, complaint)) => {
-    is_listed = complaint.member_id != user.id and may_open(complaint, user.id, user.role)
-    if is_listed { some(ComplaintRow { id, complaint }) } else { none }
+  @complaints.all().keys().filter(id => {
+    @complaints.get(id) is some(filed)
+      and filed.member_id != user.id
+      and may_open(filed, user.id, user.role)
   })
 }
 

@@ -60,7 +60,8 @@ Filing is backend.Change {
 const max_per_day = 10
 
 fn check_pace(db: State, user: User, now: Moment) {
-  if db.own_complaints(user).count(it => it.complaint.filed_at > now - 24h) >= max_per_day {
+  filed_times = db.own_complaint_ids(user).map(id => db.open_complaint(user, id).filed_at)
+  if filed_times.count(it => it > now - 24h) >= max_per_day {
     fail calls.invalid(
       "You've made {max_per_day} complaints in a day. Please send this one tomorrow."
     )

@@ -2,7 +2,7 @@
 import server/backend { Now, User }
 import ./case_file { Progress, progress_of }
 import ./point { Point }
-import ./state { ComplaintRow, State }
+import ./state { State }
 
 pub data Summary {
   key id: Text,
@@ -25,8 +25,8 @@ export query mine(user: User, db: State, now: Now) -> List<Summary> {
       == (db.is_open_to(user.id, user.role, id) and db.is_made_by(user.id, id))
   }
 
-  db.own_complaints(user)
-    .map(row => summarize(db, user, row, now))
+  db.own_complaint_ids(user)
+    .map(id => summarize(db, user, id, now))
     .sorted_by(it => it.filed_at)
     .reversed()
 }
@@ -38,15 +38,18 @@ export query desk(user: User, db: State, now: Now) -> List<Summary> {
       == (db.is_open_to(user.id, user.role, id) and not db.is_made_by(user.id, id))
   }
 
-  db.others_complaints(user)
-    .map(row => summarize(db, user, row, now))
+  db.others_complaint_ids(user)
+    .map(id => summarize(db, user, id, now))
     .sorted_by(it => it.progress.moved_at)
 }
 
-fn summarize(db: State, user: User, row: ComplaintRow, now: Moment) -> Summary {
-  filed = row.complaint
+fn summarize(db: State, user: User, id: Text, now: Moment) -> Summary {
+  claim succeeds == db.is_open_to(user.id, user.role, id)
+  claim if succeeds { result.id == id }
+
+  filed = db.open_complaint(user, id)
   Summary {
-    id: row.id,
+    id,
     title: filed.title,
     member: db.name_of(filed.member_id),
     filed_at: filed.filed_at,
