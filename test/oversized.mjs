@@ -12,12 +12,33 @@ for (let i = 0; i < 1000; i++) {
 }
 
 // Each of these takes well under 0.1 s, so the limit leaves room for a slow machine.
-async function checkQuick(name, body) {
+async function checkQuick(name, body, status) {
   const began = performance.now();
-  await call(bo, name, body);
+  await call(bo, name, body, status);
   const seconds = (performance.now() - began) / 1000;
   assert.ok(seconds < 3, `${name} took ${seconds.toFixed(1)} s`);
 }
 
-await checkQuick("directory/search", { words: "é".repeat(900_000) });
+const point = { row: 0, grievance: "It leaks.", remedy: "Mend it." };
+const written = { title: "The tap", subjects: [], points: [point] };
+const { result: id } = await call(bo, "filing/file", { written });
+const { result: accounts } = await call(ann, "people/list", {});
+const everyone = accounts.filter((it) => it.is_invited).map((it) => it.id);
+
+// These are the arguments that a member can send, and whose types set no limit.
+const text = "é".repeat(900_000);
+const many = (item) => Array.from({ length: 25_000 }, (_, i) => item(i));
+const person_ids = many((i) => everyone[i % everyone.length]);
+const subjects = person_ids.map((id) => ({ id, name: "" }));
+await checkQuick("filing/file", { written: { ...written, subjects } }, 200);
+await checkQuick("filing/file", { written: { ...written, points: many((row) => ({ ...point, row })) } }, 400);
+await checkQuick("subjects/add", { id, person_ids }, 200);
+await checkQuick("subjects/add", { id, person_ids: [text] }, 400);
+await checkQuick("deciding/answer_findings", { id, stage: 1, answers: many((number) => ({ number, choice: "accept" })) }, 400);
+for (const name of ["case_file/open", "assigning/bench", "letter/assemble", "evidence/list", "notes/mine"]) {
+  await checkQuick(name, { id: text }, 404);
+}
+
+await checkQuick("directory/search", { words: text }, 200);
+await checkQuick("directory/search", { words: "é ".repeat(600_000) }, 200);
 await stop();

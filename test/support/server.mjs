@@ -30,11 +30,11 @@ async function logged(pattern) {
   return log.match(pattern);
 }
 
-export async function call(cookie, name, body) {
+export async function call(cookie, name, body, status = 200) {
   const headers = { cookie, origin: site, "content-type": "application/json" };
   const reply = await fetch(`${site}/_calls/${name}`, { method: "POST", headers, body: JSON.stringify(body) });
   const result = await reply.json();
-  assert.equal(reply.status, 200, `${name}: ${result?.message}`);
+  assert.equal(reply.status, status, `${name}: ${result?.message}`);
   return { result, cookies: reply.headers.getSetCookie() };
 }
 
