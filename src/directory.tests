@@ -1,4 +1,5 @@
 import server/scenarios { TestClient }
+import ./account { signed_in }
 import ./main { play }
 import ./people { invited }
 
@@ -11,5 +12,18 @@ test "handlers are offered at once, and other members by a search" with scenario
     ((ann, _), _, _) = (invited("ann"), invited("anders"), invited("hannah", :handler))
     expect names_found(ann, each("", "a")) == ["Admin", "hannah"]
     expect names_found(ann, " AN") == ["hannah", "anders"]
+  })
+}
+
+test "a member is found by their whole name, however short or common it is" with scenarios {
+  (name, typed) = each(("Lee", "lee"), ("李", "李"), ("Jo  Reed", "Jo Reed"))
+  play(() => {
+    admin = signed_in("admin")
+    for i in 0..10 {
+      admin.send(Server.people.invite("Aileen {i}", "a{i}@example.com", :member))
+    }
+
+    admin.send(Server.people.invite(name, "sought@example.com", :member))
+    expect names_found(admin, typed).first() == name
   })
 }
