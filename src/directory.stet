@@ -1,12 +1,13 @@
 // Finding the people whom a complaint is about.
 import text_search
+import unicode
 import server/backend { User }
 import ./state { State }
 
 pub data Person { key id: Text, name: Text }
 pub data Match { person: Person, is_handler: Bool }
 
-const max_members_found = 10
+const max_partial_matches = 10
 
 // Handlers are who it matters most to name, so they come first, and are offered before anything is
 // typed. Other members have to be searched for.
@@ -17,21 +18,46 @@ export query search(user: User, db: State, words: Text) -> List<Match> {
   }
 
   // Whoever is picked is who they were shown to be.
-  claim succeeds and every offered in result {
-    db.names.row(offered.person.id) == offered.person.name
-      and offered.is_handler == db.handlers.has(offered.person.id)
+  claim succeeds and every offered in result { is_current(db, offered) }
+
+  wanted = search_key(words)
+  found = everyone(db)
+    .filter(it => it.person.id != user.id and search_key(it.person.name).contains(wanted))
+  prove wanted.starts_with(wanted) and wanted.contains(wanted)
+  shortlist(found.sorted_by(it => search_key(it.person.name)), wanted)
+}
+
+fn everyone(db: State) -> List<Match> {
+  claim every id: Text {
+    if db.names.row(id) is some(name) {
+      result.any(it => it.person.id == id and it.person.name == name)
+    }
   }
 
-  wanted = text_search.fold(words.trim())
-  found = db.names.all()
-    .map(row => Match {
-      person: Person { id: row.key(), name: row.value() },
-      is_handler: db.handlers.has(row.key()),
-    })
-    .filter(it => it.person.id != user.id and text_search.fold(it.person.name).contains(wanted))
-    .sorted_by(it => it.person.name.lower_ascii())
+  claim every listed in result { is_current(db, listed) }
 
-  var others = found.filter(it => not it.is_handler and wanted.char_count() >= 2)
-  others.truncate(max_members_found)
-  found.filter(it => it.is_handler) + others
+  db.names.all().keys().map(id => Match {
+    person: Person { id, name: db.name_of(id) },
+    is_handler: db.handlers.has(id),
+  })
 }
+
+spec fn is_current(db: State, shown: Match) -> Bool {
+  db.names.row(shown.person.id) == shown.person.name
+    and shown.is_handler == db.handlers.has(shown.person.id)
+}
+
+fn shortlist(found: [Match], wanted: Str) -> List<Match> {
+  claim every kept in result { found.has(kept) }
+  claim every one in found {
+    if one.is_handler or search_key(one.person.name) == wanted { result.has(one) }
+  }
+
+  exact = found.filter(it => not it.is_handler and search_key(it.person.name) == wanted)
+  var partial = found.filter(it => not it.is_handler and search_key(it.person.name) != wanted)
+  partial.truncate(if wanted.char_count() >= 2 { max_partial_matches } else { 0 })
+  found.filter(it => it.is_handler) + exact + partial
+}
+
+// Case, accents and extra spaces make no difference to a search.
+fn search_key(name: Str) -> Text { unicode.words(text_search.fold(name)).join(" ") }
