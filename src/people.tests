@@ -1,10 +1,13 @@
 import test_tabs { css, open_tab }
 import server/scenarios { TestClient, anonymous, checkpoint }
 import ./account { mailed_code, signed_in }
+import ./case_file
+import ./cast { Cast }
 import ./main { play }
 import ./people
 import ./reset
 import ./roles { Role }
+import ./subjects
 
 // Returns someone whom the admin has invited, and their account's id.
 pub fn invited(name: Str, role: Role = :member) -> (TestClient, Text) {
@@ -59,5 +62,19 @@ test "an admin can disable another, even the first, but not themselves" with sce
     ann.send(Server.people.set_disabled(id_of(ann, "admin"), true))
     expect first.send(Server.people.list()) fails e and e.kind is :signed_out
     expect ann.send(Server.people.set_disabled(ann_id, true)) fails e and e.kind is :forbidden
+  })
+}
+
+test "inviting someone again doesn't change whom a complaint says it's about" with scenarios {
+  play(() => {
+    cast = Cast()
+    cast.sam.client.send(Server.people.invite("kim", "kim@example.com", :member))
+    cast.ann.client.send(Server.subjects.add(cast.id, [id_of(cast.sam.client, "kim")]))
+    renaming = cast.sam.client.post_call(Server.people.invite("ida", "kim@example.com", :member))
+    expect cast.ann.client.send(Server.case_file.open(cast.id)).subjects == ["sam", "kim"]
+    expect renaming.status() == 400 and renaming.contains("was invited as kim")
+
+    (kim, _) = invited("kim", :handler)
+    expect kim.send(Server.case_file.open(cast.id)) fails e and e.kind is :not_found
   })
 }
