@@ -56,13 +56,7 @@ pub State is saved_state.Stored {
   // This runs after every change, whichever mutation, job or sign-up made it, and nothing is saved
   // if a rule is broken. Each `proved require` also shows that no mutation can break that rule.
   fn rules(before: State, after: State, edit tx: saved_state.Tx) {
-    State { names, handlers, complaints: _, exhibits: _, notes: _ } = after
-
-    only_own_name = names.all_changes(before.names, (member_id, _, _) => member_id == tx.user_id)
-    tx.guard_rule(
-      "only an admin can set someone else's name",
-      only_own_name or tx.role >= Role.admin.rank(),
-    )
+    State { names: _, handlers, complaints: _, exhibits: _, notes: _ } = after
 
     roster_agrees = handlers.all_changes(
       before.handlers,
@@ -70,6 +64,7 @@ pub State is saved_state.Stored {
     ) and tx.members.new_roles().all(it => handlers.has(it.id) == is_serving(tx, it.id))
     tx.guard_rule("the list of handlers follows the accounts", roster_agrees)
 
+    name_rules(before, after, edit tx)
     complaint_rules(before, after, edit tx)
     assigning_rules(before, after, edit tx)
     evidence_rules(before, after, edit tx)
@@ -107,6 +102,19 @@ spec fn State.is_valid(self) -> Bool {
 }
 
 pub proof fn new_state_is_valid() { claim State {}.is_valid() }
+
+fn name_rules(before: State, after: State, edit tx: saved_state.Tx) {
+  only_own_name = after.names.all_changes(before.names, (id, _, _) => id == tx.user_id)
+  tx.guard_rule(
+    "only an admin can set someone else's name",
+    only_own_name or tx.role >= Role.admin.rank(),
+  )
+
+  // A complaint saves only ids, so a new name would change who made it, ruled on it or is named.
+  names_stand = after.names.all_changes(before.names, (_, was, now) => was is none or now == was)
+  kept_names = tx.keeps_rule("a person's name never changes", names_stand)
+  proved require kept_names
+}
 
 fn complaint_rules(before: State, after: State, edit tx: saved_state.Tx) {
   starts_fresh = after.complaints.all_changes(before.complaints, (_, was, now) => {

@@ -43,6 +43,16 @@ test "only an admin can set someone else's name" {
   expect broken_rule("bo", :handler, before, after) == "only an admin can set someone else's name"
 }
 
+test "nobody changes or removes a person's name, even their own" {
+  var before = State {}
+  before.names.put("hal", "Hal")
+  var renamed = copy before, removed = copy before
+  renamed.names.put("hal", "Ida")
+  removed.names.remove("hal")
+  expect broken_rule(each("hal", "sam"), :admin, before, each(renamed, removed))
+    == "a person's name never changes"
+}
+
 test "a complaint starts in its member's name, unheard and unassigned" {
   (fresh, rule) = (anns_complaint([heard_by([])]), "a complaint starts")
   expect broken_by("ann", none, fresh) == ""
