@@ -3,6 +3,7 @@
 //
 // No account is ever deleted. Its owner could join again under a new id, which no complaint names.
 // Nor does anything here set a password or an address, which would let an admin sign in as anyone.
+import calls
 import fields
 import settings
 import server/backend { After, Staff, Tx }
@@ -70,6 +71,13 @@ Invitation is backend.Change {
   fn save(self, admin: Staff, edit db: State, edit tx: Tx) {
     member = password_reset.invite(edit tx, @email, members.as_staff(admin), database)
     members.set_role(edit tx, member.id, @role.rank(), members.as_staff(admin), database)
+    if db.names.get(member.id) is some(name) and name != @name {
+      fail calls.invalid(
+        "That address was invited as {name}, and a name can't be changed.",
+        field: "name",
+      )
+    }
+
     db.names.put(member.id, @name)
   }
 }
