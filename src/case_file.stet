@@ -96,6 +96,7 @@ spec fn shows(shown: ShownPoint, saved: Point) -> Bool {
       finding.stage == i + 1
         and finding.verdict == saved.findings[i].verdict
         and finding.reason == saved.findings[i].reason
+        and finding.appeal == saved.appeals.get(i)
     }
 }
 

@@ -24,15 +24,17 @@ export mutation file(_user: User, written: NewComplaint) -> After<Filing, Text> 
 
 Filing is backend.Change {
   fn save(self, user: User, edit db: State, edit tx: Tx) -> Text {
-    // It's saved as it was written, and names everyone who was picked.
+    // It's saved as it was written, and names just those who were picked.
     claim if succeeds {
       db.saved_complaint(result) is some(saved)
+        and saved.filed_at == tx.now
         and saved.title == @written.title
         and saved.points.size == @written.points.size
         and every i, point in @written.points {
           saved.points[i].grievance == point.grievance and saved.points[i].remedy == point.remedy
         }
         and every person in @written.subjects { saved.subject_ids.has(person.id) }
+        and every id in saved.subject_ids { @written.subjects.any(it => it.id == id) }
     }
 
     check_pace(db, user, tx.now)

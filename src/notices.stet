@@ -59,6 +59,8 @@ fn send(mailer: Mailer, site_url: Href, job: jobs.Job<Notice>) {
   claim before mail.try_send_smtp(_, _, sent) {
     last State.may_be_told(_, told, id) returned true
       and id == job.value.complaint_id
+      and sent.cc.is_empty()
+      and sent.bcc.is_empty()
       and every mailbox in sent.to {
         smtp.Address.parse_international(told.name) == mailbox.address
       }

@@ -7,8 +7,7 @@ import ./state { State }
 
 export mutation add(edit db: State, edit tx: Tx, id: Text, person_ids: List<Text>) {
   claim if succeeds {
-    db.saved_complaint(id) is some(saved)
-      and every person_id in person_ids { saved.subject_ids.has(person_id) }
+    adds_just(old db.saved_complaint(id), db.saved_complaint(id), person_ids)
   }
 
   filed = db.complaint_as_member(tx, id)
@@ -19,11 +18,18 @@ export mutation add(edit db: State, edit tx: Tx, id: Text, person_ids: List<Text
 // For a handler who finds that a complaint is about them, though its member didn't name them.
 export mutation add_myself(edit db: State, edit tx: Tx, id: Text) {
   claim if succeeds {
-    db.saved_complaint(id) is some(saved) and saved.subject_ids.has(tx.user_id)
+    adds_just(old db.saved_complaint(id), db.saved_complaint(id), [tx.user_id])
   }
 
   filed = db.complaint_to_leave(tx, id)
   shut_out(edit db, edit tx, id, filed, [tx.user_id])
+}
+
+// All of these people are now named, and nobody else is who wasn't before.
+spec fn adds_just(before: Complaint?, after: Complaint?, person_ids: [Text]) -> Bool {
+  (before, after) is (some(was), some(now))
+    and every id in person_ids { now.subject_ids.has(id) }
+    and every id in now.subject_ids { was.subject_ids.has(id) or person_ids.has(id) }
 }
 
 fn shut_out(edit db: State, edit tx: Tx, id: Str, filed: Complaint, person_ids: [Text]) {
