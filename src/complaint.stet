@@ -49,7 +49,7 @@ pub fn Complaint.stage(self) -> Int {
 
   claim 1 <= result <= 3
 
-  @points.map(it => it.stage()).max() else 1
+  @points.map(it => it.stage()).max() else panic("a complaint has at least one point")
 }
 
 // When it entered its present phase.
