@@ -53,3 +53,24 @@ test "evidence has to be a picture or a PDF, from the member, before it closes" 
     expect cast.ann.client.send(adding) fails e and e.message.contains("is closed")
   })
 }
+
+test "an outsider's upload is refused just as if there were no such complaint" with scenarios {
+  play(() => {
+    cast = Cast()
+    (outsider, bytes) = (each(cast.sam, Actor("bo", :member)), each("%PDF-1.4", "<script>"))
+    for id in [cast.id, "ZZZZ-ZZZZ"] {
+      expect outsider.client.send(attaching(id, bytes)) fails e
+        and e.kind is :not_found
+        and e.message == "There's no complaint here that you can open."
+    }
+  })
+}
+
+test "a browser doesn't cache a PDF, since its reader may be named later" with scenarios {
+  play(() => {
+    cast = Cast()
+    cast.ann.client.send(attaching(cast.id, "%PDF-1.4"))
+    expect cast.hal.client.get("/evidence/{cast.id}/1").header("cache-control")
+      == "private, no-store"
+  })
+}
