@@ -138,3 +138,20 @@ test "a member who types a name without picking it is warned that nobody is name
     expect tab.value("Title") == "The gate" and ann.send(Server.lists.mine()).is_empty()
   })
 }
+
+test "a slip on Remove doesn't lose a point that has been written" with scenarios, test_tabs {
+  play(() => {
+    tab = begin_complaint(joined("ann"))
+    tab.click("Add another point")
+    tab.click("Remove point 2")
+    expect not tab.is_visible("Point 2")
+
+    tab.click("Add another point")
+    field = each("What went wrong? Point 2", "What would put it right? Point 2")
+    tab.type(field, "An evening's work")
+    tab.click("Remove point 2")
+    expect tab.count(css("textarea")) == 4
+    tab.click("Keep it")
+    expect tab.value(field) == "An evening's work"
+  })
+}
