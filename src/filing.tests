@@ -97,6 +97,7 @@ test "whoever is picked is named, even after a reload, and a removed point isn't
     tab.click("Add another point")
     write_point(tab, 2, "It squeaks.")
     tab.click("Remove point 1")
+    tab.click("Remove it")
     wait(5s)
     tab.reload()
     tab.click("Send complaint")

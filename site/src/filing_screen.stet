@@ -85,7 +85,13 @@ fn confirm_readers(written: NewComplaint) -> Bool {
   await dialog.confirm("Send this complaint?", detail, accept: "Send it", decline: "Go back")
 }
 
+fn confirm_removal(number: Int) -> Bool {
+  await dialog.confirm("Remove point {number}?", "What you've written in it will be lost.", accept: "Remove it", decline: "Keep it", is_destructive: true)
+}
+
 view PointFields(number: Int, edit point: Draft<NewPoint>, is_removable: Bool, on.remove) {
+  live is_blank = @point.grievance.text().is_blank() and @point.remedy.text().is_blank()
+
   <div class="card stack">
     <div class="row">
       <h2>"Point {number}"</h2>
@@ -94,7 +100,7 @@ view PointFields(number: Int, edit point: Draft<NewPoint>, is_removable: Bool, o
           type="button"
           class="ghost small end"
           aria-label="Remove point {number}"
-          on.click={on.remove()}
+          on.click={if @is_blank or await confirm_removal(number) { await on.remove() }}
         >
           "Remove"
         </button>
