@@ -1,16 +1,32 @@
 # Notes
 
 ## Open questions
+Each of the first three lets someone get round a rule, so please settle them before a release.
+- **Who watches the admins?** An admin can't open a complaint that names them. But they can invite a
+  second address of their own as a handler, and read it from there. They can also demote its handler,
+  or disable its member. The alternative is for a second admin to approve each such change.
+- **How does a member tell two people with one name apart?** Today they can't, unless just one is a
+  handler. If they pick the wrong Sam, they're told that it's kept from Sam, and the right one can open
+  it. The alternatives are unique names, or showing more, such as a membership number.
+- **May a member pick their handler by naming all the others?** Today they can, even once a handler has
+  started, and nobody checks a name. Limiting that would sometimes leave a real subject able to read.
+- **Should a finding stand if its handler is named afterwards?** Today it does, even at the final stage.
+  The alternative is to hear that stage again.
+- **Should losing a role give up a handler's complaints for good?** Today, one who is restored gets back
+  any that nobody took, and no email says that they were free. The alternative is to release them, and
+  mail the other handlers.
 - **May a member withdraw a complaint, or lose it by not answering?** The brief says that it closes
   *exactly* when every point is accepted or finally decided, so today the answer to both is no.
 - **Private from whom?** Working notes are hidden from other handlers too, and not just from the
   member, so that whoever hears an appeal comes to it fresh.
 - **What if nobody is left to hear an appeal?** It waits until an admin appoints another handler.
   No rule is ever bent to move it on.
-- **Who watches the admins?** An admin can't open a complaint that names them. But they appoint the
-  handlers, so could appoint a friend or a second account of their own, and can disable anyone.
 - **Who counts as a member?** Anyone who confirms an email address, so that nobody has to ask the
-  committee for leave to complain about it. They can then search the other members' names.
+  committee for leave to complain about it. They can then search the other members' names. Every limit
+  is per account, so someone with many addresses can fill the disk, or slow the desk with complaints
+  that nobody can remove.
+- **Should a photo keep where and when it was taken?** Today it does, since that may be the evidence.
+  Any handler who can open it can read those.
 
 ## Rules that must always hold
 Who may see and do what:
@@ -33,6 +49,8 @@ Whatever their role:
 
 ## Other rules
 - An account can be disabled but never deleted, so that its address stays tied to any complaint that names it.
+- A person's name never changes, even if they're invited again, since the record shows them by it.
+- A search for a subject offers every handler who matches, everyone with just that name, and up to ten others. Those others need two characters typed.
 - A complaint has from 1 to 20 points. It may name anyone else who has an account, or nobody. Only those picked under "Who is it about?" are shut out, and not those whom its words mention.
 - Only a handler who is eligible for a stage can take it or assign it, so nobody picks who hears the appeal against their own finding.
 - Findings are due 14 days after a complaint or an appeal. Until then, only its handler or an eligible admin can reassign it. After that, any eligible handler can. Being late decides nothing.

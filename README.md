@@ -10,14 +10,14 @@ Open http://127.0.0.1:8080, sign in, and appoint at least three handlers under P
 To check it, run `stet prove --thorough` and `stet test --thorough --scripts`, which needs Node 22.15 or later.
 
 ## What's proved
-The proofs are about the server. They take Stet's word for how rows are stored and for who is signed in. Most say nothing of a call that panics, which saves nothing and gets an error.
+The proofs are about the server. They take Stet's word for how rows are stored and for who is signed in. Most say nothing of a call that panics, and none of one that runs out of time or memory. Such a call saves nothing and gets an error. They're about accounts, so can't tell if one person has two.
 
 **What can be saved,** by any mutation, including one that's added later:
 - No point has two findings by one account. That's part of a point's type, so it's also checked whenever one is made or loaded.
-- A point that's accepted or finally decided never changes, and no complaint, point, subject, finding, appeal, file or working note is reworded or removed.
+- A point that's accepted or finally decided never changes, and no complaint, point, subject, finding, appeal, file, working note or person's name is reworded or removed.
 - The points in dispute move up together, so they're all at the stage that's shown, and waiting for the same thing.
 - Only the handler who has a complaint rules on it, in their own name, on every point that awaits a finding. They lose it when they rule or are named.
-- A complaint is only given to someone on the list of handlers, and never to its member, to someone it names, or to someone who has ruled on a point that's still in dispute. None of those three can choose who gets it, and nor can an ordinary member.
+- A complaint is only given to someone on the list of handlers, and never to its member, to someone it names, or to someone who has ruled on a point that's still in dispute. None of those three can assign it, and nor can an ordinary member. But its member can narrow the choice by naming handlers, and any admin by changing roles.
 - Until it's overdue, only its handler or an admin can reassign it, unless that handler is no longer on the list. Working out the due date is only tested.
 - Only its member accepts, appeals, names someone else or adds evidence, and a closed complaint takes no evidence. It never names its own member.
 - Nobody changes a complaint that names them. A working note is only added by its author, who is a handler, and neither the complaint's member nor named in it.
@@ -26,15 +26,16 @@ The proofs are about the server. They take Stet's word for how rows are stored a
 - A complaint's case file, letter, evidence and list of handlers go only to its member and to handlers, and never to someone it names. A download is one of that complaint's own files.
 - Anyone else who tries its id, to read it or to change it, gets the same refusal as if it didn't exist. For adding evidence, that's only tested.
 - A member's list has exactly the complaints that they made, and a handler's desk exactly the others that don't name them. The order, that none comes twice, and what each row says beyond its reference are only tested.
+- A search for anyone else's whole name finds them, and shows each person under their own name. Finding them by part of it, or in another case, is only tested.
 - No query about a complaint, and neither list, depends on anyone else's working notes. No code can give out a saved note except to its author.
 - A notice is mailed only to the address of an account that isn't disabled, and that could open the complaint when it was checked, just before sending.
 
 **What a request does:**
-- A new complaint is saved with its title and points as they were written. Everyone who is picked as a subject, then or later, or who steps aside, is saved as named.
+- A new complaint is saved with its title and points as they were written. Everyone who is picked as a subject, then or later, or who steps aside, is saved as named, and nobody else is.
 - An eligible handler can always give a complaint that awaits findings and has no handler to any eligible handler.
 - Findings and answers are accepted exactly when the right person sends, for the present stage, one for each point that awaits one. Each verdict, remedy, reason, acceptance and appeal is saved as it was sent, on the point that it was sent for.
 - A complaint counts as closed exactly when every point is accepted or has its third finding.
-- Whoever may open a complaint gets its case file, with each point's number, words, standing, verdicts and reasons. They get every handler too, marked eligible exactly when nothing bars them.
+- Whoever may open a complaint gets its case file, with each point's number, words, standing, verdicts, reasons and appeals. They get every handler too, marked eligible exactly when nothing bars them.
 - They get the letter once every point has a finding. It has every point in order, with its words and standing, and its latest finding's stage, handler, verdict, remedy and reason. It's final exactly when every point is settled. Its date is only tested.
 
 ## What's checked at run time
@@ -46,7 +47,8 @@ Two rules are checked at each change, and aren't proved: that the list of handle
 - That no other reply, count or reference tells a subject that a complaint exists, tells someone who was named later what became of it, or tells anyone that a note exists. How long replies take, and when a screen refreshes, aren't compared.
 - That a fair complaint, name, note or file is accepted, and that a complaint can be released or taken over.
 - Whole complaints, against a plain model, while people are named, demoted and restored.
-- Dates, who is due a notice, the case file's names and grounds of appeal, accounts, and the limits on complaints, notes and files.
+- Dates, who is due a notice and what it says, the case file's names, accounts, and the limits on complaints, notes and files.
+- That the lists open with hundreds of the largest complaints, and that a member's largest requests are answered quickly. The desk still reads every complaint, which takes about 0.1 s for 700 of the largest.
 - People acting at once, lost replies and crashes.
 - All of the page, including the letter's wording, and that a form sends what was chosen.
 

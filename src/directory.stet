@@ -10,7 +10,7 @@ pub data Match { person: Person, is_handler: Bool }
 const max_partial_matches = 10
 
 // Handlers are who it matters most to name, so they come first, and are offered before anything is
-// typed. Other members have to be searched for.
+// typed. Other members have to be searched for, and a whole name is never cut from the list.
 export query search(user: User, db: State, words: Text) -> List<Match> {
   // Anyone else can be named, by typing their whole name, whoever else has joined.
   claim succeeds and every id: Text {
