@@ -88,9 +88,11 @@ pub fn outsider_learns_nothing_by_reading(
 
   before = outcome(() => reply_to(query, user, db, now, id))
   db.put_complaint(id, filed)
+
+  // These two steps keep the proof quick.
   prove not db.is_open_to(user.id, user.role, id)
   after = outcome(() => reply_to(query, user, db, now, id))
-  prove after is :refused(_) and identical(before, after) by { cases query }
+  prove after is :refused(_) and identical(before, after) by { cases query }  // one query at a time
   proof_only(after is :refused(_) and identical(before, after))
 }
 

@@ -86,7 +86,13 @@ fn confirm_readers(written: NewComplaint) -> Bool {
 }
 
 fn confirm_removal(number: Int) -> Bool {
-  await dialog.confirm("Remove point {number}?", "What you've written in it will be lost.", accept: "Remove it", decline: "Keep it", is_destructive: true)
+  await dialog.confirm(
+    "Remove point {number}?",
+    "What you've written in it will be lost.",
+    accept: "Remove it",
+    decline: "Keep it",
+    is_destructive: true,
+  )
 }
 
 view PointFields(number: Int, edit point: Draft<NewPoint>, is_removable: Bool, on.remove) {
