@@ -26,6 +26,17 @@ view FilingScreen() at "/new" in Shell {
 view FilingForm() {
   var draft = Draft<NewComplaint>.blank().preset((edit new) => new.points.add().row.set(0))
 
+  action remove_point(number: Int) {
+    skip if running
+
+    point = @draft.points[number - 1]
+    row = point.row.value()
+    is_blank = point.grievance.text().is_blank() and point.remedy.text().is_blank()
+    if is_blank or await confirm_removal(number) {
+      @draft.points.retain(it => it.row.value() != row)
+    }
+  }
+
   <form
     edits={edit @draft}
     key={1}
@@ -49,7 +60,7 @@ view FilingForm() {
         number={i + 1}
         point={edit @draft.points[i]}
         is_removable={@draft.points.size > 1}
-        on.remove={_ = @draft.points.remove(i)}
+        on.remove={remove_point(i + 1)}
       />
     }
     if @draft.points.size < max_points {
@@ -96,8 +107,6 @@ fn confirm_removal(number: Int) -> Bool {
 }
 
 view PointFields(number: Int, edit point: Draft<NewPoint>, is_removable: Bool, on.remove) {
-  live is_blank = @point.grievance.text().is_blank() and @point.remedy.text().is_blank()
-
   <div class="card stack">
     <div class="row">
       <h2>"Point {number}"</h2>
@@ -106,7 +115,7 @@ view PointFields(number: Int, edit point: Draft<NewPoint>, is_removable: Bool, o
           type="button"
           class="ghost small end"
           aria-label="Remove point {number}"
-          on.click={if @is_blank or await confirm_removal(number) { await on.remove() }}
+          on.click={on.remove()}
         >
           "Remove"
         </button>
