@@ -1,7 +1,6 @@
 // Finding the people whom a complaint is about.
-import text_search
-import unicode
 import server/backend { User }
+import ./names { name_key }
 import ./state { State }
 
 pub data Person { key id: Text, name: Text }
@@ -20,11 +19,11 @@ export query search(user: User, db: State, words: Text) -> List<Match> {
   // Whoever is picked is who they were shown to be.
   claim succeeds and every offered in result { is_current(db, offered) }
 
-  wanted = search_key(words)
-  found = everyone(db)
-    .filter(it => it.person.id != user.id and search_key(it.person.name).contains(wanted))
+  wanted = name_key(words)
+  found =
+    everyone(db).filter(it => it.person.id != user.id and name_key(it.person.name).contains(wanted))
   prove wanted.starts_with(wanted) and wanted.contains(wanted)
-  shortlist(found.sorted_by(it => search_key(it.person.name)), wanted)
+  shortlist(found.sorted_by(it => name_key(it.person.name)), wanted)
 }
 
 fn everyone(db: State) -> List<Match> {
@@ -50,14 +49,11 @@ spec fn is_current(db: State, shown: Match) -> Bool {
 fn shortlist(found: [Match], wanted: Str) -> List<Match> {
   claim every kept in result { found.has(kept) }
   claim every one in found {
-    if one.is_handler or search_key(one.person.name) == wanted { result.has(one) }
+    if one.is_handler or name_key(one.person.name) == wanted { result.has(one) }
   }
 
-  exact = found.filter(it => not it.is_handler and search_key(it.person.name) == wanted)
-  var partial = found.filter(it => not it.is_handler and search_key(it.person.name) != wanted)
+  exact = found.filter(it => not it.is_handler and name_key(it.person.name) == wanted)
+  var partial = found.filter(it => not it.is_handler and name_key(it.person.name) != wanted)
   partial.truncate(if wanted.char_count() >= 2 { max_partial_matches } else { 0 })
   found.filter(it => it.is_handler) + exact + partial
 }
-
-// Case, accents and extra spaces make no difference to a search.
-fn search_key(name: Str) -> Text { unicode.words(text_search.fold(name)).join(" ") }

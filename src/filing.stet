@@ -24,7 +24,7 @@ export mutation file(_user: User, written: NewComplaint) -> After<Filing, Text> 
 
 Filing is backend.Change {
   fn save(self, user: User, edit db: State, edit tx: Tx) -> Text {
-    // It's saved as it was written, and names just those who were picked.
+    // It's saved as it was written, and names just those who have a name that was picked.
     claim if succeeds {
       db.saved_complaint(result) is some(saved)
         and saved.filed_at == tx.now
@@ -34,7 +34,10 @@ Filing is backend.Change {
           saved.points[i].grievance == point.grievance and saved.points[i].remedy == point.remedy
         }
         and every person in @written.subjects { saved.subject_ids.has(person.id) }
-        and every id in saved.subject_ids { @written.subjects.any(it => it.id == id) }
+        and every id: Text {
+          saved.subject_ids.has(id)
+            == subjects.is_meant(db, tx.user_id, @written.subjects.map(it => it.id), id)
+        }
     }
 
     check_pace(db, user, tx.now)

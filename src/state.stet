@@ -13,6 +13,7 @@ import server/store
 import ../share/wording { NoteText, UserName }
 import ./changes
 import ./complaint { Complaint }
+import ./names { name_key }
 import ./roles { Role }
 
 pub data Note { text: NoteText, at: Moment }
@@ -70,9 +71,11 @@ pub State is saved_state.Stored {
     evidence_rules(before, after, edit tx)
     note_rules(before, after, edit tx)
 
-    // No mutation can break the invariants either. Only the tests of these rules skip the proof.
+    // No mutation can break the invariants either, or leave out a subject's namesake. Only the
+    // tests of these rules skip the proofs.
     if not tx.skips_proof {
       proved require if before.is_valid() { after.is_valid() }
+      proved require after.leaves_out_no_namesake(before, tx.user_id)
     }
   }
 
@@ -102,6 +105,22 @@ spec fn State.is_valid(self) -> Bool {
 }
 
 pub proof fn new_state_is_valid() { claim State {}.is_valid() }
+
+// Whenever a member names someone, everyone else who has that name is named too.
+spec fn State.leaves_out_no_namesake(self, before: State, member_id: Text) -> Bool {
+  every id: Text {
+    if @complaints.row(id) is some(now) and now.member_id == member_id {
+      every named_id in now.subject_ids {
+        (before.complaints.row(id) is some(was) and was.subject_ids.has(named_id))
+          or every other_id: Text {
+            if other_id != member_id and @share_a_name(named_id, other_id) {
+              now.subject_ids.has(other_id)
+            }
+          }
+      }
+    }
+  }
+}
 
 fn name_rules(before: State, after: State, edit tx: saved_state.Tx) {
   only_own_name = after.names.all_changes(before.names, (id, _, _) => id == tx.user_id)
@@ -268,6 +287,13 @@ pub fn State.name_of(self, user_id: Str) -> Text {
   claim if @names.row(user_id) is some(name) { result == name }
 
   @names.get(user_id) else ""
+}
+
+// Both have accounts, and their names are the same. They may be one person.
+pub spec fn State.share_a_name(self, one_id: Text, other_id: Text) -> Bool {
+  @names.row(one_id) is some(one)
+    and @names.row(other_id) is some(other)
+    and name_key(one) == name_key(other)
 }
 
 // This is for other modules' claims. Code can't call it.

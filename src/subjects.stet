@@ -7,7 +7,12 @@ import ./state { State }
 
 export mutation add(edit db: State, edit tx: Tx, id: Text, person_ids: List<Text>) {
   claim if succeeds {
-    adds_just(old db.saved_complaint(id), db.saved_complaint(id), person_ids)
+    (old db.saved_complaint(id), db.saved_complaint(id)) is (some(was), some(now))
+      and every picked_id in person_ids { now.subject_ids.has(picked_id) }
+      and every person_id: Text {
+        now.subject_ids.has(person_id)
+          == (was.subject_ids.has(person_id) or is_meant(db, tx.user_id, person_ids, person_id))
+      }
   }
 
   filed = db.complaint_as_member(tx, id)
@@ -18,18 +23,20 @@ export mutation add(edit db: State, edit tx: Tx, id: Text, person_ids: List<Text
 // For a handler who finds that a complaint is about them, though its member didn't name them.
 export mutation add_myself(edit db: State, edit tx: Tx, id: Text) {
   claim if succeeds {
-    adds_just(old db.saved_complaint(id), db.saved_complaint(id), [tx.user_id])
+    (old db.saved_complaint(id), db.saved_complaint(id)) is (some(was), some(now))
+      and every person_id: Text {
+        now.subject_ids.has(person_id)
+          == (was.subject_ids.has(person_id) or person_id == tx.user_id)
+      }
   }
 
   filed = db.complaint_to_leave(tx, id)
   shut_out(edit db, edit tx, id, filed, [tx.user_id])
 }
 
-// All of these people are now named, and nobody else is who wasn't before.
-spec fn adds_just(before: Complaint?, after: Complaint?, person_ids: [Text]) -> Bool {
-  (before, after) is (some(was), some(now))
-    and every id in person_ids { now.subject_ids.has(id) }
-    and every id in now.subject_ids { was.subject_ids.has(id) or person_ids.has(id) }
+// A member picks people by name, so may mean anyone else who has one of those names.
+pub spec fn is_meant(db: State, member_id: Text, picked_ids: [Text], person_id: Text) -> Bool {
+  person_id != member_id and any picked_id in picked_ids { db.share_a_name(picked_id, person_id) }
 }
 
 fn shut_out(edit db: State, edit tx: Tx, id: Str, filed: Complaint, person_ids: [Text]) {
