@@ -8,7 +8,7 @@ import ./directory { Person }
 import ./notices
 import ./point { Point }
 import ./state { State }
-import ./subjects { with_subjects }
+import ./subjects { with_namesakes, with_subjects }
 
 // `row` only tells the form's rows apart. Points are numbered by their order.
 pub data NewPoint { key row: Int = 0, grievance: Grievance, remedy: Remedy }
@@ -46,7 +46,8 @@ Filing is backend.Change {
       fail calls.invalid("A complaint needs from 1 to {max_points} points.")
     }
 
-    subject_ids = with_subjects(db, tx.user_id, [], @written.subjects.map(it => it.id))
+    meant_ids = with_namesakes(db, tx.user_id, @written.subjects.map(it => it.id))
+    subject_ids = with_subjects(db, tx.user_id, [], meant_ids)
     filed = Complaint {
       member_id: tx.user_id,
       title: @written.title,

@@ -19,6 +19,12 @@ import ./roles { Role }
 pub data Note { text: NoteText, at: Moment }
 pub data Exhibit { file: SavedFile, at: Moment }
 
+pub data NameIndexes { name: store.Index<Text> }
+
+pub NameIndexes is store.Indexes<Text, UserName> {
+  fn add_keys(edit self, _id: Text, name: UserName) { @name.add(name_key(name)) }
+}
+
 pub data ComplaintIndexes { member: store.Index<Text> }
 
 pub ComplaintIndexes is store.Indexes<Text, Complaint> {
@@ -27,8 +33,9 @@ pub ComplaintIndexes is store.Indexes<Text, Complaint> {
 
 // A table that isn't `pub` can only be reached through access.stet.
 pub type State {
-  pub names: store.Table<Text, UserName> = store.Table(),  // by user id
-  pub handlers: store.Table<Text, ()> = store.Table(),     // those who can take a complaint today
+  // by user id
+  pub names: store.Table<Text, UserName, store.InMemory, NameIndexes> = store.Table(),
+  pub handlers: store.Table<Text, ()> = store.Table(),  // those who can take a complaint today
   complaints: store.Table<Text, Complaint, store.InMemory, ComplaintIndexes> = store.Table(),
   exhibits: store.Table<(Text, Int), Exhibit> = store.Table(),            // by complaint and number
   notes: store.Table<(Text, Text), Private<List<Note>>> = store.Table(),  // by complaint and author
@@ -106,17 +113,22 @@ spec fn State.is_valid(self) -> Bool {
 
 pub proof fn new_state_is_valid() { claim State {}.is_valid() }
 
-// Whenever a member names someone, everyone else who has that name is named too.
+// Whenever a member names someone, everyone else who has that name is named too. `name_key` always
+// returns unless memory runs out, which a rule has to allow for.
 spec fn State.leaves_out_no_namesake(self, before: State, member_id: Text) -> Bool {
   every id: Text {
-    if @complaints.row(id) is some(now) and now.member_id == member_id {
-      every named_id in now.subject_ids {
-        (before.complaints.row(id) is some(was) and was.subject_ids.has(named_id))
-          or every other_id: Text {
-            if other_id != member_id and @share_a_name(named_id, other_id) {
-              now.subject_ids.has(other_id)
-            }
-          }
+    every named_id: Text {
+      every other_id: Text {
+        if @complaints.row(id) is some(now)
+            and now.member_id == member_id
+            and now.subject_ids.has(named_id)
+            and not (before.complaints.row(id) is some(was) and was.subject_ids.has(named_id))
+            and (@names.row(named_id), @names.row(other_id)) is (some(name), some(other_name))
+            and name_key(name) returns _
+            and name_key(other_name) returns _
+            and name_key(name) == name_key(other_name) {
+          other_id == member_id or now.subject_ids.has(other_id)
+        }
       }
     }
   }
@@ -287,6 +299,15 @@ pub fn State.name_of(self, user_id: Str) -> Text {
   claim if @names.row(user_id) is some(name) { result == name }
 
   @names.get(user_id) else ""
+}
+
+// Returns the ids of everyone whose name has this `name_key`.
+pub fn State.people_called(self, key: Text) -> List<Text> {
+  claim every id: Text {
+    result.has(id) == (@names.row(id) is some(name) and name_key(name) == key)
+  }
+
+  @names.all_with_key(it => it.name, key).keys()
 }
 
 // Both have accounts, and their names are the same. They may be one person.

@@ -2,6 +2,7 @@
 import calls
 import server/backend { Tx }
 import ./complaint { Complaint }
+import ./names { name_key }
 import ./notices
 import ./state { State }
 
@@ -17,7 +18,7 @@ export mutation add(edit db: State, edit tx: Tx, id: Text, person_ids: List<Text
 
   filed = db.complaint_as_member(tx, id)
   if person_ids.is_empty() { fail calls.invalid("Choose someone to name.") }
-  shut_out(edit db, edit tx, id, filed, person_ids)
+  shut_out(edit db, edit tx, id, filed, with_namesakes(db, tx.user_id, person_ids))
 }
 
 // For a handler who finds that a complaint is about them, though its member didn't name them.
@@ -37,6 +38,26 @@ export mutation add_myself(edit db: State, edit tx: Tx, id: Text) {
 // A member picks people by name, so may mean anyone else who has one of those names.
 pub spec fn is_meant(db: State, member_id: Text, picked_ids: [Text], person_id: Text) -> Bool {
   person_id != member_id and any picked_id in picked_ids { db.share_a_name(picked_id, person_id) }
+}
+
+// Returns those whom a member picked, and then everyone else who has one of their names.
+pub fn with_namesakes(db: State, member_id: Text, picked_ids: [Text]) -> List<Text> {
+  claim every id: Text {
+    result.has(id) == (picked_ids.has(id) or is_meant(db, member_id, picked_ids, id))
+  }
+
+  known_ids = picked_ids.filter(id => db.names.has(id))
+  keys = Set.of(known_ids.map(id => name_key(db.name_of(id)))).into_list()
+  var namesake_ids = List<Text>()
+  for done, key in keys {
+    invariant every id: Text {
+      namesake_ids.has(id) == (db.names.row(id) is some(name) and keys[..done].has(name_key(name)))
+    }
+
+    namesake_ids.append(db.people_called(key))
+  }
+
+  picked_ids + namesake_ids.filter(id => id != member_id)
 }
 
 fn shut_out(edit db: State, edit tx: Tx, id: Str, filed: Complaint, person_ids: [Text]) {
