@@ -4,7 +4,9 @@ import ./names { name_key }
 import ./state { State }
 
 pub data Person { key id: Text, name: Text }
-pub data Match { person: Person, is_handler: Bool }
+
+// One name, which `count` people have, apart from the user. Picking `person` names them all.
+pub data Match { person: Person, is_handler: Bool, count: Int }
 
 const max_partial_matches = 10
 
@@ -13,17 +15,42 @@ const max_partial_matches = 10
 export query search(user: User, db: State, words: Text) -> List<Match> {
   // Anyone else can be named, by typing their whole name, whoever else has joined.
   claim succeeds and every id: Text {
-    if id != user.id and db.names.row(id) == words { result.any(it => it.person.id == id) }
+    if id != user.id and db.names.row(id) == words {
+      any offered in result {
+        offered.person.id != user.id and db.share_a_name(offered.person.id, id)
+      }
+    }
   }
 
   // Whoever is picked is who they were shown to be.
   claim succeeds and every offered in result { is_current(db, offered) }
 
+  // A name is marked if any other handler has it.
+  claim succeeds and every offered in result {
+    every id: Text {
+      if id != user.id and db.handlers.has(id) and db.share_a_name(offered.person.id, id) {
+        offered.is_handler
+      }
+    }
+  }
+
   wanted = name_key(words)
   found =
     everyone(db).filter(it => it.person.id != user.id and name_key(it.person.name).contains(wanted))
   prove wanted.starts_with(wanted) and wanted.contains(wanted)
-  shortlist(found.sorted_by(it => name_key(it.person.name)), wanted)
+  choices = one_per_name(found).sorted_by(it => name_key(it.person.name))
+  prove every choice in choices { choice.person.id != user.id and is_current(db, choice) }
+  prove every id: Text {
+    if id != user.id and db.names.row(id) == words {
+      any one in found { name_key(one.person.name) == wanted }
+    }
+  }
+
+  prove every one in found {
+    any choice in choices { name_key(choice.person.name) == name_key(one.person.name) }
+  }
+
+  shortlist(choices, wanted)
 }
 
 fn everyone(db: State) -> List<Match> {
@@ -38,12 +65,37 @@ fn everyone(db: State) -> List<Match> {
   db.names.all().keys().map(id => Match {
     person: Person { id, name: db.name_of(id) },
     is_handler: db.handlers.has(id),
+    count: 1,
   })
 }
 
 spec fn is_current(db: State, shown: Match) -> Bool {
   db.names.row(shown.person.id) == shown.person.name
     and shown.is_handler == db.handlers.has(shown.person.id)
+}
+
+// If a handler has the name, they're the one who is shown.
+fn one_per_name(found: [Match]) -> List<Match> {
+  claim every shown in result {
+    found.any(it => it.person == shown.person and it.is_handler == shown.is_handler)
+  }
+
+  claim every one in found {
+    any shown in result { name_key(shown.person.name) == name_key(one.person.name) }
+  }
+
+  claim every shown in result {
+    every one in found {
+      if one.is_handler and name_key(shown.person.name) == name_key(one.person.name) {
+        shown.is_handler
+      }
+    }
+  }
+
+  found.group_by(it => name_key(it.person.name)).values().map(namesakes => {
+    shown = namesakes.first_where(it => it.is_handler) else namesakes[0]
+    Match { ..shown, count: namesakes.size }
+  })
 }
 
 fn shortlist(found: [Match], wanted: Str) -> List<Match> {

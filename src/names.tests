@@ -1,10 +1,12 @@
 // People who share a name.
 import calls { Seen }
+import test_tabs { css }
 import server/scenarios { checkpoint, wait }
 import ./assigning
 import ./case_file
 import ./cast { Actor, naming }
 import ./club { Club, called }
+import ./directory
 import ./filing
 import ./lists
 import ./main { play }
@@ -88,5 +90,46 @@ test "stepping aside names one person, and picking the name again adds whoever i
     expect can_open(sam4, id)
     club.mia.client.send(naming_sam)
     expect not can_open(sam4, id)
+  })
+}
+
+// ## What the member is shown
+
+test "the picker offers a shared name once, and says how many others have it"
+    with scenarios, test_tabs {
+  play(() => {
+    club = Club()
+    for (member, count) in [(club.mia, 3), (club.sam3, 2)] {
+      tab = member.client.open_tab("/new")
+      tab.type("Who is it about?", "sam lee")
+      expect tab.count(css("[role=option]")) == 2
+      expect tab.texts(css("[role=option] > *")) == [
+        "Sam Lee",
+        "Handler",
+        "{count} people have this name, and all of them will be shut out.",
+        "Sam Leeson",
+      ]
+    }
+  })
+}
+
+test "a shared name is marked, and offered at once, whichever of the others is a handler"
+    with scenarios {
+  play(() => {
+    club = Club()
+    sams = [club.sam1, club.sam2, club.sam3]
+    for handler in sams {
+      for sam in sams {
+        club.admin.client.send(
+          Server.people.set_role(sam.id, if sam.id == handler.id { :handler } else { :member })
+        )
+      }
+
+      offered = club.mia.client.send(Server.directory.search(""))
+      expect offered.map(it => it.count) == [1, 1, 1, 3] and offered.all(it => it.is_handler)
+      expect handler.client.send(Server.directory.search("sam lee"))
+          .map(it => (it.count, it.is_handler))
+        == [(2, false), (1, false)]
+    }
   })
 }

@@ -19,8 +19,13 @@ pub view SubjectPicker(chosen: List<Person>, on.change: List<Person>) {
     >
       view row(option) {
         <span>{option.label}</span>
-        if (@found else []).any(it => it.is_handler and it.person.id == option.value) {
-          <span class="badge">"Handler"</span>
+        if (@found else []).first_where(it => it.person.id == option.value) is some(offered) {
+          if offered.is_handler { <span class="badge">"Handler"</span> }
+          if offered.count > 1 {
+            <small class="muted namesakes">
+              "{offered.count} people have this name, and all of them will be shut out."
+            </small>
+          }
         }
       }
     </MultiSelect>
