@@ -3,6 +3,7 @@ import server/backend { Now, User }
 import ../share/procedure { Phase, Standing, Verdict }
 import ../share/wording { Remedy }
 import ./complaint { Complaint }
+import ./names { Names, name_key, people_called }
 import ./point { Appeal, Point }
 import ./state { State }
 
@@ -67,11 +68,22 @@ export query open(user: User, db: State, now: Now, id: Text) -> CaseFile {
     member: db.name_of(filed.member_id),
     is_mine: filed.member_id == user.id,
     may_hear: state.may_hear(user, filed),
-    subjects: filed.subject_ids.map(it => db.name_of(it)),
+    subjects: show_subjects(db.names, filed),
     filed_at: filed.filed_at,
     progress: progress_of(db, filed, now),
     points: List.filled_by(filed.points.size, i => show_point(db, i + 1, filed.points[i])),
   }
+}
+
+// Each name comes once. A shared one says how many people are named, even if that's only one, so
+// that it isn't taken to cover a namesake who can still open the complaint.
+fn show_subjects(names: Names, filed: Complaint) -> List<Text> {
+  named = filed.subject_ids.map(id => names.get(id) else panic("only an account can be named"))
+  named.group_by(name => name_key(name)).map((key, spellings) => {
+    is_shared = people_called(names, key).count(id => id != filed.member_id) > 1
+    count = spellings.size.with_noun("person", "people")
+    if is_shared { "{spellings[0]} ({count})" } else { spellings[0] }
+  })
 }
 
 pub fn progress_of(db: State, filed: Complaint, now: Moment) -> Progress {

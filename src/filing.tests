@@ -22,7 +22,7 @@ fn write_point(tab: BrowserTab, number: Int, grievance: Str) {
   tab.type("What would put it right? Point {number}", "Mend it.")
 }
 
-fn begin_complaint(member: TestClient) -> BrowserTab {
+pub fn begin_complaint(member: TestClient) -> BrowserTab {
   tab = member.open_tab("/new")
   tab.type("Title", "The gate")
   write_point(tab, 1, "It sticks.")

@@ -2,6 +2,7 @@
 import calls { Seen }
 import test_tabs { css }
 import server/scenarios { checkpoint, wait }
+import ./account { signed_in }
 import ./assigning
 import ./case_file
 import ./cast { Actor, naming }
@@ -10,13 +11,18 @@ import ./directory
 import ./filing
 import ./lists
 import ./main { play }
-import ./people
+import ./people { id_of }
+import ./roles
 import ./subjects
 
 fn can_open(reader: Actor, id: Text) -> Bool {
   status = reader.client.post_call(Server.case_file.open(id)).status()
   expect status is 200 | 404
   status == 200
+}
+
+fn subjects_shown(member: Actor, id: Text) -> List<Text> {
+  member.client.send(Server.case_file.open(id)).subjects
 }
 
 fn take_it(handler: Actor, id: Text) {
@@ -59,7 +65,7 @@ test "a handler loses a complaint when their namesake is named later" with scena
     wait(1m)
     since = checkpoint()
     club.mia.client.send(Server.subjects.add(id, [club.sam1.id]))
-    expect not can_open(club.sam2, id)
+    expect not can_open(club.sam2, id) and subjects_shown(club.mia, id) == ["Sam Lee (3 people)"]
     expect club.mia.client.send(Server.case_file.open(id)).progress.handler is none
     expect mailed("needs a handler", since) == ["admin", "bea", "hal"]
   })
@@ -70,6 +76,7 @@ test "a member can name their own namesakes, and isn't shut out with them" with 
     club = Club()
     id = club.sam3.client.send(Server.filing.file(naming([club.sam1.id])))
     expect can_open(club.sam3, id) and not can_open(club.sam1, id) and not can_open(club.sam2, id)
+    expect subjects_shown(club.sam3, id) == ["Sam Lee (2 people)"]
   })
 }
 
@@ -80,16 +87,17 @@ test "stepping aside names one person, and picking the name again adds whoever i
     id = club.mia.client.send(Server.filing.file(naming([])))
     club.sam1.client.send(Server.subjects.add_myself(id))
     take_it(club.sam2, id)
+    expect subjects_shown(club.mia, id) == ["Sam Lee (1 person)"]
 
     naming_sam = Server.subjects.add(id, [club.sam1.id])
     club.mia.client.send(naming_sam)
-    expect not can_open(club.sam2, id)
+    expect not can_open(club.sam2, id) and subjects_shown(club.mia, id) == ["Sam Lee (3 people)"]
 
     sam4 = called("Sam Lee", "sam4", :handler)
     club.mia.client.send(Server.subjects.add(id, [club.hal.id]))
-    expect can_open(sam4, id)
+    expect can_open(sam4, id) and subjects_shown(club.mia, id) == ["Sam Lee (3 people)", "Hal"]
     club.mia.client.send(naming_sam)
-    expect not can_open(sam4, id)
+    expect not can_open(sam4, id) and subjects_shown(club.mia, id) == ["Sam Lee (4 people)", "Hal"]
   })
 }
 
@@ -131,5 +139,76 @@ test "a shared name is marked, and offered at once, whichever of the others is a
           .map(it => (it.count, it.is_handler))
         == [(2, false), (1, false)]
     }
+  })
+}
+
+test "a shared name that's picked is shown once, with how many people are named"
+    with scenarios, test_tabs {
+  play(() => {
+    tab = filing.begin_complaint(Club().mia.client)
+    tab.type("Who is it about?", "sam lee")
+    tab.click(css("[role=option]:first-child"))
+    tab.click("Send complaint")
+    expect tab.has_text(
+      css("dialog"),
+      "kept from Sam Lee. If a name is shared, that means everyone",
+    )
+    tab.click("Send it")
+    expect tab.is_visible("Sam Lee (3 people), who can't open it.")
+  })
+}
+
+// ## Any people
+
+// Two of these are the same name if they have the same `group`.
+table Spelling | text: Str             | group: Int {
+  plain        | "Sam Lee"             | 1
+  accented     | " SÁM  lee"           | 1
+  decomposed   | "Sa\u{301}m\u{a0}Lee" | 1
+  longer       | "Sam Leeson"          | 2
+  run_together | "SamLee"              | 3
+}
+
+type Status = active | invited | disabled
+data Other { spelling: Spelling, role: roles.Role, status: Status, is_picked: Bool }
+type Others = List<Other> where it.size <= 6
+
+test "just those who have a picked name are named, whatever their role, even if invited or disabled" (
+  own: Spelling,
+  others: Others,
+  is_named_later: Bool,
+) with scenarios {
+  set_time_limit(5m)
+  play(() => {
+    (admin, member) = (signed_in("admin"), called(own.text, "member", :handler))
+    var picked_ids = List<Text>()
+    for i, other in others {
+      if other.status == :invited {
+        admin.send(Server.people.invite(other.spelling.text, "p{i}@example.com", other.role))
+      } else {
+        _ = called(other.spelling.text, "p{i}", other.role)
+      }
+
+      id = id_of(admin, "p{i}")
+      if other.status == :disabled { admin.send(Server.people.set_disabled(id, true)) }
+      if other.is_picked { picked_ids.push(id) }
+    }
+
+    id = member.client.send(
+      Server.filing.file(naming(if is_named_later { [] } else { picked_ids }))
+    )
+    if is_named_later and not picked_ids.is_empty() {
+      member.client.send(Server.subjects.add(id, picked_ids))
+    }
+
+    picks = others.filter(it => it.is_picked).group_by(it => it.spelling.group)
+    expect subjects_shown(member, id) == picks.map((group, picked) => {
+      (name, count) = (picked[0].spelling.text, others.count(it => it.spelling.group == group))
+      if count == 1 { "{name}" } else { "{name} ({count} people)" }
+    })
+
+    offered = member.client.send(Server.directory.search("sam"))
+    expect offered.map(it => it.count).sorted()
+      == others.group_by(it => it.spelling.group).map((_, same) => Int(same.size)).sorted()
   })
 }

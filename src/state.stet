@@ -10,20 +10,14 @@ import server/members
 import server/private_rows { Private }
 import server/saved_state
 import server/store
-import ../share/wording { NoteText, UserName }
+import ../share/wording { NoteText }
 import ./changes
 import ./complaint { Complaint }
-import ./names { name_key }
+import ./names { Names, name_key }
 import ./roles { Role }
 
 pub data Note { text: NoteText, at: Moment }
 pub data Exhibit { file: SavedFile, at: Moment }
-
-pub data NameIndexes { name: store.Index<Text> }
-
-pub NameIndexes is store.Indexes<Text, UserName> {
-  fn add_keys(edit self, _id: Text, name: UserName) { @name.add(name_key(name)) }
-}
 
 pub data ComplaintIndexes { member: store.Index<Text> }
 
@@ -34,7 +28,7 @@ pub ComplaintIndexes is store.Indexes<Text, Complaint> {
 // A table that isn't `pub` can only be reached through access.stet.
 pub type State {
   // by user id
-  pub names: store.Table<Text, UserName, store.InMemory, NameIndexes> = store.Table(),
+  pub names: Names = store.Table(),
   pub handlers: store.Table<Text, ()> = store.Table(),  // those who can take a complaint today
   complaints: store.Table<Text, Complaint, store.InMemory, ComplaintIndexes> = store.Table(),
   exhibits: store.Table<(Text, Int), Exhibit> = store.Table(),            // by complaint and number
@@ -299,15 +293,6 @@ pub fn State.name_of(self, user_id: Str) -> Text {
   claim if @names.row(user_id) is some(name) { result == name }
 
   @names.get(user_id) else ""
-}
-
-// Returns the ids of everyone whose name has this `name_key`.
-pub fn State.people_called(self, key: Text) -> List<Text> {
-  claim every id: Text {
-    result.has(id) == (@names.row(id) is some(name) and name_key(name) == key)
-  }
-
-  @names.all_with_key(it => it.name, key).keys()
 }
 
 // Both have accounts, and their names are the same. They may be one person.

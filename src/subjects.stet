@@ -2,7 +2,7 @@
 import calls
 import server/backend { Tx }
 import ./complaint { Complaint }
-import ./names { name_key }
+import ./names { name_key, people_called }
 import ./notices
 import ./state { State }
 
@@ -37,6 +37,8 @@ export mutation add_myself(edit db: State, edit tx: Tx, id: Text) {
 
 // A member picks people by name, so may mean anyone else who has one of those names.
 pub spec fn is_meant(db: State, member_id: Text, picked_ids: [Text], person_id: Text) -> Bool {
+  opaque  // This keeps the mutations' proofs quick.
+
   person_id != member_id and any picked_id in picked_ids { db.share_a_name(picked_id, person_id) }
 }
 
@@ -54,7 +56,7 @@ pub fn with_namesakes(db: State, member_id: Text, picked_ids: [Text]) -> List<Te
       namesake_ids.has(id) == (db.names.row(id) is some(name) and keys[..done].has(name_key(name)))
     }
 
-    namesake_ids.append(db.people_called(key))
+    namesake_ids.append(people_called(db.names, key))
   }
 
   picked_ids + namesake_ids.filter(id => id != member_id)
