@@ -25,7 +25,7 @@ fn subjects_shown(member: Actor, id: Text) -> List<Text> {
   member.client.send(Server.case_file.open(id)).subjects
 }
 
-fn take_it(handler: Actor, id: Text) {
+pub fn take_it(handler: Actor, id: Text) {
   bench = handler.client.send(Server.assigning.bench(id))
   handler.client.send(Server.assigning.assign(Seen.of(bench.assignment), handler.id))
 }
