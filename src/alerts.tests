@@ -1,10 +1,13 @@
-import server/scenarios { checkpoint, kill, set_peer, start, wait }
-import ./cast { naming }
+import server/scenarios { anonymous, checkpoint, kill, set_peer, start, wait }
+import ./account { mailed_code }
+import ./cast { Actor, naming }
 import ./club { Club }
 import ./filing
 import ./main { play }
 import ./names { take_it }
-import ./people
+import ./people { Account }
+import ./reset
+import ./roles { Role }
 
 // Returns each mail that `step` leads to, as its recipient and then its text, in sorted order.
 fn mail_from<E>(step: fn() fails E) -> List<(Text, Text)> {
@@ -79,4 +82,119 @@ test "disabling someone doesn't stop an email that they were due, nor does an ou
       == alerts(["bea"], "disabled an account", "Bea")
         + alerts(["bea"], invited_handler, "Bob Jones")
   })
+}
+
+// ## Any steps
+// What's due is worked out from the list of accounts before and after each step, and not from what
+// was asked for. So a new way to change an account only needs a case in `Step`.
+
+type Target = bea | hal | mia | bob  // Bob starts with no account.
+
+type Step =
+  | invite(Target, Role)
+  | set_role(Target, Role)
+  | set_disabled(Target, Bool)
+  | bob_accepts
+  | complain_about_admins
+
+type Steps = List<(Step, Bool)> where it.size <= 12  // The Bool says whether Bea takes it.
+
+test "each change to an account is mailed to just those who are due it" (steps: Steps)
+    with scenarios {
+  set_time_limit(5m)
+  compare(steps)
+}
+
+test "an invitee is only told once they've accepted, and a refusal or a repeat sends nothing"
+    with scenarios {
+  compare([
+    (:invite(:bob, :member), false), (:invite(:bob, :admin), true), (:invite(:bob, :member), false),
+    (:set_role(:bob, :handler), true), (:set_disabled(:bob, true), false),
+    (:invite(:bob, :admin), false), (:set_disabled(:bob, false), true),
+    (:invite(:bob, :handler), false), (:complain_about_admins, false),
+    (:set_disabled(:hal, true), true), (:set_disabled(:hal, true), true), (:bob_accepts, false),
+    (:set_role(:hal, :admin), false), (:set_role(:mia, :handler), true),
+    (:set_disabled(:hal, false), false), (:set_disabled(:hal, false), false),
+    (:invite(:mia, :admin), false), (:set_disabled(:bea, true), true),
+    (:set_role(:bea, :member), false), (:set_role(:bob, :member), true),
+  ])
+}
+
+fn compare(steps: [(Step, Bool)]) {
+  play(() => {
+    (club, since) = (Club(), checkpoint())
+    for (step, is_by_bea) in steps {
+      actor = if is_by_bea { club.bea } else { club.admin }
+      before = club.admin.client.send(Server.people.list())
+      sent = mail_from(() => take_step(club, actor, step, before, since))
+      after = club.admin.client.send(Server.people.list())
+      expect sent.filter(it => it.1 != invitation and not it.1.contains("/complaints/"))
+        == due(before, after, actor.id)
+    }
+  })
+}
+
+fn take_step(
+  club: Club,
+  actor: Actor,
+  step: Step,
+  accounts: [Account],
+  since: scenarios.Checkpoint,
+) {
+  _ = match step {
+    :invite(target, role) => {
+      name = account_of(target, accounts)?.name else "Bob"
+      actor.client.post_call(Server.people.invite(name, "{target.name}@example.com", role))
+    }
+    :set_role(target, role) => actor.client.post_call(
+      Server.people.set_role(account_of(target, accounts)?.id else "nobody", role)
+    )
+    :set_disabled(target, is_disabled) => actor.client.post_call(
+      Server.people.set_disabled(account_of(target, accounts)?.id else "nobody", is_disabled)
+    )
+    :bob_accepts => {
+      if account_of(:bob, accounts)?.is_invited != true { return }
+      anonymous().post_call(Server.reset.set_password(mailed_code("bob", since), "a-password"))
+    }
+    :complain_about_admins =>
+      club.mia.client.post_call(Server.filing.file(naming([club.admin.id, club.bea.id])))
+  }
+}
+
+fn account_of(target: Target, accounts: [Account]) -> Account? {
+  accounts.first_where(it => it.email == "{target.name}@example.com")
+}
+
+fn due(before: [Account], after: [Account], actor_id: Str) -> List<(Text, Text)> {
+  actor = after.first_where(it => it.id == actor_id) else panic("not listed")
+  var mails = List<(Text, Text)>()
+  for person in after {
+    readers = after.filter(it => {
+      is_serving = it.role != :member and not it.is_disabled
+      (is_serving or it.id == person.id) and it.id != actor_id and not it.is_invited
+    })
+
+    for change in changes_to(before.first_where(it => it.id == person.id), person) {
+      mails += alerts(readers.map(it => it.email.cut('@').0), change, person.name, by: actor.name)
+    }
+  }
+
+  mails.sorted()
+}
+
+fn changes_to(before: Account?, now: Account) -> List<Text> {
+  was = before else return match now.role {
+    :member => []
+    :handler => [invited_handler]
+    :admin => ["invited someone as an admin"]
+  }
+
+  var changes = List<Text>()
+  if now.role != was.role {
+    changes.push("changed a role from {was.role.name} to {now.role.name}")
+  }
+
+  if now.is_disabled and not was.is_disabled { changes.push("disabled an account") }
+  if was.is_disabled and not now.is_disabled { changes.push("enabled an account") }
+  changes
 }

@@ -10,6 +10,8 @@ import server/compression
 import server/config
 import server/earlier_pages
 import server/http
+import server/members
+import server/password_reset
 import server/private_rows
 import server/saved_state
 import ./people
@@ -20,6 +22,14 @@ import ./state { database }
 // Only `read_notes` can give out saved working notes, and it does so only to their author. The
 // rules look inside too, to see that none has been rewritten, but they return nothing.
 claim never uses private_rows.read_as except [state.read_notes, state.State.rules]
+
+// Only these change an account, so that no other code can do it unseen.
+claim never uses password_reset.invite except [people.Invitation.save]
+
+claim never uses members.set_role except [people.Invitation.save, people.set_role]
+
+claim never uses members.disable except [people.set_disabled]
+claim never uses members.enable except [people.set_disabled]
 
 fn main() {
   system.private_file_modes()  // so that this machine's other users can't read what it saves
