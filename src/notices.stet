@@ -6,6 +6,7 @@ import smtp
 import server/backend { Tx }
 import server/jobs
 import server/mail
+import server/members { Member }
 import ./complaint { Complaint }
 import ./mail_settings { Mailer }
 import ./state { database, State }
@@ -72,15 +73,21 @@ fn send(mailer: Mailer, site_url: Href, job: jobs.Job<Notice>) {
   // They may have been named or removed while this was waiting to be sent.
   if not database.state().may_be_told(account, complaint_id) { return }
 
+  link: Href = "{site_url}/complaints/{complaint_id}"
+  text: Text = "{news.subject}. To read it, sign in:\n\n{link}\n"
+  mail_to(mailer, account, "{news.subject} ({complaint_id})", text, job.idempotency_key)
+}
+
+// Makes one try at a job's mail.
+pub fn mail_to(mailer: Mailer, account: Member, subject: Text, text: Text, idempotency_key: Str) {
   address = smtp.Address.parse_international(account.name)
     else fail jobs.give_up(error.other("bad address"))
-  link: Href = "{site_url}/complaints/{complaint_id}"
   message = smtp.Mail {
     sender: smtp.Mailbox { name: "The complaints desk", address: mailer.sender },
     to: [smtp.Mailbox { name: "", address }],
-    subject: "{news.subject} ({complaint_id})",
-    text: "{news.subject}. To read it, sign in:\n\n{link}\n",
+    subject,
+    text,
   }
 
-  jobs.require_sent(mail.try_send_smtp(mailer.relay, job.idempotency_key, message))
+  jobs.require_sent(mail.try_send_smtp(mailer.relay, idempotency_key, message))
 }

@@ -6,14 +6,17 @@ import ./main { play }
 import ./people
 import ./subjects
 
-// Returns the names of those who are mailed because of `step`.
+// Returns the names of those who are mailed about anything but an account because of `step`.
 fn told_of<E>(step: fn() fails E) -> List<Text> {
   wait(1m)
   since = checkpoint()
   step()
   wait(1m)
   everyone: List<Text> = ["admin", "ann", "hal", "ida", "joe", "sam"]
-  everyone.filter(name => not since.outgoing_calls("MAIL {name}@example.com").is_empty())
+  everyone.filter(name => {
+    since.outgoing_calls("MAIL {name}@example.com")
+      .any(it => not it.body.starts_with("An admin has"))
+  })
 }
 
 test "each step is mailed to those whose turn it is, and never to the subject" with scenarios {

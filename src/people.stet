@@ -12,6 +12,7 @@ import server/members
 import server/password_reset
 import ../share/wording { UserName }
 import ./account_mail
+import ./alerts
 import ./roles { Role }
 import ./state { State, database }
 
@@ -70,6 +71,7 @@ data Invitation { name: UserName, email: Text, role: Role }
 Invitation is backend.Change {
   fn save(self, admin: Staff, edit db: State, edit tx: Tx) {
     member = password_reset.invite(edit tx, @email, members.as_staff(admin), database)
+    was = if db.names.has(member.id) { tx.members.get(member.id) } else { none }
     members.set_role(edit tx, member.id, @role.rank(), members.as_staff(admin), database)
     if db.names.get(member.id) is some(name) and name != @name {
       fail calls.invalid(
@@ -79,12 +81,15 @@ Invitation is backend.Change {
     }
 
     db.names.put(member.id, @name)
+    alerts.announce(db, edit tx, member.id, was)
   }
 }
 
 export mutation set_role(admin: Staff, edit db: State, edit tx: Tx, id: Text, role: Role) {
+  was = tx.members.get(id)
   members.set_role(edit tx, id, role.rank(), members.as_staff(admin), database)
   db.update_handlers(tx, id)
+  alerts.announce(db, edit tx, id, was)
 }
 
 // For someone who has left. They're signed out and can't sign in, and their rows stay.
@@ -95,6 +100,7 @@ export mutation set_disabled(
   id: Text,
   is_disabled: Bool,
 ) {
+  was = tx.members.get(id)
   if is_disabled {
     members.disable(edit tx, id, members.as_staff(admin), database)
   } else {
@@ -102,4 +108,5 @@ export mutation set_disabled(
   }
 
   db.update_handlers(tx, id)
+  alerts.announce(db, edit tx, id, was)
 }

@@ -4,6 +4,7 @@ import server/http
 import server/verbs { Verbs }
 import ./account
 import ./account_mail
+import ./alerts
 import ./assigning
 import ./case_file
 import ./deciding
@@ -46,6 +47,7 @@ pub fn add(edit router: backend.Router) {
   router.background(() => account_mail.send_codes(database))
   router.background(() => account_mail.send_links(database))
   router.background(() => notices.send_all())
+  router.background(() => alerts.send_all())
 }
 
 // Says who sent each request.
