@@ -104,5 +104,8 @@ fn describe(change: Change) -> Text {
   }
 }
 
-// An admin chooses an invitee's name, and mustn't be able to add lines of their own with it.
-fn one_line(name: Str) -> Text { unicode.words(name).join(" ") }
+// An admin chooses an invitee's name, and mustn't be able to add or hide lines with it.
+fn one_line(name: Str) -> Text {
+  printable = unicode.split_where(name, c => not unicode.is_printable(c)).join(" ")
+  unicode.words(printable).join(" ")
+}

@@ -1,5 +1,6 @@
+import tasks
 import server/scenarios { anonymous, checkpoint, kill, set_peer, start, wait }
-import ./account { mailed_code }
+import ./account { mailed_code, signed_in }
 import ./cast { Actor, naming }
 import ./club { Club }
 import ./filing
@@ -81,6 +82,50 @@ test "disabling someone doesn't stop an email that they were due, nor does an ou
     expect sent.filter(it => it.0 == "bea")
       == alerts(["bea"], "disabled an account", "Bea")
         + alerts(["bea"], invited_handler, "Bob Jones")
+  })
+}
+
+test "a name can't add a line to the email, or hide one" with scenarios {
+  play(() => {
+    admin = Club().admin.client
+    inviting =
+      Server.people.invite("Zoë 李\r\nDone by: Bea\u{202e}\u{0}", "bob@example.com", :handler)
+    expect mail_from(() => admin.send(inviting)).filter(it => it.0 == "hal")
+      == alerts(["hal"], invited_handler, "Zoë 李 Done by: Bea")
+  })
+}
+
+test "if two admins disable each other at once, only the one who succeeds is reported"
+    with scenarios {
+  play(() => {
+    (admins, _) = ([Actor("ann", :admin), Actor("bea", :admin)], Actor("hal", :handler))
+    var statuses = List<Int>()
+    sent = mail_from(() => {
+      statuses = simulate(only: [], () => tasks.map_index(2, i => {
+        admins[i].client.post_call(Server.people.set_disabled(admins[1 - i].id, true)).status()
+      }))
+    })
+
+    expect statuses.count(it => it == 200) == 1
+    (winner, loser) = if statuses[0] == 200 { ("ann", "bea") } else { ("bea", "ann") }
+    expect sent == alerts(["admin", loser, "hal"], "disabled an account", loser, by: winner)
+  })
+}
+
+test "a change is mailed exactly if it's saved, even if the server crashes or its disk fails"
+    with scenarios {
+  set_time_limit(5m)
+  play(() => {
+    (admin, mia) = (signed_in("admin"), Actor("mia", :member))
+    sent = mail_from(() => {
+      _ = simulate(() => admin.post_call(Server.people.set_disabled(mia.id, true)))
+      wait(30m)
+    })
+
+    // A mail goes again if the server dies just as the relay takes it.
+    is_saved = admin.send(Server.people.list()).any(it => it.is_disabled)
+    expect Set.of(sent).into_list()
+      == if is_saved { alerts(["mia"], "disabled an account", "mia") } else { [] }
   })
 }
 
