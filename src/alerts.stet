@@ -84,6 +84,13 @@ pub fn send_all() {
 
 // The reader isn't checked again, or an admin could stop this by demoting or disabling them.
 fn send(mailer: Mailer, job: jobs.Job<Alert>) {
+  claim before notices.mail_to(_, told, _, sent, _) {
+    last members.Members.get(_, job.value.reader_id) returned some(account)
+      and account == told
+      and last wording(_, job.value) returned worded
+      and worded == sent
+  }
+
   reader = database.members().get(job.value.reader_id) else panic("no account is ever deleted")
   text = wording(database.state(), job.value)
   notices.mail_to(mailer, reader, "An admin has changed an account", text, job.idempotency_key)

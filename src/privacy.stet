@@ -3,9 +3,11 @@
 import calls { Seen }
 import server/backend { Now, Tx, User }
 import server/backend_uploads { SavedFile }
+import server/members { Member }
 import server/private_rows { Private }
 import ../share/procedure { Answer, Ruling }
 import ../share/wording { NoteText }
+import ./alerts { Alert }
 import ./assigning { Assignment, Bench }
 import ./case_file { CaseFile }
 import ./complaint { Complaint }
@@ -112,6 +114,22 @@ pub fn outsider_learns_nothing_by_writing(
   db.put_complaint(id, filed)
   after = outcome(() => send(mutation, user, edit db, edit tx, id))
   proof_only(after is :refused(_) and identical(before, after))
+}
+
+// No complaint makes a difference to who is mailed about an account, or to what they're told.
+pub fn complaints_change_no_alert(
+  edit db: State,
+  person: Member,
+  alert: Alert,
+  id: Text,
+  filed: Complaint,
+) -> ProofOnly<Bool> fails nothing {
+  claim result
+
+  before = (alerts.readers_of(db, alert.admin_id, person), alerts.wording(db, alert))
+  db.put_complaint(id, filed)
+  after = (alerts.readers_of(db, alert.admin_id, person), alerts.wording(db, alert))
+  proof_only(identical(before, after))
 }
 
 // ## Working notes
