@@ -111,7 +111,7 @@ test "the picker offers a shared name once, and says how many others have it"
       tab = member.client.open_tab("/new")
       tab.type("Who is it about?", "sam lee")
       expect tab.count(css("[role=option]")) == 2
-      expect tab.texts(css("[role=option] > *")) == [
+      expect tab.texts(css(".offer > *")) == [
         "Sam Lee",
         "Handler",
         "{count} people have this name, and all of them will be shut out.",

@@ -90,7 +90,7 @@ fn confirm_readers(written: NewComplaint) -> Bool {
   detail: Text = if names.is_empty() {
     "Nobody is named, so every handler will be able to open it. If it's about one of them, go back and pick their name."
   } else {
-    "It will be kept from {locale.list(names)}. If a name is shared, that means everyone else who has it. Every other handler will be able to open it."
+    "It will be kept from {locale.list(names)}. If a name is shared, that means everyone who has it, except you. Every other handler will be able to open it."
   }
 
   await dialog.confirm("Send this complaint?", detail, accept: "Send it", decline: "Go back")

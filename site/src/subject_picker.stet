@@ -18,15 +18,17 @@ pub view SubjectPicker(chosen: List<Person>, on.change: List<Person>) {
       on.change={on.change(value.map(it => Person { id: it.value, name: it.label }))}
     >
       view row(option) {
-        <span>{option.label}</span>
-        if (@found else []).first_where(it => it.person.id == option.value) is some(offered) {
-          if offered.is_handler { <span class="badge">"Handler"</span> }
-          if offered.count > 1 {
-            <small class="muted namesakes">
-              "{offered.count} people have this name, and all of them will be shut out."
-            </small>
+        <div class="offer">
+          <span>{option.label}</span>
+          if (@found else []).first_where(it => it.person.id == option.value) is some(offered) {
+            if offered.is_handler { <span class="badge">"Handler"</span> }
+            if offered.count > 1 {
+              <small class="muted">
+                "{offered.count} people have this name, and all of them will be shut out."
+              </small>
+            }
           }
-        }
+        </div>
       }
     </MultiSelect>
     <small class="muted">
