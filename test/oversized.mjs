@@ -41,4 +41,16 @@ for (const name of ["case_file/open", "assigning/bench", "letter/assemble", "evi
 
 await checkQuick("directory/search", { words: text }, 200);
 await checkQuick("directory/search", { words: "é ".repeat(600_000) }, 200);
+
+// A thousand people share a name of the greatest length, and each is picked 25 times.
+const name = "𝔞".repeat(100);
+for (let i = 0; i < 1000; i++) await call(ann, "people/invite", { name, email: `n${i}@example.com`, role: "member" });
+const namesakes = (await call(ann, "people/list", {})).result.filter((it) => it.name === name);
+const picked = many((i) => ({ id: namesakes[i % namesakes.length].id, name: "" }));
+await checkQuick("directory/search", { words: name }, 200);
+await checkQuick("filing/file", { written: { ...written, subjects: picked } }, 200);
+await checkQuick("subjects/add", { id, person_ids: picked.map((it) => it.id) }, 200);
+await checkQuick("case_file/open", { id }, 200);
+const { result: file } = await call(bo, "case_file/open", { id });
+assert.equal(file.subjects.at(-1), `${name} (1,000 people)`);
 await stop();
