@@ -1,6 +1,6 @@
 # Appeal Point by Point
 
-A complaints desk for an association, written in Stet. A member writes a complaint as numbered points, each with the remedy they want, and can add evidence. A handler upholds or rejects every point. The member accepts some findings and appeals others, and only those move up, each time to someone new, as far as a third and final stage. One outcome letter gives the latest finding on every point. NOTES.md has the rules, and the questions that the brief left open.
+A complaints desk for an association, written in Stet. A member writes a complaint as numbered points, each with the remedy they want, and can add evidence. A handler upholds or rejects every point. The member accepts some findings and appeals others, and only those move up, each time to someone new, as far as a third and final stage. One outcome letter gives the latest finding on every point. NOTES.md has the rules.
 
     stet build
     SMTP=log ADMIN_NAME=Ann ADMIN_EMAIL=ann@example.com ADMIN_PASSWORD=… tmp/main
@@ -9,8 +9,14 @@ Open http://127.0.0.1:8080, sign in, and appoint at least three handlers under P
 
 To check it, run `stet prove --thorough` and `stet test --thorough --scripts`, which needs Node 22.15 or later.
 
+## Limits
+- **A blameless namesake is shut out too.** A name can't settle who was meant, so naming someone names everyone else who then has that name. Someone who joins later, or whose name is spelled another way, isn't named, even if it looks the same.
+- **The rules hold for accounts, and not people.** An admin who is named can still invite a second address of their own as a handler and read the complaint from there, demote its handler, or disable its member. The check on an admin is that each such change is emailed to the other serving handlers and admins, and to the person concerned. That needs mail to be working, and someone to read it.
+- A member can narrow who hears their complaint by naming handlers, and nobody checks a name.
+- Every limit is per account, so someone with many addresses can fill the disk, or slow the desk with complaints that nobody can remove.
+
 ## What's proved
-The proofs are about the server. They take Stet's word for how rows are stored and for who is signed in. Most say nothing of a call that panics, and none of one that runs out of time or memory. Such a call saves nothing and gets an error. They're about accounts, so can't tell if one person has two.
+The proofs are about the server. They take Stet's word for how rows are stored and for who is signed in. Most say nothing of a call that panics, and none of one that runs out of time or memory. Such a call saves nothing and gets an error.
 
 **What can be saved,** by any mutation, including one that's added later:
 - No point has two findings by one account. That's part of a point's type, so it's also checked whenever one is made or loaded.
@@ -20,26 +26,33 @@ The proofs are about the server. They take Stet's word for how rows are stored a
 - A complaint is only given to someone on the list of handlers, and never to its member, to someone it names, or to someone who has ruled on a point that's still in dispute. None of those three can assign it, and nor can an ordinary member. But its member can narrow the choice by naming handlers, and any admin by changing roles.
 - Until it's overdue, only its handler or an admin can reassign it, unless that handler is no longer on the list. Working out the due date is only tested.
 - Only its member accepts, appeals, names someone else or adds evidence, and a closed complaint takes no evidence. It never names its own member.
+- When a member names someone, everyone else who then has that name is named too. Which spellings count as the same name is only tested, here and below.
 - Nobody changes a complaint that names them. A working note is only added by its author, who is a handler, and neither the complaint's member nor named in it.
 
 **Who can see what,** for each query that there is today:
 - A complaint's case file, letter, evidence and list of handlers go only to its member and to handlers, and never to someone it names. A download is one of that complaint's own files.
 - Anyone else who tries its id, to read it or to change it, gets the same refusal as if it didn't exist. For adding evidence, that's only tested.
 - A member's list has exactly the complaints that they made, and a handler's desk exactly the others that don't name them. The order, that none comes twice, and what each row says beyond its reference are only tested.
-- A search for anyone else's whole name finds them, and shows each person under their own name. Finding them by part of it, or in another case, is only tested.
+- A search for anyone else's whole name offers them or a namesake. Each person is offered under their own name, marked as a handler exactly when one of that name is serving, other than the searcher. Finding a name by part of it or in another case, that it comes once, and how many have it are only tested.
 - No query about a complaint, and neither list, depends on anyone else's working notes. No code can give out a saved note except to its author.
-- A notice is mailed only to the address of an account that isn't disabled, and that could open the complaint when it was checked, just before sending.
+- A notice about a complaint is mailed only to the address of an account that isn't disabled, and that could open the complaint when it was checked, just before sending.
 
 **What a request does:**
-- A new complaint is saved with its title and points as they were written. Everyone who is picked as a subject, then or later, or who steps aside, is saved as named, and nobody else is.
+- A new complaint is saved with its title and points as they were written. Everyone but the member who has a name that's picked, then or later, is saved as named. So is a handler who steps aside, and nobody else is.
 - An eligible handler can always give a complaint that awaits findings and has no handler to any eligible handler.
 - Findings and answers are accepted exactly when the right person sends, for the present stage, one for each point that awaits one. Each verdict, remedy, reason, acceptance and appeal is saved as it was sent, on the point that it was sent for.
 - A complaint counts as closed exactly when every point is accepted or has its third finding.
 - Whoever may open a complaint gets its case file, with each point's number, words, standing, verdicts, reasons and appeals. They get every handler too, marked eligible exactly when nothing bars them.
 - They get the letter once every point has a finding. It has every point in order, with its words and standing, and its latest finding's stage, handler, verdict, remedy and reason. It's final exactly when every point is settled. Its date is only tested.
 
+**The emails about accounts:**
+- Given an account as it was and as it is, there's something to report exactly when it's a new handler or admin, or its role or disabling has changed.
+- The list of readers has the other serving handlers and admins, and the person concerned unless their invitation is unused, once each, and never the admin who acted.
+- Neither that list nor an email's words depend on any complaint.
+- Only the admins' three mutations can invite someone, set a role, or disable or enable an account, apart from ADMIN_EMAIL's. That they queue an email for each reader is only tested, as are its words and its delivery.
+
 ## What's checked at run time
-Every rule about what can be saved is also checked at each change. Before a new release starts on older data, it checks that each complaint's points are in step, that its handler can hear it, and that it doesn't name its member.
+Every rule about what can be saved, but for the one on namesakes, is also checked at each change. Before a new release starts on older data, it checks that each complaint's points are in step, that its handler can hear it, and that it doesn't name its member.
 
 Two rules are checked at each change, and aren't proved: that the list of handlers follows the accounts, and that only an admin sets someone else's name.
 
@@ -47,15 +60,16 @@ Two rules are checked at each change, and aren't proved: that the list of handle
 - That no other reply, count or reference tells a subject that a complaint exists, tells someone who was named later what became of it, or tells anyone that a note exists. How long replies take, and when a screen refreshes, aren't compared.
 - That a fair complaint, name, note or file is accepted, and that a complaint can be released or taken over.
 - Whole complaints, against a plain model, while people are named, demoted and restored.
+- Any series of changes to accounts, with or without complaints, against the emails that are due.
 - Dates, who is due a notice and what it says, the case file's names, accounts, and the limits on complaints, notes and files.
 - That the lists open with hundreds of the largest complaints, and that a member's largest requests are answered quickly. The desk still reads every complaint, which takes about 0.1 s for 700 of the largest.
-- People acting at once, lost replies and crashes.
+- People acting at once, lost replies and crashes. An email can go twice if the server dies just as the relay takes it.
 - All of the page, including the letter's wording, and that a form sends what was chosen.
 
 Nothing is hidden from whoever can read the server's disk.
 
 ## Reading the code
-Start with src/point.stet and src/complaint.stet, which are the procedure. src/state.stet and src/changes.stet have the rules for saved data, and src/access.stet says who may see and do what. src/steps.stet and src/privacy.stet are only for proofs. The other files in src/ export what the screens in site/src/ call, and share/ has the types that both sides use.
+Start with src/point.stet and src/complaint.stet, which are the procedure. src/state.stet and src/changes.stet have the rules for saved data, and src/access.stet says who may see and do what. src/steps.stet and src/privacy.stet are only for proofs. src/names.stet says which names are the same, src/notices.stet mails people about complaints, and src/alerts.stet about accounts. The other files in src/ export what the screens in site/src/ call, and share/ has the types that both sides use.
 
 The page uses Stet's look, data_table, uploads, combobox, dialog, menus, toasts and icons. The map of stages isn't a data_table, since it's a drawing with arrows between its stops, and has nothing to sort or filter. A complaint isn't split into tabs, since a handler needs the points, the evidence and their notes in view together.
 
