@@ -22,8 +22,9 @@ export query search(user: User, db: State, words: Text) -> List<Match> {
     }
   }
 
-  // Whoever is picked is who they were shown to be.
-  claim succeeds and every offered in result { is_current(db, offered) }
+  // Whoever is picked is who they were shown to be, and isn't the user.
+  claim succeeds
+    and every offered in result { is_current(db, offered) and offered.person.id != user.id }
 
   // A name is marked if any other handler has it.
   claim succeeds and every offered in result {

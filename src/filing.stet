@@ -36,7 +36,7 @@ Filing is backend.Change {
         and every person in @written.subjects { saved.subject_ids.has(person.id) }
         and every id: Text {
           saved.subject_ids.has(id)
-            == subjects.is_meant(db, tx.user_id, @written.subjects.map(it => it.id), id)
+            == subjects.is_meant(old db, tx.user_id, @written.subjects.map(it => it.id), id)
         }
     }
 

@@ -151,11 +151,12 @@ pub fn notes_change_no_reply(
   db.put_notes(id, written)
   after = outcome(() => reply_to(query, user, db, now, asked_id))
 
-  // This step keeps the proof quick.
+  // These steps keep the proof quick.
   prove if (before, after) is (:replied(:case_file(earlier)), :replied(:case_file(later))) {
     earlier.subjects == later.subjects
   }
 
+  prove if query is :case_file { identical(before, after) }
   prove identical(before, after) by { cases query }
   proof_only(identical(before, after))
 }

@@ -12,7 +12,7 @@ export mutation add(edit db: State, edit tx: Tx, id: Text, person_ids: List<Text
       and every picked_id in person_ids { now.subject_ids.has(picked_id) }
       and every person_id: Text {
         now.subject_ids.has(person_id)
-          == (was.subject_ids.has(person_id) or is_meant(db, tx.user_id, person_ids, person_id))
+          == (was.subject_ids.has(person_id) or is_meant(old db, tx.user_id, person_ids, person_id))
       }
   }
 
