@@ -48,6 +48,13 @@ Filing is backend.Change {
 
     meant_ids = with_namesakes(db, tx.user_id, @written.subjects.map(it => it.id))
     subject_ids = with_subjects(db, tx.user_id, [], meant_ids)
+
+    // This step keeps the proof quick.
+    prove every id: Text {
+      subject_ids.has(id)
+        == subjects.is_meant(db, tx.user_id, @written.subjects.map(it => it.id), id)
+    }
+
     filed = Complaint {
       member_id: tx.user_id,
       title: @written.title,

@@ -48,6 +48,11 @@ pub fn with_namesakes(db: State, member_id: Text, picked_ids: [Text]) -> List<Te
     result.has(id) == (picked_ids.has(id) or is_meant(db, member_id, picked_ids, id))
   }
 
+  // So they're all meant, but for any that `with_subjects` refuses.
+  claim every id in result {
+    if id != member_id and db.names.has(id) { is_meant(db, member_id, picked_ids, id) }
+  }
+
   known_ids = picked_ids.filter(id => db.names.has(id))
   keys = Set.of(known_ids.map(id => name_key(db.name_of(id)))).into_list()
   var namesake_ids = List<Text>()
