@@ -83,7 +83,7 @@ pub fn with_subjects(db: State, member_id: Str, named: [Text], added: [Text]) ->
   }
 
   claim if succeeds {
-    every id in added { result.has(id) }
+    every id in added { result.has(id) and id != member_id and db.names.has(id) }
   }
 
   claim if succeeds {
