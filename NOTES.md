@@ -15,11 +15,14 @@ Whatever their role:
 6. A point moves up a stage only when it's appealed, and the third stage is final. The points in dispute move up together.
 7. A point that's accepted or finally decided never changes.
 8. A complaint is closed exactly when every point is accepted or finally decided.
-9. Nothing on the record is reworded or removed: no complaint, point, name, finding or appeal.
+9. Nothing on the record is reworded or removed: no complaint, point, name, question, reply, finding or appeal.
 10. The outcome letter gives the latest finding on every point.
 11. A working note is seen only by the handler who wrote it, and not by other handlers.
 12. When a member names someone, everyone who then has that name is shut out, except the member, and nobody with a different name is.
 13. No email about an account, nor who gets it, depends on any complaint.
+14. No finding is issued while the member still has time to reply to a question.
+15. Only the handler who has a complaint asks, only on a point that awaits a finding, and only its member replies.
+16. No question or reply is shown to anyone who can't open the complaint.
 
 ## Other rules
 - Anyone who confirms an email address may join, and can then search the other members' names.
@@ -35,13 +38,21 @@ Whatever their role:
 - A complaint has from 1 to 20 points. It may name anyone else who has an account, or nobody. Only those whose names are picked under "Who is it about?" are shut out, and not those whom its words mention.
 - A complaint is never withdrawn and never lapses. An appeal with nobody eligible waits until an admin appoints another handler.
 - Only a handler who is eligible for a stage can take it or assign it, so nobody picks who hears the appeal against their own finding.
-- Findings are due 14 days after a complaint or an appeal. Until then, only its handler or an eligible admin can reassign it. After that, any eligible handler can. Being late decides nothing.
+- Findings are due 14 days after a complaint or an appeal. Each of that stage's rounds of questions adds as long as it was open, unless it was asked when the complaint was already overdue. Until they're due, only its handler or an eligible admin can reassign it. After that, any eligible handler can. Being late decides nothing.
 - A complaint whose handler is demoted or disabled is free for another to take. No email says that it is. If they're restored and nobody has taken it, they get it back.
+- A round of questions has one question, of up to 2,000 characters, on each of one or more points. A stage has two rounds at most, whoever asks. Asking bars nobody from a later stage.
+- The member replies once, to all of a round's questions together, in up to 4,000 characters each. A blank question or reply is refused.
+- A round is open until the member replies or 7 days (168 hours) have passed, whatever becomes of its handler. Meanwhile findings and another round are refused.
+- After that, a reply is still taken, and marked as late, until a handler rules or asks again. From then on the questions say "No reply". Silence decides nothing.
+- Findings are refused if their page hadn't shown the latest reply, and what was typed is kept. A round isn't refused for that. A reply or a round that was written for one round or stage is never taken for another.
+- Whoever can open a complaint sees each question and reply under its point, with who wrote it and when. The outcome letter, and its date, take no notice of them.
+- While a round is open, the complaint's page and its card give the date to reply by, in place of the findings' due date. The member is told "Your reply is needed", and others "Waiting for a reply", unless it needs a handler.
 - A handler issues all of a stage's findings together. One that upholds a point also says what will be done, which may be less than was sought.
 - The member answers all of a stage's findings together, with no deadline. They can appeal a point that was upheld, and the next finding replaces it even if it gives them less.
 - There's an outcome letter from the first findings on. It's headed "Outcome so far" until the complaint closes.
 - A handler can keep up to 200 working notes on any complaint that they can open, apart from their own. Notes can be added but not edited.
 - The member can name more people at any time, including any or all of the handlers. A handler who steps aside names only themselves. Whoever is named loses the complaint at once, but findings that they've already made stand.
 - Whoever is next to act gets an email, with only the reference and a link. A member can make 10 complaints in any 24 hours.
+- The member gets an email for each round. Whoever then has the complaint, or else every eligible handler, gets one when a reply comes, and one when the 7 days end without a reply. That last one is left out if a reply, findings or another round comes before the server has got to it.
 - Until a complaint closes, its member can add up to 20 pictures or PDFs of 10 MB each, and 500 MB across all their complaints. None can be removed. A photo is kept as it was sent, with any record of where and when it was taken.
-- Unsent complaints, findings and answers are kept on the device, and erased at sign-out.
+- Unsent complaints, questions, replies, findings and answers are kept on the device, and erased at sign-out.
