@@ -19,3 +19,9 @@ pub type Reason = Text
 
 pub type NoteText = Text
   where not it.is_blank() and it.char_count() <= 4_000, "Write a note of up to 4,000 characters."
+
+pub type QuestionText = Text
+  where not it.is_blank() and it.char_count() <= 2_000, "Ask a question of up to 2,000 characters."
+
+pub type ReplyText = Text
+  where not it.is_blank() and it.char_count() <= 4_000, "Give a reply, in up to 4,000 characters."

@@ -1,10 +1,13 @@
 // A complaint, and the two steps that move it on: a handler's findings and the member's answers.
-// Who may take a step is decided in access.stet.
+// Before the findings, there may be questions. Who may take a step is decided in access.stet.
 import calls
-import ../share/procedure { Answer, Phase, Ruling, Standing, days_for_findings, max_points }
+import ../share/procedure {
+  Answer, Phase, Question, Reply, Ruling, Standing, days_for_findings, max_points, rounds_per_stage,
+}
 import ../share/wording { Title }
 import ./changes
 import ./point { Finding, Point }
+import ./round { Response, Round }
 import ./steps
 
 // Whether it's closed isn't saved, but follows from its points, so the two can't disagree.
@@ -15,6 +18,7 @@ pub data Complaint {
   subject_ids: List<Text>,  // the people whom it's about
   points: List<Point>,
   handler_id: Text? = none,  // whoever is to make the next findings
+  rounds: List<Round> = [],  // of questions, at every stage, oldest first
 } where 1 <= points.size <= max_points
 
 pub fn Complaint.phase(self) -> Phase {
@@ -88,6 +92,72 @@ pub fn Complaint.conflict_of(self, person_id: Str) -> Conflict? {
   if person_id == @member_id { return :complained }
   if @points.any(it => not it.is_settled() and it.was_heard_by(person_id)) { return :has_ruled }
   none
+}
+
+// ## Asking the member
+
+pub fn Complaint.rounds_left(self) -> Int {
+  stage = @stage()
+  rounds_per_stage - @rounds.count(it => it.stage == stage)
+}
+
+pub fn Complaint.rounds_replied(self) -> Int { @rounds.count(it => it.response is not none) }
+
+// The round that the member can still reply to, in time or late. Findings or another round end it.
+pub fn Complaint.pending_round(self) -> read Round? {
+  latest = try @rounds.last()
+  if latest.response is not none or latest.stage != @stage() { return none }
+  if @phase() == :awaiting_findings { latest } else { none }
+}
+
+// When the member's time to reply ends, or none if no round is open.
+pub fn Complaint.reply_by(self, now: Moment) -> Moment? {
+  pending = try @pending_round()
+  if pending.is_late(now) { none } else { pending.reply_by() }
+}
+
+pub fn Complaint.check_no_round_is_open(self, now: Moment) {
+  if @reply_by(now) is not none {
+    fail calls.invalid("The member still has time to reply to the questions.")
+  }
+}
+
+// Takes one question each on one or more of the points that await a finding.
+pub fn Complaint.with_round(self, handler_id: Str, questions: [Question], at: Moment) -> Complaint {
+  @check_no_round_is_open(at)
+  if @rounds_left() <= 0 {
+    fail calls.invalid("This stage has had its {rounds_per_stage} rounds of questions.")
+  }
+
+  if questions.is_empty() { fail calls.invalid("Ask about at least one point.") }
+  numbers = questions.map(it => it.number)
+  if not numbers.all(it => @awaits_finding(it)) or Set.of(numbers).size < numbers.size {
+    fail calls.invalid(
+      "You can ask one question on each point that awaits a finding, and on no other."
+    )
+  }
+
+  asked = Round { stage: @stage(), handler_id, asked_at: at, questions }
+  Complaint { ..self, rounds: @rounds + [asked] }
+}
+
+fn Complaint.awaits_finding(self, number: Int) -> Bool {
+  1 <= number <= @points.size and @points[number - 1].standing() == :awaiting_finding
+}
+
+// Takes one reply to each of the pending round's questions, and no other.
+pub fn Complaint.with_replies(self, replies: [Reply], at: Moment) -> Complaint {
+  pending =
+    @pending_round() else fail calls.invalid("There are no questions waiting for your reply.")
+  is_complete = replies.size == pending.questions.size
+    and pending.questions.all(question => replies.any(it => it.number == question.number))
+  if not is_complete {
+    fail calls.invalid("Reply to each of the questions, and to nothing else.")
+  }
+
+  var rounds = copy @rounds
+  rounds[rounds.size - 1].response = Response { replies, at }
+  Complaint { ..self, rounds }
 }
 
 // ## Moving it on

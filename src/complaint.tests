@@ -19,6 +19,8 @@ pub fn uphold(number: Int) -> Ruling {
 
 pub fn accept(number: Int) -> Answer { Answer { number, choice: :accept } }
 pub fn appeal(number: Int) -> Answer { Answer { number, choice: :appeal("Look again.") } }
+pub fn question(number: Int) -> Question { Question { number, text: "When was point {number}?" } }
+pub fn reply(number: Int) -> Reply { Reply { number, text: "Point {number} was in May." } }
 
 const hour_one = Moment.epoch() + 1h
 
@@ -83,4 +85,61 @@ test "each point goes as far as the member takes it, and the last to settle clos
 
   expect filed.phase() == :closed and filed.last_moved_at() == now
   expect filed.points.map(it => it.findings.size) == last_stages
+}
+
+// ## Questions
+
+test "a round has one question each on some of the points that await a finding" {
+  disputed = appealed(heard_by(["hal"]))
+  filed = anns_complaint([accepted(heard_by(["hal"])), disputed, disputed])
+  wrong: List<List<Int>> = [[], [1], [1, 2], [2, 2], [2, 3, 2], [4], [0], [Int.min_value()]]
+  for numbers in wrong {
+    expect filed.with_round("ida", numbers.map(question), hour_one) fails _
+  }
+
+  questions = [question(3)]
+  expect filed.with_round("ida", questions, hour_one).rounds
+    == [Round { stage: 2, handler_id: "ida", asked_at: hour_one, questions }]
+  expect anns_complaint([heard_by(["hal"])]).with_round("ida", [question(1)], hour_one) fails _
+}
+
+test "replies have to cover a round's questions exactly, in any order, and come once" {
+  unasked = anns_complaint(List.filled(3, heard_by([])))
+  expect unasked.with_replies([], hour_one) fails _
+
+  asked = unasked.with_round("hal", [1, 3].map(question), hour_one)
+  wrong: List<List<Int>> = [[], [1], [1, 1], [1, 2], [1, 2, 3], [1, 3, 3]]
+  for numbers in wrong {
+    expect asked.with_replies(numbers.map(reply), hour_one) fails _
+  }
+
+  replies = [3, 1].map(reply)
+  replied = asked.with_replies(replies, hour_one)
+  expect replied.rounds[0].response == Response { replies, at: hour_one }
+  expect replied.reply_by(hour_one) is none
+  expect replied.with_replies(replies, hour_one) fails _
+}
+
+test "a round is open for just seven days, and a stage has two" {
+  (once, week_one) =
+    (anns_complaint([heard_by([])]).with_round("hal", [question(1)], hour_one), hour_one + 168h)
+  expect once.reply_by(week_one - 1ms) == week_one and once.reply_by(week_one) is none
+  expect once.with_round("hal", [question(1)], week_one - 1ms) fails _
+
+  twice = once.with_round("ida", [question(1)], week_one)
+  expect twice.with_round("joe", [question(1)], week_one + 168h) fails _
+  expect twice.with_replies([reply(1)], week_one).rounds.map(it => it.response is none)
+    == [true, false]
+}
+
+test "findings end a round for good, even if the clock is set back, and an appeal has its own two" {
+  asked = anns_complaint([heard_by([])]).with_round("hal", [question(1)], hour_one)
+  heard = asked.with_findings("hal", [reject(1)], hour_one + 168h)
+  on_appeal = heard.with_answers([appeal(1)], hour_one + 169h)
+  for later in [heard, on_appeal] {
+    expect later.reply_by(hour_one) is none
+    expect later.with_replies([reply(1)], hour_one + 170h) fails _
+  }
+
+  expect on_appeal.rounds_left() == 2
 }
