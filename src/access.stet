@@ -122,7 +122,7 @@ pub fn State.complaint_to_assign(self, tx: saved_state.Tx, id: Str) -> Complaint
   filed
 }
 
-// ## Ruling, answering and stepping aside
+// ## Asking, ruling, answering and stepping aside
 
 fn is_its_handler(filed: Complaint, user_id: Str) -> Bool {
   filed.handler_id == user_id and filed.conflict_of(user_id) is none
@@ -133,7 +133,7 @@ pub fn may_hear(user: User, filed: Complaint) -> Bool { is_its_handler(filed, us
 pub fn State.complaint_to_hear(self, tx: saved_state.Tx, id: Str) -> Complaint {
   filed = @complaint_for(tx.user_id, tx.role, id)
   if not is_its_handler(filed, tx.user_id) {
-    fail calls.forbidden("This complaint isn't with you, so you can't rule on it.")
+    fail calls.forbidden("This complaint isn't with you, so you can't rule on it or ask about it.")
   }
 
   filed

@@ -2,7 +2,9 @@ import calls { Seen }
 import server/access_test { Customer }
 import server/scenarios { TestClient, anonymous }
 import server/two_worlds
+import ../share/procedure { Question, Reply }
 import ./account { joined, signed_in }
+import ./asking
 import ./assigning { Assignment }
 import ./cast { Actor, Cast, Naming, naming }
 import ./complaint { accept, appeal, reject, uphold }
@@ -63,6 +65,8 @@ test "someone who is named later, or steps aside, can't tell what becomes of the
     _ = worlds.secretly(owner: cast.ann.client, outsiders: [kim.client], () => {
       reply = cast.ann.client.post_call(attaching(cast.id, "%PDF-1.4 what Kim did"))
       cast.answer([accept(1), appeal(2), appeal(3)])
+      cast.ida.client.send(cast.assigning(cast.ida))
+      cast.ask_twice(cast.ida, [2])
       cast.hear(cast.ida, [2, 3].map(uphold))
       cast.answer([2, 3].map(accept))
       reply
@@ -84,6 +88,7 @@ test "nobody else can tell that a handler has written a note" with scenarios {
     )
     for outsider in [cast.ann.client, cast.ida.client, admin] {
       _ = outsider.post_call(attaching(cast.id, "%PDF-1.4"))
+      _ = outsider.post_call(cast.replying([1]))
     }
 
     cast.hear(cast.hal, [1, 2, 3].map(reject))
@@ -100,8 +105,11 @@ test "only an admin can tell what a member's email address is" with scenarios {
       () => admin.post_call(Server.people.invite("Ann", "ann@example.com", :member)),
       () => admin.post_call(Server.people.invite("Ann", "amy@example.com", :member)),
     )
-    adding = attaching(bo.send(Server.filing.file(naming([]))), "%PDF-1.4")
-    for outsider in [bo, anonymous()] { _ = outsider.post_call(adding) }
+    id = bo.send(Server.filing.file(naming([])))
+    for outsider in [bo, anonymous()] {
+      _ = outsider.post_call(attaching(id, "%PDF-1.4"))
+      _ = outsider.post_call(Server.asking.send_replies(id, Seen.of(0), []))
+    }
   })
 }
 
@@ -129,7 +137,7 @@ fn set_up_users(name: Str) -> Customer {
     staff: [copy admin, copy handler],  // They may see every user's data.
     staff_only: [
       "/_calls/people/*", "/_calls/notes/*", "/_calls/subjects/add_myself",
-      "/_calls/assigning/assign", "/_calls/deciding/issue_findings",
+      "/_calls/assigning/assign", "/_calls/asking/ask", "/_calls/deciding/issue_findings",
     ],
     refused: [(signed_out, "/_calls/account/me"), (handler, "/_calls/people/*")],
     leavers: [(leaver, admin.new_call(Server.people.set_disabled(leaver_id, true)))],
@@ -142,8 +150,13 @@ fn reach_first_appeal(member: TestClient, handler: Actor, id: Text, name: Str) {
   unassigned = Seen.of(Assignment { id, stage: 1, handler_id: none })
   handler.client.send(Server.assigning.assign(unassigned, handler.id))
   handler.client.send(Server.notes.add(id, "I doubt what {name} says."))
-  handler.client.send(Server.deciding.issue_findings(id, Seen.of(1), [
-    uphold(1), reject(2), reject(3),
+  handler.client.send(Server.asking.ask(id, Seen.of(1), Seen.of(1), [
+    Question { number: 1, text: "When, {name}?" },
   ]))
+  member.send(Server.asking.send_replies(id, Seen.of(1), [
+    Reply { number: 1, text: "In May, says {name}." },
+  ]))
+  rulings = [uphold(1), reject(2), reject(3)]
+  handler.client.send(Server.deciding.issue_findings(id, Seen.of(1), rulings, Seen.of(1)))
   member.send(Server.deciding.answer_findings(id, Seen.of(1), [accept(1), appeal(2), appeal(3)]))
 }

@@ -16,8 +16,12 @@ pub data CaseFile {
   subjects: List<Text>,
   filed_at: Moment,
   progress: Progress,
+  rounds: Rounds,
   points: List<ShownPoint>,
 }
+
+// How many rounds of questions have been asked and replied to in all, and are left at this stage.
+pub data Rounds { asked: Int, replied: Int, left: Int }
 
 pub data Progress {
   phase: Phase,
@@ -71,6 +75,11 @@ export query open(user: User, db: State, now: Now, id: Text) -> CaseFile {
     subjects: show_subjects(db.names, filed),
     filed_at: filed.filed_at,
     progress: progress_of(db, filed, now),
+    rounds: Rounds {
+      asked: filed.rounds.size,
+      replied: filed.rounds_replied(),
+      left: filed.rounds_left(),
+    },
     points: List.filled_by(filed.points.size, i => show_point(db, i + 1, filed.points[i])),
   }
 }

@@ -4,9 +4,10 @@ import test_tabs { BrowserTab }
 import server/scenarios { TestClient }
 import ../share/procedure { Answer, Ruling }
 import ./account { signed_in }
+import ./asking
 import ./assigning
-import ./case_file
-import ./complaint { accept, appeal, reject, uphold }
+import ./case_file { CaseFile }
+import ./complaint { accept, appeal, question, reject, reply, uphold }
 import ./deciding
 import ./directory { Person }
 import ./filing { NewComplaint, about_the_shed }
@@ -53,7 +54,7 @@ pub fn Cast.assigning(self, handler: Actor) -> ExportCall<()> {
 // Has a handler take the complaint and issue their findings.
 pub fn Cast.hear(self, handler: Actor, rulings: List<Ruling>) {
   handler.client.send(@assigning(handler))
-  handler.client.send(Server.deciding.issue_findings(@id, @stage(), rulings))
+  handler.client.send(@ruling(rulings))
 }
 
 pub fn Cast.answer(self, answers: List<Answer>) {
@@ -70,9 +71,9 @@ pub fn Cast.name_later(self, actor: Actor, how: Naming) {
   }
 }
 
-fn Cast.stage(self) -> Seen<Int> {
-  Seen.of(@ann.client.send(Server.case_file.open(@id)).progress.stage)
-}
+pub fn Cast.file(self) -> CaseFile { @ann.client.send(Server.case_file.open(@id)) }
+
+fn Cast.stage(self) -> Seen<Int> { Seen.of(@file().progress.stage) }
 
 // Hal upholds point 1, and Ida rejects point 2 again. Only point 3 goes on to the final stage.
 pub fn Cast.reach_final_stage(self) {
@@ -80,4 +81,44 @@ pub fn Cast.reach_final_stage(self) {
   @answer([accept(1), appeal(2), appeal(3)])
   @hear(@ida, [reject(2), reject(3)])
   @answer([accept(2), appeal(3)])
+}
+
+// ## Questions
+// Each call is the one that a page would make, if it showed the complaint as it stands now.
+
+// Hal has just taken the complaint.
+pub fn with_hal() -> Cast {
+  cast = Cast()
+  cast.hal.client.send(cast.assigning(cast.hal))
+  cast
+}
+
+pub fn Cast.asking(self, numbers: [Int]) -> ExportCall<()> {
+  Server.asking.ask(@id, @stage(), Seen.of(@file().rounds.asked + 1), numbers.map(question))
+}
+
+pub fn Cast.replying(self, numbers: [Int]) -> ExportCall<()> {
+  Server.asking.send_replies(@id, Seen.of(@file().rounds.asked), numbers.map(reply))
+}
+
+fn Cast.ruling(self, rulings: List<Ruling>) -> ExportCall<()> {
+  Server.deciding.issue_findings(@id, @stage(), rulings, Seen.of(@file().rounds.replied))
+}
+
+pub fn Cast.rejecting_all(self) -> ExportCall<()> {
+  @ruling(
+    @file().points.filter(it => it.standing is :awaiting_finding).map(it => reject(it.number))
+  )
+}
+
+pub fn Cast.ask(self, handler: Actor, numbers: [Int]) { handler.client.send(@asking(numbers)) }
+pub fn Cast.reply(self, numbers: [Int]) { @ann.client.send(@replying(numbers)) }
+pub fn Cast.reject_all(self, handler: Actor) { handler.client.send(@rejecting_all()) }
+
+// Ann replies each time.
+pub fn Cast.ask_twice(self, handler: Actor, numbers: [Int]) {
+  for _ in 0..2 {
+    @ask(handler, numbers)
+    @reply(numbers)
+  }
 }

@@ -7,14 +7,17 @@ import ./notices
 import ./state { State }
 import ./steps
 
-const moved_on = "This complaint has moved to another stage. Read it again before you go on."
+pub const moved_on = "This complaint has moved to another stage. Read it again before you go on."
+const replied_since = "The member has replied, and your page hadn't shown it yet. Read the reply, and then send your findings again."
 
+// `replied` is how many rounds the page had shown a reply to. One from an older release shows none.
 export mutation issue_findings(
   edit db: State,
   edit tx: Tx,
   id: Text,
   stage: Seen<Int>,
   rulings: List<Ruling>,
+  replied: Seen<Int> = Seen.of(0),
 ) {
   spec saved = old db.saved_complaint(id)
   claim succeeds
@@ -23,6 +26,8 @@ export mutation issue_findings(
       and was.handler_id == tx.user_id
       and was.conflict_of(tx.user_id) is none
       and stage.value == was.stage()
+      and was.reply_by(tx.now) is none
+      and replied.value == was.rounds_replied()
       and steps.are_fair_rulings(was, tx.user_id, rulings))
   claim if succeeds {
     saved is some(was)
@@ -32,6 +37,8 @@ export mutation issue_findings(
 
   filed = db.complaint_to_hear(tx, id)
   stage.check_unchanged(filed.stage(), message: moved_on)
+  filed.check_no_round_is_open(tx.now)
+  replied.check_unchanged(filed.rounds_replied(), message: replied_since)
   heard = filed.with_findings(tx.user_id, rulings, tx.now)
   db.put_complaint(id, heard)
   notices.announce(db, edit tx, id, heard)

@@ -5,9 +5,10 @@ import server/backend { Now, Tx, User }
 import server/backend_uploads { SavedFile }
 import server/members { Member }
 import server/private_rows { Private }
-import ../share/procedure { Answer, Ruling }
+import ../share/procedure { Answer, Question, Ruling }
 import ../share/wording { NoteText }
 import ./alerts { Alert }
+import ./asking
 import ./assigning { Assignment, Bench }
 import ./case_file { CaseFile }
 import ./complaint { Complaint }
@@ -44,7 +45,9 @@ fn reply_to(query: Query, user: User, db: State, now: Now, id: Text) -> Reply {
 // Every mutation that takes a complaint's id. Add a case for each new one.
 pub type Mutation =
   | assign(stage: Int, seen_handler_id: Text?, handler_id: Text?)
-  | rule(stage: Seen<Int>, rulings: List<Ruling>)
+  | ask(stage: Seen<Int>, round: Seen<Int>, questions: List<Question>)
+  | reply(round: Seen<Int>, replies: List<procedure.Reply>)
+  | rule(stage: Seen<Int>, rulings: List<Ruling>, replied: Seen<Int>)
   | answer(stage: Seen<Int>, answers: List<Answer>)
   | name(person_ids: List<Text>)
   | step_aside
@@ -56,7 +59,10 @@ fn send(mutation: Mutation, user: User, edit db: State, edit tx: Tx, id: Text) {
       seen = Seen.of(Assignment { id, stage, handler_id: seen_handler_id })
       assigning.assign(edit db, edit tx, seen, handler_id)
     }
-    :rule(stage, rulings) => deciding.issue_findings(edit db, edit tx, id, stage, rulings)
+    :ask(stage, round, questions) => asking.ask(edit db, edit tx, id, stage, round, questions)
+    :reply(round, replies) => asking.send_replies(edit db, edit tx, id, round, replies)
+    :rule(stage, rulings, replied) =>
+      deciding.issue_findings(edit db, edit tx, id, stage, rulings, replied)
     :answer(stage, answers) => deciding.answer_findings(edit db, edit tx, id, stage, answers)
     :name(person_ids) => subjects.add(edit db, edit tx, id, person_ids)
     :step_aside => subjects.add_myself(edit db, edit tx, id)

@@ -5,6 +5,7 @@ import server/verbs { Verbs }
 import ./account
 import ./account_mail
 import ./alerts
+import ./asking
 import ./assigning
 import ./case_file
 import ./deciding
@@ -30,6 +31,7 @@ pub fn config() -> http.Config {
 // A file's add_routes serves its queries and mutations.
 pub fn add(edit router: backend.Router) {
   account.add_routes(edit router)
+  asking.add_routes(edit router)
   assigning.add_routes(edit router)
   case_file.add_routes(edit router)
   deciding.add_routes(edit router)

@@ -23,7 +23,12 @@ pub view FindingsForm(file: CaseFile) {
     edits={edit @draft}
     key={@stage}
     on.submit={
-      await Server.deciding.issue_findings(file.id, @decision.seen, form)
+      await Server.deciding.issue_findings(
+        file.id,
+        @decision.seen,
+        form,
+        replied: calls.Seen.of(file.rounds.replied),
+      )
       toasts.show("Your findings have been issued.", kind: :success)
     }
   >

@@ -1,0 +1,213 @@
+// Ann's complaint is made at 09:00 on 1 March 2027, so its findings are due on the 15th.
+import json
+import tasks
+import server/scenarios { kill, start, wait }
+import ./account { signed_in }
+import ./cast { Cast, with_hal }
+import ./complaint { accept, appeal, question, reject, reply }
+import ./main { play }
+import ./case_file
+import ./subjects
+import ./people
+
+const still_open = "The member still has time to reply to the questions."
+const nothing_pending = "There are no questions waiting for your reply."
+
+test "findings and another round wait for one reply to all the questions" with scenarios {
+  play(() => {
+    cast = with_hal()
+    cast.ask(cast.hal, [1, 3])
+    expect cast.reject_all(cast.hal) fails e and e.message == still_open
+    expect cast.ask(cast.hal, [2]) fails e and e.message == still_open
+    expect cast.reply([1]) fails e and e.message.contains("each of the questions")
+    cast.reply([1, 3])
+    expect cast.reply([1, 3]) fails e and e.message == nothing_pending
+    cast.reject_all(cast.hal)
+  })
+}
+
+test "after seven days of silence the handler may rule, and a reply is then refused"
+    with scenarios {
+  play(() => {
+    cast = with_hal()
+    cast.ask(cast.hal, [1])
+    wait(72h)
+    kill()
+    start([])
+    wait(96h - 1m)
+    expect cast.reject_all(cast.hal) fails e and e.message == still_open
+    wait(1m)
+    expect cast.file().progress.phase is :awaiting_findings
+    cast.reject_all(cast.hal)
+    expect cast.reply([1]) fails e and e.message == nothing_pending
+  })
+}
+
+test "findings from a page that hadn't shown the latest reply are refused" with scenarios {
+  play(() => {
+    cast = with_hal()
+    rulings = [1, 2, 3].map(reject)
+    for replied in 0..2 {
+      cast.ask(cast.hal, [1])
+      wait(each(1h, 216h))
+      cast.reply([1])
+      stale = Server.deciding.issue_findings(cast.id, Seen.of(1), rulings, Seen.of(replied))
+      expect cast.hal.client.send(stale) fails e and e.message.contains("The member has replied")
+    }
+
+    // A page from before there were questions doesn't say what it has shown.
+    expect cast.hal.client.send(
+      Server.deciding.issue_findings(cast.id, Seen.of(1), rulings)
+    ) fails e and e.message.contains("The member has replied")
+    cast.reject_all(cast.hal)
+  })
+}
+
+test "a reply isn't taken for a later round, and a stage has two whoever asks" with scenarios {
+  play(() => {
+    cast = with_hal()
+    cast.ask(cast.hal, [1])
+    for_first_round = cast.replying([1])
+    wait(192h)
+    cast.ask(cast.hal, [1])
+    expect cast.ann.client.send(for_first_round) fails e and e.message == asked_since
+    cast.reply([1])
+    expect cast.ask(cast.hal, [2]) fails e and e.message.contains("its 2 rounds")
+    cast.hal.client.send(cast.assigning(cast.ida))
+    expect cast.ask(cast.ida, [2]) fails e and e.message.contains("its 2 rounds")
+  })
+}
+
+test "a round isn't taken for a later round, or a later stage" with scenarios {
+  play(() => {
+    cast = with_hal()
+    for_first_round = cast.asking([2])
+    cast.ask(cast.hal, [1])
+    cast.reply([1])
+    expect cast.hal.client.send(for_first_round) fails e and e.message == asked_since
+
+    for_first_stage = cast.asking([2])
+    cast.reject_all(cast.hal)
+    cast.answer([1, 2, 3].map(appeal))
+    cast.ida.client.send(cast.assigning(cast.ida))
+    expect cast.ida.client.send(for_first_stage) fails e and e.message == moved_on
+  })
+}
+
+test "only its handler asks, a bad round uses up nothing, and only its member replies"
+    with scenarios {
+  play(() => {
+    (cast, admin) = (with_hal(), signed_in("admin"))
+    for other in [cast.ida.client, admin, cast.ann.client] {
+      expect other.send(cast.asking([1])) fails e and e.kind is :forbidden
+    }
+
+    wrong: List<List<Int>> = [[], [1, 1], [4]]
+    for numbers in wrong {
+      expect cast.ask(cast.hal, numbers) fails e and e.kind is :invalid
+    }
+
+    for text in ["", " ", "é".repeat(2_001)] { expect post_question(cast, text) == 400 }
+    expect cast.file().rounds.left == 2
+
+    expect post_question(cast, "é".repeat(2_000)) == 200
+    for other in [cast.hal.client, admin] {
+      expect other.send(cast.replying([1])) fails e and e.kind is :forbidden
+    }
+
+    for text in ["", " ", "é".repeat(4_001)] { expect post_reply(cast, text) == 400 }
+    expect post_reply(cast, "é".repeat(4_000)) == 200
+  })
+}
+
+// These two can send a text that doesn't fit its type. They return the status.
+fn post_question(cast: Cast, text: Str) -> Int {
+  body = json.fill(
+    `{"id": ?, "stage": 1, "round": 1, "questions": [{"number": 1, "text": ?}]}`,
+    cast.id,
+    text,
+  )
+  cast.hal.client.post("/_calls/asking/ask", body).status()
+}
+
+fn post_reply(cast: Cast, text: Str) -> Int {
+  body = json.fill(`{"id": ?, "round": 1, "replies": [{"number": 1, "text": ?}]}`, cast.id, text)
+  cast.ann.client.post("/_calls/asking/send_replies", body).status()
+}
+
+test "its subject is told just what he would be if the complaint didn't exist" with scenarios {
+  play(() => {
+    cast = with_hal()
+    cast.ask(cast.hal, [1])
+    sam = cast.sam.client
+    told = [cast.id, "BCDF-2345"].map(
+      id => [
+        sam.post_call(Server.asking.ask(id, Seen.of(1), Seen.of(2), [question(1)])),
+        sam.post_call(Server.asking.send_replies(id, Seen.of(1), [reply(1)])),
+        sam.post_call(Server.case_file.open(id)),
+      ].map(it => (it.status(), it.text_at("message")))
+    )
+
+    expect told[0] == told[1] and told[0].all(it => it.0 == 404)
+  })
+}
+
+test "a round stays open when its handler is replaced, named or demoted" with scenarios {
+  play(() => {
+    cast = with_hal()
+    cast.ask(cast.hal, [1])
+    (sender, call) = each(
+      (cast.hal, cast.assigning(cast.ida)),
+      (cast.ann, Server.subjects.add(cast.id, [cast.hal.id])),
+      (cast.sam, Server.people.set_role(cast.hal.id, :member)),
+    )
+
+    sender.client.send(call)
+    cast.ida.client.send(cast.assigning(cast.ida))
+    expect cast.reject_all(cast.ida) fails e and e.message == still_open
+    expect cast.ask(cast.ida, [2]) fails e and e.message == still_open
+    cast.reply([1])
+    expect cast.ask(cast.hal, [2]) fails e and e.kind is :forbidden | :not_found
+    cast.reject_all(cast.ida)
+  })
+}
+
+test "someone who only asked can hear the appeal, and ask twice about what's in dispute"
+    with scenarios {
+  play(() => {
+    cast = with_hal()
+    cast.ask_twice(cast.hal, [1, 2])
+    cast.hal.client.send(cast.assigning(cast.ida))
+    cast.reject_all(cast.ida)
+    cast.answer([accept(1), appeal(2), appeal(3)])
+    cast.hal.client.send(cast.assigning(cast.hal))
+    expect cast.ask(cast.hal, [1, 2]) fails e and e.message.contains("awaits a finding")
+    cast.ask_twice(cast.hal, [2, 3])
+    expect cast.ask(cast.hal, [2]) fails e and e.message.contains("its 2 rounds")
+    cast.reject_all(cast.hal)
+  })
+}
+
+test "of a late reply and findings that are sent at once, just one is taken" with scenarios {
+  play(() => {
+    cast = with_hal()
+    cast.ask(cast.hal, [1])
+    wait(169h)
+    sent = [(cast.ann, cast.replying([1])), (cast.hal, cast.rejecting_all())]
+    replies =
+      simulate(only: [], () => tasks.map_index(2, i => sent[i].0.client.post_call(sent[i].1)))
+    file = cast.file()
+    expect replies.map(it => it.status() == 200)
+      == [file.rounds.replied == 1, file.progress.phase is :awaiting_answers]
+    expect replies.count(it => it.status() == 200) == 1
+  })
+}
+
+test "of two rounds and findings that are sent at once, just one is taken" with scenarios {
+  play(() => {
+    cast = with_hal()
+    sent = [cast.asking([1]), cast.asking([2]), cast.rejecting_all()]
+    replies = simulate(only: [], () => tasks.map_index(3, i => cast.hal.client.post_call(sent[i])))
+    expect replies.count(it => it.status() == 200) == 1
+  })
+}
