@@ -1,7 +1,8 @@
 // The people and the complaint that most scenes begin with.
 import calls { ExportCall, Seen }
+import time
 import test_tabs { BrowserTab }
-import server/scenarios { TestClient }
+import server/scenarios { TestClient, wait }
 import ../share/procedure { Answer, Ruling }
 import ./account { signed_in }
 import ./asking
@@ -82,6 +83,9 @@ pub fn Cast.reach_final_stage(self) {
   @hear(@ida, [reject(2), reject(3)])
   @answer([accept(2), appeal(3)])
 }
+
+// A scene starts at 09:00 on 1 March 2027. This waits until the same time on a later day.
+pub fn wait_for_march(day: Int) { wait(24h * (day - time.date(Clock.now()).day)) }
 
 // ## Questions
 // Each call is the one that a page would make, if it showed the complaint as it stands now.

@@ -68,9 +68,17 @@ pub fn Complaint.last_moved_at(self) -> Moment {
   latest
 }
 
-// This is a target, and missing it decides nothing. A change of handler doesn't put it back.
+// This is a target, and missing it decides nothing. A change of handler doesn't put it back, but a
+// round of questions does, unless it came too late. While one is open, this is as late as it can be.
 pub fn Complaint.due_at(self) -> Moment? {
-  if @phase() == :awaiting_findings { @last_moved_at() + 24h * days_for_findings } else { none }
+  if @phase() != :awaiting_findings { return none }
+  stage = @stage()
+  var due_at = @last_moved_at() + 24h * days_for_findings
+  for round in @rounds {
+    if round.stage == stage and round.asked_at <= due_at { due_at += round.time_open() }
+  }
+
+  due_at
 }
 
 pub fn Complaint.is_overdue(self, now: Moment) -> Bool {

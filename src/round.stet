@@ -15,3 +15,11 @@ pub data Round {
 pub fn Round.reply_by(self) -> Moment { @asked_at + 24h * days_to_reply }
 
 pub fn Round.is_late(self, at: Moment) -> Bool { at >= @reply_by() }
+
+// How long it was open. With no reply, that's as long as it can be.
+pub fn Round.time_open(self) -> Duration {
+  closed_at = if @response is some(response) { min(response.at, @reply_by()) } else { @reply_by() }
+
+  // The server's clock may have been set back between the two.
+  if closed_at < @asked_at { 0s } else { closed_at - @asked_at }
+}
