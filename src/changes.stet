@@ -3,8 +3,9 @@
 // judge, so that one slip can't change both.
 import ./complaint { Complaint }
 import ./point { Point }
+import ./round { Round }
 
-// Words, findings, appeals and names are only ever added.
+// Words, questions, replies, findings, appeals and names are only ever added.
 pub fn keeps_the_record(was: Complaint, now: Complaint) -> Bool {
   now.member_id == was.member_id
     and now.title == was.title
@@ -15,6 +16,13 @@ pub fn keeps_the_record(was: Complaint, now: Complaint) -> Bool {
         and later.remedy == earlier.remedy
         and later.findings.starts_with(earlier.findings)
         and later.appeals.starts_with(earlier.appeals)
+    })
+    and all_rounds(was, now, (earlier, later) => {
+      later.stage == earlier.stage
+        and later.handler_id == earlier.handler_id
+        and later.asked_at == earlier.asked_at
+        and later.questions == earlier.questions
+        and (earlier.response is none or later.response == earlier.response)
     })
 }
 
@@ -40,6 +48,52 @@ pub fn is_full_hearing(was: Complaint, now: Complaint, handler_id: Str) -> Bool 
     later.findings.size == count + 1 and later.findings[count].handler_id == handler_id
   })
 }
+
+// There's one more round, in this handler's name. It's the first or second of its stage, and each
+// of its questions is on a point that awaits that stage's finding.
+pub fn is_fair_round(was: Complaint, now: Complaint, handler_id: Str, at: Moment) -> Bool {
+  if now.rounds.size != was.rounds.size + 1 { return false }
+  added = now.rounds[was.rounds.size]
+  added.handler_id == handler_id
+    and added.asked_at == at
+    and added.response is none
+    and was.rounds.count(it => it.stage == added.stage) < 2
+    and not added.questions.is_empty()
+    and added.questions.all(question => {
+      1 <= question.number <= now.points.size and is_unheard(now.points[question.number - 1])
+    })
+    and is_at_stage(now, added.stage)
+}
+
+pub fn adds_no_reply(was: Complaint, now: Complaint) -> Bool {
+  all_rounds(was, now, (earlier, later) => later.response == earlier.response)
+}
+
+// Only the latest round has a new reply, which is dated `at`, and came before its stage's findings.
+pub fn is_fair_reply(was: Complaint, now: Complaint, at: Moment) -> Bool {
+  latest = now.rounds.last() else return false
+  now.rounds.size == was.rounds.size
+    and now.rounds.starts_with(was.rounds[..was.rounds.size - 1])
+    and latest.response?.at == at
+    and is_at_stage(was, latest.stage)
+}
+
+// The latest questions are under seven days old, and have had neither a reply nor findings.
+pub fn has_time_to_reply(filed: Complaint, at: Moment) -> Bool {
+  filed.rounds.last() is some(latest)
+    and latest.response is none
+    and at < latest.asked_at + 168h
+    and is_at_stage(filed, latest.stage)
+}
+
+// It awaits findings, and this is the highest stage that any of its points has reached.
+fn is_at_stage(filed: Complaint, stage: Int) -> Bool {
+  filed.points.any(is_unheard)
+    and filed.points.any(point => point.appeals.size + 1 == stage)
+    and filed.points.all(point => point.appeals.size < stage)
+}
+
+fn is_unheard(point: Point) -> Bool { point.findings.size == point.appeals.size }
 
 // It isn't a choice when a handler lets go of a complaint, or loses it by being named.
 pub fn chooses_handler(was: Complaint, now: Complaint, user_id: Str) -> Bool {
@@ -79,6 +133,16 @@ fn all_points(was: Complaint, now: Complaint, holds: fn(Point, Point) -> Bool) -
   if was.points.size != now.points.size { return false }
   for i, earlier in was.points {
     if not holds(earlier, now.points[i]) { return false }
+  }
+
+  true
+}
+
+// Tests each round that there was. It's false if one has been removed.
+fn all_rounds(was: Complaint, now: Complaint, holds: fn(Round, Round) -> Bool) -> Bool {
+  if now.rounds.size < was.rounds.size { return false }
+  for i, earlier in was.rounds {
+    if not holds(earlier, now.rounds[i]) { return false }
   }
 
   true

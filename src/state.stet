@@ -68,6 +68,7 @@ pub State is saved_state.Stored {
 
     name_rules(before, after, edit tx)
     complaint_rules(before, after, edit tx)
+    asking_rules(before, after, edit tx)
     assigning_rules(before, after, edit tx)
     evidence_rules(before, after, edit tx)
     note_rules(before, after, edit tx)
@@ -146,6 +147,7 @@ fn complaint_rules(before: State, after: State, edit tx: saved_state.Tx) {
     (none, some(filed)) = (was, now) else return true
     filed.member_id == tx.user_id
       and filed.handler_id is none
+      and filed.rounds.is_empty()
       and filed.points.all(it => it.findings.is_empty())
   })
 
@@ -192,6 +194,36 @@ fn complaint_rules(before: State, after: State, edit tx: saved_state.Tx) {
 
   kept_findings = tx.keeps_rule("only its handler rules, on every point in dispute", handler_rules)
   proved require kept_findings
+}
+
+fn asking_rules(before: State, after: State, edit tx: saved_state.Tx) {
+  handler_asks = after.all_edits(before, (was, now) => {
+    may_ask = was.handler_id == tx.user_id
+      and tx.user_id != was.member_id
+      and tx.role >= Role.handler.rank()
+    now.rounds.size == was.rounds.size
+      or (may_ask and changes.is_fair_round(was, now, tx.user_id, tx.now))
+  })
+
+  kept_asking =
+    tx.keeps_rule("only its handler asks, twice a stage, about what awaits a finding", handler_asks)
+  proved require kept_asking
+
+  member_replies = after.all_edits(before, (was, now) => {
+    changes.adds_no_reply(was, now)
+      or (tx.user_id == was.member_id and changes.is_fair_reply(was, now, tx.now))
+  })
+
+  kept_replies = tx.keeps_rule("only its member replies, until a handler goes on", member_replies)
+  proved require kept_replies
+
+  handler_waits = after.all_edits(before, (was, now) => {
+    not changes.has_time_to_reply(was, tx.now)
+      or (changes.adds_no_finding(was, now) and now.rounds.size == was.rounds.size)
+  })
+
+  kept_waiting = tx.keeps_rule("nobody rules or asks while there's time to reply", handler_waits)
+  proved require kept_waiting
 }
 
 fn assigning_rules(before: State, after: State, edit tx: saved_state.Tx) {

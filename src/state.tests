@@ -1,7 +1,8 @@
 // These tests break each rule on purpose. The mutations never do, so nothing else would notice if
 // one were weakened.
-import ./complaint { anns_complaint }
+import ./complaint { anns_complaint, question, reply }
 import ./point { Point, accepted, appealed, heard_by }
+import ./round { Response, Round }
 
 pub fn empty_state() -> State { State {} }
 
@@ -59,6 +60,7 @@ test "a complaint starts in its member's name, unheard and unassigned" {
   expect broken_by("bo", none, fresh).starts_with(rule)
   expect broken_by("ann", none, Complaint { ..fresh, handler_id: "sam" }).starts_with(rule)
   expect broken_by("ann", none, anns_complaint([heard_by(["hal"])])).starts_with(rule)
+  expect broken_by("ann", none, Complaint { ..fresh, rounds: [hals_round()] }).starts_with(rule)
 }
 
 test "nothing on the record is reworded or removed" {
@@ -196,6 +198,120 @@ test "nobody is listed as a handler unless their account says so" {
   var after = copy before
   after.handlers.put("ann", ())
   expect broken_rule("bo", :admin, before, after) == "the list of handlers follows the accounts"
+}
+
+// ## Questions and replies
+
+fn hals_round() -> Round {
+  Round { stage: 1, handler_id: "hal", asked_at: Moment.epoch(), questions: [question(1)] }
+}
+
+fn replied(round: Round, at: Moment = Moment.epoch()) -> Round {
+  Round { ..round, response: Response { replies: [reply(1)], at } }
+}
+
+// Hal has the complaint, whose one point awaits its first finding.
+fn with_rounds(rounds: List<Round>) -> Complaint {
+  Complaint { ..anns_complaint([heard_by([])]), handler_id: "hal", rounds }
+}
+
+test "no question or reply is reworded or removed" {
+  saved = replied(hals_round())
+  edits: List<List<Round>> = [
+    [],
+    [hals_round()],
+    [Round { ..saved, stage: 2 }],
+    [Round { ..saved, handler_id: "ida" }],
+    [Round { ..saved, asked_at: Moment.epoch() + 1h }],
+    [Round { ..saved, questions: [question(2)] }],
+    [Round { ..saved, response: Response { replies: [reply(2)], at: Moment.epoch() } }],
+    [replied(saved, Moment.epoch() + 1h)],
+  ]
+
+  for rounds in edits {
+    expect broken_by(each("ann", "hal"), with_rounds([saved]), with_rounds(rounds))
+      .starts_with("nothing on the record")
+  }
+}
+
+test "only its handler asks, in their own name, and twice a stage at most" {
+  (fair, rule) = (hals_round(), "only its handler asks")
+  (unasked, done) = (with_rounds([]), replied(fair))
+  expect broken_by("hal", unasked, with_rounds([fair]), :handler) == ""
+  expect broken_by("hal", unasked, with_rounds([fair]), :member).starts_with(rule)
+  for other in ["ann", "ida"] {
+    expect broken_by(other, unasked, with_rounds([Round { ..fair, handler_id: other }]))
+      .starts_with(rule)
+  }
+
+  unfair: List<List<Round>> = [
+    [fair, fair],
+    [done],
+    [Round { ..fair, handler_id: "ida" }],
+    [Round { ..fair, stage: 0 }],
+    [Round { ..fair, stage: 2 }],
+    [Round { ..fair, asked_at: Moment.epoch() - 168h }],
+    [Round { ..fair, questions: [] }],
+    [Round { ..fair, questions: [question(2)] }],
+  ]
+
+  for rounds in unfair {
+    expect broken_by("hal", unasked, with_rounds(rounds)).starts_with(rule)
+  }
+
+  expect broken_by("hal", with_rounds([done]), with_rounds([done, fair])) == ""
+  expect broken_by("hal", with_rounds([done, done]), with_rounds([done, done, fair]))
+    .starts_with(rule)
+}
+
+test "nobody asks about a settled point" {
+  was = given_to("hal", anns_complaint([accepted(heard_by(["ida"])), appealed(heard_by(["ida"]))]))
+  number = each(1, 2)
+  now = Complaint {
+    ..was,
+    rounds: [Round { ..hals_round(), stage: 2, questions: [question(number)] }],
+  }
+
+  expect broken_by("hal", was, now).starts_with("only its handler asks") == (number == 1)
+}
+
+test "only its member replies, and only until a handler rules or asks again" {
+  (open, rule) = (hals_round(), "only its member replies, until a handler goes on")
+  (was, now) = (with_rounds([open]), with_rounds([replied(open)]))
+  expect broken_by("ann", was, now, :member) == ""
+  expect broken_by("hal", was, now) == rule
+  expect broken_by("ann", was, now, at: Moment.epoch() + 200h) == rule
+  expect broken_by("ann", with_rounds([open, open]), with_rounds([open, replied(open)])) == ""
+  expect broken_by("ann", with_rounds([open, open]), with_rounds([replied(open), replied(open)]))
+    == rule
+
+  heard = anns_complaint([each(heard_by(["hal"]), appealed(heard_by(["hal"])))])
+  expect broken_by(
+    "ann",
+    Complaint { ..heard, rounds: [open] },
+    Complaint { ..heard, rounds: [replied(open)] },
+  ) == rule
+}
+
+test "nobody rules or asks while there's time to reply" {
+  (open, rule) = (hals_round(), "nobody rules or asks while there's time to reply")
+  (heard, week) = (anns_complaint([heard_by(["hal"])]), Moment.epoch() + 168h)
+  (at, broken) = each((week - 1ms, rule), (week, ""))
+  expect broken_by("hal", with_rounds([open]), Complaint { ..heard, rounds: [open] }, at: at)
+    == broken
+  expect broken_by(
+    "hal",
+    with_rounds([open]),
+    with_rounds([open, Round { ..open, asked_at: at }]),
+    at: at,
+  ) == broken
+  expect broken_by("hal", with_rounds([replied(open)]), Complaint {
+    ..heard,
+    rounds: [replied(open)],
+  }) == ""
+
+  expect broken_by("hal", with_rounds([]), Complaint { ..heard, rounds: [open] })
+    .starts_with("only its handler asks")
 }
 
 // ## Evidence and working notes
