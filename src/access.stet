@@ -96,6 +96,18 @@ pub fn State.handler_of(self, filed: Complaint) -> Text? {
   if filed.handler_id is some(id) and @handlers.has(id) { id } else { none }
 }
 
+// Whoever has the complaint, or else every handler who could take it.
+pub fn State.hearers_of(self, filed: Complaint) -> List<Text> {
+  if @handler_of(filed) is some(id) { return [id] }
+  @handlers.all().keys().filter(it => filed.conflict_of(it) is none)
+}
+
+// A job has no user to open a complaint as, so it gets only the ids of those whom it should tell.
+pub fn State.hearers_awaiting_reply(self, id: Str) -> List<Text> {
+  filed = @complaints.get(id) else panic("no complaint is ever removed")
+  if filed.pending_round() is none { [] } else { @hearers_of(filed) }
+}
+
 // Returns why someone who can open a complaint may not choose its handler, or none if they may.
 fn State.assigning_refusal(self, filed: Complaint, user_id: Str, rank: Int, now: Moment) -> Text? {
   if filed.phase() != :awaiting_findings { return "This complaint isn't waiting for findings." }

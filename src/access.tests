@@ -88,10 +88,13 @@ test "nobody else can tell that a handler has written a note" with scenarios {
     )
     for outsider in [cast.ann.client, cast.ida.client, admin] {
       _ = outsider.post_call(attaching(cast.id, "%PDF-1.4"))
-      _ = outsider.post_call(cast.replying([1]))
     }
 
+    cast.hal.client.send(cast.assigning(cast.hal))
+    cast.ask(cast.hal, [1])
+    cast.reply([1])
     cast.hear(cast.hal, [1, 2, 3].map(reject))
+    cast.answer([1, 2, 3].map(appeal))
   })
 }
 
@@ -106,10 +109,8 @@ test "only an admin can tell what a member's email address is" with scenarios {
       () => admin.post_call(Server.people.invite("Ann", "amy@example.com", :member)),
     )
     id = bo.send(Server.filing.file(naming([])))
-    for outsider in [bo, anonymous()] {
-      _ = outsider.post_call(attaching(id, "%PDF-1.4"))
-      _ = outsider.post_call(Server.asking.send_replies(id, Seen.of(0), []))
-    }
+    for outsider in [bo, anonymous()] { _ = outsider.post_call(attaching(id, "%PDF-1.4")) }
+    reach_first_appeal(bo, Actor("hal", :handler), id, "bo")
   })
 }
 

@@ -1,7 +1,7 @@
 // Ann's complaint is made at 09:00 on 1 March 2027, so its findings are due on the 15th.
 import json
 import tasks
-import server/scenarios { kill, start, wait }
+import server/scenarios { checkpoint, kill, start, wait }
 import ./account { signed_in }
 import ./cast { Cast, with_hal }
 import ./complaint { accept, appeal, question, reject, reply }
@@ -209,5 +209,24 @@ test "of two rounds and findings that are sent at once, just one is taken" with 
     sent = [cast.asking([1]), cast.asking([2]), cast.rejecting_all()]
     replies = simulate(only: [], () => tasks.map_index(3, i => cast.hal.client.post_call(sent[i])))
     expect replies.count(it => it.status() == 200) == 1
+  })
+}
+
+test "a round is saved once, and its silence is reported, even if the server crashes or its disk fails"
+    with scenarios {
+  set_time_limit(5m)
+  play(() => {
+    cast = with_hal()
+    (same_call, asking) =
+      (cast.hal.client.with_header("idempotency-key", "round"), cast.asking([1]))
+    _ = simulate(() => same_call.post_call(asking))
+    same_call.send(asking)
+    expect cast.file().rounds.asked == 1
+
+    since = checkpoint()
+    wait(169h)
+    expect since.outgoing_calls("MAIL hal@example.com")
+        .count(it => it.body.starts_with("The time to reply"))
+      == 1
   })
 }

@@ -1,7 +1,7 @@
 // The people and the complaint that most scenes begin with.
 import calls { ExportCall, Seen }
-import time
 import test_tabs { BrowserTab }
+import time
 import server/scenarios { TestClient, wait }
 import ../share/procedure { Answer, Ruling }
 import ./account { signed_in }

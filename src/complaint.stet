@@ -69,7 +69,8 @@ pub fn Complaint.last_moved_at(self) -> Moment {
 }
 
 // This is a target, and missing it decides nothing. A change of handler doesn't put it back, but a
-// round of questions does, unless it came too late. While one is open, this is as late as it can be.
+// round of questions does, unless it came too late. While one is open, this is as late as it can
+// be.
 pub fn Complaint.due_at(self) -> Moment? {
   if @phase() != :awaiting_findings { return none }
   stage = @stage()

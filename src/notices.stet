@@ -11,11 +11,14 @@ import ./complaint { Complaint }
 import ./mail_settings { Mailer }
 import ./state { database, State }
 
-table News      | subject: Str {
+pub table News  | subject: Str {
   needs_handler | "A complaint needs a handler"
   assigned      | "A complaint has been assigned to you"
   findings      | "There are findings on your complaint"
   closed        | "Your complaint has its final outcome"
+  questions     | "There are questions about your complaint"
+  replied       | "The member has replied about a complaint"
+  no_reply      | "The time to reply about a complaint has ended"
 }
 
 data Notice { news: News, complaint_id: Text, person_id: Text }
@@ -29,9 +32,14 @@ Notices is jobs.Queue {
   Value = Notice
 }
 
-// Call this in the change that moves a complaint on. Nobody is told of what they did themselves.
+// Call this in the change that moves a complaint on.
 pub fn announce(db: State, edit tx: Tx, id: Str, filed: Complaint) {
   (news, person_ids) = who_is_next(db, filed)
+  tell(edit tx, id, news, person_ids)
+}
+
+// Nobody is told of what they did themselves.
+pub fn tell(edit tx: Tx, id: Str, news: News, person_ids: [Text]) {
   for person_id in person_ids {
     if person_id != tx.user_id {
       Notices {}.add(edit tx, person_id, Notice { news, complaint_id: id, person_id })
@@ -41,9 +49,9 @@ pub fn announce(db: State, edit tx: Tx, id: Str, filed: Complaint) {
 
 fn who_is_next(db: State, filed: Complaint) -> (News, List<Text>) {
   match filed.phase() {
-    :awaiting_findings => match db.handler_of(filed) {
-      some(handler_id) => (:assigned, [handler_id])
-      none => (:needs_handler, db.handlers.all().keys().filter(it => filed.conflict_of(it) is none))
+    :awaiting_findings => {
+      news: News = if db.handler_of(filed) is none { :needs_handler } else { :assigned }
+      (news, db.hearers_of(filed))
     }
     :awaiting_answers => (:findings, [filed.member_id])
     :closed => (:closed, [filed.member_id])

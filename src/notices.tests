@@ -1,5 +1,5 @@
-import server/scenarios { checkpoint, last_as_reply, set_peer, wait }
-import ./cast { Cast, Naming, naming }
+import server/scenarios { checkpoint, kill, last_as_reply, set_peer, start, wait }
+import ./cast { Cast, Naming, naming, wait_for_march, with_hal }
 import ./complaint { accept, appeal, reject }
 import ./filing
 import ./main { play }
@@ -63,5 +63,100 @@ test "a notice has a link, and none of the complaint's words" with scenarios {
       "",
       "https://app.example/complaints/{cast.id}",
     ]
+  })
+}
+
+// ## Questions
+
+const asked = "There are questions about your complaint"
+const replied = "The member has replied about a complaint"
+const no_reply = "The time to reply about a complaint has ended"
+
+// Returns each notice that's mailed during `step` or the minute after, as "NAME: NEWS", in sorted
+// order. It fails the test if one has more than its news and the link.
+fn notices_from<E>(cast: Cast, step: fn() fails E) -> List<Text> {
+  wait(1m)
+  since = checkpoint()
+  step()
+  wait(1m)
+  ending = ". To read it, sign in:\n\nhttps://app.example/complaints/{cast.id}\n"
+  since.outgoing_calls("MAIL")
+    .map(sent => {
+      name = sent.text.replace("MAIL ", "").cut('@').0
+      Text(
+        "{name}: {sent.body.strip_suffix(ending) else panic("a notice says more than it should")}"
+      )
+    })
+    .sorted()
+}
+
+test "a round is mailed once to the member, and the reply once to the handler" with scenarios {
+  play(() => {
+    cast = with_hal()
+    expect notices_from(cast, () => { expect cast.ask(cast.hal, [4]) fails _ }).is_empty()
+    for _ in 0..2 {
+      expect notices_from(cast, () => cast.ask(cast.hal, [1, 3])) == ["ann: {asked}"]
+      expect notices_from(cast, () => cast.reply([1, 3])) == ["hal: {replied}"]
+    }
+
+    expect notices_from(cast, () => wait(400h)).is_empty()
+  })
+}
+
+test "the handler is told once when seven days end with no reply, even after a restart"
+    with scenarios {
+  play(() => {
+    cast = with_hal()
+    cast.ask(cast.hal, [1])
+    expect notices_from(cast, () => {
+      wait(72h)
+      kill()
+      start([])
+      wait(96h - 4m)
+    }).is_empty()
+
+    // It's now two minutes before the end.
+    expect notices_from(cast, () => wait(1m)) == ["hal: {no_reply}"]
+    expect notices_from(cast, () => wait(200h)).is_empty()
+    expect notices_from(cast, () => cast.reply([1])) == ["hal: {replied}"]
+  })
+}
+
+test "a second round has its own seven days, which may end while the server is down"
+    with scenarios {
+  play(() => {
+    cast = with_hal()
+    cast.ask(cast.hal, [1])
+    cast.reply([1])
+    wait_for_march(5)
+    cast.ask(cast.hal, [1])
+    expect notices_from(cast, () => wait_for_march(11)).is_empty()
+    expect notices_from(cast, () => {
+      kill()
+      wait(48h)
+      start([])
+    }) == ["hal: {no_reply}"]
+  })
+}
+
+test "a reply or a silence goes to whoever then has the complaint, or else to all who could"
+    with scenarios {
+  play(() => {
+    cast = with_hal()
+    cast.ask(cast.hal, [1])
+    if each(true, false) {
+      cast.name_later(cast.hal, :by_member)
+    } else {
+      cast.sam.client.send(Server.people.set_role(cast.hal.id, :member))
+    }
+
+    is_taken = each(true, false)
+    if is_taken { cast.ida.client.send(cast.assigning(cast.ida)) }
+    readers: List<Text> = if is_taken { ["ida"] } else { ["admin", "ida", "joe"] }
+    if each(true, false) {
+      expect notices_from(cast, () => cast.reply([1])) == readers.map(it => Text("{it}: {replied}"))
+    } else {
+      expect notices_from(cast, () => wait(168h)) == readers.map(it => Text("{it}: {no_reply}"))
+    }
   })
 }

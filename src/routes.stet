@@ -48,6 +48,7 @@ pub fn add(edit router: backend.Router) {
   backend.add_sign_out(edit router, database)
   router.background(() => account_mail.send_codes(database))
   router.background(() => account_mail.send_links(database))
+  router.background(() => asking.report_silences())
   router.background(() => notices.send_all())
   router.background(() => alerts.send_all())
 }

@@ -25,6 +25,12 @@ pub ComplaintIndexes is store.Indexes<Text, Complaint> {
   fn add_keys(edit self, _id: Text, filed: Complaint) { @member.add(filed.member_id) }
 }
 
+pub data ReminderIndexes { due: store.Due }
+
+pub ReminderIndexes is store.Indexes<Text, Moment> {
+  fn add_keys(edit self, _id: Text, at: Moment) { @due.add(at) }
+}
+
 // A table that isn't `pub` can only be reached through access.stet.
 pub type State {
   // by user id
@@ -33,6 +39,9 @@ pub type State {
   complaints: store.Table<Text, Complaint, store.InMemory, ComplaintIndexes> = store.Table(),
   exhibits: store.Table<(Text, Int), Exhibit> = store.Table(),            // by complaint and number
   notes: store.Table<(Text, Text), Private<List<Note>>> = store.Table(),  // by complaint and author
+
+  // By complaint: when its latest round's seven days end, until that has been seen to.
+  reminders: store.Table<Text, Moment, store.InMemory, ReminderIndexes> = store.Table(),
 }
 
 pub State is store.Tables
@@ -58,7 +67,7 @@ pub State is saved_state.Stored {
   // This runs after every change, whichever mutation, job or sign-up made it, and nothing is saved
   // if a rule is broken. Each `proved require` also shows that no mutation can break that rule.
   fn rules(before: State, after: State, edit tx: saved_state.Tx) {
-    State { names: _, handlers, complaints: _, exhibits: _, notes: _ } = after
+    State { names: _, handlers, complaints: _, exhibits: _, notes: _, reminders: _ } = after
 
     roster_agrees = handlers.all_changes(
       before.handlers,
@@ -354,6 +363,10 @@ pub fn State.add_exhibit(edit self, id: Str, number: Int, take exhibit: Exhibit)
 pub fn State.put_notes(edit self, id: Str, take written: Private<List<Note>>) {
   @notes.put((id, written.owner), written)
 }
+
+pub fn State.put_reminder(edit self, id: Str, at: Moment) { @reminders.put(id, at) }
+pub fn State.remove_reminder(edit self, id: Str) { @reminders.remove(id) }
+pub fn State.reminder_times(self) -> store.Times<Text> { @reminders.times(it => it.due) }
 
 // A query can't read the accounts, so call this after each change to one.
 pub fn State.update_handlers(edit self, tx: saved_state.Tx, id: Str) {
