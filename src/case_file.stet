@@ -5,6 +5,7 @@ import ../share/wording { Remedy }
 import ./complaint { Complaint }
 import ./names { Names, name_key, people_called }
 import ./point { Appeal, Point }
+import ./round { Round }
 import ./state { State }
 
 pub data CaseFile {
@@ -30,6 +31,7 @@ pub data Progress {
   moved_at: Moment,
   due_at: Moment?,
   is_overdue: Bool,
+  reply_by: Moment?,  // while a round of questions is open
 }
 
 pub data ShownPoint {
@@ -37,9 +39,24 @@ pub data ShownPoint {
   grievance: Text,
   remedy: Remedy,
   standing: Standing,
+  questions: List<ShownQuestion>,
   findings: List<ShownFinding>,
   accepted_at: Moment?,
 }
+
+pub data ShownQuestion {
+  key round: Int,
+  stage: Int,
+  handler: Text,
+  text: Text,
+  at: Moment,
+  reply: ReplyState,
+}
+
+// A reply is awaited for as long as one would be taken, even late.
+pub type ReplyState = awaited | given(ShownReply) | missed
+
+pub data ShownReply { text: Text, at: Moment, is_late: Bool }
 
 pub data ShownFinding {
   key stage: Int,
@@ -80,7 +97,7 @@ export query open(user: User, db: State, now: Now, id: Text) -> CaseFile {
       replied: filed.rounds_replied(),
       left: filed.rounds_left(),
     },
-    points: List.filled_by(filed.points.size, i => show_point(db, i + 1, filed.points[i])),
+    points: List.filled_by(filed.points.size, i => show_point(db, filed, i + 1)),
   }
 }
 
@@ -103,6 +120,7 @@ pub fn progress_of(db: State, filed: Complaint, now: Moment) -> Progress {
     moved_at: filed.last_moved_at(),
     due_at: filed.due_at(),
     is_overdue: filed.is_overdue(now),
+    reply_by: filed.reply_by(now),
   }
 }
 
@@ -121,15 +139,42 @@ spec fn shows(shown: ShownPoint, saved: Point) -> Bool {
     }
 }
 
-fn show_point(db: State, number: Int, point: Point) -> ShownPoint {
+fn show_point(db: State, filed: Complaint, number: Int) -> ShownPoint {
+  point = filed.points[number - 1]
   ShownPoint {
     number,
     grievance: point.grievance,
     remedy: point.remedy,
     standing: point.standing(),
+    questions: show_questions(db, filed, number),
     findings: List.filled_by(point.findings.size, i => show_finding(db, point, i)),
     accepted_at: point.accepted_at,
   }
+}
+
+fn show_questions(db: State, filed: Complaint, number: Int) -> List<ShownQuestion> {
+  var shown = List<ShownQuestion>()
+  for i, round in filed.rounds {
+    question = round.questions.first_where(it => it.number == number) else continue
+    is_pending = i + 1 == filed.rounds.size and filed.pending_round() is not none
+    shown.push(ShownQuestion {
+      round: i + 1,
+      stage: round.stage,
+      handler: db.name_of(round.handler_id),
+      text: question.text,
+      at: round.asked_at,
+      reply: if is_pending { :awaited } else { show_reply(round, number) },
+    })
+  }
+
+  shown
+}
+
+fn show_reply(round: Round, number: Int) -> ReplyState {
+  response = round.response else return :missed
+  reply = response.replies.first_where(it => it.number == number)
+    else panic("every question has its reply")
+  :given(ShownReply { text: reply.text, at: response.at, is_late: round.is_late(response.at) })
 }
 
 fn show_finding(db: State, point: Point, index: Int) -> ShownFinding {

@@ -1,6 +1,7 @@
 import test_tabs { css }
 import server/scenarios { anonymous }
-import ./cast { Actor, Cast }
+import ./cast { Actor, Cast, wait_for_march, with_hal }
+import ./complaint { accept, appeal }
 import ./main { play }
 
 test "its member and a handler can read a complaint" with scenarios, test_tabs {
@@ -37,5 +38,79 @@ test "the map shows how far each point went, and locks the settled ones" with sc
     expect tab.texts(css("#track-3 .pill")) == ["Rejected", "Rejected", "Waiting"]
     expect tab.count(css("#track-2 .lock")) == 1 and tab.count(css("#track-3 .lock")) == 0
     expect tab.count(css(".appealed")) == 3
+  })
+}
+
+// ## Questions
+
+test "questions and replies are under their points, in order among the findings and appeals"
+    with scenarios, test_tabs {
+  play(() => {
+    cast = with_hal()
+    wait_for_march(3)
+    cast.ask(cast.hal, [3, 1])
+    wait_for_march(5)
+    cast.reply([1, 3])
+    cast.hal.client.send(cast.assigning(cast.ida))
+    cast.ask(cast.ida, [3])
+    wait_for_march(12)
+    cast.reject_all(cast.ida)
+    cast.answer([accept(1), appeal(2), appeal(3)])
+    cast.hal.client.send(cast.assigning(cast.hal))
+    cast.ask(cast.hal, [3])
+    wait_for_march(20)
+    cast.reply([3])
+    cast.ask(cast.hal, [3])
+
+    tab = cast.open_as(each(cast.ann, cast.hal, cast.joe))
+    expect tab.texts(css("#point-3 .thread p")) == [
+      "Asked at stage 1 by hal, Mar 3, 2027",
+      "When was point 3?",
+      "Reply from ann, Mar 5, 2027",
+      "Point 3 was in May.",
+      "Asked at stage 1 by ida, Mar 5, 2027",
+      "When was point 3?",
+      "No reply",
+      "Rejected at stage 1 by ida, Mar 12, 2027",
+      "Not shown.",
+      "Appealed on Mar 12, 2027",
+      "Look again.",
+      "Asked at stage 2 by hal, Mar 12, 2027",
+      "When was point 3?",
+      "Late reply from ann, Mar 20, 2027",
+      "Point 3 was in May.",
+      "Asked at stage 2 by hal, Mar 20, 2027",
+      "When was point 3?",
+      "Awaiting a reply",
+    ]
+    expect tab.count(css("#point-2 .question")) == 0
+  })
+}
+
+test "a question says No reply only once a handler has ruled or asked again"
+    with scenarios, test_tabs {
+  play(() => {
+    cast = with_hal()
+    cast.ask(cast.hal, [1])
+    wait_for_march(9)
+    expect cast.open_as(cast.ann).texts(css("#point-1 .question .badge")) == ["Awaiting a reply"]
+    if each(true, false) { cast.reject_all(cast.hal) } else { cast.ask(cast.hal, [2]) }
+    expect cast.open_as(cast.ann).texts(css("#point-1 .question .badge")) == ["No reply"]
+  })
+}
+
+test "while a round is open, the page gives the date to reply by in place of the due date"
+    with scenarios, test_tabs {
+  play(() => {
+    cast = with_hal()
+    wait_for_march(3)
+    cast.ask(cast.hal, [1, 3])
+    expect cast.open_as(cast.ann).texts(css(".next-step"))
+      == ["Please reply to the questions below by March 10, 2027 at 9:00 AM."]
+    expect cast.open_as(cast.ida).texts(css(".next-step"))
+      == ["ann has been asked to reply by March 10, 2027 at 9:00 AM."]
+    wait_for_march(10)
+    expect cast.open_as(cast.ann).texts(css(".next-step"))
+      == ["The stage 1 findings are due by March 22, 2027."]
   })
 }

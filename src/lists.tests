@@ -1,7 +1,7 @@
 import tasks
 import test_tabs { css }
 import server/scenarios { wait }
-import ./cast { Actor, Cast, naming }
+import ./cast { Actor, Cast, naming, wait_for_march, with_hal }
 import ./complaint { accept, anns_complaint, reject }
 import ./filing { NewComplaint }
 import ./main { play }
@@ -87,6 +87,49 @@ test "a handler is offered the longest wait first, and their own complaint isn't
     expect hal.texts(css("#mine h3")) == ["Hal's own"]
     hal.click("Desk")
     expect hal.texts(css(".row-link")) == ["The gate", "The shed"]
+  })
+}
+
+test "while a round is open, the lists say so, unless the complaint needs a handler"
+    with scenarios, test_tabs {
+  play(() => {
+    cast = with_hal()
+    cast.ida.client.send(another(cast, "The tap").assigning(cast.ida))
+    gate = another(cast, "The gate")
+    cast.hal.client.send(gate.assigning(cast.hal))
+    wait_for_march(3)
+    cast.ask(cast.hal, [1])
+    gate.ask(cast.hal, [1])
+    gate.name_later(cast.hal, :by_member)
+
+    ann = cast.ann.client.open_tab("/")
+    expect ann.texts(css("#mine .badge"))
+      == ["Your reply is needed", "With ida", "Your reply is needed"]
+    expect ann.texts(css("#mine small"))[2] == "Mar 1, 2027 · Stage 1, reply by Mar 10"
+
+    joe = cast.joe.client.open_tab("/desk")
+    expect joe.texts(css("td .badge")) == ["Needs a handler", "With ida", "Waiting for a reply"]
+    joe.click("Filter by Status")
+    joe.click("Waiting for a reply")
+    expect joe.texts(css(".row-link")) == ["The shed"]
+
+    cast.reply([1])
+    wait_for_march(10)
+    expect cast.ann.client.open_tab("/").texts(css("#mine .badge"))
+      == ["Needs a handler", "With ida", "With hal"]
+  })
+}
+
+test "a complaint that was overdue when it was asked about is still listed as overdue"
+    with scenarios, test_tabs {
+  play(() => {
+    cast = with_hal()
+    wait_for_march(16)
+    cast.ask(cast.hal, [1])
+    desk = cast.ida.client.open_tab("/desk")
+    expect desk.texts(css("td .badge")) == ["Waiting for a reply, overdue"]
+    expect desk.texts(css(".stats dd")) == ["1", "0", "1", "0 of 0"]
+    expect cast.ann.client.open_tab("/").is_visible("Your reply is needed")
   })
 }
 

@@ -28,7 +28,7 @@ pub view AnswersForm(file: CaseFile) {
     }
   >
     for point in file.points {
-      <PointCard point={point} is_folded={point.standing is :accepted}>
+      <PointCard point={point} member={file.member} is_folded={point.standing is :accepted}>
         for i, answer in @draft if answer.number.value() == point.number {
           <AnswerFields number={point.number} next_stage={@stage + 1} answer={edit @draft[i]}/>
         }

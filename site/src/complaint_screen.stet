@@ -45,7 +45,7 @@ view ComplaintScreen(id: Text) at "/complaints/{id}" in Shell {
       } else if @file.is_mine and @file.progress.phase is :awaiting_answers {
         <AnswersForm file={@file}/>
       } else {
-        for point in @file.points { <PointCard point={point}/> }
+        for point in @file.points { <PointCard point={point} member={@file.member}/> }
       }
     </div>
     <aside class="panels">

@@ -33,7 +33,7 @@ pub view FindingsForm(file: CaseFile) {
     }
   >
     for point in file.points {
-      <PointCard point={point} is_folded={point.standing is :accepted}>
+      <PointCard point={point} member={file.member} is_folded={point.standing is :accepted}>
         for i, ruling in @draft if ruling.number.value() == point.number {
           <RulingFields number={point.number} sought={point.remedy} ruling={edit @draft[i]}/>
         }

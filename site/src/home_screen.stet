@@ -63,7 +63,11 @@ view SummaryCard(summary: Summary, is_mine: Bool) {
     <small class="muted">
       if not is_mine { "{summary.member} · " }
       "{locale.moment_date(summary.filed_at)} · Stage {@progress.stage}"
-      if @progress.due_at is some(due_at) { ", due {locale.moment_date(due_at, :month_and_day)}" }
+      if @progress.reply_by is some(reply_by) {
+        ", reply by {locale.moment_date(reply_by, :month_and_day)}"
+      } else if @progress.due_at is some(due_at) {
+        ", due {locale.moment_date(due_at, :month_and_day)}"
+      }
     </small>
     <PointMarks marks={summary.marks}/>
   </a>

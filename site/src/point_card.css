@@ -3,7 +3,7 @@
 .point > :global(.your-turn) { margin-top: 0.5rem }
 .grievance { font-size: 1.05rem }
 
-/* The findings and appeals hang from one line, in order. */
+/* The questions, replies, findings and appeals hang from one line, in order. */
 .thread { display: grid; margin: 0.25rem 0 0; padding: 1rem 0 0; border-top: 1px solid var(--border); list-style: none }
 .thread:empty { display: none }
 .thread li {
@@ -27,3 +27,4 @@
   background: var(--ink, var(--primary));
 }
 .verdict { color: var(--ink) }
+.question, .reply { --ink: var(--muted-foreground) }

@@ -1,11 +1,11 @@
 // One point of a complaint, and all that has been said about it.
 import locale
-import ../../share/procedure { Standing, Verdict }
-import ../../src/case_file { ShownFinding, ShownPoint }
+import ../../share/procedure { Standing, Verdict, final_stage }
+import ../../src/case_file { ShownFinding, ShownPoint, ShownQuestion }
 
 // Its children are the fields for whatever the user can add. A form folds the settled points, so
 // that those in dispute stand out.
-pub view PointCard(point: ShownPoint, is_folded: Bool = false, children: view()) {
+pub view PointCard(point: ShownPoint, member: Str, is_folded: Bool = false, children: view()) {
   <article class="card point" id="point-{point.number}">
     <div class="row">
       <h2>"Point {point.number}"</h2>
@@ -21,18 +21,23 @@ pub view PointCard(point: ShownPoint, is_folded: Bool = false, children: view())
     if is_folded and point.findings.last() is some(latest) {
       <details>
         <summary>"{verdict_text(latest.verdict)} at stage {latest.stage}, and settled"</summary>
-        <Thread point={point}/>
+        <Thread point={point} member={member}/>
       </details>
     } else {
-      <Thread point={point}/>
+      <Thread point={point} member={member}/>
     }
     children()
   </article>
 }
 
-view Thread(point: ShownPoint) {
+// Each stage has its questions, and then its finding.
+view Thread(point: ShownPoint, member: Str) {
   <ol class="thread">
-    for finding in point.findings {
+    for stage in 1..=final_stage {
+      for question in point.questions if question.stage == stage {
+        <QuestionEntries question={question} member={member}/>
+      }
+      finding = point.findings.get(stage - 1) else continue
       <FindingEntry finding={finding}/>
       if finding.appeal is some(appeal) {
         <li class="answer">
@@ -52,6 +57,30 @@ view Thread(point: ShownPoint) {
       </li>
     }
   </ol>
+}
+
+view QuestionEntries(question: ShownQuestion, member: Str) {
+  <li class="question">
+    <p>
+      <strong>"Asked at stage {question.stage}"</strong>
+      <small class="muted">" by {question.handler}, {locale.moment_date(question.at)}"</small>
+    </p>
+    <p class="written">{question.text}</p>
+    match question.reply {
+      :awaited => <p><span class="badge">"Awaiting a reply"</span></p>
+      :missed => <p><span class="badge">"No reply"</span></p>
+      :given(_) => {}
+    }
+  </li>
+  if question.reply is :given(reply) {
+    <li class="reply">
+      <p>
+        <strong>if reply.is_late { "Late reply" } else { "Reply" }</strong>
+        <small class="muted">" from {member}, {locale.moment_date(reply.at)}"</small>
+      </p>
+      <p class="written">{reply.text}</p>
+    </li>
+  }
 }
 
 view FindingEntry(finding: ShownFinding) {

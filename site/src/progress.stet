@@ -7,7 +7,7 @@ import ../../src/lists { Mark }
 pub fn status_text(progress: Progress) -> Text {
   match progress.phase {
     :awaiting_findings => if progress.handler is some(name) {
-      "With {name}"
+      if progress.reply_by is none { "With {name}" } else { "Waiting for a reply" }
     } else {
       "Needs a handler"
     }
@@ -19,6 +19,8 @@ pub fn status_text(progress: Progress) -> Text {
 pub view StatusBadge(progress: Progress, is_mine: Bool = false) {
   if is_mine and progress.phase is :awaiting_answers {
     <span class="badge warning">"Your answer is needed"</span>
+  } else if is_mine and progress.reply_by is not none {
+    <span class="badge warning">"Your reply is needed"</span>
   } else if progress.is_overdue {
     <span class="badge danger">"{status_text(progress)}, overdue"</span>
   } else {
@@ -34,7 +36,10 @@ pub view NextStep(file: CaseFile) {
     class.warning={@progress.is_overdue}
     class.success={@progress.phase is :closed}
   >
-    if @progress.due_at is some(due_at) {
+    if @progress.reply_by is some(reply_by) {
+      if file.is_mine { "Please reply to the questions below by " } else { "{file.member} has been asked to reply by " }
+      "{locale.date_time(reply_by, :long)}."
+    } else if @progress.due_at is some(due_at) {
       verb = if @progress.is_overdue { "were" } else { "are" }
       "The stage {@progress.stage} findings {verb} due by {locale.moment_date(due_at, :long)}."
     } else if @progress.phase is :closed {
