@@ -1,10 +1,12 @@
 // Ann's complaint is made at 09:00 on 1 March 2027, so its findings are due on the 15th.
 import json
 import tasks
-import server/scenarios { checkpoint, kill, start, wait }
+import test_tabs { BrowserTab, css }
+import server/scenarios { becomes_true, checkpoint, kill, start, wait }
 import ./account { signed_in }
-import ./cast { Cast, with_hal }
+import ./cast { Cast, wait_for_march, with_hal }
 import ./complaint { accept, appeal, question, reject, reply }
+import ./deciding { reject_by_form }
 import ./main { play }
 import ./case_file
 import ./subjects
@@ -228,5 +230,133 @@ test "a round is saved once, and its silence is reported, even if the server cra
     expect since.outgoing_calls("MAIL hal@example.com")
         .count(it => it.body.starts_with("The time to reply"))
       == 1
+  })
+}
+
+// ## The forms
+
+const opener = "Ask the member before you rule"
+
+test "a handler asks without losing their findings, and issues them after the reply"
+    with scenarios, test_tabs {
+  play(() => {
+    cast = with_hal()
+    hal = cast.open_as(cast.hal)
+    for number in 1..=3 { reject_by_form(hal, number) }
+    hal.click(opener)
+    expect hal.has_text(css(".asking"), "The member will read your questions")
+    expect hal.has_text(css(".asking"), "This stage has 2 rounds of questions left.")
+    hal.type("Your question on point 2", " ")
+    hal.click("Send questions")
+    expect hal.is_visible("Ask about at least one point.")
+
+    hal.type("Your question on point 1", "Which day?")
+    hal.type("Your question on point 3", "Who knew?")
+    hal.set_network(each(:ok, :lost_reply(1)))
+    hal.click("Send questions")
+    expect becomes_true(45s, () => hal.is_visible("Your questions have been sent."))
+    expect hal.is_disabled("Issue findings") and not hal.is_visible(opener)
+    if each(false, true) {
+      wait(5s)
+      hal.reload()
+    }
+
+    ann = cast.open_as(cast.ann)
+    expect ann.count(css(".point textarea")) == 2 and ann.is_visible("Add evidence")
+    ann.type("Your reply on point 1", "Monday.")
+    ann.click("Send reply")
+    expect cast.file().rounds.replied == 0
+    ann.type("Your reply on point 3", "Nobody.")
+    ann.click("Send reply")
+    expect ann.is_visible("Your reply has been sent.") and not ann.is_visible("Send reply")
+
+    expect becomes_true(15s, () => hal.is_visible("Nobody."))
+    expect hal.texts(css(".thread .written")) == ["Which day?", "Monday.", "Who knew?", "Nobody."]
+    expect hal.screen().split_text("Which day?").list().size == 2  // No draft of it is left over.
+    wait(1s)
+    hal.click(opener)
+    expect hal.has_text(css(".asking"), "This stage has 1 round of questions left.")
+    expect hal.value("Your question on point 1") == ""
+    hal.click("Issue findings")
+    expect cast.file().points.map(it => it.findings[0].reason)
+      == ["Not so on 1.", "Not so on 2.", "Not so on 3."]
+  })
+}
+
+test "findings that cross with a late reply are refused and kept, and issued once it's shown"
+    with scenarios, test_tabs {
+  play(() => {
+    cast = with_hal()
+    wait_for_march(3)
+    cast.ask(cast.hal, [1])
+    wait_for_march(12)
+    hal = cast.open_as(cast.hal)
+    for number in 1..=3 { reject_by_form(hal, number) }
+    hal.set_network(:late_request(5s))
+    hal.click("Issue findings")
+    cast.reply([1])
+    expect becomes_true(45s, () => hal.screen().contains("The member has replied, and your page"))
+    expect hal.value("Your reason on point 2") == "Not so on 2."
+      and hal.is_checked("Reject point 2")
+
+    hal.set_network(:ok)
+    expect becomes_true(15s, () => hal.is_visible("Late reply from ann, Mar 12, 2027"))
+    expect hal.is_visible("The stage 1 findings are due by March 22, 2027.")
+    wait(1s)
+    hal.click("Issue findings")
+    expect hal.is_visible("Your findings have been issued.")
+    wait(1m)  // for the copy of the first request that was held up
+    expect cast.file().points.map(it => it.findings.size) == [1, 1, 1]
+  })
+}
+
+test "unsent questions and replies are back after a reload" with scenarios, test_tabs {
+  play(() => {
+    cast = with_hal()
+    hal = cast.open_as(cast.hal)
+    hal.click(opener)
+    hal.type("Your question on point 2", "Which tools?")
+    wait(5s)
+    hal.reload()
+    expect hal.value("Your question on point 2") == "Which tools?"
+    hal.click("Send questions")
+
+    ann = cast.open_as(cast.ann)
+    ann.type("Your reply on point 2", "A spade.")
+    wait(5s)
+    ann.reload()
+    expect ann.value("Your reply on point 2") == "A spade."
+  })
+}
+
+test "what was typed for one round isn't put in the form for the next" with scenarios, test_tabs {
+  play(() => {
+    cast = with_hal()
+    cast.ask(cast.hal, [1])
+    wait_for_march(9)
+    (ann, hal) = (cast.open_as(cast.ann), cast.open_as(cast.hal))
+    expect ann.screen().contains("this will be marked as late")
+    ann.type("Your reply on point 1", "For the first round.")
+    cast.ask(cast.hal, [1, 2])
+    expect becomes_true(15s, () => ann.is_visible("Your reply on point 2"))
+    expect ann.value("Your reply on point 1") == ""
+    wait(5s)
+    ann.reload()
+    expect ann.value("Your reply on point 1") == ""
+      and ann.screen().contains("For the first round.")
+
+    cast.reply([1, 2])
+    expect becomes_true(15s, () => hal.screen().contains("there are none left"))
+    expect not hal.is_visible(opener)
+  })
+}
+
+test "only its handler is offered a question, and only its member a reply"
+    with scenarios, test_tabs {
+  play(() => {
+    cast = with_hal()
+    for other in [cast.ann, cast.ida] { expect not cast.open_as(other).is_visible(opener) }
+    cast.ask(cast.hal, [1])
+    for other in [cast.hal, cast.ida] { expect not cast.open_as(other).is_visible("Send reply") }
   })
 }

@@ -8,7 +8,7 @@ import ./complaint { accept, appeal, reject, uphold }
 import ./main { play }
 import ./people { id_of }
 
-fn reject_by_form(tab: BrowserTab, number: Int) {
+pub fn reject_by_form(tab: BrowserTab, number: Int) {
   tab.click("Reject point {number}")
   tab.type("Your reason on point {number}", "Not so on {number}.")
 }

@@ -11,6 +11,8 @@ import ./layout { Shell }
 import ./notes_panel { NotesPanel }
 import ./point_card { PointCard }
 import ./progress { NextStep, StatusBadge }
+import ./questions_form { QuestionsForm }
+import ./replies_form { RepliesForm, awaits_reply }
 import ./stage_map { StageMap }
 import ./subjects_panel { SubjectsPanel }
 
@@ -41,7 +43,10 @@ view ComplaintScreen(id: Text) at "/complaints/{id}" in Shell {
       <NextStep file={@file}/>
       <StageMap points={@file.points}/>
       if @file.may_hear {
+        <QuestionsForm file={@file}/>
         <FindingsForm file={@file}/>
+      } else if @file.is_mine and @file.points.any(awaits_reply) {
+        <RepliesForm file={@file}/>
       } else if @file.is_mine and @file.progress.phase is :awaiting_answers {
         <AnswersForm file={@file}/>
       } else {

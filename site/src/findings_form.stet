@@ -13,6 +13,7 @@ import ./point_card { PointCard }
 pub view FindingsForm(file: CaseFile) {
   live stage = file.progress.stage
   live decision = calls.deciding_on(@stage)
+  live is_waiting = file.progress.reply_by is not none
   var draft = Draft<List<Ruling>>.blank().preset((edit rulings) => {
     for point in file.points {
       if point.standing is :awaiting_finding { rulings.add().number.set(point.number) }
@@ -42,10 +43,11 @@ pub view FindingsForm(file: CaseFile) {
     <drafts.Autosave name="findings at stage {@stage}"/>
     <footer>
       <small class="muted">
+        if @is_waiting { "You can issue these once the member replies, or their time is up. " }
         "Findings can't be changed once they're issued."
         if @stage == final_stage { " These are final, and will close the complaint." }
       </small>
-      <button class="primary">"Issue findings"</button>
+      <button class="primary" disabled={@is_waiting}>"Issue findings"</button>
     </footer>
   </form>
 }

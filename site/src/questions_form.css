@@ -1,0 +1,1 @@
+.about { margin: 0; overflow: hidden; text-overflow: ellipsis; white-space: nowrap }
