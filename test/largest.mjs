@@ -1,6 +1,7 @@
 #!/usr/bin/env node
-// Takes the largest complaint that's allowed through all three stages on the built server, kills
-// that, and reads the letter back after a restart. Then it fills the desk with 400 more.
+// Takes the largest complaint that's allowed through all three stages on the built server, with
+// every round of questions, kills that, and reads it back after a restart. Then it fills the desk
+// with 400 more.
 import assert from "node:assert/strict";
 import { call, invited, signIn, start, stop } from "./support/server.mjs";
 
@@ -9,13 +10,19 @@ const numbers = Array.from({ length: 20 }, (_, i) => i + 1);
 // Each of these characters takes four bytes.
 const passage = "𝔞".repeat(4000);
 const remedy = "𝔟".repeat(1000);
+const question = "𝔠".repeat(2000);
 
 async function upholdAll(handler, id, stage) {
   const { result: bench } = await call(handler, "assigning/bench", { id });
   const handler_id = bench.candidates.find((candidate) => candidate.is_me).id;
   await call(handler, "assigning/assign", { seen: bench.assignment, handler_id });
+  for (const round of [2 * stage - 1, 2 * stage]) {
+    await call(handler, "asking/ask", { id, stage, round, questions: numbers.map((number) => ({ number, text: question })) });
+    await call(ann, "asking/send_replies", { id, round, replies: numbers.map((number) => ({ number, text: passage })) });
+  }
+
   const rulings = numbers.map((number) => ({ number, verdict: { upheld: remedy }, reason: passage }));
-  await call(handler, "deciding/issue_findings", { id, stage, rulings });
+  await call(handler, "deciding/issue_findings", { id, stage, rulings, replied: 2 * stage });
 }
 
 await start();
@@ -38,6 +45,12 @@ assert.equal(letter.is_final, true);
 assert.deepEqual(
   letter.outcomes.map((outcome) => [outcome.number, outcome.handler, outcome.reason === passage]),
   numbers.map((number) => [number, "handler3", true]),
+);
+
+const { result: file } = await call(ann, "case_file/open", { id });
+assert.deepEqual(
+  file.points.map((point) => point.questions.map((it) => it.text === question && it.reply.given.text === passage)),
+  numbers.map(() => Array(6).fill(true)),
 );
 
 for (let i = 0; i < 40; i++) {

@@ -12,9 +12,9 @@ for (let i = 0; i < 1000; i++) {
 }
 
 // Each of these takes well under 0.1 s, so the limit leaves room for a slow machine.
-async function checkQuick(name, body, status) {
+async function checkQuick(name, body, status, sender = bo) {
   const began = performance.now();
-  await call(bo, name, body, status);
+  await call(sender, name, body, status);
   const seconds = (performance.now() - began) / 1000;
   assert.ok(seconds < 3, `${name} took ${seconds.toFixed(1)} s`);
 }
@@ -35,6 +35,16 @@ await checkQuick("filing/file", { written: { ...written, points: many((row) => (
 await checkQuick("subjects/add", { id, person_ids }, 200);
 await checkQuick("subjects/add", { id, person_ids: [text] }, 400);
 await checkQuick("deciding/answer_findings", { id, stage: 1, answers: many((number) => ({ number, choice: "accept" })) }, 400);
+
+// Ann asks, so that there's a round to reply to.
+const { result: bench } = await call(ann, "assigning/bench", { id });
+await call(ann, "assigning/assign", { seen: bench.assignment, handler_id: bench.candidates[0].id });
+const repeated = many(() => ({ number: 1, text: "So?" }));
+await checkQuick("asking/ask", { id, stage: 1, round: 1, questions: repeated }, 400, ann);
+await checkQuick("asking/ask", { id, stage: 1, round: 1, questions: repeated.slice(0, 1) }, 200, ann);
+await checkQuick("asking/send_replies", { id, round: 1, replies: repeated }, 400);
+await checkQuick("asking/send_replies", { id, round: 1, replies: [{ number: 1, text }] }, 400);
+
 for (const name of ["case_file/open", "assigning/bench", "letter/assemble", "evidence/list", "notes/mine"]) {
   await checkQuick(name, { id: text }, 404);
 }
