@@ -17,6 +17,7 @@ export mutation issue_findings(
   id: Text,
   stage: Seen<Int>,
   rulings: List<Ruling>,
+  // allow(unchecked-edit): this default is refused once there's any reply.
   replied: Seen<Int> = Seen.of(0),
 ) {
   spec saved = old db.saved_complaint(id)

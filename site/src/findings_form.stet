@@ -28,6 +28,7 @@ pub view FindingsForm(file: CaseFile) {
         file.id,
         @decision.seen,
         form,
+        // allow(unchecked-edit): findings go through as soon as the page shows the latest reply.
         replied: calls.Seen.of(file.rounds.replied),
       )
       toasts.show("Your findings have been issued.", kind: :success)
@@ -43,7 +44,9 @@ pub view FindingsForm(file: CaseFile) {
     <drafts.Autosave name="findings at stage {@stage}"/>
     <footer>
       <small class="muted">
-        if @is_waiting { "You can issue these once the member replies, or their time is up. " }
+        if @is_waiting {
+          "You can issue these once the member replies, or their time is up. "
+        }
         "Findings can't be changed once they're issued."
         if @stage == final_stage { " These are final, and will close the complaint." }
       </small>

@@ -75,7 +75,9 @@ view QuestionEntries(question: ShownQuestion, member: Str) {
   if question.reply is :given(reply) {
     <li class="reply">
       <p>
-        <strong>if reply.is_late { "Late reply" } else { "Reply" }</strong>
+        <strong>
+          if reply.is_late { "Late reply" } else { "Reply" }
+        </strong>
         <small class="muted">" from {member}, {locale.moment_date(reply.at)}"</small>
       </p>
       <p class="written">{reply.text}</p>

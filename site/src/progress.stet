@@ -37,7 +37,11 @@ pub view NextStep(file: CaseFile) {
     class.success={@progress.phase is :closed}
   >
     if @progress.reply_by is some(reply_by) {
-      if file.is_mine { "Please reply to the questions below by " } else { "{file.member} has been asked to reply by " }
+      if file.is_mine {
+        "Please reply to the questions below by "
+      } else {
+        "{file.member} has been asked to reply by "
+      }
       "{locale.date_time(reply_by, :long)}."
     } else if @progress.due_at is some(due_at) {
       verb = if @progress.is_overdue { "were" } else { "are" }

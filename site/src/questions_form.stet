@@ -1,5 +1,5 @@
-// Where the handler writes a round of questions. It stands beside the form for findings, and doesn't
-// take its place, so that what's typed there stays.
+// Where the handler writes a round of questions. It stands beside the form for findings, and
+// doesn't take its place, so that what's typed there stays.
 import calls { Seen }
 import drafts
 import editing { Draft }
@@ -15,7 +15,9 @@ data Slot { key number: Int, text: QuestionText? }
 
 pub view QuestionsForm(file: CaseFile) {
   if file.rounds.left == 0 {
-    <p class="muted">"This stage has had its {rounds_per_stage} rounds of questions, so there are none left."</p>
+    <p class="muted">
+      "This stage has had its {rounds_per_stage} rounds of questions, so there are none left."
+    </p>
   } else if file.progress.reply_by is none {
     <RoundForm key={(file.progress.stage, file.rounds.asked)} file={file}/>
   }
@@ -34,6 +36,8 @@ view RoundForm(file: CaseFile) {
 
   fn send(slots: List<Slot>) {
     questions = slots.filter_map(slot => Question { number: slot.number, text: try slot.text })
+
+    // allow(unchecked-edit): this view starts afresh when the stage or the round changes.
     await Server.asking.ask(file.id, Seen.of(@stage), Seen.of(@round), questions)
   }
 

@@ -23,6 +23,7 @@ pub view RepliesForm(file: CaseFile) {
     edits={edit @draft}
     key={@round}
     on.submit={
+      // allow(unchecked-edit): the form starts afresh when the round changes.
       await Server.asking.send_replies(file.id, Seen.of(@round), form)
       toasts.show("Your reply has been sent.", kind: :success)
     }
