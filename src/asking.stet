@@ -5,9 +5,11 @@ import calls { Seen }
 import server/backend { Tx }
 import server/jobs
 import ../share/procedure { Question, Reply }
+import ./changes
 import ./deciding { moved_on }
 import ./notices
 import ./state { State, database }
+import ./steps
 
 const asked_since =
   "Other questions have been asked since you wrote this. Read them before you go on."
@@ -20,6 +22,32 @@ export mutation ask(
   round: Seen<Int>,
   questions: List<Question>,
 ) {
+  spec saved = old db.saved_complaint(id)
+  claim succeeds
+    == (saved is some(was)
+      and old db.is_open_to(tx.user_id, tx.role, id)
+      and was.handler_id == tx.user_id
+      and was.conflict_of(tx.user_id) is none
+      and stage.value == was.stage()
+      and round.value == was.rounds.size + 1
+      and not changes.has_time_to_reply(was, tx.now)
+      and steps.are_fair_questions(was, questions))
+  claim if succeeds {
+    db.saved_complaint(id) is some(now)
+      and now.rounds.size == round.value
+      and now.rounds.last()?.questions == questions
+  }
+
+  // Asking never costs the member their say. It decides nothing, and they have the whole week.
+  claim if succeeds {
+    saved is some(was)
+      and db.saved_complaint(id) is some(now)
+      and now.points == was.points
+      and every at: Moment {
+        if at < tx.now + 168h { changes.has_time_to_reply(now, at) }
+      }
+  }
+
   filed = db.complaint_to_hear(tx, id)
   stage.check_unchanged(filed.stage(), message: moved_on)
   round.check_unchanged(filed.rounds.size + 1, message: asked_since)
@@ -36,6 +64,27 @@ export mutation send_replies(
   round: Seen<Int>,
   replies: List<Reply>,
 ) {
+  spec saved = old db.saved_complaint(id)
+  claim succeeds
+    == (saved is some(was)
+      and old db.is_open_to(tx.user_id, tx.role, id)
+      and was.member_id == tx.user_id
+      and round.value == was.rounds.size
+      and steps.are_fair_replies(was, replies))
+  claim if succeeds {
+    db.saved_complaint(id) is some(now)
+      and now.rounds.size == round.value
+      and steps.saves_replies(now, replies, tx.now)
+  }
+
+  // A reply decides nothing, and never leaves the handler waiting.
+  claim if succeeds {
+    saved is some(was)
+      and db.saved_complaint(id) is some(now)
+      and now.points == was.points
+      and not changes.has_time_to_reply(now, tx.now)
+  }
+
   filed = db.complaint_as_member(tx, id)
   round.check_unchanged(filed.rounds.size, message: asked_since)
   db.put_complaint(id, filed.with_replies(replies, tx.now))

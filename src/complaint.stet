@@ -121,6 +121,9 @@ pub fn Complaint.pending_round(self) -> read Round? {
 
 // When the member's time to reply ends, or none if no round is open.
 pub fn Complaint.reply_by(self, now: Moment) -> Moment? {
+  claim (result is not none) == changes.has_time_to_reply(self, now)
+  claim if result is some(end) { end == @rounds[@rounds.size - 1].asked_at + 168h }
+
   pending = try @pending_round()
   if pending.is_late(now) { none } else { pending.reply_by() }
 }

@@ -3,6 +3,7 @@
 import calls { Seen }
 import server/backend { Tx }
 import ../share/procedure { Answer, Ruling }
+import ./changes
 import ./notices
 import ./state { State }
 import ./steps
@@ -27,8 +28,8 @@ export mutation issue_findings(
       and was.handler_id == tx.user_id
       and was.conflict_of(tx.user_id) is none
       and stage.value == was.stage()
-      and was.reply_by(tx.now) is none
-      and replied.value == was.rounds_replied()
+      and not changes.has_time_to_reply(was, tx.now)
+      and replied.value == was.rounds.count(it => it.response is not none)
       and steps.are_fair_rulings(was, tx.user_id, rulings))
   claim if succeeds {
     saved is some(was)

@@ -1,6 +1,6 @@
-// What a set of findings or of answers has to look like, and what it has to do to a complaint.
-// Only claims use these, to judge complaint.stet and deciding.stet.
-import ../share/procedure { Answer, Choice, Ruling, Standing }
+// What a set of findings, answers, questions or replies has to look like, and what it has to do to
+// a complaint. Only claims use these, to judge complaint.stet, deciding.stet and asking.stet.
+import ../share/procedure { Answer, Choice, Question, Reply, Ruling, Standing }
 import ./complaint { Complaint }
 import ./point { Appeal, Finding, Point }
 
@@ -15,6 +15,34 @@ pub spec fn are_fair_rulings(filed: Complaint, handler_id: Str, rulings: [Ruling
 
 pub spec fn are_fair_answers(filed: Complaint, answers: [Answer]) -> Bool {
   lists_each_once(answers.map(it => it.number), filed.points, :awaiting_answer)
+}
+
+pub spec fn are_fair_questions(filed: Complaint, questions: [Question]) -> Bool {
+  filed.rounds.count(it => it.stage == filed.stage()) < 2
+    and questions.size > 0
+    and questions.all_distinct(it => it.number)
+    and every question in questions {
+      filed.points.get(question.number - 1)?.standing() == :awaiting_finding
+    }
+}
+
+// The latest round has had neither a reply nor findings, and there's one for each of its questions.
+pub spec fn are_fair_replies(filed: Complaint, replies: [Reply]) -> Bool {
+  filed.rounds.last() is some(latest)
+    and latest.response is none
+    and latest.stage == filed.stage()
+    and filed.phase() == :awaiting_findings
+    and replies.size == latest.questions.size
+    and every question in latest.questions {
+      any reply in replies { reply.number == question.number }
+    }
+}
+
+// The latest round has just these replies.
+pub spec fn saves_replies(now: Complaint, replies: [Reply], at: Moment) -> Bool {
+  now.rounds.last()?.response is some(response)
+    and response.replies == replies
+    and response.at == at
 }
 
 // The point that the ruling was sent for has one more finding, which says just what was sent.
