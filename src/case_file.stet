@@ -82,6 +82,13 @@ export query open(user: User, db: State, now: Now, id: Text) -> CaseFile {
       }
   }
 
+  // Findings are only taken from a page that has shown every reply, which it knows by this count.
+  claim if succeeds {
+    db.saved_complaint(id) is some(saved)
+      and result.rounds.replied == saved.rounds.count(it => it.response is not none)
+      and every i, shown in result.points { shows_questions(shown.questions, saved, i + 1) }
+  }
+
   filed = db.open_complaint(user, id)
   CaseFile {
     id,
@@ -152,9 +159,40 @@ fn show_point(db: State, filed: Complaint, number: Int) -> ShownPoint {
   }
 }
 
+// Every round that asked about this point is shown, and nothing else is.
+spec fn shows_questions(shown: [ShownQuestion], filed: Complaint, number: Int) -> Bool {
+  opaque  // This keeps the proofs in privacy.stet quick.
+
+  shown.all(it => is_on_record(it, filed, number)) and every i, round in filed.rounds {
+    if round.questions.any(it => it.number == number) { shown.any(it => it.round == i + 1) }
+  }
+}
+
+// It was asked about this point in that round, and has that round's reply on this point, if any.
+spec fn is_on_record(shown: ShownQuestion, filed: Complaint, number: Int) -> Bool {
+  filed.rounds.get(shown.round - 1) is some(round)
+    and shown.stage == round.stage
+    and round.questions.any(it => it.number == number and it.text == shown.text)
+    and match shown.reply {
+      :given(reply) => round.response is some(response)
+        and response.replies.any(it => it.number == number and it.text == reply.text)
+        and reply.is_late == (response.at >= round.asked_at + 168h)
+      :awaited | :missed => round.response is none
+    }
+}
+
 fn show_questions(db: State, filed: Complaint, number: Int) -> List<ShownQuestion> {
+  claim shows_questions(result, filed, number)
+
   var shown = List<ShownQuestion>()
   for i, round in filed.rounds {
+    invariant every it in shown { is_on_record(it, filed, number) }
+    invariant every j in 0..i {
+      if filed.rounds[j].questions.any(it => it.number == number) {
+        shown.any(it => it.round == j + 1)
+      }
+    }
+
     question = round.questions.first_where(it => it.number == number) else continue
     is_pending = i + 1 == filed.rounds.size and filed.pending_round() is not none
     shown.push(ShownQuestion {
