@@ -1,6 +1,6 @@
 # Appeal Point by Point
 
-A complaints desk for an association, written in Stet. A member writes a complaint as numbered points, each with the remedy they want, and can add evidence. A handler upholds or rejects every point. The member accepts some findings and appeals others, and only those move up, each time to someone new, as far as a third and final stage. One outcome letter gives the latest finding on every point. NOTES.md has the rules.
+A complaints desk for an association, written in Stet. A member writes a complaint as numbered points, each with the remedy they want, and can add evidence. A handler upholds or rejects every point, and can first put questions to the member, on the record. The member accepts some findings and appeals others, and only those move up, each time to someone new, as far as a third and final stage. One outcome letter gives the latest finding on every point. NOTES.md has the rules.
 
     stet build
     SMTP=log ADMIN_NAME=Ann ADMIN_EMAIL=ann@example.com ADMIN_PASSWORD=… tmp/main
@@ -20,9 +20,11 @@ The proofs are about the server. They take Stet's word for how rows are stored a
 
 **What can be saved,** by any mutation, including one that's added later:
 - No point has two findings by one account. That's part of a point's type, so it's also checked whenever one is made or loaded.
-- A point that's accepted or finally decided never changes, and no complaint, point, subject, finding, appeal, file, working note or person's name is reworded or removed.
+- A point that's accepted or finally decided never changes, and no complaint, point, subject, question, reply, finding, appeal, file, working note or person's name is reworded or removed.
 - The points in dispute move up together, so they're all at the stage that's shown, and waiting for the same thing.
 - Only the handler who has a complaint rules on it, in their own name, on every point that awaits a finding. They lose it when they rule or are named.
+- Only the handler who has a complaint asks about it, in their own name, on points that await a finding, and twice a stage at most. Only its member replies, once, to the latest round, and before that stage's findings.
+- There are no findings and no new round until the latest round has its reply or is 7 days old.
 - A complaint is only given to someone on the list of handlers, and never to its member, to someone it names, or to someone who has ruled on a point that's still in dispute. None of those three can assign it, and nor can an ordinary member. But its member can narrow the choice by naming handlers, and any admin by changing roles.
 - Until it's overdue, only its handler or an admin can reassign it, unless that handler is no longer on the list. Working out the due date is only tested.
 - Only its member accepts, appeals, names someone else or adds evidence, and a closed complaint takes no evidence. It never names its own member.
@@ -40,9 +42,10 @@ The proofs are about the server. They take Stet's word for how rows are stored a
 **What a request does:**
 - A new complaint is saved with its title and points as they were written. Everyone but the member who has a name that's picked, then or later, is saved as named. So is a handler who steps aside, and nobody else is.
 - An eligible handler can always give a complaint that awaits findings and has no handler to any eligible handler.
-- Findings and answers are accepted exactly when the right person sends, for the present stage, one for each point that awaits one. Each verdict, remedy, reason, acceptance and appeal is saved as it was sent, on the point that it was sent for.
+- Findings and answers are accepted exactly when the right person sends, for the present stage, one for each point that awaits one. Findings also need there to be no open round, and the right count of replies, which the page gets with the case file. Each verdict, remedy, reason, acceptance and appeal is saved as it was sent, on the point that it was sent for.
+- A round is accepted exactly when the complaint's handler sends it for the present stage and the next round, with none open and one left, and it has one question each on one or more points that await a finding. A reply is accepted exactly when the member sends it for the latest round, before any other reply or findings, and it covers just that round's questions. Both are saved as they were sent, and neither changes any point.
 - A complaint counts as closed exactly when every point is accepted or has its third finding.
-- Whoever may open a complaint gets its case file, with each point's number, words, standing, verdicts, reasons and appeals. They get every handler too, marked eligible exactly when nothing bars them.
+- Whoever may open a complaint gets its case file, with each point's number, words, standing, verdicts, reasons and appeals, and its questions with their replies, marked late exactly when they took 7 days or more. The questions' order, dates and "No reply" are only tested. They get every handler too, marked eligible exactly when nothing bars them.
 - They get the letter once every point has a finding. It has every point in order, with its words and standing, and its latest finding's stage, handler, verdict, remedy and reason. It's final exactly when every point is settled. Its date is only tested.
 
 **The emails about accounts:**
@@ -59,19 +62,19 @@ Two rules are checked at each change, and aren't proved: that the list of handle
 ## What's only tested
 - That no other reply, count or reference tells a subject that a complaint exists, tells someone who was named later what became of it, or tells anyone that a note exists. How long replies take, and when a screen refreshes, aren't compared.
 - That a fair complaint, name, note or file is accepted, and that a complaint can be released or taken over.
-- Whole complaints, against a plain model, while people are named, demoted and restored.
+- Whole complaints, against a plain model, while people are named, demoted and restored, questions are asked and days pass.
 - Any series of changes to accounts, with or without complaints, against the emails that are due.
-- Dates, who is due a notice and what it says, the case file's names, accounts, and the limits on complaints, notes and files.
-- That the lists open with hundreds of the largest complaints, and that a member's largest requests are answered quickly. The desk still reads every complaint, which takes about 0.1 s for 700 of the largest.
+- Dates, including how questions move the due date, who is due a notice and what it says, that one goes when 7 days end with no reply, the case file's names, accounts, and the limits on complaints, notes and files.
+- That the lists open with hundreds of the largest complaints, and that a member's largest requests are answered quickly. The desk still reads every complaint, which takes about 0.1 s for 700 of the largest when new, and as long again for 40 that have had every finding, question and reply at full length.
 - People acting at once, lost replies and crashes. An email can go twice if the server dies just as the relay takes it.
 - All of the page, including the letter's wording, and that a form sends what was chosen.
 
 Nothing is hidden from whoever can read the server's disk.
 
 ## Reading the code
-Start with src/point.stet and src/complaint.stet, which are the procedure. src/state.stet and src/changes.stet have the rules for saved data, and src/access.stet says who may see and do what. src/steps.stet and src/privacy.stet are only for proofs. src/names.stet says which names are the same, src/notices.stet mails people about complaints, and src/alerts.stet about accounts. The other files in src/ export what the screens in site/src/ call, and share/ has the types that both sides use.
+Start with src/point.stet, src/round.stet and src/complaint.stet, which are the procedure. src/state.stet and src/changes.stet have the rules for saved data, and src/access.stet says who may see and do what. src/steps.stet and src/privacy.stet are only for proofs. src/names.stet says which names are the same, src/notices.stet mails people about complaints, and src/alerts.stet about accounts. The other files in src/ export what the screens in site/src/ call, and share/ has the types that both sides use.
 
-The page uses Stet's look, data_table, uploads, combobox, dialog, menus, toasts and icons. The map of stages isn't a data_table, since it's a drawing with arrows between its stops, and has nothing to sort or filter. A complaint isn't split into tabs, since a handler needs the points, the evidence and their notes in view together.
+The page uses Stet's look, data_table, uploads, combobox, dialog, menus, toasts and icons. The map of stages isn't a data_table, since it's a drawing with arrows between its stops, and has nothing to sort or filter. A complaint isn't split into tabs, since a handler needs the points, the evidence and their notes in view together. Questions are written in a part that folds, and not in a dialog, which would cover the points that they're about.
 
 ## Putting it online
 For a hosting service, run `stet release --verify --target x86_64-linux-gnu` and then `stet deploy docker`, which adds a Dockerfile and out/backup. Ship everything in out/, and give it these settings. `stet doc DEPLOY BACKUPS` has the rest.
