@@ -24,7 +24,7 @@ The proofs are about the server. They take Stet's word for how rows are stored a
 - The points in dispute move up together, so they're all at the stage that's shown, and waiting for the same thing.
 - Only the handler who has a complaint rules on it, in their own name, on every point that awaits a finding. They lose it when they rule or are named.
 - Only the handler who has a complaint asks about it, in their own name, on points that await a finding, and twice a stage at most. Only its member replies, once, to the latest round, and before that stage's findings.
-- There are no findings and no new round until the latest round has its reply or is 7 days old.
+- A stage gets no findings and no new round until its latest round has a reply or is 7 days old.
 - A complaint is only given to someone on the list of handlers, and never to its member, to someone it names, or to someone who has ruled on a point that's still in dispute. None of those three can assign it, and nor can an ordinary member. But its member can narrow the choice by naming handlers, and any admin by changing roles.
 - Until it's overdue, only its handler or an admin can reassign it, unless that handler is no longer on the list. Working out the due date is only tested.
 - Only its member accepts, appeals, names someone else or adds evidence, and a closed complaint takes no evidence. It never names its own member.
