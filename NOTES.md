@@ -1,5 +1,8 @@
 # Notes
 
+## Open questions
+- **Who should be told of a stuck complaint that names every admin?** Today nobody is. Rule 2 keeps it out of a named admin's list and count, and the email would tell them that it exists. A complaint that's stuck as soon as it's filed is always like this, since any admin who is neither named nor its member could hear it. Its member sees on its page that it's waiting, and would have to ask an admin to appoint someone.
+
 ## Rules that must always hold
 Who may see and do what:
 - A **member** makes complaints, opens their own, and accepts or appeals the findings on them.
@@ -23,6 +26,8 @@ Whatever their role:
 14. No finding is issued while the member still has time to reply to a question.
 15. Only the handler who has a complaint asks, only on a point that awaits a finding, and only its member replies.
 16. No question or reply is shown to anyone who can't open the complaint.
+17. A complaint is never listed as stuck while someone is eligible for it, or while it isn't awaiting findings.
+18. Nobody is emailed twice about one spell of being stuck, short of a crash just as it's sent.
 
 ## Other rules
 - Anyone who confirms an email address may join, and can then search the other members' names.
@@ -36,10 +41,14 @@ Whatever their role:
 - It offers a shared name once, with how many people have it, and marks it "Handler" if any of them is serving. The member counts for neither.
 - "Who it's about" shows each name once. If two or more people besides the member have it, it says how many are named, even if that's "1 person".
 - A complaint has from 1 to 20 points. It may name anyone else who has an account, or nobody. Only those whose names are picked under "Who is it about?" are shut out, and not those whom its words mention.
-- A complaint is never withdrawn and never lapses. An appeal with nobody eligible waits until an admin appoints another handler.
+- A complaint is never withdrawn and never lapses. One with nobody eligible waits until an admin appoints another handler.
+- A complaint is **stuck** while it awaits findings and no serving handler or admin is eligible for its stage, even if a round of questions is open. Someone whose invitation is unused isn't serving.
+- Each time that a complaint becomes stuck, the serving admins get an email, with only the reference and a link. That includes an admin who made it, but not one whom it names, or the one whose act left it stuck. One that was stuck before this email existed causes none.
+- Who is due that email is settled when the complaint becomes stuck, so someone who is made an admin later gets none. If it's held up, it still goes after the spell has ended, to those who can still open the complaint.
+- The People page counts and lists the stuck complaints that don't name the admin who is looking, including their own. The one that was filed or last appealed earliest comes first, however long it has been stuck.
 - Only a handler who is eligible for a stage can take it or assign it, so nobody picks who hears the appeal against their own finding.
 - Findings are due 14 days after a complaint or an appeal. Each of that stage's rounds of questions adds as long as it was open, unless it was asked when the complaint was already overdue. Until they're due, only its handler or an eligible admin can reassign it. After that, any eligible handler can. Being late decides nothing.
-- A complaint whose handler is demoted or disabled is free for another to take. No email says that it is. If they're restored and nobody has taken it, they get it back.
+- A complaint whose handler is demoted or disabled is free for another to take. No email says that it is, unless it's then stuck. If they're restored and nobody has taken it, they get it back.
 - A round of questions has one question, of up to 2,000 characters, on each of one or more points. A stage has two rounds at most, whoever asks. Asking bars nobody from a later stage.
 - The member replies once, to all of a round's questions together, in up to 4,000 characters each. A blank question or reply is refused.
 - A round is open until the member replies or 7 days (168 hours) have passed, whatever becomes of its handler. Meanwhile findings and another round are refused.
