@@ -134,6 +134,20 @@ pub fn State.complaint_to_assign(self, tx: saved_state.Tx, id: Str) -> Complaint
   filed
 }
 
+// ## Stuck complaints
+
+pub fn State.is_stuck(self, filed: Complaint) -> Bool {
+  filed.phase() == :awaiting_findings
+    and @handlers.all().keys().all(it => filed.conflict_of(it) is not none)
+}
+
+// Those that the user can open, starting with the one that has waited longest at its stage.
+pub fn State.stuck_complaint_ids(self, user: User) -> List<Text> {
+  @complaints.all_by(it => it.waiting_since).keys().filter(id => {
+    @complaints.get(id) is some(filed) and may_open(filed, user.id, user.role) and @is_stuck(filed)
+  })
+}
+
 // ## Asking, ruling, answering and stepping aside
 
 fn is_its_handler(filed: Complaint, user_id: Str) -> Bool {

@@ -139,8 +139,13 @@ fn set_up_users(name: Str) -> Customer {
     staff_only: [
       "/_calls/people/*", "/_calls/notes/*", "/_calls/subjects/add_myself",
       "/_calls/assigning/assign", "/_calls/asking/ask", "/_calls/deciding/issue_findings",
+      "/_calls/stuck/*",
     ],
-    refused: [(signed_out, "/_calls/account/me"), (handler, "/_calls/people/*")],
+    refused: [
+      (signed_out, "/_calls/account/me"),
+      (handler, "/_calls/people/*"),
+      (handler, "/_calls/stuck/*"),
+    ],
     leavers: [(leaver, admin.new_call(Server.people.set_disabled(leaver_id, true)))],
   }
 }

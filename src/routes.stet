@@ -19,6 +19,7 @@ import ./notices
 import ./people
 import ./reset
 import ./state { database }
+import ./stuck
 import ./subjects
 
 // To keep one user from filling the server, add `calls_per_tenant` (`stet doc OVERLOAD`).
@@ -43,6 +44,7 @@ pub fn add(edit router: backend.Router) {
   notes.add_routes(edit router)
   people.add_routes(edit router)
   reset.add_routes(edit router)
+  stuck.add_routes(edit router)
   subjects.add_routes(edit router)
   router.stream("GET /evidence/:id/:number", evidence.send)
   backend.add_sign_out(edit router, database)

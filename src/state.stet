@@ -19,10 +19,16 @@ import ./roles { Role }
 pub data Note { text: NoteText, at: Moment }
 pub data Exhibit { file: SavedFile, at: Moment }
 
-pub data ComplaintIndexes { member: store.Index<Text> }
+pub data ComplaintIndexes {
+  member: store.Index<Text>,
+  waiting_since: store.Index<Moment>,  // has only those that await findings
+}
 
 pub ComplaintIndexes is store.Indexes<Text, Complaint> {
-  fn add_keys(edit self, _id: Text, filed: Complaint) { @member.add(filed.member_id) }
+  fn add_keys(edit self, _id: Text, filed: Complaint) {
+    @member.add(filed.member_id)
+    if filed.phase() == :awaiting_findings { @waiting_since.add(filed.last_moved_at()) }
+  }
 }
 
 pub data ReminderIndexes { due: store.Due }

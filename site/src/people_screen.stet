@@ -8,6 +8,7 @@ import widgets/toasts
 import ../../share/procedure { final_stage }
 import ../../src/people { Account }
 import ../../src/roles { Role }
+import ../../src/stuck { StuckComplaint }
 import ./layout { Field, Shell }
 
 table role_label(role: Role) -> Str {
@@ -18,6 +19,7 @@ table role_label(role: Role) -> Str {
 
 view PeopleScreen() at "/people" in Shell {
   live everyone = await Server.people.list()
+  live stuck_complaints = await Server.stuck.list()
   live handler_count =
     @everyone.count(it => it.role != :member and not it.is_invited and not it.is_disabled)
   live columns = [
@@ -37,6 +39,7 @@ view PeopleScreen() at "/people" in Shell {
     </hgroup>
     <button class="primary" on.click={@is_inviting = true}>"Invite someone"</button>
   </header>
+  if not @stuck_complaints.is_empty() { <StuckWarning complaints={@stuck_complaints}/> }
   if @handler_count < final_stage {
     <p class="alert warning">
       "Each of the three stages needs a different handler, and you have {@handler_count}. Appoint more, and a few to spare for when a complaint is about one of them."
@@ -53,6 +56,22 @@ view PeopleScreen() at "/people" in Shell {
     }
   </DataTable>
   if @is_inviting { <InviteDialog on.close={@is_inviting = false}/> }
+}
+
+view StuckWarning(complaints: List<StuckComplaint>) {
+  live subject = complaints.size.with_noun("complaint has", "complaints have")
+
+  <div id="stuck" class="alert warning">
+    <p>"{@subject} no eligible handler. Appoint another."</p>
+    <ul>
+      for complaint in complaints {
+        <li>
+          <a href="/complaints/{complaint.id}">{complaint.id}</a>
+          " · {complaint.title} · Stage {complaint.stage}"
+        </li>
+      }
+    </ul>
+  </div>
 }
 
 view RoleCell(person: Account) {
