@@ -148,6 +148,14 @@ pub fn State.stuck_complaint_ids(self, user: User) -> List<Text> {
   })
 }
 
+// Those that are stuck, but that this person could hear if they were serving. Some may name the
+// caller, so these ids are only for choosing whom to tell.
+pub fn State.ids_stuck_without(self, person_id: Str) -> List<Text> {
+  @complaints.all_by(it => it.waiting_since).keys().filter(id => {
+    @complaints.get(id) is some(filed) and filed.conflict_of(person_id) is none and @is_stuck(filed)
+  })
+}
+
 // ## Asking, ruling, answering and stepping aside
 
 fn is_its_handler(filed: Complaint, user_id: Str) -> Bool {

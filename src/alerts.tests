@@ -11,7 +11,7 @@ import ./reset
 import ./roles { Role }
 
 // Returns each mail that `step` leads to, as its recipient and then its text, in sorted order.
-fn mail_from<E>(step: fn() fails E) -> List<(Text, Text)> {
+pub fn mail_from<E>(step: fn() fails E) -> List<(Text, Text)> {
   wait(1m)
   since = checkpoint()
   step()

@@ -7,6 +7,7 @@ import ./changes
 import ./notices
 import ./state { State }
 import ./steps
+import ./stuck
 
 pub const moved_on = "This complaint has moved to another stage. Read it again before you go on."
 const replied_since = "The member has replied, and your page hadn't shown it yet. Read the reply, and then send your findings again."
@@ -76,4 +77,5 @@ export mutation answer_findings(
   answered = filed.with_answers(answers, tx.now)
   db.put_complaint(id, answered)
   notices.announce(db, edit tx, id, answered)
+  stuck.announce(db, edit tx, id, filed, answered)
 }

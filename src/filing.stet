@@ -8,6 +8,7 @@ import ./directory { Person }
 import ./notices
 import ./point { Point }
 import ./state { State }
+import ./stuck
 import ./subjects { with_namesakes, with_subjects }
 
 // `row` only tells the form's rows apart. Points are numbered by their order.
@@ -65,6 +66,7 @@ Filing is backend.Change {
 
     db.add_complaint(@id, filed)
     notices.announce(db, edit tx, @id, filed)
+    stuck.announce(db, edit tx, @id, none, filed)
     @id
   }
 }

@@ -19,6 +19,7 @@ pub table News  | subject: Str {
   questions     | "There are questions about your complaint"
   replied       | "The member has replied about a complaint"
   no_reply      | "The time to reply about a complaint has ended"
+  stuck         | "No handler is eligible for a complaint"
 }
 
 data Notice { news: News, complaint_id: Text, person_id: Text }

@@ -15,6 +15,7 @@ import ./account_mail
 import ./alerts
 import ./roles { Role }
 import ./state { State, database }
+import ./stuck
 
 // If the role went to whoever joined first, a stranger could take over a new server. If no admin
 // can sign in, a new ADMIN_EMAIL adds another, who can then disable the old ones.
@@ -86,9 +87,10 @@ Invitation is backend.Change {
 }
 
 export mutation set_role(admin: Staff, edit db: State, edit tx: Tx, id: Text, role: Role) {
-  was = tx.members.get(id)
+  (was, was_serving) = (tx.members.get(id), db.handlers.has(id))
   members.set_role(edit tx, id, role.rank(), members.as_staff(admin), database)
   db.update_handlers(tx, id)
+  stuck.announce_departure(db, edit tx, id, was_serving)
   alerts.announce(db, edit tx, id, was)
 }
 
@@ -100,7 +102,7 @@ export mutation set_disabled(
   id: Text,
   is_disabled: Bool,
 ) {
-  was = tx.members.get(id)
+  (was, was_serving) = (tx.members.get(id), db.handlers.has(id))
   if is_disabled {
     members.disable(edit tx, id, members.as_staff(admin), database)
   } else {
@@ -108,5 +110,6 @@ export mutation set_disabled(
   }
 
   db.update_handlers(tx, id)
+  stuck.announce_departure(db, edit tx, id, was_serving)
   alerts.announce(db, edit tx, id, was)
 }

@@ -1,7 +1,8 @@
 import calls { Seen }
 import test_tabs { BrowserTab, css }
-import server/scenarios { anonymous, checkpoint, wait }
+import server/scenarios { anonymous, checkpoint, kill, start, wait }
 import ./account { mailed_code, signed_in }
+import ./alerts { mail_from }
 import ./asking
 import ./cast { Actor, naming }
 import ./club { called }
@@ -54,9 +55,11 @@ fn Desk.rejected_twice(self, title: Str) -> Text {
 
 // Returns a desk, and a complaint that only Hal can hear.
 fn at_stage_three() -> (Desk, Text) {
-  desk = Desk()
+  (desk, since) = (Desk(), checkpoint())
   id = desk.rejected_twice("The tap")
   desk.appeal_from(id, 2)
+  wait(1m)
+  expect not since.outgoing_calls("MAIL").any(it => it.body.starts_with(news))
   expect desk.warnings() == [[], []]
   (desk, id)
 }
@@ -79,10 +82,27 @@ fn warning_in(tab: BrowserTab) -> List<Text> {
   tab.texts(css("#stuck p, #stuck li"))
 }
 
-fn warning_for(admin: Actor) -> List<Text> { warning_in(admin.client.open_tab("/people")) }
+fn warning_for(admin: Actor) -> List<Text> {
+  tab = admin.client.open_tab("/people")
+  lines = warning_in(tab)
+  tab.close()
+  lines
+}
 
 // Ann's, and then Bea's.
 fn Desk.warnings(self) -> List<List<Text>> { [warning_for(@ann), warning_for(@bea)] }
+
+const news = "No handler is eligible for a complaint"
+
+// Returns each such email that `step` leads to, as its recipient and then its text.
+pub fn stuck_mail_from<E>(step: fn() fails E) -> List<(Text, Text)> {
+  mail_from(step).filter(it => it.1.starts_with(news))
+}
+
+pub fn mails(mailboxes: [Str], id: Str) -> List<(Text, Text)> {
+  text: Text = "{news}. To read it, sign in:\n\nhttps://app.example/complaints/{id}\n"
+  mailboxes.map(mailbox => (Text(mailbox), copy text))
+}
 
 const one_is_stuck: Text = "1 complaint has no eligible handler. Appoint another."
 const two_are_stuck: Text = "2 complaints have no eligible handler. Appoint another."
@@ -92,7 +112,7 @@ fn about_the_tap(id: Str) -> List<Text> { [one_is_stuck, "{id} · The tap · Sta
 test "a closed complaint isn't stuck, though nobody is left to hear it" with scenarios, test_tabs {
   play(() => {
     (desk, id) = at_stage_three()
-    hear(desk.hal, id, 3)
+    expect stuck_mail_from(() => hear(desk.hal, id, 3)).is_empty()
     expect desk.warnings() == [[], []]
   })
 }
@@ -102,13 +122,23 @@ test "a complaint is stuck when its last eligible handler is named or steps asid
   play(() => {
     (desk, id) = at_stage_three()
     if each(true, false) { take_it(desk.hal, id) }
-    if each(true, false) {
-      desk.name(id, desk.hal)
-    } else {
-      desk.hal.client.send(Server.subjects.add_myself(id))
-    }
+    sent = mail_from(() => {
+      if each(true, false) {
+        desk.name(id, desk.hal)
+      } else {
+        desk.hal.client.send(Server.subjects.add_myself(id))
+      }
+    })
 
+    expect sent == mails(["admin", "bea"], id)
     expect desk.warnings() == [about_the_tap(id), about_the_tap(id)]
+
+    bo = Actor("bo", :member)
+    expect mail_from(() => {
+      desk.name(id, bo)
+      kill()
+      start([])
+    }).is_empty()
 
     tab = desk.bea.client.open_tab("/people")
     tab.click(id)
@@ -116,22 +146,23 @@ test "a complaint is stuck when its last eligible handler is named or steps asid
   })
 }
 
-test "the warning comes and goes without a reload, as a handler is demoted, restored and disabled"
+test "each spell is mailed, and shown without a reload, as Hal is demoted, restored and disabled"
     with scenarios, test_tabs {
   play(() => {
     (desk, id) = at_stage_three()
     ann = desk.ann.client.open_tab("/people")
     ann.click("Change hal@example.com")
-    ann.click("Make member")
+    sent = mail_from(() => ann.click("Make member"))
+    expect sent.map(it => it.0) == ["bea", "bea", "hal"]
+    expect sent[0].1.starts_with("An admin has changed a role") and [sent[1]] == mails(["bea"], id)
     expect warning_in(ann) == about_the_tap(id)
     expect ann.has_text(css("p.alert"), "and you have 2.")
 
     ann.click("Change hal@example.com")
-    ann.click("Make handler")
+    expect stuck_mail_from(() => ann.click("Make handler")).is_empty()
     expect ann.count(css(".alert")) == 0
 
-    disable(desk.bea, desk.hal)
-    wait(1m)
+    expect stuck_mail_from(() => disable(desk.bea, desk.hal)) == mails(["admin"], id)
     expect warning_in(ann) == about_the_tap(id)
   })
 }
@@ -157,10 +188,10 @@ test "a complaint that awaits its member isn't stuck until it's appealed"
   play(() => {
     (desk, id) = at_stage_three()
     gate = desk.rejected_twice("The gate")
-    set_role(desk.ann, desk.hal, :member)
+    expect stuck_mail_from(() => set_role(desk.ann, desk.hal, :member)) == mails(["bea"], id)
     expect desk.warnings() == [about_the_tap(id), about_the_tap(id)]
 
-    desk.appeal_from(gate, 2)
+    expect mail_from(() => desk.appeal_from(gate, 2)) == mails(["admin", "bea"], gate)
     both: List<Text> = [two_are_stuck, "{id} · The tap · Stage 3", "{gate} · The gate · Stage 3"]
     expect desk.warnings() == [both, both]
   })
@@ -172,10 +203,11 @@ test "a complaint is stuck while a round is open, and still takes the reply"
     (desk, id) = at_stage_three()
     take_it(desk.hal, id)
     desk.hal.client.send(Server.asking.ask(id, Seen.of(3), Seen.of(1), [question(1)]))
-    disable(desk.ann, desk.hal)
+    expect stuck_mail_from(() => disable(desk.ann, desk.hal)) == mails(["bea"], id)
     expect warning_for(desk.bea) == about_the_tap(id)
 
-    desk.mia.client.send(Server.asking.send_replies(id, Seen.of(1), [reply(1)]))
+    replying = Server.asking.send_replies(id, Seen.of(1), [reply(1)])
+    expect mail_from(() => desk.mia.client.send(replying)).is_empty()
     expect warning_for(desk.bea) == about_the_tap(id)
   })
 }
@@ -200,9 +232,63 @@ test "an admin is told of their own stuck complaint, but never of one that names
     with scenarios, test_tabs {
   play(() => {
     desk = Desk()
-    _ = file(desk.mia, "Everyone", [desk.ann.id, desk.bea.id, desk.hal.id])
+    everyone: List<Text> = [desk.ann.id, desk.bea.id, desk.hal.id]
+    expect mail_from(() => _ = file(desk.mia, "Everyone", everyone)).is_empty()
+
     id = file(desk.bea, "Ann", [desk.ann.id])
-    desk.hal.client.send(Server.subjects.add_myself(id))
+    sent = stuck_mail_from(() => {
+      if each(true, false) {
+        desk.hal.client.send(Server.subjects.add_myself(id))
+      } else {
+        disable(desk.ann, desk.hal)
+      }
+    })
+
+    expect sent == mails(["bea"], id)
     expect desk.warnings() == [[], [one_is_stuck, "{id} · Ann · Stage 1"]]
+  })
+}
+
+test "nothing that happens during a spell sends the email again" with scenarios, test_tabs {
+  play(() => {
+    (desk, id) = at_stage_three()
+    take_it(desk.hal, id)
+    (cy, bo) = (Actor("cy", :admin), Actor("bo", :member))
+    disable(desk.ann, cy)
+    set_role(desk.ann, desk.hal, :member)
+    expect stuck_mail_from(() => {
+      // Each of these could hear it, but wasn't serving.
+      disable(desk.ann, desk.hal)
+      set_role(desk.ann, cy, :member)
+      disable(desk.ann, bo)
+
+      // It's still saved as Hal's, so this takes it from him.
+      desk.name(id, desk.hal)
+
+      // Bea was serving, but couldn't hear it.
+      set_role(desk.ann, desk.bea, :member)
+      set_role(desk.ann, desk.bea, :admin)
+      disable(desk.bea, desk.ann)
+    }).is_empty()
+
+    expect warning_for(desk.bea) == about_the_tap(id)
+  })
+}
+
+test "one departure is mailed for each complaint that it leaves stuck, and only to serving admins"
+    with scenarios, test_tabs {
+  play(() => {
+    (desk, id) = at_stage_three()
+    gate = desk.rejected_twice("The gate")
+    desk.appeal_from(gate, 2)
+    _ = file(desk.mia, "The path")
+    (cy, dee) = (Actor("cy", :admin), Actor("dee", :handler))
+    disable(desk.ann, cy)
+    desk.ann.client.send(Server.people.invite("Eve", "eve@example.com", :admin))
+    set_role(desk.ann, desk.bea, :handler)
+    set_role(desk.ann, desk.mia, :admin)
+    expect stuck_mail_from(() => set_role(desk.ann, dee, :member)).is_empty()
+    expect stuck_mail_from(() => disable(desk.ann, desk.hal))
+      == (mails(["mia"], id) + mails(["mia"], gate)).sorted()
   })
 }

@@ -5,6 +5,7 @@ import ./complaint { Complaint }
 import ./names { name_key, people_called }
 import ./notices
 import ./state { State }
+import ./stuck
 
 export mutation add(edit db: State, edit tx: Tx, id: Text, person_ids: List<Text>) {
   claim if succeeds {
@@ -74,6 +75,7 @@ fn shut_out(edit db: State, edit tx: Tx, id: Str, filed: Complaint, person_ids: 
   amended = Complaint { ..filed, subject_ids, handler_id }
   db.put_complaint(id, amended)
   if loses_handler { notices.announce(db, edit tx, id, amended) }
+  stuck.announce(db, edit tx, id, filed, amended)
 }
 
 // Returns those who are `named` already, and then those who are `added`, each once.
