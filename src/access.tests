@@ -14,7 +14,8 @@ import ./filing { NewComplaint }
 import ./lists
 import ./main { play }
 import ./notes
-import ./people { invited }
+import ./people { id_of, invited }
+import ./stuck
 
 // This finds each export by itself, and fails if one lets a member see or change what's another's,
 // or use what's only for handlers or admins.
@@ -49,6 +50,22 @@ test "not even an admin can tell that there's a complaint about them" with scena
 
     // Sam then handles a later complaint, whose reference mustn't show that one came before it.
     reach_first_appeal(ann.client, sam, ann.client.send(Server.filing.file(naming([]))), "ann")
+  })
+}
+
+test "an admin can't tell that a complaint about them is stuck, even if they left it so"
+    with scenarios {
+  set_time_limit(5m)
+  two_worlds.run(play, worlds => {
+    (ann, hal, sam) = (Actor("ann", :admin), Actor("hal", :handler), Actor("sam", :admin))
+    admin_id = id_of(sam.client, "admin")
+    reach_first_appeal(ann.client, hal, ann.client.send(Server.filing.file(naming([]))), "ann")
+    _ = worlds.secretly(owner: ann.client, outsiders: [sam.client], () => {
+      ann.client.post_call(Server.filing.file(naming([sam.id, admin_id])))
+    })
+
+    sam.client.send(Server.people.set_role(hal.id, :member))
+    _ = sam.client.send(Server.stuck.list())
   })
 }
 

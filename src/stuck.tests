@@ -1,9 +1,11 @@
 import calls { Seen }
+import tasks
 import test_tabs { BrowserTab, css }
-import server/scenarios { anonymous, checkpoint, kill, start, wait }
+import server/scenarios { anonymous, checkpoint, kill, set_peer, start, wait }
 import ./account { mailed_code, signed_in }
 import ./alerts { mail_from }
 import ./asking
+import ./assigning
 import ./cast { Actor, naming }
 import ./club { called }
 import ./complaint { appeal, question, reject, reply }
@@ -11,7 +13,7 @@ import ./deciding
 import ./filing { NewComplaint, NewPoint }
 import ./main { play }
 import ./names { take_it }
-import ./people { id_of }
+import ./people { Account, id_of }
 import ./reset
 import ./roles { Role }
 import ./subjects
@@ -95,11 +97,11 @@ fn Desk.warnings(self) -> List<List<Text>> { [warning_for(@ann), warning_for(@be
 const news = "No handler is eligible for a complaint"
 
 // Returns each such email that `step` leads to, as its recipient and then its text.
-pub fn stuck_mail_from<E>(step: fn() fails E) -> List<(Text, Text)> {
+fn stuck_mail_from<E>(step: fn() fails E) -> List<(Text, Text)> {
   mail_from(step).filter(it => it.1.starts_with(news))
 }
 
-pub fn mails(mailboxes: [Str], id: Str) -> List<(Text, Text)> {
+fn mails(mailboxes: [Str], id: Str) -> List<(Text, Text)> {
   text: Text = "{news}. To read it, sign in:\n\nhttps://app.example/complaints/{id}\n"
   mailboxes.map(mailbox => (Text(mailbox), copy text))
 }
@@ -291,4 +293,221 @@ test "one departure is mailed for each complaint that it leaves stuck, and only 
     expect stuck_mail_from(() => disable(desk.ann, desk.hal))
       == (mails(["mia"], id) + mails(["mia"], gate)).sorted()
   })
+}
+
+// ## Races, outages and crashes
+
+test "if a complaint loses its last two handlers at once, in several ways, that's one spell"
+    with scenarios, test_tabs {
+  set_time_limit(5m)
+  play(() => {
+    (desk, id) = at_stage_three()
+    (ida, cy) = (Actor("ida", :handler), Actor("cy", :admin))
+    desk.name(id, cy)
+    requests = [
+      (desk.mia, Server.subjects.add(id, [desk.hal.id])),
+      (cy, Server.people.set_role(desk.hal.id, :member)),
+      (cy, Server.people.set_disabled(ida.id, true)),
+    ]
+
+    sent = stuck_mail_from(() => {
+      statuses = simulate(only: [], () => tasks.map_index(3, i => {
+        requests[i].0.client.post_call(requests[i].1).status()
+      }))
+
+      expect statuses == [200, 200, 200]
+    })
+
+    expect sent == mails(["admin", "bea"], id)
+  })
+}
+
+test "each spell's email outlasts an outage and a restart, unless its reader is named meanwhile"
+    with scenarios, test_tabs {
+  play(() => {
+    (desk, id) = at_stage_three()
+    set_peer("smtp", :down)
+    for role in [Role.member, Role.handler] { set_role(desk.ann, desk.hal, role) }
+    for role in [Role.member, Role.handler] { set_role(desk.bea, desk.hal, role) }
+    set_role(desk.ann, desk.hal, :member)
+    desk.name(id, desk.ann)
+    expect stuck_mail_from(() => {
+      kill()
+      start([])
+      set_peer("smtp", :ok)
+      wait(30m)
+    }) == mails(["bea", "bea"], id)
+  })
+}
+
+test "a spell is mailed exactly if it's saved, even if the server crashes or its disk fails"
+    with scenarios {
+  set_time_limit(5m)
+  play(() => {
+    desk = Desk()
+    id = file(desk.bea, "Ann", [desk.ann.id])
+    sent = stuck_mail_from(() => {
+      _ = simulate(() => desk.hal.client.post_call(Server.subjects.add_myself(id)))
+      wait(30m)
+    })
+
+    // A mail goes again if the server dies just as the relay takes it.
+    is_saved = not desk.bea.client.send(Server.stuck.list()).is_empty()
+    expect Set.of(sent).into_list() == if is_saved { mails(["bea"], id) } else { [] }
+  })
+}
+
+// ## Any steps
+// The model in routes.tests always has an eligible admin, so this one is of a desk that's short of
+// handlers. It takes the server's word for which steps are allowed, and for the accounts.
+
+type Mailbox = admin | bea | hal | ida  // Ida starts with an unused invitation.
+type Colleague = Mailbox where it != :admin
+type Which = tap | gate
+
+type Step =
+  | hold(Mailbox, Which)
+  | hear(Mailbox, Which)
+  | appeal(Which)
+  | name(Mailbox, Which)
+  | step_aside(Mailbox, Which)
+  | set_role(Colleague, Role, is_by_bea: Bool)
+  | set_disabled(Colleague, Bool, is_by_bea: Bool)
+  | ida_accepts
+  | restart
+
+type Steps = List<Step> where it.size <= 12
+
+data Model { id: Text, stage: Int, ruled: List<Mailbox>, named: List<Mailbox> = [] }
+
+fn Model.is_stuck(self, accounts: [Account]) -> Bool {
+  @ruled.size < @stage
+    and Mailbox.all.all(it => not serves(accounts, it) or @ruled.has(it) or @named.has(it))
+}
+
+fn account_of(accounts: [Account], mailbox: Mailbox) -> Account {
+  accounts.first_where(it => it.email == "{mailbox.name}@example.com") else panic("not listed")
+}
+
+fn serves(accounts: [Account], mailbox: Mailbox) -> Bool {
+  account = account_of(accounts, mailbox)
+  account.role != :member and not account.is_invited and not account.is_disabled
+}
+
+fn admins_among(accounts: [Account]) -> List<Mailbox> {
+  Mailbox.all.filter(it => serves(accounts, it) and account_of(accounts, it).role == :admin)
+}
+
+test "the lists and the emails agree with a plain model" (steps: Steps) with scenarios {
+  set_time_limit(5m)
+  compare(steps)
+}
+
+test "they agree with the model as spells begin and end in every way" with scenarios {
+  compare([
+    :hold(:hal, :tap),
+    :set_disabled(:hal, true, is_by_bea: true),
+    :name(:hal, :tap),
+    :set_role(:ida, :admin, is_by_bea: false),
+    :hear(:bea, :gate),
+    :appeal(:gate),
+    :ida_accepts,
+    :step_aside(:ida, :tap),
+    :name(:admin, :gate),
+    :set_role(:ida, :member, is_by_bea: false),
+    :restart,
+    :set_disabled(:hal, false, is_by_bea: false),
+    :hear(:hal, :gate),
+    :set_role(:hal, :member, is_by_bea: true),
+  ])
+}
+
+fn compare(steps: [Step]) {
+  play(() => {
+    (desk, since) = (Desk(), checkpoint())
+    desk.ann.client.send(Server.people.invite("Ida", "ida@example.com", :handler))
+    code = mailed_code("ida", since)
+    (tap, gate) = (desk.rejected_twice("The tap"), file(desk.mia, "The gate"))
+    desk.appeal_from(tap, 2)
+    hear(desk.ann, gate, 1)
+    desk.appeal_from(gate, 1)
+    var models: List<Model> = [
+      Model { id: tap, stage: 3, ruled: [:admin, :bea] },
+      Model { id: gate, stage: 2, ruled: [:admin] },
+    ]
+
+    for step in steps {
+      before = desk.ann.client.send(Server.people.list())
+      was_stuck = models.map(it => it.is_stuck(before))
+      sent = stuck_mail_from(() => take_step(desk, edit models, step, before, code))
+      after = desk.ann.client.send(Server.people.list())
+      var due = List<(Text, Text)>()
+      for i, model in models {
+        if was_stuck[i] or not model.is_stuck(after) { continue }
+        readers = admins_among(after).filter(it => it != actor_of(step) and not model.named.has(it))
+        due += mails(readers.map(it => it.name), model.id)
+      }
+
+      expect sent == due.sorted()
+
+      // The tap is never appealed again, so it has always waited longer.
+      for admin in admins_among(after) {
+        listed = models.filter(it => it.is_stuck(after) and not it.named.has(admin))
+        expect signed_in(admin.name).send(Server.stuck.list()).map(it => (it.id, it.stage))
+          == listed.map(it => (it.id, it.stage))
+      }
+    }
+  })
+}
+
+fn actor_of(step: Step) -> Mailbox? {
+  match step {
+    :hold(person, _) | :hear(person, _) | :step_aside(person, _) => person
+    :set_role(_, _, is_by_bea) | :set_disabled(_, _, is_by_bea) => if is_by_bea {
+      :bea
+    } else {
+      :admin
+    }
+    :appeal(_) | :name(_, _) | :ida_accepts | :restart => none
+  }
+}
+
+fn take_step(desk: Desk, edit models: List<Model>, step: Step, accounts: [Account], code: Text) {
+  actor = actor_of(step)
+  if actor is some(person) and not serves(accounts, person) { return }
+  client = if actor is some(person) { signed_in(person.name) } else { copy desk.mia.client }
+  match step {
+    :hold(person, which) | :hear(person, which) => {
+      edit model = models[Int(which)]
+      seen = Seen.of(desk.mia.client.send(Server.assigning.bench(model.id)).assignment)
+      _ = client.post_call(Server.assigning.assign(seen, account_of(accounts, person).id))
+      ruling =
+        Server.deciding.issue_findings(model.id, Seen.of(model.stage), [reject(1)], Seen.of(0))
+      if step is :hear(_, _) and client.post_call(ruling).status() == 200 {
+        model.ruled.push(person)
+      }
+    }
+    :appeal(which) => {
+      edit model = models[Int(which)]
+      appealing = Server.deciding.answer_findings(model.id, Seen.of(model.stage), [appeal(1)])
+      if client.post_call(appealing).status() == 200 { model.stage += 1 }
+    }
+    :name(person, which) => {
+      client.send(Server.subjects.add(models[Int(which)].id, [account_of(accounts, person).id]))
+      models[Int(which)].named.push(person)
+    }
+    :step_aside(person, which) => {
+      _ = client.post_call(Server.subjects.add_myself(models[Int(which)].id))
+      models[Int(which)].named.push(person)
+    }
+    :set_role(person, role, _) =>
+      _ = client.post_call(Server.people.set_role(account_of(accounts, person).id, role))
+    :set_disabled(person, is_disabled, _) =>
+      _ = client.post_call(Server.people.set_disabled(account_of(accounts, person).id, is_disabled))
+    :ida_accepts => _ = anonymous().post_call(Server.reset.set_password(code, "a-password"))
+    :restart => {
+      kill()
+      start([])
+    }
+  }
 }
