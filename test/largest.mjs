@@ -1,9 +1,9 @@
 #!/usr/bin/env node
 // Takes the largest complaint that's allowed through all three stages on the built server, with
 // every round of questions, kills that, and reads it back after a restart. Then it fills the desk
-// with 400 more.
+// with 400 more, and leaves them all stuck at once.
 import assert from "node:assert/strict";
-import { call, invited, signIn, start, stop } from "./support/server.mjs";
+import { call, invited, logged, signIn, start, stop } from "./support/server.mjs";
 
 const numbers = Array.from({ length: 20 }, (_, i) => i + 1);
 
@@ -53,11 +53,31 @@ assert.deepEqual(
   numbers.map(() => Array(6).fill(true)),
 );
 
+const members = new Map();  // by complaint
 for (let i = 0; i < 40; i++) {
   const member = await invited(ann, `member${i}`, "member");
-  for (let made = 0; made < 10; made++) await call(member, "filing/file", { written });
+  for (let made = 0; made < 10; made++) members.set((await call(member, "filing/file", { written })).result, member);
 }
 
 const { result: desk } = await call(ann, "lists/desk", {});
 assert.equal(desk.length, 400);
+
+// Ann rules on each, and its member appeals and names Bea, who then demotes everyone else.
+const bea = await invited(ann, "bea", "admin");
+const { result: accounts } = await call(ann, "people/list", {});
+const idOf = (name) => accounts.find((it) => it.email === `${name}@example.com`).id;
+const rulings = numbers.map((number) => ({ number, verdict: "rejected", reason: "No." }));
+const appeals = numbers.map((number) => ({ number, choice: { appeal: "Yes." } }));
+for (const [id, member] of members) {
+  await call(ann, "assigning/assign", { seen: { id, stage: 1, handler_id: null }, handler_id: idOf("ann") });
+  await call(ann, "deciding/issue_findings", { id, stage: 1, rulings, replied: 0 });
+  await call(member, "deciding/answer_findings", { id, stage: 1, answers: appeals });
+  await call(member, "subjects/add", { id, person_ids: [idOf("bea")] });
+}
+
+for (const stage of [1, 2, 3]) await call(bea, "people/set_role", { id: idOf(`handler${stage}`), role: "member" });
+const { result: stuck } = await call(ann, "stuck/list", {});
+assert.deepEqual(stuck.map((it) => it.id).sort(), [...members.keys()].sort());
+assert.deepEqual((await call(bea, "stuck/list", {})).result, []);
+for (const id of members.keys()) await logged(new RegExp(`No handler is eligible for a complaint \\(${id}\\)`));
 await stop();

@@ -24,7 +24,7 @@ export async function stop() {
   await once(server, "close");
 }
 
-async function logged(pattern) {
+export async function logged(pattern) {
   for (let tries = 0; tries < 600 && !pattern.test(log); tries++) await sleep(50);
   assert.match(log, pattern);
   return log.match(pattern);
