@@ -136,13 +136,31 @@ pub fn State.complaint_to_assign(self, tx: saved_state.Tx, id: Str) -> Complaint
 
 // ## Stuck complaints
 
+// Claims judge the code below by these two.
+pub spec fn State.has_no_hearer(self, id: Text) -> Bool {
+  @complaints.row(id) is some(filed) and @nobody_can_hear(filed)
+}
+
+spec fn State.nobody_can_hear(self, filed: Complaint) -> Bool {
+  any point in filed.points { point.findings.size == point.appeals.size }
+    and every person_id: Text {
+      if @handlers.has(person_id) { filed.conflict_of(person_id) is not none }
+    }
+}
+
 pub fn State.is_stuck(self, filed: Complaint) -> Bool {
+  claim result == @nobody_can_hear(filed)
+
   filed.phase() == :awaiting_findings
     and @handlers.all().keys().all(it => filed.conflict_of(it) is not none)
 }
 
 // Those that the user can open, starting with the one that has waited longest at its stage.
 pub fn State.stuck_complaint_ids(self, user: User) -> List<Text> {
+  claim every id: Text {
+    result.has(id) == (@is_open_to(user.id, user.role, id) and @has_no_hearer(id))
+  }
+
   @complaints.all_by(it => it.waiting_since).keys().filter(id => {
     @complaints.get(id) is some(filed) and may_open(filed, user.id, user.role) and @is_stuck(filed)
   })
@@ -150,10 +168,17 @@ pub fn State.stuck_complaint_ids(self, user: User) -> List<Text> {
 
 // Those that are stuck, but that this person could hear if they were serving. Some may name the
 // caller, so these ids are only for choosing whom to tell.
-pub fn State.ids_stuck_without(self, person_id: Str) -> List<Text> {
-  @complaints.all_by(it => it.waiting_since).keys().filter(id => {
+pub fn State.ids_stuck_without(self, person_id: Str) -> Set<Text> {
+  claim every id: Text {
+    result.has(id)
+      == (@has_no_hearer(id)
+        and @complaints.row(id) is some(it)
+        and it.conflict_of(person_id) is none)
+  }
+
+  Set.of(@complaints.all_by(it => it.waiting_since).keys().filter(id => {
     @complaints.get(id) is some(filed) and filed.conflict_of(person_id) is none and @is_stuck(filed)
-  })
+  }))
 }
 
 // ## Asking, ruling, answering and stepping aside

@@ -68,6 +68,8 @@ export mutation answer_findings(
       and every answer in answers { steps.saves_answer(was, now, answer, tx.now) }
   }
 
+  claim if succeeds { stuck.reports_new_spells(old db, db) }
+
   filed = db.complaint_as_member(tx, id)
   stage.check_unchanged(filed.stage(), message: moved_on)
   if filed.phase() != :awaiting_answers {

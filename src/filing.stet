@@ -41,6 +41,8 @@ Filing is backend.Change {
         }
     }
 
+    claim if succeeds { stuck.reports_new_spells(old db, db) }
+
     check_pace(db, user, tx.now)
     points = @written.points.map(it => Point { grievance: it.grievance, remedy: it.remedy })
     if not (1 <= points.size <= max_points) {

@@ -14,10 +14,14 @@ import server/members
 import server/password_reset
 import server/private_rows
 import server/saved_state
+import ./deciding
+import ./filing
 import ./people
 import ./privacy
 import ./routes
 import ./state { database }
+import ./stuck
+import ./subjects
 
 // Only `read_notes` can give out saved working notes, and it does so only to their author. The
 // rules look inside too, to see that none has been rewritten, but they return nothing.
@@ -30,6 +34,16 @@ claim never uses members.set_role except [people.Invitation.save, people.set_rol
 
 claim never uses members.disable except [people.set_disabled]
 claim never uses members.enable except [people.set_disabled]
+
+// Each of these claims to tell the admins only of a complaint that it has just left stuck.
+claim never uses stuck.tell_admins except [
+  filing.Filing.save,
+  deciding.answer_findings,
+  subjects.add,
+  subjects.add_myself,
+  people.set_role,
+  people.set_disabled,
+]
 
 fn main() {
   system.private_file_modes()  // so that this machine's other users can't read what it saves

@@ -87,6 +87,8 @@ Invitation is backend.Change {
 }
 
 export mutation set_role(admin: Staff, edit db: State, edit tx: Tx, id: Text, role: Role) {
+  claim if succeeds { stuck.reports_new_spells(old db, db) }
+
   (was, was_serving) = (tx.members.get(id), db.handlers.has(id))
   members.set_role(edit tx, id, role.rank(), members.as_staff(admin), database)
   db.update_handlers(tx, id)
@@ -102,6 +104,8 @@ export mutation set_disabled(
   id: Text,
   is_disabled: Bool,
 ) {
+  claim if succeeds { stuck.reports_new_spells(old db, db) }
+
   (was, was_serving) = (tx.members.get(id), db.handlers.has(id))
   if is_disabled {
     members.disable(edit tx, id, members.as_staff(admin), database)

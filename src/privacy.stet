@@ -1,7 +1,7 @@
 // Proves that no call gives a secret away, even by how it refuses. Each proof asks, changes the
 // secret and asks again. Nothing calls this code.
 import calls { Seen }
-import server/backend { Now, Tx, User }
+import server/backend { Now, Staff, Tx, User }
 import server/backend_uploads { SavedFile }
 import server/members { Member }
 import server/private_rows { Private }
@@ -18,6 +18,7 @@ import ./letter { Letter }
 import ./lists { Summary }
 import ./notes { ShownNote }
 import ./state { Note, State }
+import ./stuck
 import ./subjects
 
 // Every way to read one complaint. Add a case for each new one.
@@ -180,5 +181,19 @@ pub fn notes_change_no_list(
   before = outcome(() => (lists.mine(user, db, now), lists.desk(user, db, now)))
   db.put_notes(id, written)
   after = outcome(() => (lists.mine(user, db, now), lists.desk(user, db, now)))
+  proof_only(identical(before, after))
+}
+
+pub fn notes_change_no_warning(
+  admin: Staff,
+  edit db: State,
+  id: Text,
+  written: Private<List<Note>>,
+) -> ProofOnly<Bool> fails nothing {
+  claim result
+
+  before = outcome(() => stuck.list(admin, db))
+  db.put_notes(id, written)
+  after = outcome(() => stuck.list(admin, db))
   proof_only(identical(before, after))
 }

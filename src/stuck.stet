@@ -10,6 +10,20 @@ pub data StuckComplaint { key id: Text, title: Text, stage: Int }
 
 // The one that has waited longest at its stage comes first. Any that names the admin is left out.
 export query list(admin: Staff, db: State) -> List<StuckComplaint> {
+  spec viewer = User.of_staff(admin)
+  claim succeeds and every id: Text {
+    result.any(it => it.id == id)
+      == (db.is_open_to(viewer.id, viewer.role, id) and db.has_no_hearer(id))
+  }
+
+  // No row tells an admin of a complaint about them, or calls for a handler who isn't needed.
+  claim succeeds and every row in result {
+    db.saved_complaint(row.id) is some(saved)
+      and not saved.subject_ids.has(viewer.id)
+      and saved.phase() == :awaiting_findings
+      and (row.title, row.stage) == (saved.title, saved.stage())
+  }
+
   user = User.of_staff(admin)
   db.stuck_complaint_ids(user).map(id => {
     filed = db.open_complaint(user, id)
@@ -20,6 +34,14 @@ export query list(admin: Staff, db: State) -> List<StuckComplaint> {
 // ## Email
 // Only the change that begins a spell of being stuck sends one, so nothing has to record it.
 
+// The admins were told once of each complaint that has become stuck, and not of any other.
+pub spec fn reports_new_spells(before: State, after: State) -> Bool {
+  every id: Text {
+    is_new = after.has_no_hearer(id) and not before.has_no_hearer(id)
+    tell_admins(id: id).calls.size == if is_new { 1 } else { 0 }
+  }
+}
+
 // Call this once a complaint has been saved, if it's new, or its stage or subjects have changed.
 pub fn announce(db: State, edit tx: Tx, id: Str, was: Complaint?, now: Complaint) {
   was_stuck = was is some(earlier) and db.is_stuck(earlier)
@@ -29,11 +51,31 @@ pub fn announce(db: State, edit tx: Tx, id: Str, was: Complaint?, now: Complaint
 // Call this once the list of handlers has been updated, with whether this person was on it.
 pub fn announce_departure(db: State, edit tx: Tx, person_id: Str, was_serving: Bool) {
   if not was_serving or db.handlers.has(person_id) { return }
-  for id in db.ids_stuck_without(person_id) { tell_admins(db, edit tx, id) }
+  ids = db.ids_stuck_without(person_id)
+  for id in ids {
+    invariant every other: Text {
+      tell_admins(id: other).calls.size
+        == if ids.has(other) and not _rest.has(other) { 1 } else { 0 }
+    }
+
+    tell_admins(db, edit tx, id)
+  }
 }
 
 // An admin whom the complaint names mustn't learn that it exists, even if that leaves nobody.
 fn tell_admins(db: State, edit tx: Tx, id: Str) {
+  claim notices.tell.calls.size == 1
+  claim before notices.tell(then, told_id, news, reader_ids) {
+    told_id == id and news == :stuck and reader_ids.all_distinct(it => it) and every it: Text {
+      reader_ids.has(it)
+        == (db.handlers.has(it)
+          and then.members.get(it) is some(account)
+          and account.role >= 5
+          and not account.disabled
+          and db.is_open_to(account.id, account.role, id))
+    }
+  }
+
   admin_ids = db.handlers.all().keys().filter(it => {
     account = tx.members.get(it) else panic("no account is ever deleted")
     account.role >= Role.admin.rank() and db.may_be_told(account, id)

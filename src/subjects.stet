@@ -17,6 +17,8 @@ export mutation add(edit db: State, edit tx: Tx, id: Text, person_ids: List<Text
       }
   }
 
+  claim if succeeds { stuck.reports_new_spells(old db, db) }
+
   filed = db.complaint_as_member(tx, id)
   if person_ids.is_empty() { fail calls.invalid("Choose someone to name.") }
   shut_out(edit db, edit tx, id, filed, with_namesakes(db, tx.user_id, person_ids))
@@ -31,6 +33,8 @@ export mutation add_myself(edit db: State, edit tx: Tx, id: Text) {
           == (was.subject_ids.has(person_id) or person_id == tx.user_id)
       }
   }
+
+  claim if succeeds { stuck.reports_new_spells(old db, db) }
 
   filed = db.complaint_to_leave(tx, id)
   shut_out(edit db, edit tx, id, filed, [tx.user_id])
