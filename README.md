@@ -1,6 +1,6 @@
 # Appeal Point by Point
 
-A complaints desk for an association, written in Stet. A member writes a complaint as numbered points, each with the remedy they want, and can add evidence. A handler upholds or rejects every point, and can first put questions to the member, on the record. The member accepts some findings and appeals others, and only those move up, each time to someone new, as far as a third and final stage. One outcome letter gives the latest finding on every point. NOTES.md has the rules.
+A complaints desk for an association, written in Stet. A member writes a complaint as numbered points, each with the remedy they want, and can add evidence. A handler upholds or rejects every point, and can first put questions to the member, on the record. The member accepts some findings and appeals others, and only those move up, each time to someone new, as far as a third and final stage. One outcome letter gives the latest finding on every point. If nobody is eligible to hear a complaint, it's stuck, and the admins are told by email and on the People page. NOTES.md has the rules.
 
     stet build
     SMTP=log ADMIN_NAME=Ann ADMIN_EMAIL=ann@example.com ADMIN_PASSWORD=… tmp/main
@@ -13,6 +13,7 @@ To check it, run `stet prove --thorough` and `stet test --thorough --scripts`, w
 - **A blameless namesake is shut out too.** A name can't settle who was meant, so naming someone names everyone else who then has that name. Someone who joins later, or whose name is spelled another way, isn't named, even if it looks the same.
 - **The rules hold for accounts, and not people.** An admin who is named can still invite a second address of their own as a handler and read the complaint from there, demote its handler, or disable its member. The check on an admin is that each such change is emailed to the other serving handlers and admins, and to the person concerned. That needs mail to be working, and someone to read it.
 - A member can narrow who hears their complaint by naming handlers, and nobody checks a name.
+- **No admin is told of a stuck complaint that names them all,** since none may learn that it exists. That's so of any complaint that's stuck as soon as it's filed.
 - Every limit is per account, so someone with many addresses can fill the disk, or slow the desk with complaints that nobody can remove.
 
 ## What's proved
@@ -36,7 +37,7 @@ The proofs are about the server. They take Stet's word for how rows are stored a
 - Anyone else who tries its id, to read it or to change it, gets the same refusal as if it didn't exist. For adding evidence, that's only tested.
 - A member's list has exactly the complaints that they made, and a handler's desk exactly the others that don't name them. The order, that none comes twice, and what each row says beyond its reference are only tested.
 - A search for anyone else's whole name offers them or a namesake. Each person is offered under their own name, marked as a handler exactly when one of that name is serving, other than the searcher. Finding a name by part of it or in another case, that it comes once, and how many have it are only tested.
-- No query about a complaint, and neither list, depends on anyone else's working notes. No code can give out a saved note except to its author.
+- No query about a complaint, and no list of complaints, depends on anyone else's working notes. No code can give out a saved note except to its author.
 - A notice about a complaint is mailed only to the address of an account that isn't disabled, and that could open the complaint when it was checked, just before sending.
 
 **What a request does:**
@@ -47,6 +48,11 @@ The proofs are about the server. They take Stet's word for how rows are stored a
 - A complaint counts as closed exactly when every point is accepted or has its third finding.
 - Whoever may open a complaint gets its case file, with each point's number, words, standing, verdicts, reasons and appeals, and its questions with their replies, marked late exactly when they took 7 days or more. The questions' order, dates and "No reply" are only tested. They get every handler too, marked eligible exactly when nothing bars them.
 - They get the letter once every point has a finding. It has every point in order, with its words and standing, and its latest finding's stage, handler, verdict, remedy and reason. It's final exactly when every point is settled. Its date is only tested.
+
+**Stuck complaints:**
+- An admin's list has exactly the complaints that await findings, that nobody on the list of handlers is eligible for, and that don't name that admin, each with its title and stage. The order, and that none comes twice, are only tested.
+- Filing, answering, naming, stepping aside, setting a role, and disabling or enabling each report a complaint once if that request left it stuck and it wasn't before, and report no other. Nothing else uses that report. That no other request can leave a complaint stuck is only tested.
+- A report is for exactly the serving admins who can open the complaint, once each. That it queues one email for each but the one who acted is only tested, as are its words and its delivery.
 
 **The emails about accounts:**
 - Given an account as it was and as it is, there's something to report exactly when it's a new handler or admin, or its role or disabling has changed.
@@ -63,18 +69,19 @@ Two rules are checked at each change, and aren't proved: that the list of handle
 - That no other reply, count or reference tells a subject that a complaint exists, tells someone who was named later what became of it, or tells anyone that a note exists. How long replies take, and when a screen refreshes, aren't compared.
 - That a fair complaint, name, note or file is accepted, and that a complaint can be released or taken over.
 - Whole complaints, against a plain model, while people are named, demoted and restored, questions are asked and days pass.
+- Which complaints are stuck and who is emailed, against a second plain model, as people rule, are named, and come and go.
 - Any series of changes to accounts, with or without complaints, against the emails that are due.
 - Dates, including how questions move the due date, who is due a notice and what it says, that one goes when 7 days end with no reply, the case file's names, accounts, and the limits on complaints, notes and files.
-- That the lists open with hundreds of the largest complaints, and that a member's largest requests are answered quickly. The desk still reads every complaint, which takes about 0.1 s for 700 of the largest when new, and as long again for 40 that have had every finding, question and reply at full length.
+- That the lists open with hundreds of the largest complaints, and that a member's largest requests are answered quickly. The desk still reads every complaint, which takes about 0.1 s for 700 of the largest when new, and as long again for 40 that have had every finding, question and reply at full length. The People page, and demoting or disabling a handler, read only those that await findings, which takes under 0.1 s for 400 of the largest.
 - People acting at once, lost replies and crashes. An email can go twice if the server dies just as the relay takes it.
 - All of the page, including the letter's wording, and that a form sends what was chosen.
 
 Nothing is hidden from whoever can read the server's disk.
 
 ## Reading the code
-Start with src/point.stet, src/round.stet and src/complaint.stet, which are the procedure. src/state.stet and src/changes.stet have the rules for saved data, and src/access.stet says who may see and do what. src/steps.stet and src/privacy.stet are only for proofs. src/names.stet says which names are the same, src/notices.stet mails people about complaints, and src/alerts.stet about accounts. The other files in src/ export what the screens in site/src/ call, and share/ has the types that both sides use.
+Start with src/point.stet, src/round.stet and src/complaint.stet, which are the procedure. src/state.stet and src/changes.stet have the rules for saved data, and src/access.stet says who may see and do what. src/steps.stet and src/privacy.stet are only for proofs. src/names.stet says which names are the same, src/notices.stet mails people about complaints, and src/alerts.stet about accounts. src/stuck.stet tells the admins when nobody can hear a complaint. The other files in src/ export what the screens in site/src/ call, and share/ has the types that both sides use.
 
-The page uses Stet's look, data_table, uploads, combobox, dialog, menus, toasts and icons. The map of stages isn't a data_table, since it's a drawing with arrows between its stops, and has nothing to sort or filter. A complaint isn't split into tabs, since a handler needs the points, the evidence and their notes in view together. Questions are written in a part that folds, and not in a dialog, which would cover the points that they're about.
+The page uses Stet's look, data_table, uploads, combobox, dialog, menus, toasts and icons. The map of stages isn't a data_table, since it's a drawing with arrows between its stops, and has nothing to sort or filter. Nor are the stuck complaints, which are lines of a warning, in a fixed order. A complaint isn't split into tabs, since a handler needs the points, the evidence and their notes in view together. Questions are written in a part that folds, and not in a dialog, which would cover the points that they're about.
 
 ## Putting it online
 For a hosting service, run `stet release --verify --target x86_64-linux-gnu` and then `stet deploy docker`, which adds a Dockerfile and out/backup. Ship everything in out/, and give it these settings. `stet doc DEPLOY BACKUPS` has the rest.
