@@ -19,6 +19,8 @@ To check it, run `stet prove --thorough` and `stet test --thorough --scripts`, w
 ## What's proved
 The proofs are about the server. They take Stet's word for how rows are stored and for who is signed in. Most say nothing of a call that panics, and none of one that runs out of time or memory. Such a call saves nothing and gets an error.
 
+A handler or an admin is *serving* unless they're disabled or their invitation is unused. The proofs go by the server's own list of who is serving. That this list follows the accounts isn't proved (see "What's checked at run time").
+
 **What can be saved,** by any mutation, including one that's added later:
 - No point has two findings by one account. That's part of a point's type, so it's also checked whenever one is made or loaded.
 - A point that's accepted or finally decided never changes, and no complaint, point, subject, question, reply, finding, appeal, file, working note or person's name is reworded or removed.
@@ -26,44 +28,44 @@ The proofs are about the server. They take Stet's word for how rows are stored a
 - Only the handler who has a complaint rules on it, in their own name, on every point that awaits a finding. They lose it when they rule or are named.
 - Only the handler who has a complaint asks about it, in their own name, on points that await a finding, and twice a stage at most. Only its member replies, once, to the latest round, and before that stage's findings.
 - A stage gets no findings and no new round until its latest round has a reply or is 7 days old.
-- A complaint is only given to someone on the list of handlers, and never to its member, to someone it names, or to someone who has ruled on a point that's still in dispute. None of those three can assign it, and nor can an ordinary member. But its member can narrow the choice by naming handlers, and any admin by changing roles.
-- Until it's overdue, only its handler or an admin can reassign it, unless that handler is no longer on the list. Working out the due date is only tested.
+- A complaint is only given to a serving handler, and never to its member, to someone it names, or to someone who has ruled on a point that's still in dispute. None of those three can assign it, and nor can an ordinary member. But its member can narrow the choice by naming handlers, and any admin by changing roles.
+- Until it's overdue, only its handler or an admin can reassign it, unless that handler is no longer serving. Working out the due date is only tested.
 - Only its member accepts, appeals, names someone else or adds evidence, and a closed complaint takes no evidence. It never names its own member.
 - When a member names someone, everyone else who then has that name is named too. Which spellings count as the same name is only tested, here and below.
 - Nobody changes a complaint that names them. A working note is only added by its author, who is a handler, and neither the complaint's member nor named in it.
 
 **Who can see what,** for each query that there is today:
-- A complaint's case file, letter, evidence and list of handlers go only to its member and to handlers, and never to someone it names. A download is one of that complaint's own files.
+- A complaint's case file, letter, evidence and list of eligible handlers go only to its member and to handlers, and never to someone it names. A download is one of that complaint's own files.
 - Anyone else who tries its id, to read it or to change it, gets the same refusal as if it didn't exist. For adding evidence, that's only tested.
 - A member's list has exactly the complaints that they made, and a handler's desk exactly the others that don't name them. The order, that none comes twice, and what each row says beyond its reference are only tested.
-- A search for anyone else's whole name offers them or a namesake. Each person is offered under their own name, marked as a handler exactly when one of that name is serving, other than the searcher. Finding a name by part of it or in another case, that it comes once, and how many have it are only tested.
+- A search for anyone else's whole name offers that name. It's marked "Handler" exactly when someone who has it, other than the searcher, is serving. Finding a name by part of it or in another case, that it comes once, and how many have it are only tested.
 - No query about a complaint, and no list of complaints, depends on anyone else's working notes. No code can give out a saved note except to its author.
-- A notice about a complaint is mailed only to the address of an account that isn't disabled, and that could open the complaint when it was checked, just before sending.
 
 **What a request does:**
 - A new complaint is saved with its title and points as they were written. Everyone but the member who has a name that's picked, then or later, is saved as named. So is a handler who steps aside, and nobody else is.
-- An eligible handler can always give a complaint that awaits findings and has no handler to any eligible handler.
-- Findings and answers are accepted exactly when the right person sends, for the present stage, one for each point that awaits one. Findings also need there to be no open round, and the right count of replies, which the page gets with the case file. Each verdict, remedy, reason, acceptance and appeal is saved as it was sent, on the point that it was sent for.
+- If a complaint awaits findings and hasn't been taken, or has been released, any eligible handler can take it or give it to another. That they can when its handler has been demoted or disabled is only tested.
+- Findings and answers are accepted exactly when the right person sends, for the present stage, one for each point that awaits one. Findings have two more conditions: no round is open, and the handler's page has counted every reply. Each verdict, remedy, reason, acceptance and appeal is saved as it was sent, on the point that it was sent for.
 - A round is accepted exactly when the complaint's handler sends it for the present stage and the next round, with none open and one left, and it has one question each on one or more points that await a finding. A reply is accepted exactly when the member sends it for the latest round, before any other reply or findings, and it covers just that round's questions. Both are saved as they were sent, and neither changes any point.
 - A complaint counts as closed exactly when every point is accepted or has its third finding.
-- Whoever may open a complaint gets its case file, with each point's number, words, standing, verdicts, reasons and appeals, and its questions with their replies, marked late exactly when they took 7 days or more. The questions' order, dates and "No reply" are only tested. They get every handler too, marked eligible exactly when nothing bars them.
-- They get the letter once every point has a finding. It has every point in order, with its words and standing, and its latest finding's stage, handler, verdict, remedy and reason. It's final exactly when every point is settled. Its date is only tested.
+- Whoever may open a complaint gets its case file, with each point's number, words, standing, verdicts, reasons and appeals, and its questions with their replies, marked late exactly when they took 7 days or more. The questions' order, dates and "No reply" are only tested.
+- Whoever may open it gets the list of serving handlers, each marked eligible exactly when nothing bars them.
+- Whoever may open it gets the letter once every point has a finding. It has every point in order, with its words and standing, and its latest finding's stage, handler, verdict, remedy and reason. It's final exactly when every point is settled. Its date is only tested.
+- An admin's list of stuck complaints has exactly those that await findings, have no serving handler who is eligible, and don't name that admin, each with its title and stage. The order, and that none comes twice, are only tested.
 
-**Stuck complaints:**
-- An admin's list has exactly the complaints that await findings, that nobody on the list of handlers is eligible for, and that don't name that admin, each with its title and stage. The order, and that none comes twice, are only tested.
-- Filing, answering, naming, stepping aside, setting a role, and disabling or enabling each report a complaint once if that request left it stuck and it wasn't before, and report no other. Nothing else uses that report. That no other request can leave a complaint stuck is only tested.
-- A report is for exactly the serving admins who can open the complaint, once each. That it queues one email for each but the one who acted is only tested, as are its words and its delivery.
-
-**The emails about accounts:**
-- Given an account as it was and as it is, there's something to report exactly when it's a new handler or admin, or its role or disabling has changed.
-- The list of readers has the other serving handlers and admins, and the person concerned unless their invitation is unused, once each, and never the admin who acted.
-- Neither that list nor an email's words depend on any complaint.
-- Only the admins' three mutations can invite someone, set a role, or disable or enable an account, apart from ADMIN_EMAIL's. That they queue an email for each reader is only tested, as are its words and its delivery.
+**Who is emailed.** The proofs cover the choice of whom to tell. None says that an email is then queued, is worded rightly, or arrives just once. Those are only tested, and REVIEWS.md has cases in which one is lost or repeated.
+- An email about a complaint goes only to an account that isn't disabled, and that could open the complaint just before it was sent.
+- When a request leaves a complaint newly stuck, the server sets out to tell the admins once. It doesn't for any other complaint. That's proved for filing, answering, naming, stepping aside, setting a role, and disabling or enabling. That no other request can leave a complaint stuck is only tested.
+- Those whom it picks are exactly the serving admins who can open the complaint, once each. Leaving out the one who acted is only tested.
+- A change to an account calls for an email exactly when it adds a handler or an admin, changes a role, or disables or enables the account. That each request passes on the account as it was before is only tested.
+- Those picked for that email are the other serving handlers and admins, and the person concerned unless their invitation is unused, once each. The admin who acted never is. Neither who is picked nor the email's words depend on any complaint.
+- Nothing but the admins' three requests, and ADMIN_EMAIL, can invite someone, set a role, or disable or enable an account.
 
 ## What's checked at run time
 Every rule about what can be saved, but for the one on namesakes, is also checked at each change. Before a new release starts on older data, it checks that each complaint's points are in step, that its handler can hear it, and that it doesn't name its member.
 
-Two rules are checked at each change, and aren't proved: that the list of handlers follows the accounts, and that only an admin sets someone else's name.
+Two rules are checked, and aren't proved:
+- Only an admin sets someone else's name.
+- A person's place on the list of serving handlers agrees with their account. That's checked whenever their role is set, or they're put on the list or taken off it. That the list is updated when someone is disabled, is enabled or accepts an invitation is only tested.
 
 ## What's only tested
 - That no other reply, count or reference tells a subject that a complaint exists, tells someone who was named later what became of it, or tells anyone that a note exists. How long replies take, and when a screen refreshes, aren't compared.
@@ -73,7 +75,7 @@ Two rules are checked at each change, and aren't proved: that the list of handle
 - Any series of changes to accounts, with or without complaints, against the emails that are due.
 - Dates, including how questions move the due date, who is due a notice and what it says, that one goes when 7 days end with no reply, the case file's names, accounts, and the limits on complaints, notes and files.
 - That the lists open with hundreds of the largest complaints, and that a member's largest requests are answered quickly. The desk still reads every complaint, which takes about 0.1 s for 700 of the largest when new, and as long again for 40 that have had every finding, question and reply at full length. The People page, and demoting or disabling a handler, read only those that await findings, which takes under 0.1 s for 400 of the largest.
-- People acting at once, lost replies and crashes. An email can go twice if the server dies just as the relay takes it.
+- People acting at once, lost replies and crashes. An email can go twice if the server dies, or the connection drops, just as the relay takes it.
 - All of the page, including the letter's wording, and that a form sends what was chosen.
 
 Nothing is hidden from whoever can read the server's disk.
