@@ -30,3 +30,29 @@ I saw each of these. The first four are gaps that README.md or NOTES.md names.
 - **Whoever is appointed to hear a stuck complaint isn't told of it.** When Ida set her password, the admins' warning went, and she got no email about the complaint. Ann, who had ruled on it, couldn't assign it to her. So it can go on waiting, with no warning on People.
 - **"Name someone" drops a name that's typed but not picked.** With Hal picked and "ida" typed in full, "Name them" names only Hal, and closes with no warning. The form for a new complaint asks first.
 - **Some pictures are refused with "Choose a picture or a PDF."** That's so of files that begin as HEIC, AVIF or TIFF do, which phones and scanners make. Nothing says that only PNG, JPEG, GIF and WebP are taken.
+
+## 2027-01-08, a second review, at 68fd0e5
+One new bug, which loses unsent work. This review looked where the first didn't. The code hasn't changed since, so the three bugs above are still open.
+
+**Tried on the built server, partly from Chromium:** Back and Forward between two complaints with findings half written; two tabs with a draft each; changing and resetting a password; Back after signing out; what a subject's open desk receives as the complaint is filed and taken (nothing); an upgrade from 5cca855 with a stuck complaint, drafts and an old page still open; a second server on the same data, and data that's cut short (both refuse to start); a relay that refuses or hangs on one reader (the others' mail isn't held up); 12 odd addresses; 60,000 accounts (a search took 0.2 s); 10 MB of evidence at 60 KB/s, and an upload overtaken by the closing answer; printing a letter of 101 pages, also in dark mode; a phone's width; and browsers set to Arabic, German and Thai.
+
+**Tried in scenes:** a session that expires with a draft unsent; evidence after a restart and 20 days; and an upload whose reply is lost.
+
+**Not tried:** a backup and restore, since `stet deploy docker` needs a tool that wasn't installed.
+
+### Bugs
+1. **An unsent complaint or unsent findings are erased when the session ends, though nobody has signed out.**
+   - Input: Mia signs in on her own computer. 28 days later she starts a complaint and closes the tab. It's still there when she looks 36 hours later. A day after that she opens the site, is asked to sign in, and does. Nobody else uses the browser.
+   - Right: her complaint is back in the form. NOTES.md says that unsent complaints, questions, replies, findings and answers "are kept on the device, and erased at sign-out". She never signed out, and couldn't know that her session was about to end.
+   - Seen, in a scene: the form is empty, and the words can't be got back. The page says only "Your last change may not have been saved before you left. Please check." A session ends 30 days after its sign-in, even if it was used the day before, so this catches anyone whose writing spans that day. A handler has 14 days for findings.
+   - Also seen, in Chromium: Hal had findings half written on two complaints, closed the tab, and changed his password from another session. When he signed in again, both were gone. Mia lost a draft complaint by resetting her password and pressing "Sign in with it".
+
+### For the owner to decide
+I saw each of these. The first three are gaps that README.md or NOTES.md names.
+- **A member can drop a handler whose questions she dislikes, and pick the next.** Ida asked a question, and Mia named her. With Sam already named, only Ann was left to hear it. Ida lost the complaint with no email, and nobody can undo a name.
+- **Nobody is told that a complaint has lost its handler, unless it's then stuck.** Ann disabled Hal while he had one. Ida was eligible, and was emailed only about Hal's account. It waits until a handler happens to look.
+- **One mailbox is enough to get round the limits on an account, and to complain in another member's name.** `eve+0@` to `eve+7@example.com` each joined as "Mia", and together made 80 complaints at once. Ida got 80 emails, and none of the complaints can be removed. The case file says only "Mia", so even an admin can't tell from it which account made it.
+- **An email about a complaint is dropped at once if its reader's mailbox is full.** The relay answered `552 5.2.2 mailbox full` to the email about Mia's questions, and the server gave up after that one try, saying so only in its log. Her 7 days run anyway, and the handler may then rule on "No reply". It's worth settling with the first review's bug 2.
+- **Typing a whole name and pressing Enter can pick someone else.** Sam Lee is a member and Sam Leeson a handler. In "Name someone", "Sam Lee" and Enter picked Sam Leeson, and a second Enter named him for good. The wrong name is shown between the two presses.
+- **"Sign out" erases unsent work without asking.** NOTES.md says that it's erased, but the page doesn't, while removing a single point asks first.
+- **An invitation that's disabled and then enabled is dead.** Its link says that it has expired, "Forgot your password?" sends nothing, and joining is refused. The person has to ask an admin to invite them again.
