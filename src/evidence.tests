@@ -1,15 +1,15 @@
 import test_tabs { css }
-import server/scenarios { anonymous }
+import server/scenarios { anonymous, stored_rows }
 import ./cast { Actor, Cast, naming }
 import ./complaint { accept, reject }
 import ./filing
 import ./main { play }
 
-pub fn attaching(id: Str, text: Str) -> calls.ExportCall<()> {
+pub fn attaching(id: Str, bytes: [u8], name: Str = "receipt.pdf") -> calls.ExportCall<()> {
   file = calls.Upload<10_000_000> {
-    client_file_name: "receipt.pdf",
+    client_file_name: name,
     client_content_type: "application/pdf",
-    bytes: text.bytes,
+    bytes,
   }
 
   Server.evidence.add(id, file)
@@ -72,5 +72,60 @@ test "a browser doesn't cache a PDF, since its reader may be named later" with s
     cast.ann.client.send(attaching(cast.id, "%PDF-1.4"))
     expect cast.hal.client.get("/evidence/{cast.id}/1").header("cache-control")
       == "private, no-store"
+  })
+}
+
+// ## Names
+
+type Format = pdf | png | jpeg | gif | webp
+
+fn sample(format: Format) -> List<u8> {
+  match format {
+    :pdf => concat(["%PDF-1.4\r\necho hello\r\n"])
+    :png => concat([[0x89], "PNG\r\n\u{1a}\n and more"])
+    :jpeg => concat([[0xff, 0xd8, 0xff, 0xe0], " and more"])
+    :gif => concat(["GIF89a and more"])
+    :webp => concat(["RIFF1234WEBPVP8 and more"])
+  }
+}
+
+// Returns the name that a browser would save a file under, and its bytes.
+fn download(reader: Actor, id: Str, number: Int) -> (Text, List<u8>) {
+  reply = reader.client.get("/evidence/{id}/{number}")
+  disposition = reply.header("content-disposition")
+  encoded = disposition.cut_text("filename*=UTF-8''").1 else panic("it has no name")
+  (encoded.percent_decode() else panic("its name isn't UTF-8"), reply.bytes())
+}
+
+test "a file is listed and downloaded under a name that ends as its real kind does"
+    with scenarios, test_tabs {
+  play(() => {
+    cast = Cast()
+    files: List<(Format, Text, Text)> = [
+      (:pdf, "receipt.pdf.bat", "receipt.pdf.bat.pdf"),
+      (:pdf, "receipt.html", "receipt.html.pdf"),
+      (:pdf, "receipt", "receipt.pdf"),
+      (:pdf, "Scan.PDF", "Scan.PDF"),
+      (:pdf, "receipt\u{202e}fdp.bat", "receiptfdp.bat.pdf"),
+      (:pdf, "r".repeat(251) + ".bat", "r".repeat(251) + ".bat.pdf"),
+      (:pdf, "קבלה\u{200f}.p\u{2066}df", "קבלה.pdf"),
+      (:png, "photo.pdf", "photo.pdf.png"),
+      (:jpeg, "gate.jpeg", "gate.jpeg"),
+      (:jpeg, "gate.jfif", "gate.jfif.jpg"),
+      (:gif, "gategif", "gategif.gif"),
+      (:webp, "gate.webp ", "gate.webp .webp"),
+    ]
+
+    for (format, sent, _) in files {
+      cast.ann.client.send(attaching(cast.id, sample(format), sent))
+    }
+
+    expect cast.open_as(cast.hal).texts(css(".exhibit a")) == files.map(it => it.2)
+    for i, (format, _, shown) in files {
+      expect download(cast.hal, cast.id, i + 1) == (shown, sample(format))
+    }
+
+    // The record has the name that was sent, so a file from an earlier release is no different.
+    expect stored_rows("exhibits").count(it => it.value.contains(`"receipt.html"`)) == 1
   })
 }
