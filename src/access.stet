@@ -50,6 +50,11 @@ pub fn State.exhibits_of(self, user: User, id: Str) -> List<Exhibit> {
     }
   }
 
+  // No other function gives out a saved file, so none can be listed or sent in disguise.
+  claim if succeeds {
+    every exhibit in result { file_names.is_truly_named(exhibit.file) }
+  }
+
   _ = @open_complaint(user, id)
   rows = @exhibits.all().under(id).to_list()
   prove every row in rows { @exhibits.row(row.0) == row.1 }

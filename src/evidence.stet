@@ -11,6 +11,11 @@ const max_exhibits = 20
 
 export query list(user: User, db: State, id: Text) -> List<ShownExhibit> {
   claim succeeds == db.is_open_to(user.id, user.role, id)
+  claim if succeeds {
+    db.exhibits_of(user, id) returns listed
+      and result.size == listed.size
+      and every i, shown in result { shown.number == i + 1 and shown.name == listed[i].file.name }
+  }
 
   exhibits = db.exhibits_of(user, id)
   List.filled_by(exhibits.size, i => ShownExhibit {

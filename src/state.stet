@@ -13,6 +13,7 @@ import server/store
 import ../share/wording { NoteText }
 import ./changes
 import ./complaint { Complaint }
+import ./file_names
 import ./names { Names, name_key }
 import ./roles { Role }
 
