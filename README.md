@@ -14,6 +14,7 @@ To check it, run `stet prove --thorough` and `stet test --thorough --scripts`, w
 - **The rules hold for accounts, and not people.** An admin who is named can still invite a second address of their own as a handler and read the complaint from there, demote its handler, or disable its member. The check on an admin is that each such change is emailed to the other serving handlers and admins, and to the person concerned. That needs mail to be working, and someone to read it.
 - A member can narrow who hears their complaint by naming handlers, and nobody checks a name.
 - **No admin is told of a stuck complaint that names them all,** since none may learn that it exists. That's so of any complaint that's stuck as soon as it's filed.
+- **Evidence can be a PDF, or a PNG, JPEG, GIF or WebP picture.** Other pictures, such as HEIC, AVIF and TIFF, are refused. Only a file's first bytes are checked.
 - Every limit is per account, so someone with many addresses can fill the disk, or slow the desk with complaints that nobody can remove.
 
 ## What's proved
@@ -36,6 +37,7 @@ A handler or an admin is *serving* unless they're disabled or their invitation i
 
 **Who can see what,** for each query that there is today:
 - A complaint's case file, letter, evidence and list of eligible handlers go only to its member and to handlers, and never to someone it names. A download is one of that complaint's own files.
+- Each file is listed, and handed over for download, under a name that ends as its kind does and has no invisible character that changes the text's direction. Telling its kind from its first bytes, keeping the rest of its name, and the name that reaches the browser are only tested.
 - Anyone else who tries its id, to read it or to change it, gets the same refusal as if it didn't exist. For adding evidence, that's only tested.
 - A member's list has exactly the complaints that they made, and a handler's desk exactly the others that don't name them. The order, that none comes twice, and what each row says beyond its reference are only tested.
 - A search for anyone else's whole name offers that name. It's marked "Handler" exactly when someone who has it, other than the searcher, is serving. Finding a name by part of it or in another case, that it comes once, and how many have it are only tested.
@@ -81,7 +83,7 @@ Two rules are checked, and aren't proved:
 Nothing is hidden from whoever can read the server's disk.
 
 ## Reading the code
-Start with src/point.stet, src/round.stet and src/complaint.stet, which are the procedure. src/state.stet and src/changes.stet have the rules for saved data, and src/access.stet says who may see and do what. src/steps.stet and src/privacy.stet are only for proofs. src/names.stet says which names are the same, src/notices.stet mails people about complaints, and src/alerts.stet about accounts. src/stuck.stet tells the admins when nobody can hear a complaint. The other files in src/ export what the screens in site/src/ call, and share/ has the types that both sides use.
+Start with src/point.stet, src/round.stet and src/complaint.stet, which are the procedure. src/state.stet and src/changes.stet have the rules for saved data, and src/access.stet says who may see and do what. src/steps.stet and src/privacy.stet are only for proofs. src/names.stet says which names are the same, src/file_names.stet what evidence is called, src/notices.stet mails people about complaints, and src/alerts.stet about accounts. src/stuck.stet tells the admins when nobody can hear a complaint. The other files in src/ export what the screens in site/src/ call, and share/ has the types that both sides use.
 
 The page uses Stet's look, data_table, uploads, combobox, dialog, menus, toasts and icons. The map of stages isn't a data_table, since it's a drawing with arrows between its stops, and has nothing to sort or filter. Nor are the stuck complaints, which are lines of a warning, in a fixed order. A complaint isn't split into tabs, since a handler needs the points, the evidence and their notes in view together. Questions are written in a part that folds, and not in a dialog, which would cover the points that they're about.
 

@@ -40,13 +40,13 @@ pub fn State.exhibits_of(self, user: User, id: Str) -> List<Exhibit> {
   // It has all of this complaint's files, and none of another's.
   claim if succeeds {
     every number: Int {
-      if @exhibits.row((id, number)) is some(saved) { result.has(saved) }
+      if @exhibits.row((id, number)) is some(saved) { result.has(saved.as_shown()) }
     }
   }
 
   claim if succeeds {
     every exhibit in result {
-      any number: Int { @exhibits.row((id, number)) == exhibit }
+      any number: Int { @exhibits.row((id, number))?.as_shown() == exhibit }
     }
   }
 
@@ -59,8 +59,11 @@ pub fn State.exhibits_of(self, user: User, id: Str) -> List<Exhibit> {
   rows = @exhibits.all().under(id).to_list()
   prove every row in rows { @exhibits.row(row.0) == row.1 }
   prove every row in rows { row.0.0 == id }
-  rows.map(row => row.1)
+  rows.map(row => row.1.as_shown())
 }
+
+// The record keeps the name that was sent.
+fn Exhibit.as_shown(self) -> Exhibit { Exhibit { ..self, file: file_names.truly_named(@file) } }
 
 pub fn State.may_be_told(self, account: members.Member, id: Str) -> Bool {
   claim result == (not account.disabled and @is_open_to(account.id, account.role, id))

@@ -3,6 +3,7 @@ import calls
 import server/backend { After, Request, Tx, User }
 import server/backend_uploads { SavedFile }
 import server/http
+import ./file_names
 import ./state { database, Exhibit, State }
 
 pub data ShownExhibit { key number: Int, name: Text, at: Moment }
@@ -43,7 +44,7 @@ NewExhibit is backend_uploads.Change {
       fail calls.invalid("This complaint is closed, so it can't take more evidence.")
     }
 
-    if not file.is_picture() and file.media_type != "application/pdf" {
+    if file_names.endings_of(file.media_type) is none {
       fail calls.invalid("Choose a picture or a PDF.")
     }
 

@@ -14,7 +14,50 @@ pub spec fn is_truly_named(file: SavedFile) -> Bool {
     else => false
   }
 
-  ends_truly and every code in utf8_chars(file.name) {
+  ends_truly and reads_in_order(file.name)
+}
+
+spec fn reads_in_order(name: Str) -> Bool {
+  every code in utf8_chars(name) {
     code is not 0x61c | 0x200e | 0x200f | 0x202a..=0x202e | 0x2066..=0x2069
   }
+}
+
+// The kinds of file that are taken. A name that has none of its kind's endings gets the first.
+pub fn endings_of(media_type: Str) -> List<Text>? {
+  match media_type {
+    "application/pdf" => [".pdf"]
+    "image/png" => [".png"]
+    "image/jpeg" => [".jpg", ".jpeg"]
+    "image/gif" => [".gif"]
+    "image/webp" => [".webp"]
+    else => none
+  }
+}
+
+pub fn truly_named(file: SavedFile) -> SavedFile {
+  claim is_truly_named(result)
+  claim identical(result, SavedFile { ..file, name: result.name })
+
+  endings = endings_of(file.media_type) else panic("no other kind of file is ever saved")
+  name = without_direction_marks(file.name)
+  if endings.any(it => name.lower_ascii().ends_with(it)) { return SavedFile { ..file, name } }
+  SavedFile { ..file, name: name + endings[0] }
+}
+
+// These are Unicode's Bidi_Control characters, with which "fdp.bat" can be shown as "tab.pdf".
+fn without_direction_marks(name: Str) -> Text {
+  claim reads_in_order(result)
+
+  var kept = ""
+  for c in name.chars {
+    invariant reads_in_order(kept)
+
+    if c is not '\u{61c}' | '\u{200e}' | '\u{200f}' | '\u{202a}'..='\u{202e}'
+        | '\u{2066}'..='\u{2069}' {
+      kept.push_char(c)
+    }
+  }
+
+  kept
 }
