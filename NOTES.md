@@ -29,6 +29,7 @@ Whatever their role:
 17. A complaint is never listed as stuck while someone is eligible for it, or while it isn't awaiting findings.
 18. Nobody is emailed twice about one spell of being stuck, short of a crash just as it's sent.
 19. Evidence is never listed or downloaded under a name whose ending isn't that of its real kind.
+20. Unsent writing outlasts a session's end, is erased by "Sign out", and is never shown to another account.
 
 ## Other rules
 - Anyone who confirms an email address may join, and can then search the other members' names.
@@ -66,4 +67,4 @@ Whatever their role:
 - The member gets an email for each round. Whoever then has the complaint, or else every eligible handler, gets one when a reply comes, and one when the 7 days end without a reply. That last one is left out if a reply, findings or another round comes before the server has got to it.
 - Until a complaint closes, its member can add up to 20 pictures or PDFs of 10 MB each, and 500 MB across all their complaints. None can be removed. A photo is kept as it was sent, with any record of where and when it was taken.
 - A file's real kind is told by its first bytes. If its name doesn't end, in either case, as that kind does (`.pdf`, `.png`, `.jpg` or `.jpeg`, `.gif`, `.webp`), it's listed and downloaded with the ending added, which for a JPEG is `.jpg`. Invisible characters that change the text's direction are left out first. The record keeps the name that was sent, up to its 255th character.
-- Unsent complaints, questions, replies, findings and answers are kept on the device, and erased at sign-out.
+- Unsent complaints, questions, replies, findings and answers are kept in the browser, for their author's next sign-in there. "Sign out" erases all of that account's, from every screen and tab, without asking, and nobody else's. Nothing else that ends a session erases them, not even "Sign in with it" after setting a password.

@@ -7,7 +7,7 @@ A complaints desk for an association, written in Stet. A member writes a complai
 
 Open http://127.0.0.1:8080, sign in, and appoint at least three handlers under People. Members join by themselves. `SMTP=log` prints the mail, with its codes and links. Any admin can demote or disable another.
 
-To check it, run `stet prove --thorough` and `stet test --thorough --scripts`, which needs Node 22.15 or later.
+To check it, run `stet prove --thorough` and `stet test --thorough --scripts`, which needs Chromium, and Node 22.15 or later.
 
 ## Limits
 - **A blameless namesake is shut out too.** A name can't settle who was meant, so naming someone names everyone else who then has that name. Someone who joins later, or whose name is spelled another way, isn't named, even if it looks the same.
@@ -15,6 +15,7 @@ To check it, run `stet prove --thorough` and `stet test --thorough --scripts`, w
 - A member can narrow who hears their complaint by naming handlers, and nobody checks a name.
 - **No admin is told of a stuck complaint that names them all,** since none may learn that it exists. That's so of any complaint that's stuck as soon as it's filed.
 - **Evidence can be a PDF, or a PNG, JPEG, GIF or WebP picture.** Other pictures, such as HEIC, AVIF and TIFF, are refused. Only a file's first bytes are checked.
+- **On a shared computer, press "Sign out".** Otherwise the session stays open for up to 30 days, and after it has ended, the browser still stores any unsent complaint, questions, replies, findings and answers, with the names that were picked and the complaints' references. They stay until their author signs in there and sends them or signs out, or the site's data is cleared, though one that nobody has opened for six months is dropped. No page shows them to another account, but they aren't encrypted, so anyone who uses that browser can read them with its developer tools. A half-typed working note can stay too, and is only offered back for a day. Evidence that was downloaded stays, even after "Sign out".
 - Every limit is per account, so someone with many addresses can fill the disk, or slow the desk with complaints that nobody can remove.
 
 ## What's proved
@@ -78,6 +79,7 @@ Two rules are checked, and aren't proved:
 - Dates, including how questions move the due date, who is due a notice and what it says, that one goes when 7 days end with no reply, the case file's names, accounts, and the limits on complaints, notes and files.
 - That the lists open with hundreds of the largest complaints, and that a member's largest requests are answered quickly. The desk still reads every complaint, which takes about 0.1 s for 700 of the largest when new, and as long again for 40 that have had every finding, question and reply at full length. The People page, and demoting or disabling a handler, read only those that await findings, which takes under 0.1 s for 400 of the largest.
 - People acting at once, lost replies and crashes. An email can go twice if the server dies, or the connection drops, just as the relay takes it.
+- That unsent writing outlasts a session, is erased by "Sign out" and isn't shown to another account, against a model of a shared browser.
 - All of the page, including the letter's wording, and that a form sends what was chosen.
 
 Nothing is hidden from whoever can read the server's disk.

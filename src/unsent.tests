@@ -98,9 +98,12 @@ test "whoever signs in after a session has expired isn't shown its unsent compla
     _ = (joined("mia"), joined("bo"))
     tab = sign_in_at("/new", "mia")
     begin_the_gate(tab)
-    tab.close()
-    wait(24h * 31)
-    bo = sign_in_at("/new", "bo")
+    is_left_open = each(false, true)
+    if not is_left_open { tab.close() }
+    move_clock(24h * 31)
+    wait(1m)
+    bo = if is_left_open { tab } else { open_tab("/new") }
+    sign_in_by_form(bo, "bo", "a-password")
     expect bo.value("Title") == "" and bo.value("What went wrong? Point 1") == ""
     for address in ["/new", "/", "/account"] {
       bo.visit(address)

@@ -1,6 +1,5 @@
 // The page. Each screen is a view with an address, in one of the files that's imported here.
 import calls { CallError }
-import site
 import ./account_screen
 import ./complaint_screen
 import ./desk_screen
@@ -11,9 +10,6 @@ import ./letter_screen
 import ./people_screen
 import ./reset_screens
 import ./welcome { Welcome }
-
-// People may share a computer, so an unsent complaint doesn't stay on it once they sign out.
-const config = site.Config { erase_unsent_at_sign_out: true }
 
 // This takes a screen's place if there's no such address, or if a query that the screen awaits is
 // refused.

@@ -7,6 +7,7 @@ import widgets/dialog
 import widgets/toasts
 import ../../src/account
 import ./sign_in { SignInAgain }
+import ./sign_out { sign_out }
 
 // Goes around every screen, including the sign-in form.
 pub view Layout(children: view()) {
@@ -52,7 +53,7 @@ pub view Shell(children: view()) in Layout {
           <Avatar name={@me.name}/>
           <span class="wide-only">{@me.name}</span>
         </a>
-        <button class="ghost small" on.click={Server.sign_out("/")}>"Sign out"</button>
+        <button class="ghost small" on.click={sign_out()}>"Sign out"</button>
       </div>
     </header>
     <main class="flow">
