@@ -66,5 +66,5 @@ Whatever their role:
 - Whoever is next to act gets an email, with only the reference and a link. A member can make 10 complaints in any 24 hours.
 - The member gets an email for each round. Whoever then has the complaint, or else every eligible handler, gets one when a reply comes, and one when the 7 days end without a reply. That last one is left out if a reply, findings or another round comes before the server has got to it.
 - Until a complaint closes, its member can add up to 20 pictures or PDFs of 10 MB each, and 500 MB across all their complaints. None can be removed. A photo is kept as it was sent, with any record of where and when it was taken.
-- A file's real kind is told by its first bytes. If its name doesn't end, in either case, as that kind does (`.pdf`, `.png`, `.jpg` or `.jpeg`, `.gif`, `.webp`), it's listed and downloaded with the ending added, which for a JPEG is `.jpg`. Invisible characters that change the text's direction are left out first. The record keeps the name that was sent, up to its 255th character.
+- A file's real kind is told by its first bytes. If its name doesn't end, in either case, as that kind does (`.pdf`, `.png`, `.jpg` or `.jpeg`, `.gif`, `.webp`), it's listed and downloaded with the ending added, which for a JPEG is `.jpg`. Invisible characters that change the text's direction are left out first, and a name with only dots or spaces before its ending gets "file" in front. The record keeps the name that was sent, up to its 255th character.
 - Unsent complaints, questions, replies, findings and answers are kept in the browser, for their author's next sign-in there. "Sign out" erases all of that account's, from every screen and tab, without asking, and nobody else's. Nothing else that ends a session erases them, not even "Sign in with it" after setting a password.

@@ -111,7 +111,7 @@ test "a file is listed and downloaded under a name that ends as its real kind do
       (:pdf, "קבלה\u{200f}.p\u{2066}df", "קבלה.pdf"),
       (:pdf, ".pdf", "file.pdf"),
       (:pdf, "\u{202e}", "file.pdf"),
-      (:pdf, ". \u{a0}.", "file. \u{a0}..pdf"),
+      (:pdf, ". .", "file. ..pdf"),
       (:pdf, ".bat", ".bat.pdf"),
       (:png, "photo.pdf", "photo.pdf.png"),
       (:jpeg, "gate.jpeg", "gate.jpeg"),

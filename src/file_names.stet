@@ -40,9 +40,21 @@ pub fn truly_named(file: SavedFile) -> SavedFile {
   claim identical(result, SavedFile { ..file, name: result.name })
 
   endings = endings_of(file.media_type) else panic("no other kind of file is ever saved")
-  name = without_direction_marks(file.name)
-  if endings.any(it => name.lower_ascii().ends_with(it)) { return SavedFile { ..file, name } }
-  SavedFile { ..file, name: name + endings[0] }
+  SavedFile { ..file, name: with_stem(with_ending(without_direction_marks(file.name), endings)) }
+}
+
+fn with_ending(name: Text, endings: [Text]) -> Text {
+  if endings.any(it => name.lower_ascii().ends_with(it)) { name } else { name + endings[0] }
+}
+
+// A browser drops the dots and spaces that a name begins with, so would save ".pdf" as "pdf".
+fn with_stem(name: Text) -> Text {
+  claim result.ends_with(name)
+  claim if reads_in_order(name) { reads_in_order(result) }
+
+  proof utf8_chars_join("file", name)
+  has_stem = name.cut_last('.').0.char_list().any(c => c != '.' and not c.is_space())
+  if has_stem { name } else { "file" + name }
 }
 
 // These are Unicode's Bidi_Control characters, with which "fdp.bat" can be shown as "tab.pdf".
