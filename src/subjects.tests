@@ -1,10 +1,11 @@
 import calls { Seen }
 import tasks
-import test_tabs { css }
+import test_tabs { BrowserTab, css }
 import server/scenarios { becomes_true }
 import ./assigning
 import ./case_file
 import ./cast { Actor, Cast, Naming }
+import ./club { called }
 import ./complaint { reject }
 import ./deciding
 import ./evidence { attaching }
@@ -13,6 +14,11 @@ import ./lists
 import ./main { play }
 import ./notes
 
+fn pick(tab: BrowserTab, name: Str) {
+  tab.type("Who is it about?", name)
+  tab.click(css("[role=option]"))
+}
+
 test "a handler who is named later loses the complaint, even with it open"
     with scenarios, test_tabs {
   play(() => {
@@ -20,13 +26,70 @@ test "a handler who is named later loses the complaint, even with it open"
     cast.hal.client.send(cast.assigning(cast.hal))
     (hal, ann) = (cast.open_as(cast.hal), cast.open_as(cast.ann))
     ann.click("Name someone")
-    ann.type("Who is it about?", "hal")
-    ann.click(css("[role=option]"))
+    pick(ann, "hal")
     ann.click("Name them")
+    ann.click("Yes, name them")
     expect ann.is_visible("sam and hal, who can't open it.") and ann.is_visible("Needs a handler")
     expect becomes_true(15s, () => not hal.has_text(css("body"), "It was pulled down."))
     ruling = Server.deciding.issue_findings(cast.id, Seen.of(1), [1, 2, 3].map(reject))
     expect cast.hal.client.send(ruling) fails e and e.kind is :not_found
+  })
+}
+
+test "naming asks first about just those who are picked, and going back keeps them"
+    with scenarios, test_tabs {
+  play(() => {
+    cast = Cast()
+    ann = cast.open_as(cast.ann)
+    ann.click("Name someone")
+    pick(ann, "hal")
+    ann.type("Who is it about?", "ida")
+    ann.click("Name them")
+    expect cast.file().subjects == ["sam"]
+    expect ann.is_visible("Name hal?")
+    expect ann.has_text(
+      css("dialog"),
+      "A name that you only typed, and didn't pick, isn't included.",
+    )
+    expect ann.has_text(css("dialog"), "This can't be undone.")
+
+    if each(true, false) { ann.click("Go back") } else { ann.press("escape") }
+    expect cast.file().subjects == ["sam"]
+    pick(ann, "ida")
+    ann.click("Name them")
+    expect ann.is_visible("Name hal and ida?")
+    ann.click("Yes, name them")
+    expect ann.is_visible("sam, hal, and ida, who can't open it.") and ann.count(css("dialog")) == 0
+    for named in [cast.hal, cast.ida] {
+      expect named.client.send(Server.case_file.open(cast.id)) fails e and e.kind is :not_found
+    }
+  })
+}
+
+test "Enter alone names nobody, though it may pick a longer name than was typed"
+    with scenarios, test_tabs {
+  play(() => {
+    cast = Cast()
+    _ = (called("Sam Lee", "lee", :member), called("Sam Leeson", "leeson", :handler))
+    ann = cast.open_as(cast.ann)
+    ann.click("Name someone")
+    ann.type("Who is it about?", "Sam Lee")
+    for _ in 0..2 { ann.press("enter") }
+    expect cast.file().subjects == ["sam"]
+    expect ann.is_visible("Name Sam Leeson?")
+    ann.press("enter")
+    expect cast.file().subjects == ["sam"]
+  })
+}
+
+test "with a name typed and none picked, the member is told to choose" with scenarios, test_tabs {
+  play(() => {
+    cast = Cast()
+    ann = cast.open_as(cast.ann)
+    ann.click("Name someone")
+    ann.type("Who is it about?", "ida")
+    ann.click("Name them")
+    expect ann.is_visible("Choose someone to name.") and cast.file().subjects == ["sam"]
   })
 }
 
