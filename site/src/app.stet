@@ -1,5 +1,8 @@
 // The page. Each screen is a view with an address, in one of the files that's imported here.
 import calls { CallError }
+import widgets/dialog
+import ../../src/filing
+import ../../src/subjects
 import ./account_screen
 import ./complaint_screen
 import ./desk_screen
@@ -10,6 +13,11 @@ import ./letter_screen
 import ./people_screen
 import ./reset_screens
 import ./welcome { Welcome }
+
+// These settle who is shut out of a complaint, for good, so no screen may call one without asking.
+claim before Server.filing.file(_) { dialog.confirm returned true }
+claim before Server.subjects.add(_, _) { dialog.confirm returned true }
+claim before Server.subjects.add_myself(_) { dialog.confirm returned true }
 
 // This takes a screen's place if there's no such address, or if a query that the screen awaits is
 // refused.
