@@ -63,6 +63,7 @@ Whatever their role:
 - There's an outcome letter from the first findings on. It's headed "Outcome so far" until the complaint closes.
 - A handler can keep up to 200 working notes on any complaint that they can open, apart from their own. Notes can be added but not edited.
 - The member can name more people at any time, including any or all of the handlers. A handler who steps aside names only themselves. Whoever is named loses the complaint at once, but findings that they've already made stand.
+- "Name someone" asks first. It lists the names that are picked, and says that one which was only typed isn't among them, and that naming can't be undone. Going back keeps the picks and names nobody.
 - Whoever is next to act gets an email, with only the reference and a link. A member can make 10 complaints in any 24 hours.
 - The member gets an email for each round. Whoever then has the complaint, or else every eligible handler, gets one when a reply comes, and one when the 7 days end without a reply. That last one is left out if a reply, findings or another round comes before the server has got to it.
 - Until a complaint closes, its member can add up to 20 pictures or PDFs of 10 MB each, and 500 MB across all their complaints. None can be removed. A photo is kept as it was sent, with any record of where and when it was taken.

@@ -19,7 +19,7 @@ To check it, run `stet prove --thorough` and `stet test --thorough --scripts`, w
 - Every limit is per account, so someone with many addresses can fill the disk, or slow the desk with complaints that nobody can remove.
 
 ## What's proved
-The proofs are about the server. They take Stet's word for how rows are stored and for who is signed in. Most say nothing of a call that panics, and none of one that runs out of time or memory. Such a call saves nothing and gets an error.
+The proofs are about the server, but for one about the page. They take Stet's word for how rows are stored and for who is signed in. Most say nothing of a call that panics, and none of one that runs out of time or memory. Such a call saves nothing and gets an error.
 
 A handler or an admin is *serving* unless they're disabled or their invitation is unused. The proofs go by the server's own list of who is serving. That this list follows the accounts isn't proved (see "What's checked at run time").
 
@@ -63,6 +63,8 @@ A handler or an admin is *serving* unless they're disabled or their invitation i
 - Those picked for that email are the other serving handlers and admins, and the person concerned unless their invitation is unused, once each. The admin who acted never is. Neither who is picked nor the email's words depend on any complaint.
 - Nothing but the admins' three requests, and ADMIN_EMAIL, can invite someone, set a role, or disable or enable an account.
 
+**The page** never sends a complaint, names someone or steps a handler aside until they've said yes to a question. What the question says, and that it lists the people who are then named, are only tested.
+
 ## What's checked at run time
 Every rule about what can be saved, but for the one on namesakes, is also checked at each change. Before a new release starts on older data, it checks that each complaint's points are in step, that its handler can hear it, and that it doesn't name its member.
 
@@ -80,7 +82,7 @@ Two rules are checked, and aren't proved:
 - That the lists open with hundreds of the largest complaints, and that a member's largest requests are answered quickly. The desk still reads every complaint, which takes about 0.1 s for 700 of the largest when new, and as long again for 40 that have had every finding, question and reply at full length. The People page, and demoting or disabling a handler, read only those that await findings, which takes under 0.1 s for 400 of the largest.
 - People acting at once, lost replies and crashes. An email can go twice if the server dies, or the connection drops, just as the relay takes it.
 - That unsent writing outlasts a session, is erased by "Sign out" and isn't shown to another account, against a model of a shared browser.
-- All of the page, including the letter's wording, and that a form sends what was chosen.
+- The rest of the page, including the letter's wording, and that a form sends what was chosen.
 
 Nothing is hidden from whoever can read the server's disk.
 

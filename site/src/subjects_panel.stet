@@ -1,4 +1,5 @@
 // Whom a complaint is about, and naming someone else.
+import calls
 import locale
 import router
 import widgets/dialog
@@ -47,8 +48,7 @@ view NamingDialog(id: Text, on.close) {
   <dialog.Dialog aria-label="Naming" on.close={on.close()}>
     <form
       on.submit={
-        await Server.subjects.add(id, @chosen.map(it => it.id))
-        on.close()
+        if await name_after_asking(id, copy @chosen) { await on.close() }
       }
     >
       <h2>"Name someone"</h2>
@@ -62,4 +62,19 @@ view NamingDialog(id: Text, on.close) {
       </footer>
     </form>
   </dialog.Dialog>
+}
+
+// Returns false if the member goes back. They may think that a name which they typed is picked.
+fn name_after_asking(id: Text, people: List<Person>) -> Bool {
+  if people.is_empty() { fail calls.invalid("Choose someone to name.") }
+  is_sure = await dialog.confirm(
+    "Name {locale.list(people.map(it => it.name))}?",
+    "A name that you only typed, and didn't pick, isn't included. If a name is shared, that means everyone who has it, except you. This can't be undone.",
+    accept: "Yes, name them",
+    decline: "Go back",
+    is_destructive: true,
+  )
+
+  if is_sure { await Server.subjects.add(id, people.map(it => it.id)) }
+  is_sure
 }
