@@ -1,9 +1,12 @@
-import server/scenarios { checkpoint, kill, last_as_reply, set_peer, start, wait }
-import ./cast { Cast, Naming, naming, wait_for_march, with_hal }
+import server/scenarios {
+  Behavior, PeerResponse, checkpoint, kill, last_as_reply, set_peer, set_peer_behavior, start, wait,
+}
+import ./account { signed_in }
+import ./cast { Actor, Cast, Naming, naming, wait_for_march, with_hal }
 import ./complaint { accept, appeal, reject }
 import ./filing
 import ./main { play }
-import ./people
+import ./people { id_of }
 import ./subjects
 
 // Returns the names of those who are mailed about anything but an account because of `step`.
@@ -158,5 +161,74 @@ test "a reply or a silence goes to whoever then has the complaint, or else to al
     } else {
       expect notices_from(cast, () => wait(168h)) == readers.map(it => Text("{it}: {no_reply}"))
     }
+  })
+}
+
+// ## Outages and refusals
+
+fn mail_comes_back() {
+  set_peer("smtp", :ok)
+  wait(30m)
+}
+
+fn refuse_mail_to(name: Str, code: Int) {
+  set_peer_behavior("smtp", Behavior { response: :status(code), path: "{name}@example.com" })
+}
+
+fn first_admin() -> Actor {
+  client = signed_in("admin")
+  Actor { client, id: id_of(client, "admin") }
+}
+
+test "the member hears of questions after 84 hours with no mail, and her date doesn't move"
+    with scenarios {
+  play(() => {
+    cast = with_hal()
+    wait(1m)
+    set_peer("smtp", :down)
+    cast.ask(cast.hal, [1])
+    reply_by = cast.file().progress.reply_by
+    wait(84h)
+    expect notices_from(cast, mail_comes_back) == ["ann: {asked}"]
+    expect reply_by is not none and cast.file().progress.reply_by == reply_by
+  })
+}
+
+test "the member hears of questions once her mailbox has room, and others' mail goes meanwhile"
+    with scenarios {
+  play(() => {
+    cast = with_hal()
+    wait(1m)
+    refuse_mail_to("ann", 552)
+    cast.ask(cast.hal, [1])
+    reply_by = cast.file().progress.reply_by
+    wait(30m)
+    expect notices_from(cast, () => cast.hal.client.send(cast.assigning(cast.ida)))
+      == ["ida: A complaint has been assigned to you"]
+    wait(30m)
+    expect notices_from(cast, mail_comes_back) == ["ann: {asked}"]
+    expect reply_by is not none and cast.file().progress.reply_by == reply_by
+  })
+}
+
+test "an admin hears of a stuck complaint after ten days with no mail, unless it then names them"
+    with scenarios {
+  play(() => {
+    (cast, admin) = (Cast(), first_admin())
+    for handler in [admin, cast.hal] {
+      cast.hear(handler, [1, 2, 3].map(reject))
+      cast.answer([1, 2, 3].map(appeal))
+    }
+
+    cast.name_later(cast.ida, :by_member)
+    wait(1m)
+    set_peer("smtp", :down)
+    cast.name_later(cast.joe, :by_member)
+    wait(120h)
+    is_named = each(false, true)
+    if is_named { cast.name_later(admin, :by_member) }
+    wait(120h)
+    expect notices_from(cast, mail_comes_back)
+      == if is_named { [] } else { ["admin: No handler is eligible for a complaint"] }
   })
 }
