@@ -1,5 +1,5 @@
 import server/scenarios {
-  Behavior, PeerResponse, checkpoint, kill, last_as_reply, set_peer, set_peer_behavior, start, wait,
+  Behavior, checkpoint, kill, last_as_reply, set_peer, set_peer_behavior, start, wait,
 }
 import ./account { signed_in }
 import ./cast { Actor, Cast, Naming, naming, wait_for_march, with_hal }
@@ -166,6 +166,8 @@ test "a reply or a silence goes to whoever then has the complaint, or else to al
 
 // ## Outages and refusals
 
+const assigned = "A complaint has been assigned to you"
+
 fn mail_comes_back() {
   set_peer("smtp", :ok)
   wait(30m)
@@ -178,6 +180,16 @@ fn refuse_mail_to(name: Str, code: Int) {
 fn first_admin() -> Actor {
   client = signed_in("admin")
   Actor { client, id: id_of(client, "admin") }
+}
+
+// The admin and Hal have each rejected the complaint, and Ida is named.
+fn leave_only_joe(cast: Cast) {
+  for handler in [first_admin(), cast.hal] {
+    cast.hear(handler, [1, 2, 3].map(reject))
+    cast.answer([1, 2, 3].map(appeal))
+  }
+
+  cast.name_later(cast.ida, :by_member)
 }
 
 test "the member hears of questions after 84 hours with no mail, and her date doesn't move"
@@ -204,7 +216,7 @@ test "the member hears of questions once her mailbox has room, and others' mail 
     reply_by = cast.file().progress.reply_by
     wait(30m)
     expect notices_from(cast, () => cast.hal.client.send(cast.assigning(cast.ida)))
-      == ["ida: A complaint has been assigned to you"]
+      == ["ida: {assigned}"]
     wait(30m)
     expect notices_from(cast, mail_comes_back) == ["ann: {asked}"]
     expect reply_by is not none and cast.file().progress.reply_by == reply_by
@@ -214,21 +226,93 @@ test "the member hears of questions once her mailbox has room, and others' mail 
 test "an admin hears of a stuck complaint after ten days with no mail, unless it then names them"
     with scenarios {
   play(() => {
-    (cast, admin) = (Cast(), first_admin())
-    for handler in [admin, cast.hal] {
-      cast.hear(handler, [1, 2, 3].map(reject))
-      cast.answer([1, 2, 3].map(appeal))
-    }
-
-    cast.name_later(cast.ida, :by_member)
+    cast = Cast()
+    leave_only_joe(cast)
     wait(1m)
     set_peer("smtp", :down)
     cast.name_later(cast.joe, :by_member)
     wait(120h)
     is_named = each(false, true)
-    if is_named { cast.name_later(admin, :by_member) }
+    if is_named { cast.name_later(first_admin(), :by_member) }
     wait(120h)
     expect notices_from(cast, mail_comes_back)
       == if is_named { [] } else { ["admin: No handler is eligible for a complaint"] }
   })
+}
+
+test "a long queue for one full mailbox holds up nobody else's mail" with scenarios {
+  set_time_limit(5m)
+  play(() => {
+    cast = with_hal()
+    wait(1m)
+    refuse_mail_to("ida", each(452, 552))
+    admin = signed_in("admin")
+    for _ in 0..40 { admin.send(cast.assigning(cast.ida)) }
+    for _ in 0..5 {
+      expect notices_from(cast, () => admin.send(cast.assigning(cast.joe))) == ["joe: {assigned}"]
+      wait(7m)
+    }
+
+    expect notices_from(cast, mail_comes_back) == List.filled(40, Text("ida: {assigned}"))
+  })
+}
+
+type Code = Int where 400 <= it <= 599
+type Outage = down | refused(Code)
+
+test "any notice goes once after any outage or refusal" (
+  news: News,
+  outage: Outage,
+  hours: u8,
+  restarts: Bool,
+) with scenarios {
+  set_time_limit(5m)
+  check_arrival(news, outage, 1h * hours, restarts)
+}
+
+test "every kind of notice goes after 40 days of being refused" with scenarios {
+  set_time_limit(5m)
+  check_arrival(News.all[each(0..News.all.size)], :refused(550), 24h * 40, true)
+}
+
+fn check_arrival(news: News, outage: Outage, time: Duration, restarts: Bool) {
+  play(() => {
+    cast = with_hal()
+    if news is :replied | :no_reply { cast.ask(cast.hal, [1]) }
+    if news is :closed | :stuck { leave_only_joe(cast) }
+    wait(1m)
+    set_peer("smtp", if outage is :refused(code) { :status(code) } else { :down })
+    readers = cause(cast, news)
+    wait(1m + time)
+    if restarts {
+      kill()
+      start([])
+    }
+
+    // A round may have run out meanwhile, which has a notice of its own.
+    sent = notices_from(cast, mail_comes_back).filter(it => it.ends_with(news.subject))
+    expect sent == readers.map(it => Text("{it}: {news.subject}"))
+  })
+}
+
+// Takes a step that calls for this news, and returns who is due it.
+fn cause(cast: Cast, news: News) -> List<Text> {
+  match news {
+    :needs_handler => cast.name_later(cast.hal, :by_member)
+    :assigned => cast.hal.client.send(cast.assigning(cast.ida))
+    :findings => cast.reject_all(cast.hal)
+    :closed => cast.hear(cast.joe, [1, 2, 3].map(reject))
+    :questions => cast.ask(cast.hal, [1])
+    :replied => cast.reply([1])
+    :no_reply => wait(168h)
+    :stuck => cast.name_later(cast.joe, :by_member)
+  }
+
+  match news {
+    :needs_handler => ["admin", "ida", "joe"]
+    :assigned => ["ida"]
+    :findings | :closed | :questions => ["ann"]
+    :replied | :no_reply => ["hal"]
+    :stuck => ["admin"]
+  }
 }
