@@ -46,11 +46,7 @@ view NamingDialog(id: Text, on.close) {
   var chosen = List<Person>()
 
   <dialog.Dialog aria-label="Naming" on.close={on.close()}>
-    <form
-      on.submit={
-        if await name_after_asking(id, copy @chosen) { await on.close() }
-      }
-    >
+    <form on.submit={if await name_after_asking(id, copy @chosen) { await on.close() }}>
       <h2>"Name someone"</h2>
       <SubjectPicker chosen={@chosen} on.change={@chosen = value}/>
       <p>
