@@ -27,9 +27,10 @@ Whatever their role:
 15. Only the handler who has a complaint asks, only on a point that awaits a finding, and only its member replies.
 16. No question or reply is shown to anyone who can't open the complaint.
 17. A complaint is never listed as stuck while someone is eligible for it, or while it isn't awaiting findings.
-18. Nobody is emailed twice about one spell of being stuck, short of a crash just as it's sent.
+18. Nobody is emailed twice about one spell of being stuck, short of a crash just as it's sent, or a connection that drops just as it's taken.
 19. Evidence is never listed or downloaded under a name whose ending isn't that of its real kind.
 20. Unsent writing outlasts a session's end, is erased by "Sign out", and is never shown to another account.
+21. No email about a complaint is given up because mail is down or refused, and none goes to someone who can't open the complaint.
 
 ## Other rules
 - Anyone who confirms an email address may join, and can then search the other members' names.
@@ -65,6 +66,7 @@ Whatever their role:
 - The member can name more people at any time, including any or all of the handlers. A handler who steps aside names only themselves. Whoever is named loses the complaint at once, but findings that they've already made stand.
 - "Name someone" asks first. It lists the names that are picked, and says that one which was only typed isn't among them, and that naming can't be undone. Going back keeps the picks and names nobody.
 - Whoever is next to act gets an email, with only the reference and a link. A member can make 10 complaints in any 24 hours.
+- An email about a complaint is tried until it goes, about every ten minutes at the slowest, and doesn't hold up other people's. It's dropped if, at any try, its reader can't open the complaint. No date moves because it's late.
 - The member gets an email for each round. Whoever then has the complaint, or else every eligible handler, gets one when a reply comes, and one when the 7 days end without a reply. That last one is left out if a reply, findings or another round comes before the server has got to it.
 - Until a complaint closes, its member can add up to 20 pictures or PDFs of 10 MB each, and 500 MB across all their complaints. None can be removed. A photo is kept as it was sent, with any record of where and when it was taken.
 - A file's real kind is told by its first bytes. If its name doesn't end, in either case, as that kind does (`.pdf`, `.png`, `.jpg` or `.jpeg`, `.gif`, `.webp`), it's listed and downloaded with the ending added, which for a JPEG is `.jpg`. Invisible characters that change the text's direction are left out first, and a name with only dots or spaces before its ending gets "file" in front. The record keeps the name that was sent, up to its 255th character.

@@ -55,7 +55,7 @@ A handler or an admin is *serving* unless they're disabled or their invitation i
 - Whoever may open it gets the letter once every point has a finding. It has every point in order, with its words and standing, and its latest finding's stage, handler, verdict, remedy and reason. It's final exactly when every point is settled. Its date is only tested.
 - An admin's list of stuck complaints has exactly those that await findings, have no serving handler who is eligible, and don't name that admin, each with its title and stage. The order, and that none comes twice, are only tested.
 
-**Who is emailed.** The proofs cover the choice of whom to tell. None says that an email is then queued, is worded rightly, or arrives just once. Those are only tested, and REVIEWS.md has cases in which one is lost or repeated.
+**Who is emailed.** The proofs cover the choice of whom to tell. None says that an email is then queued, is worded rightly, or arrives just once. Those are only tested.
 - An email about a complaint goes only to an account that isn't disabled, and that could open the complaint just before it was sent.
 - When a request leaves a complaint newly stuck, the server sets out to tell the admins once. It doesn't for any other complaint. That's proved for filing, answering, naming, stepping aside, setting a role, and disabling or enabling. That no other request can leave a complaint stuck is only tested.
 - Those whom it picks are exactly the serving admins who can open the complaint, once each. Leaving out the one who acted is only tested.
@@ -80,6 +80,7 @@ Two rules are checked, and aren't proved:
 - Any series of changes to accounts, with or without complaints, against the emails that are due.
 - Dates, including how questions move the due date, who is due a notice and what it says, that one goes when 7 days end with no reply, the case file's names, accounts, and the limits on complaints, notes and files.
 - That the lists open with hundreds of the largest complaints, and that a member's largest requests are answered quickly. The desk still reads every complaint, which takes about 0.1 s for 700 of the largest when new, and as long again for 40 that have had every finding, question and reply at full length. The People page, and demoting or disabling a handler, read only those that await findings, which takes under 0.1 s for 400 of the largest.
+- That every kind of email about a complaint goes after an outage or a refusal, of up to 40 days, and that one full mailbox holds up no other.
 - People acting at once, lost replies and crashes. An email can go twice if the server dies, or the connection drops, just as the relay takes it.
 - That unsent writing outlasts a session, is erased by "Sign out" and isn't shown to another account, against a model of a shared browser.
 - The rest of the page, including the letter's wording, and that a form sends what was chosen.

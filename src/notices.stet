@@ -62,7 +62,10 @@ fn who_is_next(db: State, filed: Complaint) -> (News, List<Text>) {
 // Sends the notices until the server stops. account_mail.stet logs what's wrong with the settings.
 pub fn send_all() {
   (mailer, site_url) = (mail_settings.mailer(), mail_settings.site_url()) catch _ { return }
-  Notices {}.run_calls(database, :one_peer, job => send(mailer, site_url, job))
+
+  // Otherwise a long outage or a full mailbox would leave someone untold for good.
+  options = jobs.Options { give_up: :not_ever }
+  Notices {}.run_calls(database, :one_peer, job => send(mailer, site_url, job), options)
 }
 
 fn send(mailer: Mailer, site_url: Href, job: jobs.Job<Notice>) {
