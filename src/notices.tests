@@ -1,7 +1,9 @@
+import calls { ExportCall }
 import server/scenarios {
   Behavior, checkpoint, kill, last_as_reply, set_peer, set_peer_behavior, start, wait,
 }
 import ./account { signed_in }
+import ./alerts { mail_from }
 import ./cast { Actor, Cast, Naming, naming, wait_for_march, with_hal }
 import ./complaint { accept, appeal, reject }
 import ./filing
@@ -161,6 +163,80 @@ test "a reply or a silence goes to whoever then has the complaint, or else to al
     } else {
       expect notices_from(cast, () => wait(168h)) == readers.map(it => Text("{it}: {no_reply}"))
     }
+  })
+}
+
+// ## Losing a handler
+
+type Departure = disabled | demoted
+
+fn Departure.of(self, leaver: Actor) -> ExportCall<()> {
+  match self {
+    :disabled => Server.people.set_disabled(leaver.id, true)
+    :demoted => Server.people.set_role(leaver.id, :member)
+  }
+}
+
+// Returns who is told that the complaint needs a handler, when the first admin makes this call.
+fn asked_to_take(cast: Cast, call: ExportCall<()>) -> List<Text> {
+  sent = mail_from(() => signed_in("admin").send(call)).filter(it => it.1.contains("/complaints/"))
+  link: Text = "https://app.example/complaints/{cast.id}"
+  expect sent.all(it => it.1 == "A complaint needs a handler. To read it, sign in:\n\n{link}\n")
+  sent.map(it => it.0)
+}
+
+fn with_hal_after_joe() -> Cast {
+  cast = Cast()
+  cast.hear(cast.joe, [1, 2, 3].map(reject))
+  cast.answer([1, 2, 3].map(appeal))
+  cast.hal.client.send(cast.assigning(cast.hal))
+  cast
+}
+
+test "when its handler leaves, everyone eligible is told, including the admin who acted"
+    with scenarios {
+  play(() => {
+    cast = with_hal_after_joe()
+    if each(false, true) { cast.ask(cast.hal, [1]) }
+    names_admin = each(false, true)
+    if names_admin { cast.name_later(first_admin(), :by_member) }
+    expect asked_to_take(cast, each(Departure.disabled, Departure.demoted).of(cast.hal))
+      == if names_admin { ["ida"] } else { ["admin", "ida"] }
+  })
+}
+
+test "the email about the handler's account goes as well, and not to the admin who acted"
+    with scenarios {
+  play(() => {
+    cast = with_hal_after_joe()
+    sent = mail_from(() => signed_in("admin").send(Departure.disabled.of(cast.hal)))
+    expect sent.filter(it => it.1.starts_with("An admin has disabled")).map(it => it.0)
+      == ["hal", "ida", "joe", "sam"]
+    expect sent.size == 6
+  })
+}
+
+test "one loss of a handler is mailed once, and a second loss again" with scenarios {
+  play(() => {
+    cast = with_hal_after_joe()
+    expect asked_to_take(cast, Departure.demoted.of(cast.hal)) == ["admin", "ida"]
+    expect asked_to_take(cast, Departure.disabled.of(cast.hal)).is_empty()
+    expect asked_to_take(cast, Server.people.set_role(cast.hal.id, :handler)).is_empty()
+    expect asked_to_take(cast, Server.people.set_disabled(cast.hal.id, false)).is_empty()
+
+    // Nobody took it, so it's Hal's again.
+    expect asked_to_take(cast, Departure.disabled.of(cast.hal)) == ["admin", "ida"]
+    expect mail_from(() => cast.name_later(cast.hal, :by_member)).is_empty()
+  })
+}
+
+test "nobody is asked to take a complaint that hasn't lost its handler" with scenarios {
+  play(() => {
+    cast = with_hal()
+    expect asked_to_take(cast, Server.people.set_role(cast.hal.id, :admin)).is_empty()
+    expect asked_to_take(cast, Departure.disabled.of(cast.ida)).is_empty()
+    cast.reject_all(cast.hal)
+    expect asked_to_take(cast, Departure.disabled.of(cast.hal)).is_empty()
   })
 }
 
