@@ -6,6 +6,7 @@ import ./account { mailed_code, signed_in }
 import ./alerts { mail_from }
 import ./asking
 import ./assigning
+import ./case_file
 import ./cast { Actor, naming }
 import ./club { called }
 import ./complaint { appeal, question, reject, reply }
@@ -101,8 +102,10 @@ fn stuck_mail_from<E>(step: fn() fails E) -> List<(Text, Text)> {
   mail_from(step).filter(it => it.1.starts_with(news))
 }
 
-fn mails(mailboxes: [Str], id: Str) -> List<(Text, Text)> {
-  text: Text = "{news}. To read it, sign in:\n\nhttps://app.example/complaints/{id}\n"
+const needs_handler = "A complaint needs a handler"
+
+fn mails(mailboxes: [Str], id: Str, saying: Str = news) -> List<(Text, Text)> {
+  text: Text = "{saying}. To read it, sign in:\n\nhttps://app.example/complaints/{id}\n"
   mailboxes.map(mailbox => (Text(mailbox), copy text))
 }
 
@@ -322,6 +325,31 @@ test "if a complaint loses its last two handlers at once, in several ways, that'
   })
 }
 
+test "if a complaint's handler is named, demoted and disabled at once, that's one loss"
+    with scenarios {
+  set_time_limit(5m)
+  play(() => {
+    desk = Desk()
+    id = file(desk.mia, "The tap")
+    take_it(desk.hal, id)
+    requests = [
+      (desk.mia, Server.subjects.add(id, [desk.hal.id])),
+      (desk.ann, Server.people.set_role(desk.hal.id, :member)),
+      (desk.bea, Server.people.set_disabled(desk.hal.id, true)),
+    ]
+
+    sent = mail_from(() => {
+      statuses = simulate(only: [], () => tasks.map_index(3, i => {
+        requests[i].0.client.post_call(requests[i].1).status()
+      }))
+
+      expect statuses == [200, 200, 200]
+    })
+
+    expect sent.filter(it => it.1.contains(id)) == mails(["admin", "bea"], id, needs_handler)
+  })
+}
+
 test "each spell's email outlasts an outage and a restart, unless its reader is named meanwhile"
     with scenarios, test_tabs {
   play(() => {
@@ -359,7 +387,9 @@ test "a spell is mailed exactly if it's saved, even if the server crashes or its
 
 // ## Any steps
 // The model in routes.tests always has an eligible admin, so this one is of a desk that's short of
-// handlers. It takes the server's word for which steps are allowed, and for the accounts.
+// handlers. It takes the server's word for which steps are allowed, for the accounts, and for
+// whether a complaint needs a handler. Whatever step makes it need one, all who are eligible are
+// due an email.
 
 type Mailbox = admin | bea | hal | ida  // Ida starts with an unused invitation.
 type Colleague = Mailbox where it != :admin
@@ -381,8 +411,16 @@ type Steps = List<Step> where it.size <= 12
 data Model { id: Text, stage: Int, ruled: List<Mailbox>, named: List<Mailbox> = [] }
 
 fn Model.is_stuck(self, accounts: [Account]) -> Bool {
-  @ruled.size < @stage
-    and Mailbox.all.all(it => not serves(accounts, it) or @ruled.has(it) or @named.has(it))
+  @ruled.size < @stage and @eligible(accounts).is_empty()
+}
+
+fn Model.eligible(self, accounts: [Account]) -> List<Mailbox> {
+  Mailbox.all.filter(it => serves(accounts, it) and not @ruled.has(it) and not @named.has(it))
+}
+
+fn Desk.is_unheld(self, id: Text) -> Bool {
+  progress = @mia.client.send(Server.case_file.open(id)).progress
+  progress.phase is :awaiting_findings and progress.handler is none
 }
 
 fn account_of(accounts: [Account], mailbox: Mailbox) -> Account {
@@ -422,6 +460,24 @@ test "they agree with the model as spells begin and end in every way" with scena
   ])
 }
 
+test "they agree with the model as handlers are lost in every way" with scenarios {
+  compare([
+    :ida_accepts,
+    :hold(:hal, :tap),
+    :hold(:hal, :gate),
+    :set_role(:hal, :admin, is_by_bea: true),
+    :set_disabled(:hal, true, is_by_bea: true),
+    :set_disabled(:hal, false, is_by_bea: false),
+    :hold(:bea, :gate),
+    :set_role(:hal, :member, is_by_bea: false),
+    :name(:hal, :tap),
+    :step_aside(:bea, :gate),
+    :set_role(:hal, :handler, is_by_bea: true),
+    :hold(:ida, :gate),
+    :name(:ida, :gate),
+  ])
+}
+
 fn compare(steps: [Step]) {
   play(() => {
     (desk, since) = (Desk(), checkpoint())
@@ -439,10 +495,16 @@ fn compare(steps: [Step]) {
     for step in steps {
       before = desk.ann.client.send(Server.people.list())
       was_stuck = models.map(it => it.is_stuck(before))
-      sent = stuck_mail_from(() => take_step(desk, edit models, step, before, code))
+      was_unheld = models.map(it => desk.is_unheld(it.id))
+      sent = mail_from(() => take_step(desk, edit models, step, before, code))
+        .filter(it => it.1.starts_with(news) or it.1.starts_with(needs_handler))
       after = desk.ann.client.send(Server.people.list())
       var due = List<(Text, Text)>()
       for i, model in models {
+        if desk.is_unheld(model.id) and not was_unheld[i] {
+          due += mails(model.eligible(after).map(it => it.name), model.id, needs_handler)
+        }
+
         if was_stuck[i] or not model.is_stuck(after) { continue }
         readers = admins_among(after).filter(it => it != actor_of(step) and not model.named.has(it))
         due += mails(readers.map(it => it.name), model.id)
