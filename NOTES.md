@@ -51,7 +51,8 @@ Whatever their role:
 - The People page counts and lists the stuck complaints that don't name the admin who is looking, including their own. The one that was filed or last appealed earliest comes first, however long it has been stuck.
 - Only a handler who is eligible for a stage can take it or assign it, so nobody picks who hears the appeal against their own finding.
 - Findings are due 14 days after a complaint or an appeal. Each of that stage's rounds of questions adds as long as it was open, unless it was asked when the complaint was already overdue. Until they're due, only its handler or an eligible admin can reassign it. After that, any eligible handler can. Being late decides nothing.
-- A complaint whose handler is demoted or disabled is free for another to take. No email says that it is, unless it's then stuck. If they're restored and nobody has taken it, they get it back.
+- A complaint whose handler is made a member or disabled is free for another to take. If they're restored and nobody has taken it, they get it back.
+- Each time that a complaint loses its handler in that way, everyone then eligible gets "A complaint needs a handler" once, including the admin who acted. None goes if that handler is then also disabled, demoted or named.
 - A round of questions has one question, of up to 2,000 characters, on each of one or more points. A stage has two rounds at most, whoever asks. Asking bars nobody from a later stage.
 - The member replies once, to all of a round's questions together, in up to 4,000 characters each. A blank question or reply is refused.
 - A round is open until the member replies or 7 days (168 hours) have passed, whatever becomes of its handler. Meanwhile findings and another round are refused.

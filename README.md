@@ -57,6 +57,7 @@ A handler or an admin is *serving* unless they're disabled or their invitation i
 
 **Who is emailed.** The proofs cover the choice of whom to tell. None says that an email is then queued, is worded rightly, or arrives just once. Those are only tested.
 - An email about a complaint goes only to an account that isn't disabled, and that could open the complaint just before it was sent.
+- When setting a role or disabling an account leaves a complaint without its handler, the server sets out once to tell exactly the serving handlers who are eligible, including the admin who acted. Those requests do that for no other complaint. The same email when a handler is named or steps aside is only tested.
 - When a request leaves a complaint newly stuck, the server sets out to tell the admins once. It doesn't for any other complaint. That's proved for filing, answering, naming, stepping aside, setting a role, and disabling or enabling. That no other request can leave a complaint stuck is only tested.
 - Those whom it picks are exactly the serving admins who can open the complaint, once each. Leaving out the one who acted is only tested.
 - A change to an account calls for an email exactly when it adds a handler or an admin, changes a role, or disables or enables the account. That each request passes on the account as it was before is only tested.
@@ -76,7 +77,7 @@ Two rules are checked, and aren't proved:
 - That no other reply, count or reference tells a subject that a complaint exists, tells someone who was named later what became of it, or tells anyone that a note exists. How long replies take, and when a screen refreshes, aren't compared.
 - That a fair complaint, name, note or file is accepted, and that a complaint can be released or taken over.
 - Whole complaints, against a plain model, while people are named, demoted and restored, questions are asked and days pass.
-- Which complaints are stuck and who is emailed, against a second plain model, as people rule, are named, and come and go.
+- Which complaints are stuck, and who is emailed that one is stuck or needs a handler, against a second plain model, as people rule, are named, and come and go.
 - Any series of changes to accounts, with or without complaints, against the emails that are due.
 - Dates, including how questions move the due date, who is due a notice and what it says, that one goes when 7 days end with no reply, the case file's names, accounts, and the limits on complaints, notes and files.
 - That the lists open with hundreds of the largest complaints, and that a member's largest requests are answered quickly. The desk still reads every complaint, which takes about 0.1 s for 700 of the largest when new, and as long again for 40 that have had every finding, question and reply at full length. The People page, and demoting or disabling a handler, read only those that await findings, which takes under 0.1 s for 400 of the largest.

@@ -116,6 +116,34 @@ pub fn State.hearers_awaiting_reply(self, id: Str) -> List<Text> {
   if filed.pending_round() is none { [] } else { @hearers_of(filed) }
 }
 
+// It awaits findings, and a serving handler has it.
+pub spec fn State.is_in_hand(self, id: Text) -> Bool {
+  @complaints.row(id) is some(filed)
+    and filed.phase() == :awaiting_findings
+    and filed.handler_id is some(handler_id)
+    and @handlers.has(handler_id)
+}
+
+// Those that await this person's findings, even if they're no longer serving. Some may name the
+// caller, so these ids are only for choosing whom to tell.
+pub fn State.ids_left_with(self, person_id: Str) -> Set<Text> {
+  claim every id: Text {
+    result.has(id)
+      == (@complaints.row(id) is some(it)
+        and it.phase() == :awaiting_findings
+        and it.handler_id == person_id)
+  }
+
+  Set.of(@complaints.all_by(it => it.waiting_since).keys().filter(id => {
+    @complaints.get(id) is some(filed) and filed.handler_id == person_id
+  }))
+}
+
+pub fn State.eligible_ids(self, id: Str) -> List<Text> {
+  filed = @complaints.get(id) else panic("no complaint is ever removed")
+  @handlers.all().keys().filter(it => filed.conflict_of(it) is none)
+}
+
 // Returns why someone who can open a complaint may not choose its handler, or none if they may.
 fn State.assigning_refusal(self, filed: Complaint, user_id: Str, rank: Int, now: Moment) -> Text? {
   if filed.phase() != :awaiting_findings { return "This complaint isn't waiting for findings." }

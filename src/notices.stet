@@ -41,10 +41,12 @@ pub fn announce(db: State, edit tx: Tx, id: Str, filed: Complaint) {
 
 // Nobody is told of what they did themselves.
 pub fn tell(edit tx: Tx, id: Str, news: News, person_ids: [Text]) {
+  tell_all(edit tx, id, news, person_ids.filter(it => it != tx.user_id))
+}
+
+fn tell_all(edit tx: Tx, id: Str, news: News, person_ids: [Text]) {
   for person_id in person_ids {
-    if person_id != tx.user_id {
-      Notices {}.add(edit tx, person_id, Notice { news, complaint_id: id, person_id })
-    }
+    Notices {}.add(edit tx, person_id, Notice { news, complaint_id: id, person_id })
   }
 }
 
@@ -58,6 +60,47 @@ fn who_is_next(db: State, filed: Complaint) -> (News, List<Text>) {
     :closed => (:closed, [filed.member_id])
   }
 }
+
+// ## Losing a handler
+
+// Each complaint that has lost its handler was offered to the others once, and no other was.
+pub spec fn reports_lost_handlers(before: State, after: State) -> Bool {
+  every id: Text {
+    is_lost = before.is_in_hand(id) and not after.is_in_hand(id)
+    offer(id: id).calls.size == if is_lost { 1 } else { 0 }
+  }
+}
+
+// Call this once the list of handlers has been updated, with whether this person was on it.
+pub fn announce_departure(db: State, edit tx: Tx, person_id: Str, was_serving: Bool) {
+  if not was_serving or db.handlers.has(person_id) { return }
+  ids = db.ids_left_with(person_id)
+  for id in ids {
+    invariant every other: Text {
+      offer(id: other).calls.size == if ids.has(other) and not _rest.has(other) { 1 } else { 0 }
+    }
+
+    offer(db, edit tx, id)
+  }
+}
+
+// The admin who acted is told too, since the People page doesn't show what a handler had.
+fn offer(db: State, edit tx: Tx, id: Str) {
+  claim tell_all.calls.size == 1
+  claim before tell_all(_, told_id, news, reader_ids) {
+    told_id == id
+      and news == :needs_handler
+      and reader_ids.all_distinct(it => it)
+      and db.saved_complaint(id) is some(filed)
+      and every it: Text {
+        reader_ids.has(it) == (db.handlers.has(it) and filed.conflict_of(it) is none)
+      }
+  }
+
+  tell_all(edit tx, id, :needs_handler, db.eligible_ids(id))
+}
+
+// ## Sending
 
 // Sends the notices until the server stops. account_mail.stet logs what's wrong with the settings.
 pub fn send_all() {

@@ -13,6 +13,7 @@ import server/password_reset
 import ../share/wording { UserName }
 import ./account_mail
 import ./alerts
+import ./notices
 import ./roles { Role }
 import ./state { State, database }
 import ./stuck
@@ -87,11 +88,13 @@ Invitation is backend.Change {
 }
 
 export mutation set_role(admin: Staff, edit db: State, edit tx: Tx, id: Text, role: Role) {
+  claim if succeeds { notices.reports_lost_handlers(old db, db) }
   claim if succeeds { stuck.reports_new_spells(old db, db) }
 
   (was, was_serving) = (tx.members.get(id), db.handlers.has(id))
   members.set_role(edit tx, id, role.rank(), members.as_staff(admin), database)
   db.update_handlers(tx, id)
+  notices.announce_departure(db, edit tx, id, was_serving)
   stuck.announce_departure(db, edit tx, id, was_serving)
   alerts.announce(db, edit tx, id, was)
 }
@@ -104,6 +107,7 @@ export mutation set_disabled(
   id: Text,
   is_disabled: Bool,
 ) {
+  claim if succeeds { notices.reports_lost_handlers(old db, db) }
   claim if succeeds { stuck.reports_new_spells(old db, db) }
 
   (was, was_serving) = (tx.members.get(id), db.handlers.has(id))
@@ -114,6 +118,7 @@ export mutation set_disabled(
   }
 
   db.update_handlers(tx, id)
+  notices.announce_departure(db, edit tx, id, was_serving)
   stuck.announce_departure(db, edit tx, id, was_serving)
   alerts.announce(db, edit tx, id, was)
 }

@@ -78,7 +78,12 @@ fn shut_out(edit db: State, edit tx: Tx, id: Str, filed: Complaint, person_ids: 
   handler_id = if loses_handler { none } else { filed.handler_id }
   amended = Complaint { ..filed, subject_ids, handler_id }
   db.put_complaint(id, amended)
-  if loses_handler { notices.announce(db, edit tx, id, amended) }
+
+  // If they had stopped serving, the others were told then.
+  if loses_handler and db.handler_of(filed) is not none {
+    notices.announce(db, edit tx, id, amended)
+  }
+
   stuck.announce(db, edit tx, id, filed, amended)
 }
 
