@@ -1,7 +1,7 @@
 # Notes
 
 ## Open questions
-- **Who should be told of a stuck complaint that names every admin?** Today nobody is. Rule 2 keeps it out of a named admin's list and count, and the email would tell them that it exists. A complaint that's stuck as soon as it's filed is always like this, since any admin who is neither named nor its member could hear it. Its member sees on its page that it's waiting, and would have to ask an admin to appoint someone.
+None.
 
 ## Rules that must always hold
 Who may see and do what:
@@ -48,6 +48,7 @@ Whatever their role:
 - A complaint is **stuck** while it awaits findings and no serving handler or admin is eligible for its stage, even if a round of questions is open. Someone whose invitation is unused isn't serving.
 - Each time that a complaint becomes stuck, the serving admins get an email, with only the reference and a link. That includes an admin who made it, but not one whom it names, or the one whose act left it stuck. One that was stuck before this email existed causes none.
 - Who is due that email is settled when the complaint becomes stuck, so someone who is made an admin later gets none. If it's held up, it still goes after the spell has ended, to those who can still open the complaint.
+- Nobody is told of a stuck complaint that names every admin, since rule 2 comes first. Its member sees on its page that it's waiting, and can ask an admin to appoint someone.
 - The People page counts and lists the stuck complaints that don't name the admin who is looking, including their own. The one that was filed or last appealed earliest comes first, however long it has been stuck.
 - Only a handler who is eligible for a stage can take it or assign it, so nobody picks who hears the appeal against their own finding.
 - Findings are due 14 days after a complaint or an appeal. Each of that stage's rounds of questions adds as long as it was open, unless it was asked when the complaint was already overdue. Until they're due, only its handler or an eligible admin can reassign it. After that, any eligible handler can. Being late decides nothing.

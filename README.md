@@ -12,6 +12,8 @@ To check it, run `stet prove --thorough` and `stet test --thorough --scripts`, w
 ## Limits
 - **A blameless namesake is shut out too.** A name can't settle who was meant, so naming someone names everyone else who then has that name. Someone who joins later, or whose name is spelled another way, isn't named, even if it looks the same.
 - **The rules hold for accounts, and not people.** An admin who is named can still invite a second address of their own as a handler and read the complaint from there, demote its handler, or disable its member. The check on an admin is that each such change is emailed to the other serving handlers and admins, and to the person concerned. That needs mail to be working, and someone to read it.
+- **Anyone can join under another member's name,** and complain under it. Joining checks only the email address, and a case file shows only the name.
+- An invitation that was disabled has to be sent again. Enabling the account doesn't bring its link back.
 - A member can narrow who hears their complaint by naming handlers, and nobody checks a name.
 - **No admin is told of a stuck complaint that names them all,** since none may learn that it exists. That's so of any complaint that's stuck as soon as it's filed.
 - **Evidence can be a PDF, or a PNG, JPEG, GIF or WebP picture.** Other pictures, such as HEIC, AVIF and TIFF, are refused. Only a file's first bytes are checked.
