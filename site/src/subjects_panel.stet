@@ -65,7 +65,7 @@ fn name_after_asking(id: Text, people: List<Person>) -> Bool {
   if people.is_empty() { fail calls.invalid("Choose someone to name.") }
   is_sure = await dialog.confirm(
     "Name {locale.list(people.map(it => it.name))}?",
-    "A name that you only typed, and didn't pick, isn't included. If a name is shared, that means everyone who has it, except you. This can't be undone.",
+    "If a name is shared, that means everyone who has it, except you. A name that you only typed, and didn't pick, isn't included. This can't be undone.",
     accept: "Yes, name them",
     decline: "Go back",
     is_destructive: true,
