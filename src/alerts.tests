@@ -9,6 +9,7 @@ import ./names { take_it }
 import ./people { Account }
 import ./reset
 import ./roles { Role }
+import ./stuck { mails, needs_handler }
 
 // Returns each mail that `step` leads to, as its recipient and then its text, in sorted order.
 pub fn mail_from<E>(step: fn() fails E) -> List<(Text, Text)> {
@@ -50,13 +51,15 @@ test "whoever is demoted or disabled is told too, whether or not there's a compl
     with scenarios {
   play(() => {
     Club { admin, bea, hal, mia, .. } = Club()
+    var due = alerts(["bea", "hal", "sam1", "sam2"], "changed a role from handler to member", "Hal")
     if each(false, true) {
-      take_it(hal, mia.client.send(Server.filing.file(naming([admin.id, bea.id]))))
+      id = mia.client.send(Server.filing.file(naming([admin.id, bea.id])))
+      take_it(hal, id)
+      due += mails(["sam1", "sam2"], id, needs_handler)
     }
 
     demoting = Server.people.set_role(hal.id, :member)
-    expect mail_from(() => admin.client.send(demoting))
-      == alerts(["bea", "hal", "sam1", "sam2"], "changed a role from handler to member", "Hal")
+    expect mail_from(() => admin.client.send(demoting)) == due.sorted()
     expect mail_from(() => admin.client.send(demoting)).is_empty()
     expect mail_from(() => admin.client.send(Server.people.set_disabled(mia.id, true)))
       == alerts(["bea", "mia", "sam1", "sam2"], "disabled an account", "Mia")

@@ -102,9 +102,9 @@ fn stuck_mail_from<E>(step: fn() fails E) -> List<(Text, Text)> {
   mail_from(step).filter(it => it.1.starts_with(news))
 }
 
-const needs_handler = "A complaint needs a handler"
+pub const needs_handler = "A complaint needs a handler"
 
-fn mails(mailboxes: [Str], id: Str, saying: Str = news) -> List<(Text, Text)> {
+pub fn mails(mailboxes: [Str], id: Str, saying: Str = news) -> List<(Text, Text)> {
   text: Text = "{saying}. To read it, sign in:\n\nhttps://app.example/complaints/{id}\n"
   mailboxes.map(mailbox => (Text(mailbox), copy text))
 }
