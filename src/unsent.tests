@@ -76,6 +76,7 @@ test "signing out from the home page erases what's unsent on other screens"
 
 test "signing out erases a complaint that's still on its way, and is then lost or refused"
     with scenarios, test_tabs {
+  set_time_limit(5m)
   play(() => {
     mia = joined("mia")
     for _ in 0..10 { _ = mia.send(Server.filing.file(naming([]))) }  // That's all for today.
@@ -140,6 +141,13 @@ test "each form keeps its words for its author alone, until they sign out" (step
     with scenarios, test_tabs {
   set_time_limit(5m)
   compare(steps)
+}
+
+test "a form that's written in two tabs is kept, and then erased, in both"
+    with scenarios, test_tabs {
+  set_time_limit(5m)
+  leaving = each(Step.end_session(:expiry), Step.sign_out(is_from_form: true, is_offline: false))
+  compare([:write(:answer), :write(:answer), leaving])
 }
 
 test "every form's words outlast each way that a session ends" with scenarios, test_tabs {
@@ -217,8 +225,10 @@ fn words_in(form: Form) -> Text { "Unsent {form.name}" }
 
 // Opens the part of a form that has its field.
 fn unfold(tab: BrowserTab, form: Form) {
-  if tab.is_visible(form.field) { return }
-  tab.click(if form is :answer { "Appeal point 1" } else { "Ask the member before you rule" })
+  if form is :answer { tab.click("Appeal point 1") }
+  if form is :questions and tab.count(css(".asking[open]")) == 0 {
+    tab.click("Ask the member before you rule")
+  }
 }
 
 fn compare(steps: [Step]) {
