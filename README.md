@@ -82,7 +82,7 @@ Two rules are checked, and aren't proved:
 - Which complaints are stuck, and who is emailed that one is stuck or needs a handler, against a second plain model, as people rule, are named, and come and go.
 - Any series of changes to accounts, with or without complaints, against the emails that are due.
 - Dates, including how questions move the due date, who is due a notice and what it says, that one goes when 7 days end with no reply, the case file's names, accounts, and the limits on complaints, notes and files.
-- That the lists open with hundreds of the largest complaints, and that a member's largest requests are answered quickly. The desk still reads every complaint, which takes about 0.1 s for 700 of the largest when new, and as long again for 40 that have had every finding, question and reply at full length. The People page, and demoting or disabling a handler, read only those that await findings, which takes under 0.1 s for 400 of the largest.
+- That the lists open with hundreds of the largest complaints, and that a member's largest requests are answered quickly. The desk still reads every complaint, which takes about 0.1 s for 700 of the largest when new, and as long again for 40 that have had every finding, question and reply at full length. The People page, and demoting or disabling a handler, read only those that await findings, which takes up to about 0.1 s for 400 of the largest, even if they all lose their handler.
 - That every kind of email about a complaint goes after an outage or a refusal, of up to 40 days, and that one full mailbox holds up no other.
 - People acting at once, lost replies and crashes. An email can go twice if the server dies, or the connection drops, just as the relay takes it.
 - That unsent writing outlasts a session, is erased by "Sign out" and isn't shown to another account, against a model of a shared browser.

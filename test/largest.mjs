@@ -1,7 +1,7 @@
 #!/usr/bin/env node
 // Takes the largest complaint that's allowed through all three stages on the built server, with
 // every round of questions, kills that, and reads it back after a restart. Then it fills the desk
-// with 400 more, and leaves them all stuck at once.
+// with 400 more, takes away their handler, and leaves them all stuck at once.
 import assert from "node:assert/strict";
 import { call, invited, logged, signIn, start, stop } from "./support/server.mjs";
 
@@ -62,8 +62,9 @@ for (let i = 0; i < 40; i++) {
 const { result: desk } = await call(ann, "lists/desk", {});
 assert.equal(desk.length, 400);
 
-// Ann rules on each, and its member appeals and names Bea, who then demotes everyone else.
+// Ann rules on each, and its member appeals and names Bea. Handler 1 takes it.
 const bea = await invited(ann, "bea", "admin");
+const first = await signIn("handler1@example.com");
 const { result: accounts } = await call(ann, "people/list", {});
 const idOf = (name) => accounts.find((it) => it.email === `${name}@example.com`).id;
 const rulings = numbers.map((number) => ({ number, verdict: "rejected", reason: "No." }));
@@ -73,9 +74,16 @@ for (const [id, member] of members) {
   await call(ann, "deciding/issue_findings", { id, stage: 1, rulings, replied: 0 });
   await call(member, "deciding/answer_findings", { id, stage: 1, answers: appeals });
   await call(member, "subjects/add", { id, person_ids: [idOf("bea")] });
+  await call(first, "assigning/assign", { seen: { id, stage: 2, handler_id: null }, handler_id: idOf("handler1") });
 }
 
-for (const stage of [1, 2, 3]) await call(bea, "people/set_role", { id: idOf(`handler${stage}`), role: "member" });
+// Cy is new, so can only have heard of a complaint because it lost its handler.
+await invited(ann, "cy", "handler");
+await call(bea, "people/set_role", { id: idOf("handler1"), role: "member" });
+for (const id of members.keys()) await logged(new RegExp(`cy@example.com.*A complaint needs a handler \\(${id}\\)`));
+
+const { result: everyone } = await call(bea, "people/list", {});
+for (const { id, role } of everyone) if (role === "handler") await call(bea, "people/set_role", { id, role: "member" });
 const { result: stuck } = await call(ann, "stuck/list", {});
 assert.deepEqual(stuck.map((it) => it.id).sort(), [...members.keys()].sort());
 assert.deepEqual((await call(bea, "stuck/list", {})).result, []);
