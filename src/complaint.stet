@@ -159,6 +159,8 @@ fn Complaint.awaits_finding(self, number: Int) -> Bool {
 
 // Takes one reply to each of the pending round's questions, and no other.
 pub fn Complaint.with_replies(self, replies: [Reply], at: Moment) -> Complaint {
+  claim if succeeds { changes.keeps_the_record(self, result) }
+
   pending =
     @pending_round() else fail calls.invalid("There are no questions waiting for your reply.")
   is_complete = replies.size == pending.questions.size
