@@ -3,19 +3,18 @@ import server/access_test { Customer }
 import server/scenarios { TestClient, anonymous }
 import server/two_worlds
 import ../share/procedure { Question, Reply }
-import ./account { joined, signed_in }
 import ./asking
 import ./assigning { Assignment }
-import ./cast { Actor, Cast, Naming, naming }
-import ./complaint { accept, appeal, reject, uphold }
 import ./deciding
-import ./evidence { attaching }
 import ./filing { NewComplaint }
 import ./lists
 import ./main { play }
 import ./notes
-import ./people { id_of, invited }
+import ./people
 import ./stuck
+import ./support/accounts { id_of, invited, joined, signed_in }
+import ./support/cast { Actor, Cast, Naming }
+import ./support/samples { accept, appeal, attaching, naming, reject, uphold }
 
 // This finds each export by itself, and fails if one lets a member see or change what's another's,
 // or use what's only for handlers or admins.

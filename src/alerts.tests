@@ -1,15 +1,15 @@
 import tasks
 import server/scenarios { anonymous, checkpoint, kill, set_peer, start, wait }
-import ./account { mailed_code, signed_in }
-import ./cast { Actor, naming }
-import ./club { Club }
 import ./filing
 import ./main { play }
-import ./names { take_it }
 import ./people { Account }
 import ./reset
 import ./roles { Role }
 import ./stuck { mails, needs_handler }
+import ./support/accounts { mailed_code, signed_in }
+import ./support/cast { Actor, take_it }
+import ./support/club { Club }
+import ./support/samples { naming }
 
 // Returns each mail that `step` leads to, as its recipient and then its text, in sorted order.
 pub fn mail_from<E>(step: fn() fails E) -> List<(Text, Text)> {

@@ -1,16 +1,17 @@
 // Ann's complaint is made at 09:00 on 1 March 2027, so its findings are due on the 15th.
 import json
 import tasks
-import test_tabs { BrowserTab, css }
+import test_tabs { css }
 import server/scenarios { becomes_true, checkpoint, kill, start, wait }
-import ./account { signed_in }
-import ./cast { Cast, wait_for_march, with_hal }
-import ./complaint { accept, appeal, question, reject, reply }
-import ./deciding { reject_by_form }
-import ./main { play }
 import ./case_file
-import ./subjects
+import ./deciding
+import ./main { play }
 import ./people
+import ./subjects
+import ./support/accounts { signed_in }
+import ./support/cast { Cast, wait_for_march, with_hal }
+import ./support/forms { reject_by_form }
+import ./support/samples { accept, appeal, question, reject, reply }
 
 const still_open = "The member still has time to reply to the questions."
 const nothing_pending = "There are no questions waiting for your reply."

@@ -1,11 +1,12 @@
 import tasks
 import test_tabs { css }
 import server/scenarios { becomes_true, wait }
-import ./account { signed_in }
-import ./cast { Actor, Cast, naming }
-import ./main { play }
 import ./filing
+import ./main { play }
 import ./people
+import ./support/accounts { signed_in }
+import ./support/cast { Actor, Cast }
+import ./support/samples { naming }
 
 test "the eligible handlers are listed, and one takes the complaint and releases it"
     with scenarios, test_tabs {

@@ -1,8 +1,8 @@
 import test_tabs { css }
 import server/scenarios { anonymous }
-import ./cast { Actor, Cast, wait_for_march, with_hal }
-import ./complaint { accept, appeal }
 import ./main { play }
+import ./support/cast { Actor, Cast, wait_for_march, with_hal }
+import ./support/samples { accept, appeal }
 
 test "its member and a handler can read a complaint" with scenarios, test_tabs {
   play(() => {

@@ -1,26 +1,6 @@
-import ./point { accepted, appealed, heard_by }
-
-// A complaint by Ann about Sam.
-pub fn anns_complaint(points: List<Point>) -> Complaint {
-  Complaint {
-    member_id: "ann",
-    title: "The tap",
-    filed_at: Moment.epoch(),
-    subject_ids: ["sam"],
-    points,
-  }
+import ./support/samples {
+  accept, accepted, anns_complaint, appeal, appealed, heard_by, question, reject, reply, uphold,
 }
-
-pub fn reject(number: Int) -> Ruling { Ruling { number, verdict: :rejected, reason: "Not shown." } }
-
-pub fn uphold(number: Int) -> Ruling {
-  Ruling { number, verdict: :upheld("We'll put it right."), reason: "It's admitted." }
-}
-
-pub fn accept(number: Int) -> Answer { Answer { number, choice: :accept } }
-pub fn appeal(number: Int) -> Answer { Answer { number, choice: :appeal("Look again.") } }
-pub fn question(number: Int) -> Question { Question { number, text: "When was point {number}?" } }
-pub fn reply(number: Int) -> Reply { Reply { number, text: "Point {number} was in May." } }
 
 const hour_one = Moment.epoch() + 1h
 

@@ -1,17 +1,13 @@
 import tasks
-import test_tabs { BrowserTab, css }
+import test_tabs { css }
 import server/scenarios { becomes_true, wait }
-import ./account { signed_in }
 import ./case_file
-import ./cast { Actor, Cast }
-import ./complaint { accept, appeal, reject, uphold }
 import ./main { play }
-import ./people { id_of }
-
-pub fn reject_by_form(tab: BrowserTab, number: Int) {
-  tab.click("Reject point {number}")
-  tab.type("Your reason on point {number}", "Not so on {number}.")
-}
+import ./people
+import ./support/accounts { id_of, signed_in }
+import ./support/cast { Actor, Cast }
+import ./support/forms { reject_by_form }
+import ./support/samples { accept, appeal, reject, uphold }
 
 test "a handler rules on every point, once, and the member reads the findings"
     with scenarios, test_tabs {

@@ -1,7 +1,7 @@
 import server/scenarios { TestClient }
-import ./account { signed_in }
 import ./main { play }
-import ./people { invited }
+import ./people
+import ./support/accounts { invited, signed_in }
 
 fn names_found(member: TestClient, words: Str) -> List<Text> {
   member.send(Server.directory.search(words)).map(it => it.person.name)

@@ -1,19 +1,9 @@
 import test_tabs { css }
 import server/scenarios { anonymous, stored_rows }
-import ./cast { Actor, Cast, naming }
-import ./complaint { accept, reject }
 import ./filing
 import ./main { play }
-
-pub fn attaching(id: Str, bytes: [u8], name: Str = "receipt.pdf") -> calls.ExportCall<()> {
-  file = calls.Upload<10_000_000> {
-    client_file_name: name,
-    client_content_type: "application/pdf",
-    bytes,
-  }
-
-  Server.evidence.add(id, file)
-}
+import ./support/cast { Actor, Cast }
+import ./support/samples { accept, attaching, naming, reject }
 
 test "a member adds evidence, which only those who can open the complaint can fetch"
     with scenarios, test_tabs {

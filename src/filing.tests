@@ -1,33 +1,11 @@
-import test_tabs { BrowserTab, css }
-import server/scenarios { TestClient, anonymous, kill, start, wait }
-import ./account { joined }
-import ./cast { Actor, naming }
+import test_tabs { css }
+import server/scenarios { anonymous, kill, start, wait }
 import ./lists
 import ./main { play }
-
-// A complaint with three points.
-pub fn about_the_shed() -> NewComplaint {
-  NewComplaint {
-    title: "The shed",
-    points: [
-      NewPoint { grievance: "It was pulled down.", remedy: "Rebuild it." },
-      NewPoint { grievance: "My tools were lost.", remedy: "Replace them." },
-      NewPoint { grievance: "Nobody told me.", remedy: "Apologize." },
-    ],
-  }
-}
-
-fn write_point(tab: BrowserTab, number: Int, grievance: Str) {
-  tab.type("What went wrong? Point {number}", grievance)
-  tab.type("What would put it right? Point {number}", "Mend it.")
-}
-
-pub fn begin_complaint(member: TestClient) -> BrowserTab {
-  tab = member.open_tab("/new")
-  tab.type("Title", "The gate")
-  write_point(tab, 1, "It sticks.")
-  tab
-}
+import ./support/accounts { joined }
+import ./support/cast { Actor }
+import ./support/forms { begin_complaint, write_point }
+import ./support/samples { about_the_shed, naming }
 
 test "a member's complaints are listed newest first, and only for them" with scenarios, test_tabs {
   play(() => {

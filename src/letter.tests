@@ -1,8 +1,8 @@
 import test_tabs { css }
 import server/scenarios { kill, start, wait }
-import ./cast { Actor, Cast }
-import ./complaint { reject, uphold }
 import ./main { play }
+import ./support/cast { Actor, Cast }
+import ./support/samples { reject, uphold }
 
 test "the letter takes each point from the last stage that heard it" with scenarios, test_tabs {
   play(() => {

@@ -1,10 +1,10 @@
 import tasks
 import test_tabs { css }
 import server/scenarios { wait }
-import ./cast { Actor, Cast, naming, wait_for_march, with_hal }
-import ./complaint { accept, anns_complaint, reject }
 import ./filing { NewComplaint }
 import ./main { play }
+import ./support/cast { Actor, Cast, wait_for_march, with_hal }
+import ./support/samples { accept, anns_complaint, naming, reject }
 
 test "an appeal is offered only to eligible handlers, and then listed for the one who takes it"
     with scenarios, test_tabs {

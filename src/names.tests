@@ -1,19 +1,19 @@
 // People who share a name.
-import calls { Seen }
 import test_tabs { css }
 import server/scenarios { checkpoint, wait }
-import ./account { signed_in }
-import ./assigning
 import ./case_file
-import ./cast { Actor, naming }
-import ./club { Club, called }
 import ./directory
 import ./filing
 import ./lists
 import ./main { play }
-import ./people { id_of }
+import ./people
 import ./roles
 import ./subjects
+import ./support/accounts { id_of, signed_in }
+import ./support/cast { Actor, take_it }
+import ./support/club { Club, called }
+import ./support/forms { begin_complaint }
+import ./support/samples { naming }
 
 fn can_open(reader: Actor, id: Text) -> Bool {
   status = reader.client.post_call(Server.case_file.open(id)).status()
@@ -23,11 +23,6 @@ fn can_open(reader: Actor, id: Text) -> Bool {
 
 fn subjects_shown(member: Actor, id: Text) -> List<Text> {
   member.client.send(Server.case_file.open(id)).subjects
-}
-
-pub fn take_it(handler: Actor, id: Text) {
-  bench = handler.client.send(Server.assigning.bench(id))
-  handler.client.send(Server.assigning.assign(Seen.of(bench.assignment), handler.id))
 }
 
 test "a complaint about one Sam Lee is kept from all of them, but not from Sam Leeson"
@@ -145,7 +140,7 @@ test "a shared name is marked, and offered at once, whichever of the others is a
 test "a shared name that's picked is shown once, with how many people are named"
     with scenarios, test_tabs {
   play(() => {
-    tab = filing.begin_complaint(Club().mia.client)
+    tab = begin_complaint(Club().mia.client)
     tab.type("Who is it about?", "sam lee")
     tab.click(css("[role=option]:first-child"))
     tab.click("Send complaint")

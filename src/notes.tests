@@ -1,8 +1,8 @@
 import test_tabs { css }
 import server/scenarios
-import ./account { signed_in }
-import ./cast { Cast }
 import ./main { play }
+import ./support/accounts { signed_in }
+import ./support/cast { Cast }
 
 test "each handler sees only their own notes, newest first" with scenarios, test_tabs {
   play(() => {

@@ -2,14 +2,14 @@ import calls { ExportCall }
 import server/scenarios {
   Behavior, checkpoint, kill, last_as_reply, set_peer, set_peer_behavior, start, wait,
 }
-import ./account { signed_in }
 import ./alerts { mail_from }
-import ./cast { Actor, Cast, Naming, naming, wait_for_march, with_hal }
-import ./complaint { accept, appeal, reject }
 import ./filing
 import ./main { play }
-import ./people { id_of }
+import ./people
 import ./subjects
+import ./support/accounts { id_of, signed_in }
+import ./support/cast { Actor, Cast, Naming, wait_for_march, with_hal }
+import ./support/samples { accept, appeal, naming, reject }
 
 // Returns the names of those who are mailed about anything but an account because of `step`.
 fn told_of<E>(step: fn() fails E) -> List<Text> {

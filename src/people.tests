@@ -1,26 +1,13 @@
-import test_tabs { css, open_tab }
-import server/scenarios { TestClient, anonymous, checkpoint }
-import ./account { mailed_code, signed_in }
+import test_tabs { css }
+import server/scenarios { anonymous, checkpoint }
+import ./account
 import ./case_file
-import ./cast { Cast }
 import ./main { play }
 import ./people
 import ./reset
-import ./roles { Role }
 import ./subjects
-
-// Returns someone whom the admin has invited, and their account's id.
-pub fn invited(name: Str, role: Role = :member, full_name: Text? = none) -> (TestClient, Text) {
-  (admin, since) = (signed_in("admin"), checkpoint())
-  admin.send(Server.people.invite(full_name else name, "{name}@example.com", role))
-  anonymous().send(Server.reset.set_password(mailed_code(name, since), "a-password"))
-  (signed_in(name), id_of(admin, name))
-}
-
-pub fn id_of(admin: TestClient, name: Str) -> Text {
-  everyone = admin.send(Server.people.list())
-  copy (everyone.first_where(it => it.email == "{name}@example.com") else panic("not listed")).id
-}
+import ./support/accounts { id_of, invited, mailed_code, signed_in }
+import ./support/cast { Cast }
 
 test "an admin invites a handler, demotes them, and disables them" with scenarios, test_tabs {
   play(() => {

@@ -1,20 +1,4 @@
-pub fn rejection_by(handler_id: Str) -> Finding {
-  Finding { handler_id, verdict: :rejected, reason: "It's dry.", at: Moment.epoch() }
-}
-
-pub fn appealed(point: Point) -> Point { point.with_choice(:appeal("It's wet."), Moment.epoch()) }
-pub fn accepted(point: Point) -> Point { point.with_choice(:accept, Moment.epoch()) }
-
-// A point that these handlers have rejected in turn. The last finding hasn't been answered.
-pub fn heard_by(handler_ids: [Str]) -> Point {
-  var point = Point { grievance: "It leaks.", remedy: "Mend it." }
-  for i, handler_id in handler_ids {
-    if i > 0 { point = appealed(point) }
-    point = point.with_finding(rejection_by(handler_id))
-  }
-
-  point
-}
+import ./support/samples { accepted, appealed, heard_by, rejection_by }
 
 test "each appeal takes a point up a stage, and the third finding is final" {
   expect heard_by([]).standing() == :awaiting_finding

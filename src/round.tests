@@ -1,11 +1,10 @@
 // Ann's complaint is made at 09:00 on 1 March 2027, so its findings are due on the 15th.
 import time
 import server/scenarios
-import ./cast { Cast, wait_for_march, with_hal }
-import ./complaint { accept, anns_complaint, appeal, question, reply }
 import ./letter
 import ./main { play }
-import ./point { heard_by }
+import ./support/cast { Cast, wait_for_march, with_hal }
+import ./support/samples { accept, anns_complaint, appeal, heard_by, question, reply }
 
 fn due_day(cast: Cast) -> Int? { cast.file().progress.due_at.map(it => time.date(it).day) }
 

@@ -5,10 +5,10 @@ import calls { Seen }
 import time
 import server/scenarios { kill, start, wait }
 import ../share/procedure { Phase }
-import ./account { signed_in }
-import ./cast { Actor, Cast }
-import ./complaint { accept, appeal, question, reject, reply }
 import ./main { play }
+import ./support/accounts { signed_in }
+import ./support/cast { Actor, Cast }
+import ./support/samples { accept, appeal, question, reject, reply }
 
 type Person = hal | ida | joe | sam
 

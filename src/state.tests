@@ -1,8 +1,8 @@
 // These tests break each rule on purpose. The mutations never do, so nothing else would notice if
 // one were weakened.
-import ./complaint { anns_complaint, question, reply }
-import ./point { Point, accepted, appealed, heard_by }
+import ./point { Point }
 import ./round { Response, Round }
+import ./support/samples { accepted, anns_complaint, appealed, heard_by, question, reply }
 
 pub fn empty_state() -> State { State {} }
 

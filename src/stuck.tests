@@ -2,22 +2,21 @@ import calls { Seen }
 import tasks
 import test_tabs { BrowserTab, css }
 import server/scenarios { anonymous, checkpoint, kill, set_peer, start, wait }
-import ./account { mailed_code, signed_in }
 import ./alerts { mail_from }
 import ./asking
 import ./assigning
 import ./case_file
-import ./cast { Actor, naming }
-import ./club { called }
-import ./complaint { appeal, question, reject, reply }
 import ./deciding
 import ./filing { NewComplaint, NewPoint }
 import ./main { play }
-import ./names { take_it }
-import ./people { Account, id_of }
+import ./people { Account }
 import ./reset
 import ./roles { Role }
 import ./subjects
+import ./support/accounts { id_of, mailed_code, signed_in }
+import ./support/cast { Actor, take_it }
+import ./support/club { called }
+import ./support/samples { appeal, naming, question, reject, reply }
 
 // Ann and Bea are admins, Hal is the only other handler, and Mia is a member. Ann's address is
 // admin@example.com, since she's the server's first admin.

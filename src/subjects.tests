@@ -4,15 +4,15 @@ import test_tabs { BrowserTab, css }
 import server/scenarios { becomes_true }
 import ./assigning
 import ./case_file
-import ./cast { Actor, Cast, Naming }
-import ./club { called }
-import ./complaint { reject }
 import ./deciding
-import ./evidence { attaching }
+import ./evidence
 import ./letter
 import ./lists
 import ./main { play }
 import ./notes
+import ./support/cast { Actor, Cast, Naming }
+import ./support/club { called }
+import ./support/samples { attaching, reject }
 
 fn pick(tab: BrowserTab, name: Str) {
   tab.type("Who is it about?", name)

@@ -1,13 +1,15 @@
 // What people have written and not yet sent, which their browser keeps.
 import test_tabs { BrowserTab, css, open_tab }
 import server/scenarios { anonymous, checkpoint, move_clock, wait }
-import ./account { joined, mailed_code, sign_in_by_form, signed_in }
-import ./cast { Cast, naming, with_hal }
-import ./complaint { reject }
-import ./filing { begin_complaint }
+import ./account
+import ./filing
 import ./main { play }
-import ./people { id_of }
+import ./people
 import ./reset
+import ./support/accounts { id_of, joined, mailed_code, signed_in }
+import ./support/cast { Cast, with_hal }
+import ./support/forms { begin_complaint, sign_in_by_form }
+import ./support/samples { naming, reject }
 
 // Opens an address in the browser that everyone here shares, and signs in there.
 fn sign_in_at(address: Str, name: Str, password: Str = "a-password") -> BrowserTab {

@@ -1,8 +1,7 @@
 // The people for scenes about shared names, and about what admins do to accounts.
-import ./account { signed_in }
+import ../roles { Role }
+import ./accounts { id_of, invited, signed_in }
 import ./cast { Actor }
-import ./people { id_of, invited }
-import ./roles { Role }
 
 // The server's first admin and Bea are admins. Hal and two people called Sam Lee are handlers. Mia,
 // "sám  lee" and Sam Leeson are members. Each has the address FIELD@example.com.

@@ -3,18 +3,16 @@ import calls { ExportCall, Seen }
 import test_tabs { BrowserTab }
 import time
 import server/scenarios { TestClient, wait }
-import ../share/procedure { Answer, Ruling }
-import ./account { signed_in }
-import ./asking
-import ./assigning
-import ./case_file { CaseFile }
-import ./complaint { accept, appeal, question, reject, reply, uphold }
-import ./deciding
-import ./directory { Person }
-import ./filing { NewComplaint, about_the_shed }
-import ./people { invited }
-import ./roles { Role }
-import ./subjects
+import ../../share/procedure { Answer, Ruling }
+import ../asking
+import ../assigning
+import ../case_file { CaseFile }
+import ../deciding
+import ../filing
+import ../roles { Role }
+import ../subjects
+import ./accounts { invited, signed_in }
+import ./samples { accept, appeal, naming, question, reject, reply, uphold }
 
 pub data Actor { client: TestClient, id: Text }
 
@@ -38,10 +36,6 @@ pub fn Cast.new() -> Cast {
     ida: Actor("ida", :handler),
     joe: Actor("joe", :handler),
   }
-}
-
-pub fn naming(ids: [Text]) -> NewComplaint {
-  NewComplaint { ..about_the_shed(), subjects: ids.map(id => Person { id, name: "" }) }
 }
 
 pub fn Cast.open_as(self, actor: Actor) -> BrowserTab { actor.client.open_tab("/complaints/{@id}") }
@@ -125,4 +119,9 @@ pub fn Cast.ask_twice(self, handler: Actor, numbers: [Int]) {
     @ask(handler, numbers)
     @reply(numbers)
   }
+}
+
+pub fn take_it(handler: Actor, id: Text) {
+  bench = handler.client.send(Server.assigning.bench(id))
+  handler.client.send(Server.assigning.assign(Seen.of(bench.assignment), handler.id))
 }
