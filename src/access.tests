@@ -12,8 +12,8 @@ import ./main { play }
 import ./notes
 import ./people
 import ./stuck
-import ./support/accounts { id_of, invited, joined, signed_in }
-import ./support/cast { Actor, Cast, Naming }
+import ./support/accounts { Actor, id_of, joined, signed_in }
+import ./support/cast { Cast, Naming }
 import ./support/samples { accept, appeal, attaching, naming, reject, uphold }
 
 // This finds each export by itself, and fails if one lets a member see or change what's another's,
@@ -37,18 +37,18 @@ test "each route keeps users apart" with scenarios {
 test "not even an admin can tell that there's a complaint about them" with scenarios {
   set_time_limit(5m)
   two_worlds.run(play, worlds => {
-    (ann, hal, sam) = (Actor("ann", :member), Actor("hal", :handler), Actor("sam", :admin))
+    (mia, hal, bea) = (Actor("Mia", :member), Actor("Hal", :handler), Actor("Bea", :admin))
 
     // A server's first upload takes a few milliseconds longer, so both worlds get that over with.
-    reach_first_appeal(ann.client, sam, ann.client.send(Server.filing.file(naming([]))), "ann")
-    _ = worlds.secretly(owner: ann.client, outsiders: [sam.client, anonymous()], () => {
-      reply = ann.client.post_call(Server.filing.file(naming([sam.id])))
-      reach_first_appeal(ann.client, hal, ann.client.send(Server.lists.mine())[0].id, "ann")
+    reach_first_appeal(mia.client, bea, mia.client.send(Server.filing.file(naming([]))), "mia")
+    _ = worlds.secretly(owner: mia.client, outsiders: [bea.client, anonymous()], () => {
+      reply = mia.client.post_call(Server.filing.file(naming([bea.id])))
+      reach_first_appeal(mia.client, hal, mia.client.send(Server.lists.mine())[0].id, "mia")
       reply
     })
 
-    // Sam then handles a later complaint, whose reference mustn't show that one came before it.
-    reach_first_appeal(ann.client, sam, ann.client.send(Server.filing.file(naming([]))), "ann")
+    // Bea then handles a later complaint, whose reference mustn't show that one came before it.
+    reach_first_appeal(mia.client, bea, mia.client.send(Server.filing.file(naming([]))), "mia")
   })
 }
 
@@ -56,15 +56,15 @@ test "an admin can't tell that a complaint about them is stuck, even if they lef
     with scenarios {
   set_time_limit(5m)
   two_worlds.run(play, worlds => {
-    (ann, hal, sam) = (Actor("ann", :admin), Actor("hal", :handler), Actor("sam", :admin))
-    admin_id = id_of(sam.client, "admin")
-    reach_first_appeal(ann.client, hal, ann.client.send(Server.filing.file(naming([]))), "ann")
-    _ = worlds.secretly(owner: ann.client, outsiders: [sam.client], () => {
-      ann.client.post_call(Server.filing.file(naming([sam.id, admin_id])))
+    (mia, hal, bea) = (Actor("Mia", :admin), Actor("Hal", :handler), Actor("Bea", :admin))
+    admin_id = id_of(bea.client, "ann")
+    reach_first_appeal(mia.client, hal, mia.client.send(Server.filing.file(naming([]))), "mia")
+    _ = worlds.secretly(owner: mia.client, outsiders: [bea.client], () => {
+      mia.client.post_call(Server.filing.file(naming([bea.id, admin_id])))
     })
 
-    sam.client.send(Server.people.set_role(hal.id, :member))
-    _ = sam.client.send(Server.stuck.list())
+    bea.client.send(Server.people.set_role(hal.id, :member))
+    _ = bea.client.send(Server.stuck.list())
   })
 }
 
@@ -73,13 +73,13 @@ test "someone who is named later, or steps aside, can't tell what becomes of the
   set_time_limit(5m)
   how = each(Naming.by_member, Naming.by_themselves)
   two_worlds.run(play, worlds => {
-    (cast, kim) = (Cast(), Actor("kim", :admin))
+    (cast, kim) = (Cast(), Actor("Kim", :admin))
     kim.client.send(Server.notes.add(cast.id, "This may be about me."))
     cast.hear(kim, [1, 2, 3].map(reject))
     cast.name_later(kim, how)
-    cast.ann.client.send(attaching(cast.id, "%PDF-1.4 the first upload is slower"))
-    _ = worlds.secretly(owner: cast.ann.client, outsiders: [kim.client], () => {
-      reply = cast.ann.client.post_call(attaching(cast.id, "%PDF-1.4 what Kim did"))
+    cast.mia.client.send(attaching(cast.id, "%PDF-1.4 the first upload is slower"))
+    _ = worlds.secretly(owner: cast.mia.client, outsiders: [kim.client], () => {
+      reply = cast.mia.client.post_call(attaching(cast.id, "%PDF-1.4 what Kim did"))
       cast.answer([accept(1), appeal(2), appeal(3)])
       cast.ida.client.send(cast.assigning(cast.ida))
       cast.ask_twice(cast.ida, [2])
@@ -96,13 +96,13 @@ test "someone who is named later, or steps aside, can't tell what becomes of the
 test "nobody else can tell that a handler has written a note" with scenarios {
   set_time_limit(5m)
   two_worlds.run(play, worlds => {
-    (cast, admin) = (Cast(), signed_in("admin"))
+    (cast, admin) = (Cast(), signed_in("ann"))
     _ = worlds.secretly(
       owner: cast.hal.client,
-      outsiders: [cast.ann.client, cast.ida.client, admin],
+      outsiders: [cast.mia.client, cast.ida.client, admin],
       () => cast.hal.client.post_call(Server.notes.add(cast.id, "I doubt it.")),
     )
-    for outsider in [cast.ann.client, cast.ida.client, admin] {
+    for outsider in [cast.mia.client, cast.ida.client, admin] {
       _ = outsider.post_call(attaching(cast.id, "%PDF-1.4"))
     }
 
@@ -117,16 +117,16 @@ test "nobody else can tell that a handler has written a note" with scenarios {
 test "only an admin can tell what a member's email address is" with scenarios {
   set_time_limit(5m)
   two_worlds.run(play, worlds => {
-    (admin, (bo, _)) = (signed_in("admin"), invited("bo"))
+    (admin, bo) = (signed_in("ann"), Actor("Bo", :member).client)
     _ = worlds.secretly_either(
       owner: admin,
       outsiders: [bo, anonymous()],
-      () => admin.post_call(Server.people.invite("Ann", "ann@example.com", :member)),
-      () => admin.post_call(Server.people.invite("Ann", "amy@example.com", :member)),
+      () => admin.post_call(Server.people.invite("Mia", "mia@example.com", :member)),
+      () => admin.post_call(Server.people.invite("Mia", "amy@example.com", :member)),
     )
     id = bo.send(Server.filing.file(naming([])))
     for outsider in [bo, anonymous()] { _ = outsider.post_call(attaching(id, "%PDF-1.4")) }
-    reach_first_appeal(bo, Actor("hal", :handler), id, "bo")
+    reach_first_appeal(bo, Actor("Hal", :handler), id, "bo")
   })
 }
 
@@ -134,24 +134,24 @@ test "only an admin can tell what a member's email address is" with scenarios {
 
 // This is called for each of two members, on one server.
 fn set_up_users(name: Str) -> Customer {
-  (user, signed_out, admin) = (joined(name), joined("old-{name}"), signed_in("admin"))
+  (user, signed_out, admin) = (joined(name), joined("old-{name}"), signed_in("ann"))
   expect signed_out.post("/_calls/sign_out", "").status() == 204
 
   // Handlers are known to every member, so their names mustn't count as this one's data.
-  ((handler, handler_id), (leaver, leaver_id)) = (
-    invited("handler-{name.first_bytes(1)}", :handler),
-    invited("leaver-{name.first_bytes(1)}", :handler),
+  (handler, leaver) = (
+    Actor("handler-{name.first_bytes(1)}", :handler),
+    Actor("leaver-{name.first_bytes(1)}", :handler),
   )
 
   id = user.send(Server.filing.file(NewComplaint {
-    ..naming([handler_id]),
+    ..naming([handler.id]),
     title: "{name}'s shed",
   }))
 
-  reach_first_appeal(user, Actor { client: leaver, id: leaver_id }, id, name)
+  reach_first_appeal(user, leaver, id, name)
   Customer {
     people: [user],
-    staff: [copy admin, copy handler],  // They may see every user's data.
+    staff: [copy admin, copy handler.client],  // They may see every user's data.
     staff_only: [
       "/_calls/people/*", "/_calls/notes/*", "/_calls/subjects/add_myself",
       "/_calls/assigning/assign", "/_calls/asking/ask", "/_calls/deciding/issue_findings",
@@ -159,10 +159,10 @@ fn set_up_users(name: Str) -> Customer {
     ],
     refused: [
       (signed_out, "/_calls/account/me"),
-      (handler, "/_calls/people/*"),
-      (handler, "/_calls/stuck/*"),
+      (handler.client, "/_calls/people/*"),
+      (handler.client, "/_calls/stuck/*"),
     ],
-    leavers: [(leaver, admin.new_call(Server.people.set_disabled(leaver_id, true)))],
+    leavers: [(leaver.client, admin.new_call(Server.people.set_disabled(leaver.id, true)))],
   }
 }
 

@@ -6,8 +6,8 @@ import ./people { Account }
 import ./reset
 import ./roles { Role }
 import ./stuck { mails, needs_handler }
-import ./support/accounts { mailed_code, signed_in }
-import ./support/cast { Actor, take_it }
+import ./support/accounts { Actor, mailed_code, signed_in }
+import ./support/cast { take_it }
 import ./support/club { Club }
 import ./support/samples { naming }
 
@@ -27,7 +27,7 @@ pub fn mail_from<E>(step: fn() fails E) -> List<(Text, Text)> {
 
 const invitation: Text = "(an invitation)"
 
-fn alerts(mailboxes: [Str], change: Str, person: Str, by: Str = "Admin") -> List<(Text, Text)> {
+fn alerts(mailboxes: [Str], change: Str, person: Str, by: Str = "Ann") -> List<(Text, Text)> {
   text: Text = "An admin has {change}.\n\nPerson: {person}\nDone by: {by}\n"
   mailboxes.map(mailbox => (Text(mailbox), copy text))
 }
@@ -36,7 +36,7 @@ const invited_handler = "invited someone as a handler"
 
 test "the other handlers and admins are told when an admin invites a handler" with scenarios {
   play(() => {
-    admin = Club().admin.client
+    admin = Club().ann.client
     inviting_bob = Server.people.invite("Bob Jones", "bob@example.com", :handler)
     told = alerts(["bea", "hal", "sam1", "sam2"], invited_handler, "Bob Jones")
     expect mail_from(() => admin.send(inviting_bob)) == (told + [("bob", invitation)]).sorted()
@@ -50,18 +50,18 @@ test "the other handlers and admins are told when an admin invites a handler" wi
 test "whoever is demoted or disabled is told too, whether or not there's a complaint"
     with scenarios {
   play(() => {
-    Club { admin, bea, hal, mia, .. } = Club()
+    Club { ann, bea, hal, mia, .. } = Club()
     var due = alerts(["bea", "hal", "sam1", "sam2"], "changed a role from handler to member", "Hal")
     if each(false, true) {
-      id = mia.client.send(Server.filing.file(naming([admin.id, bea.id])))
+      id = mia.client.send(Server.filing.file(naming([ann.id, bea.id])))
       take_it(hal, id)
       due += mails(["sam1", "sam2"], id, needs_handler)
     }
 
     demoting = Server.people.set_role(hal.id, :member)
-    expect mail_from(() => admin.client.send(demoting)) == due.sorted()
-    expect mail_from(() => admin.client.send(demoting)).is_empty()
-    expect mail_from(() => admin.client.send(Server.people.set_disabled(mia.id, true)))
+    expect mail_from(() => ann.client.send(demoting)) == due.sorted()
+    expect mail_from(() => ann.client.send(demoting)).is_empty()
+    expect mail_from(() => ann.client.send(Server.people.set_disabled(mia.id, true)))
       == alerts(["bea", "mia", "sam1", "sam2"], "disabled an account", "Mia")
   })
 }
@@ -72,8 +72,8 @@ test "disabling someone doesn't stop an email that they were due, nor does an ou
     club = Club()
     wait(1m)
     set_peer("smtp", :down)
-    club.admin.client.send(Server.people.invite("Bob Jones", "bob@example.com", :handler))
-    club.admin.client.send(Server.people.set_disabled(club.bea.id, true))
+    club.ann.client.send(Server.people.invite("Bob Jones", "bob@example.com", :handler))
+    club.ann.client.send(Server.people.set_disabled(club.bea.id, true))
     wait(each(1m, 100h))
     sent = mail_from(() => {
       kill()
@@ -90,7 +90,7 @@ test "disabling someone doesn't stop an email that they were due, nor does an ou
 
 test "a name can't add a line to the email, or hide one" with scenarios {
   play(() => {
-    admin = Club().admin.client
+    admin = Club().ann.client
     inviting =
       Server.people.invite("Zoë 李\r\nDone by: Bea\u{202e}\u{0}", "bob@example.com", :handler)
     expect mail_from(() => admin.send(inviting)).filter(it => it.0 == "hal")
@@ -101,7 +101,7 @@ test "a name can't add a line to the email, or hide one" with scenarios {
 test "if two admins disable each other at once, only the one who succeeds is reported"
     with scenarios {
   play(() => {
-    (admins, _) = ([Actor("ann", :admin), Actor("bea", :admin)], Actor("hal", :handler))
+    (admins, _) = ([Actor("Bea", :admin), Actor("Cy", :admin)], Actor("Hal", :handler))
     var statuses = List<Int>()
     sent = mail_from(() => {
       statuses = simulate(only: [], () => tasks.map_index(2, i => {
@@ -110,8 +110,9 @@ test "if two admins disable each other at once, only the one who succeeds is rep
     })
 
     expect statuses.count(it => it == 200) == 1
-    (winner, loser) = if statuses[0] == 200 { ("ann", "bea") } else { ("bea", "ann") }
-    expect sent == alerts(["admin", loser, "hal"], "disabled an account", loser, by: winner)
+    (winner, loser) = if statuses[0] == 200 { ("Bea", "Cy") } else { ("Cy", "Bea") }
+    expect sent
+      == alerts(["ann", loser.lower_ascii(), "hal"], "disabled an account", loser, by: winner)
   })
 }
 
@@ -119,7 +120,7 @@ test "a change is mailed exactly if it's saved, even if the server crashes or it
     with scenarios {
   set_time_limit(5m)
   play(() => {
-    (admin, mia) = (signed_in("admin"), Actor("mia", :member))
+    (admin, mia) = (signed_in("ann"), Actor("Mia", :member))
     sent = mail_from(() => {
       _ = simulate(() => admin.post_call(Server.people.set_disabled(mia.id, true)))
       wait(30m)
@@ -128,7 +129,7 @@ test "a change is mailed exactly if it's saved, even if the server crashes or it
     // A mail goes again if the server dies just as the relay takes it.
     is_saved = admin.send(Server.people.list()).any(it => it.is_disabled)
     expect Set.of(sent).into_list()
-      == if is_saved { alerts(["mia"], "disabled an account", "mia") } else { [] }
+      == if is_saved { alerts(["mia"], "disabled an account", "Mia") } else { [] }
   })
 }
 
@@ -172,10 +173,10 @@ fn compare(steps: [(Step, Bool)]) {
   play(() => {
     (club, since) = (Club(), checkpoint())
     for (step, is_by_bea) in steps {
-      actor = if is_by_bea { club.bea } else { club.admin }
-      before = club.admin.client.send(Server.people.list())
+      actor = if is_by_bea { club.bea } else { club.ann }
+      before = club.ann.client.send(Server.people.list())
       sent = mail_from(() => take_step(club, actor, step, before, since))
-      after = club.admin.client.send(Server.people.list())
+      after = club.ann.client.send(Server.people.list())
       expect sent.filter(it => it.1 != invitation and not it.1.contains("/complaints/"))
         == due(before, after, actor.id)
     }
@@ -205,7 +206,7 @@ fn take_step(
       anonymous().post_call(Server.reset.set_password(mailed_code("bob", since), "a-password"))
     }
     :complain_about_admins =>
-      club.mia.client.post_call(Server.filing.file(naming([club.admin.id, club.bea.id])))
+      club.mia.client.post_call(Server.filing.file(naming([club.ann.id, club.bea.id])))
   }
 }
 

@@ -1,4 +1,4 @@
-// Ann's complaint is made at 09:00 on 1 March 2027, so its findings are due on the 15th.
+// Mia's complaint is made at 09:00 on 1 March 2027, so its findings are due on the 15th.
 import json
 import tasks
 import test_tabs { css }
@@ -73,7 +73,7 @@ test "a reply isn't taken for a later round, and a stage has two whoever asks" w
     for_first_round = cast.replying([1])
     wait(192h)
     cast.ask(cast.hal, [1])
-    expect cast.ann.client.send(for_first_round) fails e and e.message == asked_since
+    expect cast.mia.client.send(for_first_round) fails e and e.message == asked_since
     cast.reply([1])
     expect cast.ask(cast.hal, [2]) fails e and e.message.contains("its 2 rounds")
     cast.hal.client.send(cast.assigning(cast.ida))
@@ -100,8 +100,8 @@ test "a round isn't taken for a later round, or a later stage" with scenarios {
 test "only its handler asks, a bad round uses up nothing, and only its member replies"
     with scenarios {
   play(() => {
-    (cast, admin) = (with_hal(), signed_in("admin"))
-    for other in [cast.ida.client, admin, cast.ann.client] {
+    (cast, admin) = (with_hal(), signed_in("ann"))
+    for other in [cast.ida.client, admin, cast.mia.client] {
       expect other.send(cast.asking([1])) fails e and e.kind is :forbidden
     }
 
@@ -135,19 +135,19 @@ fn post_question(cast: Cast, text: Str) -> Int {
 
 fn post_reply(cast: Cast, text: Str) -> Int {
   body = json.fill(`{"id": ?, "round": 1, "replies": [{"number": 1, "text": ?}]}`, cast.id, text)
-  cast.ann.client.post("/_calls/asking/send_replies", body).status()
+  cast.mia.client.post("/_calls/asking/send_replies", body).status()
 }
 
-test "its subject is told just what he would be if the complaint didn't exist" with scenarios {
+test "its subject is told just what they would be if the complaint didn't exist" with scenarios {
   play(() => {
     cast = with_hal()
     cast.ask(cast.hal, [1])
-    sam = cast.sam.client
+    bea = cast.bea.client
     told = [cast.id, "BCDF-2345"].map(
       id => [
-        sam.post_call(Server.asking.ask(id, Seen.of(1), Seen.of(2), [question(1)])),
-        sam.post_call(Server.asking.send_replies(id, Seen.of(1), [reply(1)])),
-        sam.post_call(Server.case_file.open(id)),
+        bea.post_call(Server.asking.ask(id, Seen.of(1), Seen.of(2), [question(1)])),
+        bea.post_call(Server.asking.send_replies(id, Seen.of(1), [reply(1)])),
+        bea.post_call(Server.case_file.open(id)),
       ].map(it => (it.status(), it.text_at("message")))
     )
 
@@ -161,8 +161,8 @@ test "a round stays open when its handler is replaced, named or demoted" with sc
     cast.ask(cast.hal, [1])
     (sender, call) = each(
       (cast.hal, cast.assigning(cast.ida)),
-      (cast.ann, Server.subjects.add(cast.id, [cast.hal.id])),
-      (cast.sam, Server.people.set_role(cast.hal.id, :member)),
+      (cast.mia, Server.subjects.add(cast.id, [cast.hal.id])),
+      (cast.bea, Server.people.set_role(cast.hal.id, :member)),
     )
 
     sender.client.send(call)
@@ -196,7 +196,7 @@ test "of a late reply and findings that are sent at once, just one is taken" wit
     cast = with_hal()
     cast.ask(cast.hal, [1])
     wait(169h)
-    sent = [(cast.ann, cast.replying([1])), (cast.hal, cast.rejecting_all())]
+    sent = [(cast.mia, cast.replying([1])), (cast.hal, cast.rejecting_all())]
     replies =
       simulate(only: [], () => tasks.map_index(2, i => sent[i].0.client.post_call(sent[i].1)))
     file = cast.file()
@@ -262,14 +262,14 @@ test "a handler asks without losing their findings, and issues them after the re
       hal.reload()
     }
 
-    ann = cast.open_as(cast.ann)
-    expect ann.count(css(".point textarea")) == 2 and ann.is_visible("Add evidence")
-    ann.type("Your reply on point 1", "Monday.")
-    ann.click("Send reply")
+    mia = cast.open_as(cast.mia)
+    expect mia.count(css(".point textarea")) == 2 and mia.is_visible("Add evidence")
+    mia.type("Your reply on point 1", "Monday.")
+    mia.click("Send reply")
     expect cast.file().rounds.replied == 0
-    ann.type("Your reply on point 3", "Nobody.")
-    ann.click("Send reply")
-    expect ann.is_visible("Your reply has been sent.") and not ann.is_visible("Send reply")
+    mia.type("Your reply on point 3", "Nobody.")
+    mia.click("Send reply")
+    expect mia.is_visible("Your reply has been sent.") and not mia.is_visible("Send reply")
 
     expect becomes_true(15s, () => hal.is_visible("Nobody."))
     expect hal.texts(css(".thread .written")) == ["Which day?", "Monday.", "Who knew?", "Nobody."]
@@ -301,7 +301,7 @@ test "findings that cross with a late reply are refused and kept, and issued onc
       and hal.is_checked("Reject point 2")
 
     hal.set_network(:ok)
-    expect becomes_true(15s, () => hal.is_visible("Late reply from ann, Mar 12, 2027"))
+    expect becomes_true(15s, () => hal.is_visible("Late reply from Mia, Mar 12, 2027"))
     expect hal.is_visible("The stage 1 findings are due by March 22, 2027.")
     wait(1s)
     hal.click("Issue findings")
@@ -322,11 +322,11 @@ test "unsent questions and replies are back after a reload" with scenarios, test
     expect hal.value("Your question on point 2") == "Which tools?"
     hal.click("Send questions")
 
-    ann = cast.open_as(cast.ann)
-    ann.type("Your reply on point 2", "A spade.")
+    mia = cast.open_as(cast.mia)
+    mia.type("Your reply on point 2", "A spade.")
     wait(5s)
-    ann.reload()
-    expect ann.value("Your reply on point 2") == "A spade."
+    mia.reload()
+    expect mia.value("Your reply on point 2") == "A spade."
   })
 }
 
@@ -335,16 +335,16 @@ test "what was typed for one round isn't put in the form for the next" with scen
     cast = with_hal()
     cast.ask(cast.hal, [1])
     wait_for_march(9)
-    (ann, hal) = (cast.open_as(cast.ann), cast.open_as(cast.hal))
-    expect ann.screen().contains("this will be marked as late")
-    ann.type("Your reply on point 1", "For the first round.")
+    (mia, hal) = (cast.open_as(cast.mia), cast.open_as(cast.hal))
+    expect mia.screen().contains("this will be marked as late")
+    mia.type("Your reply on point 1", "For the first round.")
     cast.ask(cast.hal, [1, 2])
-    expect becomes_true(15s, () => ann.is_visible("Your reply on point 2"))
-    expect ann.value("Your reply on point 1") == ""
+    expect becomes_true(15s, () => mia.is_visible("Your reply on point 2"))
+    expect mia.value("Your reply on point 1") == ""
     wait(5s)
-    ann.reload()
-    expect ann.value("Your reply on point 1") == ""
-      and ann.screen().contains("For the first round.")
+    mia.reload()
+    expect mia.value("Your reply on point 1") == ""
+      and mia.screen().contains("For the first round.")
 
     cast.reply([1, 2])
     expect becomes_true(15s, () => hal.screen().contains("there are none left"))
@@ -356,7 +356,7 @@ test "only its handler is offered a question, and only its member a reply"
     with scenarios, test_tabs {
   play(() => {
     cast = with_hal()
-    for other in [cast.ann, cast.ida] { expect not cast.open_as(other).is_visible(opener) }
+    for other in [cast.mia, cast.ida] { expect not cast.open_as(other).is_visible(opener) }
     cast.ask(cast.hal, [1])
     for other in [cast.hal, cast.ida] { expect not cast.open_as(other).is_visible("Send reply") }
   })

@@ -1,25 +1,26 @@
 import test_tabs { css }
 import server/scenarios { anonymous }
 import ./main { play }
-import ./support/cast { Actor, Cast, wait_for_march, with_hal }
+import ./support/accounts { Actor }
+import ./support/cast { Cast, wait_for_march, with_hal }
 import ./support/samples { accept, appeal }
 
 test "its member and a handler can read a complaint" with scenarios, test_tabs {
   play(() => {
     cast = Cast()
-    tab = cast.open_as(each(cast.ann, cast.hal))
+    tab = cast.open_as(each(cast.mia, cast.hal))
     expect tab.texts(css(".grievance"))
       == ["It was pulled down.", "My tools were lost.", "Nobody told me."]
     expect tab.has_text(css("#point-2"), "Remedy sought: Replace them.")
-    expect tab.has_text(css("hgroup"), "Made by ann on March 1, 2027")
-    expect tab.is_visible("sam, who can't open it.")
+    expect tab.has_text(css("hgroup"), "Made by Mia on March 1, 2027")
+    expect tab.is_visible("Bea, who can't open it.")
   })
 }
 
 test "its subject, another member and a visitor can't" with scenarios, test_tabs {
   play(() => {
     cast = Cast()
-    for outsider in [cast.sam, Actor("bo", :member)] {
+    for outsider in [cast.bea, Actor("Bo", :member)] {
       expect cast.open_as(outsider).is_visible("There's no complaint here that you can open.")
       expect outsider.client.send(Server.case_file.open(cast.id)) fails e and e.kind is :not_found
     }
@@ -32,7 +33,7 @@ test "the map shows how far each point went, and locks the settled ones" with sc
   play(() => {
     cast = Cast()
     cast.reach_final_stage()
-    tab = cast.open_as(cast.ann)
+    tab = cast.open_as(cast.mia)
     expect tab.texts(css("#track-1 .pill")) == ["Upheld"]
     expect tab.texts(css("#track-2 .pill")) == ["Rejected", "Rejected"]
     expect tab.texts(css("#track-3 .pill")) == ["Rejected", "Rejected", "Waiting"]
@@ -62,24 +63,24 @@ test "questions and replies are under their points, in order among the findings 
     cast.reply([3])
     cast.ask(cast.hal, [3])
 
-    tab = cast.open_as(each(cast.ann, cast.hal, cast.joe))
+    tab = cast.open_as(each(cast.mia, cast.hal, cast.joe))
     expect tab.texts(css("#point-3 .thread p")) == [
-      "Asked at stage 1 by hal, Mar 3, 2027",
+      "Asked at stage 1 by Hal, Mar 3, 2027",
       "When was point 3?",
-      "Reply from ann, Mar 5, 2027",
+      "Reply from Mia, Mar 5, 2027",
       "Point 3 was in May.",
-      "Asked at stage 1 by ida, Mar 5, 2027",
+      "Asked at stage 1 by Ida, Mar 5, 2027",
       "When was point 3?",
       "No reply",
-      "Rejected at stage 1 by ida, Mar 12, 2027",
+      "Rejected at stage 1 by Ida, Mar 12, 2027",
       "Not shown.",
       "Appealed on Mar 12, 2027",
       "Look again.",
-      "Asked at stage 2 by hal, Mar 12, 2027",
+      "Asked at stage 2 by Hal, Mar 12, 2027",
       "When was point 3?",
-      "Late reply from ann, Mar 20, 2027",
+      "Late reply from Mia, Mar 20, 2027",
       "Point 3 was in May.",
-      "Asked at stage 2 by hal, Mar 20, 2027",
+      "Asked at stage 2 by Hal, Mar 20, 2027",
       "When was point 3?",
       "Awaiting a reply",
     ]
@@ -93,9 +94,9 @@ test "a question says No reply only once a handler has ruled or asked again"
     cast = with_hal()
     cast.ask(cast.hal, [1])
     wait_for_march(9)
-    expect cast.open_as(cast.ann).texts(css("#point-1 .question .badge")) == ["Awaiting a reply"]
+    expect cast.open_as(cast.mia).texts(css("#point-1 .question .badge")) == ["Awaiting a reply"]
     if each(true, false) { cast.reject_all(cast.hal) } else { cast.ask(cast.hal, [2]) }
-    expect cast.open_as(cast.ann).texts(css("#point-1 .question .badge")) == ["No reply"]
+    expect cast.open_as(cast.mia).texts(css("#point-1 .question .badge")) == ["No reply"]
   })
 }
 
@@ -105,12 +106,12 @@ test "while a round is open, the page gives the date to reply by in place of the
     cast = with_hal()
     wait_for_march(3)
     cast.ask(cast.hal, [1, 3])
-    expect cast.open_as(cast.ann).texts(css(".next-step"))
+    expect cast.open_as(cast.mia).texts(css(".next-step"))
       == ["Please reply to the questions below by March 10, 2027 at 9:00 AM."]
     expect cast.open_as(cast.ida).texts(css(".next-step"))
-      == ["ann has been asked to reply by March 10, 2027 at 9:00 AM."]
+      == ["Mia has been asked to reply by March 10, 2027 at 9:00 AM."]
     wait_for_march(10)
-    expect cast.open_as(cast.ann).texts(css(".next-step"))
+    expect cast.open_as(cast.mia).texts(css(".next-step"))
       == ["The stage 1 findings are due by March 22, 2027."]
   })
 }

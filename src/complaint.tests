@@ -1,19 +1,19 @@
 import ./support/samples {
-  accept, accepted, anns_complaint, appeal, appealed, heard_by, question, reject, reply, uphold,
+  accept, accepted, appeal, appealed, heard_by, mias_complaint, question, reject, reply, uphold,
 }
 
 const hour_one = Moment.epoch() + 1h
 
 test "the member, the subject and an earlier handler can't hear an appeal" {
-  filed = anns_complaint([accepted(heard_by(["hal"])), appealed(heard_by(["hal", "ida"]))])
-  expect filed.conflict_of("ann") == :complained and filed.conflict_of("sam") == :is_named
+  filed = mias_complaint([accepted(heard_by(["hal"])), appealed(heard_by(["hal", "ida"]))])
+  expect filed.conflict_of("mia") == :complained and filed.conflict_of("bea") == :is_named
   expect filed.conflict_of(each("hal", "ida")) == :has_ruled
   expect filed.conflict_of("joe") is none
 }
 
 test "findings have to cover the points in dispute exactly, in any order" {
   (settled, disputed) = (accepted(heard_by(["hal"])), appealed(heard_by(["hal"])))
-  filed = anns_complaint([settled, disputed, disputed])
+  filed = mias_complaint([settled, disputed, disputed])
   wrong: List<List<Int>> = [[], [2], [2, 2], [1, 2], [1, 2, 3], [2, 4], [2, 3, 3], [0, -1]]
   for numbers in wrong {
     expect filed.with_findings("ida", numbers.map(reject), hour_one) fails _
@@ -28,7 +28,7 @@ test "findings have to cover the points in dispute exactly, in any order" {
 }
 
 test "answers have to cover the new findings exactly" {
-  filed = anns_complaint([accepted(heard_by(["hal"])), heard_by(["hal", "ida"])])
+  filed = mias_complaint([accepted(heard_by(["hal"])), heard_by(["hal", "ida"])])
   wrong: List<List<Int>> = [[], [1], [1, 2], [2, 2], [3]]
   for numbers in wrong {
     expect filed.with_answers(numbers.map(appeal), hour_one) fails _
@@ -38,7 +38,7 @@ test "answers have to cover the new findings exactly" {
 }
 
 test "answers go by their numbers, and a point can't be both accepted and appealed" {
-  filed = anns_complaint(List.filled(2, heard_by(["hal"])))
+  filed = mias_complaint(List.filled(2, heard_by(["hal"])))
   expect filed.with_answers([appeal(2), accept(1)], hour_one).points.map(it => it.standing())
     == [Standing.accepted, :awaiting_finding]
   expect filed.with_answers([accept(1), appeal(1)], hour_one) fails _
@@ -47,7 +47,7 @@ test "answers go by their numbers, and a point can't be both accepted and appeal
 
 test "each point goes as far as the member takes it, and the last to settle closes the complaint" {
   last_stages = [each(1..=3), each(1..=3), each(1..=3)]
-  var filed = anns_complaint(List.filled(3, heard_by([]))), now = Moment.epoch()
+  var filed = mias_complaint(List.filled(3, heard_by([]))), now = Moment.epoch()
   for stage in 1..=3 {
     disputed = [1, 2, 3].filter(number => last_stages[number - 1] >= stage)
     if disputed.is_empty() { break }
@@ -71,7 +71,7 @@ test "each point goes as far as the member takes it, and the last to settle clos
 
 test "a round has one question each on some of the points that await a finding" {
   disputed = appealed(heard_by(["hal"]))
-  filed = anns_complaint([accepted(heard_by(["hal"])), disputed, disputed])
+  filed = mias_complaint([accepted(heard_by(["hal"])), disputed, disputed])
   wrong: List<List<Int>> = [[], [1], [1, 2], [2, 2], [2, 3, 2], [4], [0], [Int.min_value()]]
   for numbers in wrong {
     expect filed.with_round("ida", numbers.map(question), hour_one) fails _
@@ -80,11 +80,11 @@ test "a round has one question each on some of the points that await a finding" 
   questions = [question(3)]
   expect filed.with_round("ida", questions, hour_one).rounds
     == [Round { stage: 2, handler_id: "ida", asked_at: hour_one, questions }]
-  expect anns_complaint([heard_by(["hal"])]).with_round("ida", [question(1)], hour_one) fails _
+  expect mias_complaint([heard_by(["hal"])]).with_round("ida", [question(1)], hour_one) fails _
 }
 
 test "replies have to cover a round's questions exactly, in any order, and come once" {
-  unasked = anns_complaint(List.filled(3, heard_by([])))
+  unasked = mias_complaint(List.filled(3, heard_by([])))
   expect unasked.with_replies([], hour_one) fails _
 
   asked = unasked.with_round("hal", [1, 3].map(question), hour_one)
@@ -102,7 +102,7 @@ test "replies have to cover a round's questions exactly, in any order, and come 
 
 test "a round is open for just seven days, and a stage has two" {
   (once, week_one) =
-    (anns_complaint([heard_by([])]).with_round("hal", [question(1)], hour_one), hour_one + 168h)
+    (mias_complaint([heard_by([])]).with_round("hal", [question(1)], hour_one), hour_one + 168h)
   expect once.reply_by(week_one - 1ms) == week_one and once.reply_by(week_one) is none
   expect once.with_round("hal", [question(1)], week_one - 1ms) fails _
 
@@ -113,7 +113,7 @@ test "a round is open for just seven days, and a stage has two" {
 }
 
 test "findings end a round for good, even if the clock is set back, and an appeal has its own two" {
-  asked = anns_complaint([heard_by([])]).with_round("hal", [question(1)], hour_one)
+  asked = mias_complaint([heard_by([])]).with_round("hal", [question(1)], hour_one)
   heard = asked.with_findings("hal", [reject(1)], hour_one + 168h)
   on_appeal = heard.with_answers([appeal(1)], hour_one + 169h)
   for later in [heard, on_appeal] {

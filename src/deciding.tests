@@ -4,8 +4,8 @@ import server/scenarios { becomes_true, wait }
 import ./case_file
 import ./main { play }
 import ./people
-import ./support/accounts { id_of, signed_in }
-import ./support/cast { Actor, Cast }
+import ./support/accounts { Actor, id_of, signed_in }
+import ./support/cast { Cast }
 import ./support/forms { reject_by_form }
 import ./support/samples { accept, appeal, reject, uphold }
 
@@ -21,7 +21,7 @@ test "a handler rules on every point, once, and the member reads the findings"
     hal.click("Grant the remedy sought on point 2")
     hal.type("Your reason on point 3", "I forgot to choose.")
     hal.click("Issue findings")
-    expect hal.is_visible("With hal")
+    expect hal.is_visible("With Hal")
 
     wait(5s)
     hal.reload()
@@ -30,13 +30,13 @@ test "a handler rules on every point, once, and the member reads the findings"
     hal.click("Issue findings")
     expect becomes_true(45s, () => hal.is_visible("Your findings have been issued."))
     expect hal.is_visible("With the member")
-    expect cast.open_as(cast.ann).texts(css(".finding p")) == [
-      "Rejected at stage 1 by hal, Mar 1, 2027",
+    expect cast.open_as(cast.mia).texts(css(".finding p")) == [
+      "Rejected at stage 1 by Hal, Mar 1, 2027",
       "Not so on 1.",
-      "Upheld at stage 1 by hal, Mar 1, 2027",
+      "Upheld at stage 1 by Hal, Mar 1, 2027",
       "We lost them.",
       "What will be done: Replace them.",
-      "Rejected at stage 1 by hal, Mar 1, 2027",
+      "Rejected at stage 1 by Hal, Mar 1, 2027",
       "Not so on 3.",
     ]
   })
@@ -48,11 +48,11 @@ test "only the handler who has a complaint can rule, on all of it, and only once
     ruling = Server.deciding.issue_findings(cast.id, Seen.of(1), [uphold(1), reject(2), reject(3)])
     expect cast.hal.client.send(ruling) fails e and e.kind is :forbidden
     cast.hal.client.send(cast.assigning(cast.hal))
-    for other in [cast.ann, cast.ida] {
+    for other in [cast.mia, cast.ida] {
       expect other.client.send(ruling) fails e and e.kind is :forbidden
     }
 
-    expect cast.sam.client.send(ruling) fails e and e.kind is :not_found
+    expect cast.bea.client.send(ruling) fails e and e.kind is :not_found
 
     partial = Server.deciding.issue_findings(cast.id, Seen.of(1), [uphold(1)])
     expect cast.hal.client.send(partial) fails e
@@ -68,7 +68,7 @@ test "a handler who is demoted can't finish their findings" with scenarios {
   play(() => {
     cast = Cast()
     cast.hal.client.send(cast.assigning(cast.hal))
-    cast.sam.client.send(Server.people.set_role(cast.hal.id, :member))
+    cast.bea.client.send(Server.people.set_role(cast.hal.id, :member))
     ruling = Server.deciding.issue_findings(cast.id, Seen.of(1), [1, 2, 3].map(reject))
     expect cast.hal.client.send(ruling) fails e and e.kind is :not_found
   })
@@ -81,31 +81,31 @@ test "only the point that's appealed moves up, to someone new" with scenarios, t
     cast = Cast()
     cast.hear(cast.hal, [uphold(1), reject(2), reject(3)])
     wait(48h)
-    ann = cast.open_as(cast.ann)
-    for choice in ["Accept point 1", "Appeal point 2", "Accept point 3"] { ann.click(choice) }
-    ann.type("Why is the finding wrong? Point 2", "I have receipts.")
-    expect ann.is_visible("This settles points 1 and 3 for good. Stage 2 will hear point 2.")
-    ann.click("Send answers")
-    expect ann.texts(css(".standing")) == ["Accepted", "Awaiting a finding", "Accepted"]
-    expect ann.is_visible("The stage 2 findings are due by March 17, 2027.")
+    mia = cast.open_as(cast.mia)
+    for choice in ["Accept point 1", "Appeal point 2", "Accept point 3"] { mia.click(choice) }
+    mia.type("Why is the finding wrong? Point 2", "I have receipts.")
+    expect mia.is_visible("This settles points 1 and 3 for good. Stage 2 will hear point 2.")
+    mia.click("Send answers")
+    expect mia.texts(css(".standing")) == ["Accepted", "Awaiting a finding", "Accepted"]
+    expect mia.is_visible("The stage 2 findings are due by March 17, 2027.")
 
     ida = cast.open_as(cast.ida)
     expect ida.texts(css("#point-2 .answer p")) == ["Appealed on Mar 3, 2027", "I have receipts."]
-    expect ida.texts(css(".eligible .name")) == ["ida", "Admin", "joe"]
-    expect ida.texts(css(".barred li")) == ["hal has already ruled.", "sam is named in it."]
+    expect ida.texts(css(".eligible .name")) == ["Ida", "Ann", "Joe"]
+    expect ida.texts(css(".barred li")) == ["Bea is named in it.", "Hal has already ruled."]
     ida.click("Take it")
     expect ida.count(css("fieldset")) == 1
     reject_by_form(ida, 2)
     ida.click("Issue findings")
 
-    expect becomes_true(15s, () => ann.is_visible("Accept point 2"))
-    expect not ann.is_checked("Appeal point 2") and ann.is_visible("Someone new has the last word.")
-    expect ann.texts(css("#point-2 .verdict")) == ["Rejected at stage 1", "Rejected at stage 2"]
-    expect ann.texts(css("summary"))
+    expect becomes_true(15s, () => mia.is_visible("Accept point 2"))
+    expect not mia.is_checked("Appeal point 2") and mia.is_visible("Someone new has the last word.")
+    expect mia.texts(css("#point-2 .verdict")) == ["Rejected at stage 1", "Rejected at stage 2"]
+    expect mia.texts(css("summary"))
       == ["Upheld at stage 1, and settled", "Rejected at stage 1, and settled"]
-    ann.click("Accept point 2")
-    ann.click("Send answers")
-    expect ann.has_text(css(".next-step"), "This closed on March 3, 2027")
+    mia.click("Accept point 2")
+    mia.click("Send answers")
+    expect mia.has_text(css(".next-step"), "This closed on March 3, 2027")
   })
 }
 
@@ -132,9 +132,9 @@ test "the third stage can't touch an accepted point, and can't be appealed"
     expect cast.hear(cast.joe, [reject(1), reject(3)]) fails e and e.kind is :invalid
     cast.hear(cast.joe, [reject(3)])
     expect cast.answer([appeal(3)]) fails e and e.message.contains("no findings waiting")
-    ann = cast.open_as(cast.ann)
-    expect ann.texts(css(".standing")) == ["Accepted", "Accepted", "Finally decided"]
-    expect ann.is_visible("Closed") and not ann.is_visible("Send answers")
+    mia = cast.open_as(cast.mia)
+    expect mia.texts(css(".standing")) == ["Accepted", "Accepted", "Finally decided"]
+    expect mia.is_visible("Closed") and not mia.is_visible("Send answers")
   })
 }
 
@@ -142,14 +142,14 @@ test "an appeal that nobody can hear waits until there's a new handler" with sce
   play(() => {
     cast = Cast()
     cast.reach_final_stage()
-    kim = Actor("kim", :member)
-    for id in [cast.joe.id, id_of(cast.sam.client, "admin")] {
-      cast.sam.client.send(Server.people.set_role(id, :member))
+    kim = Actor("Kim", :member)
+    for id in [cast.joe.id, id_of(cast.bea.client, "ann")] {
+      cast.bea.client.send(Server.people.set_role(id, :member))
     }
 
-    expect cast.open_as(cast.ann).has_text(css("aside"), "No handler is eligible.")
-    cast.sam.client.send(Server.people.set_role(kim.id, :handler))
-    expect cast.open_as(kim).texts(css(".eligible .name")) == ["kim"]
+    expect cast.open_as(cast.mia).has_text(css("aside"), "No handler is eligible.")
+    cast.bea.client.send(Server.people.set_role(kim.id, :handler))
+    expect cast.open_as(kim).texts(css(".eligible .name")) == ["Kim"]
   })
 }
 
@@ -158,13 +158,13 @@ test "only the member answers, and not with a form from an earlier stage" with s
     cast = Cast()
     cast.hear(cast.hal, [1, 2, 3].map(uphold))
     accepting = Server.deciding.answer_findings(cast.id, Seen.of(1), [1, 2, 3].map(accept))
-    for other in [cast.hal.client, signed_in("admin")] {
+    for other in [cast.hal.client, signed_in("ann")] {
       expect other.send(accepting) fails e and e.kind is :forbidden
     }
 
     cast.answer([1, 2, 3].map(appeal))
     cast.hear(cast.ida, [1, 2, 3].map(reject))
-    expect cast.ann.client.send(accepting) fails e and e.message == moved_on
+    expect cast.mia.client.send(accepting) fails e and e.message == moved_on
   })
 }
 
@@ -185,11 +185,11 @@ test "if the member answers on two devices at once, one set of answers counts" w
     cast.hear(cast.hal, [1, 2, 3].map(reject))
     both = [[1, 2, 3].map(accept), [1, 2, 3].map(appeal)]
     replies = simulate(only: [], () => tasks.map_index(2, i => {
-      cast.ann.client.post_call(Server.deciding.answer_findings(cast.id, Seen.of(1), both[i]))
+      cast.mia.client.post_call(Server.deciding.answer_findings(cast.id, Seen.of(1), both[i]))
     }))
 
     expect replies.count(it => it.status() == 200) == 1
-    is_closed = cast.ann.client.send(Server.case_file.open(cast.id)).progress.phase is :closed
+    is_closed = cast.mia.client.send(Server.case_file.open(cast.id)).progress.phase is :closed
     expect is_closed == (replies[0].status() == 200)
   })
 }
@@ -204,7 +204,7 @@ test "findings are saved whole and once, even if the server crashes or its disk 
     ruling = Server.deciding.issue_findings(cast.id, Seen.of(1), [1, 2, 3].map(reject))
     _ = simulate(() => same_call.post_call(ruling))
     same_call.send(ruling)
-    expect cast.ann.client.send(Server.case_file.open(cast.id)).points.map(it => it.findings.size)
+    expect cast.mia.client.send(Server.case_file.open(cast.id)).points.map(it => it.findings.size)
       == [1, 1, 1]
   })
 }

@@ -2,25 +2,26 @@ import test_tabs { css }
 import server/scenarios { anonymous, stored_rows }
 import ./filing
 import ./main { play }
-import ./support/cast { Actor, Cast }
+import ./support/accounts { Actor }
+import ./support/cast { Cast }
 import ./support/samples { accept, attaching, naming, reject }
 
 test "a member adds evidence, which only those who can open the complaint can fetch"
     with scenarios, test_tabs {
   play(() => {
     cast = Cast()
-    cast.ann.client.send(
-      attaching(cast.ann.client.send(Server.filing.file(naming([]))), "%PDF-1.4 another")
+    cast.mia.client.send(
+      attaching(cast.mia.client.send(Server.filing.file(naming([]))), "%PDF-1.4 another")
     )
-    ann = cast.open_as(cast.ann)
-    ann.add_file("tools.pdf", "application/pdf", "%PDF-1.4 a spade")
-    ann.type(css("input[type=file]"), "tools.pdf")
+    mia = cast.open_as(cast.mia)
+    mia.add_file("tools.pdf", "application/pdf", "%PDF-1.4 a spade")
+    mia.type(css("input[type=file]"), "tools.pdf")
     hal = cast.open_as(cast.hal)
     expect hal.texts(css(".exhibit a")) == ["tools.pdf"]
     address: Text = "/evidence/{cast.id}/1"
     expect hal.attribute("tools.pdf", "href") == address
     expect cast.hal.client.get(address).contains("a spade")
-    for outsider in [cast.sam, Actor("bo", :member)] {
+    for outsider in [cast.bea, Actor("Bo", :member)] {
       expect outsider.client.get(address).status() == 404
       expect outsider.client.send(Server.evidence.list(cast.id)) fails e and e.kind is :not_found
     }
@@ -33,21 +34,21 @@ test "evidence has to be a picture or a PDF, from the member, before it closes" 
   play(() => {
     cast = Cast()
     adding = attaching(cast.id, "%PDF-1.4")
-    expect cast.ann.client.send(attaching(cast.id, "<script>")) fails e
+    expect cast.mia.client.send(attaching(cast.id, "<script>")) fails e
       and e.message == "Choose a picture or a PDF."
     expect cast.hal.client.send(adding) fails e and e.kind is :forbidden
-    for _ in 0..20 { cast.ann.client.send(adding) }
-    expect cast.ann.client.send(adding) fails e and e.message.contains("up to 20 files")
+    for _ in 0..20 { cast.mia.client.send(adding) }
+    expect cast.mia.client.send(adding) fails e and e.message.contains("up to 20 files")
     cast.hear(cast.hal, [1, 2, 3].map(reject))
     cast.answer([1, 2, 3].map(accept))
-    expect cast.ann.client.send(adding) fails e and e.message.contains("is closed")
+    expect cast.mia.client.send(adding) fails e and e.message.contains("is closed")
   })
 }
 
 test "an outsider's upload is refused just as if there were no such complaint" with scenarios {
   play(() => {
     cast = Cast()
-    (outsider, bytes) = (each(cast.sam, Actor("bo", :member)), each("%PDF-1.4", "<script>"))
+    (outsider, bytes) = (each(cast.bea, Actor("Bo", :member)), each("%PDF-1.4", "<script>"))
     for id in [cast.id, "ZZZZ-ZZZZ"] {
       expect outsider.client.send(attaching(id, bytes)) fails e
         and e.kind is :not_found
@@ -59,7 +60,7 @@ test "an outsider's upload is refused just as if there were no such complaint" w
 test "a browser doesn't cache a PDF, since its reader may be named later" with scenarios {
   play(() => {
     cast = Cast()
-    cast.ann.client.send(attaching(cast.id, "%PDF-1.4"))
+    cast.mia.client.send(attaching(cast.id, "%PDF-1.4"))
     expect cast.hal.client.get("/evidence/{cast.id}/1").header("cache-control")
       == "private, no-store"
   })
@@ -111,7 +112,7 @@ test "a file is listed and downloaded under a name that ends as its real kind do
     ]
 
     for (format, sent, _) in files {
-      cast.ann.client.send(attaching(cast.id, sample(format), sent))
+      cast.mia.client.send(attaching(cast.id, sample(format), sent))
     }
 
     expect cast.open_as(cast.hal).texts(css(".exhibit a")) == files.map(it => it.2)

@@ -2,17 +2,16 @@ import test_tabs { css }
 import server/scenarios { anonymous, kill, start, wait }
 import ./lists
 import ./main { play }
-import ./support/accounts { joined }
-import ./support/cast { Actor }
+import ./support/accounts { Actor, joined }
 import ./support/forms { begin_complaint, write_point }
 import ./support/samples { about_the_shed, naming }
 
 test "a member's complaints are listed newest first, and only for them" with scenarios, test_tabs {
   play(() => {
-    ann = joined("ann")
-    _ = ann.send(Server.filing.file(about_the_shed()))
+    mia = joined("mia")
+    _ = mia.send(Server.filing.file(about_the_shed()))
     wait(1m)
-    tab = begin_complaint(ann)
+    tab = begin_complaint(mia)
     tab.click("Send complaint")
     tab.click("Send it")
     tab.visit("/")
@@ -24,7 +23,7 @@ test "a member's complaints are listed newest first, and only for them" with sce
 test "a blank point is explained, and an unsent complaint survives a reload"
     with scenarios, test_tabs {
   play(() => {
-    tab = begin_complaint(joined("ann"))
+    tab = begin_complaint(joined("mia"))
     tab.click("Add another point")
     write_point(tab, 2, "It squeaks.")
     wait(5s)
@@ -39,13 +38,13 @@ test "a blank point is explained, and an unsent complaint survives a reload"
 test "a complaint needs an account, and from 1 to 20 points" with scenarios {
   play(() => {
     expect anonymous().send(Server.filing.file(about_the_shed())) fails e and e.kind is :signed_out
-    (ann, count) = (joined("ann"), each(0, 1, 20, 21))
+    (mia, count) = (joined("mia"), each(0, 1, 20, 21))
     points = List.filled(count, NewPoint { grievance: "It leaks.", remedy: "Mend it." })
     call = Server.filing.file(NewComplaint { ..about_the_shed(), points })
     if count is 1 | 20 {
-      _ = ann.send(call)
+      _ = mia.send(call)
     } else {
-      expect ann.send(call) fails e and e.message == "A complaint needs from 1 to 20 points."
+      expect mia.send(call) fails e and e.message == "A complaint needs from 1 to 20 points."
     }
   })
 }
@@ -53,24 +52,24 @@ test "a complaint needs an account, and from 1 to 20 points" with scenarios {
 test "a complaint is made once whatever the network does, and outlasts a crash"
     with scenarios, test_tabs {
   play(() => {
-    ann = joined("ann")
-    tab = begin_complaint(ann)
+    mia = joined("mia")
+    tab = begin_complaint(mia)
     tab.set_network(each(:lost_request(1), :lost_reply(1), :repeat(5s)))
     tab.click("Send complaint")
     tab.click("Send it")
     wait(45s)
     kill()
     start([])
-    expect ann.send(Server.lists.mine()).map(it => it.title) == ["The gate"]
+    expect mia.send(Server.lists.mine()).map(it => it.title) == ["The gate"]
   })
 }
 
 test "whoever is picked is named, even after a reload, and a removed point isn't sent"
     with scenarios, test_tabs {
   play(() => {
-    _ = Actor("sam", :handler)
-    tab = begin_complaint(joined("ann"))
-    tab.type("Who is it about?", "sa")
+    _ = Actor("Bea", :handler)
+    tab = begin_complaint(joined("mia"))
+    tab.type("Who is it about?", "be")
     tab.click(css("[role=option]"))
     tab.click("Add another point")
     write_point(tab, 2, "It squeaks.")
@@ -79,48 +78,48 @@ test "whoever is picked is named, even after a reload, and a removed point isn't
     wait(5s)
     tab.reload()
     tab.click("Send complaint")
-    expect tab.has_text(css("dialog"), "It will be kept from sam.")
+    expect tab.has_text(css("dialog"), "It will be kept from Bea.")
     tab.click("Send it")
-    expect tab.is_visible("sam, who can't open it.")
+    expect tab.is_visible("Bea, who can't open it.")
     expect tab.texts(css(".grievance")) == ["It squeaks."]
   })
 }
 
 test "a complaint can't name its own member, or someone who doesn't exist" with scenarios {
   play(() => {
-    ann = Actor("ann", :member)
-    expect ann.client.send(Server.filing.file(naming([each(ann.id, "nobody")]))) fails e
+    mia = Actor("Mia", :member)
+    expect mia.client.send(Server.filing.file(naming([each(mia.id, "nobody")]))) fails e
       and e.kind is :invalid
   })
 }
 
 test "an eleventh complaint in a day has to wait" with scenarios {
   play(() => {
-    (ann, call) = (joined("ann"), Server.filing.file(about_the_shed()))
-    for _ in 0..10 { _ = ann.send(call) }
-    expect ann.send(call) fails e and e.message.contains("tomorrow")
+    (mia, call) = (joined("mia"), Server.filing.file(about_the_shed()))
+    for _ in 0..10 { _ = mia.send(call) }
+    expect mia.send(call) fails e and e.message.contains("tomorrow")
     wait(24h)
-    _ = ann.send(call)
+    _ = mia.send(call)
   })
 }
 
 test "a member who types a name without picking it is warned that nobody is named"
     with scenarios, test_tabs {
   play(() => {
-    (ann, _) = (joined("ann"), Actor("sam", :handler))
-    tab = begin_complaint(ann)
-    tab.type("Who is it about?", "sa")
+    (mia, _) = (joined("mia"), Actor("Bea", :handler))
+    tab = begin_complaint(mia)
+    tab.type("Who is it about?", "be")
     tab.type("Title", "The gate")
     tab.click("Send complaint")
     expect tab.has_text(css("dialog"), "Nobody is named")
     tab.click("Go back")
-    expect tab.value("Title") == "The gate" and ann.send(Server.lists.mine()).is_empty()
+    expect tab.value("Title") == "The gate" and mia.send(Server.lists.mine()).is_empty()
   })
 }
 
 test "a slip on Remove doesn't lose a point that has been written" with scenarios, test_tabs {
   play(() => {
-    tab = begin_complaint(joined("ann"))
+    tab = begin_complaint(joined("mia"))
     tab.click("Add another point")
     tab.click("Remove point 2")
     expect not tab.is_visible("Point 2")

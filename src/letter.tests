@@ -1,7 +1,8 @@
 import test_tabs { css }
 import server/scenarios { kill, start, wait }
 import ./main { play }
-import ./support/cast { Actor, Cast }
+import ./support/accounts { Actor }
+import ./support/cast { Cast }
 import ./support/samples { reject, uphold }
 
 test "the letter takes each point from the last stage that heard it" with scenarios, test_tabs {
@@ -13,7 +14,7 @@ test "the letter takes each point from the last stage that heard it" with scenar
     kill()
     start([])
 
-    tab = cast.open_as(cast.ann)
+    tab = cast.open_as(cast.mia)
     tab.click("Outcome letter")
     expect tab.is_visible("Final outcome: The shed") and tab.is_visible("{cast.id} · March 4, 2027")
     expect tab.is_visible("On March 1, 2027 you raised 3 points. We have upheld 2 and rejected 1.")
@@ -25,9 +26,9 @@ test "the letter takes each point from the last stage that heard it" with scenar
       and tab.is_visible("You asked: Replace them.")
     expect tab.count(css(".granted", text: "What will be done: We'll put it right.")) == 2
     expect tab.texts(css(".source")) == [
-      "Decided by hal at stage 1. You accepted this finding.",
-      "Decided by ida at stage 2. You accepted this finding.",
-      "Decided by joe at stage 3. This finding is final.",
+      "Decided by Hal at stage 1. You accepted this finding.",
+      "Decided by Ida at stage 2. You accepted this finding.",
+      "Decided by Joe at stage 3. This finding is final.",
     ]
   })
 }
@@ -36,11 +37,11 @@ test "the letter isn't final while a point is in dispute" with scenarios, test_t
   play(() => {
     cast = Cast()
     cast.reach_final_stage()
-    tab = cast.open_as(cast.ann)
+    tab = cast.open_as(cast.mia)
     tab.click("Outcome letter")
     expect tab.is_visible("Outcome so far: The shed")
       and tab.has_text(css(".closing"), "still open")
-    expect tab.is_visible("Decided by ida at stage 2. You have appealed this finding.")
+    expect tab.is_visible("Decided by Ida at stage 2. You have appealed this finding.")
   })
 }
 
@@ -49,12 +50,12 @@ test "there's no letter before the first findings, and never one for an outsider
   play(() => {
     cast = Cast()
     reading = Server.letter.assemble(cast.id)
-    expect not cast.open_as(cast.ann).is_visible("Outcome letter")
-    expect cast.ann.client.send(reading) fails e and e.message.contains("once the first findings")
+    expect not cast.open_as(cast.mia).is_visible("Outcome letter")
+    expect cast.mia.client.send(reading) fails e and e.message.contains("once the first findings")
     cast.hear(cast.hal, [1, 2, 3].map(reject))
-    expect cast.ann.client.open_tab("/complaints/{cast.id}/letter")
+    expect cast.mia.client.open_tab("/complaints/{cast.id}/letter")
       .has_text(css(".opening"), "We have rejected each of them.")
-    for outsider in [cast.sam, Actor("bo", :member)] {
+    for outsider in [cast.bea, Actor("Bo", :member)] {
       expect outsider.client.send(reading) fails e and e.kind is :not_found
     }
   })

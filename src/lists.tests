@@ -3,20 +3,21 @@ import test_tabs { css }
 import server/scenarios { wait }
 import ./filing { NewComplaint }
 import ./main { play }
-import ./support/cast { Actor, Cast, wait_for_march, with_hal }
-import ./support/samples { accept, anns_complaint, naming, reject }
+import ./support/accounts { Actor }
+import ./support/cast { Cast, wait_for_march, with_hal }
+import ./support/samples { accept, mias_complaint, naming, reject }
 
 test "an appeal is offered only to eligible handlers, and then listed for the one who takes it"
     with scenarios, test_tabs {
   play(() => {
     cast = Cast()
     cast.reach_final_stage()
-    for other in [cast.hal, cast.ida, cast.sam] {
+    for other in [cast.hal, cast.ida, cast.bea] {
       expect other.client.open_tab("/").count(css(".summary")) == 0
     }
 
     joe = cast.joe.client.open_tab("/")
-    expect joe.texts(css("#free small")) == ["ann · Mar 1, 2027 · Stage 3, due Mar 15"]
+    expect joe.texts(css("#free small")) == ["Mia · Mar 1, 2027 · Stage 3, due Mar 15"]
     expect joe.count(css("#with-me h3")) == 0
     cast.joe.client.send(cast.assigning(cast.joe))
     joe.reload()
@@ -28,9 +29,9 @@ test "a member sees when it's their turn, and nobody else's complaints" with sce
   play(() => {
     cast = Cast()
     cast.hear(cast.hal, [1, 2, 3].map(reject))
-    ann = cast.ann.client.open_tab("/")
-    expect ann.is_visible("Your answer is needed") and ann.count(css(".mark.open")) == 3
-    expect Actor("bo", :member).client.send(Server.lists.desk()).is_empty()
+    mia = cast.mia.client.open_tab("/")
+    expect mia.is_visible("Your answer is needed") and mia.count(css(".mark.open")) == 3
+    expect Actor("Bo", :member).client.send(Server.lists.desk()).is_empty()
   })
 }
 
@@ -38,10 +39,10 @@ test "each point is marked by how it was settled" with scenarios, test_tabs {
   play(() => {
     cast = Cast()
     cast.reach_final_stage()
-    ann = cast.ann.client.open_tab("/")
-    expect ann.attribute(css(".mark.upheld"), "aria-label") == "Point 1 is upheld"
-    expect ann.attribute(css(".mark.rejected"), "aria-label") == "Point 2 is rejected"
-    expect ann.attribute(css(".mark.open"), "aria-label") == "Point 3 is open"
+    mia = cast.mia.client.open_tab("/")
+    expect mia.attribute(css(".mark.upheld"), "aria-label") == "Point 1 is upheld"
+    expect mia.attribute(css(".mark.rejected"), "aria-label") == "Point 2 is rejected"
+    expect mia.attribute(css(".mark.open"), "aria-label") == "Point 3 is open"
   })
 }
 
@@ -49,7 +50,7 @@ fn another(cast: Cast, title: Str) -> Cast {
   wait(1h)
   Cast {
     ..cast,
-    id: cast.ann.client.send(Server.filing.file(NewComplaint { ..naming([]), title })),
+    id: cast.mia.client.send(Server.filing.file(NewComplaint { ..naming([]), title })),
   }
 }
 
@@ -65,14 +66,14 @@ test "the desk's rows and figures leave out a complaint that names the handler"
     cast.ida.client.send(another(cast, "The tap").assigning(cast.ida))
     _ = another(cast, "The path")
 
-    (hal, sam) = (cast.hal.client.open_tab("/desk"), cast.sam.client.open_tab("/desk"))
+    (hal, bea) = (cast.hal.client.open_tab("/desk"), cast.bea.client.open_tab("/desk"))
     expect hal.texts(css(".row-link")) == ["The path", "The tap", "The gate", "The shed"]
     expect hal.texts(css("td .badge"))
-      == ["Needs a handler", "With ida", "Closed", "Needs a handler, overdue"]
+      == ["Needs a handler", "With Ida", "Closed", "Needs a handler, overdue"]
     expect hal.texts(css(".stats dd")) == ["3", "2", "1", "1 of 5"]
-    expect sam.texts(css(".row-link")) == ["The path", "The tap", "The gate"]
-    expect sam.texts(css(".stats dd")) == ["2", "1", "0", "0 of 3"]
-    expect cast.ann.client.open_tab("/desk").is_visible("There are no complaints here for you.")
+    expect bea.texts(css(".row-link")) == ["The path", "The tap", "The gate"]
+    expect bea.texts(css(".stats dd")) == ["2", "1", "0", "0 of 3"]
+    expect cast.mia.client.open_tab("/desk").is_visible("There are no complaints here for you.")
   })
 }
 
@@ -81,7 +82,7 @@ test "a handler is offered the longest wait first, and their own complaint isn't
   play(() => {
     cast = Cast()
     _ = another(cast, "The gate")
-    _ = another(Cast { ..cast, ann: cast.hal }, "Hal's own")
+    _ = another(Cast { ..cast, mia: cast.hal }, "Hal's own")
     hal = cast.hal.client.open_tab("/")
     expect hal.texts(css("#free h3")) == ["The shed", "The gate"]
     expect hal.texts(css("#mine h3")) == ["Hal's own"]
@@ -102,21 +103,21 @@ test "while a round is open, the lists say so, unless the complaint needs a hand
     gate.ask(cast.hal, [1])
     gate.name_later(cast.hal, :by_member)
 
-    ann = cast.ann.client.open_tab("/")
-    expect ann.texts(css("#mine .badge"))
-      == ["Your reply is needed", "With ida", "Your reply is needed"]
-    expect ann.texts(css("#mine small"))[2] == "Mar 1, 2027 · Stage 1, reply by Mar 10"
+    mia = cast.mia.client.open_tab("/")
+    expect mia.texts(css("#mine .badge"))
+      == ["Your reply is needed", "With Ida", "Your reply is needed"]
+    expect mia.texts(css("#mine small"))[2] == "Mar 1, 2027 · Stage 1, reply by Mar 10"
 
     joe = cast.joe.client.open_tab("/desk")
-    expect joe.texts(css("td .badge")) == ["Needs a handler", "With ida", "Waiting for a reply"]
+    expect joe.texts(css("td .badge")) == ["Needs a handler", "With Ida", "Waiting for a reply"]
     joe.click("Filter by Status")
     joe.click("Waiting for a reply")
     expect joe.texts(css(".row-link")) == ["The shed"]
 
     cast.reply([1])
     wait_for_march(10)
-    expect cast.ann.client.open_tab("/").texts(css("#mine .badge"))
-      == ["Needs a handler", "With ida", "With hal"]
+    expect cast.mia.client.open_tab("/").texts(css("#mine .badge"))
+      == ["Needs a handler", "With Ida", "With Hal"]
   })
 }
 
@@ -129,7 +130,7 @@ test "a complaint that was overdue when it was asked about is still listed as ov
     desk = cast.ida.client.open_tab("/desk")
     expect desk.texts(css("td .badge")) == ["Waiting for a reply, overdue"]
     expect desk.texts(css(".stats dd")) == ["1", "0", "1", "0 of 0"]
-    expect cast.ann.client.open_tab("/").is_visible("Your reply is needed")
+    expect cast.mia.client.open_tab("/").is_visible("Your reply is needed")
   })
 }
 
@@ -137,12 +138,12 @@ test "a complaint that was overdue when it was asked about is still listed as ov
 test "the memory that a list takes doesn't grow with what its complaints say" {
   point = Point { grievance: "x".repeat(each(1, 4_000)), remedy: "Mend it." }
   var db = state.empty_state()
-  db.names.put("ann", "Ann")
+  db.names.put("mia", "Mia")
   for number in 0..200 {
-    db.put_complaint("{number}", anns_complaint(List.filled(20, point)))
+    db.put_complaint("{number}", mias_complaint(List.filled(20, point)))
   }
 
-  (ann, now) = (backend.fake_user("ann"), Moment.epoch())
-  expect tasks.isolated(limits: tasks.Limits { memory: 4 << 20 }, () => mine(ann, db, now).size)
+  (mia, now) = (backend.fake_user("mia"), Moment.epoch())
+  expect tasks.isolated(limits: tasks.Limits { memory: 4 << 20 }, () => mine(mia, db, now).size)
     == 200
 }

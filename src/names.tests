@@ -9,9 +9,9 @@ import ./main { play }
 import ./people
 import ./roles
 import ./subjects
-import ./support/accounts { id_of, signed_in }
-import ./support/cast { Actor, take_it }
-import ./support/club { Club, called }
+import ./support/accounts { Actor, id_of, signed_in }
+import ./support/cast { take_it }
+import ./support/club { Club }
 import ./support/forms { begin_complaint }
 import ./support/samples { naming }
 
@@ -31,7 +31,7 @@ test "a complaint about one Sam Lee is kept from all of them, but not from Sam L
     (club, since) = (Club(), checkpoint())
     id = club.mia.client.send(Server.filing.file(naming([club.sam1.id])))
     for promoted in [club.sam3, club.leeson] {
-      club.admin.client.send(Server.people.set_role(promoted.id, :handler))
+      club.ann.client.send(Server.people.set_role(promoted.id, :handler))
     }
 
     for sam in [club.sam1, club.sam2, club.sam3] {
@@ -39,14 +39,14 @@ test "a complaint about one Sam Lee is kept from all of them, but not from Sam L
     }
 
     expect can_open(club.leeson, id)
-    expect mailed(id, since) == ["admin", "bea", "hal"]
+    expect mailed(id, since) == ["ann", "bea", "hal"]
   })
 }
 
 // Returns those who have been sent a mail that has these words.
 fn mailed(words: Str, since: scenarios.Checkpoint) -> List<Text> {
   wait(1m)
-  everyone: List<Text> = ["admin", "bea", "hal", "sam1", "sam2", "sam3", "leeson", "mia"]
+  everyone: List<Text> = ["ann", "bea", "hal", "sam1", "sam2", "sam3", "leeson", "mia"]
   everyone.filter(
     name => since.outgoing_calls("MAIL {name}@example.com").any(it => it.contains(words))
   )
@@ -62,7 +62,7 @@ test "a handler loses a complaint when their namesake is named later" with scena
     club.mia.client.send(Server.subjects.add(id, [club.sam1.id]))
     expect not can_open(club.sam2, id) and subjects_shown(club.mia, id) == ["Sam Lee (3 people)"]
     expect club.mia.client.send(Server.case_file.open(id)).progress.handler is none
-    expect mailed("needs a handler", since) == ["admin", "bea", "hal"]
+    expect mailed("needs a handler", since) == ["ann", "bea", "hal"]
   })
 }
 
@@ -88,7 +88,7 @@ test "stepping aside names one person, and picking the name again adds whoever i
     club.mia.client.send(naming_sam)
     expect not can_open(club.sam2, id) and subjects_shown(club.mia, id) == ["Sam Lee (3 people)"]
 
-    sam4 = called("Sam Lee", "sam4", :handler)
+    sam4 = Actor("Sam Lee", :handler, mailbox: "sam4")
     club.mia.client.send(Server.subjects.add(id, [club.hal.id]))
     expect can_open(sam4, id) and subjects_shown(club.mia, id) == ["Sam Lee (3 people)", "Hal"]
     club.mia.client.send(naming_sam)
@@ -123,7 +123,7 @@ test "a shared name is marked, and offered at once, whichever of the others is a
     sams = [club.sam1, club.sam2, club.sam3]
     for handler in sams {
       for sam in sams {
-        club.admin.client.send(
+        club.ann.client.send(
           Server.people.set_role(sam.id, if sam.id == handler.id { :handler } else { :member })
         )
       }
@@ -175,13 +175,13 @@ test "just those who have a picked name are named, whatever their role, even if 
 ) with scenarios {
   set_time_limit(5m)
   play(() => {
-    (admin, member) = (signed_in("admin"), called(own.text, "member", :handler))
+    (admin, member) = (signed_in("ann"), Actor(own.text, :handler, mailbox: "member"))
     var picked_ids = List<Text>()
     for i, other in others {
       if other.status == :invited {
         admin.send(Server.people.invite(other.spelling.text, "p{i}@example.com", other.role))
       } else {
-        _ = called(other.spelling.text, "p{i}", other.role)
+        _ = Actor(other.spelling.text, other.role, mailbox: "p{i}")
       }
 
       id = id_of(admin, "p{i}")

@@ -16,7 +16,7 @@ test "each handler sees only their own notes, newest first" with scenarios, test
 
     expect hal.texts(css(".note p")) == ["He admits it", "Ring the warden"]
     expect cast.open_as(cast.ida).texts(css(".note p")) == ["Ida's hunch"]
-    expect signed_in("admin").send(Server.notes.mine(cast.id)).is_empty()
+    expect signed_in("ann").send(Server.notes.mine(cast.id)).is_empty()
   })
 }
 
@@ -24,11 +24,11 @@ test "its member and its subject can't read or keep notes on a complaint"
     with scenarios, test_tabs {
   play(() => {
     cast = Cast()
-    expect not cast.open_as(cast.ann).is_visible("Add note")
-    expect cast.ann.client.send(Server.notes.mine(cast.id)) fails e and e.kind is :forbidden
-    expect cast.ann.client.send(Server.notes.add(cast.id, "Hm")) fails e and e.kind is :forbidden
-    expect cast.sam.client.send(Server.notes.mine(cast.id)) fails e and e.kind is :not_found
-    expect cast.sam.client.send(Server.notes.add(cast.id, "Hm")) fails e and e.kind is :not_found
+    expect not cast.open_as(cast.mia).is_visible("Add note")
+    expect cast.mia.client.send(Server.notes.mine(cast.id)) fails e and e.kind is :forbidden
+    expect cast.mia.client.send(Server.notes.add(cast.id, "Hm")) fails e and e.kind is :forbidden
+    expect cast.bea.client.send(Server.notes.mine(cast.id)) fails e and e.kind is :not_found
+    expect cast.bea.client.send(Server.notes.add(cast.id, "Hm")) fails e and e.kind is :not_found
   })
 }
 

@@ -7,8 +7,8 @@ import ./filing
 import ./main { play }
 import ./people
 import ./subjects
-import ./support/accounts { id_of, signed_in }
-import ./support/cast { Actor, Cast, Naming, wait_for_march, with_hal }
+import ./support/accounts { Actor, first_admin, signed_in }
+import ./support/cast { Cast, Naming, wait_for_march, with_hal }
 import ./support/samples { accept, appeal, naming, reject }
 
 // Returns the names of those who are mailed about anything but an account because of `step`.
@@ -17,7 +17,7 @@ fn told_of<E>(step: fn() fails E) -> List<Text> {
   since = checkpoint()
   step()
   wait(1m)
-  everyone: List<Text> = ["admin", "ann", "hal", "ida", "joe", "sam"]
+  everyone: List<Text> = ["ann", "mia", "hal", "ida", "joe", "bea"]
   everyone.filter(name => {
     since.outgoing_calls("MAIL {name}@example.com")
       .any(it => not it.body.starts_with("An admin has"))
@@ -27,13 +27,13 @@ fn told_of<E>(step: fn() fails E) -> List<Text> {
 test "each step is mailed to those whose turn it is, and never to the subject" with scenarios {
   play(() => {
     cast = Cast()
-    filing_again = Server.filing.file(naming([cast.sam.id]))
-    expect told_of(() => _ = cast.ann.client.send(filing_again)) == ["admin", "hal", "ida", "joe"]
-    expect told_of(() => cast.hear(cast.hal, [1, 2, 3].map(reject))) == ["ann"]
-    expect told_of(() => cast.answer([accept(1), accept(2), appeal(3)])) == ["admin", "ida", "joe"]
+    filing_again = Server.filing.file(naming([cast.bea.id]))
+    expect told_of(() => _ = cast.mia.client.send(filing_again)) == ["ann", "hal", "ida", "joe"]
+    expect told_of(() => cast.hear(cast.hal, [1, 2, 3].map(reject))) == ["mia"]
+    expect told_of(() => cast.answer([accept(1), accept(2), appeal(3)])) == ["ann", "ida", "joe"]
     expect told_of(() => cast.ida.client.send(cast.assigning(cast.joe))) == ["joe"]
     naming_joe = Server.subjects.add(cast.id, [cast.joe.id])
-    expect told_of(() => cast.ann.client.send(naming_joe)) == ["admin", "ida"]
+    expect told_of(() => cast.mia.client.send(naming_joe)) == ["ann", "ida"]
   })
 }
 
@@ -43,16 +43,16 @@ test "a notice that was held up isn't sent to someone who has since lost the com
     cast = Cast()
     wait(1m)
     set_peer("smtp", :down)
-    second = Cast { ..cast, id: cast.ann.client.send(Server.filing.file(naming([]))) }
+    second = Cast { ..cast, id: cast.mia.client.send(Server.filing.file(naming([]))) }
     second.name_later(cast.hal, each(Naming.by_member, Naming.by_themselves))
-    cast.sam.client.send(Server.people.set_role(cast.ida.id, :member))
-    cast.sam.client.send(Server.people.set_disabled(cast.joe.id, true))
+    cast.bea.client.send(Server.people.set_role(cast.ida.id, :member))
+    cast.bea.client.send(Server.people.set_disabled(cast.joe.id, true))
     told = told_of(() => {
       set_peer("smtp", :ok)
       wait(30m)
     })
 
-    expect told == ["admin", "sam"]
+    expect told == ["ann", "bea"]
   })
 }
 
@@ -63,7 +63,7 @@ test "a notice has a link, and none of the complaint's words" with scenarios {
     wait(1m)
     cast.hear(cast.joe, [reject(3)])
     wait(1m)
-    expect last_as_reply(since.outgoing_calls("MAIL ann@example.com")).body.lines() == [
+    expect last_as_reply(since.outgoing_calls("MAIL mia@example.com")).body.lines() == [
       "Your complaint has its final outcome. To read it, sign in:",
       "",
       "https://app.example/complaints/{cast.id}",
@@ -100,7 +100,7 @@ test "a round is mailed once to the member, and the reply once to the handler" w
     cast = with_hal()
     expect notices_from(cast, () => { expect cast.ask(cast.hal, [4]) fails _ }).is_empty()
     for _ in 0..2 {
-      expect notices_from(cast, () => cast.ask(cast.hal, [1, 3])) == ["ann: {asked}"]
+      expect notices_from(cast, () => cast.ask(cast.hal, [1, 3])) == ["mia: {asked}"]
       expect notices_from(cast, () => cast.reply([1, 3])) == ["hal: {replied}"]
     }
 
@@ -152,12 +152,12 @@ test "a reply or a silence goes to whoever then has the complaint, or else to al
     if each(true, false) {
       cast.name_later(cast.hal, :by_member)
     } else {
-      cast.sam.client.send(Server.people.set_role(cast.hal.id, :member))
+      cast.bea.client.send(Server.people.set_role(cast.hal.id, :member))
     }
 
     is_taken = each(true, false)
     if is_taken { cast.ida.client.send(cast.assigning(cast.ida)) }
-    readers: List<Text> = if is_taken { ["ida"] } else { ["admin", "ida", "joe"] }
+    readers: List<Text> = if is_taken { ["ida"] } else { ["ann", "ida", "joe"] }
     if each(true, false) {
       expect notices_from(cast, () => cast.reply([1])) == readers.map(it => Text("{it}: {replied}"))
     } else {
@@ -179,7 +179,7 @@ fn Departure.of(self, leaver: Actor) -> ExportCall<()> {
 
 // Returns who is told that the complaint needs a handler, when the first admin makes this call.
 fn asked_to_take(cast: Cast, call: ExportCall<()>) -> List<Text> {
-  sent = mail_from(() => signed_in("admin").send(call)).filter(it => it.1.contains("/complaints/"))
+  sent = mail_from(() => signed_in("ann").send(call)).filter(it => it.1.contains("/complaints/"))
   link: Text = "https://app.example/complaints/{cast.id}"
   expect sent.all(it => it.1 == "A complaint needs a handler. To read it, sign in:\n\n{link}\n")
   sent.map(it => it.0)
@@ -201,7 +201,7 @@ test "when its handler leaves, everyone eligible is told, including the admin wh
     names_admin = each(false, true)
     if names_admin { cast.name_later(first_admin(), :by_member) }
     expect asked_to_take(cast, each(Departure.disabled, Departure.demoted).of(cast.hal))
-      == if names_admin { ["ida"] } else { ["admin", "ida"] }
+      == if names_admin { ["ida"] } else { ["ann", "ida"] }
   })
 }
 
@@ -209,9 +209,9 @@ test "the email about the handler's account goes as well, and not to the admin w
     with scenarios {
   play(() => {
     cast = with_hal_after_joe()
-    sent = mail_from(() => signed_in("admin").send(Departure.disabled.of(cast.hal)))
+    sent = mail_from(() => signed_in("ann").send(Departure.disabled.of(cast.hal)))
     expect sent.filter(it => it.1.starts_with("An admin has disabled")).map(it => it.0)
-      == ["hal", "ida", "joe", "sam"]
+      == ["bea", "hal", "ida", "joe"]
     expect sent.size == 6
   })
 }
@@ -219,13 +219,13 @@ test "the email about the handler's account goes as well, and not to the admin w
 test "one loss of a handler is mailed once, and a second loss again" with scenarios {
   play(() => {
     cast = with_hal_after_joe()
-    expect asked_to_take(cast, Departure.demoted.of(cast.hal)) == ["admin", "ida"]
+    expect asked_to_take(cast, Departure.demoted.of(cast.hal)) == ["ann", "ida"]
     expect asked_to_take(cast, Departure.disabled.of(cast.hal)).is_empty()
     expect asked_to_take(cast, Server.people.set_role(cast.hal.id, :handler)).is_empty()
     expect asked_to_take(cast, Server.people.set_disabled(cast.hal.id, false)).is_empty()
 
     // Nobody took it, so it's Hal's again.
-    expect asked_to_take(cast, Departure.disabled.of(cast.hal)) == ["admin", "ida"]
+    expect asked_to_take(cast, Departure.disabled.of(cast.hal)) == ["ann", "ida"]
     expect mail_from(() => cast.name_later(cast.hal, :by_member)).is_empty()
   })
 }
@@ -253,11 +253,6 @@ fn refuse_mail_to(name: Str, code: Int) {
   set_peer_behavior("smtp", Behavior { response: :status(code), path: "{name}@example.com" })
 }
 
-fn first_admin() -> Actor {
-  client = signed_in("admin")
-  Actor { client, id: id_of(client, "admin") }
-}
-
 // The admin and Hal have each rejected the complaint, and Ida is named.
 fn leave_only_joe(cast: Cast) {
   for handler in [first_admin(), cast.hal] {
@@ -277,7 +272,7 @@ test "the member hears of questions after 84 hours with no mail, and her date do
     cast.ask(cast.hal, [1])
     reply_by = cast.file().progress.reply_by
     wait(84h)
-    expect notices_from(cast, mail_comes_back) == ["ann: {asked}"]
+    expect notices_from(cast, mail_comes_back) == ["mia: {asked}"]
     expect reply_by is not none and cast.file().progress.reply_by == reply_by
   })
 }
@@ -287,14 +282,14 @@ test "the member hears of questions once her mailbox has room, and others' mail 
   play(() => {
     cast = with_hal()
     wait(1m)
-    refuse_mail_to("ann", 552)
+    refuse_mail_to("mia", 552)
     cast.ask(cast.hal, [1])
     reply_by = cast.file().progress.reply_by
     wait(30m)
     expect notices_from(cast, () => cast.hal.client.send(cast.assigning(cast.ida)))
       == ["ida: {assigned}"]
     wait(30m)
-    expect notices_from(cast, mail_comes_back) == ["ann: {asked}"]
+    expect notices_from(cast, mail_comes_back) == ["mia: {asked}"]
     expect reply_by is not none and cast.file().progress.reply_by == reply_by
   })
 }
@@ -312,7 +307,7 @@ test "an admin hears of a stuck complaint after ten days with no mail, unless it
     if is_named { cast.name_later(first_admin(), :by_member) }
     wait(120h)
     expect notices_from(cast, mail_comes_back)
-      == if is_named { [] } else { ["admin: No handler is eligible for a complaint"] }
+      == if is_named { [] } else { ["ann: No handler is eligible for a complaint"] }
   })
 }
 
@@ -322,7 +317,7 @@ test "a long queue for one full mailbox holds up nobody else's mail" with scenar
     cast = with_hal()
     wait(1m)
     refuse_mail_to("ida", each(452, 552))
-    admin = signed_in("admin")
+    admin = signed_in("ann")
     for _ in 0..40 { admin.send(cast.assigning(cast.ida)) }
     for _ in 0..5 {
       expect notices_from(cast, () => admin.send(cast.assigning(cast.joe))) == ["joe: {assigned}"]
@@ -385,10 +380,10 @@ fn cause(cast: Cast, news: News) -> List<Text> {
   }
 
   match news {
-    :needs_handler => ["admin", "ida", "joe"]
+    :needs_handler => ["ann", "ida", "joe"]
     :assigned => ["ida"]
-    :findings | :closed | :questions => ["ann"]
+    :findings | :closed | :questions => ["mia"]
     :replied | :no_reply => ["hal"]
-    :stuck => ["admin"]
+    :stuck => ["ann"]
   }
 }

@@ -6,62 +6,63 @@ import ./main { play }
 import ./people
 import ./reset
 import ./subjects
-import ./support/accounts { id_of, invited, mailed_code, signed_in }
+import ./support/accounts { Actor, first_admin, id_of, mailed_code, signed_in }
 import ./support/cast { Cast }
 
 test "an admin invites a handler, demotes them, and disables them" with scenarios, test_tabs {
   play(() => {
-    (office, since) = (signed_in("admin").open_tab("/"), checkpoint())
+    (office, since) = (signed_in("ann").open_tab("/"), checkpoint())
     office.click("People")
     office.click("Invite someone")
-    office.type("Their name", "ann")
-    office.type("Their email", "ann@example.com")
+    office.type("Their name", "Hal")
+    office.type("Their email", "hal@example.com")
     office.type("Their role", "Handler")
     office.click("Invite")
     expect office.has_text(css(".alert"), "and you have 1.")
-    anonymous().send(Server.reset.set_password(mailed_code("ann", since), "a-password"))
+    anonymous().send(Server.reset.set_password(mailed_code("hal", since), "a-password"))
 
-    ann = signed_in("ann")
-    expect ann.send(Server.account.me()).role == :handler
-    office.click("Change ann@example.com")
+    hal = signed_in("hal")
+    expect hal.send(Server.account.me()).role == :handler
+    office.click("Change hal@example.com")
     office.click("Make member")
-    expect ann.send(Server.account.me()).role == :member
-    office.click("Change ann@example.com")
+    expect hal.send(Server.account.me()).role == :member
+    office.click("Change hal@example.com")
     office.click("Disable")
-    expect ann.send(Server.account.me()) fails e and e.kind is :signed_out
+    expect hal.send(Server.account.me()) fails e and e.kind is :signed_out
   })
 }
 
 test "a handler can't list, invite, promote or disable anyone" with scenarios {
   play(() => {
-    ((ann, _), (_, bo_id)) = (invited("ann", :handler), invited("bo"))
-    inviting = Server.people.invite("cy", "cy@example.com", :member)
-    expect ann.send(inviting) fails e and e.kind is :forbidden
-    expect ann.send(Server.people.list()) fails e and e.kind is :forbidden
-    expect ann.send(Server.people.set_role(bo_id, :handler)) fails e and e.kind is :forbidden
-    expect ann.send(Server.people.set_disabled(bo_id, true)) fails e and e.kind is :forbidden
+    (hal, bo) = (Actor("Hal", :handler).client, Actor("Bo", :member))
+    inviting = Server.people.invite("Cy", "cy@example.com", :member)
+    expect hal.send(inviting) fails e and e.kind is :forbidden
+    expect hal.send(Server.people.list()) fails e and e.kind is :forbidden
+    expect hal.send(Server.people.set_role(bo.id, :handler)) fails e and e.kind is :forbidden
+    expect hal.send(Server.people.set_disabled(bo.id, true)) fails e and e.kind is :forbidden
   })
 }
 
 test "an admin can disable another, even the first, but not themselves" with scenarios {
   play(() => {
-    ((ann, ann_id), first) = (invited("ann", :admin), signed_in("admin"))
-    ann.send(Server.people.set_disabled(id_of(ann, "admin"), true))
-    expect first.send(Server.people.list()) fails e and e.kind is :signed_out
-    expect ann.send(Server.people.set_disabled(ann_id, true)) fails e and e.kind is :forbidden
+    (ann, bea) = (first_admin(), Actor("Bea", :admin))
+    bea.client.send(Server.people.set_disabled(ann.id, true))
+    expect ann.client.send(Server.people.list()) fails e and e.kind is :signed_out
+    expect bea.client.send(Server.people.set_disabled(bea.id, true)) fails e
+      and e.kind is :forbidden
   })
 }
 
 test "inviting someone again doesn't change whom a complaint says it's about" with scenarios {
   play(() => {
     cast = Cast()
-    cast.sam.client.send(Server.people.invite("kim", "kim@example.com", :member))
-    cast.ann.client.send(Server.subjects.add(cast.id, [id_of(cast.sam.client, "kim")]))
-    renaming = cast.sam.client.post_call(Server.people.invite("ida", "kim@example.com", :member))
-    expect cast.ann.client.send(Server.case_file.open(cast.id)).subjects == ["sam", "kim"]
-    expect renaming.status() == 400 and renaming.contains("was invited as kim")
+    cast.bea.client.send(Server.people.invite("Kim", "kim@example.com", :member))
+    cast.mia.client.send(Server.subjects.add(cast.id, [id_of(cast.bea.client, "kim")]))
+    renaming = cast.bea.client.post_call(Server.people.invite("Ida", "kim@example.com", :member))
+    expect cast.mia.client.send(Server.case_file.open(cast.id)).subjects == ["Bea", "Kim"]
+    expect renaming.status() == 400 and renaming.contains("was invited as Kim")
 
-    (kim, _) = invited("kim", :handler)
+    kim = Actor("Kim", :handler).client
     expect kim.send(Server.case_file.open(cast.id)) fails e and e.kind is :not_found
   })
 }

@@ -1,10 +1,10 @@
-// Ann's complaint is made at 09:00 on 1 March 2027, so its findings are due on the 15th.
+// Mia's complaint is made at 09:00 on 1 March 2027, so its findings are due on the 15th.
 import time
 import server/scenarios
 import ./letter
 import ./main { play }
 import ./support/cast { Cast, wait_for_march, with_hal }
-import ./support/samples { accept, anns_complaint, appeal, heard_by, question, reply }
+import ./support/samples { accept, appeal, heard_by, mias_complaint, question, reply }
 
 fn due_day(cast: Cast) -> Int? { cast.file().progress.due_at.map(it => time.date(it).day) }
 
@@ -79,17 +79,17 @@ test "each stage has its own 14 days, and the letter takes no notice of question
     cast.answer([accept(1), appeal(2), appeal(3)])
     expect due_day(cast) == 24
 
-    unasked = cast.ann.client.send(Server.letter.assemble(cast.id))
+    unasked = cast.mia.client.send(Server.letter.assemble(cast.id))
     expect time.date(unasked.dated).day == 10
     wait_for_march(11)
     cast.hal.client.send(cast.assigning(cast.hal))
     cast.ask_twice(cast.hal, [2, 3])
-    expect cast.ann.client.send(Server.letter.assemble(cast.id)) == unasked
+    expect cast.mia.client.send(Server.letter.assemble(cast.id)) == unasked
   })
 }
 
 test "a round that's asked at the last moment stops the clock, and one a moment later doesn't" {
-  (filed, due_at) = (anns_complaint([heard_by([])]), Moment.epoch() + 336h)
+  (filed, due_at) = (mias_complaint([heard_by([])]), Moment.epoch() + 336h)
   in_time = filed.with_round("hal", [question(1)], due_at)
   expect not in_time.is_overdue(due_at + 168h) and in_time.is_overdue(due_at + 168h + 1ms)
   expect filed.with_round("hal", [question(1)], due_at + 1ms).due_at() == due_at
@@ -99,6 +99,6 @@ test "a round that's asked at the last moment stops the clock, and one a moment 
 }
 
 test "a clock that's set back before the reply doesn't bring the due date forward" {
-  asked = anns_complaint([heard_by([])]).with_round("hal", [question(1)], Moment.epoch() + 5h)
+  asked = mias_complaint([heard_by([])]).with_round("hal", [question(1)], Moment.epoch() + 5h)
   expect asked.with_replies([reply(1)], Moment.epoch() + 1h).due_at() == Moment.epoch() + 336h
 }

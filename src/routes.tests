@@ -6,11 +6,11 @@ import time
 import server/scenarios { kill, start, wait }
 import ../share/procedure { Phase }
 import ./main { play }
-import ./support/accounts { signed_in }
-import ./support/cast { Actor, Cast }
+import ./support/accounts { Actor, signed_in }
+import ./support/cast { Cast }
 import ./support/samples { accept, appeal, question, reject, reply }
 
-type Person = hal | ida | joe | sam
+type Person = hal | ida | joe | bea
 
 type Step =
   | hear(Person)
@@ -31,8 +31,8 @@ type Days = Int where 1 <= it <= 15
 type Steps = List<Step> where it.size <= 12
 
 data Model {
-  handlers: List<Person> = [:hal, :ida, :joe, :sam],
-  named: List<Person> = [:sam],
+  handlers: List<Person> = [:hal, :ida, :joe, :bea],
+  named: List<Person> = [:bea],
   ruled: List<Person> = [],
   holder: Person? = none,
   disputed: List<Int> = [1, 2, 3],
@@ -56,7 +56,7 @@ test "the server agrees with the model as people come and go over all three stag
   compare([
     :assign(by: :ida, to: :hal), :set_role(:hal, is_handler: false), :rule(:hal),
     :set_role(:hal, is_handler: true), :rule(:hal), :answer(first_appealed: 2), :hear(:hal),
-    :hear(:ida), :step_aside(:ida), :restart, :answer(first_appealed: 3), :hear(:sam), :hear(:joe),
+    :hear(:ida), :step_aside(:ida), :restart, :answer(first_appealed: 3), :hear(:bea), :hear(:joe),
     :answer(first_appealed: 3), :name(:joe),
   ])
 }
@@ -92,9 +92,9 @@ fn take_step(edit cast: Cast, edit model: Model, step: Step) {
   if is_allowed { model.apply(step) }
   if step is :pass(_) { sign_in_again(edit cast) }
 
-  file = cast.ann.client.send(Server.case_file.open(cast.id))
+  file = cast.mia.client.send(Server.case_file.open(cast.id))
   expect (file.progress.phase, file.progress.stage) == (model.phase(), model.stage)
-  expect (file.progress.handler else "") == (model.serving_holder()?.name else "")
+  expect (file.progress.handler else "").lower_ascii() == (model.serving_holder()?.name else "")
   expect file.points.filter(it => it.standing is not :accepted | :final).map(it => it.number)
     == model.disputed
   expect (file.progress.reply_by is not none) == model.is_waiting()
@@ -104,9 +104,10 @@ fn take_step(edit cast: Cast, edit model: Model, step: Step) {
       == time.date(file.filed_at).plus_days(model.today + model.days_left)
   }
 
-  bench = cast.ann.client.send(Server.assigning.bench(cast.id))
+  bench = cast.mia.client.send(Server.assigning.bench(cast.id))
   for person in Person.all {
-    is_offered = bench.candidates.any(it => it.name == person.name and it.conflict is none)
+    is_offered =
+      bench.candidates.any(it => it.name.lower_ascii() == person.name and it.conflict is none)
     expect is_offered == model.is_eligible(person)
     expect actor(cast, person).client.send(Server.lists.desk()).size == Int(model.can_open(person))
   }
@@ -195,16 +196,16 @@ fn Model.apply(edit self, step: Step) {
 // ## The server
 
 fn actor(cast: Cast, person: Person) -> Actor {
-  [cast.hal, cast.ida, cast.joe, cast.sam][Int(person)]
+  [cast.hal, cast.ida, cast.joe, cast.bea][Int(person)]
 }
 
 // A session lasts 30 days.
 fn sign_in_again(edit cast: Cast) {
-  cast.ann.client = signed_in("ann")
+  cast.mia.client = signed_in("mia")
   cast.hal.client = signed_in("hal")
   cast.ida.client = signed_in("ida")
   cast.joe.client = signed_in("joe")
-  cast.sam.client = signed_in("sam")
+  cast.bea.client = signed_in("bea")
 }
 
 // Returns the reply's status.
@@ -221,7 +222,7 @@ fn send(cast: Cast, model: Model, step: Step) -> Int {
       Server.asking.ask(id, stage, Seen.of(model.rounds + 1), model.disputed.map(question)),
     )
     :reply => (
-      cast.ann.client,
+      cast.mia.client,
       Server.asking.send_replies(id, Seen.of(model.rounds), model.disputed.map(reply)),
     )
     :pass(days) => {
@@ -230,12 +231,12 @@ fn send(cast: Cast, model: Model, step: Step) -> Int {
     }
     :answer(first_appealed) => {
       answers = model.disputed.map(it => if it < first_appealed { accept(it) } else { appeal(it) })
-      (cast.ann.client, Server.deciding.answer_findings(id, stage, answers))
+      (cast.mia.client, Server.deciding.answer_findings(id, stage, answers))
     }
-    :name(person) => (cast.ann.client, Server.subjects.add(id, [actor(cast, person).id]))
+    :name(person) => (cast.mia.client, Server.subjects.add(id, [actor(cast, person).id]))
     :step_aside(person) => (actor(cast, person).client, Server.subjects.add_myself(id))
     :set_role(person, is_handler) => (
-      signed_in("admin"),
+      signed_in("ann"),
       Server.people.set_role(actor(cast, person).id, if is_handler { :handler } else { :member }),
     )
     :restart => {

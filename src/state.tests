@@ -2,7 +2,7 @@
 // one were weakened.
 import ./point { Point }
 import ./round { Response, Round }
-import ./support/samples { accepted, anns_complaint, appealed, heard_by, question, reply }
+import ./support/samples { accepted, appealed, heard_by, mias_complaint, question, reply }
 
 pub fn empty_state() -> State { State {} }
 
@@ -16,7 +16,7 @@ fn broken_by(
   at: Moment = Moment.epoch(),
 ) -> Text {
   var before = State {}
-  for id in ["ann", "sam", "hal", "ida", "joe"] { before.handlers.put(id, ()) }
+  for id in ["mia", "bea", "hal", "ida", "joe"] { before.handlers.put(id, ()) }
   if was is some(filed) { before.complaints.put("1", filed) }
   var after = copy before
   if now is some(filed) { after.complaints.put("1", filed) } else { after.complaints.remove("1") }
@@ -38,8 +38,8 @@ fn broken_rule(
 test "only an admin can set someone else's name" {
   before = State {}
   var after = copy before
-  after.names.put("ann", "Ann")
-  expect broken_rule("ann", :member, before, after) == ""
+  after.names.put("mia", "Mia")
+  expect broken_rule("mia", :member, before, after) == ""
   expect broken_rule("bo", :admin, before, after) == ""
   expect broken_rule("bo", :handler, before, after) == "only an admin can set someone else's name"
 }
@@ -50,77 +50,77 @@ test "nobody changes or removes a person's name, even their own" {
   var renamed = copy before, removed = copy before
   renamed.names.put("hal", "Ida")
   removed.names.remove("hal")
-  expect broken_rule(each("hal", "sam"), :admin, before, each(renamed, removed))
+  expect broken_rule(each("hal", "bea"), :admin, before, each(renamed, removed))
     == "a person's name never changes"
 }
 
 test "a complaint starts in its member's name, unheard and unassigned" {
-  (fresh, rule) = (anns_complaint([heard_by([])]), "a complaint starts")
-  expect broken_by("ann", none, fresh) == ""
+  (fresh, rule) = (mias_complaint([heard_by([])]), "a complaint starts")
+  expect broken_by("mia", none, fresh) == ""
   expect broken_by("bo", none, fresh).starts_with(rule)
-  expect broken_by("ann", none, Complaint { ..fresh, handler_id: "sam" }).starts_with(rule)
-  expect broken_by("ann", none, anns_complaint([heard_by(["hal"])])).starts_with(rule)
-  expect broken_by("ann", none, Complaint { ..fresh, rounds: [hals_round()] }).starts_with(rule)
+  expect broken_by("mia", none, Complaint { ..fresh, handler_id: "bea" }).starts_with(rule)
+  expect broken_by("mia", none, mias_complaint([heard_by(["hal"])])).starts_with(rule)
+  expect broken_by("mia", none, Complaint { ..fresh, rounds: [hals_round()] }).starts_with(rule)
 }
 
 test "nothing on the record is reworded or removed" {
   point = appealed(heard_by(["hal"]))
-  was = anns_complaint([point])
+  was = mias_complaint([point])
   edits: List<Complaint?> = [
     none,
     Complaint { ..was, title: "Another" },
     Complaint { ..was, member_id: "bo" },
     Complaint { ..was, subject_ids: [] },
-    anns_complaint([point, point]),
-    anns_complaint([Point { ..point, grievance: "It drips." }]),
-    anns_complaint([Point { ..point, remedy: "Pay me." }]),
-    anns_complaint([heard_by(["hal"])]),
-    anns_complaint([appealed(heard_by(["ida"]))]),
+    mias_complaint([point, point]),
+    mias_complaint([Point { ..point, grievance: "It drips." }]),
+    mias_complaint([Point { ..point, remedy: "Pay me." }]),
+    mias_complaint([heard_by(["hal"])]),
+    mias_complaint([appealed(heard_by(["ida"]))]),
   ]
 
   for now in edits {
-    expect broken_by("ann", was, now).starts_with("nothing on the record")
+    expect broken_by("mia", was, now).starts_with("nothing on the record")
   }
 }
 
 test "an accepted point can't be reopened, even by its member" {
-  was = anns_complaint([accepted(heard_by(["hal"]))])
-  now = anns_complaint([
+  was = mias_complaint([accepted(heard_by(["hal"]))])
+  now = mias_complaint([
     each(heard_by(["hal"]), appealed(heard_by(["hal"])), heard_by(["hal", "ida"])),
   ])
-  expect broken_by(each("ann", "ida"), was, now) == "a settled point never changes"
+  expect broken_by(each("mia", "ida"), was, now) == "a settled point never changes"
 }
 
 test "nobody changes a complaint that names them" {
-  was = anns_complaint([heard_by([])])
+  was = mias_complaint([heard_by([])])
   now = Complaint { ..was, handler_id: "hal" }
   expect broken_by("hal", was, now) == ""
-  expect broken_by("sam", was, now) == "nobody changes a complaint that names them"
+  expect broken_by("bea", was, now) == "nobody changes a complaint that names them"
 }
 
 test "a handler can name themselves, but can't shut a colleague out" {
-  was = anns_complaint([heard_by([])])
-  now = Complaint { ..was, subject_ids: ["sam", "ida"] }
-  expect broken_by("ann", was, now, :member) == "" and broken_by("ida", was, now, :handler) == ""
+  was = mias_complaint([heard_by([])])
+  now = Complaint { ..was, subject_ids: ["bea", "ida"] }
+  expect broken_by("mia", was, now, :member) == "" and broken_by("ida", was, now, :handler) == ""
   expect broken_by("hal", was, now) == "only its member names someone else"
   expect broken_by("ida", was, now, :member) == "only its member names someone else"
 }
 
 test "a member can't be shut out of their own complaint" {
-  was = anns_complaint([heard_by([])])
-  now = Complaint { ..was, subject_ids: ["sam", "ann"] }
-  expect broken_by("ann", each(none, some(was)), now) == "a complaint never names its own member"
+  was = mias_complaint([heard_by([])])
+  now = Complaint { ..was, subject_ids: ["bea", "mia"] }
+  expect broken_by("mia", each(none, some(was)), now) == "a complaint never names its own member"
 }
 
 test "a complaint doesn't go to its member, its subject or an earlier handler" {
-  was = anns_complaint([appealed(heard_by(["hal"]))])
+  was = mias_complaint([appealed(heard_by(["hal"]))])
   expect broken_by("ida", was, Complaint { ..was, handler_id: "joe" }) == ""
-  now = Complaint { ..was, handler_id: each("ann", "sam", "hal") }
+  now = Complaint { ..was, handler_id: each("mia", "bea", "hal") }
   expect broken_by("ida", was, now) == "a complaint only goes to someone eligible"
 }
 
 test "a complaint doesn't go to someone who isn't a handler" {
-  was = anns_complaint([heard_by([])])
+  was = mias_complaint([heard_by([])])
   expect broken_by("ida", was, given_to("bo", was)) == "a complaint only goes to someone eligible"
 }
 
@@ -128,21 +128,21 @@ fn given_to(handler_id: Text?, filed: Complaint) -> Complaint { Complaint { ..fi
 
 test "neither side of an appeal chooses who hears it" {
   (heard, rule) = (heard_by(["hal"]), "only an eligible handler chooses who hears it")
-  on_appeal = anns_complaint([appealed(heard)])
+  on_appeal = mias_complaint([appealed(heard)])
   idas = given_to("ida", on_appeal)
   expect broken_by("joe", on_appeal, idas, :handler) == ""
   expect broken_by("bo", on_appeal, idas, :member) == rule
-  for side in ["hal", "ann"] {
+  for side in ["hal", "mia"] {
     expect broken_by(side, on_appeal, idas) == rule
     expect broken_by(side, idas, on_appeal) == rule
   }
 
-  hals = given_to("hal", anns_complaint([heard_by([])]))
-  expect broken_by("hal", hals, given_to("ida", anns_complaint([heard]))) == rule
+  hals = given_to("hal", mias_complaint([heard_by([])]))
+  expect broken_by("hal", hals, given_to("ida", mias_complaint([heard]))) == rule
 }
 
 test "only an admin takes a complaint from its handler, until it's overdue" {
-  hals = given_to("hal", anns_complaint([heard_by([])]))
+  hals = given_to("hal", mias_complaint([heard_by([])]))
   (now, due_at) = (given_to(each(some("ida"), none), hals), Moment.epoch() + 336h)
   expect broken_by("hal", hals, now, :handler) == ""
   expect broken_by("ida", hals, now, :admin) == ""
@@ -151,52 +151,52 @@ test "only an admin takes a complaint from its handler, until it's overdue" {
 }
 
 test "a handler doesn't keep a complaint once they've ruled or been named" {
-  (unheard, heard) = (anns_complaint([heard_by([])]), anns_complaint([heard_by(["hal"])]))
+  (unheard, heard) = (mias_complaint([heard_by([])]), mias_complaint([heard_by(["hal"])]))
   (hals, rule) = (given_to("hal", unheard), "a handler only has a complaint while they can hear it")
-  about_hal = Complaint { ..unheard, subject_ids: ["sam", "hal"] }
-  expect broken_by("ann", hals, about_hal, :member) == ""
-  expect broken_by("ann", hals, given_to("hal", about_hal), :member) == rule
+  about_hal = Complaint { ..unheard, subject_ids: ["bea", "hal"] }
+  expect broken_by("mia", hals, about_hal, :member) == ""
+  expect broken_by("mia", hals, given_to("hal", about_hal), :member) == rule
   expect broken_by("hal", hals, given_to("hal", heard)) == rule
   expect broken_by("ida", heard, given_to("ida", heard)) == rule
 }
 
 test "only its member accepts or appeals" {
   point = heard_by(["hal"])
-  (was, now) = (anns_complaint([point]), anns_complaint([each(accepted(point), appealed(point))]))
-  expect broken_by("ann", was, now) == ""
+  (was, now) = (mias_complaint([point]), mias_complaint([each(accepted(point), appealed(point))]))
+  expect broken_by("mia", was, now) == ""
   expect broken_by("hal", was, now) == "only its member accepts or appeals"
 }
 
 test "only its handler rules, in their own name, on every point in dispute" {
-  unassigned = anns_complaint([heard_by([]), heard_by([])])
-  (hals, anns) =
-    (Complaint { ..unassigned, handler_id: "hal" }, Complaint { ..unassigned, handler_id: "ann" })
+  unassigned = mias_complaint([heard_by([]), heard_by([])])
+  (hals, mias) =
+    (Complaint { ..unassigned, handler_id: "hal" }, Complaint { ..unassigned, handler_id: "mia" })
   rule = "only its handler rules, on every point in dispute"
   expect broken_by("hal", hals, both_heard_by("hal"), :handler) == ""
   expect broken_by("hal", hals, both_heard_by("hal"), :member) == rule
   expect broken_by("hal", unassigned, both_heard_by("hal")) == rule
   expect broken_by(each("hal", "ida"), hals, both_heard_by("ida")) == rule
-  expect broken_by("ann", anns, both_heard_by("ann")) == rule
-  expect broken_by("hal", hals, anns_complaint([heard_by(["hal"]), heard_by([])])) == rule
+  expect broken_by("mia", mias, both_heard_by("mia")) == rule
+  expect broken_by("hal", hals, mias_complaint([heard_by(["hal"]), heard_by([])])) == rule
 }
 
 fn both_heard_by(handler_id: Str) -> Complaint {
-  anns_complaint(List.filled(2, heard_by([handler_id])))
+  mias_complaint(List.filled(2, heard_by([handler_id])))
 }
 
 test "the points in dispute move up together" {
   (heard, rule) = (heard_by(["hal"]), "the points in dispute move up together")
-  was = anns_complaint([heard, heard])
-  expect broken_by("ann", was, anns_complaint([accepted(heard), appealed(heard)])) == ""
+  was = mias_complaint([heard, heard])
+  expect broken_by("mia", was, mias_complaint([accepted(heard), appealed(heard)])) == ""
   answered = each(accepted(heard), appealed(heard))
-  expect broken_by("ann", was, anns_complaint([answered, heard])) == rule
-  expect broken_by("ann", was, anns_complaint([heard, answered])) == rule
+  expect broken_by("mia", was, mias_complaint([answered, heard])) == rule
+  expect broken_by("mia", was, mias_complaint([heard, answered])) == rule
 }
 
 test "nobody is listed as a handler unless their account says so" {
   before = State {}
   var after = copy before
-  after.handlers.put("ann", ())
+  after.handlers.put("mia", ())
   expect broken_rule("bo", :admin, before, after) == "the list of handlers follows the accounts"
 }
 
@@ -212,7 +212,7 @@ fn replied(round: Round, at: Moment = Moment.epoch()) -> Round {
 
 // Hal has the complaint, whose one point awaits its first finding.
 fn with_rounds(rounds: List<Round>) -> Complaint {
-  Complaint { ..anns_complaint([heard_by([])]), handler_id: "hal", rounds }
+  Complaint { ..mias_complaint([heard_by([])]), handler_id: "hal", rounds }
 }
 
 test "no question or reply is reworded or removed" {
@@ -229,7 +229,7 @@ test "no question or reply is reworded or removed" {
   ]
 
   for rounds in edits {
-    expect broken_by(each("ann", "hal"), with_rounds([saved]), with_rounds(rounds))
+    expect broken_by(each("mia", "hal"), with_rounds([saved]), with_rounds(rounds))
       .starts_with("nothing on the record")
   }
 }
@@ -239,7 +239,7 @@ test "only its handler asks, in their own name, and twice a stage at most" {
   (unasked, done) = (with_rounds([]), replied(fair))
   expect broken_by("hal", unasked, with_rounds([fair]), :handler) == ""
   expect broken_by("hal", unasked, with_rounds([fair]), :member).starts_with(rule)
-  for other in ["ann", "ida"] {
+  for other in ["mia", "ida"] {
     expect broken_by(other, unasked, with_rounds([Round { ..fair, handler_id: other }]))
       .starts_with(rule)
   }
@@ -265,7 +265,7 @@ test "only its handler asks, in their own name, and twice a stage at most" {
 }
 
 test "nobody asks about a settled point" {
-  was = given_to("hal", anns_complaint([accepted(heard_by(["ida"])), appealed(heard_by(["ida"]))]))
+  was = given_to("hal", mias_complaint([accepted(heard_by(["ida"])), appealed(heard_by(["ida"]))]))
   number = each(1, 2)
   now = Complaint {
     ..was,
@@ -278,16 +278,16 @@ test "nobody asks about a settled point" {
 test "only its member replies, and only until a handler rules or asks again" {
   (open, rule) = (hals_round(), "only its member replies, until a handler goes on")
   (was, now) = (with_rounds([open]), with_rounds([replied(open)]))
-  expect broken_by("ann", was, now, :member) == ""
+  expect broken_by("mia", was, now, :member) == ""
   expect broken_by("hal", was, now) == rule
-  expect broken_by("ann", was, now, at: Moment.epoch() + 200h) == rule
-  expect broken_by("ann", with_rounds([open, open]), with_rounds([open, replied(open)])) == ""
-  expect broken_by("ann", with_rounds([open, open]), with_rounds([replied(open), replied(open)]))
+  expect broken_by("mia", was, now, at: Moment.epoch() + 200h) == rule
+  expect broken_by("mia", with_rounds([open, open]), with_rounds([open, replied(open)])) == ""
+  expect broken_by("mia", with_rounds([open, open]), with_rounds([replied(open), replied(open)]))
     == rule
 
-  heard = anns_complaint([each(heard_by(["hal"]), appealed(heard_by(["hal"])))])
+  heard = mias_complaint([each(heard_by(["hal"]), appealed(heard_by(["hal"])))])
   expect broken_by(
-    "ann",
+    "mia",
     Complaint { ..heard, rounds: [open] },
     Complaint { ..heard, rounds: [replied(open)] },
   ) == rule
@@ -295,7 +295,7 @@ test "only its member replies, and only until a handler rules or asks again" {
 
 test "nobody rules or asks while there's time to reply" {
   (open, rule) = (hals_round(), "nobody rules or asks while there's time to reply")
-  (heard, week) = (anns_complaint([heard_by(["hal"])]), Moment.epoch() + 168h)
+  (heard, week) = (mias_complaint([heard_by(["hal"])]), Moment.epoch() + 168h)
   (at, broken) = each((week - 1ms, rule), (week, ""))
   expect broken_by("hal", with_rounds([open]), Complaint { ..heard, rounds: [open] }, at: at)
     == broken
@@ -316,10 +316,10 @@ test "nobody rules or asks while there's time to reply" {
 
 // ## Evidence and working notes
 
-// Ann's complaint about Sam has this one point, and the id "1".
+// Mia's complaint about Bea has this one point, and the id "1".
 fn with_complaint(point: Point) -> State {
   var db = State {}
-  db.complaints.put("1", anns_complaint([point]))
+  db.complaints.put("1", mias_complaint([point]))
   db
 }
 
@@ -340,21 +340,21 @@ test "evidence is only added, and only by the member" {
   rule = "evidence is only added, and only by the member"
   bare = with_complaint(heard_by([]))
   backed = with_exhibit(bare, "receipt.pdf")
-  expect broken_rule("ann", :member, bare, backed) == ""
-  expect broken_rule(each("hal", "sam"), :admin, bare, backed) == rule
-  expect broken_rule("ann", :member, backed, with_exhibit(backed, "forged.pdf")) == rule
+  expect broken_rule("mia", :member, bare, backed) == ""
+  expect broken_rule(each("hal", "bea"), :admin, bare, backed) == rule
+  expect broken_rule("mia", :member, backed, with_exhibit(backed, "forged.pdf")) == rule
   var removed = copy backed
   removed.exhibits.remove(("1", 1))
-  expect broken_rule("ann", :member, backed, removed) == rule
+  expect broken_rule("mia", :member, backed, removed) == rule
   empty = State {}
-  expect broken_rule("ann", :member, empty, with_exhibit(empty, "stray.pdf")) == rule
+  expect broken_rule("mia", :member, empty, with_exhibit(empty, "stray.pdf")) == rule
 }
 
 test "a closed complaint takes no more evidence" {
   open = with_complaint(each(heard_by(["hal"]), appealed(heard_by(["hal", "ida"]))))
-  expect broken_rule("ann", :member, open, with_exhibit(open, "late.pdf")) == ""
+  expect broken_rule("mia", :member, open, with_exhibit(open, "late.pdf")) == ""
   closed = with_complaint(each(accepted(heard_by(["hal"])), heard_by(["hal", "ida", "joe"])))
-  expect broken_rule("ann", :member, closed, with_exhibit(closed, "late.pdf"))
+  expect broken_rule("mia", :member, closed, with_exhibit(closed, "late.pdf"))
     == "a closed complaint takes no more evidence"
 }
 
@@ -384,7 +384,7 @@ test "a note is never rewritten or removed, even by its author" {
 
 test "its member, its subject and other members keep no notes on a complaint" {
   before = with_complaint(heard_by([]))
-  (author_id, role) = each(("ann", Role.admin), ("sam", Role.admin), ("bo", Role.member))
+  (author_id, role) = each(("mia", Role.admin), ("bea", Role.admin), ("bo", Role.member))
   expect broken_rule(author_id, role, before, with_notes(before, author_id, ["Hm"]))
     == "only a handler who isn't a party keeps notes on it"
 }

@@ -13,22 +13,19 @@ import ./people { Account }
 import ./reset
 import ./roles { Role }
 import ./subjects
-import ./support/accounts { id_of, mailed_code, signed_in }
-import ./support/cast { Actor, take_it }
-import ./support/club { called }
+import ./support/accounts { Actor, first_admin, id_of, mailed_code, signed_in }
+import ./support/cast { take_it }
 import ./support/samples { appeal, naming, question, reject, reply }
 
-// Ann and Bea are admins, Hal is the only other handler, and Mia is a member. Ann's address is
-// admin@example.com, since she's the server's first admin.
+// Ann and Bea are admins, Hal is the only other handler, and Mia is a member.
 data Desk { ann: Actor, bea: Actor, hal: Actor, mia: Actor }
 
 fn Desk.new() -> Desk {
-  ann = signed_in("admin")
   Desk {
-    ann: Actor { client: ann, id: id_of(ann, "admin") },
-    bea: called("Bea", "bea", :admin),
-    hal: called("Hal", "hal", :handler),
-    mia: called("Mia", "mia", :member),
+    ann: first_admin(),
+    bea: Actor("Bea", :admin),
+    hal: Actor("Hal", :handler),
+    mia: Actor("Mia", :member),
   }
 }
 
@@ -134,10 +131,10 @@ test "a complaint is stuck when its last eligible handler is named or steps asid
       }
     })
 
-    expect sent == mails(["admin", "bea"], id)
+    expect sent == mails(["ann", "bea"], id)
     expect desk.warnings() == [about_the_tap(id), about_the_tap(id)]
 
-    bo = Actor("bo", :member)
+    bo = Actor("Bo", :member)
     expect mail_from(() => {
       desk.name(id, bo)
       kill()
@@ -166,7 +163,7 @@ test "each spell is mailed, and shown without a reload, as Hal is demoted, resto
     expect stuck_mail_from(() => ann.click("Make handler")).is_empty()
     expect ann.count(css(".alert")) == 0
 
-    expect stuck_mail_from(() => disable(desk.bea, desk.hal)) == mails(["admin"], id)
+    expect stuck_mail_from(() => disable(desk.bea, desk.hal)) == mails(["ann"], id)
     expect warning_in(ann) == about_the_tap(id)
   })
 }
@@ -195,7 +192,7 @@ test "a complaint that awaits its member isn't stuck until it's appealed"
     expect stuck_mail_from(() => set_role(desk.ann, desk.hal, :member)) == mails(["bea"], id)
     expect desk.warnings() == [about_the_tap(id), about_the_tap(id)]
 
-    expect mail_from(() => desk.appeal_from(gate, 2)) == mails(["admin", "bea"], gate)
+    expect mail_from(() => desk.appeal_from(gate, 2)) == mails(["ann", "bea"], gate)
     both: List<Text> = [two_are_stuck, "{id} · The tap · Stage 3", "{gate} · The gate · Stage 3"]
     expect desk.warnings() == [both, both]
   })
@@ -257,7 +254,7 @@ test "nothing that happens during a spell sends the email again" with scenarios,
   play(() => {
     (desk, id) = at_stage_three()
     take_it(desk.hal, id)
-    (cy, bo) = (Actor("cy", :admin), Actor("bo", :member))
+    (cy, bo) = (Actor("Cy", :admin), Actor("Bo", :member))
     disable(desk.ann, cy)
     set_role(desk.ann, desk.hal, :member)
     expect stuck_mail_from(() => {
@@ -286,7 +283,7 @@ test "one departure is mailed for each complaint that it leaves stuck, and only 
     gate = desk.rejected_twice("The gate")
     desk.appeal_from(gate, 2)
     _ = file(desk.mia, "The path")
-    (cy, dee) = (Actor("cy", :admin), Actor("dee", :handler))
+    (cy, dee) = (Actor("Cy", :admin), Actor("Dee", :handler))
     disable(desk.ann, cy)
     desk.ann.client.send(Server.people.invite("Eve", "eve@example.com", :admin))
     set_role(desk.ann, desk.bea, :handler)
@@ -304,7 +301,7 @@ test "if a complaint loses its last two handlers at once, in several ways, that'
   set_time_limit(5m)
   play(() => {
     (desk, id) = at_stage_three()
-    (ida, cy) = (Actor("ida", :handler), Actor("cy", :admin))
+    (ida, cy) = (Actor("Ida", :handler), Actor("Cy", :admin))
     desk.name(id, cy)
     requests = [
       (desk.mia, Server.subjects.add(id, [desk.hal.id])),
@@ -320,7 +317,7 @@ test "if a complaint loses its last two handlers at once, in several ways, that'
       expect statuses == [200, 200, 200]
     })
 
-    expect sent == mails(["admin", "bea"], id)
+    expect sent == mails(["ann", "bea"], id)
   })
 }
 
@@ -345,7 +342,7 @@ test "if a complaint's handler is named, demoted and disabled at once, that's on
       expect statuses == [200, 200, 200]
     })
 
-    expect sent.filter(it => it.1.contains(id)) == mails(["admin", "bea"], id, needs_handler)
+    expect sent.filter(it => it.1.contains(id)) == mails(["ann", "bea"], id, needs_handler)
   })
 }
 
@@ -390,8 +387,8 @@ test "a spell is mailed exactly if it's saved, even if the server crashes or its
 // whether a complaint needs a handler. Whatever step makes it need one, all who are eligible are
 // due an email.
 
-type Mailbox = admin | bea | hal | ida  // Ida starts with an unused invitation.
-type Colleague = Mailbox where it != :admin
+type Mailbox = ann | bea | hal | ida  // Ida starts with an unused invitation.
+type Colleague = Mailbox where it != :ann
 type Which = tap | gate
 
 type Step =
@@ -450,7 +447,7 @@ test "they agree with the model as spells begin and end in every way" with scena
     :appeal(:gate),
     :ida_accepts,
     :step_aside(:ida, :tap),
-    :name(:admin, :gate),
+    :name(:ann, :gate),
     :set_role(:ida, :member, is_by_bea: false),
     :restart,
     :set_disabled(:hal, false, is_by_bea: false),
@@ -487,8 +484,8 @@ fn compare(steps: [Step]) {
     hear(desk.ann, gate, 1)
     desk.appeal_from(gate, 1)
     var models: List<Model> = [
-      Model { id: tap, stage: 3, ruled: [:admin, :bea] },
-      Model { id: gate, stage: 2, ruled: [:admin] },
+      Model { id: tap, stage: 3, ruled: [:ann, :bea] },
+      Model { id: gate, stage: 2, ruled: [:ann] },
     ]
 
     for step in steps {
@@ -527,7 +524,7 @@ fn actor_of(step: Step) -> Mailbox? {
     :set_role(_, _, is_by_bea) | :set_disabled(_, _, is_by_bea) => if is_by_bea {
       :bea
     } else {
-      :admin
+      :ann
     }
     :appeal(_) | :name(_, _) | :ida_accepts | :restart => none
   }

@@ -10,8 +10,8 @@ import ./letter
 import ./lists
 import ./main { play }
 import ./notes
-import ./support/cast { Actor, Cast, Naming }
-import ./support/club { called }
+import ./support/accounts { Actor }
+import ./support/cast { Cast, Naming }
 import ./support/samples { attaching, reject }
 
 fn pick(tab: BrowserTab, name: Str) {
@@ -24,12 +24,12 @@ test "a handler who is named later loses the complaint, even with it open"
   play(() => {
     cast = Cast()
     cast.hal.client.send(cast.assigning(cast.hal))
-    (hal, ann) = (cast.open_as(cast.hal), cast.open_as(cast.ann))
-    ann.click("Name someone")
-    pick(ann, "hal")
-    ann.click("Name them")
-    ann.click("Yes, name them")
-    expect ann.is_visible("sam and hal, who can't open it.") and ann.is_visible("Needs a handler")
+    (hal, mia) = (cast.open_as(cast.hal), cast.open_as(cast.mia))
+    mia.click("Name someone")
+    pick(mia, "hal")
+    mia.click("Name them")
+    mia.click("Yes, name them")
+    expect mia.is_visible("Bea and Hal, who can't open it.") and mia.is_visible("Needs a handler")
     expect becomes_true(15s, () => not hal.has_text(css("body"), "It was pulled down."))
     ruling = Server.deciding.issue_findings(cast.id, Seen.of(1), [1, 2, 3].map(reject))
     expect cast.hal.client.send(ruling) fails e and e.kind is :not_found
@@ -40,26 +40,26 @@ test "naming asks first about just those who are picked, and going back keeps th
     with scenarios, test_tabs {
   play(() => {
     cast = Cast()
-    ann = cast.open_as(cast.ann)
-    ann.click("Name someone")
-    pick(ann, "hal")
-    ann.type("Who is it about?", "ida")
-    ann.click("Name them")
-    expect cast.file().subjects == ["sam"]
-    expect ann.is_visible("Name hal?")
-    expect ann.has_text(
+    mia = cast.open_as(cast.mia)
+    mia.click("Name someone")
+    pick(mia, "hal")
+    mia.type("Who is it about?", "ida")
+    mia.click("Name them")
+    expect cast.file().subjects == ["Bea"]
+    expect mia.is_visible("Name Hal?")
+    expect mia.has_text(
       css("dialog"),
       "A name that you only typed, and didn't pick, isn't included.",
     )
-    expect ann.has_text(css("dialog"), "This can't be undone.")
+    expect mia.has_text(css("dialog"), "This can't be undone.")
 
-    if each(true, false) { ann.click("Go back") } else { ann.press("escape") }
-    expect cast.file().subjects == ["sam"]
-    pick(ann, "ida")
-    ann.click("Name them")
-    expect ann.is_visible("Name hal and ida?")
-    ann.click("Yes, name them")
-    expect ann.is_visible("sam, hal, and ida, who can't open it.") and ann.count(css("dialog")) == 0
+    if each(true, false) { mia.click("Go back") } else { mia.press("escape") }
+    expect cast.file().subjects == ["Bea"]
+    pick(mia, "ida")
+    mia.click("Name them")
+    expect mia.is_visible("Name Hal and Ida?")
+    mia.click("Yes, name them")
+    expect mia.is_visible("Bea, Hal, and Ida, who can't open it.") and mia.count(css("dialog")) == 0
     for named in [cast.hal, cast.ida] {
       expect named.client.send(Server.case_file.open(cast.id)) fails e and e.kind is :not_found
     }
@@ -70,26 +70,29 @@ test "Enter alone names nobody, though it may pick a longer name than was typed"
     with scenarios, test_tabs {
   play(() => {
     cast = Cast()
-    _ = (called("Sam Lee", "lee", :member), called("Sam Leeson", "leeson", :handler))
-    ann = cast.open_as(cast.ann)
-    ann.click("Name someone")
-    ann.type("Who is it about?", "Sam Lee")
-    for _ in 0..2 { ann.press("enter") }
-    expect cast.file().subjects == ["sam"]
-    expect ann.is_visible("Name Sam Leeson?")
-    ann.press("enter")
-    expect cast.file().subjects == ["sam"]
+    _ = (
+      Actor("Sam Lee", :member, mailbox: "lee"),
+      Actor("Sam Leeson", :handler, mailbox: "leeson"),
+    )
+    mia = cast.open_as(cast.mia)
+    mia.click("Name someone")
+    mia.type("Who is it about?", "Sam Lee")
+    for _ in 0..2 { mia.press("enter") }
+    expect cast.file().subjects == ["Bea"]
+    expect mia.is_visible("Name Sam Leeson?")
+    mia.press("enter")
+    expect cast.file().subjects == ["Bea"]
   })
 }
 
 test "with a name typed and none picked, the member is told to choose" with scenarios, test_tabs {
   play(() => {
     cast = Cast()
-    ann = cast.open_as(cast.ann)
-    ann.click("Name someone")
-    ann.type("Who is it about?", "ida")
-    ann.click("Name them")
-    expect ann.is_visible("Choose someone to name.") and cast.file().subjects == ["sam"]
+    mia = cast.open_as(cast.mia)
+    mia.click("Name someone")
+    mia.type("Who is it about?", "ida")
+    mia.click("Name them")
+    expect mia.is_visible("Choose someone to name.") and cast.file().subjects == ["Bea"]
   })
 }
 
@@ -100,9 +103,9 @@ test "a handler steps aside from a complaint that's about them" with scenarios, 
     hal = cast.open_as(cast.hal)
     hal.click("This is about me")
     hal.click("Step aside")
-    expect hal.address() == "/" and hal.is_visible("Hello, hal")
+    expect hal.address() == "/" and hal.is_visible("Hello, Hal")
     expect cast.hal.client.send(Server.case_file.open(cast.id)) fails e and e.kind is :not_found
-    expect cast.open_as(cast.ann).is_visible("With ida")
+    expect cast.open_as(cast.mia).is_visible("With Ida")
   })
 }
 
@@ -110,7 +113,7 @@ test "whoever is named later loses all of the complaint, even their own notes on
     with scenarios {
   play(() => {
     cast = Cast()
-    cast.ann.client.send(attaching(cast.id, "%PDF-1.4"))
+    cast.mia.client.send(attaching(cast.id, "%PDF-1.4"))
     cast.hal.client.send(Server.notes.add(cast.id, "Hm"))
     cast.hear(cast.hal, [1, 2, 3].map(reject))
     expect statuses_of_reads(cast.hal, cast.id) == List.filled(6, 200)
@@ -119,7 +122,7 @@ test "whoever is named later loses all of the complaint, even their own notes on
     cast.name_later(cast.hal, each(Naming.by_member, Naming.by_themselves))
     expect statuses_of_reads(cast.hal, cast.id) == List.filled(6, 404)
     expect cast.hal.client.send(Server.lists.desk()).is_empty()
-    expect cast.ann.client.send(Server.letter.assemble(cast.id)).outcomes[0].handler == "hal"
+    expect cast.mia.client.send(Server.letter.assemble(cast.id)).outcomes[0].handler == "Hal"
   })
 }
 
@@ -139,7 +142,7 @@ test "if a handler rules just as they're named, neither change undoes the other"
     cast = Cast()
     cast.hal.client.send(cast.assigning(cast.hal))
     ruling = Server.deciding.issue_findings(cast.id, Seen.of(1), [1, 2, 3].map(reject))
-    senders = [cast.hal, cast.ann, cast.ida]
+    senders = [cast.hal, cast.mia, cast.ida]
     sent = [
       ruling,
       Server.subjects.add(cast.id, [cast.hal.id]),
@@ -150,23 +153,23 @@ test "if a handler rules just as they're named, neither change undoes the other"
       () => tasks.map_index(3, i => senders[i].client.post_call(sent[i]).status()),
     )
 
-    file = cast.ann.client.send(Server.case_file.open(cast.id))
+    file = cast.mia.client.send(Server.case_file.open(cast.id))
     was_in_time = file.progress.phase == :awaiting_answers
     expect statuses == [if was_in_time { 200 } else { 404 }, 200, 200]
-    expect file.subjects.sorted() == ["hal", "ida", "sam"] and file.progress.handler is none
+    expect file.subjects.sorted() == ["Bea", "Hal", "Ida"] and file.progress.handler is none
   })
 }
 
 test "only its member names other people, and nobody is named twice" with scenarios {
   play(() => {
     cast = Cast()
-    naming = Server.subjects.add(cast.id, [cast.ida.id, cast.sam.id, cast.ida.id])
+    naming = Server.subjects.add(cast.id, [cast.ida.id, cast.bea.id, cast.ida.id])
     expect cast.hal.client.send(naming) fails e and e.kind is :forbidden
-    expect cast.sam.client.send(naming) fails e and e.kind is :not_found
+    expect cast.bea.client.send(naming) fails e and e.kind is :not_found
     leaving = Server.subjects.add_myself(cast.id)
-    expect cast.ann.client.send(leaving) fails e and e.kind is :forbidden
-    expect Actor("bo", :member).client.send(leaving) fails e and e.kind is :not_found
-    cast.ann.client.send(naming)
-    expect cast.ann.client.send(Server.case_file.open(cast.id)).subjects == ["sam", "ida"]
+    expect cast.mia.client.send(leaving) fails e and e.kind is :forbidden
+    expect Actor("Bo", :member).client.send(leaving) fails e and e.kind is :not_found
+    cast.mia.client.send(naming)
+    expect cast.mia.client.send(Server.case_file.open(cast.id)).subjects == ["Bea", "Ida"]
   })
 }

@@ -58,7 +58,7 @@ test "signing out from the home page erases what's unsent on other screens"
   play(() => {
     cast = Cast()
     cast.hear(cast.hal, [1, 2, 3].map(reject))
-    tab = sign_in_at("/new", "ann")
+    tab = sign_in_at("/new", "mia")
     begin_the_gate(tab)
     tab.visit("/complaints/{cast.id}")
     tab.click("Appeal point 1")
@@ -67,7 +67,7 @@ test "signing out from the home page erases what's unsent on other screens"
     expect tab.stored_keys(:unsent).size == 2
     tab.click("Sign out")
 
-    sign_in_by_form(tab, "ann", "a-password")
+    sign_in_by_form(tab, "mia", "a-password")
     expect tab.stored_keys(:unsent).is_empty()
     tab.visit("/new")
     expect tab.value("Title") == "" and tab.value("What went wrong? Point 1") == ""
@@ -119,12 +119,12 @@ test "whoever signs in after a session has expired isn't shown its unsent compla
 }
 
 // ## Any steps
-// Ann and Hal share a browser. Each form is on a screen of its own.
+// Mia and Hal share a browser. Each form is on a screen of its own.
 
 table Form  | author: Str | field: Str {
-  complaint | "ann"       | "Title"
-  reply     | "ann"       | "Your reply on point 1"
-  answer    | "ann"       | "Why is the finding wrong? Point 1"
+  complaint | "mia"       | "Title"
+  reply     | "mia"       | "Your reply on point 1"
+  answer    | "mia"       | "Why is the finding wrong? Point 1"
   questions | "hal"       | "Your question on point 1"
   findings  | "hal"       | "Your reason on point 1"
 }
@@ -178,7 +178,7 @@ data Computer {
 fn Computer.new() -> Computer {
   cast = with_hal()
   others = List.filled_by(3, _ => {
-    Cast { ..cast, id: cast.ann.client.send(Server.filing.file(naming([]))) }
+    Cast { ..cast, id: cast.mia.client.send(Server.filing.file(naming([]))) }
   })
 
   for other in others { cast.hal.client.send(other.assigning(cast.hal)) }
@@ -216,7 +216,7 @@ fn Computer.end_session(edit self, ending: Ending) {
       tab.close()
     }
     :disabling => {
-      admin = signed_in("admin")
+      admin = signed_in("ann")
       id = id_of(admin, name)
       for is_disabled in [true, false] { admin.send(Server.people.set_disabled(id, is_disabled)) }
     }
@@ -263,7 +263,7 @@ fn compare(steps: [Step]) {
       }
     }
 
-    for reader in ["ann", "hal"] {
+    for reader in ["mia", "hal"] {
       computer.close_tabs()
       tab = computer.open_as(reader, "/")
       stored = tab.stored_keys(:unsent).filter_map(key => tab.stored(:unsent, key)).join(" ")

@@ -8,10 +8,26 @@ import ../people
 import ../reset
 import ../roles { Role }
 
+pub data Actor { client: TestClient, id: Text }
+
+// Has Ann invite someone, and signs them in. Their address is their mailbox's, at example.com.
+pub fn Actor.new(name: Str, role: Role, mailbox: Text? = none) -> Actor {
+  (own_mailbox, ann, since) = (mailbox else name.lower_ascii(), signed_in("ann"), checkpoint())
+  ann.send(Server.people.invite(name, "{own_mailbox}@example.com", role))
+  anonymous().send(Server.reset.set_password(mailed_code(own_mailbox, since), "a-password"))
+  Actor { client: signed_in(own_mailbox), id: id_of(ann, own_mailbox) }
+}
+
+// That's Ann, whom the settings in `play` add.
+pub fn first_admin() -> Actor {
+  client = signed_in("ann")
+  Actor { client, id: id_of(client, "ann") }
+}
+
 // `Server.FILE.NAME(…)` makes the call that the page would. A client's `send` sends it and returns
 // the result, or fails as it would on the page. `post_call` returns the whole reply.
 pub fn joined(name: Str) -> TestClient {
-  if not anyone_may_join { return invited(name).0 }
+  if not anyone_may_join { return Actor(name, :member).client }
   since = checkpoint()
   _ = post_join(name, none)
   as_user(name).with_login(post_join(name, mailed_code(name, since)))
@@ -19,14 +35,6 @@ pub fn joined(name: Str) -> TestClient {
 
 pub fn post_join(name: Str, code: Text?) -> Reply {
   anonymous().post_call(Server.account.join(name, "{name}@example.com", "a-password", code))
-}
-
-// Returns someone whom the admin has invited, and their account's id.
-pub fn invited(name: Str, role: Role = :member, full_name: Text? = none) -> (TestClient, Text) {
-  (admin, since) = (signed_in("admin"), checkpoint())
-  admin.send(Server.people.invite(full_name else name, "{name}@example.com", role))
-  anonymous().send(Server.reset.set_password(mailed_code(name, since), "a-password"))
-  (signed_in(name), id_of(admin, name))
 }
 
 // Returns the code in the newest mail to them, which starts with that or with a link that ends in
@@ -38,7 +46,6 @@ pub fn mailed_code(name: Str, since: Checkpoint) -> Text {
   Text(line.cut('#').1 else line)
 }
 
-// The settings in `play` add an admin, who is `signed_in("admin")`.
 pub fn signed_in(name: Str) -> TestClient {
   signing_in = Server.account.sign_in("{name}@example.com", "a-password")
   as_user(name).with_login(anonymous().post_call(signing_in))

@@ -2,39 +2,31 @@
 import calls { ExportCall, Seen }
 import test_tabs { BrowserTab }
 import time
-import server/scenarios { TestClient, wait }
+import server/scenarios { wait }
 import ../../share/procedure { Answer, Ruling }
 import ../asking
 import ../assigning
 import ../case_file { CaseFile }
 import ../deciding
 import ../filing
-import ../roles { Role }
 import ../subjects
-import ./accounts { invited, signed_in }
+import ./accounts { Actor, signed_in }
 import ./samples { accept, appeal, naming, question, reject, reply, uphold }
 
-pub data Actor { client: TestClient, id: Text }
-
-pub fn Actor.new(name: Str, role: Role) -> Actor {
-  (client, id) = invited(name, role)
-  Actor { client, id }
-}
-
-// Ann has made a complaint of three points about Sam, who is an admin. Hal, Ida and Joe are
-// handlers, and so is the server's first admin.
-pub data Cast { id: Text, ann: Actor, sam: Actor, hal: Actor, ida: Actor, joe: Actor }
+// Mia has made a complaint of three points about Bea, who is an admin. Hal, Ida and Joe are
+// handlers, and Ann is the first admin.
+pub data Cast { id: Text, mia: Actor, bea: Actor, hal: Actor, ida: Actor, joe: Actor }
 
 pub fn Cast.new() -> Cast {
-  (ann, sam) = (Actor("ann", :member), Actor("sam", :admin))
-  id = ann.client.send(Server.filing.file(naming([sam.id])))
+  (mia, bea) = (Actor("Mia", :member), Actor("Bea", :admin))
+  id = mia.client.send(Server.filing.file(naming([bea.id])))
   Cast {
     id,
-    ann,
-    sam,
-    hal: Actor("hal", :handler),
-    ida: Actor("ida", :handler),
-    joe: Actor("joe", :handler),
+    mia,
+    bea,
+    hal: Actor("Hal", :handler),
+    ida: Actor("Ida", :handler),
+    joe: Actor("Joe", :handler),
   }
 }
 
@@ -42,7 +34,7 @@ pub fn Cast.open_as(self, actor: Actor) -> BrowserTab { actor.client.open_tab("/
 
 // The call that gives the complaint, as it stands now, to `handler`.
 pub fn Cast.assigning(self, handler: Actor) -> ExportCall<()> {
-  bench = signed_in("admin").send(Server.assigning.bench(@id))
+  bench = signed_in("ann").send(Server.assigning.bench(@id))
   Server.assigning.assign(Seen.of(bench.assignment), handler.id)
 }
 
@@ -53,7 +45,7 @@ pub fn Cast.hear(self, handler: Actor, rulings: List<Ruling>) {
 }
 
 pub fn Cast.answer(self, answers: List<Answer>) {
-  @ann.client.send(Server.deciding.answer_findings(@id, @stage(), answers))
+  @mia.client.send(Server.deciding.answer_findings(@id, @stage(), answers))
 }
 
 // The two ways in which a complaint comes to name someone who could open it until then.
@@ -61,12 +53,12 @@ pub type Naming = by_member | by_themselves
 
 pub fn Cast.name_later(self, actor: Actor, how: Naming) {
   match how {
-    :by_member => @ann.client.send(Server.subjects.add(@id, [actor.id]))
+    :by_member => @mia.client.send(Server.subjects.add(@id, [actor.id]))
     :by_themselves => actor.client.send(Server.subjects.add_myself(@id))
   }
 }
 
-pub fn Cast.file(self) -> CaseFile { @ann.client.send(Server.case_file.open(@id)) }
+pub fn Cast.file(self) -> CaseFile { @mia.client.send(Server.case_file.open(@id)) }
 
 fn Cast.stage(self) -> Seen<Int> { Seen.of(@file().progress.stage) }
 
@@ -110,10 +102,10 @@ pub fn Cast.rejecting_all(self) -> ExportCall<()> {
 }
 
 pub fn Cast.ask(self, handler: Actor, numbers: [Int]) { handler.client.send(@asking(numbers)) }
-pub fn Cast.reply(self, numbers: [Int]) { @ann.client.send(@replying(numbers)) }
+pub fn Cast.reply(self, numbers: [Int]) { @mia.client.send(@replying(numbers)) }
 pub fn Cast.reject_all(self, handler: Actor) { handler.client.send(@rejecting_all()) }
 
-// Ann replies each time.
+// Mia replies each time.
 pub fn Cast.ask_twice(self, handler: Actor, numbers: [Int]) {
   for _ in 0..2 {
     @ask(handler, numbers)

@@ -48,13 +48,13 @@ pub fn attaching(id: Str, bytes: [u8], name: Str = "receipt.pdf") -> calls.Expor
 
 // ## What's saved
 
-// A complaint by Ann about Sam.
-pub fn anns_complaint(points: List<Point>) -> Complaint {
+// A complaint by Mia about Bea.
+pub fn mias_complaint(points: List<Point>) -> Complaint {
   Complaint {
-    member_id: "ann",
+    member_id: "mia",
     title: "The tap",
     filed_at: Moment.epoch(),
-    subject_ids: ["sam"],
+    subject_ids: ["bea"],
     points,
   }
 }
