@@ -63,7 +63,7 @@ test "an admin can't tell that a complaint about them is stuck, even if they lef
       mia.client.post_call(Server.filing.file(naming([bea.id, admin_id])))
     })
 
-    bea.client.send(Server.people.set_role(hal.id, :member))
+    bea.set_role(hal, :member)
     _ = bea.client.send(Server.stuck.list())
   })
 }

@@ -1,8 +1,9 @@
 import test_tabs { open_tab }
 import server/scenarios { anonymous, checkpoint }
 import ./main { play }
-import ./support/accounts { joined, mailed_code, post_join }
+import ./support/accounts { joined, post_join }
 import ./support/forms { sign_in_by_form }
+import ./support/inbox { mailed_code }
 
 test "signing in takes the right password, which its owner can change" with scenarios, test_tabs {
   play(() => {

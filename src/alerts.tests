@@ -5,32 +5,13 @@ import ./main { play }
 import ./people { Account }
 import ./reset
 import ./roles { Role }
-import ./stuck { mails, needs_handler }
-import ./support/accounts { Actor, mailed_code, signed_in }
+import ./support/accounts { Actor, signed_in }
 import ./support/cast { take_it }
 import ./support/club { Club }
+import ./support/inbox {
+  Mail, alerts_to, invitation_to, is_invitation, is_notice, mail_from, mailed_code, notices_to,
+}
 import ./support/samples { naming }
-
-// Returns each mail that `step` leads to, as its recipient and then its text, in sorted order.
-pub fn mail_from<E>(step: fn() fails E) -> List<(Text, Text)> {
-  wait(1m)
-  since = checkpoint()
-  step()
-  wait(1m)
-  since.outgoing_calls("MAIL")
-    .map(sent => {
-      mailbox = (sent.text.strip_prefix("MAIL ") else panic("not a mail")).cut('@').0
-      (Text(mailbox), if sent.body.contains("/reset#") { invitation } else { copy sent.body })
-    })
-    .sorted()
-}
-
-const invitation: Text = "(an invitation)"
-
-fn alerts(mailboxes: [Str], change: Str, person: Str, by: Str = "Ann") -> List<(Text, Text)> {
-  text: Text = "An admin has {change}.\n\nPerson: {person}\nDone by: {by}\n"
-  mailboxes.map(mailbox => (Text(mailbox), copy text))
-}
 
 const invited_handler = "invited someone as a handler"
 
@@ -38,12 +19,12 @@ test "the other handlers and admins are told when an admin invites a handler" wi
   play(() => {
     admin = Club().ann.client
     inviting_bob = Server.people.invite("Bob Jones", "bob@example.com", :handler)
-    told = alerts(["bea", "hal", "sam1", "sam2"], invited_handler, "Bob Jones")
-    expect mail_from(() => admin.send(inviting_bob)) == (told + [("bob", invitation)]).sorted()
-    expect mail_from(() => admin.send(inviting_bob)) == [("bob", invitation)]
+    told = alerts_to(["bea", "hal", "sam1", "sam2"], invited_handler, "Bob Jones")
+    expect mail_from(() => admin.send(inviting_bob)) == (told + [invitation_to("bob")]).sorted()
+    expect mail_from(() => admin.send(inviting_bob)) == [invitation_to("bob")]
 
     inviting_cy = Server.people.invite("Cy", "cy@example.com", :member)
-    expect mail_from(() => admin.send(inviting_cy)) == [("cy", invitation)]
+    expect mail_from(() => admin.send(inviting_cy)) == [invitation_to("cy")]
   })
 }
 
@@ -51,18 +32,19 @@ test "whoever is demoted or disabled is told too, whether or not there's a compl
     with scenarios {
   play(() => {
     Club { ann, bea, hal, mia, .. } = Club()
-    var due = alerts(["bea", "hal", "sam1", "sam2"], "changed a role from handler to member", "Hal")
+    var due =
+      alerts_to(["bea", "hal", "sam1", "sam2"], "changed a role from handler to member", "Hal")
     if each(false, true) {
       id = mia.client.send(Server.filing.file(naming([ann.id, bea.id])))
       take_it(hal, id)
-      due += mails(["sam1", "sam2"], id, needs_handler)
+      due += notices_to(["sam1", "sam2"], id, :needs_handler)
     }
 
     demoting = Server.people.set_role(hal.id, :member)
     expect mail_from(() => ann.client.send(demoting)) == due.sorted()
     expect mail_from(() => ann.client.send(demoting)).is_empty()
-    expect mail_from(() => ann.client.send(Server.people.set_disabled(mia.id, true)))
-      == alerts(["bea", "mia", "sam1", "sam2"], "disabled an account", "Mia")
+    expect mail_from(() => ann.set_disabled(mia, true))
+      == alerts_to(["bea", "mia", "sam1", "sam2"], "disabled an account", "Mia")
   })
 }
 
@@ -73,7 +55,7 @@ test "disabling someone doesn't stop an email that they were due, nor does an ou
     wait(1m)
     set_peer("smtp", :down)
     club.ann.client.send(Server.people.invite("Bob Jones", "bob@example.com", :handler))
-    club.ann.client.send(Server.people.set_disabled(club.bea.id, true))
+    club.ann.set_disabled(club.bea, true)
     wait(each(1m, 100h))
     sent = mail_from(() => {
       kill()
@@ -82,9 +64,9 @@ test "disabling someone doesn't stop an email that they were due, nor does an ou
       wait(30m)
     })
 
-    expect sent.filter(it => it.0 == "bea")
-      == alerts(["bea"], "disabled an account", "Bea")
-        + alerts(["bea"], invited_handler, "Bob Jones")
+    expect sent.filter(it => it.to == "bea")
+      == alerts_to(["bea"], "disabled an account", "Bea")
+        + alerts_to(["bea"], invited_handler, "Bob Jones")
   })
 }
 
@@ -93,8 +75,8 @@ test "a name can't add a line to the email, or hide one" with scenarios {
     admin = Club().ann.client
     inviting =
       Server.people.invite("Zoë 李\r\nDone by: Bea\u{202e}\u{0}", "bob@example.com", :handler)
-    expect mail_from(() => admin.send(inviting)).filter(it => it.0 == "hal")
-      == alerts(["hal"], invited_handler, "Zoë 李 Done by: Bea")
+    expect mail_from(() => admin.send(inviting)).filter(it => it.to == "hal")
+      == alerts_to(["hal"], invited_handler, "Zoë 李 Done by: Bea")
   })
 }
 
@@ -112,7 +94,7 @@ test "if two admins disable each other at once, only the one who succeeds is rep
     expect statuses.count(it => it == 200) == 1
     (winner, loser) = if statuses[0] == 200 { ("Bea", "Cy") } else { ("Cy", "Bea") }
     expect sent
-      == alerts(["ann", loser.lower_ascii(), "hal"], "disabled an account", loser, by: winner)
+      == alerts_to(["ann", loser.lower_ascii(), "hal"], "disabled an account", loser, by: winner)
   })
 }
 
@@ -129,7 +111,7 @@ test "a change is mailed exactly if it's saved, even if the server crashes or it
     // A mail goes again if the server dies just as the relay takes it.
     is_saved = admin.send(Server.people.list()).any(it => it.is_disabled)
     expect Set.of(sent).into_list()
-      == if is_saved { alerts(["mia"], "disabled an account", "Mia") } else { [] }
+      == if is_saved { alerts_to(["mia"], "disabled an account", "Mia") } else { [] }
   })
 }
 
@@ -177,7 +159,7 @@ fn compare(steps: [(Step, Bool)]) {
       before = club.ann.client.send(Server.people.list())
       sent = mail_from(() => take_step(club, actor, step, before, since))
       after = club.ann.client.send(Server.people.list())
-      expect sent.filter(it => it.1 != invitation and not it.1.contains("/complaints/"))
+      expect sent.filter(it => not is_invitation(it) and not is_notice(it))
         == due(before, after, actor.id)
     }
   })
@@ -214,9 +196,9 @@ fn account_of(target: Target, accounts: [Account]) -> Account? {
   accounts.first_where(it => it.email == "{target.name}@example.com")
 }
 
-fn due(before: [Account], after: [Account], actor_id: Str) -> List<(Text, Text)> {
+fn due(before: [Account], after: [Account], actor_id: Str) -> List<Mail> {
   actor = after.first_where(it => it.id == actor_id) else panic("not listed")
-  var mails = List<(Text, Text)>()
+  var mails = List<Mail>()
   for person in after {
     readers = after.filter(it => {
       is_serving = it.role != :member and not it.is_disabled
@@ -224,7 +206,12 @@ fn due(before: [Account], after: [Account], actor_id: Str) -> List<(Text, Text)>
     })
 
     for change in changes_to(before.first_where(it => it.id == person.id), person) {
-      mails += alerts(readers.map(it => it.email.cut('@').0), change, person.name, by: actor.name)
+      mails += alerts_to(
+        readers.map(it => it.email.cut('@').0),
+        change,
+        person.name,
+        by: actor.name,
+      )
     }
   }
 

@@ -2,7 +2,7 @@
 import json
 import tasks
 import test_tabs { css }
-import server/scenarios { becomes_true, checkpoint, kill, start, wait }
+import server/scenarios { becomes_true, kill, start, wait }
 import ./case_file
 import ./deciding
 import ./main { play }
@@ -11,6 +11,7 @@ import ./subjects
 import ./support/accounts { signed_in }
 import ./support/cast { Cast, wait_for_march, with_hal }
 import ./support/forms { reject_by_form }
+import ./support/inbox { mail_from, notices_to }
 import ./support/samples { accept, appeal, question, reject, reply }
 
 const still_open = "The member still has time to reply to the questions."
@@ -226,11 +227,8 @@ test "a round is saved once, and its silence is reported, even if the server cra
     same_call.send(asking)
     expect cast.file().rounds.asked == 1
 
-    since = checkpoint()
-    wait(169h)
-    expect since.outgoing_calls("MAIL hal@example.com")
-        .count(it => it.body.starts_with("The time to reply"))
-      == 1
+    expect mail_from(() => wait(169h)).filter(it => it.says(:no_reply))
+      == notices_to(["hal"], cast.id, :no_reply)
   })
 }
 

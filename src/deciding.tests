@@ -68,7 +68,7 @@ test "a handler who is demoted can't finish their findings" with scenarios {
   play(() => {
     cast = Cast()
     cast.hal.client.send(cast.assigning(cast.hal))
-    cast.bea.client.send(Server.people.set_role(cast.hal.id, :member))
+    cast.bea.set_role(cast.hal, :member)
     ruling = Server.deciding.issue_findings(cast.id, Seen.of(1), [1, 2, 3].map(reject))
     expect cast.hal.client.send(ruling) fails e and e.kind is :not_found
   })
@@ -148,7 +148,7 @@ test "an appeal that nobody can hear waits until there's a new handler" with sce
     }
 
     expect cast.open_as(cast.mia).has_text(css("aside"), "No handler is eligible.")
-    cast.bea.client.send(Server.people.set_role(kim.id, :handler))
+    cast.bea.set_role(kim, :handler)
     expect cast.open_as(kim).texts(css(".eligible .name")) == ["Kim"]
   })
 }

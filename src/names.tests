@@ -1,6 +1,6 @@
 // People who share a name.
 import test_tabs { css }
-import server/scenarios { checkpoint, wait }
+import server/scenarios
 import ./case_file
 import ./directory
 import ./filing
@@ -13,6 +13,7 @@ import ./support/accounts { Actor, id_of, signed_in }
 import ./support/cast { take_it }
 import ./support/club { Club }
 import ./support/forms { begin_complaint }
+import ./support/inbox { is_notice, mail_from, notices_to }
 import ./support/samples { naming }
 
 fn can_open(reader: Actor, id: Text) -> Bool {
@@ -28,28 +29,20 @@ fn subjects_shown(member: Actor, id: Text) -> List<Text> {
 test "a complaint about one Sam Lee is kept from all of them, but not from Sam Leeson"
     with scenarios {
   play(() => {
-    (club, since) = (Club(), checkpoint())
-    id = club.mia.client.send(Server.filing.file(naming([club.sam1.id])))
-    for promoted in [club.sam3, club.leeson] {
-      club.ann.client.send(Server.people.set_role(promoted.id, :handler))
-    }
+    club = Club()
+    var id = ""
+    sent = mail_from(() => {
+      id = club.mia.client.send(Server.filing.file(naming([club.sam1.id])))
+      for promoted in [club.sam3, club.leeson] { club.ann.set_role(promoted, :handler) }
+    })
 
     for sam in [club.sam1, club.sam2, club.sam3] {
       expect not can_open(sam, id) and sam.client.send(Server.lists.desk()).is_empty()
     }
 
     expect can_open(club.leeson, id)
-    expect mailed(id, since) == ["ann", "bea", "hal"]
+    expect sent.filter(is_notice) == notices_to(["ann", "bea", "hal"], id, :needs_handler)
   })
-}
-
-// Returns those who have been sent a mail that has these words.
-fn mailed(words: Str, since: scenarios.Checkpoint) -> List<Text> {
-  wait(1m)
-  everyone: List<Text> = ["ann", "bea", "hal", "sam1", "sam2", "sam3", "leeson", "mia"]
-  everyone.filter(
-    name => since.outgoing_calls("MAIL {name}@example.com").any(it => it.contains(words))
-  )
 }
 
 test "a handler loses a complaint when their namesake is named later" with scenarios {
@@ -57,12 +50,10 @@ test "a handler loses a complaint when their namesake is named later" with scena
     club = Club()
     id = club.mia.client.send(Server.filing.file(naming([])))
     take_it(club.sam2, id)
-    wait(1m)
-    since = checkpoint()
-    club.mia.client.send(Server.subjects.add(id, [club.sam1.id]))
+    sent = mail_from(() => club.mia.client.send(Server.subjects.add(id, [club.sam1.id])))
     expect not can_open(club.sam2, id) and subjects_shown(club.mia, id) == ["Sam Lee (3 people)"]
     expect club.mia.client.send(Server.case_file.open(id)).progress.handler is none
-    expect mailed("needs a handler", since) == ["ann", "bea", "hal"]
+    expect sent == notices_to(["ann", "bea", "hal"], id, :needs_handler)
   })
 }
 

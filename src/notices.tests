@@ -1,39 +1,25 @@
-import calls { ExportCall }
-import server/scenarios {
-  Behavior, checkpoint, kill, last_as_reply, set_peer, set_peer_behavior, start, wait,
-}
-import ./alerts { mail_from }
+import server/scenarios { Behavior, kill, set_peer, set_peer_behavior, start, wait }
 import ./filing
 import ./main { play }
-import ./people
-import ./subjects
 import ./support/accounts { Actor, first_admin, signed_in }
 import ./support/cast { Cast, Naming, wait_for_march, with_hal }
+import ./support/inbox { Mail, alerts_to, is_notice, mail_from, notices_to }
 import ./support/samples { accept, appeal, naming, reject }
-
-// Returns the names of those who are mailed about anything but an account because of `step`.
-fn told_of<E>(step: fn() fails E) -> List<Text> {
-  wait(1m)
-  since = checkpoint()
-  step()
-  wait(1m)
-  everyone: List<Text> = ["ann", "mia", "hal", "ida", "joe", "bea"]
-  everyone.filter(name => {
-    since.outgoing_calls("MAIL {name}@example.com")
-      .any(it => not it.body.starts_with("An admin has"))
-  })
-}
 
 test "each step is mailed to those whose turn it is, and never to the subject" with scenarios {
   play(() => {
     cast = Cast()
-    filing_again = Server.filing.file(naming([cast.bea.id]))
-    expect told_of(() => _ = cast.mia.client.send(filing_again)) == ["ann", "hal", "ida", "joe"]
-    expect told_of(() => cast.hear(cast.hal, [1, 2, 3].map(reject))) == ["mia"]
-    expect told_of(() => cast.answer([accept(1), accept(2), appeal(3)])) == ["ann", "ida", "joe"]
-    expect told_of(() => cast.ida.client.send(cast.assigning(cast.joe))) == ["joe"]
-    naming_joe = Server.subjects.add(cast.id, [cast.joe.id])
-    expect told_of(() => cast.mia.client.send(naming_joe)) == ["ann", "ida"]
+    var id = ""
+    expect mail_from(() => id = cast.mia.client.send(Server.filing.file(naming([cast.bea.id]))))
+      == notices_to(["ann", "hal", "ida", "joe"], id, :needs_handler)
+    expect mail_from(() => cast.hear(cast.hal, [1, 2, 3].map(reject)))
+      == notices_to(["mia"], cast.id, :findings)
+    expect mail_from(() => cast.answer([accept(1), accept(2), appeal(3)]))
+      == notices_to(["ann", "ida", "joe"], cast.id, :needs_handler)
+    expect mail_from(() => cast.ida.client.send(cast.assigning(cast.joe)))
+      == notices_to(["joe"], cast.id, :assigned)
+    expect mail_from(() => cast.name_later(cast.joe, :by_member))
+      == notices_to(["ann", "ida"], cast.id, :needs_handler)
   })
 }
 
@@ -45,66 +31,39 @@ test "a notice that was held up isn't sent to someone who has since lost the com
     set_peer("smtp", :down)
     second = Cast { ..cast, id: cast.mia.client.send(Server.filing.file(naming([]))) }
     second.name_later(cast.hal, each(Naming.by_member, Naming.by_themselves))
-    cast.bea.client.send(Server.people.set_role(cast.ida.id, :member))
-    cast.bea.client.send(Server.people.set_disabled(cast.joe.id, true))
-    told = told_of(() => {
-      set_peer("smtp", :ok)
-      wait(30m)
-    })
-
-    expect told == ["ann", "bea"]
+    cast.bea.set_role(cast.ida, :member)
+    cast.bea.set_disabled(cast.joe, true)
+    expect mail_from(mail_comes_back).filter(is_notice)
+      == notices_to(["ann", "bea"], second.id, :needs_handler)
   })
 }
 
 test "a notice has a link, and none of the complaint's words" with scenarios {
   play(() => {
-    (cast, since) = (Cast(), checkpoint())
+    cast = Cast()
     cast.reach_final_stage()
-    wait(1m)
-    cast.hear(cast.joe, [reject(3)])
-    wait(1m)
-    expect last_as_reply(since.outgoing_calls("MAIL mia@example.com")).body.lines() == [
-      "Your complaint has its final outcome. To read it, sign in:",
-      "",
-      "https://app.example/complaints/{cast.id}",
+    expect mail_from(() => cast.hear(cast.joe, [reject(3)])) == [
+      Mail {
+        to: "mia",
+        subject: "Your complaint has its final outcome ({cast.id})",
+        text: "Your complaint has its final outcome. To read it, sign in:\n\nhttps://app.example/complaints/{cast.id}\n",
+      },
     ]
   })
 }
 
 // ## Questions
 
-const asked = "There are questions about your complaint"
-const replied = "The member has replied about a complaint"
-const no_reply = "The time to reply about a complaint has ended"
-
-// Returns each notice that's mailed during `step` or the minute after, as "NAME: NEWS", in sorted
-// order. It fails the test if one has more than its news and the link.
-fn notices_from<E>(cast: Cast, step: fn() fails E) -> List<Text> {
-  wait(1m)
-  since = checkpoint()
-  step()
-  wait(1m)
-  ending = ". To read it, sign in:\n\nhttps://app.example/complaints/{cast.id}\n"
-  since.outgoing_calls("MAIL")
-    .map(sent => {
-      name = sent.text.replace("MAIL ", "").cut('@').0
-      Text(
-        "{name}: {sent.body.strip_suffix(ending) else panic("a notice says more than it should")}"
-      )
-    })
-    .sorted()
-}
-
 test "a round is mailed once to the member, and the reply once to the handler" with scenarios {
   play(() => {
     cast = with_hal()
-    expect notices_from(cast, () => { expect cast.ask(cast.hal, [4]) fails _ }).is_empty()
+    expect mail_from(() => { expect cast.ask(cast.hal, [4]) fails _ }).is_empty()
     for _ in 0..2 {
-      expect notices_from(cast, () => cast.ask(cast.hal, [1, 3])) == ["mia: {asked}"]
-      expect notices_from(cast, () => cast.reply([1, 3])) == ["hal: {replied}"]
+      expect mail_from(() => cast.ask(cast.hal, [1, 3])) == notices_to(["mia"], cast.id, :questions)
+      expect mail_from(() => cast.reply([1, 3])) == notices_to(["hal"], cast.id, :replied)
     }
 
-    expect notices_from(cast, () => wait(400h)).is_empty()
+    expect mail_from(() => wait(400h)).is_empty()
   })
 }
 
@@ -113,7 +72,7 @@ test "the handler is told once when seven days end with no reply, even after a r
   play(() => {
     cast = with_hal()
     cast.ask(cast.hal, [1])
-    expect notices_from(cast, () => {
+    expect mail_from(() => {
       wait(72h)
       kill()
       start([])
@@ -121,9 +80,9 @@ test "the handler is told once when seven days end with no reply, even after a r
     }).is_empty()
 
     // It's now two minutes before the end.
-    expect notices_from(cast, () => wait(1m)) == ["hal: {no_reply}"]
-    expect notices_from(cast, () => wait(200h)).is_empty()
-    expect notices_from(cast, () => cast.reply([1])) == ["hal: {replied}"]
+    expect mail_from(() => wait(1m)) == notices_to(["hal"], cast.id, :no_reply)
+    expect mail_from(() => wait(200h)).is_empty()
+    expect mail_from(() => cast.reply([1])) == notices_to(["hal"], cast.id, :replied)
   })
 }
 
@@ -135,12 +94,12 @@ test "a second round has its own seven days, which may end while the server is d
     cast.reply([1])
     wait_for_march(5)
     cast.ask(cast.hal, [1])
-    expect notices_from(cast, () => wait_for_march(11)).is_empty()
-    expect notices_from(cast, () => {
+    expect mail_from(() => wait_for_march(11)).is_empty()
+    expect mail_from(() => {
       kill()
       wait(48h)
       start([])
-    }) == ["hal: {no_reply}"]
+    }) == notices_to(["hal"], cast.id, :no_reply)
   })
 }
 
@@ -152,16 +111,16 @@ test "a reply or a silence goes to whoever then has the complaint, or else to al
     if each(true, false) {
       cast.name_later(cast.hal, :by_member)
     } else {
-      cast.bea.client.send(Server.people.set_role(cast.hal.id, :member))
+      cast.bea.set_role(cast.hal, :member)
     }
 
     is_taken = each(true, false)
     if is_taken { cast.ida.client.send(cast.assigning(cast.ida)) }
-    readers: List<Text> = if is_taken { ["ida"] } else { ["ann", "ida", "joe"] }
+    readers: List<Str> = if is_taken { ["ida"] } else { ["ann", "ida", "joe"] }
     if each(true, false) {
-      expect notices_from(cast, () => cast.reply([1])) == readers.map(it => Text("{it}: {replied}"))
+      expect mail_from(() => cast.reply([1])) == notices_to(readers, cast.id, :replied)
     } else {
-      expect notices_from(cast, () => wait(168h)) == readers.map(it => Text("{it}: {no_reply}"))
+      expect mail_from(() => wait(168h)) == notices_to(readers, cast.id, :no_reply)
     }
   })
 }
@@ -170,19 +129,11 @@ test "a reply or a silence goes to whoever then has the complaint, or else to al
 
 type Departure = disabled | demoted
 
-fn Departure.of(self, leaver: Actor) -> ExportCall<()> {
-  match self {
-    :disabled => Server.people.set_disabled(leaver.id, true)
-    :demoted => Server.people.set_role(leaver.id, :member)
+fn remove(admin: Actor, leaver: Actor, how: Departure) {
+  match how {
+    :disabled => admin.set_disabled(leaver, true)
+    :demoted => admin.set_role(leaver, :member)
   }
-}
-
-// Returns who is told that the complaint needs a handler, when the first admin makes this call.
-fn asked_to_take(cast: Cast, call: ExportCall<()>) -> List<Text> {
-  sent = mail_from(() => signed_in("ann").send(call)).filter(it => it.1.contains("/complaints/"))
-  link: Text = "https://app.example/complaints/{cast.id}"
-  expect sent.all(it => it.1 == "A complaint needs a handler. To read it, sign in:\n\n{link}\n")
-  sent.map(it => it.0)
 }
 
 fn with_hal_after_joe() -> Cast {
@@ -196,53 +147,53 @@ fn with_hal_after_joe() -> Cast {
 test "when its handler leaves, everyone eligible is told, including the admin who acted"
     with scenarios {
   play(() => {
-    cast = with_hal_after_joe()
+    (cast, ann) = (with_hal_after_joe(), first_admin())
     if each(false, true) { cast.ask(cast.hal, [1]) }
-    names_admin = each(false, true)
-    if names_admin { cast.name_later(first_admin(), :by_member) }
-    expect asked_to_take(cast, each(Departure.disabled, Departure.demoted).of(cast.hal))
-      == if names_admin { ["ida"] } else { ["ann", "ida"] }
+    names_ann = each(false, true)
+    if names_ann { cast.name_later(ann, :by_member) }
+    how = each(Departure.disabled, Departure.demoted)
+    readers: List<Str> = if names_ann { ["ida"] } else { ["ann", "ida"] }
+    expect mail_from(() => remove(ann, cast.hal, how)).filter(is_notice)
+      == notices_to(readers, cast.id, :needs_handler)
   })
 }
 
 test "the email about the handler's account goes as well, and not to the admin who acted"
     with scenarios {
   play(() => {
-    cast = with_hal_after_joe()
-    sent = mail_from(() => signed_in("ann").send(Departure.disabled.of(cast.hal)))
-    expect sent.filter(it => it.1.starts_with("An admin has disabled")).map(it => it.0)
-      == ["bea", "hal", "ida", "joe"]
-    expect sent.size == 6
+    (cast, ann) = (with_hal_after_joe(), first_admin())
+    due = alerts_to(["bea", "hal", "ida", "joe"], "disabled an account", "Hal")
+      + notices_to(["ann", "ida"], cast.id, :needs_handler)
+    expect mail_from(() => ann.set_disabled(cast.hal, true)) == due.sorted()
   })
 }
 
 test "one loss of a handler is mailed once, and a second loss again" with scenarios {
   play(() => {
-    cast = with_hal_after_joe()
-    expect asked_to_take(cast, Departure.demoted.of(cast.hal)) == ["ann", "ida"]
-    expect asked_to_take(cast, Departure.disabled.of(cast.hal)).is_empty()
-    expect asked_to_take(cast, Server.people.set_role(cast.hal.id, :handler)).is_empty()
-    expect asked_to_take(cast, Server.people.set_disabled(cast.hal.id, false)).is_empty()
+    (cast, ann) = (with_hal_after_joe(), first_admin())
+    offers = notices_to(["ann", "ida"], cast.id, :needs_handler)
+    expect mail_from(() => ann.set_role(cast.hal, :member)).filter(is_notice) == offers
+    expect not mail_from(() => ann.set_disabled(cast.hal, true)).any(is_notice)
+    expect not mail_from(() => ann.set_role(cast.hal, :handler)).any(is_notice)
+    expect not mail_from(() => ann.set_disabled(cast.hal, false)).any(is_notice)
 
     // Nobody took it, so it's Hal's again.
-    expect asked_to_take(cast, Departure.disabled.of(cast.hal)) == ["ann", "ida"]
+    expect mail_from(() => ann.set_disabled(cast.hal, true)).filter(is_notice) == offers
     expect mail_from(() => cast.name_later(cast.hal, :by_member)).is_empty()
   })
 }
 
 test "nobody is asked to take a complaint that hasn't lost its handler" with scenarios {
   play(() => {
-    cast = with_hal()
-    expect asked_to_take(cast, Server.people.set_role(cast.hal.id, :admin)).is_empty()
-    expect asked_to_take(cast, Departure.disabled.of(cast.ida)).is_empty()
+    (cast, ann) = (with_hal(), first_admin())
+    expect not mail_from(() => ann.set_role(cast.hal, :admin)).any(is_notice)
+    expect not mail_from(() => ann.set_disabled(cast.ida, true)).any(is_notice)
     cast.reject_all(cast.hal)
-    expect asked_to_take(cast, Departure.disabled.of(cast.hal)).is_empty()
+    expect not mail_from(() => ann.set_disabled(cast.hal, true)).any(is_notice)
   })
 }
 
 // ## Outages and refusals
-
-const assigned = "A complaint has been assigned to you"
 
 fn mail_comes_back() {
   set_peer("smtp", :ok)
@@ -272,7 +223,7 @@ test "the member hears of questions after 84 hours with no mail, and her date do
     cast.ask(cast.hal, [1])
     reply_by = cast.file().progress.reply_by
     wait(84h)
-    expect notices_from(cast, mail_comes_back) == ["mia: {asked}"]
+    expect mail_from(mail_comes_back) == notices_to(["mia"], cast.id, :questions)
     expect reply_by is not none and cast.file().progress.reply_by == reply_by
   })
 }
@@ -286,10 +237,10 @@ test "the member hears of questions once her mailbox has room, and others' mail 
     cast.ask(cast.hal, [1])
     reply_by = cast.file().progress.reply_by
     wait(30m)
-    expect notices_from(cast, () => cast.hal.client.send(cast.assigning(cast.ida)))
-      == ["ida: {assigned}"]
+    expect mail_from(() => cast.hal.client.send(cast.assigning(cast.ida)))
+      == notices_to(["ida"], cast.id, :assigned)
     wait(30m)
-    expect notices_from(cast, mail_comes_back) == ["mia: {asked}"]
+    expect mail_from(mail_comes_back) == notices_to(["mia"], cast.id, :questions)
     expect reply_by is not none and cast.file().progress.reply_by == reply_by
   })
 }
@@ -306,8 +257,8 @@ test "an admin hears of a stuck complaint after ten days with no mail, unless it
     is_named = each(false, true)
     if is_named { cast.name_later(first_admin(), :by_member) }
     wait(120h)
-    expect notices_from(cast, mail_comes_back)
-      == if is_named { [] } else { ["ann: No handler is eligible for a complaint"] }
+    expect mail_from(mail_comes_back)
+      == if is_named { [] } else { notices_to(["ann"], cast.id, :stuck) }
   })
 }
 
@@ -320,11 +271,12 @@ test "a long queue for one full mailbox holds up nobody else's mail" with scenar
     admin = signed_in("ann")
     for _ in 0..40 { admin.send(cast.assigning(cast.ida)) }
     for _ in 0..5 {
-      expect notices_from(cast, () => admin.send(cast.assigning(cast.joe))) == ["joe: {assigned}"]
+      expect mail_from(() => admin.send(cast.assigning(cast.joe)))
+        == notices_to(["joe"], cast.id, :assigned)
       wait(7m)
     }
 
-    expect notices_from(cast, mail_comes_back) == List.filled(40, Text("ida: {assigned}"))
+    expect mail_from(mail_comes_back) == notices_to(List.filled(40, "ida"[..]), cast.id, :assigned)
   })
 }
 
@@ -361,8 +313,8 @@ fn check_arrival(news: News, outage: Outage, time: Duration, restarts: Bool) {
     }
 
     // A round may have run out meanwhile, which has a notice of its own.
-    sent = notices_from(cast, mail_comes_back).filter(it => it.ends_with(news.subject))
-    expect sent == readers.map(it => Text("{it}: {news.subject}"))
+    sent = mail_from(mail_comes_back).filter(it => it.says(news))
+    expect sent == notices_to(readers.map(it => it[..]), cast.id, news)
   })
 }
 

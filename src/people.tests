@@ -6,8 +6,9 @@ import ./main { play }
 import ./people
 import ./reset
 import ./subjects
-import ./support/accounts { Actor, first_admin, id_of, mailed_code, signed_in }
+import ./support/accounts { Actor, first_admin, id_of, signed_in }
 import ./support/cast { Cast }
+import ./support/inbox { mailed_code }
 
 test "an admin invites a handler, demotes them, and disables them" with scenarios, test_tabs {
   play(() => {
@@ -46,10 +47,9 @@ test "a handler can't list, invite, promote or disable anyone" with scenarios {
 test "an admin can disable another, even the first, but not themselves" with scenarios {
   play(() => {
     (ann, bea) = (first_admin(), Actor("Bea", :admin))
-    bea.client.send(Server.people.set_disabled(ann.id, true))
+    bea.set_disabled(ann, true)
     expect ann.client.send(Server.people.list()) fails e and e.kind is :signed_out
-    expect bea.client.send(Server.people.set_disabled(bea.id, true)) fails e
-      and e.kind is :forbidden
+    expect bea.set_disabled(bea, true) fails e and e.kind is :forbidden
   })
 }
 

@@ -2,8 +2,9 @@ import test_tabs { open_tab }
 import server/scenarios { anonymous, checkpoint }
 import ./account
 import ./main { play }
-import ./support/accounts { joined, mailed_code }
+import ./support/accounts { joined }
 import ./support/forms { sign_in_by_form }
+import ./support/inbox { mailed_code }
 
 test "a mailed link replaces a forgotten password, and works once" with scenarios, test_tabs {
   play(() => {

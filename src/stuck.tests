@@ -2,7 +2,6 @@ import calls { Seen }
 import tasks
 import test_tabs { BrowserTab, css }
 import server/scenarios { anonymous, checkpoint, kill, set_peer, start, wait }
-import ./alerts { mail_from }
 import ./asking
 import ./assigning
 import ./case_file
@@ -13,8 +12,11 @@ import ./people { Account }
 import ./reset
 import ./roles { Role }
 import ./subjects
-import ./support/accounts { Actor, first_admin, id_of, mailed_code, signed_in }
+import ./support/accounts { Actor, first_admin, id_of, signed_in }
 import ./support/cast { take_it }
+import ./support/inbox {
+  Mail, alerts_to, is_notice, mail_from, mailed_code, notices_to, says_stuck,
+}
 import ./support/samples { appeal, naming, question, reject, reply }
 
 // Ann and Bea are admins, Hal is the only other handler, and Mia is a member.
@@ -54,25 +56,20 @@ fn Desk.rejected_twice(self, title: Str) -> Text {
 
 // Returns a desk, and a complaint that only Hal can hear.
 fn at_stage_three() -> (Desk, Text) {
-  (desk, since) = (Desk(), checkpoint())
-  id = desk.rejected_twice("The tap")
-  desk.appeal_from(id, 2)
-  wait(1m)
-  expect not since.outgoing_calls("MAIL").any(it => it.body.starts_with(news))
+  desk = Desk()
+  var id = ""
+  sent = mail_from(() => {
+    id = desk.rejected_twice("The tap")
+    desk.appeal_from(id, 2)
+  })
+
+  expect not sent.any(says_stuck)
   expect desk.warnings() == [[], []]
   (desk, id)
 }
 
 fn Desk.name(self, id: Text, person: Actor) {
   @mia.client.send(Server.subjects.add(id, [person.id]))
-}
-
-fn set_role(admin: Actor, person: Actor, role: Role) {
-  admin.client.send(Server.people.set_role(person.id, role))
-}
-
-fn disable(admin: Actor, person: Actor) {
-  admin.client.send(Server.people.set_disabled(person.id, true))
 }
 
 // The lines of the warning on a People page.
@@ -91,20 +88,6 @@ fn warning_for(admin: Actor) -> List<Text> {
 // Ann's, and then Bea's.
 fn Desk.warnings(self) -> List<List<Text>> { [warning_for(@ann), warning_for(@bea)] }
 
-const news = "No handler is eligible for a complaint"
-
-// Returns each such email that `step` leads to, as its recipient and then its text.
-fn stuck_mail_from<E>(step: fn() fails E) -> List<(Text, Text)> {
-  mail_from(step).filter(it => it.1.starts_with(news))
-}
-
-pub const needs_handler = "A complaint needs a handler"
-
-pub fn mails(mailboxes: [Str], id: Str, saying: Str = news) -> List<(Text, Text)> {
-  text: Text = "{saying}. To read it, sign in:\n\nhttps://app.example/complaints/{id}\n"
-  mailboxes.map(mailbox => (Text(mailbox), copy text))
-}
-
 const one_is_stuck: Text = "1 complaint has no eligible handler. Appoint another."
 const two_are_stuck: Text = "2 complaints have no eligible handler. Appoint another."
 
@@ -113,7 +96,7 @@ fn about_the_tap(id: Str) -> List<Text> { [one_is_stuck, "{id} · The tap · Sta
 test "a closed complaint isn't stuck, though nobody is left to hear it" with scenarios, test_tabs {
   play(() => {
     (desk, id) = at_stage_three()
-    expect stuck_mail_from(() => hear(desk.hal, id, 3)).is_empty()
+    expect not mail_from(() => hear(desk.hal, id, 3)).any(says_stuck)
     expect desk.warnings() == [[], []]
   })
 }
@@ -131,7 +114,7 @@ test "a complaint is stuck when its last eligible handler is named or steps asid
       }
     })
 
-    expect sent == mails(["ann", "bea"], id)
+    expect sent == notices_to(["ann", "bea"], id, :stuck)
     expect desk.warnings() == [about_the_tap(id), about_the_tap(id)]
 
     bo = Actor("Bo", :member)
@@ -154,16 +137,17 @@ test "each spell is mailed, and shown without a reload, as Hal is demoted, resto
     ann = desk.ann.client.open_tab("/people")
     ann.click("Change hal@example.com")
     sent = mail_from(() => ann.click("Make member"))
-    expect sent.map(it => it.0) == ["bea", "bea", "hal"]
-    expect sent[0].1.starts_with("An admin has changed a role") and [sent[1]] == mails(["bea"], id)
+    told = alerts_to(["bea", "hal"], "changed a role from handler to member", "Hal")
+    expect sent == (told + notices_to(["bea"], id, :stuck)).sorted()
     expect warning_in(ann) == about_the_tap(id)
     expect ann.has_text(css("p.alert"), "and you have 2.")
 
     ann.click("Change hal@example.com")
-    expect stuck_mail_from(() => ann.click("Make handler")).is_empty()
+    expect not mail_from(() => ann.click("Make handler")).any(says_stuck)
     expect ann.count(css(".alert")) == 0
 
-    expect stuck_mail_from(() => disable(desk.bea, desk.hal)) == mails(["ann"], id)
+    expect mail_from(() => desk.bea.set_disabled(desk.hal, true)).filter(says_stuck)
+      == notices_to(["ann"], id, :stuck)
     expect warning_in(ann) == about_the_tap(id)
   })
 }
@@ -189,10 +173,11 @@ test "a complaint that awaits its member isn't stuck until it's appealed"
   play(() => {
     (desk, id) = at_stage_three()
     gate = desk.rejected_twice("The gate")
-    expect stuck_mail_from(() => set_role(desk.ann, desk.hal, :member)) == mails(["bea"], id)
+    expect mail_from(() => desk.ann.set_role(desk.hal, :member)).filter(says_stuck)
+      == notices_to(["bea"], id, :stuck)
     expect desk.warnings() == [about_the_tap(id), about_the_tap(id)]
 
-    expect mail_from(() => desk.appeal_from(gate, 2)) == mails(["ann", "bea"], gate)
+    expect mail_from(() => desk.appeal_from(gate, 2)) == notices_to(["ann", "bea"], gate, :stuck)
     both: List<Text> = [two_are_stuck, "{id} · The tap · Stage 3", "{gate} · The gate · Stage 3"]
     expect desk.warnings() == [both, both]
   })
@@ -204,7 +189,8 @@ test "a complaint is stuck while a round is open, and still takes the reply"
     (desk, id) = at_stage_three()
     take_it(desk.hal, id)
     desk.hal.client.send(Server.asking.ask(id, Seen.of(3), Seen.of(1), [question(1)]))
-    expect stuck_mail_from(() => disable(desk.ann, desk.hal)) == mails(["bea"], id)
+    expect mail_from(() => desk.ann.set_disabled(desk.hal, true)).filter(says_stuck)
+      == notices_to(["bea"], id, :stuck)
     expect warning_for(desk.bea) == about_the_tap(id)
 
     replying = Server.asking.send_replies(id, Seen.of(1), [reply(1)])
@@ -237,15 +223,15 @@ test "an admin is told of their own stuck complaint, but never of one that names
     expect mail_from(() => _ = file(desk.mia, "Everyone", everyone)).is_empty()
 
     id = file(desk.bea, "Ann", [desk.ann.id])
-    sent = stuck_mail_from(() => {
+    sent = mail_from(() => {
       if each(true, false) {
         desk.hal.client.send(Server.subjects.add_myself(id))
       } else {
-        disable(desk.ann, desk.hal)
+        desk.ann.set_disabled(desk.hal, true)
       }
-    })
+    }).filter(says_stuck)
 
-    expect sent == mails(["bea"], id)
+    expect sent == notices_to(["bea"], id, :stuck)
     expect desk.warnings() == [[], [one_is_stuck, "{id} · Ann · Stage 1"]]
   })
 }
@@ -255,22 +241,24 @@ test "nothing that happens during a spell sends the email again" with scenarios,
     (desk, id) = at_stage_three()
     take_it(desk.hal, id)
     (cy, bo) = (Actor("Cy", :admin), Actor("Bo", :member))
-    disable(desk.ann, cy)
-    set_role(desk.ann, desk.hal, :member)
-    expect stuck_mail_from(() => {
+    desk.ann.set_disabled(cy, true)
+    desk.ann.set_role(desk.hal, :member)
+    expect mail_from(() => {
       // Each of these could hear it, but wasn't serving.
-      disable(desk.ann, desk.hal)
-      set_role(desk.ann, cy, :member)
-      disable(desk.ann, bo)
+      desk.ann.set_disabled(desk.hal, true)
+      desk.ann.set_role(cy, :member)
+      desk.ann.set_disabled(bo, true)
 
       // It's still saved as Hal's, so this takes it from him.
       desk.name(id, desk.hal)
 
       // Bea was serving, but couldn't hear it.
-      set_role(desk.ann, desk.bea, :member)
-      set_role(desk.ann, desk.bea, :admin)
-      disable(desk.bea, desk.ann)
-    }).is_empty()
+      desk.ann.set_role(desk.bea, :member)
+      desk.ann.set_role(desk.bea, :admin)
+      desk.bea.set_disabled(desk.ann, true)
+    })
+      .filter(says_stuck)
+      .is_empty()
 
     expect warning_for(desk.bea) == about_the_tap(id)
   })
@@ -284,13 +272,13 @@ test "one departure is mailed for each complaint that it leaves stuck, and only 
     desk.appeal_from(gate, 2)
     _ = file(desk.mia, "The path")
     (cy, dee) = (Actor("Cy", :admin), Actor("Dee", :handler))
-    disable(desk.ann, cy)
+    desk.ann.set_disabled(cy, true)
     desk.ann.client.send(Server.people.invite("Eve", "eve@example.com", :admin))
-    set_role(desk.ann, desk.bea, :handler)
-    set_role(desk.ann, desk.mia, :admin)
-    expect stuck_mail_from(() => set_role(desk.ann, dee, :member)).is_empty()
-    expect stuck_mail_from(() => disable(desk.ann, desk.hal))
-      == (mails(["mia"], id) + mails(["mia"], gate)).sorted()
+    desk.ann.set_role(desk.bea, :handler)
+    desk.ann.set_role(desk.mia, :admin)
+    expect not mail_from(() => desk.ann.set_role(dee, :member)).any(says_stuck)
+    expect mail_from(() => desk.ann.set_disabled(desk.hal, true)).filter(says_stuck)
+      == (notices_to(["mia"], id, :stuck) + notices_to(["mia"], gate, :stuck)).sorted()
   })
 }
 
@@ -309,15 +297,15 @@ test "if a complaint loses its last two handlers at once, in several ways, that'
       (cy, Server.people.set_disabled(ida.id, true)),
     ]
 
-    sent = stuck_mail_from(() => {
+    sent = mail_from(() => {
       statuses = simulate(only: [], () => tasks.map_index(3, i => {
         requests[i].0.client.post_call(requests[i].1).status()
       }))
 
       expect statuses == [200, 200, 200]
-    })
+    }).filter(says_stuck)
 
-    expect sent == mails(["ann", "bea"], id)
+    expect sent == notices_to(["ann", "bea"], id, :stuck)
   })
 }
 
@@ -342,7 +330,7 @@ test "if a complaint's handler is named, demoted and disabled at once, that's on
       expect statuses == [200, 200, 200]
     })
 
-    expect sent.filter(it => it.1.contains(id)) == mails(["ann", "bea"], id, needs_handler)
+    expect sent.filter(is_notice) == notices_to(["ann", "bea"], id, :needs_handler)
   })
 }
 
@@ -351,16 +339,16 @@ test "each spell's email outlasts an outage and a restart, unless its reader is 
   play(() => {
     (desk, id) = at_stage_three()
     set_peer("smtp", :down)
-    for role in [Role.member, Role.handler] { set_role(desk.ann, desk.hal, role) }
-    for role in [Role.member, Role.handler] { set_role(desk.bea, desk.hal, role) }
-    set_role(desk.ann, desk.hal, :member)
+    for role in [Role.member, Role.handler] { desk.ann.set_role(desk.hal, role) }
+    for role in [Role.member, Role.handler] { desk.bea.set_role(desk.hal, role) }
+    desk.ann.set_role(desk.hal, :member)
     desk.name(id, desk.ann)
-    expect stuck_mail_from(() => {
+    expect mail_from(() => {
       kill()
       start([])
       set_peer("smtp", :ok)
       wait(30m)
-    }) == mails(["bea", "bea"], id)
+    }).filter(says_stuck) == notices_to(["bea", "bea"], id, :stuck)
   })
 }
 
@@ -370,14 +358,14 @@ test "a spell is mailed exactly if it's saved, even if the server crashes or its
   play(() => {
     desk = Desk()
     id = file(desk.bea, "Ann", [desk.ann.id])
-    sent = stuck_mail_from(() => {
+    sent = mail_from(() => {
       _ = simulate(() => desk.hal.client.post_call(Server.subjects.add_myself(id)))
       wait(30m)
-    })
+    }).filter(says_stuck)
 
     // A mail goes again if the server dies just as the relay takes it.
     is_saved = not desk.bea.client.send(Server.stuck.list()).is_empty()
-    expect Set.of(sent).into_list() == if is_saved { mails(["bea"], id) } else { [] }
+    expect Set.of(sent).into_list() == if is_saved { notices_to(["bea"], id, :stuck) } else { [] }
   })
 }
 
@@ -493,17 +481,17 @@ fn compare(steps: [Step]) {
       was_stuck = models.map(it => it.is_stuck(before))
       was_unheld = models.map(it => desk.is_unheld(it.id))
       sent = mail_from(() => take_step(desk, edit models, step, before, code))
-        .filter(it => it.1.starts_with(news) or it.1.starts_with(needs_handler))
+        .filter(it => it.says(:stuck) or it.says(:needs_handler))
       after = desk.ann.client.send(Server.people.list())
-      var due = List<(Text, Text)>()
+      var due = List<Mail>()
       for i, model in models {
         if desk.is_unheld(model.id) and not was_unheld[i] {
-          due += mails(model.eligible(after).map(it => it.name), model.id, needs_handler)
+          due += notices_to(model.eligible(after).map(it => it.name), model.id, :needs_handler)
         }
 
         if was_stuck[i] or not model.is_stuck(after) { continue }
         readers = admins_among(after).filter(it => it != actor_of(step) and not model.named.has(it))
-        due += mails(readers.map(it => it.name), model.id)
+        due += notices_to(readers.map(it => it.name), model.id, :stuck)
       }
 
       expect sent == due.sorted()

@@ -6,9 +6,10 @@ import ./filing
 import ./main { play }
 import ./people
 import ./reset
-import ./support/accounts { id_of, joined, mailed_code, signed_in }
+import ./support/accounts { id_of, joined, signed_in }
 import ./support/cast { Cast, with_hal }
 import ./support/forms { begin_complaint, sign_in_by_form }
+import ./support/inbox { mailed_code }
 import ./support/samples { naming, reject }
 
 // Opens an address in the browser that everyone here shares, and signs in there.

@@ -1,12 +1,11 @@
 // Getting an account and signing in, as the page would.
-import server/scenarios {
-  Checkpoint, Reply, TestClient, anonymous, as_user, becomes_true, checkpoint, last_as_reply,
-}
+import server/scenarios { Reply, TestClient, anonymous, as_user, checkpoint }
 import ../../share/joining { anyone_may_join }
 import ../account
 import ../people
 import ../reset
 import ../roles { Role }
+import ./inbox { mailed_code }
 
 pub data Actor { client: TestClient, id: Text }
 
@@ -16,6 +15,14 @@ pub fn Actor.new(name: Str, role: Role, mailbox: Text? = none) -> Actor {
   ann.send(Server.people.invite(name, "{own_mailbox}@example.com", role))
   anonymous().send(Server.reset.set_password(mailed_code(own_mailbox, since), "a-password"))
   Actor { client: signed_in(own_mailbox), id: id_of(ann, own_mailbox) }
+}
+
+pub fn Actor.set_role(self, person: Actor, role: Role) {
+  @client.send(Server.people.set_role(person.id, role))
+}
+
+pub fn Actor.set_disabled(self, person: Actor, is_disabled: Bool) {
+  @client.send(Server.people.set_disabled(person.id, is_disabled))
 }
 
 // That's Ann, whom the settings in `play` add.
@@ -35,15 +42,6 @@ pub fn joined(name: Str) -> TestClient {
 
 pub fn post_join(name: Str, code: Text?) -> Reply {
   anonymous().post_call(Server.account.join(name, "{name}@example.com", "a-password", code))
-}
-
-// Returns the code in the newest mail to them, which starts with that or with a link that ends in
-// it.
-pub fn mailed_code(name: Str, since: Checkpoint) -> Text {
-  to_them: Text = "MAIL {name.lower_ascii()}@example.com"
-  expect becomes_true(20s, () => not since.outgoing_calls(to_them).is_empty())
-  line = copy last_as_reply(since.outgoing_calls(to_them)).body.lines()[0]
-  Text(line.cut('#').1 else line)
 }
 
 pub fn signed_in(name: Str) -> TestClient {
