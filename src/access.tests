@@ -13,7 +13,7 @@ import ./notes
 import ./people
 import ./stuck
 import ./support/accounts { Actor, id_of, joined, signed_in }
-import ./support/cast { Cast, Naming }
+import ./support/cases { Naming, about_bea }
 import ./support/samples { accept, appeal, attaching, naming, reject, uphold }
 
 // This finds each export by itself, and fails if one lets a member see or change what's another's,
@@ -73,44 +73,45 @@ test "someone who is named later, or steps aside, can't tell what becomes of the
   set_time_limit(5m)
   how = each(Naming.by_member, Naming.by_themselves)
   two_worlds.run(play, worlds => {
-    (cast, kim) = (Cast(), Actor("Kim", :admin))
-    kim.client.send(Server.notes.add(cast.id, "This may be about me."))
-    cast.hear(kim, [1, 2, 3].map(reject))
-    cast.name_later(kim, how)
-    cast.mia.client.send(attaching(cast.id, "%PDF-1.4 the first upload is slower"))
+    (cast, shed) = about_bea()
+    kim = Actor("Kim", :admin)
+    kim.client.send(Server.notes.add(shed.id, "This may be about me."))
+    shed.hear(kim, [1, 2, 3].map(reject))
+    shed.name_later(kim, how)
+    cast.mia.client.send(attaching(shed.id, "%PDF-1.4 the first upload is slower"))
     _ = worlds.secretly(owner: cast.mia.client, outsiders: [kim.client], () => {
-      reply = cast.mia.client.post_call(attaching(cast.id, "%PDF-1.4 what Kim did"))
-      cast.answer([accept(1), appeal(2), appeal(3)])
-      cast.ida.client.send(cast.assigning(cast.ida))
-      cast.ask_twice(cast.ida, [2])
-      cast.hear(cast.ida, [2, 3].map(uphold))
-      cast.answer([2, 3].map(accept))
+      reply = cast.mia.client.post_call(attaching(shed.id, "%PDF-1.4 what Kim did"))
+      shed.answer([accept(1), appeal(2), appeal(3)])
+      shed.take_as(cast.ida)
+      shed.ask_twice(cast.ida, [2])
+      shed.hear(cast.ida, [2, 3].map(uphold))
+      shed.answer([2, 3].map(accept))
       reply
     })
 
-    _ = kim.client.post_call(attaching(cast.id, "%PDF-1.4"))
-    _ = kim.client.get("/evidence/{cast.id}/2")
+    _ = kim.client.post_call(attaching(shed.id, "%PDF-1.4"))
+    _ = kim.client.get("/evidence/{shed.id}/2")
   })
 }
 
 test "nobody else can tell that a handler has written a note" with scenarios {
   set_time_limit(5m)
   two_worlds.run(play, worlds => {
-    (cast, admin) = (Cast(), signed_in("ann"))
+    (cast, shed) = about_bea()
     _ = worlds.secretly(
       owner: cast.hal.client,
-      outsiders: [cast.mia.client, cast.ida.client, admin],
-      () => cast.hal.client.post_call(Server.notes.add(cast.id, "I doubt it.")),
+      outsiders: [cast.mia.client, cast.ida.client, cast.ann.client],
+      () => cast.hal.client.post_call(Server.notes.add(shed.id, "I doubt it.")),
     )
-    for outsider in [cast.mia.client, cast.ida.client, admin] {
-      _ = outsider.post_call(attaching(cast.id, "%PDF-1.4"))
+    for outsider in [cast.mia.client, cast.ida.client, cast.ann.client] {
+      _ = outsider.post_call(attaching(shed.id, "%PDF-1.4"))
     }
 
-    cast.hal.client.send(cast.assigning(cast.hal))
-    cast.ask(cast.hal, [1])
-    cast.reply([1])
-    cast.hear(cast.hal, [1, 2, 3].map(reject))
-    cast.answer([1, 2, 3].map(appeal))
+    shed.take_as(cast.hal)
+    shed.ask(cast.hal, [1])
+    shed.reply([1])
+    shed.hear(cast.hal, [1, 2, 3].map(reject))
+    shed.answer([1, 2, 3].map(appeal))
   })
 }
 

@@ -6,8 +6,7 @@ import ./people { Account }
 import ./reset
 import ./roles { Role }
 import ./support/accounts { Actor, signed_in }
-import ./support/cast { take_it }
-import ./support/club { Club }
+import ./support/club { Club, take_it }
 import ./support/inbox {
   Mail, alerts_to, invitation_to, is_invitation, is_notice, mail_from, mailed_code, notices_to,
 }

@@ -8,8 +8,9 @@ import ./deciding
 import ./main { play }
 import ./people
 import ./subjects
-import ./support/accounts { signed_in }
-import ./support/cast { Cast, wait_for_march, with_hal }
+import ./support/accounts { Actor }
+import ./support/cases { Case, with_hal }
+import ./support/cast { wait_for_march }
 import ./support/forms { reject_by_form }
 import ./support/inbox { mail_from, notices_to }
 import ./support/samples { accept, appeal, question, reject, reply }
@@ -19,81 +20,81 @@ const nothing_pending = "There are no questions waiting for your reply."
 
 test "findings and another round wait for one reply to all the questions" with scenarios {
   play(() => {
-    cast = with_hal()
-    cast.ask(cast.hal, [1, 3])
-    expect cast.reject_all(cast.hal) fails e and e.message == still_open
-    expect cast.ask(cast.hal, [2]) fails e and e.message == still_open
-    expect cast.reply([1]) fails e and e.message.contains("each of the questions")
-    cast.reply([1, 3])
-    expect cast.reply([1, 3]) fails e and e.message == nothing_pending
-    cast.reject_all(cast.hal)
+    (cast, shed) = with_hal()
+    shed.ask(cast.hal, [1, 3])
+    expect shed.reject_all(cast.hal) fails e and e.message == still_open
+    expect shed.ask(cast.hal, [2]) fails e and e.message == still_open
+    expect shed.reply([1]) fails e and e.message.contains("each of the questions")
+    shed.reply([1, 3])
+    expect shed.reply([1, 3]) fails e and e.message == nothing_pending
+    shed.reject_all(cast.hal)
   })
 }
 
 test "after seven days of silence the handler may rule, and a reply is then refused"
     with scenarios {
   play(() => {
-    cast = with_hal()
-    cast.ask(cast.hal, [1])
+    (cast, shed) = with_hal()
+    shed.ask(cast.hal, [1])
     wait(72h)
     kill()
     start([])
     wait(96h - 1m)
-    expect cast.reject_all(cast.hal) fails e and e.message == still_open
+    expect shed.reject_all(cast.hal) fails e and e.message == still_open
     wait(1m)
-    expect cast.file().progress.phase is :awaiting_findings
-    cast.reject_all(cast.hal)
-    expect cast.reply([1]) fails e and e.message == nothing_pending
+    expect shed.file().progress.phase is :awaiting_findings
+    shed.reject_all(cast.hal)
+    expect shed.reply([1]) fails e and e.message == nothing_pending
   })
 }
 
 test "findings from a page that hadn't shown the latest reply are refused" with scenarios {
   play(() => {
-    cast = with_hal()
+    (cast, shed) = with_hal()
     rulings = [1, 2, 3].map(reject)
     for replied in 0..2 {
-      cast.ask(cast.hal, [1])
+      shed.ask(cast.hal, [1])
       wait(each(1h, 216h))
-      cast.reply([1])
-      stale = Server.deciding.issue_findings(cast.id, Seen.of(1), rulings, Seen.of(replied))
+      shed.reply([1])
+      stale = Server.deciding.issue_findings(shed.id, Seen.of(1), rulings, Seen.of(replied))
       expect cast.hal.client.send(stale) fails e and e.message.contains("The member has replied")
     }
 
     // A page from before there were questions doesn't say what it has shown.
     expect cast.hal.client.send(
-      Server.deciding.issue_findings(cast.id, Seen.of(1), rulings)
+      Server.deciding.issue_findings(shed.id, Seen.of(1), rulings)
     ) fails e and e.message.contains("The member has replied")
-    cast.reject_all(cast.hal)
+    shed.reject_all(cast.hal)
   })
 }
 
 test "a reply isn't taken for a later round, and a stage has two whoever asks" with scenarios {
   play(() => {
-    cast = with_hal()
-    cast.ask(cast.hal, [1])
-    for_first_round = cast.replying([1])
+    (cast, shed) = with_hal()
+    shed.ask(cast.hal, [1])
+    for_first_round = shed.replying([1])
     wait(192h)
-    cast.ask(cast.hal, [1])
+    shed.ask(cast.hal, [1])
     expect cast.mia.client.send(for_first_round) fails e and e.message == asked_since
-    cast.reply([1])
-    expect cast.ask(cast.hal, [2]) fails e and e.message.contains("its 2 rounds")
-    cast.hal.client.send(cast.assigning(cast.ida))
-    expect cast.ask(cast.ida, [2]) fails e and e.message.contains("its 2 rounds")
+    shed.reply([1])
+    expect shed.ask(cast.hal, [2]) fails e and e.message.contains("its 2 rounds")
+    cast.hal.client.send(shed.assigning(cast.ida))
+    expect shed.ask(cast.ida, [2]) fails e and e.message.contains("its 2 rounds")
   })
 }
 
 test "a round isn't taken for a later round, or a later stage" with scenarios {
   play(() => {
-    cast = with_hal()
-    for_first_round = cast.asking([2])
-    cast.ask(cast.hal, [1])
-    cast.reply([1])
+    (cast, shed) = with_hal()
+    for_first_round = shed.asking([2])
+    shed.ask(cast.hal, [1])
+    shed.reply([1])
     expect cast.hal.client.send(for_first_round) fails e and e.message == asked_since
 
-    for_first_stage = cast.asking([2])
-    cast.reject_all(cast.hal)
-    cast.answer([1, 2, 3].map(appeal))
-    cast.ida.client.send(cast.assigning(cast.ida))
+    for_first_stage = shed.asking([2])
+    shed.reject_all(cast.hal)
+    shed.answer([1, 2, 3].map(appeal))
+    shed.take_as(cast.ida)
     expect cast.ida.client.send(for_first_stage) fails e and e.message == moved_on
   })
 }
@@ -101,50 +102,50 @@ test "a round isn't taken for a later round, or a later stage" with scenarios {
 test "only its handler asks, a bad round uses up nothing, and only its member replies"
     with scenarios {
   play(() => {
-    (cast, admin) = (with_hal(), signed_in("ann"))
-    for other in [cast.ida.client, admin, cast.mia.client] {
-      expect other.send(cast.asking([1])) fails e and e.kind is :forbidden
+    (cast, shed) = with_hal()
+    for other in [cast.ida.client, cast.ann.client, cast.mia.client] {
+      expect other.send(shed.asking([1])) fails e and e.kind is :forbidden
     }
 
     wrong: List<List<Int>> = [[], [1, 1], [4]]
     for numbers in wrong {
-      expect cast.ask(cast.hal, numbers) fails e and e.kind is :invalid
+      expect shed.ask(cast.hal, numbers) fails e and e.kind is :invalid
     }
 
-    for text in ["", " ", "é".repeat(2_001)] { expect post_question(cast, text) == 400 }
-    expect cast.file().rounds.left == 2
+    for text in ["", " ", "é".repeat(2_001)] { expect post_question(cast.hal, shed, text) == 400 }
+    expect shed.file().rounds.left == 2
 
-    expect post_question(cast, "é".repeat(2_000)) == 200
-    for other in [cast.hal.client, admin] {
-      expect other.send(cast.replying([1])) fails e and e.kind is :forbidden
+    expect post_question(cast.hal, shed, "é".repeat(2_000)) == 200
+    for other in [cast.hal.client, cast.ann.client] {
+      expect other.send(shed.replying([1])) fails e and e.kind is :forbidden
     }
 
-    for text in ["", " ", "é".repeat(4_001)] { expect post_reply(cast, text) == 400 }
-    expect post_reply(cast, "é".repeat(4_000)) == 200
+    for text in ["", " ", "é".repeat(4_001)] { expect post_reply(shed, text) == 400 }
+    expect post_reply(shed, "é".repeat(4_000)) == 200
   })
 }
 
 // These two can send a text that doesn't fit its type. They return the status.
-fn post_question(cast: Cast, text: Str) -> Int {
+fn post_question(handler: Actor, shed: Case, text: Str) -> Int {
   body = json.fill(
     `{"id": ?, "stage": 1, "round": 1, "questions": [{"number": 1, "text": ?}]}`,
-    cast.id,
+    shed.id,
     text,
   )
-  cast.hal.client.post("/_calls/asking/ask", body).status()
+  handler.client.post("/_calls/asking/ask", body).status()
 }
 
-fn post_reply(cast: Cast, text: Str) -> Int {
-  body = json.fill(`{"id": ?, "round": 1, "replies": [{"number": 1, "text": ?}]}`, cast.id, text)
-  cast.mia.client.post("/_calls/asking/send_replies", body).status()
+fn post_reply(shed: Case, text: Str) -> Int {
+  body = json.fill(`{"id": ?, "round": 1, "replies": [{"number": 1, "text": ?}]}`, shed.id, text)
+  shed.member.client.post("/_calls/asking/send_replies", body).status()
 }
 
 test "its subject is told just what they would be if the complaint didn't exist" with scenarios {
   play(() => {
-    cast = with_hal()
-    cast.ask(cast.hal, [1])
+    (cast, shed) = with_hal()
+    shed.ask(cast.hal, [1])
     bea = cast.bea.client
-    told = [cast.id, "BCDF-2345"].map(
+    told = [shed.id, "BCDF-2345"].map(
       id => [
         bea.post_call(Server.asking.ask(id, Seen.of(1), Seen.of(2), [question(1)])),
         bea.post_call(Server.asking.send_replies(id, Seen.of(1), [reply(1)])),
@@ -158,49 +159,49 @@ test "its subject is told just what they would be if the complaint didn't exist"
 
 test "a round stays open when its handler is replaced, named or demoted" with scenarios {
   play(() => {
-    cast = with_hal()
-    cast.ask(cast.hal, [1])
+    (cast, shed) = with_hal()
+    shed.ask(cast.hal, [1])
     (sender, call) = each(
-      (cast.hal, cast.assigning(cast.ida)),
-      (cast.mia, Server.subjects.add(cast.id, [cast.hal.id])),
+      (cast.hal, shed.assigning(cast.ida)),
+      (cast.mia, Server.subjects.add(shed.id, [cast.hal.id])),
       (cast.bea, Server.people.set_role(cast.hal.id, :member)),
     )
 
     sender.client.send(call)
-    cast.ida.client.send(cast.assigning(cast.ida))
-    expect cast.reject_all(cast.ida) fails e and e.message == still_open
-    expect cast.ask(cast.ida, [2]) fails e and e.message == still_open
-    cast.reply([1])
-    expect cast.ask(cast.hal, [2]) fails e and e.kind is :forbidden | :not_found
-    cast.reject_all(cast.ida)
+    shed.take_as(cast.ida)
+    expect shed.reject_all(cast.ida) fails e and e.message == still_open
+    expect shed.ask(cast.ida, [2]) fails e and e.message == still_open
+    shed.reply([1])
+    expect shed.ask(cast.hal, [2]) fails e and e.kind is :forbidden | :not_found
+    shed.reject_all(cast.ida)
   })
 }
 
 test "someone who only asked can hear the appeal, and ask twice about what's in dispute"
     with scenarios {
   play(() => {
-    cast = with_hal()
-    cast.ask_twice(cast.hal, [1, 2])
-    cast.hal.client.send(cast.assigning(cast.ida))
-    cast.reject_all(cast.ida)
-    cast.answer([accept(1), appeal(2), appeal(3)])
-    cast.hal.client.send(cast.assigning(cast.hal))
-    expect cast.ask(cast.hal, [1, 2]) fails e and e.message.contains("awaits a finding")
-    cast.ask_twice(cast.hal, [2, 3])
-    expect cast.ask(cast.hal, [2]) fails e and e.message.contains("its 2 rounds")
-    cast.reject_all(cast.hal)
+    (cast, shed) = with_hal()
+    shed.ask_twice(cast.hal, [1, 2])
+    cast.hal.client.send(shed.assigning(cast.ida))
+    shed.reject_all(cast.ida)
+    shed.answer([accept(1), appeal(2), appeal(3)])
+    shed.take_as(cast.hal)
+    expect shed.ask(cast.hal, [1, 2]) fails e and e.message.contains("awaits a finding")
+    shed.ask_twice(cast.hal, [2, 3])
+    expect shed.ask(cast.hal, [2]) fails e and e.message.contains("its 2 rounds")
+    shed.reject_all(cast.hal)
   })
 }
 
 test "of a late reply and findings that are sent at once, just one is taken" with scenarios {
   play(() => {
-    cast = with_hal()
-    cast.ask(cast.hal, [1])
+    (cast, shed) = with_hal()
+    shed.ask(cast.hal, [1])
     wait(169h)
-    sent = [(cast.mia, cast.replying([1])), (cast.hal, cast.rejecting_all())]
+    sent = [(cast.mia, shed.replying([1])), (cast.hal, shed.rejecting_all())]
     replies =
       simulate(only: [], () => tasks.map_index(2, i => sent[i].0.client.post_call(sent[i].1)))
-    file = cast.file()
+    file = shed.file()
     expect replies.map(it => it.status() == 200)
       == [file.rounds.replied == 1, file.progress.phase is :awaiting_answers]
     expect replies.count(it => it.status() == 200) == 1
@@ -209,8 +210,8 @@ test "of a late reply and findings that are sent at once, just one is taken" wit
 
 test "of two rounds and findings that are sent at once, just one is taken" with scenarios {
   play(() => {
-    cast = with_hal()
-    sent = [cast.asking([1]), cast.asking([2]), cast.rejecting_all()]
+    (cast, shed) = with_hal()
+    sent = [shed.asking([1]), shed.asking([2]), shed.rejecting_all()]
     replies = simulate(only: [], () => tasks.map_index(3, i => cast.hal.client.post_call(sent[i])))
     expect replies.count(it => it.status() == 200) == 1
   })
@@ -220,15 +221,15 @@ test "a round is saved once, and its silence is reported, even if the server cra
     with scenarios {
   set_time_limit(5m)
   play(() => {
-    cast = with_hal()
+    (cast, shed) = with_hal()
     (same_call, asking) =
-      (cast.hal.client.with_header("idempotency-key", "round"), cast.asking([1]))
+      (cast.hal.client.with_header("idempotency-key", "round"), shed.asking([1]))
     _ = simulate(() => same_call.post_call(asking))
     same_call.send(asking)
-    expect cast.file().rounds.asked == 1
+    expect shed.file().rounds.asked == 1
 
     expect mail_from(() => wait(169h)).filter(it => it.says(:no_reply))
-      == notices_to(["hal"], cast.id, :no_reply)
+      == notices_to(["hal"], shed.id, :no_reply)
   })
 }
 
@@ -239,8 +240,8 @@ const opener = "Ask the member before you rule"
 test "a handler asks without losing their findings, and issues them after the reply"
     with scenarios, test_tabs {
   play(() => {
-    cast = with_hal()
-    hal = cast.open_as(cast.hal)
+    (cast, shed) = with_hal()
+    hal = shed.open_as(cast.hal)
     for number in 1..=3 { reject_by_form(hal, number) }
     hal.click(opener)
     expect hal.has_text(css(".asking"), "The member will read your questions")
@@ -260,11 +261,11 @@ test "a handler asks without losing their findings, and issues them after the re
       hal.reload()
     }
 
-    mia = cast.open_as(cast.mia)
+    mia = shed.open_as(cast.mia)
     expect mia.count(css(".point textarea")) == 2 and mia.is_visible("Add evidence")
     mia.type("Your reply on point 1", "Monday.")
     mia.click("Send reply")
-    expect cast.file().rounds.replied == 0
+    expect shed.file().rounds.replied == 0
     mia.type("Your reply on point 3", "Nobody.")
     mia.click("Send reply")
     expect mia.is_visible("Your reply has been sent.") and not mia.is_visible("Send reply")
@@ -277,7 +278,7 @@ test "a handler asks without losing their findings, and issues them after the re
     expect hal.has_text(css(".asking"), "This stage has 1 round of questions left.")
     expect hal.value("Your question on point 1") == ""
     hal.click("Issue findings")
-    expect cast.file().points.map(it => it.findings[0].reason)
+    expect shed.file().points.map(it => it.findings[0].reason)
       == ["Not so on 1.", "Not so on 2.", "Not so on 3."]
   })
 }
@@ -285,15 +286,15 @@ test "a handler asks without losing their findings, and issues them after the re
 test "findings that cross with a late reply are refused and kept, and issued once it's shown"
     with scenarios, test_tabs {
   play(() => {
-    cast = with_hal()
+    (cast, shed) = with_hal()
     wait_for_march(3)
-    cast.ask(cast.hal, [1])
+    shed.ask(cast.hal, [1])
     wait_for_march(12)
-    hal = cast.open_as(cast.hal)
+    hal = shed.open_as(cast.hal)
     for number in 1..=3 { reject_by_form(hal, number) }
     hal.set_network(:late_request(5s))
     hal.click("Issue findings")
-    cast.reply([1])
+    shed.reply([1])
     expect becomes_true(45s, () => hal.screen().contains("The member has replied, and your page"))
     expect hal.value("Your reason on point 2") == "Not so on 2."
       and hal.is_checked("Reject point 2")
@@ -305,14 +306,14 @@ test "findings that cross with a late reply are refused and kept, and issued onc
     hal.click("Issue findings")
     expect hal.is_visible("Your findings have been issued.")
     wait(1m)  // for the copy of the first request that was held up
-    expect cast.file().points.map(it => it.findings.size) == [1, 1, 1]
+    expect shed.file().points.map(it => it.findings.size) == [1, 1, 1]
   })
 }
 
 test "unsent questions and replies are back after a reload" with scenarios, test_tabs {
   play(() => {
-    cast = with_hal()
-    hal = cast.open_as(cast.hal)
+    (cast, shed) = with_hal()
+    hal = shed.open_as(cast.hal)
     hal.click(opener)
     hal.type("Your question on point 2", "Which tools?")
     wait(5s)
@@ -320,7 +321,7 @@ test "unsent questions and replies are back after a reload" with scenarios, test
     expect hal.value("Your question on point 2") == "Which tools?"
     hal.click("Send questions")
 
-    mia = cast.open_as(cast.mia)
+    mia = shed.open_as(cast.mia)
     mia.type("Your reply on point 2", "A spade.")
     wait(5s)
     mia.reload()
@@ -330,13 +331,13 @@ test "unsent questions and replies are back after a reload" with scenarios, test
 
 test "what was typed for one round isn't put in the form for the next" with scenarios, test_tabs {
   play(() => {
-    cast = with_hal()
-    cast.ask(cast.hal, [1])
+    (cast, shed) = with_hal()
+    shed.ask(cast.hal, [1])
     wait_for_march(9)
-    (mia, hal) = (cast.open_as(cast.mia), cast.open_as(cast.hal))
+    (mia, hal) = (shed.open_as(cast.mia), shed.open_as(cast.hal))
     expect mia.screen().contains("this will be marked as late")
     mia.type("Your reply on point 1", "For the first round.")
-    cast.ask(cast.hal, [1, 2])
+    shed.ask(cast.hal, [1, 2])
     expect becomes_true(15s, () => mia.is_visible("Your reply on point 2"))
     expect mia.value("Your reply on point 1") == ""
     wait(5s)
@@ -344,7 +345,7 @@ test "what was typed for one round isn't put in the form for the next" with scen
     expect mia.value("Your reply on point 1") == ""
       and mia.screen().contains("For the first round.")
 
-    cast.reply([1, 2])
+    shed.reply([1, 2])
     expect becomes_true(15s, () => hal.screen().contains("there are none left"))
     expect not hal.is_visible(opener)
   })
@@ -353,9 +354,9 @@ test "what was typed for one round isn't put in the form for the next" with scen
 test "only its handler is offered a question, and only its member a reply"
     with scenarios, test_tabs {
   play(() => {
-    cast = with_hal()
-    for other in [cast.mia, cast.ida] { expect not cast.open_as(other).is_visible(opener) }
-    cast.ask(cast.hal, [1])
-    for other in [cast.hal, cast.ida] { expect not cast.open_as(other).is_visible("Send reply") }
+    (cast, shed) = with_hal()
+    for other in [cast.mia, cast.ida] { expect not shed.open_as(other).is_visible(opener) }
+    shed.ask(cast.hal, [1])
+    for other in [cast.hal, cast.ida] { expect not shed.open_as(other).is_visible("Send reply") }
   })
 }

@@ -1,18 +1,17 @@
 import tasks
 import test_tabs { css }
 import server/scenarios { becomes_true, wait }
-import ./filing
 import ./main { play }
 import ./people
-import ./support/accounts { Actor, signed_in }
-import ./support/cast { Cast }
+import ./support/accounts { Actor }
+import ./support/cases { Case, about_bea, with_hal }
 import ./support/samples { naming }
 
 test "the eligible handlers are listed, and one takes the complaint and releases it"
     with scenarios, test_tabs {
   play(() => {
-    cast = Cast()
-    (hal, mia) = (cast.open_as(cast.hal), cast.open_as(cast.mia))
+    (cast, shed) = about_bea()
+    (hal, mia) = (shed.open_as(cast.hal), shed.open_as(cast.mia))
     expect hal.texts(css(".eligible .name")) == ["Hal", "Ann", "Ida", "Joe"]
     expect hal.texts(css(".barred li")) == ["Bea is named in it."]
     expect mia.is_visible("Needs a handler") and mia.count(css(".eligible button")) == 0
@@ -27,15 +26,15 @@ test "the eligible handlers are listed, and one takes the complaint and releases
 
 test "neither its member nor its subject can choose a handler, or be chosen" with scenarios {
   play(() => {
-    cast = Cast()
-    expect cast.mia.client.send(cast.assigning(cast.hal)) fails e and e.kind is :forbidden
-    expect cast.bea.client.send(cast.assigning(cast.hal)) fails e and e.kind is :not_found
-    expect cast.hal.client.send(cast.assigning(cast.bea)) fails e
+    (cast, shed) = about_bea()
+    expect cast.mia.client.send(shed.assigning(cast.hal)) fails e and e.kind is :forbidden
+    expect cast.bea.client.send(shed.assigning(cast.hal)) fails e and e.kind is :not_found
+    expect cast.hal.client.send(shed.assigning(cast.bea)) fails e
       and e.message.contains("names them")
-    expect cast.hal.client.send(cast.assigning(cast.mia)) fails e
+    expect cast.hal.client.send(shed.assigning(cast.mia)) fails e
       and e.message.contains("isn't a handler")
 
-    hals = Cast { ..cast, id: cast.hal.client.send(Server.filing.file(naming([]))) }
+    hals = Case(cast.hal, naming([]))
     expect cast.hal.client.send(hals.assigning(cast.ida)) fails e and e.kind is :forbidden
     expect cast.ida.client.send(hals.assigning(cast.hal)) fails e
       and e.message.contains("their own")
@@ -44,9 +43,9 @@ test "neither its member nor its subject can choose a handler, or be chosen" wit
 
 test "of several people who take a complaint at once, exactly one gets it" with scenarios {
   play(() => {
-    cast = Cast()
+    (cast, shed) = about_bea()
     takers = [cast.hal, Actor("Kim", :admin), Actor("Lee", :admin)]
-    takes = takers.map(it => cast.assigning(it))
+    takes = takers.map(it => shed.assigning(it))
     simulate(only: [], () => {
       replies = tasks.map_index(takers.size, i => takers[i].client.post_call(takes[i]))
       expect replies.count(it => it.status() == 200) == 1
@@ -56,33 +55,30 @@ test "of several people who take a complaint at once, exactly one gets it" with 
 
 test "only an admin can take over a complaint, until it's overdue" with scenarios, test_tabs {
   play(() => {
-    cast = Cast()
-    cast.hal.client.send(cast.assigning(cast.hal))
-    signed_in("ann").send(cast.assigning(cast.joe))
+    (cast, shed) = with_hal()
+    cast.ann.client.send(shed.assigning(cast.joe))
     wait(335h)
-    expect cast.ida.client.send(cast.assigning(cast.ida)) fails e
-      and e.message.contains("Another handler")
+    expect shed.take_as(cast.ida) fails e and e.message.contains("Another handler")
     wait(2h)
-    ida = cast.open_as(cast.ida)
+    ida = shed.open_as(cast.ida)
     expect ida.is_visible("The stage 1 findings were due by March 15, 2027.")
     ida.click("Take it")
-    expect cast.open_as(cast.mia).is_visible("With Ida, overdue")
+    expect shed.open_as(cast.mia).is_visible("With Ida, overdue")
   })
 }
 
 test "a complaint is free again if its handler is demoted or disabled" with scenarios, test_tabs {
   play(() => {
-    cast = Cast()
-    cast.hal.client.send(cast.assigning(cast.hal))
+    (cast, shed) = with_hal()
     cast.bea.client.send(
       each(
         Server.people.set_role(cast.hal.id, :member),
         Server.people.set_disabled(cast.hal.id, true),
       )
     )
-    ida = cast.open_as(cast.ida)
+    ida = shed.open_as(cast.ida)
     expect ida.is_visible("Needs a handler")
     expect ida.texts(css(".eligible .name")) == ["Ida", "Ann", "Joe"]
-    cast.ida.client.send(cast.assigning(cast.ida))
+    shed.take_as(cast.ida)
   })
 }

@@ -2,13 +2,14 @@ import test_tabs { css }
 import server/scenarios { anonymous }
 import ./main { play }
 import ./support/accounts { Actor }
-import ./support/cast { Cast, wait_for_march, with_hal }
+import ./support/cases { about_bea, at_final_stage, with_hal }
+import ./support/cast { wait_for_march }
 import ./support/samples { accept, appeal }
 
 test "its member and a handler can read a complaint" with scenarios, test_tabs {
   play(() => {
-    cast = Cast()
-    tab = cast.open_as(each(cast.mia, cast.hal))
+    (cast, shed) = about_bea()
+    tab = shed.open_as(each(cast.mia, cast.hal))
     expect tab.texts(css(".grievance"))
       == ["It was pulled down.", "My tools were lost.", "Nobody told me."]
     expect tab.has_text(css("#point-2"), "Remedy sought: Replace them.")
@@ -19,21 +20,20 @@ test "its member and a handler can read a complaint" with scenarios, test_tabs {
 
 test "its subject, another member and a visitor can't" with scenarios, test_tabs {
   play(() => {
-    cast = Cast()
+    (cast, shed) = about_bea()
     for outsider in [cast.bea, Actor("Bo", :member)] {
-      expect cast.open_as(outsider).is_visible("There's no complaint here that you can open.")
-      expect outsider.client.send(Server.case_file.open(cast.id)) fails e and e.kind is :not_found
+      expect shed.open_as(outsider).is_visible("There's no complaint here that you can open.")
+      expect outsider.client.send(Server.case_file.open(shed.id)) fails e and e.kind is :not_found
     }
 
-    expect anonymous().send(Server.case_file.open(cast.id)) fails e and e.kind is :signed_out
+    expect anonymous().send(Server.case_file.open(shed.id)) fails e and e.kind is :signed_out
   })
 }
 
 test "the map shows how far each point went, and locks the settled ones" with scenarios, test_tabs {
   play(() => {
-    cast = Cast()
-    cast.reach_final_stage()
-    tab = cast.open_as(cast.mia)
+    (cast, shed) = at_final_stage()
+    tab = shed.open_as(cast.mia)
     expect tab.texts(css("#track-1 .pill")) == ["Upheld"]
     expect tab.texts(css("#track-2 .pill")) == ["Rejected", "Rejected"]
     expect tab.texts(css("#track-3 .pill")) == ["Rejected", "Rejected", "Waiting"]
@@ -47,23 +47,23 @@ test "the map shows how far each point went, and locks the settled ones" with sc
 test "questions and replies are under their points, in order among the findings and appeals"
     with scenarios, test_tabs {
   play(() => {
-    cast = with_hal()
+    (cast, shed) = with_hal()
     wait_for_march(3)
-    cast.ask(cast.hal, [3, 1])
+    shed.ask(cast.hal, [3, 1])
     wait_for_march(5)
-    cast.reply([1, 3])
-    cast.hal.client.send(cast.assigning(cast.ida))
-    cast.ask(cast.ida, [3])
+    shed.reply([1, 3])
+    cast.hal.client.send(shed.assigning(cast.ida))
+    shed.ask(cast.ida, [3])
     wait_for_march(12)
-    cast.reject_all(cast.ida)
-    cast.answer([accept(1), appeal(2), appeal(3)])
-    cast.hal.client.send(cast.assigning(cast.hal))
-    cast.ask(cast.hal, [3])
+    shed.reject_all(cast.ida)
+    shed.answer([accept(1), appeal(2), appeal(3)])
+    shed.take_as(cast.hal)
+    shed.ask(cast.hal, [3])
     wait_for_march(20)
-    cast.reply([3])
-    cast.ask(cast.hal, [3])
+    shed.reply([3])
+    shed.ask(cast.hal, [3])
 
-    tab = cast.open_as(each(cast.mia, cast.hal, cast.joe))
+    tab = shed.open_as(each(cast.mia, cast.hal, cast.joe))
     expect tab.texts(css("#point-3 .thread p")) == [
       "Asked at stage 1 by Hal, Mar 3, 2027",
       "When was point 3?",
@@ -91,27 +91,27 @@ test "questions and replies are under their points, in order among the findings 
 test "a question says No reply only once a handler has ruled or asked again"
     with scenarios, test_tabs {
   play(() => {
-    cast = with_hal()
-    cast.ask(cast.hal, [1])
+    (cast, shed) = with_hal()
+    shed.ask(cast.hal, [1])
     wait_for_march(9)
-    expect cast.open_as(cast.mia).texts(css("#point-1 .question .badge")) == ["Awaiting a reply"]
-    if each(true, false) { cast.reject_all(cast.hal) } else { cast.ask(cast.hal, [2]) }
-    expect cast.open_as(cast.mia).texts(css("#point-1 .question .badge")) == ["No reply"]
+    expect shed.open_as(cast.mia).texts(css("#point-1 .question .badge")) == ["Awaiting a reply"]
+    if each(true, false) { shed.reject_all(cast.hal) } else { shed.ask(cast.hal, [2]) }
+    expect shed.open_as(cast.mia).texts(css("#point-1 .question .badge")) == ["No reply"]
   })
 }
 
 test "while a round is open, the page gives the date to reply by in place of the due date"
     with scenarios, test_tabs {
   play(() => {
-    cast = with_hal()
+    (cast, shed) = with_hal()
     wait_for_march(3)
-    cast.ask(cast.hal, [1, 3])
-    expect cast.open_as(cast.mia).texts(css(".next-step"))
+    shed.ask(cast.hal, [1, 3])
+    expect shed.open_as(cast.mia).texts(css(".next-step"))
       == ["Please reply to the questions below by March 10, 2027 at 9:00 AM."]
-    expect cast.open_as(cast.ida).texts(css(".next-step"))
+    expect shed.open_as(cast.ida).texts(css(".next-step"))
       == ["Mia has been asked to reply by March 10, 2027 at 9:00 AM."]
     wait_for_march(10)
-    expect cast.open_as(cast.mia).texts(css(".next-step"))
+    expect shed.open_as(cast.mia).texts(css(".next-step"))
       == ["The stage 1 findings are due by March 22, 2027."]
   })
 }

@@ -1,29 +1,26 @@
 import test_tabs { css }
 import server/scenarios { anonymous, stored_rows }
-import ./filing
 import ./main { play }
 import ./support/accounts { Actor }
-import ./support/cast { Cast }
+import ./support/cases { Case, about_bea }
 import ./support/samples { accept, attaching, naming, reject }
 
 test "a member adds evidence, which only those who can open the complaint can fetch"
     with scenarios, test_tabs {
   play(() => {
-    cast = Cast()
-    cast.mia.client.send(
-      attaching(cast.mia.client.send(Server.filing.file(naming([]))), "%PDF-1.4 another")
-    )
-    mia = cast.open_as(cast.mia)
+    (cast, shed) = about_bea()
+    cast.mia.client.send(attaching(Case(cast.mia, naming([])).id, "%PDF-1.4 another"))
+    mia = shed.open_as(cast.mia)
     mia.add_file("tools.pdf", "application/pdf", "%PDF-1.4 a spade")
     mia.type(css("input[type=file]"), "tools.pdf")
-    hal = cast.open_as(cast.hal)
+    hal = shed.open_as(cast.hal)
     expect hal.texts(css(".exhibit a")) == ["tools.pdf"]
-    address: Text = "/evidence/{cast.id}/1"
+    address: Text = "/evidence/{shed.id}/1"
     expect hal.attribute("tools.pdf", "href") == address
     expect cast.hal.client.get(address).contains("a spade")
     for outsider in [cast.bea, Actor("Bo", :member)] {
       expect outsider.client.get(address).status() == 404
-      expect outsider.client.send(Server.evidence.list(cast.id)) fails e and e.kind is :not_found
+      expect outsider.client.send(Server.evidence.list(shed.id)) fails e and e.kind is :not_found
     }
 
     expect anonymous().get(address).status() == 401
@@ -32,24 +29,24 @@ test "a member adds evidence, which only those who can open the complaint can fe
 
 test "evidence has to be a picture or a PDF, from the member, before it closes" with scenarios {
   play(() => {
-    cast = Cast()
-    adding = attaching(cast.id, "%PDF-1.4")
-    expect cast.mia.client.send(attaching(cast.id, "<script>")) fails e
+    (cast, shed) = about_bea()
+    adding = attaching(shed.id, "%PDF-1.4")
+    expect cast.mia.client.send(attaching(shed.id, "<script>")) fails e
       and e.message == "Choose a picture or a PDF."
     expect cast.hal.client.send(adding) fails e and e.kind is :forbidden
     for _ in 0..20 { cast.mia.client.send(adding) }
     expect cast.mia.client.send(adding) fails e and e.message.contains("up to 20 files")
-    cast.hear(cast.hal, [1, 2, 3].map(reject))
-    cast.answer([1, 2, 3].map(accept))
+    shed.hear(cast.hal, [1, 2, 3].map(reject))
+    shed.answer([1, 2, 3].map(accept))
     expect cast.mia.client.send(adding) fails e and e.message.contains("is closed")
   })
 }
 
 test "an outsider's upload is refused just as if there were no such complaint" with scenarios {
   play(() => {
-    cast = Cast()
+    (cast, shed) = about_bea()
     (outsider, bytes) = (each(cast.bea, Actor("Bo", :member)), each("%PDF-1.4", "<script>"))
-    for id in [cast.id, "ZZZZ-ZZZZ"] {
+    for id in [shed.id, "ZZZZ-ZZZZ"] {
       expect outsider.client.send(attaching(id, bytes)) fails e
         and e.kind is :not_found
         and e.message == "There's no complaint here that you can open."
@@ -59,9 +56,9 @@ test "an outsider's upload is refused just as if there were no such complaint" w
 
 test "a browser doesn't cache a PDF, since its reader may be named later" with scenarios {
   play(() => {
-    cast = Cast()
-    cast.mia.client.send(attaching(cast.id, "%PDF-1.4"))
-    expect cast.hal.client.get("/evidence/{cast.id}/1").header("cache-control")
+    (cast, shed) = about_bea()
+    cast.mia.client.send(attaching(shed.id, "%PDF-1.4"))
+    expect cast.hal.client.get("/evidence/{shed.id}/1").header("cache-control")
       == "private, no-store"
   })
 }
@@ -91,7 +88,7 @@ fn download(reader: Actor, id: Str, number: Int) -> (Text, List<u8>) {
 test "a file is listed and downloaded under a name that ends as its real kind does"
     with scenarios, test_tabs {
   play(() => {
-    cast = Cast()
+    (cast, shed) = about_bea()
     files: List<(Format, Text, Text)> = [
       (:pdf, "receipt.pdf.bat", "receipt.pdf.bat.pdf"),
       (:pdf, "receipt.html", "receipt.html.pdf"),
@@ -112,12 +109,12 @@ test "a file is listed and downloaded under a name that ends as its real kind do
     ]
 
     for (format, sent, _) in files {
-      cast.mia.client.send(attaching(cast.id, sample(format), sent))
+      cast.mia.client.send(attaching(shed.id, sample(format), sent))
     }
 
-    expect cast.open_as(cast.hal).texts(css(".exhibit a")) == files.map(it => it.2)
+    expect shed.open_as(cast.hal).texts(css(".exhibit a")) == files.map(it => it.2)
     for i, (format, _, shown) in files {
-      expect download(cast.hal, cast.id, i + 1) == (shown, sample(format))
+      expect download(cast.hal, shed.id, i + 1) == (shown, sample(format))
     }
 
     // The record has the name that was sent, so a file from an earlier release is no different.

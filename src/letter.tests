@@ -2,21 +2,20 @@ import test_tabs { css }
 import server/scenarios { kill, start, wait }
 import ./main { play }
 import ./support/accounts { Actor }
-import ./support/cast { Cast }
+import ./support/cases { about_bea, at_final_stage }
 import ./support/samples { reject, uphold }
 
 test "the letter takes each point from the last stage that heard it" with scenarios, test_tabs {
   play(() => {
-    cast = Cast()
-    cast.reach_final_stage()
+    (cast, shed) = at_final_stage()
     wait(72h)
-    cast.hear(cast.joe, [uphold(3)])
+    shed.hear(cast.joe, [uphold(3)])
     kill()
     start([])
 
-    tab = cast.open_as(cast.mia)
+    tab = shed.open_as(cast.mia)
     tab.click("Outcome letter")
-    expect tab.is_visible("Final outcome: The shed") and tab.is_visible("{cast.id} · March 4, 2027")
+    expect tab.is_visible("Final outcome: The shed") and tab.is_visible("{shed.id} · March 4, 2027")
     expect tab.is_visible("On March 1, 2027 you raised 3 points. We have upheld 2 and rejected 1.")
     expect tab.texts(css(".outcome h2"))
       == ["Point 1: Upheld", "Point 2: Rejected", "Point 3: Upheld"]
@@ -35,9 +34,8 @@ test "the letter takes each point from the last stage that heard it" with scenar
 
 test "the letter isn't final while a point is in dispute" with scenarios, test_tabs {
   play(() => {
-    cast = Cast()
-    cast.reach_final_stage()
-    tab = cast.open_as(cast.mia)
+    (cast, shed) = at_final_stage()
+    tab = shed.open_as(cast.mia)
     tab.click("Outcome letter")
     expect tab.is_visible("Outcome so far: The shed")
       and tab.has_text(css(".closing"), "still open")
@@ -48,12 +46,12 @@ test "the letter isn't final while a point is in dispute" with scenarios, test_t
 test "there's no letter before the first findings, and never one for an outsider"
     with scenarios, test_tabs {
   play(() => {
-    cast = Cast()
-    reading = Server.letter.assemble(cast.id)
-    expect not cast.open_as(cast.mia).is_visible("Outcome letter")
+    (cast, shed) = about_bea()
+    reading = Server.letter.assemble(shed.id)
+    expect not shed.open_as(cast.mia).is_visible("Outcome letter")
     expect cast.mia.client.send(reading) fails e and e.message.contains("once the first findings")
-    cast.hear(cast.hal, [1, 2, 3].map(reject))
-    expect cast.mia.client.open_tab("/complaints/{cast.id}/letter")
+    shed.hear(cast.hal, [1, 2, 3].map(reject))
+    expect cast.mia.client.open_tab("/complaints/{shed.id}/letter")
       .has_text(css(".opening"), "We have rejected each of them.")
     for outsider in [cast.bea, Actor("Bo", :member)] {
       expect outsider.client.send(reading) fails e and e.kind is :not_found

@@ -4,14 +4,14 @@ import server/scenarios { wait }
 import ./filing { NewComplaint }
 import ./main { play }
 import ./support/accounts { Actor }
-import ./support/cast { Cast, wait_for_march, with_hal }
+import ./support/cases { Case, about_bea, at_final_stage, with_hal }
+import ./support/cast { wait_for_march }
 import ./support/samples { accept, mias_complaint, naming, reject }
 
 test "an appeal is offered only to eligible handlers, and then listed for the one who takes it"
     with scenarios, test_tabs {
   play(() => {
-    cast = Cast()
-    cast.reach_final_stage()
+    (cast, shed) = at_final_stage()
     for other in [cast.hal, cast.ida, cast.bea] {
       expect other.client.open_tab("/").count(css(".summary")) == 0
     }
@@ -19,7 +19,7 @@ test "an appeal is offered only to eligible handlers, and then listed for the on
     joe = cast.joe.client.open_tab("/")
     expect joe.texts(css("#free small")) == ["Mia · Mar 1, 2027 · Stage 3, due Mar 15"]
     expect joe.count(css("#with-me h3")) == 0
-    cast.joe.client.send(cast.assigning(cast.joe))
+    shed.take_as(cast.joe)
     joe.reload()
     expect joe.texts(css("#with-me h3")) == ["The shed"] and joe.count(css("#free h3")) == 0
   })
@@ -27,8 +27,8 @@ test "an appeal is offered only to eligible handlers, and then listed for the on
 
 test "a member sees when it's their turn, and nobody else's complaints" with scenarios, test_tabs {
   play(() => {
-    cast = Cast()
-    cast.hear(cast.hal, [1, 2, 3].map(reject))
+    (cast, shed) = about_bea()
+    shed.hear(cast.hal, [1, 2, 3].map(reject))
     mia = cast.mia.client.open_tab("/")
     expect mia.is_visible("Your answer is needed") and mia.count(css(".mark.open")) == 3
     expect Actor("Bo", :member).client.send(Server.lists.desk()).is_empty()
@@ -37,8 +37,7 @@ test "a member sees when it's their turn, and nobody else's complaints" with sce
 
 test "each point is marked by how it was settled" with scenarios, test_tabs {
   play(() => {
-    cast = Cast()
-    cast.reach_final_stage()
+    (cast, _) = at_final_stage()
     mia = cast.mia.client.open_tab("/")
     expect mia.attribute(css(".mark.upheld"), "aria-label") == "Point 1 is upheld"
     expect mia.attribute(css(".mark.rejected"), "aria-label") == "Point 2 is rejected"
@@ -46,25 +45,21 @@ test "each point is marked by how it was settled" with scenarios, test_tabs {
   })
 }
 
-fn another(cast: Cast, title: Str) -> Cast {
+fn another(member: Actor, title: Str) -> Case {
   wait(1h)
-  Cast {
-    ..cast,
-    id: cast.mia.client.send(Server.filing.file(NewComplaint { ..naming([]), title })),
-  }
+  Case(member, NewComplaint { ..naming([]), title })
 }
 
 test "the desk's rows and figures leave out a complaint that names the handler"
     with scenarios, test_tabs {
   play(() => {
-    cast = Cast()
-    cast.reach_final_stage()
+    (cast, _) = at_final_stage()
     wait(360h)
-    gate = another(cast, "The gate")
+    gate = another(cast.mia, "The gate")
     gate.hear(cast.hal, [1, 2, 3].map(reject))
     gate.answer([1, 2, 3].map(accept))
-    cast.ida.client.send(another(cast, "The tap").assigning(cast.ida))
-    _ = another(cast, "The path")
+    another(cast.mia, "The tap").take_as(cast.ida)
+    _ = another(cast.mia, "The path")
 
     (hal, bea) = (cast.hal.client.open_tab("/desk"), cast.bea.client.open_tab("/desk"))
     expect hal.texts(css(".row-link")) == ["The path", "The tap", "The gate", "The shed"]
@@ -80,9 +75,9 @@ test "the desk's rows and figures leave out a complaint that names the handler"
 test "a handler is offered the longest wait first, and their own complaint isn't on their desk"
     with scenarios, test_tabs {
   play(() => {
-    cast = Cast()
-    _ = another(cast, "The gate")
-    _ = another(Cast { ..cast, mia: cast.hal }, "Hal's own")
+    (cast, _) = about_bea()
+    _ = another(cast.mia, "The gate")
+    _ = another(cast.hal, "Hal's own")
     hal = cast.hal.client.open_tab("/")
     expect hal.texts(css("#free h3")) == ["The shed", "The gate"]
     expect hal.texts(css("#mine h3")) == ["Hal's own"]
@@ -94,14 +89,14 @@ test "a handler is offered the longest wait first, and their own complaint isn't
 test "while a round is open, the lists say so, unless the complaint needs a handler"
     with scenarios, test_tabs {
   play(() => {
-    cast = with_hal()
-    cast.ida.client.send(another(cast, "The tap").assigning(cast.ida))
-    gate = another(cast, "The gate")
-    cast.hal.client.send(gate.assigning(cast.hal))
+    (cast, shed) = with_hal()
+    another(cast.mia, "The tap").take_as(cast.ida)
+    gate = another(cast.mia, "The gate")
+    gate.take_as(cast.hal)
     wait_for_march(3)
-    cast.ask(cast.hal, [1])
+    shed.ask(cast.hal, [1])
     gate.ask(cast.hal, [1])
-    gate.name_later(cast.hal, :by_member)
+    gate.name_later(cast.hal)
 
     mia = cast.mia.client.open_tab("/")
     expect mia.texts(css("#mine .badge"))
@@ -114,7 +109,7 @@ test "while a round is open, the lists say so, unless the complaint needs a hand
     joe.click("Waiting for a reply")
     expect joe.texts(css(".row-link")) == ["The shed"]
 
-    cast.reply([1])
+    shed.reply([1])
     wait_for_march(10)
     expect cast.mia.client.open_tab("/").texts(css("#mine .badge"))
       == ["Needs a handler", "With Ida", "With Hal"]
@@ -124,9 +119,9 @@ test "while a round is open, the lists say so, unless the complaint needs a hand
 test "a complaint that was overdue when it was asked about is still listed as overdue"
     with scenarios, test_tabs {
   play(() => {
-    cast = with_hal()
+    (cast, shed) = with_hal()
     wait_for_march(16)
-    cast.ask(cast.hal, [1])
+    shed.ask(cast.hal, [1])
     desk = cast.ida.client.open_tab("/desk")
     expect desk.texts(css("td .badge")) == ["Waiting for a reply, overdue"]
     expect desk.texts(css(".stats dd")) == ["1", "0", "1", "0 of 0"]

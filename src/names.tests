@@ -10,8 +10,7 @@ import ./people
 import ./roles
 import ./subjects
 import ./support/accounts { Actor, id_of, signed_in }
-import ./support/cast { take_it }
-import ./support/club { Club }
+import ./support/club { Club, take_it }
 import ./support/forms { begin_complaint }
 import ./support/inbox { is_notice, mail_from, notices_to }
 import ./support/samples { naming }

@@ -1,25 +1,25 @@
 import server/scenarios { Behavior, kill, set_peer, set_peer_behavior, start, wait }
-import ./filing
 import ./main { play }
-import ./support/accounts { Actor, first_admin, signed_in }
-import ./support/cast { Cast, Naming, wait_for_march, with_hal }
+import ./support/accounts { Actor }
+import ./support/cases { Case, Naming, about_bea, at_final_stage, with_hal }
+import ./support/cast { Cast, wait_for_march }
 import ./support/inbox { Mail, alerts_to, is_notice, mail_from, notices_to }
 import ./support/samples { accept, appeal, naming, reject }
 
 test "each step is mailed to those whose turn it is, and never to the subject" with scenarios {
   play(() => {
-    cast = Cast()
+    (cast, shed) = about_bea()
     var id = ""
-    expect mail_from(() => id = cast.mia.client.send(Server.filing.file(naming([cast.bea.id]))))
+    expect mail_from(() => id = Case(cast.mia, naming([cast.bea.id])).id)
       == notices_to(["ann", "hal", "ida", "joe"], id, :needs_handler)
-    expect mail_from(() => cast.hear(cast.hal, [1, 2, 3].map(reject)))
-      == notices_to(["mia"], cast.id, :findings)
-    expect mail_from(() => cast.answer([accept(1), accept(2), appeal(3)]))
-      == notices_to(["ann", "ida", "joe"], cast.id, :needs_handler)
-    expect mail_from(() => cast.ida.client.send(cast.assigning(cast.joe)))
-      == notices_to(["joe"], cast.id, :assigned)
-    expect mail_from(() => cast.name_later(cast.joe, :by_member))
-      == notices_to(["ann", "ida"], cast.id, :needs_handler)
+    expect mail_from(() => shed.hear(cast.hal, [1, 2, 3].map(reject)))
+      == notices_to(["mia"], shed.id, :findings)
+    expect mail_from(() => shed.answer([accept(1), accept(2), appeal(3)]))
+      == notices_to(["ann", "ida", "joe"], shed.id, :needs_handler)
+    expect mail_from(() => cast.ida.client.send(shed.assigning(cast.joe)))
+      == notices_to(["joe"], shed.id, :assigned)
+    expect mail_from(() => shed.name_later(cast.joe))
+      == notices_to(["ann", "ida"], shed.id, :needs_handler)
   })
 }
 
@@ -29,7 +29,7 @@ test "a notice that was held up isn't sent to someone who has since lost the com
     cast = Cast()
     wait(1m)
     set_peer("smtp", :down)
-    second = Cast { ..cast, id: cast.mia.client.send(Server.filing.file(naming([]))) }
+    second = Case(cast.mia, naming([]))
     second.name_later(cast.hal, each(Naming.by_member, Naming.by_themselves))
     cast.bea.set_role(cast.ida, :member)
     cast.bea.set_disabled(cast.joe, true)
@@ -40,13 +40,12 @@ test "a notice that was held up isn't sent to someone who has since lost the com
 
 test "a notice has a link, and none of the complaint's words" with scenarios {
   play(() => {
-    cast = Cast()
-    cast.reach_final_stage()
-    expect mail_from(() => cast.hear(cast.joe, [reject(3)])) == [
+    (cast, shed) = at_final_stage()
+    expect mail_from(() => shed.hear(cast.joe, [reject(3)])) == [
       Mail {
         to: "mia",
-        subject: "Your complaint has its final outcome ({cast.id})",
-        text: "Your complaint has its final outcome. To read it, sign in:\n\nhttps://app.example/complaints/{cast.id}\n",
+        subject: "Your complaint has its final outcome ({shed.id})",
+        text: "Your complaint has its final outcome. To read it, sign in:\n\nhttps://app.example/complaints/{shed.id}\n",
       },
     ]
   })
@@ -56,11 +55,11 @@ test "a notice has a link, and none of the complaint's words" with scenarios {
 
 test "a round is mailed once to the member, and the reply once to the handler" with scenarios {
   play(() => {
-    cast = with_hal()
-    expect mail_from(() => { expect cast.ask(cast.hal, [4]) fails _ }).is_empty()
+    (cast, shed) = with_hal()
+    expect mail_from(() => { expect shed.ask(cast.hal, [4]) fails _ }).is_empty()
     for _ in 0..2 {
-      expect mail_from(() => cast.ask(cast.hal, [1, 3])) == notices_to(["mia"], cast.id, :questions)
-      expect mail_from(() => cast.reply([1, 3])) == notices_to(["hal"], cast.id, :replied)
+      expect mail_from(() => shed.ask(cast.hal, [1, 3])) == notices_to(["mia"], shed.id, :questions)
+      expect mail_from(() => shed.reply([1, 3])) == notices_to(["hal"], shed.id, :replied)
     }
 
     expect mail_from(() => wait(400h)).is_empty()
@@ -70,8 +69,8 @@ test "a round is mailed once to the member, and the reply once to the handler" w
 test "the handler is told once when seven days end with no reply, even after a restart"
     with scenarios {
   play(() => {
-    cast = with_hal()
-    cast.ask(cast.hal, [1])
+    (cast, shed) = with_hal()
+    shed.ask(cast.hal, [1])
     expect mail_from(() => {
       wait(72h)
       kill()
@@ -80,47 +79,43 @@ test "the handler is told once when seven days end with no reply, even after a r
     }).is_empty()
 
     // It's now two minutes before the end.
-    expect mail_from(() => wait(1m)) == notices_to(["hal"], cast.id, :no_reply)
+    expect mail_from(() => wait(1m)) == notices_to(["hal"], shed.id, :no_reply)
     expect mail_from(() => wait(200h)).is_empty()
-    expect mail_from(() => cast.reply([1])) == notices_to(["hal"], cast.id, :replied)
+    expect mail_from(() => shed.reply([1])) == notices_to(["hal"], shed.id, :replied)
   })
 }
 
 test "a second round has its own seven days, which may end while the server is down"
     with scenarios {
   play(() => {
-    cast = with_hal()
-    cast.ask(cast.hal, [1])
-    cast.reply([1])
+    (cast, shed) = with_hal()
+    shed.ask(cast.hal, [1])
+    shed.reply([1])
     wait_for_march(5)
-    cast.ask(cast.hal, [1])
+    shed.ask(cast.hal, [1])
     expect mail_from(() => wait_for_march(11)).is_empty()
     expect mail_from(() => {
       kill()
       wait(48h)
       start([])
-    }) == notices_to(["hal"], cast.id, :no_reply)
+    }) == notices_to(["hal"], shed.id, :no_reply)
   })
 }
 
 test "a reply or a silence goes to whoever then has the complaint, or else to all who could"
     with scenarios {
   play(() => {
-    cast = with_hal()
-    cast.ask(cast.hal, [1])
-    if each(true, false) {
-      cast.name_later(cast.hal, :by_member)
-    } else {
-      cast.bea.set_role(cast.hal, :member)
-    }
+    (cast, shed) = with_hal()
+    shed.ask(cast.hal, [1])
+    if each(true, false) { shed.name_later(cast.hal) } else { cast.bea.set_role(cast.hal, :member) }
 
     is_taken = each(true, false)
-    if is_taken { cast.ida.client.send(cast.assigning(cast.ida)) }
+    if is_taken { shed.take_as(cast.ida) }
     readers: List<Str> = if is_taken { ["ida"] } else { ["ann", "ida", "joe"] }
     if each(true, false) {
-      expect mail_from(() => cast.reply([1])) == notices_to(readers, cast.id, :replied)
+      expect mail_from(() => shed.reply([1])) == notices_to(readers, shed.id, :replied)
     } else {
-      expect mail_from(() => wait(168h)) == notices_to(readers, cast.id, :no_reply)
+      expect mail_from(() => wait(168h)) == notices_to(readers, shed.id, :no_reply)
     }
   })
 }
@@ -136,60 +131,60 @@ fn remove(admin: Actor, leaver: Actor, how: Departure) {
   }
 }
 
-fn with_hal_after_joe() -> Cast {
-  cast = Cast()
-  cast.hear(cast.joe, [1, 2, 3].map(reject))
-  cast.answer([1, 2, 3].map(appeal))
-  cast.hal.client.send(cast.assigning(cast.hal))
-  cast
+fn with_hal_after_joe() -> (Cast, Case) {
+  (cast, shed) = about_bea()
+  shed.hear(cast.joe, [1, 2, 3].map(reject))
+  shed.answer([1, 2, 3].map(appeal))
+  shed.take_as(cast.hal)
+  (cast, shed)
 }
 
 test "when its handler leaves, everyone eligible is told, including the admin who acted"
     with scenarios {
   play(() => {
-    (cast, ann) = (with_hal_after_joe(), first_admin())
-    if each(false, true) { cast.ask(cast.hal, [1]) }
+    (cast, shed) = with_hal_after_joe()
+    if each(false, true) { shed.ask(cast.hal, [1]) }
     names_ann = each(false, true)
-    if names_ann { cast.name_later(ann, :by_member) }
+    if names_ann { shed.name_later(cast.ann) }
     how = each(Departure.disabled, Departure.demoted)
     readers: List<Str> = if names_ann { ["ida"] } else { ["ann", "ida"] }
-    expect mail_from(() => remove(ann, cast.hal, how)).filter(is_notice)
-      == notices_to(readers, cast.id, :needs_handler)
+    expect mail_from(() => remove(cast.ann, cast.hal, how)).filter(is_notice)
+      == notices_to(readers, shed.id, :needs_handler)
   })
 }
 
 test "the email about the handler's account goes as well, and not to the admin who acted"
     with scenarios {
   play(() => {
-    (cast, ann) = (with_hal_after_joe(), first_admin())
+    (cast, shed) = with_hal_after_joe()
     due = alerts_to(["bea", "hal", "ida", "joe"], "disabled an account", "Hal")
-      + notices_to(["ann", "ida"], cast.id, :needs_handler)
-    expect mail_from(() => ann.set_disabled(cast.hal, true)) == due.sorted()
+      + notices_to(["ann", "ida"], shed.id, :needs_handler)
+    expect mail_from(() => cast.ann.set_disabled(cast.hal, true)) == due.sorted()
   })
 }
 
 test "one loss of a handler is mailed once, and a second loss again" with scenarios {
   play(() => {
-    (cast, ann) = (with_hal_after_joe(), first_admin())
-    offers = notices_to(["ann", "ida"], cast.id, :needs_handler)
-    expect mail_from(() => ann.set_role(cast.hal, :member)).filter(is_notice) == offers
-    expect not mail_from(() => ann.set_disabled(cast.hal, true)).any(is_notice)
-    expect not mail_from(() => ann.set_role(cast.hal, :handler)).any(is_notice)
-    expect not mail_from(() => ann.set_disabled(cast.hal, false)).any(is_notice)
+    (cast, shed) = with_hal_after_joe()
+    offers = notices_to(["ann", "ida"], shed.id, :needs_handler)
+    expect mail_from(() => cast.ann.set_role(cast.hal, :member)).filter(is_notice) == offers
+    expect not mail_from(() => cast.ann.set_disabled(cast.hal, true)).any(is_notice)
+    expect not mail_from(() => cast.ann.set_role(cast.hal, :handler)).any(is_notice)
+    expect not mail_from(() => cast.ann.set_disabled(cast.hal, false)).any(is_notice)
 
     // Nobody took it, so it's Hal's again.
-    expect mail_from(() => ann.set_disabled(cast.hal, true)).filter(is_notice) == offers
-    expect mail_from(() => cast.name_later(cast.hal, :by_member)).is_empty()
+    expect mail_from(() => cast.ann.set_disabled(cast.hal, true)).filter(is_notice) == offers
+    expect mail_from(() => shed.name_later(cast.hal)).is_empty()
   })
 }
 
 test "nobody is asked to take a complaint that hasn't lost its handler" with scenarios {
   play(() => {
-    (cast, ann) = (with_hal(), first_admin())
-    expect not mail_from(() => ann.set_role(cast.hal, :admin)).any(is_notice)
-    expect not mail_from(() => ann.set_disabled(cast.ida, true)).any(is_notice)
-    cast.reject_all(cast.hal)
-    expect not mail_from(() => ann.set_disabled(cast.hal, true)).any(is_notice)
+    (cast, shed) = with_hal()
+    expect not mail_from(() => cast.ann.set_role(cast.hal, :admin)).any(is_notice)
+    expect not mail_from(() => cast.ann.set_disabled(cast.ida, true)).any(is_notice)
+    shed.reject_all(cast.hal)
+    expect not mail_from(() => cast.ann.set_disabled(cast.hal, true)).any(is_notice)
   })
 }
 
@@ -204,79 +199,78 @@ fn refuse_mail_to(name: Str, code: Int) {
   set_peer_behavior("smtp", Behavior { response: :status(code), path: "{name}@example.com" })
 }
 
-// The admin and Hal have each rejected the complaint, and Ida is named.
-fn leave_only_joe(cast: Cast) {
-  for handler in [first_admin(), cast.hal] {
-    cast.hear(handler, [1, 2, 3].map(reject))
-    cast.answer([1, 2, 3].map(appeal))
+// Ann and Hal have each rejected the complaint, and Ida is named.
+fn leave_only_joe(cast: Cast, shed: Case) {
+  for handler in [cast.ann, cast.hal] {
+    shed.hear(handler, [1, 2, 3].map(reject))
+    shed.answer([1, 2, 3].map(appeal))
   }
 
-  cast.name_later(cast.ida, :by_member)
+  shed.name_later(cast.ida)
 }
 
 test "the member hears of questions after 84 hours with no mail, and her date doesn't move"
     with scenarios {
   play(() => {
-    cast = with_hal()
+    (cast, shed) = with_hal()
     wait(1m)
     set_peer("smtp", :down)
-    cast.ask(cast.hal, [1])
-    reply_by = cast.file().progress.reply_by
+    shed.ask(cast.hal, [1])
+    reply_by = shed.file().progress.reply_by
     wait(84h)
-    expect mail_from(mail_comes_back) == notices_to(["mia"], cast.id, :questions)
-    expect reply_by is not none and cast.file().progress.reply_by == reply_by
+    expect mail_from(mail_comes_back) == notices_to(["mia"], shed.id, :questions)
+    expect reply_by is not none and shed.file().progress.reply_by == reply_by
   })
 }
 
 test "the member hears of questions once her mailbox has room, and others' mail goes meanwhile"
     with scenarios {
   play(() => {
-    cast = with_hal()
+    (cast, shed) = with_hal()
     wait(1m)
     refuse_mail_to("mia", 552)
-    cast.ask(cast.hal, [1])
-    reply_by = cast.file().progress.reply_by
+    shed.ask(cast.hal, [1])
+    reply_by = shed.file().progress.reply_by
     wait(30m)
-    expect mail_from(() => cast.hal.client.send(cast.assigning(cast.ida)))
-      == notices_to(["ida"], cast.id, :assigned)
+    expect mail_from(() => cast.hal.client.send(shed.assigning(cast.ida)))
+      == notices_to(["ida"], shed.id, :assigned)
     wait(30m)
-    expect mail_from(mail_comes_back) == notices_to(["mia"], cast.id, :questions)
-    expect reply_by is not none and cast.file().progress.reply_by == reply_by
+    expect mail_from(mail_comes_back) == notices_to(["mia"], shed.id, :questions)
+    expect reply_by is not none and shed.file().progress.reply_by == reply_by
   })
 }
 
 test "an admin hears of a stuck complaint after ten days with no mail, unless it then names them"
     with scenarios {
   play(() => {
-    cast = Cast()
-    leave_only_joe(cast)
+    (cast, shed) = about_bea()
+    leave_only_joe(cast, shed)
     wait(1m)
     set_peer("smtp", :down)
-    cast.name_later(cast.joe, :by_member)
+    shed.name_later(cast.joe)
     wait(120h)
     is_named = each(false, true)
-    if is_named { cast.name_later(first_admin(), :by_member) }
+    if is_named { shed.name_later(cast.ann) }
     wait(120h)
     expect mail_from(mail_comes_back)
-      == if is_named { [] } else { notices_to(["ann"], cast.id, :stuck) }
+      == if is_named { [] } else { notices_to(["ann"], shed.id, :stuck) }
   })
 }
 
 test "a long queue for one full mailbox holds up nobody else's mail" with scenarios {
   set_time_limit(5m)
   play(() => {
-    cast = with_hal()
+    (cast, shed) = with_hal()
     wait(1m)
     refuse_mail_to("ida", each(452, 552))
-    admin = signed_in("ann")
-    for _ in 0..40 { admin.send(cast.assigning(cast.ida)) }
+    for _ in 0..40 { cast.ann.client.send(shed.assigning(cast.ida)) }
     for _ in 0..5 {
-      expect mail_from(() => admin.send(cast.assigning(cast.joe)))
-        == notices_to(["joe"], cast.id, :assigned)
+      expect mail_from(() => cast.ann.client.send(shed.assigning(cast.joe)))
+        == notices_to(["joe"], shed.id, :assigned)
       wait(7m)
     }
 
-    expect mail_from(mail_comes_back) == notices_to(List.filled(40, "ida"[..]), cast.id, :assigned)
+    expect mail_from(mail_comes_back) == notices_to(List.filled(40, "ida"[..]), shed.id, :assigned)
   })
 }
 
@@ -300,12 +294,12 @@ test "every kind of notice goes after 40 days of being refused" with scenarios {
 
 fn check_arrival(news: News, outage: Outage, time: Duration, restarts: Bool) {
   play(() => {
-    cast = with_hal()
-    if news is :replied | :no_reply { cast.ask(cast.hal, [1]) }
-    if news is :closed | :stuck { leave_only_joe(cast) }
+    (cast, shed) = with_hal()
+    if news is :replied | :no_reply { shed.ask(cast.hal, [1]) }
+    if news is :closed | :stuck { leave_only_joe(cast, shed) }
     wait(1m)
     set_peer("smtp", if outage is :refused(code) { :status(code) } else { :down })
-    readers = cause(cast, news)
+    readers = cause(cast, shed, news)
     wait(1m + time)
     if restarts {
       kill()
@@ -314,21 +308,21 @@ fn check_arrival(news: News, outage: Outage, time: Duration, restarts: Bool) {
 
     // A round may have run out meanwhile, which has a notice of its own.
     sent = mail_from(mail_comes_back).filter(it => it.says(news))
-    expect sent == notices_to(readers.map(it => it[..]), cast.id, news)
+    expect sent == notices_to(readers.map(it => it[..]), shed.id, news)
   })
 }
 
 // Takes a step that calls for this news, and returns who is due it.
-fn cause(cast: Cast, news: News) -> List<Text> {
+fn cause(cast: Cast, shed: Case, news: News) -> List<Text> {
   match news {
-    :needs_handler => cast.name_later(cast.hal, :by_member)
-    :assigned => cast.hal.client.send(cast.assigning(cast.ida))
-    :findings => cast.reject_all(cast.hal)
-    :closed => cast.hear(cast.joe, [1, 2, 3].map(reject))
-    :questions => cast.ask(cast.hal, [1])
-    :replied => cast.reply([1])
+    :needs_handler => shed.name_later(cast.hal)
+    :assigned => cast.hal.client.send(shed.assigning(cast.ida))
+    :findings => shed.reject_all(cast.hal)
+    :closed => shed.hear(cast.joe, [1, 2, 3].map(reject))
+    :questions => shed.ask(cast.hal, [1])
+    :replied => shed.reply([1])
     :no_reply => wait(168h)
-    :stuck => cast.name_later(cast.joe, :by_member)
+    :stuck => shed.name_later(cast.joe)
   }
 
   match news {

@@ -7,7 +7,7 @@ import ./people
 import ./reset
 import ./subjects
 import ./support/accounts { Actor, first_admin, id_of, signed_in }
-import ./support/cast { Cast }
+import ./support/cases { about_bea }
 import ./support/inbox { mailed_code }
 
 test "an admin invites a handler, demotes them, and disables them" with scenarios, test_tabs {
@@ -55,14 +55,14 @@ test "an admin can disable another, even the first, but not themselves" with sce
 
 test "inviting someone again doesn't change whom a complaint says it's about" with scenarios {
   play(() => {
-    cast = Cast()
+    (cast, shed) = about_bea()
     cast.bea.client.send(Server.people.invite("Kim", "kim@example.com", :member))
-    cast.mia.client.send(Server.subjects.add(cast.id, [id_of(cast.bea.client, "kim")]))
+    cast.mia.client.send(Server.subjects.add(shed.id, [id_of(cast.bea.client, "kim")]))
     renaming = cast.bea.client.post_call(Server.people.invite("Ida", "kim@example.com", :member))
-    expect cast.mia.client.send(Server.case_file.open(cast.id)).subjects == ["Bea", "Kim"]
+    expect shed.file().subjects == ["Bea", "Kim"]
     expect renaming.status() == 400 and renaming.contains("was invited as Kim")
 
     kim = Actor("Kim", :handler).client
-    expect kim.send(Server.case_file.open(cast.id)) fails e and e.kind is :not_found
+    expect kim.send(Server.case_file.open(shed.id)) fails e and e.kind is :not_found
   })
 }

@@ -3,88 +3,88 @@ import time
 import server/scenarios
 import ./letter
 import ./main { play }
-import ./support/cast { Cast, wait_for_march, with_hal }
+import ./support/cases { Case, with_hal }
+import ./support/cast { wait_for_march }
 import ./support/samples { accept, appeal, heard_by, mias_complaint, question, reply }
 
-fn due_day(cast: Cast) -> Int? { cast.file().progress.due_at.map(it => time.date(it).day) }
+fn due_day(shed: Case) -> Int? { shed.file().progress.due_at.map(it => time.date(it).day) }
 
 test "the due date moves by as long as the round was open, which is seven days at most"
     with scenarios {
   play(() => {
-    cast = with_hal()
+    (cast, shed) = with_hal()
     wait_for_march(3)
-    cast.ask(cast.hal, [1, 3])
+    shed.ask(cast.hal, [1, 3])
     (replied_on, due_on) = each((3, 15), (5, 17), (10, 22), (12, 22), (25, 22))
     wait_for_march(replied_on)
-    cast.reply([1, 3])
-    expect due_day(cast) == due_on and cast.file().progress.is_overdue == (replied_on == 25)
+    shed.reply([1, 3])
+    expect due_day(shed) == due_on and shed.file().progress.is_overdue == (replied_on == 25)
   })
 }
 
 test "a second round moves it again, but the wait between the two doesn't" with scenarios {
   play(() => {
-    cast = with_hal()
+    (cast, shed) = with_hal()
     wait_for_march(3)
-    cast.ask(cast.hal, [1])
+    shed.ask(cast.hal, [1])
     wait_for_march(11)
-    expect due_day(cast) == 22
-    cast.ask(cast.hal, [1])
+    expect due_day(shed) == 22
+    shed.ask(cast.hal, [1])
     wait_for_march(12)
-    cast.reply([1])
-    expect due_day(cast) == 23
+    shed.reply([1])
+    expect due_day(shed) == 23
   })
 }
 
 test "a complaint can't be taken over as overdue while a round that was asked in time is open"
     with scenarios {
   play(() => {
-    cast = with_hal()
+    (cast, shed) = with_hal()
     wait_for_march(14)
-    cast.ask(cast.hal, [1])
+    shed.ask(cast.hal, [1])
     wait_for_march(18)
-    expect not cast.file().progress.is_overdue
-    expect cast.ida.client.send(cast.assigning(cast.ida)) fails e
-      and e.message.contains("Another handler")
+    expect not shed.file().progress.is_overdue
+    expect shed.take_as(cast.ida) fails e and e.message.contains("Another handler")
     wait_for_march(21)
-    expect due_day(cast) == 22 and not cast.file().progress.is_overdue
+    expect due_day(shed) == 22 and not shed.file().progress.is_overdue
     wait_for_march(23)
-    cast.ida.client.send(cast.assigning(cast.ida))
+    shed.take_as(cast.ida)
   })
 }
 
 test "a round that's asked when it's overdue moves nothing, but still holds up findings"
     with scenarios {
   play(() => {
-    cast = with_hal()
+    (cast, shed) = with_hal()
     wait_for_march(16)
-    cast.ask(cast.hal, [1])
-    expect cast.file().progress.is_overdue
-    cast.ida.client.send(cast.assigning(cast.ida))
-    expect cast.reject_all(cast.ida) fails e and e.message.contains("still has time")
+    shed.ask(cast.hal, [1])
+    expect shed.file().progress.is_overdue
+    shed.take_as(cast.ida)
+    expect shed.reject_all(cast.ida) fails e and e.message.contains("still has time")
     wait_for_march(18)
-    cast.reply([1])
-    expect due_day(cast) == 15 and cast.file().progress.is_overdue
+    shed.reply([1])
+    expect due_day(shed) == 15 and shed.file().progress.is_overdue
   })
 }
 
 test "each stage has its own 14 days, and the letter takes no notice of questions" with scenarios {
   play(() => {
-    cast = with_hal()
-    cast.ask(cast.hal, [1])
+    (cast, shed) = with_hal()
+    shed.ask(cast.hal, [1])
     wait_for_march(4)
-    cast.reply([1])
-    cast.hal.client.send(cast.assigning(cast.ida))
-    cast.reject_all(cast.ida)
+    shed.reply([1])
+    cast.hal.client.send(shed.assigning(cast.ida))
+    shed.reject_all(cast.ida)
     wait_for_march(10)
-    cast.answer([accept(1), appeal(2), appeal(3)])
-    expect due_day(cast) == 24
+    shed.answer([accept(1), appeal(2), appeal(3)])
+    expect due_day(shed) == 24
 
-    unasked = cast.mia.client.send(Server.letter.assemble(cast.id))
+    unasked = cast.mia.client.send(Server.letter.assemble(shed.id))
     expect time.date(unasked.dated).day == 10
     wait_for_march(11)
-    cast.hal.client.send(cast.assigning(cast.hal))
-    cast.ask_twice(cast.hal, [2, 3])
-    expect cast.mia.client.send(Server.letter.assemble(cast.id)) == unasked
+    shed.take_as(cast.hal)
+    shed.ask_twice(cast.hal, [2, 3])
+    expect cast.mia.client.send(Server.letter.assemble(shed.id)) == unasked
   })
 }
 

@@ -7,6 +7,7 @@ import server/scenarios { kill, start, wait }
 import ../share/procedure { Phase }
 import ./main { play }
 import ./support/accounts { Actor, signed_in }
+import ./support/cases { Case, about_bea }
 import ./support/cast { Cast }
 import ./support/samples { accept, appeal, question, reject, reply }
 
@@ -73,26 +74,26 @@ test "the server agrees with the model as rounds are answered, missed and asked 
 
 fn compare(steps: [Step]) {
   play(() => {
-    var cast = Cast()
+    var (cast, shed) = about_bea()
     var model = Model {}
     for step in steps {
       if step is :hear(person) | :take_and_ask(person) {
-        take_step(edit cast, edit model, :assign(by: person, to: person))
+        take_step(edit cast, edit shed, edit model, :assign(by: person, to: person))
       }
 
-      take_step(edit cast, edit model, step)
+      take_step(edit cast, edit shed, edit model, step)
     }
   })
 }
 
-fn take_step(edit cast: Cast, edit model: Model, step: Step) {
+fn take_step(edit cast: Cast, edit shed: Case, edit model: Model, step: Step) {
   is_allowed = model.allows(step)
-  status = send(cast, model, step)
+  status = send(cast, shed, model, step)
   expect if is_allowed { status == 200 } else { status is 400 | 403 | 404 }
   if is_allowed { model.apply(step) }
-  if step is :pass(_) { sign_in_again(edit cast) }
+  if step is :pass(_) { sign_in_again(edit cast, edit shed) }
 
-  file = cast.mia.client.send(Server.case_file.open(cast.id))
+  file = shed.file()
   expect (file.progress.phase, file.progress.stage) == (model.phase(), model.stage)
   expect (file.progress.handler else "").lower_ascii() == (model.serving_holder()?.name else "")
   expect file.points.filter(it => it.standing is not :accepted | :final).map(it => it.number)
@@ -104,7 +105,7 @@ fn take_step(edit cast: Cast, edit model: Model, step: Step) {
       == time.date(file.filed_at).plus_days(model.today + model.days_left)
   }
 
-  bench = cast.mia.client.send(Server.assigning.bench(cast.id))
+  bench = cast.mia.client.send(Server.assigning.bench(shed.id))
   for person in Person.all {
     is_offered =
       bench.candidates.any(it => it.name.lower_ascii() == person.name and it.conflict is none)
@@ -200,19 +201,21 @@ fn actor(cast: Cast, person: Person) -> Actor {
 }
 
 // A session lasts 30 days.
-fn sign_in_again(edit cast: Cast) {
+fn sign_in_again(edit cast: Cast, edit shed: Case) {
+  cast.ann.client = signed_in("ann")
   cast.mia.client = signed_in("mia")
   cast.hal.client = signed_in("hal")
   cast.ida.client = signed_in("ida")
   cast.joe.client = signed_in("joe")
   cast.bea.client = signed_in("bea")
+  shed.member = cast.mia
 }
 
 // Returns the reply's status.
-fn send(cast: Cast, model: Model, step: Step) -> Int {
-  (id, stage) = (cast.id, Seen.of(model.stage))
+fn send(cast: Cast, shed: Case, model: Model, step: Step) -> Int {
+  (id, stage) = (shed.id, Seen.of(model.stage))
   (sender, call) = match step {
-    :assign(by, to) => (actor(cast, by).client, cast.assigning(actor(cast, to)))
+    :assign(by, to) => (actor(cast, by).client, shed.assigning(actor(cast, to)))
     :hear(person) | :rule(person) => (
       actor(cast, person).client,
       Server.deciding.issue_findings(id, stage, model.disputed.map(reject), Seen.of(model.replies)),
@@ -236,7 +239,7 @@ fn send(cast: Cast, model: Model, step: Step) -> Int {
     :name(person) => (cast.mia.client, Server.subjects.add(id, [actor(cast, person).id]))
     :step_aside(person) => (actor(cast, person).client, Server.subjects.add_myself(id))
     :set_role(person, is_handler) => (
-      signed_in("ann"),
+      cast.ann.client,
       Server.people.set_role(actor(cast, person).id, if is_handler { :handler } else { :member }),
     )
     :restart => {

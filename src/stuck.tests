@@ -13,7 +13,7 @@ import ./reset
 import ./roles { Role }
 import ./subjects
 import ./support/accounts { Actor, first_admin, id_of, signed_in }
-import ./support/cast { take_it }
+import ./support/club { take_it }
 import ./support/inbox {
   Mail, alerts_to, is_notice, mail_from, mailed_code, notices_to, says_stuck,
 }

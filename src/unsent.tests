@@ -7,7 +7,7 @@ import ./main { play }
 import ./people
 import ./reset
 import ./support/accounts { id_of, joined, signed_in }
-import ./support/cast { Cast, with_hal }
+import ./support/cases { Case, about_bea, with_hal }
 import ./support/forms { begin_complaint, sign_in_by_form }
 import ./support/inbox { mailed_code }
 import ./support/samples { naming, reject }
@@ -42,13 +42,13 @@ test "an unsent complaint is back after its session has expired" with scenarios,
 test "unsent findings are back after the password was changed in another browser"
     with scenarios, test_tabs {
   play(() => {
-    cast = with_hal()
-    tab = sign_in_at("/complaints/{cast.id}", "hal")
+    (cast, shed) = with_hal()
+    tab = sign_in_at("/complaints/{shed.id}", "hal")
     tab.click("Reject point 1")
     tab.type("Your reason on point 1", "It was unsafe.")
     tab.close()
     cast.hal.client.send(Server.account.change_password("a-password", "another-password"))
-    again = sign_in_at("/complaints/{cast.id}", "hal", "another-password")
+    again = sign_in_at("/complaints/{shed.id}", "hal", "another-password")
     expect again.is_checked("Reject point 1")
     expect again.value("Your reason on point 1") == "It was unsafe."
   })
@@ -57,11 +57,11 @@ test "unsent findings are back after the password was changed in another browser
 test "signing out from the home page erases what's unsent on other screens"
     with scenarios, test_tabs {
   play(() => {
-    cast = Cast()
-    cast.hear(cast.hal, [1, 2, 3].map(reject))
+    (cast, shed) = about_bea()
+    shed.hear(cast.hal, [1, 2, 3].map(reject))
     tab = sign_in_at("/new", "mia")
     begin_the_gate(tab)
-    tab.visit("/complaints/{cast.id}")
+    tab.visit("/complaints/{shed.id}")
     tab.click("Appeal point 1")
     tab.type("Why is the finding wrong? Point 1", "It was safe.")
     tab.click("Home")
@@ -72,7 +72,7 @@ test "signing out from the home page erases what's unsent on other screens"
     expect tab.stored_keys(:unsent).is_empty()
     tab.visit("/new")
     expect tab.value("Title") == "" and tab.value("What went wrong? Point 1") == ""
-    tab.visit("/complaints/{cast.id}")
+    tab.visit("/complaints/{shed.id}")
     expect not tab.is_checked("Appeal point 1") and not tab.screen().contains("It was safe.")
   })
 }
@@ -177,15 +177,12 @@ data Computer {
 }
 
 fn Computer.new() -> Computer {
-  cast = with_hal()
-  others = List.filled_by(3, _ => {
-    Cast { ..cast, id: cast.mia.client.send(Server.filing.file(naming([]))) }
-  })
-
-  for other in others { cast.hal.client.send(other.assigning(cast.hal)) }
-  cast.ask(cast.hal, [1])
+  (cast, shed) = with_hal()
+  others = List.filled_by(3, _ => Case(cast.mia, naming([])))
+  for other in others { other.take_as(cast.hal) }
+  shed.ask(cast.hal, [1])
   others[0].reject_all(cast.hal)
-  Computer { addresses: [Text("/new")] + ([cast] + others).map(it => Text("/complaints/{it.id}")) }
+  Computer { addresses: [Text("/new")] + ([shed] + others).map(it => Text("/complaints/{it.id}")) }
 }
 
 fn Computer.open_as(edit self, name: Str, address: Str) -> BrowserTab {

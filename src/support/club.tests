@@ -1,4 +1,6 @@
 // The people for scenes about shared names, and about what admins do to accounts.
+import calls { Seen }
+import ../assigning
 import ./accounts { Actor, first_admin }
 
 // Ann and Bea are admins. Hal and two people called Sam Lee are handlers. Mia,
@@ -25,4 +27,9 @@ pub fn Club.new() -> Club {
     leeson: Actor("Sam Leeson", :member, mailbox: "leeson"),
     mia: Actor("Mia", :member),
   }
+}
+
+pub fn take_it(handler: Actor, id: Text) {
+  bench = handler.client.send(Server.assigning.bench(id))
+  handler.client.send(Server.assigning.assign(Seen.of(bench.assignment), handler.id))
 }
