@@ -2,74 +2,36 @@ import calls { Seen }
 import tasks
 import test_tabs { BrowserTab, css }
 import server/scenarios { anonymous, checkpoint, kill, set_peer, start, wait }
-import ./asking
 import ./assigning
 import ./case_file
 import ./deciding
-import ./filing { NewComplaint, NewPoint }
 import ./main { play }
 import ./people { Account }
 import ./reset
 import ./roles { Role }
 import ./subjects
-import ./support/accounts { Actor, first_admin, id_of, signed_in }
-import ./support/club { take_it }
+import ./support/accounts { Actor, id_of, signed_in }
+import ./support/cases { Case, Naming, rejected_twice }
+import ./support/cast { Cast }
 import ./support/inbox {
   Mail, alerts_to, is_notice, mail_from, mailed_code, notices_to, says_stuck,
 }
-import ./support/samples { appeal, naming, question, reject, reply }
+import ./support/samples { appeal, one_point, reject }
 
-// Ann and Bea are admins, Hal is the only other handler, and Mia is a member.
-data Desk { ann: Actor, bea: Actor, hal: Actor, mia: Actor }
-
-fn Desk.new() -> Desk {
-  Desk {
-    ann: first_admin(),
-    bea: Actor("Bea", :admin),
-    hal: Actor("Hal", :handler),
-    mia: Actor("Mia", :member),
-  }
-}
-
-fn file(member: Actor, title: Str, named: [Text] = []) -> Text {
-  points: List<NewPoint> = [NewPoint { grievance: "It leaks.", remedy: "Mend it." }]
-  member.client.send(Server.filing.file(NewComplaint { ..naming(named), title, points }))
-}
-
-fn hear(handler: Actor, id: Text, stage: Int) {
-  take_it(handler, id)
-  handler.client.send(Server.deciding.issue_findings(id, Seen.of(stage), [reject(1)], Seen.of(0)))
-}
-
-fn Desk.appeal_from(self, id: Text, stage: Int) {
-  @mia.client.send(Server.deciding.answer_findings(id, Seen.of(stage), [appeal(1)]))
-}
-
-// Ann and then Bea have rejected it, and Mia has yet to answer Bea.
-fn Desk.rejected_twice(self, title: Str) -> Text {
-  id = file(@mia, title)
-  hear(@ann, id, 1)
-  @appeal_from(id, 1)
-  hear(@bea, id, 2)
-  id
-}
-
-// Returns a desk, and a complaint that only Hal can hear.
-fn at_stage_three() -> (Desk, Text) {
-  desk = Desk()
+// Ida and Joe are only members, so only Hal can hear the complaint about the tap at stage 3.
+fn only_hal_left() -> (Cast, Case) {
+  cast = Cast(ida: :member, joe: :member)
   var id = ""
   sent = mail_from(() => {
-    id = desk.rejected_twice("The tap")
-    desk.appeal_from(id, 2)
+    tap = rejected_twice(cast, "The tap")
+    tap.answer([appeal(1)])
+    id = tap.id
   })
 
   expect not sent.any(says_stuck)
-  expect desk.warnings() == [[], []]
-  (desk, id)
-}
-
-fn Desk.name(self, id: Text, person: Actor) {
-  @mia.client.send(Server.subjects.add(id, [person.id]))
+  expect warnings(cast) == [[], []]
+  filed = Case { id, member: cast.mia }
+  (cast, filed)
 }
 
 // The lines of the warning on a People page.
@@ -86,7 +48,7 @@ fn warning_for(admin: Actor) -> List<Text> {
 }
 
 // Ann's, and then Bea's.
-fn Desk.warnings(self) -> List<List<Text>> { [warning_for(@ann), warning_for(@bea)] }
+fn warnings(cast: Cast) -> List<List<Text>> { [warning_for(cast.ann), warning_for(cast.bea)] }
 
 const one_is_stuck: Text = "1 complaint has no eligible handler. Appoint another."
 const two_are_stuck: Text = "2 complaints have no eligible handler. Appoint another."
@@ -95,190 +57,190 @@ fn about_the_tap(id: Str) -> List<Text> { [one_is_stuck, "{id} · The tap · Sta
 
 test "a closed complaint isn't stuck, though nobody is left to hear it" with scenarios, test_tabs {
   play(() => {
-    (desk, id) = at_stage_three()
-    expect not mail_from(() => hear(desk.hal, id, 3)).any(says_stuck)
-    expect desk.warnings() == [[], []]
+    (cast, tap) = only_hal_left()
+    expect not mail_from(() => tap.hear(cast.hal, [reject(1)])).any(says_stuck)
+    expect warnings(cast) == [[], []]
   })
 }
 
 test "a complaint is stuck when its last eligible handler is named or steps aside"
     with scenarios, test_tabs {
   play(() => {
-    (desk, id) = at_stage_three()
-    if each(true, false) { take_it(desk.hal, id) }
+    (cast, tap) = only_hal_left()
+    if each(true, false) { tap.take_as(cast.hal) }
     sent = mail_from(() => {
-      if each(true, false) {
-        desk.name(id, desk.hal)
-      } else {
-        desk.hal.client.send(Server.subjects.add_myself(id))
-      }
+      tap.name_later(cast.hal, each(Naming.by_member, Naming.by_themselves))
     })
 
-    expect sent == notices_to(["ann", "bea"], id, :stuck)
-    expect desk.warnings() == [about_the_tap(id), about_the_tap(id)]
+    expect sent == notices_to(["ann", "bea"], tap.id, :stuck)
+    expect warnings(cast) == [about_the_tap(tap.id), about_the_tap(tap.id)]
 
     bo = Actor("Bo", :member)
     expect mail_from(() => {
-      desk.name(id, bo)
+      tap.name_later(bo)
       kill()
       start([])
     }).is_empty()
 
-    tab = desk.bea.client.open_tab("/people")
-    tab.click(id)
-    expect tab.address() == "/complaints/{id}" and tab.texts(css("h1")) == ["The tap"]
+    tab = cast.bea.client.open_tab("/people")
+    tab.click(tap.id)
+    expect tab.address() == "/complaints/{tap.id}" and tab.texts(css("h1")) == ["The tap"]
   })
 }
 
 test "each spell is mailed, and shown without a reload, as Hal is demoted, restored and disabled"
     with scenarios, test_tabs {
+  set_time_limit(2m)
   play(() => {
-    (desk, id) = at_stage_three()
-    ann = desk.ann.client.open_tab("/people")
+    (cast, tap) = only_hal_left()
+    ann = cast.ann.client.open_tab("/people")
     ann.click("Change hal@example.com")
     sent = mail_from(() => ann.click("Make member"))
     told = alerts_to(["bea", "hal"], "changed a role from handler to member", "Hal")
-    expect sent == (told + notices_to(["bea"], id, :stuck)).sorted()
-    expect warning_in(ann) == about_the_tap(id)
+    expect sent == (told + notices_to(["bea"], tap.id, :stuck)).sorted()
+    expect warning_in(ann) == about_the_tap(tap.id)
     expect ann.has_text(css("p.alert"), "and you have 2.")
 
     ann.click("Change hal@example.com")
     expect not mail_from(() => ann.click("Make handler")).any(says_stuck)
     expect ann.count(css(".alert")) == 0
 
-    expect mail_from(() => desk.bea.set_disabled(desk.hal, true)).filter(says_stuck)
-      == notices_to(["ann"], id, :stuck)
-    expect warning_in(ann) == about_the_tap(id)
+    expect mail_from(() => cast.bea.set_disabled(cast.hal, true)).filter(says_stuck)
+      == notices_to(["ann"], tap.id, :stuck)
+    expect warning_in(ann) == about_the_tap(tap.id)
   })
 }
 
 test "a complaint is stuck until an invited handler has set a password" with scenarios, test_tabs {
   play(() => {
-    (desk, id) = at_stage_three()
-    desk.name(id, desk.hal)
+    (cast, tap) = only_hal_left()
+    tap.name_later(cast.hal)
     since = checkpoint()
-    desk.ann.client.send(Server.people.invite("Ida", "ida@example.com", :handler))
-    ann = desk.ann.client.open_tab("/people")
-    expect warning_in(ann) == about_the_tap(id)
+    cast.ann.client.send(Server.people.invite("Kim", "kim@example.com", :handler))
+    ann = cast.ann.client.open_tab("/people")
+    expect warning_in(ann) == about_the_tap(tap.id)
 
-    anonymous().send(Server.reset.set_password(mailed_code("ida", since), "a-password"))
+    anonymous().send(Server.reset.set_password(mailed_code("kim", since), "a-password"))
     wait(1m)
     expect warning_in(ann).is_empty()
-    take_it(Actor { client: signed_in("ida"), id: id_of(desk.ann.client, "ida") }, id)
+    tap.take_as(Actor { client: signed_in("kim"), id: id_of(cast.ann.client, "kim") })
   })
 }
 
 test "a complaint that awaits its member isn't stuck until it's appealed"
     with scenarios, test_tabs {
   play(() => {
-    (desk, id) = at_stage_three()
-    gate = desk.rejected_twice("The gate")
-    expect mail_from(() => desk.ann.set_role(desk.hal, :member)).filter(says_stuck)
-      == notices_to(["bea"], id, :stuck)
-    expect desk.warnings() == [about_the_tap(id), about_the_tap(id)]
+    (cast, tap) = only_hal_left()
+    gate = rejected_twice(cast, "The gate")
+    expect mail_from(() => cast.ann.set_role(cast.hal, :member)).filter(says_stuck)
+      == notices_to(["bea"], tap.id, :stuck)
+    expect warnings(cast) == [about_the_tap(tap.id), about_the_tap(tap.id)]
 
-    expect mail_from(() => desk.appeal_from(gate, 2)) == notices_to(["ann", "bea"], gate, :stuck)
-    both: List<Text> = [two_are_stuck, "{id} · The tap · Stage 3", "{gate} · The gate · Stage 3"]
-    expect desk.warnings() == [both, both]
+    expect mail_from(() => gate.answer([appeal(1)])) == notices_to(["ann", "bea"], gate.id, :stuck)
+    both: List<Text> = [
+      two_are_stuck,
+      "{tap.id} · The tap · Stage 3",
+      "{gate.id} · The gate · Stage 3",
+    ]
+    expect warnings(cast) == [both, both]
   })
 }
 
 test "a complaint is stuck while a round is open, and still takes the reply"
     with scenarios, test_tabs {
   play(() => {
-    (desk, id) = at_stage_three()
-    take_it(desk.hal, id)
-    desk.hal.client.send(Server.asking.ask(id, Seen.of(3), Seen.of(1), [question(1)]))
-    expect mail_from(() => desk.ann.set_disabled(desk.hal, true)).filter(says_stuck)
-      == notices_to(["bea"], id, :stuck)
-    expect warning_for(desk.bea) == about_the_tap(id)
+    (cast, tap) = only_hal_left()
+    tap.take_as(cast.hal)
+    tap.ask(cast.hal, [1])
+    expect mail_from(() => cast.ann.set_disabled(cast.hal, true)).filter(says_stuck)
+      == notices_to(["bea"], tap.id, :stuck)
+    expect warning_for(cast.bea) == about_the_tap(tap.id)
 
-    replying = Server.asking.send_replies(id, Seen.of(1), [reply(1)])
-    expect mail_from(() => desk.mia.client.send(replying)).is_empty()
-    expect warning_for(desk.bea) == about_the_tap(id)
+    expect mail_from(() => tap.reply([1])).is_empty()
+    expect warning_for(cast.bea) == about_the_tap(tap.id)
   })
 }
 
 test "the longest wait at its stage comes first, whichever was filed or became stuck first"
     with scenarios, test_tabs {
   play(() => {
-    desk = Desk()
-    (tap, gate) = (desk.rejected_twice("The tap"), desk.rejected_twice("The gate"))
-    for id in [gate, tap] {
+    cast = Cast(ida: :member, joe: :member)
+    (tap, gate) = (rejected_twice(cast, "The tap"), rejected_twice(cast, "The gate"))
+    for filed in [gate, tap] {
       wait(1h)
-      desk.appeal_from(id, 2)
+      filed.answer([appeal(1)])
     }
 
-    for id in [tap, gate] { desk.name(id, desk.hal) }
-    expect warning_for(desk.ann)
-      == [two_are_stuck, "{gate} · The gate · Stage 3", "{tap} · The tap · Stage 3"]
+    for filed in [tap, gate] { filed.name_later(cast.hal) }
+    expect warning_for(cast.ann)
+      == [two_are_stuck, "{gate.id} · The gate · Stage 3", "{tap.id} · The tap · Stage 3"]
   })
 }
 
 test "an admin is told of their own stuck complaint, but never of one that names them"
     with scenarios, test_tabs {
   play(() => {
-    desk = Desk()
-    everyone: List<Text> = [desk.ann.id, desk.bea.id, desk.hal.id]
-    expect mail_from(() => _ = file(desk.mia, "Everyone", everyone)).is_empty()
+    cast = Cast(ida: :member, joe: :member)
+    everyone: List<Text> = [cast.ann.id, cast.bea.id, cast.hal.id]
+    expect mail_from(() => _ = Case(cast.mia, one_point("Everyone", everyone))).is_empty()
 
-    id = file(desk.bea, "Ann", [desk.ann.id])
+    tap = Case(cast.bea, one_point("The tap", [cast.ann.id]))
     sent = mail_from(() => {
       if each(true, false) {
-        desk.hal.client.send(Server.subjects.add_myself(id))
+        tap.name_later(cast.hal, :by_themselves)
       } else {
-        desk.ann.set_disabled(desk.hal, true)
+        cast.ann.set_disabled(cast.hal, true)
       }
     }).filter(says_stuck)
 
-    expect sent == notices_to(["bea"], id, :stuck)
-    expect desk.warnings() == [[], [one_is_stuck, "{id} · Ann · Stage 1"]]
+    expect sent == notices_to(["bea"], tap.id, :stuck)
+    expect warnings(cast) == [[], [one_is_stuck, "{tap.id} · The tap · Stage 1"]]
   })
 }
 
 test "nothing that happens during a spell sends the email again" with scenarios, test_tabs {
   play(() => {
-    (desk, id) = at_stage_three()
-    take_it(desk.hal, id)
+    (cast, tap) = only_hal_left()
+    tap.take_as(cast.hal)
     (cy, bo) = (Actor("Cy", :admin), Actor("Bo", :member))
-    desk.ann.set_disabled(cy, true)
-    desk.ann.set_role(desk.hal, :member)
+    cast.ann.set_disabled(cy, true)
+    cast.ann.set_role(cast.hal, :member)
     expect mail_from(() => {
       // Each of these could hear it, but wasn't serving.
-      desk.ann.set_disabled(desk.hal, true)
-      desk.ann.set_role(cy, :member)
-      desk.ann.set_disabled(bo, true)
+      cast.ann.set_disabled(cast.hal, true)
+      cast.ann.set_role(cy, :member)
+      cast.ann.set_disabled(bo, true)
 
       // It's still saved as Hal's, so this takes it from him.
-      desk.name(id, desk.hal)
+      tap.name_later(cast.hal)
 
       // Bea was serving, but couldn't hear it.
-      desk.ann.set_role(desk.bea, :member)
-      desk.ann.set_role(desk.bea, :admin)
-      desk.bea.set_disabled(desk.ann, true)
+      cast.ann.set_role(cast.bea, :member)
+      cast.ann.set_role(cast.bea, :admin)
+      cast.bea.set_disabled(cast.ann, true)
     })
       .filter(says_stuck)
       .is_empty()
 
-    expect warning_for(desk.bea) == about_the_tap(id)
+    expect warning_for(cast.bea) == about_the_tap(tap.id)
   })
 }
 
 test "one departure is mailed for each complaint that it leaves stuck, and only to serving admins"
     with scenarios, test_tabs {
   play(() => {
-    (desk, id) = at_stage_three()
-    gate = desk.rejected_twice("The gate")
-    desk.appeal_from(gate, 2)
-    _ = file(desk.mia, "The path")
+    (cast, tap) = only_hal_left()
+    gate = rejected_twice(cast, "The gate")
+    gate.answer([appeal(1)])
+    _ = Case(cast.mia, one_point("The path"))
     (cy, dee) = (Actor("Cy", :admin), Actor("Dee", :handler))
-    desk.ann.set_disabled(cy, true)
-    desk.ann.client.send(Server.people.invite("Eve", "eve@example.com", :admin))
-    desk.ann.set_role(desk.bea, :handler)
-    desk.ann.set_role(desk.mia, :admin)
-    expect not mail_from(() => desk.ann.set_role(dee, :member)).any(says_stuck)
-    expect mail_from(() => desk.ann.set_disabled(desk.hal, true)).filter(says_stuck)
-      == (notices_to(["mia"], id, :stuck) + notices_to(["mia"], gate, :stuck)).sorted()
+    cast.ann.set_disabled(cy, true)
+    cast.ann.client.send(Server.people.invite("Eve", "eve@example.com", :admin))
+    cast.ann.set_role(cast.bea, :handler)
+    cast.ann.set_role(cast.mia, :admin)
+    expect not mail_from(() => cast.ann.set_role(dee, :member)).any(says_stuck)
+    expect mail_from(() => cast.ann.set_disabled(cast.hal, true)).filter(says_stuck)
+      == (notices_to(["mia"], tap.id, :stuck) + notices_to(["mia"], gate.id, :stuck)).sorted()
   })
 }
 
@@ -288,13 +250,13 @@ test "if a complaint loses its last two handlers at once, in several ways, that'
     with scenarios, test_tabs {
   set_time_limit(5m)
   play(() => {
-    (desk, id) = at_stage_three()
-    (ida, cy) = (Actor("Ida", :handler), Actor("Cy", :admin))
-    desk.name(id, cy)
+    (cast, tap) = only_hal_left()
+    (kim, cy) = (Actor("Kim", :handler), Actor("Cy", :admin))
+    tap.name_later(cy)
     requests = [
-      (desk.mia, Server.subjects.add(id, [desk.hal.id])),
-      (cy, Server.people.set_role(desk.hal.id, :member)),
-      (cy, Server.people.set_disabled(ida.id, true)),
+      (cast.mia, Server.subjects.add(tap.id, [cast.hal.id])),
+      (cy, Server.people.set_role(cast.hal.id, :member)),
+      (cy, Server.people.set_disabled(kim.id, true)),
     ]
 
     sent = mail_from(() => {
@@ -305,7 +267,7 @@ test "if a complaint loses its last two handlers at once, in several ways, that'
       expect statuses == [200, 200, 200]
     }).filter(says_stuck)
 
-    expect sent == notices_to(["ann", "bea"], id, :stuck)
+    expect sent == notices_to(["ann", "bea"], tap.id, :stuck)
   })
 }
 
@@ -313,13 +275,13 @@ test "if a complaint's handler is named, demoted and disabled at once, that's on
     with scenarios {
   set_time_limit(5m)
   play(() => {
-    desk = Desk()
-    id = file(desk.mia, "The tap")
-    take_it(desk.hal, id)
+    cast = Cast(ida: :member, joe: :member)
+    tap = Case(cast.mia, one_point("The tap"))
+    tap.take_as(cast.hal)
     requests = [
-      (desk.mia, Server.subjects.add(id, [desk.hal.id])),
-      (desk.ann, Server.people.set_role(desk.hal.id, :member)),
-      (desk.bea, Server.people.set_disabled(desk.hal.id, true)),
+      (cast.mia, Server.subjects.add(tap.id, [cast.hal.id])),
+      (cast.ann, Server.people.set_role(cast.hal.id, :member)),
+      (cast.bea, Server.people.set_disabled(cast.hal.id, true)),
     ]
 
     sent = mail_from(() => {
@@ -330,25 +292,25 @@ test "if a complaint's handler is named, demoted and disabled at once, that's on
       expect statuses == [200, 200, 200]
     })
 
-    expect sent.filter(is_notice) == notices_to(["ann", "bea"], id, :needs_handler)
+    expect sent.filter(is_notice) == notices_to(["ann", "bea"], tap.id, :needs_handler)
   })
 }
 
 test "each spell's email outlasts an outage and a restart, unless its reader is named meanwhile"
     with scenarios, test_tabs {
   play(() => {
-    (desk, id) = at_stage_three()
+    (cast, tap) = only_hal_left()
     set_peer("smtp", :down)
-    for role in [Role.member, Role.handler] { desk.ann.set_role(desk.hal, role) }
-    for role in [Role.member, Role.handler] { desk.bea.set_role(desk.hal, role) }
-    desk.ann.set_role(desk.hal, :member)
-    desk.name(id, desk.ann)
+    for role in [Role.member, Role.handler] { cast.ann.set_role(cast.hal, role) }
+    for role in [Role.member, Role.handler] { cast.bea.set_role(cast.hal, role) }
+    cast.ann.set_role(cast.hal, :member)
+    tap.name_later(cast.ann)
     expect mail_from(() => {
       kill()
       start([])
       set_peer("smtp", :ok)
       wait(30m)
-    }).filter(says_stuck) == notices_to(["bea", "bea"], id, :stuck)
+    }).filter(says_stuck) == notices_to(["bea", "bea"], tap.id, :stuck)
   })
 }
 
@@ -356,16 +318,17 @@ test "a spell is mailed exactly if it's saved, even if the server crashes or its
     with scenarios {
   set_time_limit(5m)
   play(() => {
-    desk = Desk()
-    id = file(desk.bea, "Ann", [desk.ann.id])
+    cast = Cast(ida: :member, joe: :member)
+    tap = Case(cast.bea, one_point("The tap", [cast.ann.id]))
     sent = mail_from(() => {
-      _ = simulate(() => desk.hal.client.post_call(Server.subjects.add_myself(id)))
+      _ = simulate(() => cast.hal.client.post_call(Server.subjects.add_myself(tap.id)))
       wait(30m)
     }).filter(says_stuck)
 
     // A mail goes again if the server dies just as the relay takes it.
-    is_saved = not desk.bea.client.send(Server.stuck.list()).is_empty()
-    expect Set.of(sent).into_list() == if is_saved { notices_to(["bea"], id, :stuck) } else { [] }
+    is_saved = not cast.bea.client.send(Server.stuck.list()).is_empty()
+    expect Set.of(sent).into_list()
+      == if is_saved { notices_to(["bea"], tap.id, :stuck) } else { [] }
   })
 }
 
@@ -375,7 +338,7 @@ test "a spell is mailed exactly if it's saved, even if the server crashes or its
 // whether a complaint needs a handler. Whatever step makes it need one, all who are eligible are
 // due an email.
 
-type Mailbox = ann | bea | hal | ida  // Ida starts with an unused invitation.
+type Mailbox = ann | bea | hal | kim  // Kim starts with an unused invitation.
 type Colleague = Mailbox where it != :ann
 type Which = tap | gate
 
@@ -387,7 +350,7 @@ type Step =
   | step_aside(Mailbox, Which)
   | set_role(Colleague, Role, is_by_bea: Bool)
   | set_disabled(Colleague, Bool, is_by_bea: Bool)
-  | ida_accepts
+  | kim_accepts
   | restart
 
 type Steps = List<Step> where it.size <= 12
@@ -402,8 +365,8 @@ fn Model.eligible(self, accounts: [Account]) -> List<Mailbox> {
   Mailbox.all.filter(it => serves(accounts, it) and not @ruled.has(it) and not @named.has(it))
 }
 
-fn Desk.is_unheld(self, id: Text) -> Bool {
-  progress = @mia.client.send(Server.case_file.open(id)).progress
+fn is_unheld(cast: Cast, id: Text) -> Bool {
+  progress = cast.mia.client.send(Server.case_file.open(id)).progress
   progress.phase is :awaiting_findings and progress.handler is none
 }
 
@@ -430,13 +393,13 @@ test "they agree with the model as spells begin and end in every way" with scena
     :hold(:hal, :tap),
     :set_disabled(:hal, true, is_by_bea: true),
     :name(:hal, :tap),
-    :set_role(:ida, :admin, is_by_bea: false),
+    :set_role(:kim, :admin, is_by_bea: false),
     :hear(:bea, :gate),
     :appeal(:gate),
-    :ida_accepts,
-    :step_aside(:ida, :tap),
+    :kim_accepts,
+    :step_aside(:kim, :tap),
     :name(:ann, :gate),
-    :set_role(:ida, :member, is_by_bea: false),
+    :set_role(:kim, :member, is_by_bea: false),
     :restart,
     :set_disabled(:hal, false, is_by_bea: false),
     :hear(:hal, :gate),
@@ -446,7 +409,7 @@ test "they agree with the model as spells begin and end in every way" with scena
 
 test "they agree with the model as handlers are lost in every way" with scenarios {
   compare([
-    :ida_accepts,
+    :kim_accepts,
     :hold(:hal, :tap),
     :hold(:hal, :gate),
     :set_role(:hal, :admin, is_by_bea: true),
@@ -457,35 +420,35 @@ test "they agree with the model as handlers are lost in every way" with scenario
     :name(:hal, :tap),
     :step_aside(:bea, :gate),
     :set_role(:hal, :handler, is_by_bea: true),
-    :hold(:ida, :gate),
-    :name(:ida, :gate),
+    :hold(:kim, :gate),
+    :name(:kim, :gate),
   ])
 }
 
 fn compare(steps: [Step]) {
   play(() => {
-    (desk, since) = (Desk(), checkpoint())
-    desk.ann.client.send(Server.people.invite("Ida", "ida@example.com", :handler))
-    code = mailed_code("ida", since)
-    (tap, gate) = (desk.rejected_twice("The tap"), file(desk.mia, "The gate"))
-    desk.appeal_from(tap, 2)
-    hear(desk.ann, gate, 1)
-    desk.appeal_from(gate, 1)
+    (cast, since) = (Cast(ida: :member, joe: :member), checkpoint())
+    cast.ann.client.send(Server.people.invite("Kim", "kim@example.com", :handler))
+    code = mailed_code("kim", since)
+    (tap, gate) = (rejected_twice(cast, "The tap"), Case(cast.mia, one_point("The gate")))
+    tap.answer([appeal(1)])
+    gate.hear(cast.ann, [reject(1)])
+    gate.answer([appeal(1)])
     var models: List<Model> = [
-      Model { id: tap, stage: 3, ruled: [:ann, :bea] },
-      Model { id: gate, stage: 2, ruled: [:ann] },
+      Model { id: tap.id, stage: 3, ruled: [:ann, :bea] },
+      Model { id: gate.id, stage: 2, ruled: [:ann] },
     ]
 
     for step in steps {
-      before = desk.ann.client.send(Server.people.list())
+      before = cast.ann.client.send(Server.people.list())
       was_stuck = models.map(it => it.is_stuck(before))
-      was_unheld = models.map(it => desk.is_unheld(it.id))
-      sent = mail_from(() => take_step(desk, edit models, step, before, code))
+      was_unheld = models.map(it => is_unheld(cast, it.id))
+      sent = mail_from(() => take_step(cast, edit models, step, before, code))
         .filter(it => it.says(:stuck) or it.says(:needs_handler))
-      after = desk.ann.client.send(Server.people.list())
+      after = cast.ann.client.send(Server.people.list())
       var due = List<Mail>()
       for i, model in models {
-        if desk.is_unheld(model.id) and not was_unheld[i] {
+        if is_unheld(cast, model.id) and not was_unheld[i] {
           due += notices_to(model.eligible(after).map(it => it.name), model.id, :needs_handler)
         }
 
@@ -514,18 +477,18 @@ fn actor_of(step: Step) -> Mailbox? {
     } else {
       :ann
     }
-    :appeal(_) | :name(_, _) | :ida_accepts | :restart => none
+    :appeal(_) | :name(_, _) | :kim_accepts | :restart => none
   }
 }
 
-fn take_step(desk: Desk, edit models: List<Model>, step: Step, accounts: [Account], code: Text) {
+fn take_step(cast: Cast, edit models: List<Model>, step: Step, accounts: [Account], code: Text) {
   actor = actor_of(step)
   if actor is some(person) and not serves(accounts, person) { return }
-  client = if actor is some(person) { signed_in(person.name) } else { copy desk.mia.client }
+  client = if actor is some(person) { signed_in(person.name) } else { copy cast.mia.client }
   match step {
     :hold(person, which) | :hear(person, which) => {
       edit model = models[Int(which)]
-      seen = Seen.of(desk.mia.client.send(Server.assigning.bench(model.id)).assignment)
+      seen = Seen.of(cast.mia.client.send(Server.assigning.bench(model.id)).assignment)
       _ = client.post_call(Server.assigning.assign(seen, account_of(accounts, person).id))
       ruling =
         Server.deciding.issue_findings(model.id, Seen.of(model.stage), [reject(1)], Seen.of(0))
@@ -550,7 +513,7 @@ fn take_step(desk: Desk, edit models: List<Model>, step: Step, accounts: [Accoun
       _ = client.post_call(Server.people.set_role(account_of(accounts, person).id, role))
     :set_disabled(person, is_disabled, _) =>
       _ = client.post_call(Server.people.set_disabled(account_of(accounts, person).id, is_disabled))
-    :ida_accepts => _ = anonymous().post_call(Server.reset.set_password(code, "a-password"))
+    :kim_accepts => _ = anonymous().post_call(Server.reset.set_password(code, "a-password"))
     :restart => {
       kill()
       start([])

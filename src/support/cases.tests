@@ -10,7 +10,7 @@ import ../filing { NewComplaint }
 import ../subjects
 import ./accounts { Actor }
 import ./cast { Cast }
-import ./samples { accept, appeal, naming, question, reject, reply, uphold }
+import ./samples { accept, appeal, naming, one_point, question, reject, reply, uphold }
 
 pub data Case { id: Text, member: Actor }
 
@@ -108,4 +108,14 @@ pub fn at_final_stage() -> (Cast, Case) {
   shed.hear(cast.ida, [reject(2), reject(3)])
   shed.answer([accept(2), appeal(3)])
   (cast, shed)
+}
+
+// Mia has made a complaint of one point, which Ann and then Bea have rejected. She has yet to answer
+// Bea.
+pub fn rejected_twice(cast: Cast, title: Str) -> Case {
+  filed = Case(cast.mia, one_point(title))
+  filed.hear(cast.ann, [reject(1)])
+  filed.answer([appeal(1)])
+  filed.hear(cast.bea, [reject(1)])
+  filed
 }

@@ -1,18 +1,20 @@
 // The people in the scenes.
 import time
 import server/scenarios { wait }
+import ../roles { Role }
 import ./accounts { Actor, first_admin }
 
 // Ann and Bea are admins, Hal, Ida and Joe are handlers, and Mia is a member.
 pub data Cast { ann: Actor, bea: Actor, hal: Actor, ida: Actor, joe: Actor, mia: Actor }
 
-pub fn Cast.new() -> Cast {
+// A scene that needs fewer handlers or admins can have these start as members.
+pub fn Cast.new(bea: Role = :admin, ida: Role = :handler, joe: Role = :handler) -> Cast {
   Cast {
     ann: first_admin(),
-    bea: Actor("Bea", :admin),
+    bea: Actor("Bea", bea),
     hal: Actor("Hal", :handler),
-    ida: Actor("Ida", :handler),
-    joe: Actor("Joe", :handler),
+    ida: Actor("Ida", ida),
+    joe: Actor("Joe", joe),
     mia: Actor("Mia", :member),
   }
 }

@@ -25,6 +25,11 @@ pub fn naming(ids: [Text]) -> NewComplaint {
   NewComplaint { ..about_the_shed(), subjects: ids.map(id => Person { id, name: "" }) }
 }
 
+pub fn one_point(title: Str, named_ids: [Text] = []) -> NewComplaint {
+  points: List<NewPoint> = [NewPoint { grievance: "It leaks.", remedy: "Mend it." }]
+  NewComplaint { ..naming(named_ids), title, points }
+}
+
 pub fn reject(number: Int) -> Ruling { Ruling { number, verdict: :rejected, reason: "Not shown." } }
 
 pub fn uphold(number: Int) -> Ruling {
