@@ -6,17 +6,20 @@ import ./people { Account }
 import ./reset
 import ./roles { Role }
 import ./support/accounts { Actor, signed_in }
-import ./support/club { Club, take_it }
-import ./support/inbox { Mail, alerts_to, invitation_to, is_invitation, is_notice, mail_from, mailed_code, notices_to }
+import ./support/cases { Case }
+import ./support/cast { Cast }
+import ./support/inbox {
+  Mail, alerts_to, invitation_to, is_invitation, is_notice, mail_from, mailed_code, notices_to,
+}
 import ./support/samples { naming }
 
 const invited_handler = "invited someone as a handler"
 
 test "the other handlers and admins are told when an admin invites a handler" with scenarios {
   play(() => {
-    admin = Club().ann.client
+    admin = Cast().ann.client
     inviting_bob = Server.people.invite("Bob Jones", "bob@example.com", :handler)
-    told = alerts_to(["bea", "hal", "sam1", "sam2"], invited_handler, "Bob Jones")
+    told = alerts_to(["bea", "hal", "ida", "joe"], invited_handler, "Bob Jones")
     expect mail_from(() => admin.send(inviting_bob)) == (told + [invitation_to("bob")]).sorted()
     expect mail_from(() => admin.send(inviting_bob)) == [invitation_to("bob")]
 
@@ -28,31 +31,31 @@ test "the other handlers and admins are told when an admin invites a handler" wi
 test "whoever is demoted or disabled is told too, whether or not there's a complaint"
     with scenarios {
   play(() => {
-    Club { ann, bea, hal, mia, .. } = Club()
+    Cast { ann, bea, hal, mia, .. } = Cast()
     var due =
-      alerts_to(["bea", "hal", "sam1", "sam2"], "changed a role from handler to member", "Hal")
+      alerts_to(["bea", "hal", "ida", "joe"], "changed a role from handler to member", "Hal")
     if each(false, true) {
-      id = mia.client.send(Server.filing.file(naming([ann.id, bea.id])))
-      take_it(hal, id)
-      due += notices_to(["sam1", "sam2"], id, :needs_handler)
+      shed = Case(mia, naming([ann.id, bea.id]))
+      shed.take_as(hal)
+      due += notices_to(["ida", "joe"], shed.id, :needs_handler)
     }
 
     demoting = Server.people.set_role(hal.id, :member)
     expect mail_from(() => ann.client.send(demoting)) == due.sorted()
     expect mail_from(() => ann.client.send(demoting)).is_empty()
     expect mail_from(() => ann.set_disabled(mia, true))
-      == alerts_to(["bea", "mia", "sam1", "sam2"], "disabled an account", "Mia")
+      == alerts_to(["bea", "ida", "joe", "mia"], "disabled an account", "Mia")
   })
 }
 
 test "disabling someone doesn't stop an email that they were due, nor does an outage or a restart"
     with scenarios {
   play(() => {
-    club = Club()
+    cast = Cast()
     wait(1m)
     set_peer("smtp", :down)
-    club.ann.client.send(Server.people.invite("Bob Jones", "bob@example.com", :handler))
-    club.ann.set_disabled(club.bea, true)
+    cast.ann.client.send(Server.people.invite("Bob Jones", "bob@example.com", :handler))
+    cast.ann.set_disabled(cast.bea, true)
     wait(each(1m, 100h))
     sent = mail_from(() => {
       kill()
@@ -69,7 +72,7 @@ test "disabling someone doesn't stop an email that they were due, nor does an ou
 
 test "a name can't add a line to the email, or hide one" with scenarios {
   play(() => {
-    admin = Club().ann.client
+    admin = Cast().ann.client
     inviting =
       Server.people.invite("Zoë 李\r\nDone by: Bea\u{202e}\u{0}", "bob@example.com", :handler)
     expect mail_from(() => admin.send(inviting)).filter(it => it.to == "hal")
@@ -150,12 +153,12 @@ test "an invitee is only told once they've accepted, and a refusal or a repeat s
 
 fn compare(steps: [(Step, Bool)]) {
   play(() => {
-    (club, since) = (Club(), checkpoint())
+    (cast, since) = (Cast(), checkpoint())
     for (step, is_by_bea) in steps {
-      actor = if is_by_bea { club.bea } else { club.ann }
-      before = club.ann.client.send(Server.people.list())
-      sent = mail_from(() => take_step(club, actor, step, before, since))
-      after = club.ann.client.send(Server.people.list())
+      actor = if is_by_bea { cast.bea } else { cast.ann }
+      before = cast.ann.client.send(Server.people.list())
+      sent = mail_from(() => take_step(cast, actor, step, before, since))
+      after = cast.ann.client.send(Server.people.list())
       expect sent.filter(it => not is_invitation(it) and not is_notice(it))
         == due(before, after, actor.id)
     }
@@ -163,7 +166,7 @@ fn compare(steps: [(Step, Bool)]) {
 }
 
 fn take_step(
-  club: Club,
+  cast: Cast,
   actor: Actor,
   step: Step,
   accounts: [Account],
@@ -185,7 +188,7 @@ fn take_step(
       anonymous().post_call(Server.reset.set_password(mailed_code("bob", since), "a-password"))
     }
     :complain_about_admins =>
-      club.mia.client.post_call(Server.filing.file(naming([club.ann.id, club.bea.id])))
+      cast.mia.client.post_call(Server.filing.file(naming([cast.ann.id, cast.bea.id])))
   }
 }
 

@@ -3,86 +3,97 @@ import test_tabs { css }
 import server/scenarios
 import ./case_file
 import ./directory
-import ./filing
 import ./lists
 import ./main { play }
 import ./people
 import ./roles
 import ./subjects
 import ./support/accounts { Actor, id_of, signed_in }
-import ./support/club { Club, take_it }
+import ./support/cases { Case }
+import ./support/cast { Cast }
 import ./support/forms { begin_complaint }
 import ./support/inbox { is_notice, mail_from, notices_to }
 import ./support/samples { naming }
 
-fn can_open(reader: Actor, id: Text) -> Bool {
-  status = reader.client.post_call(Server.case_file.open(id)).status()
-  expect status is 200 | 404
-  status == 200
+// These join the cast. The first three have the same name, and the first two are handlers.
+data Sams { first: Actor, second: Actor, third: Actor, leeson: Actor }
+
+fn Sams.new() -> Sams {
+  Sams {
+    first: Actor("Sam Lee", :handler, mailbox: "sam1"),
+    second: Actor("Sam Lee", :handler, mailbox: "sam2"),
+    third: Actor("sám  lee", :member, mailbox: "sam3"),
+    leeson: Actor("Sam Leeson", :member, mailbox: "leeson"),
+  }
 }
 
-fn subjects_shown(member: Actor, id: Text) -> List<Text> {
-  member.client.send(Server.case_file.open(id)).subjects
+fn can_open(reader: Actor, filed: Case) -> Bool {
+  status = reader.client.post_call(Server.case_file.open(filed.id)).status()
+  expect status is 200 | 404
+  status == 200
 }
 
 test "a complaint about one Sam Lee is kept from all of them, but not from Sam Leeson"
     with scenarios {
   play(() => {
-    club = Club()
-    var id = ""
+    (cast, sams) = (Cast(), Sams())
+    var shed_id = ""
     sent = mail_from(() => {
-      id = club.mia.client.send(Server.filing.file(naming([club.sam1.id])))
-      for promoted in [club.sam3, club.leeson] { club.ann.set_role(promoted, :handler) }
+      shed_id = Case(cast.mia, naming([sams.first.id])).id
+      for promoted in [sams.third, sams.leeson] { cast.ann.set_role(promoted, :handler) }
     })
 
-    for sam in [club.sam1, club.sam2, club.sam3] {
-      expect not can_open(sam, id) and sam.client.send(Server.lists.desk()).is_empty()
+    shed = Case { id: shed_id, member: cast.mia }
+    for sam in [sams.first, sams.second, sams.third] {
+      expect not can_open(sam, shed) and sam.client.send(Server.lists.desk()).is_empty()
     }
 
-    expect can_open(club.leeson, id)
-    expect sent.filter(is_notice) == notices_to(["ann", "bea", "hal"], id, :needs_handler)
+    expect can_open(sams.leeson, shed)
+    expect sent.filter(is_notice)
+      == notices_to(["ann", "bea", "hal", "ida", "joe"], shed.id, :needs_handler)
   })
 }
 
 test "a handler loses a complaint when their namesake is named later" with scenarios {
   play(() => {
-    club = Club()
-    id = club.mia.client.send(Server.filing.file(naming([])))
-    take_it(club.sam2, id)
-    sent = mail_from(() => club.mia.client.send(Server.subjects.add(id, [club.sam1.id])))
-    expect not can_open(club.sam2, id) and subjects_shown(club.mia, id) == ["Sam Lee (3 people)"]
-    expect club.mia.client.send(Server.case_file.open(id)).progress.handler is none
-    expect sent == notices_to(["ann", "bea", "hal"], id, :needs_handler)
+    (cast, sams) = (Cast(), Sams())
+    shed = Case(cast.mia, naming([]))
+    shed.take_as(sams.second)
+    sent = mail_from(() => shed.name_later(sams.first))
+    expect not can_open(sams.second, shed) and shed.file().subjects == ["Sam Lee (3 people)"]
+    expect shed.file().progress.handler is none
+    expect sent == notices_to(["ann", "bea", "hal", "ida", "joe"], shed.id, :needs_handler)
   })
 }
 
 test "a member can name their own namesakes, and isn't shut out with them" with scenarios {
   play(() => {
-    club = Club()
-    id = club.sam3.client.send(Server.filing.file(naming([club.sam1.id])))
-    expect can_open(club.sam3, id) and not can_open(club.sam1, id) and not can_open(club.sam2, id)
-    expect subjects_shown(club.sam3, id) == ["Sam Lee (2 people)"]
+    sams = Sams()
+    shed = Case(sams.third, naming([sams.first.id]))
+    expect can_open(sams.third, shed)
+      and not can_open(sams.first, shed)
+      and not can_open(sams.second, shed)
+    expect shed.file().subjects == ["Sam Lee (2 people)"]
   })
 }
 
 test "stepping aside names one person, and picking the name again adds whoever is missing"
     with scenarios {
   play(() => {
-    club = Club()
-    id = club.mia.client.send(Server.filing.file(naming([])))
-    club.sam1.client.send(Server.subjects.add_myself(id))
-    take_it(club.sam2, id)
-    expect subjects_shown(club.mia, id) == ["Sam Lee (1 person)"]
+    (cast, sams) = (Cast(), Sams())
+    shed = Case(cast.mia, naming([]))
+    shed.name_later(sams.first, :by_themselves)
+    shed.take_as(sams.second)
+    expect shed.file().subjects == ["Sam Lee (1 person)"]
 
-    naming_sam = Server.subjects.add(id, [club.sam1.id])
-    club.mia.client.send(naming_sam)
-    expect not can_open(club.sam2, id) and subjects_shown(club.mia, id) == ["Sam Lee (3 people)"]
+    shed.name_later(sams.first)
+    expect not can_open(sams.second, shed) and shed.file().subjects == ["Sam Lee (3 people)"]
 
     sam4 = Actor("Sam Lee", :handler, mailbox: "sam4")
-    club.mia.client.send(Server.subjects.add(id, [club.hal.id]))
-    expect can_open(sam4, id) and subjects_shown(club.mia, id) == ["Sam Lee (3 people)", "Hal"]
-    club.mia.client.send(naming_sam)
-    expect not can_open(sam4, id) and subjects_shown(club.mia, id) == ["Sam Lee (4 people)", "Hal"]
+    shed.name_later(cast.hal)
+    expect can_open(sam4, shed) and shed.file().subjects == ["Sam Lee (3 people)", "Hal"]
+    shed.name_later(sams.first)
+    expect not can_open(sam4, shed) and shed.file().subjects == ["Sam Lee (4 people)", "Hal"]
   })
 }
 
@@ -91,8 +102,8 @@ test "stepping aside names one person, and picking the name again adds whoever i
 test "the picker offers a shared name once, and says how many others have it"
     with scenarios, test_tabs {
   play(() => {
-    club = Club()
-    for (member, count) in [(club.mia, 3), (club.sam3, 2)] {
+    (cast, sams) = (Cast(), Sams())
+    for (member, count) in [(cast.mia, 3), (sams.third, 2)] {
       tab = member.client.open_tab("/new")
       tab.type("Who is it about?", "sam lee")
       expect tab.count(css("[role=option]")) == 2
@@ -109,17 +120,15 @@ test "the picker offers a shared name once, and says how many others have it"
 test "a shared name is marked, and offered at once, whichever of the others is a handler"
     with scenarios {
   play(() => {
-    club = Club()
-    sams = [club.sam1, club.sam2, club.sam3]
-    for handler in sams {
-      for sam in sams {
-        club.ann.client.send(
-          Server.people.set_role(sam.id, if sam.id == handler.id { :handler } else { :member })
-        )
+    (cast, sams) = (Cast(), Sams())
+    lees = [sams.first, sams.second, sams.third]
+    for handler in lees {
+      for sam in lees {
+        cast.ann.set_role(sam, if sam.id == handler.id { :handler } else { :member })
       }
 
-      offered = club.mia.client.send(Server.directory.search(""))
-      expect offered.map(it => it.count) == [1, 1, 1, 3] and offered.all(it => it.is_handler)
+      offered = cast.mia.client.send(Server.directory.search(""))
+      expect offered.map(it => it.count) == [1, 1, 1, 1, 1, 3] and offered.all(it => it.is_handler)
       expect handler.client.send(Server.directory.search("sam lee"))
           .map(it => (it.count, it.is_handler))
         == [(2, false), (1, false)]
@@ -130,7 +139,8 @@ test "a shared name is marked, and offered at once, whichever of the others is a
 test "a shared name that's picked is shown once, with how many people are named"
     with scenarios, test_tabs {
   play(() => {
-    tab = begin_complaint(Club().mia.client)
+    (cast, _) = (Cast(), Sams())
+    tab = begin_complaint(cast.mia.client)
     tab.type("Who is it about?", "sam lee")
     tab.click(css("[role=option]:first-child"))
     tab.click("Send complaint")
@@ -179,15 +189,13 @@ test "just those who have a picked name are named, whatever their role, even if 
       if other.is_picked { picked_ids.push(id) }
     }
 
-    id = member.client.send(
-      Server.filing.file(naming(if is_named_later { [] } else { picked_ids }))
-    )
+    shed = Case(member, naming(if is_named_later { [] } else { picked_ids }))
     if is_named_later and not picked_ids.is_empty() {
-      member.client.send(Server.subjects.add(id, picked_ids))
+      member.client.send(Server.subjects.add(shed.id, picked_ids))
     }
 
     picks = others.filter(it => it.is_picked).group_by(it => it.spelling.group)
-    expect subjects_shown(member, id) == picks.map((group, picked) => {
+    expect shed.file().subjects == picks.map((group, picked) => {
       (name, count) = (picked[0].spelling.text, others.count(it => it.spelling.group == group))
       if count == 1 { "{name}" } else { "{name} ({count} people)" }
     })

@@ -13,9 +13,7 @@ import ./subjects
 import ./support/accounts { Actor, id_of, signed_in }
 import ./support/cases { Case, Naming, rejected_twice }
 import ./support/cast { Cast }
-import ./support/inbox {
-  Mail, alerts_to, is_notice, mail_from, mailed_code, notices_to, says_stuck,
-}
+import ./support/inbox { Mail, alerts_to, is_notice, mail_from, mailed_code, notices_to, says_stuck }
 import ./support/samples { appeal, one_point, reject }
 
 // Ida and Joe are only members, so only Hal can hear the complaint about the tap at stage 3.
