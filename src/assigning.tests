@@ -2,7 +2,6 @@ import tasks
 import test_tabs { css }
 import server/scenarios { becomes_true, wait }
 import ./main { play }
-import ./people
 import ./support/accounts { Actor }
 import ./support/cases { Case, about_bea, with_hal }
 import ./support/samples { naming }
@@ -64,21 +63,5 @@ test "only an admin can take over a complaint, until it's overdue" with scenario
     expect ida.is_visible("The stage 1 findings were due by March 15, 2027.")
     ida.click("Take it")
     expect shed.open_as(cast.mia).is_visible("With Ida, overdue")
-  })
-}
-
-test "a complaint is free again if its handler is demoted or disabled" with scenarios, test_tabs {
-  play(() => {
-    (cast, shed) = with_hal()
-    cast.bea.client.send(
-      each(
-        Server.people.set_role(cast.hal.id, :member),
-        Server.people.set_disabled(cast.hal.id, true),
-      )
-    )
-    ida = shed.open_as(cast.ida)
-    expect ida.is_visible("Needs a handler")
-    expect ida.texts(css(".eligible .name")) == ["Ida", "Ann", "Joe"]
-    shed.take_as(cast.ida)
   })
 }

@@ -61,15 +61,6 @@ test "only the handler who has a complaint can rule, on all of it, and only once
   })
 }
 
-test "a handler who is demoted can't finish their findings" with scenarios {
-  play(() => {
-    (cast, shed) = with_hal()
-    cast.bea.set_role(cast.hal, :member)
-    ruling = Server.deciding.issue_findings(shed.id, Seen.of(1), [1, 2, 3].map(reject))
-    expect cast.hal.client.send(ruling) fails e and e.kind is :not_found
-  })
-}
-
 // ## The member's answers
 
 test "only the point that's appealed moves up, to someone new" with scenarios, test_tabs {

@@ -1,9 +1,8 @@
 import server/scenarios { Behavior, kill, set_peer, set_peer_behavior, start, wait }
 import ./main { play }
-import ./support/accounts { Actor }
 import ./support/cases { Case, Naming, about_bea, at_final_stage, with_hal }
 import ./support/cast { Cast, wait_for_march }
-import ./support/inbox { Mail, alerts_to, is_notice, mail_from, notices_to }
+import ./support/inbox { Mail, is_notice, mail_from, notices_to }
 import ./support/samples { accept, appeal, naming, reject }
 
 test "each step is mailed to those whose turn it is, and never to the subject" with scenarios {
@@ -117,74 +116,6 @@ test "a reply or a silence goes to whoever then has the complaint, or else to al
     } else {
       expect mail_from(() => wait(168h)) == notices_to(readers, shed.id, :no_reply)
     }
-  })
-}
-
-// ## Losing a handler
-
-type Departure = disabled | demoted
-
-fn remove(admin: Actor, leaver: Actor, how: Departure) {
-  match how {
-    :disabled => admin.set_disabled(leaver, true)
-    :demoted => admin.set_role(leaver, :member)
-  }
-}
-
-fn with_hal_after_joe() -> (Cast, Case) {
-  (cast, shed) = about_bea()
-  shed.hear(cast.joe, [1, 2, 3].map(reject))
-  shed.answer([1, 2, 3].map(appeal))
-  shed.take_as(cast.hal)
-  (cast, shed)
-}
-
-test "when its handler leaves, everyone eligible is told, including the admin who acted"
-    with scenarios {
-  play(() => {
-    (cast, shed) = with_hal_after_joe()
-    if each(false, true) { shed.ask(cast.hal, [1]) }
-    names_ann = each(false, true)
-    if names_ann { shed.name_later(cast.ann) }
-    how = each(Departure.disabled, Departure.demoted)
-    readers: List<Str> = if names_ann { ["ida"] } else { ["ann", "ida"] }
-    expect mail_from(() => remove(cast.ann, cast.hal, how)).filter(is_notice)
-      == notices_to(readers, shed.id, :needs_handler)
-  })
-}
-
-test "the email about the handler's account goes as well, and not to the admin who acted"
-    with scenarios {
-  play(() => {
-    (cast, shed) = with_hal_after_joe()
-    due = alerts_to(["bea", "hal", "ida", "joe"], "disabled an account", "Hal")
-      + notices_to(["ann", "ida"], shed.id, :needs_handler)
-    expect mail_from(() => cast.ann.set_disabled(cast.hal, true)) == due.sorted()
-  })
-}
-
-test "one loss of a handler is mailed once, and a second loss again" with scenarios {
-  play(() => {
-    (cast, shed) = with_hal_after_joe()
-    offers = notices_to(["ann", "ida"], shed.id, :needs_handler)
-    expect mail_from(() => cast.ann.set_role(cast.hal, :member)).filter(is_notice) == offers
-    expect not mail_from(() => cast.ann.set_disabled(cast.hal, true)).any(is_notice)
-    expect not mail_from(() => cast.ann.set_role(cast.hal, :handler)).any(is_notice)
-    expect not mail_from(() => cast.ann.set_disabled(cast.hal, false)).any(is_notice)
-
-    // Nobody took it, so it's Hal's again.
-    expect mail_from(() => cast.ann.set_disabled(cast.hal, true)).filter(is_notice) == offers
-    expect mail_from(() => shed.name_later(cast.hal)).is_empty()
-  })
-}
-
-test "nobody is asked to take a complaint that hasn't lost its handler" with scenarios {
-  play(() => {
-    (cast, shed) = with_hal()
-    expect not mail_from(() => cast.ann.set_role(cast.hal, :admin)).any(is_notice)
-    expect not mail_from(() => cast.ann.set_disabled(cast.ida, true)).any(is_notice)
-    shed.reject_all(cast.hal)
-    expect not mail_from(() => cast.ann.set_disabled(cast.hal, true)).any(is_notice)
   })
 }
 

@@ -5,7 +5,13 @@ import calls { Seen }
 import time
 import server/scenarios { kill, start, wait }
 import ../share/procedure { Phase }
+import ./asking
+import ./assigning
+import ./deciding
+import ./lists
 import ./main { play }
+import ./people
+import ./subjects
 import ./support/accounts { Actor, signed_in }
 import ./support/cases { Case, about_bea }
 import ./support/cast { Cast }
