@@ -3,7 +3,8 @@ import test_tabs { css }
 import server/scenarios { becomes_true, wait }
 import ./main { play }
 import ./support/accounts { Actor }
-import ./support/cases { Case, about_bea, with_hal }
+import ./support/cases { Case, about_bea, about_nobody, with_hal }
+import ./support/inbox { mail_from, notices_to }
 import ./support/samples { naming }
 
 test "the eligible handlers are listed, and one takes the complaint and releases it"
@@ -20,6 +21,21 @@ test "the eligible handlers are listed, and one takes the complaint and releases
     hal.click("Release")
     hal.click("Assign to Ida")
     expect hal.is_visible("With Ida") and hal.count(css(".eligible button")) == 0
+  })
+}
+
+test "nobody is told that it's taken, and the others are told that it's released"
+    with scenarios, test_tabs {
+  play(() => {
+    (cast, tap) = about_nobody()
+    due_at = tap.file().progress.due_at
+    wait(24h)
+    hal = tap.open_as(cast.hal)
+    expect mail_from(() => hal.click("Take it")).is_empty()
+    expect tap.file().progress.handler == "Hal"
+    expect mail_from(() => hal.click("Release"))
+      == notices_to(["ann", "ida", "joe"], tap.id, :needs_handler)
+    expect due_at is not none and tap.file().progress.due_at == due_at
   })
 }
 

@@ -3,12 +3,14 @@ import calls { Seen }
 import tasks
 import test_tabs { css }
 import server/scenarios
+import ./case_file
 import ./deciding
 import ./main { play }
+import ./notes
 import ./people
 import ./subjects
 import ./support/accounts { Actor }
-import ./support/cases { Case, about_bea, with_hal }
+import ./support/cases { Case, about_bea, about_nobody, with_hal }
 import ./support/cast { Cast }
 import ./support/inbox { alerts_to, is_notice, mail_from, notices_to }
 import ./support/samples { appeal, one_point, reject }
@@ -39,6 +41,24 @@ test "a handler who is demoted can't finish their findings" with scenarios {
     cast.bea.set_role(cast.hal, :member)
     ruling = Server.deciding.issue_findings(shed.id, Seen.of(1), [1, 2, 3].map(reject))
     expect cast.hal.client.send(ruling) fails e and e.kind is :not_found
+  })
+}
+
+test "a handler who is restored gets back their complaint and their notes, if nobody took it"
+    with scenarios {
+  play(() => {
+    (cast, tap) = about_nobody()
+    (hal, reading_notes) = (cast.hal.client, Server.notes.mine(tap.id))
+    tap.take_as(cast.hal)
+    hal.send(Server.notes.add(tap.id, "Ring the warden"))
+    cast.ann.set_role(cast.hal, :member)
+    expect hal.send(Server.case_file.open(tap.id)) fails e and e.kind is :not_found
+    expect hal.send(reading_notes) fails e and e.kind is :not_found
+
+    cast.ann.set_role(cast.hal, :handler)
+    expect tap.file().progress.handler == "Hal"
+    expect hal.send(reading_notes).map(it => it.text) == ["Ring the warden"]
+    expect cast.ann.client.send(reading_notes).is_empty()
   })
 }
 

@@ -2,6 +2,7 @@ import server/scenarios { TestClient }
 import ./main { play }
 import ./people
 import ./support/accounts { Actor, signed_in }
+import ./support/cast { Cast }
 
 fn names_found(member: TestClient, words: Str) -> List<Text> {
   member.send(Server.directory.search(words)).map(it => it.person.name)
@@ -26,5 +27,20 @@ test "a member is found by their whole name, however short or common it is" with
 
     admin.send(Server.people.invite(name, "sought@example.com", :member))
     expect names_found(admin, typed).first() == name
+  })
+}
+
+test "a search offers the first ten other members, in order, once two characters are typed"
+    with scenarios {
+  play(() => {
+    cast = Cast(bea: :member)
+    lees = List.filled_by(12, i => Text("Lee {(i + 1).zero_pad(2)}"))
+    for i, name in reverse lees {
+      cast.ann.client.send(Server.people.invite(name, "lee{i}@example.com", :member))
+    }
+
+    expect names_found(cast.mia.client, "l") == ["Hal"]
+    expect names_found(cast.mia.client, "le") == lees[..10]
+    expect names_found(cast.mia.client, "lee 12") == ["Lee 12"]
   })
 }

@@ -1,9 +1,14 @@
-import test_tabs { css }
-import server/scenarios { anonymous, stored_rows }
+import test_tabs { BrowserTab, css }
+import server/scenarios { anonymous, becomes_true, stored_rows }
 import ./main { play }
 import ./support/accounts { Actor }
-import ./support/cases { Case, about_bea }
+import ./support/cases { Case, about_bea, about_nobody }
 import ./support/samples { accept, attaching, naming, reject }
+
+fn choose_file(tab: BrowserTab, name: Str, content_type: Str, bytes: [u8]) {
+  tab.add_file(name, content_type, bytes)
+  tab.type(css("input[type=file]"), name)
+}
 
 test "a member adds evidence, which only those who can open the complaint can fetch"
     with scenarios, test_tabs {
@@ -11,8 +16,7 @@ test "a member adds evidence, which only those who can open the complaint can fe
     (cast, shed) = about_bea()
     cast.mia.client.send(attaching(Case(cast.mia, naming([])).id, "%PDF-1.4 another"))
     mia = shed.open_as(cast.mia)
-    mia.add_file("tools.pdf", "application/pdf", "%PDF-1.4 a spade")
-    mia.type(css("input[type=file]"), "tools.pdf")
+    choose_file(mia, "tools.pdf", "application/pdf", "%PDF-1.4 a spade")
     hal = shed.open_as(cast.hal)
     expect hal.texts(css(".exhibit a")) == ["tools.pdf"]
     address: Text = "/evidence/{shed.id}/1"
@@ -39,6 +43,32 @@ test "evidence has to be a picture or a PDF, from the member, before it closes" 
     shed.hear(cast.hal, [1, 2, 3].map(reject))
     shed.answer([1, 2, 3].map(accept))
     expect cast.mia.client.send(adding) fails e and e.message.contains("is closed")
+  })
+}
+
+test "a PDF of just 10 MB is taken, but not one a byte longer, or a HEIC that's called a JPEG"
+    with scenarios, test_tabs {
+  set_time_limit(5m)
+  play(() => {
+    (cast, tap) = about_nobody()
+    var largest = sample(:pdf)
+    largest.grow_by(10_000_000 - largest.size, ' ')
+    mia = tap.open_as(cast.mia)
+    choose_file(mia, "largest.pdf", "application/pdf", largest)
+    expect becomes_true(1m, () => mia.count(css(".exhibit")) == 1)
+    is_whole = download(cast.hal, tap.id, 1) == ("largest.pdf", largest)
+    expect is_whole
+
+    choose_file(mia, "big.pdf", "application/pdf", concat([largest, " "]))
+    expect mia.screen().contains("big.pdf is too large. A file can be up to 10 MB.")
+    choose_file(mia, "gate.jpg", "image/jpeg", concat([
+      [0, 0, 0, 24],
+      "ftypheic",
+      [0, 0, 0, 0],
+      "mif1heic",
+    ]))
+    expect mia.screen().contains("Choose a picture or a PDF.")
+    expect tap.open_as(cast.hal).texts(css(".exhibit a")) == ["largest.pdf"]
   })
 }
 

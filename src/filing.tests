@@ -1,5 +1,6 @@
 import test_tabs { css }
 import server/scenarios { anonymous, kill, start, wait }
+import ./case_file
 import ./lists
 import ./main { play }
 import ./support/accounts { Actor, joined }
@@ -46,6 +47,31 @@ test "a complaint needs an account, and from 1 to 20 points" with scenarios {
     } else {
       expect mia.send(call) fails e and e.message == "A complaint needs from 1 to 20 points."
     }
+  })
+}
+
+table Part  | field: Str                         | limit: Int | refusal: Str {
+  title     | "Title"                            | 120        | "Give it a title of up to 120 characters."
+  grievance | "What went wrong? Point 1"         | 4_000      | "Say what went wrong, in up to 4,000 characters."
+  remedy    | "What would put it right? Point 1" | 1_000      | "Say what should be done, in up to 1,000 characters."
+}
+
+test "each part of a complaint can be as many characters as its limit, and no more"
+    with scenarios, test_tabs {
+  play(() => {
+    mia = joined("mia")
+    (tab, too_long) = (mia.open_tab("/new"), each(Part.title, Part.grievance, Part.remedy))
+    for part in Part.all { tab.type(part.field, "é".repeat(part.limit)) }
+    tab.type(too_long.field, "é".repeat(too_long.limit + 1))
+    tab.click("Send complaint")
+    expect tab.is_visible(too_long.refusal) and mia.send(Server.lists.mine()).is_empty()
+
+    tab.type(too_long.field, "é".repeat(too_long.limit))
+    tab.click("Send complaint")
+    tab.click("Send it")
+    saved = mia.send(Server.case_file.open(mia.send(Server.lists.mine())[0].id))
+    expect [saved.title, saved.points[0].grievance, saved.points[0].remedy]
+      == Part.all.map(it => "é".repeat(it.limit))
   })
 }
 

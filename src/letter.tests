@@ -1,9 +1,10 @@
 import test_tabs { css }
 import server/scenarios { kill, start, wait }
+import ../share/procedure { Ruling }
 import ./main { play }
 import ./support/accounts { Actor }
-import ./support/cases { about_bea, at_final_stage }
-import ./support/samples { reject, uphold }
+import ./support/cases { about_bea, about_nobody, at_final_stage }
+import ./support/samples { accept, appeal, reject, uphold }
 
 test "the letter takes each point from the last stage that heard it" with scenarios, test_tabs {
   play(() => {
@@ -40,6 +41,26 @@ test "the letter isn't final while a point is in dispute" with scenarios, test_t
     expect tab.is_visible("Outcome so far: The shed")
       and tab.has_text(css(".closing"), "still open")
     expect tab.is_visible("Decided by Ida at stage 2. You have appealed this finding.")
+  })
+}
+
+test "a remedy stays in the letter while it's appealed, and goes if the next finding rejects it"
+    with scenarios, test_tabs {
+  play(() => {
+    (cast, tap) = about_nobody()
+    tap.hear(cast.hal, [Ruling { ..uphold(1), verdict: :upheld("Half the cost.") }])
+    tap.answer([appeal(1)])
+    tab = cast.mia.client.open_tab("/complaints/{tap.id}/letter")
+    expect tab.texts(css("h1")) == ["Outcome so far: The tap"]
+    expect tab.texts(css(".granted")) == ["What will be done: Half the cost."]
+
+    tap.hear(cast.ida, [reject(1)])
+    tap.answer([accept(1)])
+    tab.reload()
+    expect tab.texts(css("h1")) == ["Final outcome: The tap"]
+    expect tab.texts(css(".outcome h2")) == ["Point 1: Rejected"]
+    expect tab.texts(css(".source")) == ["Decided by Ida at stage 2. You accepted this finding."]
+    expect not tab.screen().contains("What will be done")
   })
 }
 

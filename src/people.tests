@@ -8,7 +8,8 @@ import ./reset
 import ./subjects
 import ./support/accounts { Actor, first_admin, id_of, signed_in }
 import ./support/cases { about_bea }
-import ./support/inbox { mailed_code }
+import ./support/cast { Cast }
+import ./support/inbox { invitation_to, mail_from, mailed_code }
 
 test "an admin invites a handler, demotes them, and disables them" with scenarios, test_tabs {
   play(() => {
@@ -64,5 +65,23 @@ test "inviting someone again doesn't change whom a complaint says it's about" wi
 
     kim = Actor("Kim", :handler).client
     expect kim.send(Server.case_file.open(shed.id)) fails e and e.kind is :not_found
+  })
+}
+
+test "an invitation that was disabled has to be sent again" with scenarios {
+  play(() => {
+    (ann, since) = (Cast(bea: :member).ann.client, checkpoint())
+    inviting = Server.people.invite("Kim", "kim@example.com", :handler)
+    ann.send(inviting)
+    old_code = mailed_code("kim", since)
+    for is_disabled in [true, false] {
+      ann.send(Server.people.set_disabled(id_of(ann, "kim"), is_disabled))
+    }
+
+    expect anonymous().send(Server.reset.set_password(old_code, "a-password")) fails e
+      and e.message == "This link has been used or has expired."
+    expect mail_from(() => ann.send(inviting)) == [invitation_to("kim")]
+    anonymous().send(Server.reset.set_password(mailed_code("kim", since), "a-password"))
+    expect signed_in("kim").send(Server.account.me()).role == :handler
   })
 }

@@ -1,7 +1,7 @@
 import calls { Seen }
 import tasks
 import test_tabs { BrowserTab, css }
-import server/scenarios { becomes_true }
+import server/scenarios { becomes_true, wait }
 import ./assigning
 import ./case_file
 import ./deciding
@@ -11,8 +11,9 @@ import ./lists
 import ./main { play }
 import ./notes
 import ./support/accounts { Actor }
-import ./support/cases { Naming, about_bea, with_hal }
-import ./support/samples { attaching, reject }
+import ./support/cases { Naming, about_bea, about_nobody, with_hal }
+import ./support/inbox { mail_from }
+import ./support/samples { accept, attaching, reject }
 
 fn pick(tab: BrowserTab, name: Str) {
   tab.type("Who is it about?", name)
@@ -122,6 +123,24 @@ test "whoever is named later loses all of the complaint, even their own notes on
     expect statuses_of_reads(cast.hal, shed.id) == List.filled(6, 404)
     expect cast.hal.client.send(Server.lists.desk()).is_empty()
     expect cast.mia.client.send(Server.letter.assemble(shed.id)).outcomes[0].handler == "Hal"
+  })
+}
+
+test "naming the handler of a closed complaint tells nobody, and leaves the letter as it was"
+    with scenarios {
+  play(() => {
+    (cast, tap) = about_nobody()
+    tap.hear(cast.ida, [reject(1)])
+    tap.answer([accept(1)])
+    reading = Server.letter.assemble(tap.id)
+    closing_letter = cast.mia.client.send(reading)
+    expect closing_letter.is_final and closing_letter.outcomes[0].handler == "Ida"
+
+    wait(48h)
+    expect mail_from(() => tap.name_later(cast.ida)).is_empty()
+    expect cast.ida.client.send(reading) fails e and e.kind is :not_found
+    expect cast.ida.client.send(Server.lists.desk()).is_empty()
+    expect cast.mia.client.send(reading) == closing_letter
   })
 }
 

@@ -110,6 +110,13 @@ pub fn at_final_stage() -> (Cast, Case) {
   (cast, shed)
 }
 
+// Mia has made a complaint of one point, which names nobody. Ann is the only admin.
+pub fn about_nobody() -> (Cast, Case) {
+  cast = Cast(bea: :member)
+  tap = Case(cast.mia, one_point("The tap"))
+  (cast, tap)
+}
+
 // Mia has made a complaint of one point, which Ann and then Bea have rejected. She has yet to answer
 // Bea.
 pub fn rejected_twice(cast: Cast, title: Str) -> Case {
