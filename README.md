@@ -91,7 +91,7 @@ Two rules are checked, and aren't proved:
 Nothing is hidden from whoever can read the server's disk.
 
 ## Reading the code
-Start with src/point.stet, src/round.stet and src/complaint.stet, which are the procedure. src/state.stet and src/changes.stet have the rules for saved data, and src/access.stet says who may see and do what. src/steps.stet and src/privacy.stet are only for proofs. src/names.stet says which names are the same, src/file_names.stet what evidence is called, src/notices.stet mails people about complaints, and src/alerts.stet about accounts. src/stuck.stet tells the admins when nobody can hear a complaint. The other files in src/ export what the screens in site/src/ call, and share/ has the types that both sides use.
+Start with src/point.stet, src/round.stet and src/complaint.stet, which are the procedure. src/state.stet and src/changes.stet have the rules for saved data, and src/access.stet says who may see and do what. src/steps.stet and src/privacy.stet are only for proofs. src/names.stet says which names are the same, src/file_names.stet what evidence is called, src/notices.stet mails people about complaints, and src/account_alerts.stet about accounts. src/stuck.stet tells the admins when nobody can hear a complaint. The other files in src/ export what the screens in site/src/ call, and share/ has the types that both sides use.
 
 The page uses Stet's look, data_table, uploads, combobox, dialog, menus, toasts and icons. The map of stages isn't a data_table, since it's a drawing with arrows between its stops, and has nothing to sort or filter. Nor are the stuck complaints, which are lines of a warning, in a fixed order. A complaint isn't split into tabs, since a handler needs the points, the evidence and their notes in view together. Questions are written in a part that folds, and not in a dialog, which would cover the points that they're about.
 

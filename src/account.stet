@@ -3,8 +3,8 @@ import calls
 import server/backend { Password, Session, User }
 import ../share/joining { anyone_may_join }
 import ../share/wording { UserName }
-import ./account_mail
 import ./roles { Role }
+import ./sign_in_mail
 import ./state { State, database }
 
 pub data Me { name: Text, role: Role }
@@ -26,7 +26,7 @@ export mutation join(
   safe to repeat
 
   if not anyone_may_join { fail calls.forbidden("You need an invitation to join.") }
-  account_mail.check_can_send()
+  sign_in_mail.check_can_send()
   backend.sign_up_with_code(edit session, email, password, code, database, (draft, user) => {
     draft.state.names.insert(user.id, name)
   })

@@ -1,4 +1,6 @@
-import ./support/samples { accept, accepted, appeal, appealed, heard_by, mias_complaint, question, reject, reply, uphold }
+import ./support/samples {
+  accept, accepted, appeal, appealed, heard_by, mias_complaint, question, reject, reply, uphold,
+}
 
 const hour_one = Moment.epoch() + 1h
 

@@ -1,14 +1,13 @@
 // Mail that tells people when it's their turn. A mailbox may be shared, so a notice has only the
 // complaint's reference and a link, and nothing that anyone wrote.
-import error
 import json { Json }
 import smtp
 import server/backend { Tx }
 import server/jobs
 import server/mail
-import server/members { Member }
 import ./complaint { Complaint }
 import ./mail_settings { Mailer }
+import ./outbox
 import ./state { database, State }
 
 pub table News  | subject: Str {
@@ -36,15 +35,15 @@ Notices is jobs.Queue {
 // Call this in the change that moves a complaint on.
 pub fn announce(db: State, edit tx: Tx, id: Str, filed: Complaint) {
   (news, person_ids) = who_is_next(db, filed)
-  tell(edit tx, id, news, person_ids)
+  tell_except_actor(edit tx, id, news, person_ids)
 }
 
-// Nobody is told of what they did themselves.
-pub fn tell(edit tx: Tx, id: Str, news: News, person_ids: [Text]) {
-  tell_all(edit tx, id, news, person_ids.filter(it => it != tx.user_id))
+// Whoever made this change is left out, since they know of it.
+pub fn tell_except_actor(edit tx: Tx, id: Str, news: News, person_ids: [Text]) {
+  tell_including_actor(edit tx, id, news, person_ids.filter(it => it != tx.user_id))
 }
 
-fn tell_all(edit tx: Tx, id: Str, news: News, person_ids: [Text]) {
+fn tell_including_actor(edit tx: Tx, id: Str, news: News, person_ids: [Text]) {
   for person_id in person_ids {
     Notices {}.add(edit tx, person_id, Notice { news, complaint_id: id, person_id })
   }
@@ -86,8 +85,8 @@ pub fn announce_departure(db: State, edit tx: Tx, person_id: Str, was_serving: B
 
 // The admin who acted is told too, since the People page doesn't show what a handler had.
 fn offer(db: State, edit tx: Tx, id: Str) {
-  claim tell_all.calls.size == 1
-  claim before tell_all(_, told_id, news, reader_ids) {
+  claim tell_including_actor.calls.size == 1
+  claim before tell_including_actor(_, told_id, news, reader_ids) {
     told_id == id
       and news == :needs_handler
       and reader_ids.all_distinct(it => it)
@@ -97,18 +96,14 @@ fn offer(db: State, edit tx: Tx, id: Str) {
       }
   }
 
-  tell_all(edit tx, id, :needs_handler, db.eligible_ids(id))
+  tell_including_actor(edit tx, id, :needs_handler, db.eligible_ids(id))
 }
 
 // ## Sending
 
-// Sends the notices until the server stops. account_mail.stet logs what's wrong with the settings.
-pub fn send_all() {
-  (mailer, site_url) = (mail_settings.mailer(), mail_settings.site_url()) catch _ { return }
-
-  // Otherwise a long outage or a full mailbox would leave someone untold for good.
-  options = jobs.Options { give_up: :not_ever }
-  Notices {}.run_calls(database, :one_peer, job => send(mailer, site_url, job), options)
+pub fn keep_sending() {
+  site_url = mail_settings.site_url() catch _ { return }  // sign_in_mail.stet logs why.
+  outbox.keep_sending(Notices {}, (mailer, job) => send(mailer, site_url, job))
 }
 
 fn send(mailer: Mailer, site_url: Href, job: jobs.Job<Notice>) {
@@ -130,19 +125,5 @@ fn send(mailer: Mailer, site_url: Href, job: jobs.Job<Notice>) {
 
   link: Href = "{site_url}/complaints/{complaint_id}"
   text: Text = "{news.subject}. To read it, sign in:\n\n{link}\n"
-  mail_to(mailer, account, "{news.subject} ({complaint_id})", text, job.idempotency_key)
-}
-
-// Makes one try at a job's mail.
-pub fn mail_to(mailer: Mailer, account: Member, subject: Text, text: Text, idempotency_key: Str) {
-  address = smtp.Address.parse_international(account.name)
-    else fail jobs.give_up(error.other("bad address"))
-  message = smtp.Mail {
-    sender: smtp.Mailbox { name: "The complaints desk", address: mailer.sender },
-    to: [smtp.Mailbox { name: "", address }],
-    subject,
-    text,
-  }
-
-  jobs.require_sent(mail.try_send_smtp(mailer.relay, idempotency_key, message))
+  outbox.mail_to(mailer, account, "{news.subject} ({complaint_id})", text, job.idempotency_key)
 }

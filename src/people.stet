@@ -11,10 +11,10 @@ import server/config
 import server/members
 import server/password_reset
 import ../share/wording { UserName }
-import ./account_mail
-import ./alerts
+import ./account_alerts
 import ./notices
 import ./roles { Role }
+import ./sign_in_mail
 import ./state { State, database }
 import ./stuck
 
@@ -64,7 +64,7 @@ export query list(admin: Staff) -> List<Account> {
 // Checking the mail settings needs a port, which a transaction can't use. So this returns `After`,
 // and Invitation's `save` is the transaction.
 export mutation invite(_: Staff, name: UserName, email: Text, role: Role) -> After<Invitation, ()> {
-  account_mail.check_can_send()
+  sign_in_mail.check_can_send()
   After(Invitation { name, email, role })
 }
 
@@ -83,7 +83,7 @@ Invitation is backend.Change {
     }
 
     db.names.put(member.id, @name)
-    alerts.announce(db, edit tx, member.id, was)
+    account_alerts.announce(db, edit tx, member.id, was)
   }
 }
 
@@ -96,7 +96,7 @@ export mutation set_role(admin: Staff, edit db: State, edit tx: Tx, id: Text, ro
   db.update_handlers(tx, id)
   notices.announce_departure(db, edit tx, id, was_serving)
   stuck.announce_departure(db, edit tx, id, was_serving)
-  alerts.announce(db, edit tx, id, was)
+  account_alerts.announce(db, edit tx, id, was)
 }
 
 // For someone who has left. They're signed out and can't sign in, and their rows stay.
@@ -120,5 +120,5 @@ export mutation set_disabled(
   db.update_handlers(tx, id)
   notices.announce_departure(db, edit tx, id, was_serving)
   stuck.announce_departure(db, edit tx, id, was_serving)
-  alerts.announce(db, edit tx, id, was)
+  account_alerts.announce(db, edit tx, id, was)
 }

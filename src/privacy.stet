@@ -7,7 +7,7 @@ import server/members { Member }
 import server/private_rows { Private }
 import ../share/procedure { Answer, Question, Ruling }
 import ../share/wording { NoteText }
-import ./alerts { Alert }
+import ./account_alerts { Alert }
 import ./asking
 import ./assigning { Assignment, Bench }
 import ./case_file { CaseFile }
@@ -133,9 +133,10 @@ pub fn complaints_change_no_alert(
 ) -> ProofOnly<Bool> fails nothing {
   claim result
 
-  before = (alerts.readers_of(db, alert.admin_id, person), alerts.wording(db, alert))
+  before =
+    (account_alerts.readers_of(db, alert.admin_id, person), account_alerts.wording(db, alert))
   db.put_complaint(id, filed)
-  after = (alerts.readers_of(db, alert.admin_id, person), alerts.wording(db, alert))
+  after = (account_alerts.readers_of(db, alert.admin_id, person), account_alerts.wording(db, alert))
   proof_only(identical(before, after))
 }
 

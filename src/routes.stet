@@ -3,8 +3,7 @@ import server/backend
 import server/http
 import server/verbs { Verbs }
 import ./account
-import ./account_mail
-import ./alerts
+import ./account_alerts
 import ./asking
 import ./assigning
 import ./case_file
@@ -18,6 +17,7 @@ import ./notes
 import ./notices
 import ./people
 import ./reset
+import ./sign_in_mail
 import ./state { database }
 import ./stuck
 import ./subjects
@@ -48,11 +48,11 @@ pub fn add(edit router: backend.Router) {
   subjects.add_routes(edit router)
   router.stream("GET /evidence/:id/:number", evidence.send)
   backend.add_sign_out(edit router, database)
-  router.background(() => account_mail.send_codes(database))
-  router.background(() => account_mail.send_links(database))
+  router.background(() => sign_in_mail.send_codes(database))
+  router.background(() => sign_in_mail.send_links(database))
   router.background(() => asking.report_silences())
-  router.background(() => notices.send_all())
-  router.background(() => alerts.send_all())
+  router.background(() => notices.keep_sending())
+  router.background(() => account_alerts.keep_sending())
 }
 
 // Says who sent each request.

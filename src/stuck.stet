@@ -64,8 +64,8 @@ pub fn announce_departure(db: State, edit tx: Tx, person_id: Str, was_serving: B
 
 // An admin whom the complaint names mustn't learn that it exists, even if that leaves nobody.
 fn tell_admins(db: State, edit tx: Tx, id: Str) {
-  claim notices.tell.calls.size == 1
-  claim before notices.tell(then, told_id, news, reader_ids) {
+  claim notices.tell_except_actor.calls.size == 1
+  claim before notices.tell_except_actor(then, told_id, news, reader_ids) {
     told_id == id and news == :stuck and reader_ids.all_distinct(it => it) and every it: Text {
       reader_ids.has(it)
         == (db.handlers.has(it)
@@ -81,5 +81,5 @@ fn tell_admins(db: State, edit tx: Tx, id: Str) {
     account.role >= Role.admin.rank() and db.may_be_told(account, id)
   })
 
-  notices.tell(edit tx, id, :stuck, admin_ids)
+  notices.tell_except_actor(edit tx, id, :stuck, admin_ids)
 }

@@ -117,8 +117,8 @@ pub fn about_nobody() -> (Cast, Case) {
   (cast, tap)
 }
 
-// Mia has made a complaint of one point, which Ann and then Bea have rejected. She has yet to answer
-// Bea.
+// Mia has made a complaint of one point, which Ann and then Bea have rejected. She has yet to
+// answer Bea.
 pub fn rejected_twice(cast: Cast, title: Str) -> Case {
   filed = Case(cast.mia, one_point(title))
   filed.hear(cast.ann, [reject(1)])

@@ -8,7 +8,9 @@ import ./roles { Role }
 import ./support/accounts { Actor, signed_in }
 import ./support/cases { Case }
 import ./support/cast { Cast }
-import ./support/inbox { Mail, alerts_to, invitation_to, is_invitation, is_notice, mail_from, mailed_code, notices_to }
+import ./support/inbox {
+  Mail, alerts_to, invitation_to, is_invitation, is_notice, mail_from, mailed_code, notices_to,
+}
 import ./support/samples { naming }
 
 const invited_handler = "invited someone as a handler"

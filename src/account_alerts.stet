@@ -6,7 +6,7 @@ import server/backend { Tx }
 import server/jobs
 import server/members { Member }
 import ./mail_settings { Mailer }
-import ./notices
+import ./outbox
 import ./roles { Role }
 import ./state { State, database }
 
@@ -73,18 +73,13 @@ pub fn readers_of(db: State, admin_id: Text, person: Member) -> List<Text> {
 
 // ## Sending
 
-// Sends the alerts until the server stops. account_mail.stet logs what's wrong with the settings.
-pub fn send_all() {
-  mailer = mail_settings.mailer() catch _ { return }
-
-  // Otherwise a long outage or a full mailbox would let a change go unseen.
-  options = jobs.Options { give_up: :not_ever }
-  Alerts {}.run_calls(database, :one_peer, job => send(mailer, job), options)
+pub fn keep_sending() {
+  outbox.keep_sending(Alerts {}, (mailer, job) => send(mailer, job))
 }
 
 // The reader isn't checked again, or an admin could stop this by demoting or disabling them.
 fn send(mailer: Mailer, job: jobs.Job<Alert>) {
-  claim before notices.mail_to(_, told, _, sent, _) {
+  claim before outbox.mail_to(_, told, _, sent, _) {
     last members.Members.get(_, job.value.reader_id) returned some(account)
       and account == told
       and last wording(_, job.value) returned worded
@@ -93,7 +88,7 @@ fn send(mailer: Mailer, job: jobs.Job<Alert>) {
 
   reader = database.members().get(job.value.reader_id) else panic("no account is ever deleted")
   text = wording(database.state(), job.value)
-  notices.mail_to(mailer, reader, "An admin has changed an account", text, job.idempotency_key)
+  outbox.mail_to(mailer, reader, "An admin has changed an account", text, job.idempotency_key)
 }
 
 pub fn wording(db: State, alert: Alert) -> Text {
