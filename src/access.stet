@@ -97,52 +97,18 @@ pub fn State.others_complaint_ids(self, user: User) -> List<Text> {
   })
 }
 
-// ## Choosing a handler
-
-// A handler who has been demoted or disabled no longer has the complaint.
-pub fn State.handler_of(self, filed: Complaint) -> Text? {
-  if filed.handler_id is some(id) and @handlers.has(id) { id } else { none }
-}
-
-// Whoever has the complaint, or else every handler who could take it.
-pub fn State.hearers_of(self, filed: Complaint) -> List<Text> {
-  if @handler_of(filed) is some(id) { return [id] }
-  @handlers.all().keys().filter(it => filed.conflict_of(it) is none)
-}
-
-// A job has no user to open a complaint as, so it gets only the ids of those whom it should tell.
-pub fn State.hearers_awaiting_reply(self, id: Str) -> List<Text> {
-  filed = @complaints.get(id) else panic("no complaint is ever removed")
-  if filed.pending_round() is none { [] } else { @hearers_of(filed) }
-}
-
-// It awaits findings, and a serving handler has it.
-pub spec fn State.is_in_hand(self, id: Text) -> Bool {
-  @complaints.row(id) is some(filed)
-    and filed.phase() == :awaiting_findings
-    and filed.handler_id is some(handler_id)
-    and @handlers.has(handler_id)
-}
-
-// Those that await this person's findings, even if they're no longer serving. Some may name the
-// caller, so these ids are only for choosing whom to tell.
-pub fn State.ids_left_with(self, person_id: Str) -> Set<Text> {
+// The stuck ones that the user can open, starting with the longest wait at its stage.
+pub fn State.stuck_complaint_ids(self, user: User) -> List<Text> {
   claim every id: Text {
-    result.has(id)
-      == (@complaints.row(id) is some(it)
-        and it.phase() == :awaiting_findings
-        and it.handler_id == person_id)
+    result.has(id) == (@is_open_to(user.id, user.role, id) and @counts_as_stuck(id))
   }
 
-  Set.of(@complaints.all_by(it => it.waiting_since).keys().filter(id => {
-    @complaints.get(id) is some(filed) and filed.handler_id == person_id
-  }))
+  @complaints.all_by(it => it.waiting_since).keys().filter(id => {
+    @complaints.get(id) is some(filed) and may_open(filed, user.id, user.role) and @is_stuck(filed)
+  })
 }
 
-pub fn State.eligible_ids(self, id: Str) -> List<Text> {
-  filed = @complaints.get(id) else panic("no complaint is ever removed")
-  @handlers.all().keys().filter(it => filed.conflict_of(it) is none)
-}
+// ## Choosing a handler
 
 // Returns why someone who can open a complaint may not choose its handler, or none if they may.
 fn State.assigning_refusal(self, filed: Complaint, user_id: Str, rank: Int, now: Moment) -> Text? {
@@ -168,53 +134,6 @@ pub fn State.complaint_to_assign(self, tx: saved_state.Tx, id: Str) -> Complaint
   }
 
   filed
-}
-
-// ## Stuck complaints
-
-// Claims judge the code below by these two.
-pub spec fn State.has_no_hearer(self, id: Text) -> Bool {
-  @complaints.row(id) is some(filed) and @nobody_can_hear(filed)
-}
-
-spec fn State.nobody_can_hear(self, filed: Complaint) -> Bool {
-  any point in filed.points { point.findings.size == point.appeals.size }
-    and every person_id: Text {
-      if @handlers.has(person_id) { filed.conflict_of(person_id) is not none }
-    }
-}
-
-pub fn State.is_stuck(self, filed: Complaint) -> Bool {
-  claim result == @nobody_can_hear(filed)
-
-  filed.phase() == :awaiting_findings
-    and @handlers.all().keys().all(it => filed.conflict_of(it) is not none)
-}
-
-// Those that the user can open, starting with the one that has waited longest at its stage.
-pub fn State.stuck_complaint_ids(self, user: User) -> List<Text> {
-  claim every id: Text {
-    result.has(id) == (@is_open_to(user.id, user.role, id) and @has_no_hearer(id))
-  }
-
-  @complaints.all_by(it => it.waiting_since).keys().filter(id => {
-    @complaints.get(id) is some(filed) and may_open(filed, user.id, user.role) and @is_stuck(filed)
-  })
-}
-
-// Those that are stuck, but that this person could hear if they were serving. Some may name the
-// caller, so these ids are only for choosing whom to tell.
-pub fn State.ids_stuck_without(self, person_id: Str) -> Set<Text> {
-  claim every id: Text {
-    result.has(id)
-      == (@has_no_hearer(id)
-        and @complaints.row(id) is some(it)
-        and it.conflict_of(person_id) is none)
-  }
-
-  Set.of(@complaints.all_by(it => it.waiting_since).keys().filter(id => {
-    @complaints.get(id) is some(filed) and filed.conflict_of(person_id) is none and @is_stuck(filed)
-  }))
 }
 
 // ## Asking, ruling, answering and stepping aside

@@ -88,7 +88,7 @@ export mutation send_replies(
   filed = db.complaint_as_member(tx, id)
   round.check_unchanged(filed.rounds.size, message: asked_since)
   db.put_complaint(id, filed.with_replies(replies, tx.now))
-  notices.tell_except_actor(edit tx, id, :replied, db.hearers_of(filed))
+  notices.tell_except_actor(edit tx, id, :replied, db.handler_or_eligible_ids(filed))
 }
 
 // Tells handlers when the member's time has ended with no reply, until the server stops.
@@ -99,5 +99,5 @@ pub fn report_silences() {
 // A reply leaves its reminder, and this may run late, so there may be nobody to tell.
 fn report_silence(edit db: State, edit tx: Tx, id: Str) {
   db.remove_reminder(id)
-  notices.tell_except_actor(edit tx, id, :no_reply, db.hearers_awaiting_reply(id))
+  notices.tell_except_actor(edit tx, id, :no_reply, db.handlers_awaiting_reply(id))
 }

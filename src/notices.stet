@@ -53,7 +53,7 @@ fn who_is_next(db: State, filed: Complaint) -> (News, List<Text>) {
   match filed.phase() {
     :awaiting_findings => {
       news: News = if db.handler_of(filed) is none { :needs_handler } else { :assigned }
-      (news, db.hearers_of(filed))
+      (news, db.handler_or_eligible_ids(filed))
     }
     :awaiting_answers => (:findings, [filed.member_id])
     :closed => (:closed, [filed.member_id])
@@ -73,7 +73,7 @@ pub spec fn reports_lost_handlers(before: State, after: State) -> Bool {
 // Call this once the list of handlers has been updated, with whether this person was on it.
 pub fn announce_departure(db: State, edit tx: Tx, person_id: Str, was_serving: Bool) {
   if not was_serving or db.handlers.has(person_id) { return }
-  ids = db.ids_left_with(person_id)
+  ids = db.complaints_left_with(person_id)
   for id in ids {
     invariant every other: Text {
       offer(id: other).calls.size == if ids.has(other) and not _rest.has(other) { 1 } else { 0 }
@@ -96,7 +96,7 @@ fn offer(db: State, edit tx: Tx, id: Str) {
       }
   }
 
-  tell_including_actor(edit tx, id, :needs_handler, db.eligible_ids(id))
+  tell_including_actor(edit tx, id, :needs_handler, db.handlers_eligible_for(id))
 }
 
 // ## Sending

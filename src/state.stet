@@ -1,6 +1,6 @@
 // What the server saves, and the rules that every change has to follow. access.stet says who may
 // see and do what.
-part access
+part access, eligibility, recipients
 
 import calls
 import server/attachments
@@ -38,7 +38,7 @@ pub ReminderIndexes is store.Indexes<Text, Moment> {
   fn add_keys(edit self, _id: Text, at: Moment) { @due.add(at) }
 }
 
-// A table that isn't `pub` can only be reached through access.stet.
+// A table that isn't `pub` is only read through access.stet, or for email through recipients.stet.
 pub type State {
   // by user id
   pub names: Names = store.Table(),

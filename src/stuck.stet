@@ -13,7 +13,7 @@ export query list(admin: Staff, db: State) -> List<StuckComplaint> {
   spec viewer = User.of_staff(admin)
   claim succeeds and every id: Text {
     result.any(it => it.id == id)
-      == (db.is_open_to(viewer.id, viewer.role, id) and db.has_no_hearer(id))
+      == (db.is_open_to(viewer.id, viewer.role, id) and db.counts_as_stuck(id))
   }
 
   // No row tells an admin of a complaint about them, or calls for a handler who isn't needed.
@@ -37,7 +37,7 @@ export query list(admin: Staff, db: State) -> List<StuckComplaint> {
 // The admins were told once of each complaint that has become stuck, and not of any other.
 pub spec fn reports_new_spells(before: State, after: State) -> Bool {
   every id: Text {
-    is_new = after.has_no_hearer(id) and not before.has_no_hearer(id)
+    is_new = after.counts_as_stuck(id) and not before.counts_as_stuck(id)
     tell_admins(id: id).calls.size == if is_new { 1 } else { 0 }
   }
 }
@@ -51,7 +51,7 @@ pub fn announce(db: State, edit tx: Tx, id: Str, was: Complaint?, now: Complaint
 // Call this once the list of handlers has been updated, with whether this person was on it.
 pub fn announce_departure(db: State, edit tx: Tx, person_id: Str, was_serving: Bool) {
   if not was_serving or db.handlers.has(person_id) { return }
-  ids = db.ids_stuck_without(person_id)
+  ids = db.complaints_stuck_without(person_id)
   for id in ids {
     invariant every other: Text {
       tell_admins(id: other).calls.size
