@@ -103,6 +103,12 @@ pub fn Complaint.conflict_of(self, person_id: Str) -> Conflict? {
   none
 }
 
+// Takes everyone whom it's now about. If its handler is among them, they lose it.
+pub fn Complaint.naming(self, subject_ids: [Text]) -> Complaint {
+  names_handler = @handler_id is some(id) and subject_ids.has(id)
+  Complaint { ..self, subject_ids, handler_id: if names_handler { none } else { @handler_id } }
+}
+
 // ## Asking the member
 
 pub fn Complaint.rounds_left(self) -> Int {

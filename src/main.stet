@@ -16,8 +16,8 @@ import server/private_rows
 import server/saved_state
 import ./asking
 import ./deciding
+import ./departures
 import ./filing
-import ./notices
 import ./people
 import ./privacy
 import ./routes
@@ -39,9 +39,9 @@ claim never uses members.enable except [people.set_disabled]
 
 // What recipients.stet finds isn't checked against the caller, so it's only used to queue mail.
 claim never uses state.State.handlers_awaiting_reply except [asking.report_silence]
-claim never uses state.State.handlers_eligible_for except [notices.announce_departure]
-claim never uses state.State.complaints_left_with except [notices.announce_departure]
-claim never uses state.State.complaints_stuck_without except [stuck.announce_departure]
+claim never uses state.State.handlers_eligible_for except [departures.announce]
+claim never uses state.State.complaints_left_with except [departures.announce]
+claim never uses state.State.complaints_stuck_without except [departures.announce]
 
 // Each of these claims to tell the admins only of a complaint that it has just left stuck.
 claim never uses stuck.tell_admins except [

@@ -43,7 +43,7 @@ pub fn tell_except_actor(edit tx: Tx, id: Str, news: News, person_ids: [Text]) {
   tell_including_actor(edit tx, id, news, person_ids.filter(it => it != tx.user_id))
 }
 
-fn tell_including_actor(edit tx: Tx, id: Str, news: News, person_ids: [Text]) {
+pub fn tell_including_actor(edit tx: Tx, id: Str, news: News, person_ids: [Text]) {
   for person_id in person_ids {
     Notices {}.add(edit tx, person_id, Notice { news, complaint_id: id, person_id })
   }
@@ -58,45 +58,6 @@ fn who_is_next(db: State, filed: Complaint) -> (News, List<Text>) {
     :awaiting_answers => (:findings, [filed.member_id])
     :closed => (:closed, [filed.member_id])
   }
-}
-
-// ## Losing a handler
-
-// Each complaint that has lost its handler was offered to the others once, and no other was.
-pub spec fn reports_lost_handlers(before: State, after: State) -> Bool {
-  every id: Text {
-    is_lost = before.is_in_hand(id) and not after.is_in_hand(id)
-    offer(id: id).calls.size == if is_lost { 1 } else { 0 }
-  }
-}
-
-// Call this once the list of handlers has been updated, with whether this person was on it.
-pub fn announce_departure(db: State, edit tx: Tx, person_id: Str, was_serving: Bool) {
-  if not was_serving or db.handlers.has(person_id) { return }
-  ids = db.complaints_left_with(person_id)
-  for id in ids {
-    invariant every other: Text {
-      offer(id: other).calls.size == if ids.has(other) and not _rest.has(other) { 1 } else { 0 }
-    }
-
-    offer(db, edit tx, id)
-  }
-}
-
-// The admin who acted is told too, since the People page doesn't show what a handler had.
-fn offer(db: State, edit tx: Tx, id: Str) {
-  claim tell_including_actor.calls.size == 1
-  claim before tell_including_actor(_, told_id, news, reader_ids) {
-    told_id == id
-      and news == :needs_handler
-      and reader_ids.all_distinct(it => it)
-      and db.saved_complaint(id) is some(filed)
-      and every it: Text {
-        reader_ids.has(it) == (db.handlers.has(it) and filed.conflict_of(it) is none)
-      }
-  }
-
-  tell_including_actor(edit tx, id, :needs_handler, db.handlers_eligible_for(id))
 }
 
 // ## Sending

@@ -12,7 +12,7 @@ import server/members
 import server/password_reset
 import ../share/wording { UserName }
 import ./account_alerts
-import ./notices
+import ./departures
 import ./roles { Role }
 import ./sign_in_mail
 import ./state { State, database }
@@ -88,15 +88,12 @@ Invitation is backend.Change {
 }
 
 export mutation set_role(admin: Staff, edit db: State, edit tx: Tx, id: Text, role: Role) {
-  claim if succeeds { notices.reports_lost_handlers(old db, db) }
+  claim if succeeds { departures.reports_lost_handlers(old db, db) }
   claim if succeeds { stuck.reports_new_spells(old db, db) }
 
-  (was, was_serving) = (tx.members.get(id), db.handlers.has(id))
-  members.set_role(edit tx, id, role.rank(), members.as_staff(admin), database)
-  db.update_handlers(tx, id)
-  notices.announce_departure(db, edit tx, id, was_serving)
-  stuck.announce_departure(db, edit tx, id, was_serving)
-  account_alerts.announce(db, edit tx, id, was)
+  change_account(edit db, edit tx, id, (edit changing) => {
+    members.set_role(edit changing, id, role.rank(), members.as_staff(admin), database)
+  })
 }
 
 // For someone who has left. They're signed out and can't sign in, and their rows stay.
@@ -107,18 +104,23 @@ export mutation set_disabled(
   id: Text,
   is_disabled: Bool,
 ) {
-  claim if succeeds { notices.reports_lost_handlers(old db, db) }
+  claim if succeeds { departures.reports_lost_handlers(old db, db) }
   claim if succeeds { stuck.reports_new_spells(old db, db) }
 
-  (was, was_serving) = (tx.members.get(id), db.handlers.has(id))
-  if is_disabled {
-    members.disable(edit tx, id, members.as_staff(admin), database)
-  } else {
-    members.enable(edit tx, id, members.as_staff(admin), database)
-  }
+  change_account(edit db, edit tx, id, (edit changing) => {
+    if is_disabled {
+      members.disable(edit changing, id, members.as_staff(admin), database)
+    } else {
+      members.enable(edit changing, id, members.as_staff(admin), database)
+    }
+  })
+}
 
+// Makes a change to an account, keeps the list of handlers in step, and tells everyone who is due.
+fn change_account<E>(edit db: State, edit tx: Tx, id: Str, change: fn(edit Tx) fails E) {
+  (was, was_serving) = (tx.members.get(id), db.handlers.has(id))
+  change(edit tx)
   db.update_handlers(tx, id)
-  notices.announce_departure(db, edit tx, id, was_serving)
-  stuck.announce_departure(db, edit tx, id, was_serving)
+  if was_serving and not db.handlers.has(id) { departures.announce(db, edit tx, id) }
   account_alerts.announce(db, edit tx, id, was)
 }

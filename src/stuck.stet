@@ -48,22 +48,8 @@ pub fn announce(db: State, edit tx: Tx, id: Str, was: Complaint?, now: Complaint
   if db.is_stuck(now) and not was_stuck { tell_admins(db, edit tx, id) }
 }
 
-// Call this once the list of handlers has been updated, with whether this person was on it.
-pub fn announce_departure(db: State, edit tx: Tx, person_id: Str, was_serving: Bool) {
-  if not was_serving or db.handlers.has(person_id) { return }
-  ids = db.complaints_stuck_without(person_id)
-  for id in ids {
-    invariant every other: Text {
-      tell_admins(id: other).calls.size
-        == if ids.has(other) and not _rest.has(other) { 1 } else { 0 }
-    }
-
-    tell_admins(db, edit tx, id)
-  }
-}
-
 // An admin whom the complaint names mustn't learn that it exists, even if that leaves nobody.
-fn tell_admins(db: State, edit tx: Tx, id: Str) {
+pub fn tell_admins(db: State, edit tx: Tx, id: Str) {
   claim notices.tell_except_actor.calls.size == 1
   claim before notices.tell_except_actor(then, told_id, news, reader_ids) {
     told_id == id and news == :stuck and reader_ids.all_distinct(it => it) and every it: Text {

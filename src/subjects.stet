@@ -73,17 +73,10 @@ pub fn with_namesakes(db: State, member_id: Text, picked_ids: [Text]) -> List<Te
 }
 
 fn shut_out(edit db: State, edit tx: Tx, id: Str, filed: Complaint, person_ids: [Text]) {
-  subject_ids = with_subjects(db, filed.member_id, filed.subject_ids, person_ids)
-  loses_handler = filed.handler_id is some(its_handler) and subject_ids.has(its_handler)
-  handler_id = if loses_handler { none } else { filed.handler_id }
-  amended = Complaint { ..filed, subject_ids, handler_id }
+  amended = filed.naming(with_subjects(db, filed.member_id, filed.subject_ids, person_ids))
   db.put_complaint(id, amended)
-
-  // If they had stopped serving, the others were told then.
-  if loses_handler and db.handler_of(filed) is not none {
-    notices.announce(db, edit tx, id, amended)
-  }
-
+  loses_handler = db.handler_of(filed) is not none and db.handler_of(amended) is none
+  if loses_handler { notices.announce(db, edit tx, id, amended) }
   stuck.announce(db, edit tx, id, filed, amended)
 }
 
