@@ -10,7 +10,7 @@ import ./outbox
 import ./roles { Role }
 import ./state { State, database }
 
-pub type Change = invited(Role) | role_changed(was: Role, now: Role) | disabled | enabled
+pub type Change = invited(Role) | role_changed(was: Role, became: Role) | disabled | enabled
 
 pub data Alert { change: Change, admin_id: Text, person_id: Text, reader_id: Text }
 
@@ -25,9 +25,9 @@ Alerts is jobs.Queue {
 
 // Call this at the end of each change to an account, with the account as it `was`, if it existed.
 pub fn announce(db: State, edit tx: Tx, id: Str, was: Member?) {
-  now = tx.members.get(id) else panic("no account is ever deleted")
-  for change in changes_between(was, now) {
-    for reader_id in readers_of(db, tx.user_id, now) {
+  updated = tx.members.get(id) else panic("no account is ever deleted")
+  for change in changes_between(was, updated) {
+    for reader_id in readers_of(db, tx.user_id, updated) {
       Alerts {}.add(edit tx, reader_id, Alert {
         change,
         admin_id: tx.user_id,
@@ -38,21 +38,21 @@ pub fn announce(db: State, edit tx: Tx, id: Str, was: Member?) {
   }
 }
 
-fn changes_between(before: Member?, now: Member) -> List<Change> {
+fn changes_between(before: Member?, updated: Member) -> List<Change> {
   claim result.is_empty() == match before {
-    none => now.role < 1
-    some(was) => now.role == was.role and now.disabled == was.disabled
+    none => updated.role < 1
+    some(was) => updated.role == was.role and updated.disabled == was.disabled
   }
 
-  role = roles.with_rank(now.role)
-  was = before else return if now.role < Role.handler.rank() { [] } else { [:invited(role)] }
+  role = roles.with_rank(updated.role)
+  was = before else return if updated.role < Role.handler.rank() { [] } else { [:invited(role)] }
   var changes = List<Change>()
-  if now.role != was.role {
-    changes.push(:role_changed(was: roles.with_rank(was.role), now: role))
+  if updated.role != was.role {
+    changes.push(:role_changed(was: roles.with_rank(was.role), became: role))
   }
 
-  if now.disabled != was.disabled {
-    changes.push(if now.disabled { :disabled } else { :enabled })
+  if updated.disabled != was.disabled {
+    changes.push(if updated.disabled { :disabled } else { :enabled })
   }
 
   changes
@@ -100,7 +100,7 @@ fn describe(change: Change) -> Text {
   match change {
     :invited(:admin) => "invited someone as an admin"
     :invited(role) => "invited someone as a {role.name}"
-    :role_changed(was, now) => "changed a role from {was.name} to {now.name}"
+    :role_changed(was, became) => "changed a role from {was.name} to {became.name}"
     :disabled => "disabled an account"
     :enabled => "enabled an account"
   }

@@ -218,19 +218,19 @@ fn due(before: [Account], after: [Account], actor_id: Str) -> List<Mail> {
   mails.sorted()
 }
 
-fn changes_to(before: Account?, now: Account) -> List<Text> {
-  was = before else return match now.role {
+fn changes_to(before: Account?, updated: Account) -> List<Text> {
+  was = before else return match updated.role {
     :member => []
     :handler => [invited_handler]
     :admin => ["invited someone as an admin"]
   }
 
   var changes = List<Text>()
-  if now.role != was.role {
-    changes.push("changed a role from {was.role.name} to {now.role.name}")
+  if updated.role != was.role {
+    changes.push("changed a role from {was.role.name} to {updated.role.name}")
   }
 
-  if now.is_disabled and not was.is_disabled { changes.push("disabled an account") }
-  if was.is_disabled and not now.is_disabled { changes.push("enabled an account") }
+  if updated.is_disabled and not was.is_disabled { changes.push("disabled an account") }
+  if was.is_disabled and not updated.is_disabled { changes.push("enabled an account") }
   changes
 }

@@ -33,18 +33,18 @@ export mutation ask(
       and not changes.has_time_to_reply(was, tx.now)
       and steps.are_fair_questions(was, questions))
   claim if succeeds {
-    db.saved_complaint(id) is some(now)
-      and now.rounds.size == round.value
-      and now.rounds.last()?.questions == questions
+    db.saved_complaint(id) is some(updated)
+      and updated.rounds.size == round.value
+      and updated.rounds.last()?.questions == questions
   }
 
   // Asking never costs the member their say. It decides nothing, and they have the whole week.
   claim if succeeds {
     saved is some(was)
-      and db.saved_complaint(id) is some(now)
-      and now.points == was.points
+      and db.saved_complaint(id) is some(updated)
+      and updated.points == was.points
       and every at: Moment {
-        if at < tx.now + 168h { changes.has_time_to_reply(now, at) }
+        if at < tx.now + 168h { changes.has_time_to_reply(updated, at) }
       }
   }
 
@@ -72,17 +72,17 @@ export mutation send_replies(
       and round.value == was.rounds.size
       and steps.are_fair_replies(was, replies))
   claim if succeeds {
-    db.saved_complaint(id) is some(now)
-      and now.rounds.size == round.value
-      and steps.saves_replies(now, replies, tx.now)
+    db.saved_complaint(id) is some(updated)
+      and updated.rounds.size == round.value
+      and steps.saves_replies(updated, replies, tx.now)
   }
 
   // A reply decides nothing, and never leaves the handler waiting.
   claim if succeeds {
     saved is some(was)
-      and db.saved_complaint(id) is some(now)
-      and now.points == was.points
-      and not changes.has_time_to_reply(now, tx.now)
+      and db.saved_complaint(id) is some(updated)
+      and updated.points == was.points
+      and not changes.has_time_to_reply(updated, tx.now)
   }
 
   filed = db.complaint_as_member(tx, id)

@@ -61,7 +61,7 @@ export mutation assign(edit db: State, edit tx: Tx, seen: Seen<Assignment>, hand
   }
 
   claim if succeeds {
-    db.saved_complaint(seen.value.id) is some(now) and now.handler_id == handler_id
+    db.saved_complaint(seen.value.id) is some(updated) and updated.handler_id == handler_id
   }
 
   id = seen.value.id

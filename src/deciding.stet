@@ -34,8 +34,8 @@ export mutation issue_findings(
       and steps.are_fair_rulings(was, tx.user_id, rulings))
   claim if succeeds {
     saved is some(was)
-      and db.saved_complaint(id) is some(now)
-      and every ruling in rulings { steps.saves_ruling(was, now, ruling, tx.user_id, tx.now) }
+      and db.saved_complaint(id) is some(updated)
+      and every ruling in rulings { steps.saves_ruling(was, updated, ruling, tx.user_id, tx.now) }
   }
 
   filed = db.complaint_to_hear(tx, id)
@@ -64,8 +64,8 @@ export mutation answer_findings(
       and steps.are_fair_answers(was, answers))
   claim if succeeds {
     saved is some(was)
-      and db.saved_complaint(id) is some(now)
-      and every answer in answers { steps.saves_answer(was, now, answer, tx.now) }
+      and db.saved_complaint(id) is some(updated)
+      and every answer in answers { steps.saves_answer(was, updated, answer, tx.now) }
   }
 
   claim if succeeds { stuck.reports_new_spells(old db, db) }

@@ -5,7 +5,7 @@ import server/backend { Now, Staff, Tx, User }
 import server/backend_uploads { SavedFile }
 import server/members { Member }
 import server/private_rows { Private }
-import ../share/procedure { Answer, Question, Ruling }
+import ../share/procedure { Answer, Question, Reply, Ruling }
 import ../share/wording { NoteText }
 import ./account_alerts { Alert }
 import ./asking
@@ -24,7 +24,7 @@ import ./subjects
 // Every way to read one complaint. Add a case for each new one.
 pub type Query = case_file | bench | letter | evidence | file(number: Int) | notes
 
-type Reply =
+type QueryResult =
   | case_file(CaseFile)
   | bench(Bench)
   | letter(Letter)
@@ -32,7 +32,7 @@ type Reply =
   | file(SavedFile)
   | notes(List<ShownNote>)
 
-fn reply_to(query: Query, user: User, db: State, now: Now, id: Text) -> Reply {
+fn result_of(query: Query, user: User, db: State, now: Now, id: Text) -> QueryResult {
   match query {
     :case_file => :case_file(case_file.open(user, db, now, id))
     :bench => :bench(assigning.bench(user, db, now, id))
@@ -47,7 +47,7 @@ fn reply_to(query: Query, user: User, db: State, now: Now, id: Text) -> Reply {
 pub type Mutation =
   | assign(stage: Int, seen_handler_id: Text?, handler_id: Text?)
   | ask(stage: Seen<Int>, round: Seen<Int>, questions: List<Question>)
-  | reply(round: Seen<Int>, replies: List<procedure.Reply>)
+  | reply(round: Seen<Int>, replies: List<Reply>)
   | rule(stage: Seen<Int>, rulings: List<Ruling>, replied: Seen<Int>)
   | answer(stage: Seen<Int>, answers: List<Answer>)
   | name(person_ids: List<Text>)
@@ -71,10 +71,10 @@ fn send(mutation: Mutation, user: User, edit db: State, edit tx: Tx, id: Text) {
   }
 }
 
-type Outcome<T, E> = replied(T) | refused(E)
+type Attempt<T, E> = granted(T) | refused(E)
 
-fn outcome<T, E>(ask: fn() -> T fails E) -> Outcome<T, E> {
-  :replied(ask() catch refusal { return :refused(refusal) })
+fn attempt<T, E>(ask: fn() -> T fails E) -> Attempt<T, E> {
+  :granted(ask() catch refusal { return :refused(refusal) })
 }
 
 // ## A complaint
@@ -95,12 +95,12 @@ pub fn outsider_learns_nothing_by_reading(
   proved require db.saved_complaint(id) is none and is_outsider(user, filed)
   claim result
 
-  before = outcome(() => reply_to(query, user, db, now, id))
+  before = attempt(() => result_of(query, user, db, now, id))
   db.put_complaint(id, filed)
 
   // These two steps keep the proof quick.
   prove not db.is_open_to(user.id, user.role, id)
-  after = outcome(() => reply_to(query, user, db, now, id))
+  after = attempt(() => result_of(query, user, db, now, id))
   prove after is :refused(_) and identical(before, after) by { cases query }  // one query at a time
   proof_only(after is :refused(_) and identical(before, after))
 }
@@ -117,9 +117,9 @@ pub fn outsider_learns_nothing_by_writing(
   proved require tx.user_id == user.id and tx.role == user.role
   claim result
 
-  before = outcome(() => send(mutation, user, edit db, edit tx, id))
+  before = attempt(() => send(mutation, user, edit db, edit tx, id))
   db.put_complaint(id, filed)
-  after = outcome(() => send(mutation, user, edit db, edit tx, id))
+  after = attempt(() => send(mutation, user, edit db, edit tx, id))
   proof_only(after is :refused(_) and identical(before, after))
 }
 
@@ -142,7 +142,7 @@ pub fn complaints_change_no_alert(
 
 // ## Working notes
 
-// Someone else's notes make no difference to any reply about any complaint.
+// Someone else's notes make no difference to what any query says of any complaint.
 pub fn notes_change_no_reply(
   query: Query,
   user: User,
@@ -155,12 +155,12 @@ pub fn notes_change_no_reply(
   proved require written.owner != user.id
   claim result
 
-  before = outcome(() => reply_to(query, user, db, now, asked_id))
+  before = attempt(() => result_of(query, user, db, now, asked_id))
   db.put_notes(id, written)
-  after = outcome(() => reply_to(query, user, db, now, asked_id))
+  after = attempt(() => result_of(query, user, db, now, asked_id))
 
   // These steps keep the proof quick.
-  prove if (before, after) is (:replied(:case_file(earlier)), :replied(:case_file(later))) {
+  prove if (before, after) is (:granted(:case_file(earlier)), :granted(:case_file(later))) {
     earlier.subjects == later.subjects
   }
 
@@ -179,9 +179,9 @@ pub fn notes_change_no_list(
   proved require written.owner != user.id
   claim result
 
-  before = outcome(() => (lists.mine(user, db, now), lists.desk(user, db, now)))
+  before = attempt(() => (lists.mine(user, db, now), lists.desk(user, db, now)))
   db.put_notes(id, written)
-  after = outcome(() => (lists.mine(user, db, now), lists.desk(user, db, now)))
+  after = attempt(() => (lists.mine(user, db, now), lists.desk(user, db, now)))
   proof_only(identical(before, after))
 }
 
@@ -193,8 +193,8 @@ pub fn notes_change_no_warning(
 ) -> ProofOnly<Bool> fails nothing {
   claim result
 
-  before = outcome(() => stuck.list(admin, db))
+  before = attempt(() => stuck.list(admin, db))
   db.put_notes(id, written)
-  after = outcome(() => stuck.list(admin, db))
+  after = attempt(() => stuck.list(admin, db))
   proof_only(identical(before, after))
 }

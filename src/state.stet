@@ -130,15 +130,15 @@ spec fn State.leaves_out_no_namesake(self, before: State, member_id: Text) -> Bo
   every id: Text {
     every named_id: Text {
       every other_id: Text {
-        if @complaints.row(id) is some(now)
-            and now.member_id == member_id
-            and now.subject_ids.has(named_id)
+        if @complaints.row(id) is some(updated)
+            and updated.member_id == member_id
+            and updated.subject_ids.has(named_id)
             and not (before.complaints.row(id) is some(was) and was.subject_ids.has(named_id))
             and (@names.row(named_id), @names.row(other_id)) is (some(name), some(other_name))
             and name_key(name) returns _
             and name_key(other_name) returns _
             and name_key(name) == name_key(other_name) {
-          other_id == member_id or now.subject_ids.has(other_id)
+          other_id == member_id or updated.subject_ids.has(other_id)
         }
       }
     }
@@ -153,14 +153,15 @@ fn name_rules(before: State, after: State, edit tx: saved_state.Tx) {
   )
 
   // A complaint saves only ids, so a new name would change who made it, ruled on it or is named.
-  names_stand = after.names.all_changes(before.names, (_, was, now) => was is none or now == was)
+  names_stand =
+    after.names.all_changes(before.names, (_, was, updated) => was is none or updated == was)
   kept_names = tx.keeps_rule("a person's name never changes", names_stand)
   proved require kept_names
 }
 
 fn complaint_rules(before: State, after: State, edit tx: saved_state.Tx) {
-  starts_fresh = after.complaints.all_changes(before.complaints, (_, was, now) => {
-    (none, some(filed)) = (was, now) else return true
+  starts_fresh = after.complaints.all_changes(before.complaints, (_, was, updated) => {
+    (none, some(filed)) = (was, updated) else return true
     filed.member_id == tx.user_id
       and filed.handler_id is none
       and filed.rounds.is_empty()
@@ -184,8 +185,8 @@ fn complaint_rules(before: State, after: State, edit tx: saved_state.Tx) {
   kept_subjects_out = tx.keeps_rule("nobody changes a complaint that names them", not_by_subject)
   proved require kept_subjects_out
 
-  named_fairly = after.all_edits(before, (was, now) => {
-    tx.user_id == was.member_id or now.subject_ids.all(id => {
+  named_fairly = after.all_edits(before, (was, updated) => {
+    tx.user_id == was.member_id or updated.subject_ids.all(id => {
       was.subject_ids.has(id) or (id == tx.user_id and tx.role >= Role.handler.rank())
     })
   })
@@ -193,19 +194,19 @@ fn complaint_rules(before: State, after: State, edit tx: saved_state.Tx) {
   kept_naming = tx.keeps_rule("only its member names someone else", named_fairly)
   proved require kept_naming
 
-  member_answers = after.all_edits(before, (was, now) => {
-    tx.user_id == was.member_id or changes.adds_no_answer(was, now)
+  member_answers = after.all_edits(before, (was, updated) => {
+    tx.user_id == was.member_id or changes.adds_no_answer(was, updated)
   })
 
   kept_answers = tx.keeps_rule("only its member accepts or appeals", member_answers)
   proved require kept_answers
 
-  handler_rules = after.all_edits(before, (was, now) => {
+  handler_rules = after.all_edits(before, (was, updated) => {
     may_rule = was.handler_id == tx.user_id
       and tx.user_id != was.member_id
       and tx.role >= Role.handler.rank()
-    changes.adds_no_finding(was, now)
-      or (may_rule and changes.is_full_hearing(was, now, tx.user_id))
+    changes.adds_no_finding(was, updated)
+      or (may_rule and changes.is_full_hearing(was, updated, tx.user_id))
   })
 
   kept_findings = tx.keeps_rule("only its handler rules, on every point in dispute", handler_rules)
@@ -213,29 +214,29 @@ fn complaint_rules(before: State, after: State, edit tx: saved_state.Tx) {
 }
 
 fn asking_rules(before: State, after: State, edit tx: saved_state.Tx) {
-  handler_asks = after.all_edits(before, (was, now) => {
+  handler_asks = after.all_edits(before, (was, updated) => {
     may_ask = was.handler_id == tx.user_id
       and tx.user_id != was.member_id
       and tx.role >= Role.handler.rank()
-    now.rounds.size == was.rounds.size
-      or (may_ask and changes.is_fair_round(was, now, tx.user_id, tx.now))
+    updated.rounds.size == was.rounds.size
+      or (may_ask and changes.is_fair_round(was, updated, tx.user_id, tx.now))
   })
 
   kept_asking =
     tx.keeps_rule("only its handler asks, twice a stage, about what awaits a finding", handler_asks)
   proved require kept_asking
 
-  member_replies = after.all_edits(before, (was, now) => {
-    changes.adds_no_reply(was, now)
-      or (tx.user_id == was.member_id and changes.is_fair_reply(was, now, tx.now))
+  member_replies = after.all_edits(before, (was, updated) => {
+    changes.adds_no_reply(was, updated)
+      or (tx.user_id == was.member_id and changes.is_fair_reply(was, updated, tx.now))
   })
 
   kept_replies = tx.keeps_rule("only its member replies, until a handler goes on", member_replies)
   proved require kept_replies
 
-  handler_waits = after.all_edits(before, (was, now) => {
+  handler_waits = after.all_edits(before, (was, updated) => {
     not changes.has_time_to_reply(was, tx.now)
-      or (changes.adds_no_finding(was, now) and now.rounds.size == was.rounds.size)
+      or (changes.adds_no_finding(was, updated) and updated.rounds.size == was.rounds.size)
   })
 
   kept_waiting = tx.keeps_rule("nobody rules or asks while there's time to reply", handler_waits)
@@ -243,9 +244,9 @@ fn asking_rules(before: State, after: State, edit tx: saved_state.Tx) {
 }
 
 fn assigning_rules(before: State, after: State, edit tx: saved_state.Tx) {
-  is_impartial = after.all_edits(before, (was, now) => {
-    chosen = now.handler_id else return true
-    was.handler_id == chosen or (after.handlers.has(chosen) and now.conflict_of(chosen) is none)
+  is_impartial = after.all_edits(before, (was, updated) => {
+    chosen = updated.handler_id else return true
+    was.handler_id == chosen or (after.handlers.has(chosen) and updated.conflict_of(chosen) is none)
   })
 
   kept_impartial = tx.keeps_rule("a complaint only goes to someone eligible", is_impartial)
@@ -253,19 +254,19 @@ fn assigning_rules(before: State, after: State, edit tx: saved_state.Tx) {
 
   // Whoever chooses has to be eligible after the change too, or they could rule and pick who
   // hears the appeal in one go.
-  chooser_is_eligible = after.all_edits(before, (was, now) => {
-    not changes.chooses_handler(was, now, tx.user_id)
+  chooser_is_eligible = after.all_edits(before, (was, updated) => {
+    not changes.chooses_handler(was, updated, tx.user_id)
       or (tx.role >= Role.handler.rank()
         and was.conflict_of(tx.user_id) is none
-        and now.conflict_of(tx.user_id) is none)
+        and updated.conflict_of(tx.user_id) is none)
   })
 
   kept_choice = tx.keeps_rule("only an eligible handler chooses who hears it", chooser_is_eligible)
   proved require kept_choice
 
-  stays_with_handler = after.all_edits(before, (was, now) => {
+  stays_with_handler = after.all_edits(before, (was, updated) => {
     is_anothers = was.handler_id is some(id) and id != tx.user_id and before.handlers.has(id)
-    is_taken = is_anothers and changes.chooses_handler(was, now, tx.user_id)
+    is_taken = is_anothers and changes.chooses_handler(was, updated, tx.user_id)
     not is_taken or tx.role >= Role.admin.rank() or was.is_overdue(tx.now)
   })
 
@@ -291,8 +292,8 @@ fn evidence_rules(before: State, after: State, edit tx: saved_state.Tx) {
 }
 
 fn note_rules(before: State, after: State, edit tx: saved_state.Tx) {
-  only_own_notes = after.notes.all_changes(before.notes, ((_, author_id), _, now) => {
-    author_id == tx.user_id and (now is none or now?.owner == author_id)
+  only_own_notes = after.notes.all_changes(before.notes, ((_, author_id), _, updated) => {
+    author_id == tx.user_id and (updated is none or updated?.owner == author_id)
   })
 
   kept_notes = tx.keeps_rule("only its author changes a note", only_own_notes)
@@ -301,8 +302,8 @@ fn note_rules(before: State, after: State, edit tx: saved_state.Tx) {
   author = private_rows.read_as(tx.user_id)
   notes_stand = after.notes.all_changes(before.notes, (_, old_row, new_row) => {
     was = old_row else return true
-    now = new_row else return false
-    (was.read(author), now.read(author)) is (some(earlier), some(later))
+    updated = new_row else return false
+    (was.read(author), updated.read(author)) is (some(earlier), some(later))
       and later.starts_with(earlier)
   })
 
@@ -333,7 +334,7 @@ fn State.all_saved(self, before: State, holds: fn(Complaint) -> Bool) -> Bool {
 fn State.all_edits(self, before: State, is_allowed: fn(Complaint, Complaint) -> Bool) -> Bool {
   @complaints.all_changes(before.complaints, (_, old_row, new_row) => {
     was = old_row else return true
-    new_row is some(now) and is_allowed(was, now)
+    new_row is some(updated) and is_allowed(was, updated)
   })
 }
 

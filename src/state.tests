@@ -11,7 +11,7 @@ pub fn empty_state() -> State { State {} }
 fn broken_by(
   user_id: Str,
   was: Complaint?,
-  now: Complaint?,
+  updated: Complaint?,
   role: Role = :admin,
   at: Moment = Moment.epoch(),
 ) -> Text {
@@ -19,7 +19,12 @@ fn broken_by(
   for id in ["mia", "bea", "hal", "ida", "joe"] { before.handlers.put(id, ()) }
   if was is some(filed) { before.complaints.put("1", filed) }
   var after = copy before
-  if now is some(filed) { after.complaints.put("1", filed) } else { after.complaints.remove("1") }
+  if updated is some(filed) {
+    after.complaints.put("1", filed)
+  } else {
+    after.complaints.remove("1")
+  }
+
   broken_rule(user_id, role, before, after, at)
 }
 
@@ -78,45 +83,46 @@ test "nothing on the record is reworded or removed" {
     mias_complaint([appealed(heard_by(["ida"]))]),
   ]
 
-  for now in edits {
-    expect broken_by("mia", was, now).starts_with("nothing on the record")
+  for updated in edits {
+    expect broken_by("mia", was, updated).starts_with("nothing on the record")
   }
 }
 
 test "an accepted point can't be reopened, even by its member" {
   was = mias_complaint([accepted(heard_by(["hal"]))])
-  now = mias_complaint([
-    each(heard_by(["hal"]), appealed(heard_by(["hal"])), heard_by(["hal", "ida"])),
-  ])
-  expect broken_by(each("mia", "ida"), was, now) == "a settled point never changes"
+  updated =
+    mias_complaint([each(heard_by(["hal"]), appealed(heard_by(["hal"])), heard_by(["hal", "ida"]))])
+  expect broken_by(each("mia", "ida"), was, updated) == "a settled point never changes"
 }
 
 test "nobody changes a complaint that names them" {
   was = mias_complaint([heard_by([])])
-  now = Complaint { ..was, handler_id: "hal" }
-  expect broken_by("hal", was, now) == ""
-  expect broken_by("bea", was, now) == "nobody changes a complaint that names them"
+  updated = Complaint { ..was, handler_id: "hal" }
+  expect broken_by("hal", was, updated) == ""
+  expect broken_by("bea", was, updated) == "nobody changes a complaint that names them"
 }
 
 test "a handler can name themselves, but can't shut a colleague out" {
   was = mias_complaint([heard_by([])])
-  now = Complaint { ..was, subject_ids: ["bea", "ida"] }
-  expect broken_by("mia", was, now, :member) == "" and broken_by("ida", was, now, :handler) == ""
-  expect broken_by("hal", was, now) == "only its member names someone else"
-  expect broken_by("ida", was, now, :member) == "only its member names someone else"
+  updated = Complaint { ..was, subject_ids: ["bea", "ida"] }
+  expect broken_by("mia", was, updated, :member) == ""
+    and broken_by("ida", was, updated, :handler) == ""
+  expect broken_by("hal", was, updated) == "only its member names someone else"
+  expect broken_by("ida", was, updated, :member) == "only its member names someone else"
 }
 
 test "a member can't be shut out of their own complaint" {
   was = mias_complaint([heard_by([])])
-  now = Complaint { ..was, subject_ids: ["bea", "mia"] }
-  expect broken_by("mia", each(none, some(was)), now) == "a complaint never names its own member"
+  updated = Complaint { ..was, subject_ids: ["bea", "mia"] }
+  expect broken_by("mia", each(none, some(was)), updated)
+    == "a complaint never names its own member"
 }
 
 test "a complaint doesn't go to its member, its subject or an earlier handler" {
   was = mias_complaint([appealed(heard_by(["hal"]))])
   expect broken_by("ida", was, Complaint { ..was, handler_id: "joe" }) == ""
-  now = Complaint { ..was, handler_id: each("mia", "bea", "hal") }
-  expect broken_by("ida", was, now) == "a complaint only goes to someone eligible"
+  updated = Complaint { ..was, handler_id: each("mia", "bea", "hal") }
+  expect broken_by("ida", was, updated) == "a complaint only goes to someone eligible"
 }
 
 test "a complaint doesn't go to someone who isn't a handler" {
@@ -143,11 +149,11 @@ test "neither side of an appeal chooses who hears it" {
 
 test "only an admin takes a complaint from its handler, until it's overdue" {
   hals = given_to("hal", mias_complaint([heard_by([])]))
-  (now, due_at) = (given_to(each(some("ida"), none), hals), Moment.epoch() + 336h)
-  expect broken_by("hal", hals, now, :handler) == ""
-  expect broken_by("ida", hals, now, :admin) == ""
-  expect broken_by("ida", hals, now, :handler, at: due_at).starts_with("only an admin takes it")
-  expect broken_by("ida", hals, now, :handler, at: due_at + 1ms) == ""
+  (updated, due_at) = (given_to(each(some("ida"), none), hals), Moment.epoch() + 336h)
+  expect broken_by("hal", hals, updated, :handler) == ""
+  expect broken_by("ida", hals, updated, :admin) == ""
+  expect broken_by("ida", hals, updated, :handler, at: due_at).starts_with("only an admin takes it")
+  expect broken_by("ida", hals, updated, :handler, at: due_at + 1ms) == ""
 }
 
 test "a handler doesn't keep a complaint once they've ruled or been named" {
@@ -162,9 +168,10 @@ test "a handler doesn't keep a complaint once they've ruled or been named" {
 
 test "only its member accepts or appeals" {
   point = heard_by(["hal"])
-  (was, now) = (mias_complaint([point]), mias_complaint([each(accepted(point), appealed(point))]))
-  expect broken_by("mia", was, now) == ""
-  expect broken_by("hal", was, now) == "only its member accepts or appeals"
+  (was, updated) =
+    (mias_complaint([point]), mias_complaint([each(accepted(point), appealed(point))]))
+  expect broken_by("mia", was, updated) == ""
+  expect broken_by("hal", was, updated) == "only its member accepts or appeals"
 }
 
 test "only its handler rules, in their own name, on every point in dispute" {
@@ -267,20 +274,20 @@ test "only its handler asks, in their own name, and twice a stage at most" {
 test "nobody asks about a settled point" {
   was = given_to("hal", mias_complaint([accepted(heard_by(["ida"])), appealed(heard_by(["ida"]))]))
   number = each(1, 2)
-  now = Complaint {
+  updated = Complaint {
     ..was,
     rounds: [Round { ..hals_round(), stage: 2, questions: [question(number)] }],
   }
 
-  expect broken_by("hal", was, now).starts_with("only its handler asks") == (number == 1)
+  expect broken_by("hal", was, updated).starts_with("only its handler asks") == (number == 1)
 }
 
 test "only its member replies, and only until a handler rules or asks again" {
   (open, rule) = (hals_round(), "only its member replies, until a handler goes on")
-  (was, now) = (with_rounds([open]), with_rounds([replied(open)]))
-  expect broken_by("mia", was, now, :member) == ""
-  expect broken_by("hal", was, now) == rule
-  expect broken_by("mia", was, now, at: Moment.epoch() + 200h) == rule
+  (was, updated) = (with_rounds([open]), with_rounds([replied(open)]))
+  expect broken_by("mia", was, updated, :member) == ""
+  expect broken_by("hal", was, updated) == rule
+  expect broken_by("mia", was, updated, at: Moment.epoch() + 200h) == rule
   expect broken_by("mia", with_rounds([open, open]), with_rounds([open, replied(open)])) == ""
   expect broken_by("mia", with_rounds([open, open]), with_rounds([replied(open), replied(open)]))
     == rule

@@ -39,8 +39,8 @@ pub spec fn are_fair_replies(filed: Complaint, replies: [Reply]) -> Bool {
 }
 
 // The latest round has just these replies.
-pub spec fn saves_replies(now: Complaint, replies: [Reply], at: Moment) -> Bool {
-  now.rounds.last()?.response is some(response)
+pub spec fn saves_replies(updated: Complaint, replies: [Reply], at: Moment) -> Bool {
+  updated.rounds.last()?.response is some(response)
     and response.replies == replies
     and response.at == at
 }
@@ -48,21 +48,21 @@ pub spec fn saves_replies(now: Complaint, replies: [Reply], at: Moment) -> Bool 
 // The point that the ruling was sent for has one more finding, which says just what was sent.
 pub spec fn saves_ruling(
   was: Complaint,
-  now: Complaint,
+  updated: Complaint,
   ruling: Ruling,
   handler_id: Text,
   at: Moment,
 ) -> Bool {
   earlier = was.points.get(ruling.number - 1) else return false
-  later = now.points.get(ruling.number - 1) else return false
+  later = updated.points.get(ruling.number - 1) else return false
   finding = Finding { handler_id, verdict: ruling.verdict, reason: ruling.reason, at }
   later.findings == earlier.findings + [finding]
 }
 
 // The point that the answer was sent for is accepted or appealed, as was chosen, and not both.
-pub spec fn saves_answer(was: Complaint, now: Complaint, answer: Answer, at: Moment) -> Bool {
+pub spec fn saves_answer(was: Complaint, updated: Complaint, answer: Answer, at: Moment) -> Bool {
   earlier = was.points.get(answer.number - 1) else return false
-  later = now.points.get(answer.number - 1) else return false
+  later = updated.points.get(answer.number - 1) else return false
   is_answered(earlier, later, answer.choice, at)
 }
 

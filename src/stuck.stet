@@ -43,9 +43,9 @@ pub spec fn reports_new_spells(before: State, after: State) -> Bool {
 }
 
 // Call this once a complaint has been saved, if it's new, or its stage or subjects have changed.
-pub fn announce(db: State, edit tx: Tx, id: Str, was: Complaint?, now: Complaint) {
+pub fn announce(db: State, edit tx: Tx, id: Str, was: Complaint?, updated: Complaint) {
   was_stuck = was is some(earlier) and db.is_stuck(earlier)
-  if db.is_stuck(now) and not was_stuck { tell_admins(db, edit tx, id) }
+  if db.is_stuck(updated) and not was_stuck { tell_admins(db, edit tx, id) }
 }
 
 // An admin whom the complaint names mustn't learn that it exists, even if that leaves nobody.

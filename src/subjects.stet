@@ -9,10 +9,10 @@ import ./stuck
 
 export mutation add(edit db: State, edit tx: Tx, id: Text, person_ids: List<Text>) {
   claim if succeeds {
-    (old db.saved_complaint(id), db.saved_complaint(id)) is (some(was), some(now))
-      and every picked_id in person_ids { now.subject_ids.has(picked_id) }
+    (old db.saved_complaint(id), db.saved_complaint(id)) is (some(was), some(updated))
+      and every picked_id in person_ids { updated.subject_ids.has(picked_id) }
       and every person_id: Text {
-        now.subject_ids.has(person_id)
+        updated.subject_ids.has(person_id)
           == (was.subject_ids.has(person_id) or is_meant(old db, tx.user_id, person_ids, person_id))
       }
   }
@@ -27,9 +27,9 @@ export mutation add(edit db: State, edit tx: Tx, id: Text, person_ids: List<Text
 // For a handler who finds that a complaint is about them, though its member didn't name them.
 export mutation add_myself(edit db: State, edit tx: Tx, id: Text) {
   claim if succeeds {
-    (old db.saved_complaint(id), db.saved_complaint(id)) is (some(was), some(now))
+    (old db.saved_complaint(id), db.saved_complaint(id)) is (some(was), some(updated))
       and every person_id: Text {
-        now.subject_ids.has(person_id)
+        updated.subject_ids.has(person_id)
           == (was.subject_ids.has(person_id) or person_id == tx.user_id)
       }
   }
