@@ -9,7 +9,7 @@ part of state
 pub spec fn State.is_open_to(self, user_id: Str, rank: Int, id: Text) -> Bool {
   @complaints.row(id) is some(filed)
     and not filed.subject_ids.has(user_id)
-    and (filed.member_id == user_id or rank >= 1)
+    and (filed.member_id == user_id or roles.is_handler_or_above(rank))
 }
 
 pub spec fn State.is_made_by(self, user_id: Str, id: Text) -> Bool {

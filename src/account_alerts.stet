@@ -40,7 +40,7 @@ pub fn announce(db: State, edit tx: Tx, id: Str, was: Member?) {
 
 fn changes_between(before: Member?, updated: Member) -> List<Change> {
   claim result.is_empty() == match before {
-    none => updated.role < 1
+    none => not roles.is_handler_or_above(updated.role)
     some(was) => updated.role == was.role and updated.disabled == was.disabled
   }
 

@@ -3,6 +3,7 @@ import calls { Seen }
 import server/backend { Now, Tx, User }
 import ./complaint { Complaint, Conflict }
 import ./notices
+import ./roles
 import ./state { State }
 
 // What a choice of handler rests on. If it changes before the choice arrives, that's refused.
@@ -53,7 +54,7 @@ export mutation assign(edit db: State, edit tx: Tx, seen: Seen<Assignment>, hand
       and was.handler_id is none
       and seen.value.handler_id is none
       and seen.value.stage == was.stage()
-      and tx.role >= 1
+      and roles.is_handler_or_above(tx.role)
       and was.conflict_of(tx.user_id) is none
       and old db.handlers.has(chosen)
       and was.conflict_of(chosen) is none {

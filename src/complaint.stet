@@ -165,6 +165,7 @@ fn Complaint.awaits_finding(self, number: Int) -> Bool {
 
 // Takes one reply to each of the pending round's questions, and no other.
 pub fn Complaint.with_replies(self, replies: [Reply], at: Moment) -> Complaint {
+  // `stet prove --thorough` needs this to show that a reply keeps to `State.rules`.
   claim if succeeds { changes.keeps_the_record(self, result) }
 
   pending =

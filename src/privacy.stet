@@ -17,6 +17,7 @@ import ./evidence { ShownExhibit }
 import ./letter { Letter }
 import ./lists { Summary }
 import ./notes { ShownNote }
+import ./roles
 import ./state { Note, State }
 import ./stuck
 import ./subjects
@@ -81,7 +82,7 @@ fn attempt<T, E>(ask: fn() -> T fails E) -> Attempt<T, E> {
 // An outsider who tries its id gets just the refusal that they got before it existed.
 
 spec fn is_outsider(user: User, filed: Complaint) -> Bool {
-  filed.subject_ids.has(user.id) or (user.role < 1 and filed.member_id != user.id)
+  filed.subject_ids.has(user.id) or (not roles.is_handler_or_above(user.role) and filed.member_id != user.id)
 }
 
 pub fn outsider_learns_nothing_by_reading(

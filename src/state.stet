@@ -83,7 +83,9 @@ pub State is saved_state.Stored {
     tx.guard_rule("the list of handlers follows the accounts", roster_agrees)
 
     name_rules(before, after, edit tx)
-    complaint_rules(before, after, edit tx)
+    record_rules(before, after, edit tx)
+    subject_rules(before, after, edit tx)
+    deciding_rules(before, after, edit tx)
     asking_rules(before, after, edit tx)
     assigning_rules(before, after, edit tx)
     evidence_rules(before, after, edit tx)
@@ -159,7 +161,7 @@ fn name_rules(before: State, after: State, edit tx: saved_state.Tx) {
   proved require kept_names
 }
 
-fn complaint_rules(before: State, after: State, edit tx: saved_state.Tx) {
+fn record_rules(before: State, after: State, edit tx: saved_state.Tx) {
   starts_fresh = after.complaints.all_changes(before.complaints, (_, was, updated) => {
     (none, some(filed)) = (was, updated) else return true
     filed.member_id == tx.user_id
@@ -179,7 +181,9 @@ fn complaint_rules(before: State, after: State, edit tx: saved_state.Tx) {
   settled_stands = after.all_edits(before, changes.keeps_settled_points)
   kept_settled = tx.keeps_rule("a settled point never changes", settled_stands)
   proved require kept_settled
+}
 
+fn subject_rules(before: State, after: State, edit tx: saved_state.Tx) {
   not_by_subject =
     after.complaints.all_old_rows(before.complaints, it => not it.subject_ids.has(tx.user_id))
   kept_subjects_out = tx.keeps_rule("nobody changes a complaint that names them", not_by_subject)
@@ -193,7 +197,9 @@ fn complaint_rules(before: State, after: State, edit tx: saved_state.Tx) {
 
   kept_naming = tx.keeps_rule("only its member names someone else", named_fairly)
   proved require kept_naming
+}
 
+fn deciding_rules(before: State, after: State, edit tx: saved_state.Tx) {
   member_answers = after.all_edits(before, (was, updated) => {
     tx.user_id == was.member_id or changes.adds_no_answer(was, updated)
   })
@@ -201,7 +207,7 @@ fn complaint_rules(before: State, after: State, edit tx: saved_state.Tx) {
   kept_answers = tx.keeps_rule("only its member accepts or appeals", member_answers)
   proved require kept_answers
 
-  handler_rules = after.all_edits(before, (was, updated) => {
+  handler_finds = after.all_edits(before, (was, updated) => {
     may_rule = was.handler_id == tx.user_id
       and tx.user_id != was.member_id
       and tx.role >= Role.handler.rank()
@@ -209,7 +215,7 @@ fn complaint_rules(before: State, after: State, edit tx: saved_state.Tx) {
       or (may_rule and changes.is_full_hearing(was, updated, tx.user_id))
   })
 
-  kept_findings = tx.keeps_rule("only its handler rules, on every point in dispute", handler_rules)
+  kept_findings = tx.keeps_rule("only its handler rules, on every point in dispute", handler_finds)
   proved require kept_findings
 }
 

@@ -56,7 +56,7 @@ pub fn tell_admins(db: State, edit tx: Tx, id: Str) {
       reader_ids.has(it)
         == (db.handlers.has(it)
           and then.members.get(it) is some(account)
-          and account.role >= 5
+          and roles.is_admin(account.role)
           and not account.disabled
           and db.is_open_to(account.id, account.role, id))
     }
