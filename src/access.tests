@@ -56,11 +56,11 @@ test "an admin can't tell that a complaint about them is stuck, even if they lef
     with scenarios {
   set_time_limit(5m)
   two_worlds.run(play, worlds => {
-    (mia, hal, bea) = (Actor("Mia", :admin), Actor("Hal", :handler), Actor("Bea", :admin))
-    admin_id = id_of(bea.client, "ann")
-    reach_first_appeal(mia.client, hal, mia.client.send(Server.filing.file(naming([]))), "mia")
-    _ = worlds.secretly(owner: mia.client, outsiders: [bea.client], () => {
-      mia.client.post_call(Server.filing.file(naming([bea.id, admin_id])))
+    (cy, hal, bea) = (Actor("Cy", :admin), Actor("Hal", :handler), Actor("Bea", :admin))
+    ann_id = id_of(bea.client, "ann")
+    reach_first_appeal(cy.client, hal, cy.client.send(Server.filing.file(naming([]))), "cy")
+    _ = worlds.secretly(owner: cy.client, outsiders: [bea.client], () => {
+      cy.client.post_call(Server.filing.file(naming([bea.id, ann_id])))
     })
 
     bea.set_role(hal, :member)

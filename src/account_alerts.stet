@@ -73,6 +73,7 @@ pub fn readers_of(db: State, admin_id: Text, person: Member) -> List<Text> {
 
 // ## Sending
 
+// Runs until the server stops.
 pub fn keep_sending() {
   outbox.keep_sending(Alerts {}, (mailer, job) => send(mailer, job))
 }

@@ -62,6 +62,7 @@ fn who_is_next(db: State, filed: Complaint) -> (News, List<Text>) {
 
 // ## Sending
 
+// Runs until the server stops.
 pub fn keep_sending() {
   site_url = mail_settings.site_url() catch _ { return }  // sign_in_mail.stet logs why.
   outbox.keep_sending(Notices {}, (mailer, job) => send(mailer, site_url, job))

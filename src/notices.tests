@@ -28,12 +28,12 @@ test "a notice that was held up isn't sent to someone who has since lost the com
     cast = Cast()
     wait(1m)
     set_peer("smtp", :down)
-    second = Case(cast.mia, naming([]))
-    second.name_later(cast.hal, each(Naming.by_member, Naming.by_themselves))
+    shed = Case(cast.mia, naming([]))
+    shed.name_later(cast.hal, each(Naming.by_member, Naming.by_themselves))
     cast.bea.set_role(cast.ida, :member)
     cast.bea.set_disabled(cast.joe, true)
     expect mail_from(mail_comes_back).filter(is_notice)
-      == notices_to(["ann", "bea"], second.id, :needs_handler)
+      == notices_to(["ann", "bea"], shed.id, :needs_handler)
   })
 }
 
