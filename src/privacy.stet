@@ -82,7 +82,8 @@ fn attempt<T, E>(ask: fn() -> T fails E) -> Attempt<T, E> {
 // An outsider who tries its id gets just the refusal that they got before it existed.
 
 spec fn is_outsider(user: User, filed: Complaint) -> Bool {
-  filed.subject_ids.has(user.id) or (not roles.is_handler_or_above(user.role) and filed.member_id != user.id)
+  filed.subject_ids.has(user.id)
+    or (not roles.is_handler_or_above(user.role) and filed.member_id != user.id)
 }
 
 pub fn outsider_learns_nothing_by_reading(

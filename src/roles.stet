@@ -10,8 +10,8 @@ pub table Role.rank(self) -> Int {
   :admin   => 5
 }
 
-// Claims judge a rank by these two. They repeat the numbers, so that a slip in the table above can't
-// change both the code and what's claimed of it.
+// Claims judge a rank by these two. They repeat the numbers, so that a slip in the table above
+// can't change both the code and what's claimed of it.
 pub spec fn is_handler_or_above(rank: Int) -> Bool { rank >= 1 }
 pub spec fn is_admin(rank: Int) -> Bool { rank >= 5 }
 
