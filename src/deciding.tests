@@ -182,7 +182,11 @@ test "findings are saved whole and once, even if the server crashes or its disk 
     (cast, shed) = with_hal()
     same_call = cast.hal.client.with_header("idempotency-key", "findings")
     ruling = Server.deciding.issue_findings(shed.id, Seen.of(1), [1, 2, 3].map(reject))
-    _ = simulate(() => same_call.post_call(ruling))
+    simulate(() => {
+      _ = same_call.post_call(ruling)
+      wait(1s)  // so that faults reach the sending of the email too
+    })
+
     same_call.send(ruling)
     expect shed.file().points.map(it => it.findings.size) == [1, 1, 1]
   })

@@ -289,7 +289,11 @@ test "a spell is mailed exactly if it's saved, even if the server crashes or its
     cast = Cast(ida: :member, joe: :member)
     tap = Case(cast.bea, one_point("The tap", [cast.ann.id]))
     sent = mail_from(() => {
-      _ = simulate(() => cast.hal.client.post_call(Server.subjects.add_myself(tap.id)))
+      simulate(() => {
+        _ = cast.hal.client.post_call(Server.subjects.add_myself(tap.id))
+        wait(1s)  // so that faults reach the sending of the email too
+      })
+
       wait(30m)
     }).filter(says_stuck)
 
